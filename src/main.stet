@@ -1,0 +1,53 @@
+// formula-explorer FILE
+//
+// Reads the text export of a workbook, and shows it on the terminal until the user quits.
+import cli
+import io
+import screen_io { ScreenIo }
+import terminal
+import extra/term_ui as ui
+import ./view
+import ./workbook { Workbook }
+
+// Explores the formulas of a workbook. Each line of FILE has an address such as Sheet1!B7, a tab
+// and that cell's contents.
+data Options { file: cli.File }
+
+Options is cli.Cli { file as "FILE" }
+
+// How long the program has to finish after a signal such as SIGTERM.
+const time_to_stop = 5s
+
+// Takes over the terminal, runs the view until it ends, and then puts the terminal back.
+fn run_on_screen(book: Workbook) -> ui.Ending {
+  var selected: Size = 0
+  (ending, received) = terminal.full_screen(time_to_stop, screen => with ScreenIo = screen.io() {
+    ui.run(edit selected, (edit draft, edit provider) => with ui.View = edit provider {
+      view.show(book, edit draft)
+    })
+  })
+
+  // If a signal stopped the program, it exits by that signal once main has returned.
+  if received is some(signal) { Signals.exit_with_signal(signal) }
+  ending
+}
+
+fn main() -> u8 {
+  options = cli.read<Options>("formula-explorer") catch e { return cli.report(e) }
+  export_text = io.read_text(options.file.path()) catch e {
+    return io.report(1, "formula-explorer: {e}")
+  }
+
+  book = workbook.parse(export_text) catch line {
+    return io.report(1, "formula-explorer: line {line.number}: {line.problem.message}")
+  }
+
+  ending = run_on_screen(book) catch e {
+    return io.report(1, "formula-explorer: can't use the terminal: {e}")
+  }
+
+  match ending {
+    :quit => 0
+    :interrupted => 130  // as a shell reports Ctrl-C
+  }
+}

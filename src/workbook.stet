@@ -1,0 +1,107 @@
+// Reads the text export of a workbook. Each line has an address, a tab and the cell's contents.
+import unicode
+import ./address { Place }
+
+pub type Content = formula | number | text
+
+// `source` is the contents as they were exported.
+pub data Cell { place: Place, content: Content, source: Text }
+
+pub type Workbook {
+  pub readonly sheets: List<Text> = [],
+  // In reading order: by sheet, then row, then column. Empty cells are left out.
+  pub readonly cells: List<Cell> = [],
+  sheet_numbers: Map<Text, Size> = Map(),
+  cell_numbers: Map<Place, Size> = Map(),
+}
+
+pub table Problem | message: LogLine {
+  no_tab          | "expected an address, a tab and the cell's contents"
+  bad_address     | "expected an address such as Sheet1!B7 before the tab"
+  repeated        | "an earlier line has the same address"
+}
+
+pub data BadLine { number: Int, problem: Problem }
+
+// A line of the export, along with any lines that continue it.
+type Entry { number: Int, label: Str, source: Text }
+
+fn entries(export_text: Str) -> List<Entry> {
+  var found = List<Entry>()
+  for index, line in export_text.trim_prefix("\u{feff}").lines() {
+    if line.is_blank() { continue }
+    number = index + 1
+    (label, some(source)) = line.cut('\t') else fail BadLine { number, problem: :no_tab }
+    if label.is_empty() and not found.is_empty() {
+      found[found.size - 1].source.add("\n{source}")
+    } else {
+      found.push(Entry { number, label: label.trim(), source })
+    }
+  }
+
+  found
+}
+
+pub fn parse(export_text: Str) -> Workbook {
+  var book = Workbook {}, seen = Set<Place>()
+  for entry in entries(export_text) {
+    number = entry.number
+    place = book.add_address(entry.label) else fail BadLine { number, problem: :bad_address }
+    if seen.has(place) { fail BadLine { number, problem: :repeated } }
+    seen.add(place)
+    if entry.source.is_blank() { continue }
+    book.cells.push(Cell { place, content: content_of(entry.source), source: entry.source })
+  }
+
+  book.cells.sort_by(cell => cell.place)
+  for number, cell in book.cells { book.cell_numbers[cell.place] = number }
+  book
+}
+
+// Reads an address, and adds its sheet if that's new.
+fn Workbook.add_address(edit self, label: Str) -> Place? {
+  (sheet_name, some(rest)) = label.cut_last('!') else return none
+  position = try address.parse_position(rest)
+  Place { sheet: try @add_sheet(address.unquote_sheet(sheet_name)), position }
+}
+
+fn Workbook.add_sheet(edit self, name: Str) -> Size? {
+  if name.is_empty() { return none }
+  if @find_sheet(name) is some(sheet) { return sheet }
+  sheet = @sheets.size
+  @sheet_numbers[unicode.fold_simple(name)] = sheet
+  @sheets.push(name)
+  sheet
+}
+
+// As in a spreadsheet, the name's case doesn't matter.
+pub fn Workbook.find_sheet(self, name: Str) -> Size? {
+  @sheet_numbers.get(unicode.fold_simple(name))
+}
+
+// Returns the index in `cells` of the cell at this place, or none if it's empty.
+pub fn Workbook.find_cell(self, place: Place) -> Size? { @cell_numbers.get(place) }
+
+pub fn Workbook.place_text(self, place: Place) -> Text {
+  "{@sheets[place.sheet]}!{place.position.text()}"
+}
+
+fn content_of(source: Str) -> Content {
+  if source.starts_with("=") or (source.starts_with("\{=") and source.ends_with("}")) {
+    :formula
+  } else if is_number(source.trim()) {
+    :number
+  } else {
+    :text
+  }
+}
+
+// An export may write a number as it's displayed, so amounts, percentages and dates count too.
+fn is_number(source: Str) -> Bool {
+  source.bytes.any(byte => byte.is_digit())
+    and (source.to_float() is not none or source.chars.all(is_part_of_number))
+}
+
+fn is_part_of_number(char: Char) -> Bool {
+  char is '0'..='9' | '+' | '-' | '.' | ',' | '%' | '/' | ':' | '(' | ')' | ' ' | '$' | '£' | '€'
+}

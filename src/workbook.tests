@@ -1,0 +1,43 @@
+fn listing(export_text: Str) -> List<Text> {
+  book = parse(export_text)
+  book.cells.map(cell => "{book.place_text(cell.place)} {cell.source}")
+}
+
+test "cells come out in reading order, whatever the order of the export" {
+  expect listing("Plan!A2\t3\nRates!A1\t4\nplan!$B$1\t2\n'PLAN'!a1\t1\n")
+    == ["Plan!A1 1", "Plan!B1 2", "Plan!A2 3", "Rates!A1 4"]
+}
+
+test "a byte-order mark, CR LF, blank lines and empty cells are accepted" {
+  expect listing("\u{feff}S!A1\t1\r\n\r\nS!A2\t\r\nS!A3\ta\tb\r\n") == ["S!A1 1", "S!A3 a\tb"]
+  expect listing("").is_empty()
+}
+
+test "a sheet's name may have spaces, quotes and exclamation marks" {
+  expect parse("'Ann''s plan!'!A1\t1\nAnn's plan!!A2\t2").sheets == ["Ann's plan!"]
+}
+
+test "a line that starts with a tab continues the cell above" {
+  expect listing("S!A1\t=B1+\n\tC1\nS!A2\t1") == ["S!A1 =B1+\nC1", "S!A2 1"]
+}
+
+test "a line that can't be read is reported with its number" {
+  expect parse("S!A1\t1\n\nS!A2 2") fails BadLine { number: 3, problem: :no_tab }
+  expect parse("S!A1\t1\ns!$A$1\t2") fails BadLine { number: 2, problem: :repeated }
+  label = each("", "A1", "!A1", "S!", "S!A1:B2", "S!7")
+  expect parse("{label}\t1") fails BadLine { number: 1, problem: :bad_address }
+}
+
+test "a cell is found by its place" {
+  book = parse("S!B2\t1\nS!A1\t2")
+  expect book.find_cell(book.cells[1].place) == 1
+  expect book.find_cell(Place { sheet: 0, position: address.Position { row: 1, column: 2 } })
+    is none
+}
+
+expect content_of(each("=A1", "=5", "\{=SUM(A1:A3*B1:B3)}")) == :formula
+
+expect content_of(each("5", "-0.5", "1e-3", "4.5%", "£1,200", "(300)", "2027-01-07", " 7 "))
+  == :number
+
+expect content_of(each("Age", "inf", "NaN", "-", "'=A1", "'12", "Year 1", "#N/A")) == :text
