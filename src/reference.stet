@@ -137,13 +137,13 @@ fn Mark.column_text(self) -> Text {
   if @is_fixed { "${name}" } else { name }
 }
 
-pub fn Range.text(self, shape: Shape) -> Text {
+pub fn Range.text(self, shape: Shape, joint: Str = ":") -> Text {
   (left, top) = (@columns.start.column_text(), @rows.start.row_text())
   (right, bottom) = (@columns.end.column_text(), @rows.end.row_text())
   match shape {
     :cell => "{left}{top}"
-    :cells => "{left}{top}:{right}{bottom}"
-    :columns => "{left}:{right}"
-    :rows => "{top}:{bottom}"
+    :cells => "{left}{top}{joint}{right}{bottom}"
+    :columns => "{left}{joint}{right}"
+    :rows => "{top}{joint}{bottom}"
   }
 }

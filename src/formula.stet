@@ -1,0 +1,208 @@
+// Finds the references in a formula. Nothing is calculated, so the rest of it is kept as text.
+import scan { Scanner }
+import ./address { Position }
+import ./reference { Range, Shape }
+
+// What comes before the ! of a reference or a name. `sheets` has the first and the last of a run of
+// sheets, which are the same for just one.
+pub type Scope = own_sheet | sheets(Text, Text) | other_workbook | deleted_sheet
+
+// What copying leaves alone in a reference. `before` is all the text since the previous one,
+// including the name of this one's sheet, and `joint` is what's between the corners of a range.
+pub data Slot { before: Text, scope: Scope, shape: Shape, joint: Text }
+
+pub data Reference { slot: Slot, range: Range }
+
+// A word that the workbook may define. A call may also be of one of the spreadsheet's functions.
+pub data Name { scope: Scope, word: Text, is_call: Bool }
+
+// A way in which a formula may read cells that its text doesn't give away.
+pub table Doubt  | message: Str {
+  computed       | "INDIRECT and OFFSET choose their cells when they're calculated"
+  computed_range | "an end of a range is a name or is calculated"
+  spill          | "the size of a spilled range isn't in the export"
+  table_column   | "tables aren't in the export"
+  deleted        | "it refers to cells that were deleted"
+  unclosed       | "a quote or a bracket isn't closed"
+}
+
+pub data Formula {
+  references: List<Reference> = [],
+  // The text after the last reference.
+  ending: Text = "",
+  names: List<Name> = [],
+  doubts: List<Doubt> = [],
+}
+
+pub fn parse(source: Str) -> Formula {
+  var formula = Formula {}, scanner = scan.new(source), kept: Size = 0
+  while scanner.peek() is some(char) {
+    scope = read_scope(edit scanner)
+    start = scanner.offset()
+    if read_range(edit scanner, scope) is some((range, shape, joint)) {
+      formula.references.push(Reference {
+        slot: Slot { before: source[kept..start], scope, shape, joint },
+        range,
+      })
+
+      kept = scanner.offset()
+    } else if scanner.peek() is some(next) and is_word_char(next) {
+      formula.read_name(edit scanner, scope)
+    } else if scope is :own_sheet {
+      if read_symbol(edit scanner, char) is some(doubt) { formula.doubts.push_unique(doubt) }
+    }
+  }
+
+  formula.ending = source[kept..]
+  formula
+}
+
+// A number is a word too, so that the E5 of 1E5 isn't taken for a cell.
+fn is_word_char(char: Char) -> Bool {
+  char is 'A'..='Z' | 'a'..='z' | '0'..='9' | '_' | '.' | '$' | '\\' | '?' or Int(char) > 127
+}
+
+fn read_word(edit scanner: Scanner) -> Str { scanner.eat_chars_while(is_word_char) }
+
+// Whether a workbook could define this word, which rules out numbers, cells and truth values.
+pub fn is_name(word: Str) -> Bool {
+  word.get(0) is some(first)
+    and first is not '0'..='9' | '.'
+    and word.chars.all(is_word_char)
+    and address.parse_position(word) is none
+    and word.upper_ascii() is not "TRUE" | "FALSE"
+}
+
+// Reads the sheet in front of a reference or a name. If there isn't one, the scanner stays put.
+fn read_scope(edit scanner: Scanner) -> Scope {
+  var ahead = scanner
+  if ahead.eat("#REF!") and ahead.peek() is some(next) and is_word_char(next) {
+    scanner = ahead
+    return :deleted_sheet
+  }
+
+  ahead = scanner
+  if ahead.peek_byte() == '\'' {
+    if not skip_quoted(edit ahead, '\'') { return :own_sheet }
+  } else {
+    if ahead.peek_byte() == '[' and not skip_brackets(edit ahead) { return :own_sheet }
+
+    // In A1:Plan!B2 the colon joins two cells, but in Jan:Dec!B2 it joins two sheets.
+    if is_name(read_word(edit ahead)) and ahead.eat(":") { _ = read_word(edit ahead) }
+  }
+
+  sheets = address.unquote_sheet(ahead.text_since(scanner.offset()))
+  if sheets.is_empty() or not ahead.eat("!") { return :own_sheet }
+  scanner = ahead
+  if sheets.has('[') { return :other_workbook }
+  (first, last) = sheets.cut(':')
+  :sheets(first, last else first)
+}
+
+// Reads a cell or a range. If there isn't one, the scanner stays put.
+fn read_range(edit scanner: Scanner, scope: Scope) -> (Range, Shape, Text)? {
+  var ahead = scanner
+  first = try read_corner(edit ahead)
+  after_first = ahead
+  if ahead.eat(":") {
+    // The sheet may be repeated, as in Plan!A1:Plan!B2.
+    second_scope = read_scope(edit ahead)
+    joint: Text = ahead.text_since(after_first.offset())
+    if (second_scope is :own_sheet or second_scope == scope)
+        and read_corner(edit ahead) is some(second)
+        and reference.parse_range(first, second) is some((range, shape)) {
+      scanner = ahead
+      return (range, shape, joint)
+    }
+  }
+
+  cell = try reference.parse_cell(first)
+  scanner = after_first
+  (cell, :cell, "")
+}
+
+// Reads a word, unless it names a function such as LOG10, a table or a sheet.
+fn read_corner(edit scanner: Scanner) -> Str? {
+  word = read_word(edit scanner)
+  if scanner.peek() is some('(' | '[' | '!') { none } else { word }
+}
+
+fn Formula.read_name(edit self, edit scanner: Scanner, scope: Scope) {
+  word = read_word(edit scanner)
+  if scanner.peek_byte() == '[' { return }
+  is_call = scanner.peek_byte() == '('
+  if is_call and word.upper_ascii() is "INDIRECT" | "OFFSET" {
+    @doubts.push_unique(:computed)
+  } else if is_name(word) {
+    @names.push_unique(Name { scope, word, is_call })
+  }
+}
+
+const error_values = [
+  "#N/A", "#DIV/0!", "#VALUE!", "#NAME?", "#NUM!", "#NULL!", "#SPILL!", "#CALC!",
+]
+
+// Reads what starts with `char`, which isn't part of a word.
+fn read_symbol(edit scanner: Scanner, char: Char) -> Doubt? {
+  match char {
+    '"' | '\'' => if skip_quoted(edit scanner, if char == '"' { '"' } else { '\'' }) {
+      none
+    } else {
+      :unclosed
+    }
+    '[' => if skip_brackets(edit scanner) { :table_column } else { :unclosed }
+    '#' => {
+      if scanner.eat("#REF!") { return :deleted }
+      for value in error_values {
+        if scanner.eat(value) { return none }
+      }
+
+      _ = scanner.next()
+      :spill
+    }
+    else => {
+      _ = scanner.next()
+      if char == ':' { :computed_range } else { none }
+    }
+  }
+}
+
+// Skips text in quotes, in which a quote is written twice. Returns false if it isn't closed.
+fn skip_quoted(edit scanner: Scanner, quote: Ascii) -> Bool {
+  while scanner.peek_byte() == quote {
+    _ = scanner.next()
+    _ = scanner.eat_until(quote)
+    if scanner.next() is none { return false }
+  }
+
+  true
+}
+
+// Skips nested square brackets, in which ' escapes a character. Returns false if they aren't
+// closed.
+fn skip_brackets(edit scanner: Scanner) -> Bool {
+  var depth = 0
+  while scanner.next() is some(char) {
+    match char {
+      '[' => depth += 1
+      ']' => depth -= 1
+      '\'' => _ = scanner.next()
+      else => {}
+    }
+
+    if depth == 0 { return true }
+  }
+
+  false
+}
+
+// Returns what a spreadsheet would paste at `target`, if this formula were copied from `source`.
+pub fn Formula.pasted(self, source: Position, target: Position) -> Text {
+  var text = ""
+  for each in @references {
+    text.add(each.slot.before)
+    text.add(each.range.copied(source, target)?.text(each.slot.shape, each.slot.joint) else "#REF!")
+  }
+
+  text + @ending
+}
