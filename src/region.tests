@@ -1,0 +1,31 @@
+fn cell(text: Str) -> Region {
+  of_cell(Place { sheet: 0, position: address.parse_position(text) else panic("it's an address") })
+}
+
+fn region(text: Str) -> Region {
+  (first, last) = text.cut(':')
+  cell(first).including(cell(last else first))
+}
+
+fn merged(texts: Str) -> Text {
+  merge(texts.words().map(region)).map(each => each.text()).join(" ")
+}
+
+test "cells that fill a rectangle become one region" {
+  expect merged("C3 B2 B3 C2") == "B2:C3"
+  expect merged("A1:A1 A1:A2 A1:A3 A1:A2") == "A1:A3"
+  expect merged("") == ""
+}
+
+test "a hole or a ragged edge is kept" {
+  expect merged("A5 A1 A2 A4") == "A1:A2 A4:A5"
+  expect merged("A1 A2 B2") == "A1:A2 B2"
+}
+
+test "regions on different sheets stay apart" {
+  other = Region { ..region("A1"), sheet: 1 }
+  expect merge([other, region("A1")]) == [region("A1"), other]
+  expect not other.overlaps(region("A1"))
+}
+
+expect region("B1:C1048576").text() == "B:C" and region("A2:XFD5").text() == "2:5"
