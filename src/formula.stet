@@ -19,7 +19,7 @@ pub data Name { scope: Scope, word: Text, is_call: Bool }
 // A way in which a formula may read cells that its text doesn't give away.
 pub table Doubt  | message: Str {
   computed       | "INDIRECT and OFFSET choose their cells when they're calculated"
-  computed_range | "an end of a range is a name or is calculated"
+  computed_range | "a range ends at a name or a function, so all between its references counts as read"
   spill          | "the size of a spilled range isn't in the export"
   table_column   | "tables aren't in the export"
   deleted        | "it refers to cells that were deleted"

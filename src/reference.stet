@@ -147,3 +147,7 @@ pub fn Range.text(self, shape: Shape, joint: Str = ":") -> Text {
     :rows => "{top}{joint}{bottom}"
   }
 }
+
+pub fn Range.is_fixed(self) -> Bool {
+  @rows.start.is_fixed and @rows.end.is_fixed and @columns.start.is_fixed and @columns.end.is_fixed
+}

@@ -1,11 +1,15 @@
 // Reads the text export of a workbook. Each line has an address, a tab and the cell's contents.
 import unicode
 import ./address { Place }
+import ./formula { Formula }
 
-pub type Content = formula | number | text
+pub type Content = formula(Formula) | number | text
 
 // `source` is the contents as they were exported.
 pub data Cell { place: Place, content: Content, source: Text }
+
+// What a name stands for. `sheet` is none if the name belongs to the whole workbook.
+pub data Definition { sheet: Size?, source: Text }
 
 pub type Workbook {
   pub readonly sheets: List<Text> = [],
@@ -13,12 +17,13 @@ pub type Workbook {
   pub readonly cells: List<Cell> = [],
   sheet_numbers: Map<Text, Size> = Map(),
   cell_numbers: Map<Place, Size> = Map(),
+  names: Map<(Size?, Text), Definition> = Map(),
 }
 
 pub table Problem | message: LogLine {
   no_tab          | "expected an address, a tab and the cell's contents"
-  bad_address     | "expected an address such as Sheet1!B7 before the tab"
-  repeated        | "an earlier line has the same address"
+  bad_address     | "expected an address such as Sheet1!B7, or a name whose contents start with ="
+  repeated        | "an earlier line has the same address or name"
 }
 
 pub data BadLine { number: Int, problem: Problem }
@@ -46,7 +51,11 @@ pub fn parse(export_text: Str) -> Workbook {
   var book = Workbook {}, seen = Set<Place>()
   for entry in entries(export_text) {
     number = entry.number
-    place = book.add_address(entry.label) else fail BadLine { number, problem: :bad_address }
+    place = book.add_address(entry.label) else {
+      book.define(entry.label, entry.source) catch problem { fail BadLine { number, problem } }
+      continue
+    }
+
     if seen.has(place) { fail BadLine { number, problem: :repeated } }
     seen.add(place)
     if entry.source.is_blank() { continue }
@@ -63,6 +72,27 @@ fn Workbook.add_address(edit self, label: Str) -> Place? {
   (sheet_name, some(rest)) = label.cut_last('!') else return none
   position = try address.parse_position(rest)
   Place { sheet: try @add_sheet(address.unquote_sheet(sheet_name)), position }
+}
+
+// Defines a name such as Rate for the whole workbook, or one such as Plan!Rate for a sheet.
+fn Workbook.define(edit self, label: Str, source: Str) {
+  (before, after) = label.cut_last('!')
+  word = after else before
+  if not formula.is_name(word) or not source.starts_with("=") { fail Problem.bad_address }
+  var sheet: Size? = none
+  if after is not none {
+    sheet = @add_sheet(address.unquote_sheet(before)) else fail Problem.bad_address
+  }
+
+  key = (sheet, unicode.fold_simple(word))
+  if @names.has(key) { fail Problem.repeated }
+  @names[key] = Definition { sheet, source }
+}
+
+// A sheet's own name hides the workbook's.
+pub fn Workbook.find_name(self, sheet: Size?, word: Str) -> Definition? {
+  folded = unicode.fold_simple(word)
+  @names.get((sheet, folded)) else @names.get((none, folded))
 }
 
 fn Workbook.add_sheet(edit self, name: Str) -> Size? {
@@ -88,7 +118,7 @@ pub fn Workbook.place_text(self, place: Place) -> Text {
 
 fn content_of(source: Str) -> Content {
   if source.starts_with("=") or (source.starts_with("\{=") and source.ends_with("}")) {
-    :formula
+    :formula(formula.parse(source))
   } else if is_number(source.trim()) {
     :number
   } else {

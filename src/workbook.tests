@@ -35,9 +35,25 @@ test "a cell is found by its place" {
     is none
 }
 
-expect content_of(each("=A1", "=5", "\{=SUM(A1:A3*B1:B3)}")) == :formula
+expect content_of(each("=A1", "=5", "\{=SUM(A1:A3*B1:B3)}")) is :formula(_)
 
 expect content_of(each("5", "-0.5", "1e-3", "4.5%", "£1,200", "(300)", "2027-01-07", " 7 "))
   == :number
 
 expect content_of(each("Age", "inf", "NaN", "-", "'=A1", "'12", "Year 1", "#N/A")) == :text
+
+test "a name is defined for the workbook or for one sheet" {
+  book = parse("Rate\t=S!$A$1\nS!A1\t1\nT!rate\t=S!$A$2")
+  expect book.find_name(0, "RATE") == Definition { sheet: none, source: "=S!$A$1" }
+  expect book.find_name(1, "Rate") == Definition { sheet: 1, source: "=S!$A$2" }
+  expect book.find_name(0, "Other") is none and book.cells.size == 1
+}
+
+test "a name has to be a word that's defined once, by a formula" {
+  expect parse(each("Rate\t5", "A1\t=5", "my rate\t=5", "!Rate\t=5")) fails BadLine {
+    number: 1,
+    problem: :bad_address,
+  }
+
+  expect parse("Rate\t=1\nRATE\t=2") fails BadLine { number: 2, problem: :repeated }
+}

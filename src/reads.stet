@@ -1,0 +1,226 @@
+// Follows a formula's references and names to the cells that it reads.
+import ./address { Place }
+import ./formula { Doubt, Formula, Name, Reference, Scope }
+import ./reference { Range, Span }
+import ./region { Region, covers }
+import ./workbook { Cell, Definition, Workbook }
+
+// A reason why a formula may read more than was found.
+pub type Gap =
+  | doubt(Doubt)
+  | other_workbook
+  | missing_sheet(Text)
+  | unknown_name(Text)
+  | relative_name(Text)
+
+pub fn Gap.message(self) -> Text {
+  match self {
+    :doubt(doubt) => doubt.message
+    :other_workbook => "it reads another workbook"
+    :missing_sheet(name) => "the sheet {name} isn't in the export"
+    :unknown_name(word) => "the name {word} isn't in the export"
+    :relative_name(word) => "the name {word} has a reference that isn't fixed"
+  }
+}
+
+pub data Reads { regions: List<Region> = [], gaps: List<Gap> = [] }
+
+// Some neighboring sheets, including both ends.
+data Sheets { first: Size, last: Size }
+
+type Lookup = found(Sheets) | lost(Gap)
+
+fn look_up(book: Workbook, scope: Scope, own_sheet: Size) -> Lookup {
+  match scope {
+    :own_sheet => :found(Sheets { first: own_sheet, last: own_sheet })
+    :other_workbook => :lost(:other_workbook)
+    :deleted_sheet => :lost(:doubt(:deleted))
+    :sheets(first, last) => {
+      one = book.find_sheet(first) else return :lost(:missing_sheet(first))
+      other = book.find_sheet(last) else return :lost(:missing_sheet(last))
+      :found(Sheets { first: min(one, other), last: max(one, other) })
+    }
+  }
+}
+
+spec fn spans(span: Span, line: Int) -> Bool {
+  span.start.line <= line <= span.end.line or span.end.line <= line <= span.start.line
+}
+
+spec fn is_inside(range: Range, sheets: Sheets, place: Place) -> Bool {
+  sheets.first <= place.sheet <= sheets.last
+    and spans(range.rows, place.position.row)
+    and spans(range.columns, place.position.column)
+}
+
+// Whether `place` is inside the range that a formula on `own_sheet` refers to by `written`.
+pub spec fn refers_to(book: Workbook, written: Reference, own_sheet: Size, place: Place) -> Bool {
+  look_up(book, written.slot.scope, own_sheet) is :found(sheets)
+    and is_inside(written.range, sheets, place)
+}
+
+// Returns what a formula on `sheet` reads.
+pub fn follow(book: Workbook, written: Formula, sheet: Size) -> Reads {
+  claim every each in written.references {
+    every place: Place {
+      if refers_to(book, each, sheet, place) { covers(result.regions, place) }
+    }
+  }
+
+  var reads = follow_references(book, written.references, sheet)
+  for doubt in written.doubts { reads.gaps.push_unique(:doubt(doubt)) }
+  named = follow_names(book, written.names, sheet)
+  reads.regions.extend(named.regions)
+  for gap in named.gaps { reads.gaps.push_unique(gap) }
+  if reads.gaps.has(:doubt(:computed_range)) {
+    reads.regions.append(bounds_by_sheet(reads.regions))
+  }
+
+  reads
+}
+
+fn follow_references(book: Workbook, references: [Reference], own_sheet: Size) -> Reads {
+  claim every place: Place {
+    covers(result.regions, place)
+      == any each in references { refers_to(book, each, own_sheet, place) }
+  }
+
+  var reads = Reads {}
+  for at, each in references {
+    invariant every place: Place {
+      covers(reads.regions, place)
+        == any done in references[..at] { refers_to(book, done, own_sheet, place) }
+    }
+
+    match look_up(book, each.slot.scope, own_sheet) {
+      :found(sheets) => reads.regions.append(on_sheets(each.range, sheets))
+      :lost(gap) => reads.gaps.push_unique(gap)
+    }
+  }
+
+  reads
+}
+
+fn on_sheets(range: Range, sheets: Sheets) -> List<Region> {
+  claim every place: Place { covers(result, place) == is_inside(range, sheets, place) }
+
+  rows = region.between(range.rows.start.line, range.rows.end.line)
+  columns = region.between(range.columns.start.line, range.columns.end.line)
+  var regions = List<Region>()
+  for sheet in sheets.first..sheets.last + 1 {
+    invariant every place: Place {
+      covers(regions, place) == (is_inside(range, sheets, place) and place.sheet < sheet)
+    }
+
+    regions.push(Region { sheet, rows, columns })
+  }
+
+  regions
+}
+
+// Follows these names and the ones that they use. Each is followed once, so a circle of them ends.
+fn follow_names(book: Workbook, names: [Name], own_sheet: Size) -> Reads {
+  var reads = Reads {}, seen = Set<Definition>()
+  var waiting: List<(Name, Size?)> = names.map(name => (name, some(own_sheet)))
+  while waiting.pop() is some((name, home)) {
+    found = find_definition(book, name, home) catch gap {
+      reads.gaps.push(gap)
+      continue
+    }
+
+    definition = found else continue
+    if seen.has(definition) { continue }
+    seen.add(definition)
+
+    // An export doesn't say which cell a name's relative references start from.
+    written = formula.parse(definition.source)
+    if not written.references.all(each => each.range.is_fixed()) {
+      reads.gaps.push(:relative_name(name.word))
+    }
+
+    fixed =
+      follow_references(book, written.references.filter(each => each.range.is_fixed()), own_sheet)
+    reads.regions.extend(fixed.regions)
+    reads.gaps.extend(fixed.gaps)
+    for doubt in written.doubts { reads.gaps.push(:doubt(doubt)) }
+    for inner in written.names { waiting.push((inner, definition.sheet)) }
+  }
+
+  reads
+}
+
+// `home` is the sheet whose names are in sight. Returns none for a call of a built-in function.
+fn find_definition(book: Workbook, name: Name, home: Size?) -> Definition? {
+  sheet: Size? = match name.scope {
+    :own_sheet => home
+    :sheets(first, _) => book.find_sheet(first) else fail Gap.missing_sheet(first)
+    :other_workbook => fail Gap.other_workbook
+    :deleted_sheet => fail Gap.doubt(:deleted)
+  }
+
+  definition = book.find_name(sheet, name.word)
+  if definition is none and not name.is_call { fail Gap.unknown_name(name.word) }
+  definition
+}
+
+// A range such as A1:INDEX(C:C,n) lies somewhere between the references of its formula.
+fn bounds_by_sheet(regions: [Region]) -> List<Region> {
+  var bounds = Map<Size, Region>()
+  for each in regions {
+    bounds[each.sheet] = each.including(bounds.get(each.sheet) else each)
+  }
+
+  bounds.values()
+}
+
+// Returns what each of the workbook's cells reads.
+pub fn of_cells(book: Workbook) -> List<Reads> {
+  claim result.size == book.cells.size
+  claim every at, cell in book.cells { is_followed(book, cell, result[at]) }
+
+  var all_reads = List<Reads>()
+  for at, cell in book.cells {
+    invariant all_reads.size == at
+    invariant every done in 0..at { is_followed(book, book.cells[done], all_reads[done]) }
+
+    all_reads.push(
+      if cell.content is :formula(written) {
+        follow(book, written, cell.place.sheet)
+      } else {
+        Reads {}
+      }
+    )
+  }
+
+  all_reads
+}
+
+// Whether the cell has a formula with a reference to a range that `place` is inside.
+spec fn cell_refers_to(book: Workbook, cell: Cell, place: Place) -> Bool {
+  cell.content is :formula(written)
+    and any each in written.references { refers_to(book, each, cell.place.sheet, place) }
+}
+
+spec fn is_followed(book: Workbook, cell: Cell, reads: Reads) -> Bool {
+  every place: Place {
+    if cell_refers_to(book, cell, place) { covers(reads.regions, place) }
+  }
+}
+
+// Returns the cells that read `place`, which may be empty. `all_reads` comes from `of_cells`.
+pub fn dependents(all_reads: [Reads], place: Place) -> List<Size> {
+  claim every at, reads in all_reads { result.has(at) == covers(reads.regions, place) }
+
+  var readers = List<Size>()
+  for at, reads in all_reads {
+    if reads.regions.any(each => each.has(place)) { readers.push(at) }
+  }
+
+  readers
+}
+
+pub proof fn a_cell_in_a_range_lists_its_reader(book: Workbook, reader: Size, place: Place) {
+  require reader < book.cells.size and cell_refers_to(book, book.cells[reader], place)
+
+  claim if of_cells(book) returns all_reads { dependents(all_reads, place).has(reader) }
+}

@@ -1,0 +1,61 @@
+const sheets_and_names = """
+  Jan!A1\t1
+  Feb!A1\t1
+  Mar!A1\t1
+  Rate\t=Jan!$B$1
+  Feb!Rate\t=Feb!$B$2
+  Twice\t=Rate*2
+  Ping\t=Pong+Jan!$C$1
+  Pong\t=Ping+Jan!$C$2
+  Left\t=Jan!A1
+  Growing\t=OFFSET(Jan!$A$1,0,0,9)
+  Grow\t=LAMBDA(Jan!$D$1)
+  """
+
+// Follows a formula that's on the sheet Feb.
+fn followed(source: Str) -> Reads {
+  follow(workbook.parse(sheets_and_names), formula.parse(source), 1)
+}
+
+fn regions_of(source: Str) -> Text {
+  book = workbook.parse(sheets_and_names)
+  region.merge(followed(source).regions)
+    .map(each => "{book.sheets[each.sheet]}!{each.text()}")
+    .join(" ")
+}
+
+test "a reference is followed to its sheets" {
+  expect regions_of("=C5:A2+jan!B:B") == "Jan!B:B Feb!A2:C5"
+  expect regions_of(each("=SUM(Jan:Mar!B2)", "=SUM(Mar:Jan!B2)")) == "Jan!B2 Feb!B2 Mar!B2"
+}
+
+test "a name is followed to its cells" {
+  expect regions_of("=rate") == "Feb!B2"
+  expect regions_of(each("=Mar!Rate", "=Twice")) == "Jan!B1"
+  expect regions_of("=Ping") == "Jan!C1:C2"
+  expect regions_of("=Grow(1)") == "Jan!D1"
+  expect followed("=SUM(Rate,Ping)").gaps.is_empty()
+}
+
+test "a range with a calculated end reads all that it could" {
+  expect regions_of("=SUM(Rate:D9)").contains("Feb!B2:D9")
+  expect regions_of("=SUM(A1:INDEX(C1:C9,2))").contains("Feb!A1:C9")
+}
+
+test "what can't be followed is reported" {
+  expect followed("=Apr!A1+Apr!A2+Apr!Rate").gaps == [:missing_sheet("Apr")]
+  expect followed(each("=[Old.xlsx]Jan!A1", "=[1]!Rate")).gaps == [:other_workbook]
+  expect followed("=#REF!A1").gaps == [:doubt(:deleted)]
+  expect followed("=Nothing").gaps == [:unknown_name("Nothing")]
+  expect followed("=Left") == Reads { gaps: [:relative_name("Left")] }
+  expect followed("=Growing").gaps == [:doubt(:computed)]
+}
+
+test "a cell in a range lists the range's reader, even if it's empty" {
+  book = workbook.parse(
+    "S!A1\t1\nS!C1\t=SUM(A1:B9)\nS!C2\t=SUM(5:5)\nS!C3\t'=B5\nT!A1\t=S!B:B\nT!A2\t=B5"
+  )
+  place = Place { sheet: 0, position: address.Position { row: 5, column: 2 } }
+  expect dependents(of_cells(book), place).map(at => book.place_text(book.cells[at].place))
+    == ["S!C1", "S!C2", "T!A1"]
+}
