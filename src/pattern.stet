@@ -2,6 +2,7 @@
 import ./address { Position }
 import ./formula { Formula, Slot }
 import ./reference { Relative, range_copies }
+import ./workbook { Cell }
 
 pub data Pattern { references: List<(Slot, Relative)>, ending: Text }
 
@@ -29,4 +30,53 @@ pub proof fn only_copies_share_a_pattern(
   target: Position,
 ) {
   claim (of(from, source) == of(to, target)) == formula_copies(from, source, to, target)
+}
+
+// What sort of cell this is. A pattern is known by the index of the first cell that has it.
+pub type Kind = formula(Size) | number | text
+
+// Whether both cells have formulas, and copying the first to the second's position gives the
+// second.
+pub spec fn is_copy(from: Cell, to: Cell) -> Bool {
+  from.content is :formula(one)
+    and to.content is :formula(other)
+    and formula_copies(one, from.place.position, other, to.place.position)
+}
+
+spec fn has_pattern(cells: [Cell], at: Int, wanted: Pattern) -> Bool {
+  0 <= at < cells.size
+    and cells[at].content is :formula(written)
+    and of(written, cells[at].place.position) == wanted
+}
+
+spec fn is_kind_of(cells: [Cell], at: Int, kind: Kind) -> Bool {
+  match cells[at].content {
+    :formula(written) =>
+      kind is :formula(first) and has_pattern(cells, first, of(written, cells[at].place.position))
+    :number => kind is :number
+    :text => kind is :text
+  }
+}
+
+pub fn kinds_of(cells: [Cell]) -> List<Kind> {
+  claim result.size == cells.size
+  claim every one in 0..cells.size, other in 0..cells.size {
+    if cells[one].content is :formula(_) and result[one] == result[other] {
+      is_copy(cells[one], cells[other])
+    }
+  }
+
+  var kinds = List<Kind>(), firsts = Map<Pattern, Size>()
+  for at, cell in cells {
+    invariant kinds.size == at and every done in 0..at { is_kind_of(cells, done, kinds[done]) }
+    invariant every known, first in firsts { has_pattern(cells, first, known) }
+
+    kinds.push(match cell.content {
+      :formula(written) => :formula(firsts.get_or_insert(of(written, cell.place.position), at))
+      :number => :number
+      :text => :text
+    })
+  }
+
+  kinds
 }

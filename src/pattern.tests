@@ -1,3 +1,5 @@
+import ./workbook
+
 fn pattern_at(cell: Str, source: Str) -> Pattern {
   of(formula.parse(source), address.parse_position(cell) else panic("it's an address"))
 }
@@ -71,4 +73,9 @@ test "patterns are equal just when the model's copy has the other's text" (
   first = of(formula.parse(text_after_copying(terms, 0, 0)), Position { row: 3, column: 3 })
   second = of(formula.parse(other), Position { row: 3 + down, column: 3 + right })
   expect (first == second) == (text_after_copying(terms, down, right) == other)
+}
+
+test "cells with one pattern are of one kind" {
+  book = workbook.parse("S!A1\tAge\nS!A2\t=A1\nS!A3\t=A1\nS!A4\t=A3\nS!A5\t7")
+  expect kinds_of(book.cells) == [:text, :formula(1), :formula(2), :formula(1), :number]
 }

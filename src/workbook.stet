@@ -1,6 +1,6 @@
 // Reads the text export of a workbook. Each line has an address, a tab and the cell's contents.
 import unicode
-import ./address { Place }
+import ./address { Line, Place, Position }
 import ./formula { Formula }
 
 pub type Content = formula(Formula) | number | text
@@ -111,6 +111,18 @@ pub fn Workbook.find_sheet(self, name: Str) -> Size? {
 
 // Returns the index in `cells` of the cell at this place, or none if it's empty.
 pub fn Workbook.find_cell(self, place: Place) -> Size? { @cell_numbers.get(place) }
+
+// Returns the cell that's so many rows down and columns to the right of another, if there is one.
+pub fn Workbook.find_neighbor(self, cell: Size, down: Int, right: Int) -> Size? {
+  Place { sheet, position } = @cells[cell].place
+  @find_cell(Place {
+    sheet,
+    position: Position {
+      row: try Line.of(position.row + down),
+      column: try Line.of(position.column + right),
+    },
+  })
+}
 
 pub fn Workbook.place_text(self, place: Place) -> Text {
   "{@sheets[place.sheet]}!{place.position.text()}"

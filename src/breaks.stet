@@ -1,0 +1,132 @@
+// Finds the cells that break a pattern, by looking along each column and each row.
+import ./address { Line, Place, Position }
+import ./pattern { Kind }
+import ./workbook { Workbook }
+
+// Copies have to outnumber the cells that break their pattern by more than this many to one.
+const majority = 2
+
+// `host` is one of the copies whose pattern is broken.
+pub data Break { host: Size }
+
+pub data Survey {
+  // An entry for each of the workbook's cells.
+  breaks: List<Break?>,
+  // Pairs of copies that have only breaks between them.
+  bridges: List<(Size, Size)> = [],
+}
+
+type Direction = down | across
+
+// Cells of one kind that follow each other in a line. `start` and `end` are indexes into the line.
+data Run { kind: Kind, start: Size, end: Size }
+
+fn Run.size(self) -> Int { @end - @start }
+
+// Cells that follow each other down a column or along a row, with no empty one between them.
+data Strip { direction: Direction, cells: List<Size>, runs: List<Run> }
+
+// Two runs of one pattern, by their indexes, and how many copies speak for it.
+data Flanks { before: Size, after: Size, copies: Int }
+
+pub fn survey(book: Workbook, kinds: [Kind]) -> Survey {
+  var found = Survey { breaks: List.filled(kinds.size, none) }
+  for direction in Direction.all {
+    for cells in unbroken_lines(book, direction) {
+      found.add_strip(book, kinds, Strip { direction, cells, runs: runs_of(cells, kinds) })
+    }
+  }
+
+  found
+}
+
+// Returns the line that a place is on, and how far along it.
+fn Direction.locate(self, place: Place) -> (Size, Line, Line) {
+  Position { row, column } = place.position
+  if self is :down { (place.sheet, column, row) } else { (place.sheet, row, column) }
+}
+
+fn unbroken_lines(book: Workbook, direction: Direction) -> List<List<Size>> {
+  var order = List.filled_by(book.cells.size, at => (direction.locate(book.cells[at].place), at))
+  order.sort()
+  var lines = List<List<Size>>(), expected: (Size, Int, Int)? = none
+  for ((sheet, line, along), cell) in order {
+    if expected != (sheet, line, along) { lines.push([]) }
+    lines[lines.size - 1].push(cell)
+    expected = (sheet, line, along + 1)
+  }
+
+  lines
+}
+
+fn runs_of(cells: [Size], kinds: [Kind]) -> List<Run> {
+  var runs = List<Run>()
+  for at, cell in cells {
+    if runs.last()?.kind == kinds[cell] {
+      runs[runs.size - 1].end = at + 1
+    } else {
+      runs.push(Run { kind: kinds[cell], start: at, end: at + 1 })
+    }
+  }
+
+  runs
+}
+
+// Returns the kinds of the two cells beside this one, in the lines on either side.
+fn beside(book: Workbook, kinds: [Kind], direction: Direction, cell: Size) -> List<Kind?> {
+  [-1, 1].map(side => {
+    (down, right) = if direction is :down { (0, side) } else { (side, 0) }
+    kinds[try book.find_neighbor(cell, down, right)]
+  })
+}
+
+// Returns each pair of runs of one pattern that's only briefly interrupted.
+fn Strip.interruptions(self, book: Workbook, kinds: [Kind]) -> List<Flanks> {
+  // For each pattern, its latest run, and that run's copies plus any to spare from earlier ones.
+  var latest = Map<Kind, (Size, Int)>(), found = List<Flanks>()
+  for after, run in @runs {
+    if run.kind is not :formula(_) { continue }
+    var spare = 0
+    if latest.get(run.kind) is some((before, earlier_copies)) {
+      gap = run.start - @runs[before].end
+      copies = earlier_copies + run.size()
+
+      // One cell between two is a break too, unless it's part of a line of its own.
+      first = @cells[run.start - 1]
+      if copies > majority * gap
+          or (gap == 1 and not beside(book, kinds, @direction, first).has(kinds[first])) {
+        found.push(Flanks { before, after, copies })
+        spare = max(earlier_copies - majority * gap, 0)
+      }
+    }
+
+    latest[run.kind] = (after, run.size() + spare)
+  }
+
+  found
+}
+
+type Role = unclaimed | host | intruder
+
+fn Survey.add_strip(edit self, book: Workbook, kinds: [Kind], strip: Strip) {
+  var roles = List.filled(strip.runs.size, Role.unclaimed)
+
+  // The larger pattern goes first, so that a good cell between two odd ones isn't blamed.
+  for Flanks { before, after, .. } in strip.interruptions(book, kinds)
+      .sorted_by(each => -each.copies) {
+    if roles[before] is :intruder or roles[after] is :intruder { continue }
+    (roles[before], roles[after]) = (:host, :host)
+    host = strip.cells[strip.runs[before].end - 1]
+    @bridges.push((host, strip.cells[strip.runs[after].start]))
+    for between in before + 1..after {
+      roles[between] = :intruder
+      @mark(strip, strip.runs[between], Break { host })
+    }
+  }
+}
+
+fn Survey.mark(edit self, strip: Strip, run: Run, found: Break) {
+  for cell in strip.cells[run.start..run.end] {
+    if @breaks[cell] is none { @breaks[cell] = found }
+  }
+}

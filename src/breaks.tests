@@ -1,0 +1,58 @@
+import ./sketch
+
+// Redraws a sketch with ! for each break.
+fn marked(drawing: Str) -> Text {
+  book = sketch.book_of(drawing)
+  breaks = survey(book, pattern.kinds_of(book.cells)).breaks
+  sketch.redrawn(drawing, (cell, symbol) => if breaks[cell] is none { symbol } else { '!' })
+}
+
+// Rows and columns are treated alike, so each case is tried both ways.
+fn check(drawing: Str, expected: Str) {
+  expect marked(drawing) == expected
+  expect marked(sketch.turned(drawing)) == sketch.turned(expected)
+}
+
+test "a typed number, typed text or an odd formula among copies is a break" {
+  check("AA5AA", "AA!AA")
+  check("AAQAA", "AA!AA")
+  check("AAtAA", "AA!AA")
+  check("A5A", "A!A")
+  check("AAA5QAA", "AAA!!AA")
+  check("AAA A5A AAA", "AAA A!A AAA")
+}
+
+test "a whole row of a block that's typed over is found" {
+  check("AAA AAA 555 AAA", "AAA AAA !!! AAA")
+}
+
+test "uniform blocks and neighboring tables have no breaks" {
+  drawing = each("AAA AAA", "5AB 5AB 5AB", "AAABBB", "AA555AA", "AAA.5.AAA", "55Q55")
+  check(drawing, drawing)
+}
+
+test "columns that take turns aren't breaks in each other" { check("A5ABA A5ABA", "A5ABA A5ABA") }
+
+test "a good cell between two odd ones isn't blamed" {
+  check("AAAQAQAAA", "AAA!A!AAA")
+  check("AAAAAAAAAAAA55A55A55AAAA", "AAAAAAAAAAAA!!A!!A!!AAAA")
+}
+
+test "a pattern that's common elsewhere is still a break" {
+  check("AABAA.BBBBBBBB", "AA!AA.BBBBBBBB")
+}
+
+type Symbol = Int where 0 <= it <= 4
+
+test "one stray cell with two copies on each side is listed, whatever else is in its row" (
+  before: List<Symbol>,
+  after: List<Symbol>,
+  is_typed: Bool,
+) {
+  (left, right) = (
+    before.map(symbol => "AB5t."[symbol..symbol + 1]).join(""),
+    after.map(symbol => "AB5t."[symbol..symbol + 1]).join(""),
+  )
+  stray = if is_typed { "7" } else { "Q" }
+  expect marked("{left}AA{stray}AA{right}")[left.size + 2] == '!'
+}
