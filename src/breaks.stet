@@ -6,8 +6,11 @@ import ./workbook { Workbook }
 // Copies have to outnumber the cells that break their pattern by more than this many to one.
 const majority = 2
 
+// Whether the copies go on past the break, or end at it.
+pub type Setting = inside | edge
+
 // `host` is one of the copies whose pattern is broken.
-pub data Break { host: Size }
+pub data Break { host: Size, setting: Setting }
 
 pub data Survey {
   // An entry for each of the workbook's cells.
@@ -111,22 +114,64 @@ type Role = unclaimed | host | intruder
 fn Survey.add_strip(edit self, book: Workbook, kinds: [Kind], strip: Strip) {
   var roles = List.filled(strip.runs.size, Role.unclaimed)
 
+  // How many copies each run has, along with those that it's bridged to.
+  var sizes = strip.runs.map(run => run.size())
+
   // The larger pattern goes first, so that a good cell between two odd ones isn't blamed.
-  for Flanks { before, after, .. } in strip.interruptions(book, kinds)
+  for Flanks { before, after, copies } in strip.interruptions(book, kinds)
       .sorted_by(each => -each.copies) {
     if roles[before] is :intruder or roles[after] is :intruder { continue }
     (roles[before], roles[after]) = (:host, :host)
+    for flank in [before, after] { sizes[flank] = max(sizes[flank], copies) }
     host = strip.cells[strip.runs[before].end - 1]
     @bridges.push((host, strip.cells[strip.runs[after].start]))
     for between in before + 1..after {
       roles[between] = :intruder
-      @mark(strip, strip.runs[between], Break { host })
+      @mark(strip, strip.runs[between], Break { host, setting: :inside })
+    }
+  }
+
+  for at in 1..strip.runs.size {
+    for (own, odd) in [(at - 1, at), (at, at - 1)] {
+      if roles[own] is :intruder or roles[odd] is not :unclaimed { continue }
+      if strip.frays(book, kinds, strip.runs[own], sizes[own], strip.runs[odd]) {
+        @mark(strip, strip.runs[odd], Break {
+          host: strip.cells[strip.runs[own].start],
+          setting: :edge,
+        })
+      }
     }
   }
 }
 
+// Whether `odd`, which is next to `run`, looks like the end of that run gone wrong. It may rightly
+// differ, as an opening balance or a total does, so this goes by the lines on either side.
+fn Strip.frays(self, book: Workbook, kinds: [Kind], run: Run, copies: Int, odd: Run) -> Bool {
+  if run.kind is not :formula(_) or odd.kind is :text or copies <= majority * odd.size() {
+    return false
+  }
+
+  is_after = odd.start == run.end
+  if is_after and odd.kind is :number { return true }
+
+  (last_copy, first_odd) = if is_after {
+    (run.end - 1, odd.start)
+  } else {
+    (run.start, odd.end - 1)
+  }
+
+  by_copy = beside(book, kinds, @direction, @cells[last_copy])
+  by_odd = beside(book, kinds, @direction, @cells[first_odd])
+  carries_on = [0, 1].any(
+    side => by_copy[side] == by_odd[side] and by_odd[side] is some(:formula(_) | :number)
+  )
+  changes_alike = [0, 1].any(side => by_copy[side] == run.kind and by_odd[side] == odd.kind)
+  carries_on and not changes_alike
+}
+
 fn Survey.mark(edit self, strip: Strip, run: Run, found: Break) {
   for cell in strip.cells[run.start..run.end] {
-    if @breaks[cell] is none { @breaks[cell] = found }
+    is_clearer = @breaks[cell]?.setting == :edge and found.setting is :inside
+    if @breaks[cell] is none or is_clearer { @breaks[cell] = found }
   }
 }

@@ -1,10 +1,14 @@
 import ./sketch
 
-// Redraws a sketch with ! for each break.
+// Redraws a sketch with ! for each break inside a run, and ? for each at an edge.
 fn marked(drawing: Str) -> Text {
   book = sketch.book_of(drawing)
   breaks = survey(book, pattern.kinds_of(book.cells)).breaks
-  sketch.redrawn(drawing, (cell, symbol) => if breaks[cell] is none { symbol } else { '!' })
+  sketch.redrawn(drawing, (cell, symbol) => match breaks[cell]?.setting {
+    none => symbol
+    some(:inside) => '!'
+    some(:edge) => '?'
+  })
 }
 
 // Rows and columns are treated alike, so each case is tried both ways.
@@ -40,6 +44,27 @@ test "a good cell between two odd ones isn't blamed" {
 
 test "a pattern that's common elsewhere is still a break" {
   check("AABAA.BBBBBBBB", "AA!AA.BBBBBBBB")
+}
+
+test "a number typed after the last copy is a break at the edge" {
+  check("AAA5", "AAA?")
+  check("AAAAA55 BBBBB55", "AAAAA?? BBBBB??")
+  check("AAAA5A5", "AAAA!A?")
+}
+
+test "an end that differs is a break if the line beside it carries on" {
+  check("AAAQ 5555", "AAA? 5555")
+  check("5AAA BBBB", "?AAA BBBB")
+  check("AAAAAAAQQ BBBBBBBBB", "AAAAAAA?? BBBBBBBBB")
+}
+
+test "headings, starting values and totals aren't breaks" {
+  drawing = each("tAAAt", "5AAA", "5AAA 5AAA", "AAAQ", "AAAQ BBBQ", "AAAQ AAAQ TTTT")
+  check(drawing, drawing)
+}
+
+test "a break that's at an edge one way and inside the other counts as inside" {
+  check("AAAA AAA5 AAAA", "AAAA AAA! AAAA")
 }
 
 type Symbol = Int where 0 <= it <= 4
