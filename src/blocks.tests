@@ -1,0 +1,44 @@
+import ./sketch
+
+fn blocks_of(book: Workbook) -> Partition { group(book, headings.labels_of(book)).blocks }
+
+// Redraws a sketch with a letter for each block.
+fn lettered(drawing: Str) -> Text {
+  blocks = blocks_of(sketch.book_of(drawing))
+  sketch.redrawn(drawing, (cell, _) => Char(u8(Int('a') + blocks.group_of[cell])))
+}
+
+test "copies that touch are one block, whatever its shape" {
+  expect lettered("AAB AAB AAB") == "aab aab aab"
+  expect lettered("..A .AA AAA") == "..a .aa aaa"
+}
+
+test "copies that are apart are separate blocks" {
+  expect lettered("AA.AA") == "aa.bb"
+  expect lettered("ABA ABA") == "abc abc"
+}
+
+test "a block carries on past a break, which is a block of its own" {
+  expect lettered("AA5AAQAA") == "aabaacaa"
+  expect lettered("A A 5 A A") == "a a b a a"
+}
+
+test "a number that's typed over a formula doesn't join the data beside it" {
+  expect lettered("5A 5A 55 5A 5A") == "ab ab ac ab ab"
+}
+
+test "numbers are one block for each heading" {
+  expect lettered("tt 55 55") == "ab cd cd"
+  expect lettered("55 55") == "aa aa"
+}
+
+test "a number that formulas pick out is a block of its own" {
+  book = workbook.parse(
+    "S!A1\t1\nS!A2\t2\nS!A3\t3\nS!A4\t4\nS!A5\t5\nS!C1\t=$A$1*Rate+A4\nRate\t=S!$A$2"
+  )
+  expect blocks_of(book).groups == [[0], [1], [2], [3, 4, 5]]
+}
+
+test "a block stays on one sheet" {
+  expect blocks_of(workbook.parse("S!A1\t=1\nT!A2\t=1")).groups == [[0], [1]]
+}
