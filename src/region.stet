@@ -123,3 +123,25 @@ pub fn Region.text(self) -> Text {
     "{left}{@rows.first}:{right}{@rows.last}"
   }
 }
+
+// Returns the smallest region that holds all of these, which are on one sheet.
+pub fn bounds(regions: [Region]) -> Region {
+  require not regions.is_empty()
+
+  var whole = regions[0]
+  for each in regions { whole = whole.including(each) }
+  whole
+}
+
+// Whether some cell is in both lists.
+pub fn share_a_cell(one: [Region], other: [Region]) -> Bool {
+  claim result == any place: Place { covers(one, place) and covers(other, place) }
+
+  prove every a in one, b in other {
+    a.overlaps(b) == any place: Place { a.has(place) and b.has(place) }
+  } by {
+    overlapping_is_sharing_a_cell(a, b)
+  }
+
+  one.any(a => other.any(b => a.overlaps(b)))
+}

@@ -1,0 +1,66 @@
+// Which blocks read which. Links are found when they're asked for, since a few wide ranges can make
+// far more of them than there are cells.
+import ./address { Place }
+import ./reads { Reads }
+import ./region { Region, covers }
+import ./workbook { Cell }
+
+// The cells that a block is made of, and the cells that it reads.
+pub data Footprint { parts: List<Region>, reads: List<Region> }
+
+// `members` are the indexes of the block's cells.
+pub fn footprint(cells: [Cell], all_reads: [Reads], members: [Size]) -> Footprint {
+  require every member in members { member < cells.size and member < all_reads.size }
+  claim every place: Place {
+    covers(result.parts, place) == any member in members { cells[member].place == place }
+  }
+
+  claim every place: Place {
+    covers(result.reads, place)
+      == any member in members { covers(all_reads[member].regions, place) }
+  }
+
+  var parts = List<Region>(), regions = List<Region>()
+  for at, member in members {
+    invariant every place: Place {
+      covers(parts, place) == any done in members[..at] { cells[done].place == place }
+    }
+
+    invariant every place: Place {
+      covers(regions, place) == any done in members[..at] { covers(all_reads[done].regions, place) }
+    }
+
+    parts.push(region.of_cell(cells[member].place))
+    regions.extend(all_reads[member].regions)
+  }
+
+  Footprint { parts: region.merge(parts), reads: region.merge(regions) }
+}
+
+spec fn reads_from(reader: Footprint, source: Footprint) -> Bool {
+  any place: Place { covers(reader.reads, place) and covers(source.parts, place) }
+}
+
+// Returns the blocks that this one reads, which includes itself if its cells read each other.
+pub fn sources(blocks: [Footprint], reader: Footprint) -> List<Size> {
+  claim every at, source in blocks { result.has(at) == reads_from(reader, source) }
+
+  var found = List<Size>()
+  for at, source in blocks {
+    if region.share_a_cell(reader.reads, source.parts) { found.push(at) }
+  }
+
+  found
+}
+
+// Returns the blocks that this one feeds.
+pub fn readers(blocks: [Footprint], source: Footprint) -> List<Size> {
+  claim every at, reader in blocks { result.has(at) == reads_from(reader, source) }
+
+  var found = List<Size>()
+  for at, reader in blocks {
+    if region.share_a_cell(source.parts, reader.reads) { found.push(at) }
+  }
+
+  found
+}
