@@ -1,5 +1,6 @@
 // Finds the text that labels each cell: the nearest above it, and the nearest to its left.
 import ./address { Line }
+import ./region { Region }
 import ./workbook { Workbook }
 
 // These are indexes of text cells.
@@ -16,4 +17,24 @@ pub fn labels_of(book: Workbook) -> List<Labels> {
   }
 
   labels
+}
+
+// Returns the headings of a block, with the one that describes it best first. A block in one column
+// takes that column's heading, and not the label of each row that it crosses.
+pub fn of_block(book: Workbook, labels: [Labels], cells: [Size], bounds: Region) -> List<Text> {
+  first = cells[0]
+  if book.cells[first].content is :text { return [book.cells[first].source] }
+
+  above = texts(book, cells.filter_map(cell => labels[cell].above))
+  left = texts(book, cells.filter_map(cell => labels[cell].left))
+  (height, width) = (bounds.rows.size(), bounds.columns.size())
+  if width == 1 and height > 1 and not above.is_empty() { return above }
+  if height == 1 and width > 1 and not left.is_empty() { return left }
+
+  is_next_to_label = labels[first].left is some(label) and book.find_neighbor(first, 0, -1) == label
+  if width > height or (width == height and is_next_to_label) { left + above } else { above + left }
+}
+
+fn texts(book: Workbook, cells: [Size]) -> List<Text> {
+  Set.of(cells).map(cell => Text(book.cells[cell].source.trim()))
 }

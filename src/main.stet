@@ -6,8 +6,9 @@ import io
 import screen_io { ScreenIo }
 import terminal
 import extra/term_ui as ui
+import ./model { Model }
 import ./view
-import ./workbook { Workbook }
+import ./workbook
 
 // Explores the formulas of a workbook. Each line of FILE has an address such as Sheet1!B7, a tab
 // and that cell's contents.
@@ -19,11 +20,11 @@ Options is cli.Cli { file as "FILE" }
 const time_to_stop = 5s
 
 // Takes over the terminal, runs the view until it ends, and then puts the terminal back.
-fn run_on_screen(book: Workbook) -> ui.Ending {
+fn run_on_screen(model: Model) -> ui.Ending {
   var selected: Size = 0
   (ending, received) = terminal.full_screen(time_to_stop, screen => with ScreenIo = screen.io() {
     ui.run(edit selected, (edit draft, edit provider) => with ui.View = edit provider {
-      view.show(book, edit draft)
+      view.show(model, edit draft)
     })
   })
 
@@ -42,7 +43,7 @@ fn main() -> u8 {
     return io.report(1, "formula-explorer: line {line.number}: {line.problem.message}")
   }
 
-  ending = run_on_screen(book) catch e {
+  ending = run_on_screen(Model(book)) catch e {
     return io.report(1, "formula-explorer: can't use the terminal: {e}")
   }
 

@@ -1,0 +1,68 @@
+// All that's worked out about a workbook when it's opened. None of it changes afterwards.
+import text_search
+import ./blocks
+import ./breaks { Break }
+import ./headings
+import ./links { Footprint }
+import ./partition { Partition }
+import ./reads { Reads }
+import ./region { Region }
+import ./workbook { Cell, Workbook }
+
+pub data Block {
+  // The index of its first cell in reading order, which stands for them all.
+  first: Size,
+  cell_count: Size,
+  bounds: Region,
+  headings: List<Text>,
+  // The headings as `text_search.fold` leaves them, one on each line.
+  search_text: Text,
+}
+
+pub type Model {
+  pub readonly book: Workbook,
+  // These two have an entry for each cell.
+  pub readonly all_reads: List<Reads>,
+  pub readonly breaks: List<Break?>,
+  pub readonly partition: Partition,
+  // These two have an entry for each block.
+  pub readonly blocks: List<Block>,
+  pub readonly footprints: List<Footprint>,
+}
+
+pub fn Model.new(take book: Workbook) -> Model {
+  labels = headings.labels_of(book)
+  all_reads = reads.of_cells(book)
+  grouping = blocks.group(book, labels)
+  groups = grouping.blocks.groups
+  footprints = groups.map(members => links.footprint(book.cells, all_reads, members))
+  summaries = List.filled_by(groups.size, block => {
+    members = groups[block]
+    bounds = region.bounds(footprints[block].parts)
+    titles = headings.of_block(book, labels, members, bounds)
+    Block {
+      first: members[0],
+      cell_count: members.size,
+      bounds,
+      headings: titles,
+      search_text: text_search.fold(titles.join("\n")),
+    }
+  })
+
+  Model {
+    book,
+    all_reads,
+    breaks: grouping.breaks,
+    partition: grouping.blocks,
+    blocks: summaries,
+    footprints,
+  }
+}
+
+pub fn Model.first_cell(self, block: Size) -> read Cell { @book.cells[@blocks[block].first] }
+
+pub fn Model.has_formulas(self, block: Size) -> Bool { @first_cell(block).content is :formula(_) }
+
+pub fn Model.region_text(self, cells: Region) -> Text {
+  "{@book.sheets[cells.sheet]}!{cells.text()}"
+}
