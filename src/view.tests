@@ -3,16 +3,53 @@ import ./workbook
 
 const pension: [u8] = embed "../examples/pension.txt"
 
-fn pension_model() -> Model {
-  Model(workbook.parse(pension.utf8() else panic("the example is text")))
+const down = "\x1b[B"
+const escape = "\x1b"
+
+fn model_of(export_text: [u8]) -> Model {
+  Model(workbook.parse(export_text.utf8() else panic("an export is text")))
 }
 
+fn frame_after(export_text: [u8], keys: Str, size: (Int, Int) = (100, 40)) -> tui.Frame {
+  model = model_of(export_text)
+  var screen = Screen(model), session = ui.Session.new(size)
+  session.send_keys(keys, uses_alt: false)
+  session.render((edit provider) => with ui.View = edit provider { show(model, edit screen) })
+}
+
+// Each run of spaces becomes one, so that the tests don't depend on the widths of columns.
+fn squeezed(text: Str) -> Text {
+  text.lines().map(line => line.words().list().join(" ")).join("\n")
+}
+
+// The text on the screen after these keys are typed into the example workbook.
+fn shown(keys: Str) -> Text { squeezed(frame_after(pension, keys).text()) }
+
+fn selection(keys: Str) -> Text { squeezed(ui.highlighted_text(frame_after(pension, keys))) }
+
 test "copies are listed as one block, with their heading" {
-  model = pension_model()
-  var selected: Size = 0, session = ui.Session.new((100, 40))
-  frame =
-    session.render((edit provider) => with ui.View = edit provider { show(model, edit selected) })
-  expect frame.text()
-    .lines()
-    .any(line => line.words().list().first_items(4) == ["Members!F2:F11", "9", "Final", "salary"])
+  expect shown("").contains("9 blocks")
+  expect shown("").contains("Members!F2:F11 9 Final salary =C2*(1+Assumptions!$B$3)^E2")
+}
+
+test "/ filters by heading as it's typed, and Esc clears that" {
+  expect shown("/SAL fin").contains(`1 block under "SAL fin"`)
+  expect selection("/liab\r{down}").starts_with("Summary!B2")
+  expect shown("/q").contains("0 blocks")
+  expect shown(each("/liab{escape}", "/liab\r{escape}")).contains("9 blocks")
+}
+
+test "s filters by sheet" {
+  expect shown("s{down.repeat(4)}\r").contains("3 blocks on Summary")
+  expect shown("s{down.repeat(4)}\r/liab\r").contains(`1 block on Summary under "liab"`)
+  expect shown("s{down}{escape}").contains("9 blocks")
+}
+
+test "the selection stays on its block when the filter changes" {
+  expect selection("{down}{down}/sal\r{escape}").starts_with("Members!F2:F11")
+}
+
+test "t adds the blocks of typed cells" {
+  expect shown("t").contains("Members!C2:C11 10 Salary 52000")
+    and not shown("tt").contains("Members!C2:C11 10")
 }
