@@ -2,6 +2,8 @@
 import extra/term_ui as ui
 import extra/tui { Style }
 import ./app { App, Filter }
+import ./wording { one_line }
+import ./details
 import ./model { Model }
 
 // What the program is asking for, if anything.
@@ -14,6 +16,7 @@ pub fn Screen.new(model: Model) -> Screen { Screen { app: App(model) } }
 // This runs several times for each key, so the state changes only in handlers and selections.
 pub fn show(model: Model, edit screen: Screen) {
   ui.panel(list_title(model, screen.app), height: :fill, () => block_list(model, edit screen.app))
+  details.show(model, edit screen.app)
   if screen.prompt is :heading {
     heading_prompt(model, edit screen)
   } else {
@@ -25,6 +28,11 @@ pub fn show(model: Model, edit screen: Screen) {
 
 fn shortcuts(model: Model, edit screen: Screen) {
   filter = screen.app.here.filter
+  if not screen.app.trail.is_empty() and ui.is_pressed(:backspace, help: "back") {
+    screen.app.step_back(model)
+    ui.focus("list")
+  }
+
   if ui.is_pressed(:char('/'), help: "heading") { screen.prompt = :heading }
   if ui.is_pressed(:char('s'), help: "sheet") {
     screen.prompt = :sheet(filter.sheet.map(sheet => Size(sheet + 1)) else 0)
@@ -105,7 +113,7 @@ fn block_list(model: Model, edit app: App) {
     app.here.selected,
     (at, column) => block_cell(model, app.rows[at], column),
   )
-  app.select(row)
+  app.select(model, row)
 }
 
 fn block_cell(model: Model, number: Size, column: Size) {
@@ -114,9 +122,7 @@ fn block_cell(model: Model, number: Size, column: Size) {
   match column {
     0 => ui.label(model.region_text(block.bounds), style: style)
     1 => ui.label(block.cell_count.with_commas(), style: style, align: :right)
-    2 => ui.label(one_line(block.headings.first() else ""), style: style)
+    2 => ui.label(wording.heading(model, number), style: style)
     else => ui.label(one_line(model.first_cell(number).source), style: style)
   }
 }
-
-fn one_line(text: Str) -> Text { text.replace("\n", " ") }

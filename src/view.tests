@@ -53,3 +53,36 @@ test "t adds the blocks of typed cells" {
   expect shown("t").contains("Members!C2:C11 10 Salary 52000")
     and not shown("tt").contains("Members!C2:C11 10")
 }
+
+const backspace = "\x7f"
+
+test "a block lists what it reads and feeds" {
+  screen = shown("/final\r")
+  expect screen.contains("Members!F2:F11 9 formulas Final salary")
+  expect screen.contains("Reads 3") and screen.contains("Feeds 2")
+  for link in [
+    "Assumptions!B3 Salary growth",
+    "Members!C2:C11 Salary",
+    "Members!G2:G11 Pension",
+    "Members!G8 Pension",
+  ] {
+    expect screen.contains(link)
+  }
+}
+
+test "she steps past the filter to what a block reads, and on to what that feeds" {
+  expect selection("/final\rr\r") == "Assumptions!B3 1 Salary growth 3.0%"
+  expect selection("/final\rr\rf\rf{down}\r").starts_with("Members!G8")
+}
+
+test "Backspace retraces her steps" {
+  expect selection("/final\rr\rf\rf\r{backspace.repeat(2)}").starts_with("Assumptions!B3")
+  expect selection("/final\rr\r{backspace.repeat(5)}").starts_with("Members!F2:F11")
+  expect shown("/final\rr\r{backspace}").contains(`1 block under "final"`)
+}
+
+test "a block that reads its own cells lists itself last" {
+  screen = squeezed(frame_after("S!A1\t=A2\nS!A2\t=A3\nS!A3\t5", "r").text())
+  expect screen.contains("Reads 2") and screen.contains("S!A1:A2 (itself)")
+  expect squeezed(ui.highlighted_text(frame_after("S!A1\t=A2\nS!A2\t=A3\nS!A3\t5", "r"))) == "S!A3"
+}

@@ -1,0 +1,68 @@
+// The lower part of the screen, which says what's selected, and what that reads and feeds.
+import extra/term_ui as ui
+import extra/tui { Run, Style }
+import ./app { App, Side, Target }
+import ./model { Model }
+import ./wording { one_line }
+
+pub fn show(model: Model, edit app: App) {
+  ui.column(height: :fixed(3), padding: (1, 0), () => {
+    if app.selected_item() is some(block) { describe_block(model, block) }
+  })
+
+  ui.row(height: :percent(30), () => {
+    for side in Side.all { link_panel(model, edit app, side) }
+  })
+
+  for side in Side.all {
+    if ui.is_pressed(:char(side.key), help: side.name) { ui.focus(side.name) }
+  }
+}
+
+fn describe_block(model: Model, number: Size) {
+  block = model.blocks[number]
+  first = model.first_cell(number)
+  ui.styled_text(
+    [
+      Run { text: model.region_text(block.bounds), style: Style { bold: true } },
+      Run { text: "  {wording.contents(model, number)}  " },
+      Run {
+        text: one_line(block.headings.first_items(20).join(" · ")),
+        style: Style { dim: true },
+      },
+    ],
+    wraps: false,
+  )
+  ui.text("{first.place.position.text()}: {one_line(first.source)}")
+}
+
+fn link_panel(model: Model, edit app: App, side: Side) {
+  count = app.links(side).targets.size
+  ui.panel("{side.title} {count.with_commas()}", width: :fill, () => {
+    row = ui.list(
+      side.name,
+      count,
+      app.links(side).selected,
+      at => link_label(model, app, app.links(side).targets[at]),
+    )
+    app.select_link(side, row)
+    if app.links(side).targets.get(row) is some(target) and ui.is_pressed(:enter, help: "step") {
+      app.step_to(model, target)
+      ui.focus("list")
+    }
+
+    if ui.is_pressed(:escape) { ui.focus("list") }
+  })
+}
+
+fn link_label(model: Model, app: App, target: Target) {
+  (cells, note) = match target {
+    :block(block) if block == app.selected_item() => (model.blocks[block].bounds, Text("(itself)"))
+    :block(block) => (model.blocks[block].bounds, wording.heading(model, block))
+  }
+
+  ui.styled_text(
+    [Run { text: model.region_text(cells) }, Run { text: "  {note}", style: Style { dim: true } }],
+    wraps: false,
+  )
+}
