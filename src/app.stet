@@ -1,21 +1,34 @@
 // Where the reviewer is and what she has filtered, and how each of her actions changes that.
 import text_search
+import ./address { Place, Position }
 import ./links
 import ./model { Block, Model }
+import ./region { Region }
 
 // `sheet` is none for all sheets. Each word of `heading` has to be in one of a block's headings.
-pub data Filter { sheet: Size? = none, heading: Text = "", shows_typed: Bool = false }
+pub data Filter { sheet: Size? = none, heading: Text = "", shows_numbers: Bool = false }
+
+pub table Page | title: Str | key: Char {
+  blocks       | "Blocks"   | '1'
+  cells        | "Cells"    | '2'
+}
 
 // All that decides what's on the screen.
 pub data Location {
+  page: Page = :blocks,
   filter: Filter = Filter {},
   selected: Size = 0,
   // A block that she stepped to, which is listed even if the filter would hide it.
   visitor: Size? = none,
+  // The selected cell on the page of cells.
+  cursor: Place = Place { sheet: 0, position: Position { row: 1, column: 1 } },
 }
 
 // Something that she can step to.
-pub type Target = block(Size)
+pub type Target = block(Size) | cells(Region)
+
+// What the details and the links are about.
+pub type Subject = nothing | block(Size) | cell(Place)
 
 pub table Side | title: Str | key: Char {
   reads        | "Reads"    | 'r'
@@ -46,12 +59,36 @@ fn App.go(edit self, model: Model, take location: Location) {
   @find_links(model)
 }
 
+pub fn App.subject(self) -> Subject {
+  match @here.page {
+    :blocks => if @selected_item() is some(block) { :block(block) } else { :nothing }
+    :cells => :cell(@here.cursor)
+  }
+}
+
+// Returns the cell that stands for the subject.
+pub fn App.place(self, model: Model) -> Place {
+  match @subject() {
+    :nothing => @here.cursor
+    :block(block) => model.first_cell(block).place
+    :cell(place) => place
+  }
+}
+
 fn App.find_links(edit self, model: Model) {
   (@reads, @feeds) = (Links {}, Links {})
-  block = @selected_item() else return
-  own = model.footprints[block]
-  @reads.targets = block_targets(links.sources(model.footprints, own), block)
-  @feeds.targets = block_targets(links.readers(model.footprints, own), block)
+  match @subject() {
+    :nothing => {}
+    :block(block) => {
+      own = model.footprints[block]
+      @reads.targets = block_targets(links.sources(model.footprints, own), block)
+      @feeds.targets = block_targets(links.readers(model.footprints, own), block)
+    }
+    :cell(place) => {
+      @reads.targets = model.precedents(place).map(cells => Target.cells(cells))
+      @feeds.targets = model.dependents(place).map(cells => Target.cells(cells))
+    }
+  }
 }
 
 // A link from a block to itself goes last, since stepping there leads nowhere.
@@ -60,10 +97,12 @@ fn block_targets(blocks: [Size], own: Size) -> List<Target> {
 }
 
 fn rows_at(model: Model, location: Location) -> List<Size> {
+  if location.page is :cells { return [] }
   filter = location.filter
   words = text_search.fold(filter.heading).words().map(word => Text(word))
   numbers(model.blocks.size).filter(block => {
-    is_wanted = filter.shows_typed or model.has_formulas(block)
+    is_wanted = model.has_formulas(block)
+      or (filter.shows_numbers and model.first_cell(block).content is :number)
     block == location.visitor or (is_wanted and passes(model.blocks[block], filter.sheet, words))
   })
 }
@@ -86,7 +125,7 @@ pub fn App.select(edit self, model: Model, row: Size) {
 
 // The selection stays where it is, if that's still listed.
 pub fn App.set_filter(edit self, model: Model, take filter: Filter) {
-  @go_to_item(model, Location { filter }, @selected_item())
+  @go_to_item(model, Location { ..@here, filter, visitor: none }, @selected_item())
 }
 
 // Selects this item if it's listed at the new location, or else the first.
@@ -106,10 +145,25 @@ pub fn App.select_link(edit self, side: Side, row: Size) {
 pub fn App.step_to(edit self, model: Model, target: Target) {
   @trail.push(@here)
   match target {
-    :block(block) => @go_to_item(model, Location { ..@here, visitor: block }, block)
+    :block(block) => @go_to_item(model, Location { ..@here, page: :blocks, visitor: block }, block)
+    :cells(cells) => @go(model, Location { ..@here, page: :cells, cursor: cells.corner() })
   }
 }
 
 pub fn App.step_back(edit self, model: Model) {
   if @trail.pop() is some(location) { @go(model, location) }
+}
+
+// Turns to another page, at the same cell if that page has it.
+pub fn App.open(edit self, model: Model, page: Page) {
+  if page == @here.page { return }
+  place = @place(model)
+  @trail.push(@here)
+  block = if @here.page is :cells { model.block_at(place) } else { none }
+  @go_to_item(model, Location { ..@here, page, cursor: place, visitor: block }, block)
+}
+
+pub fn App.move_cursor(edit self, model: Model, place: Place) {
+  @here.cursor = place
+  @find_links(model)
 }

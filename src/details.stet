@@ -1,13 +1,18 @@
 // The lower part of the screen, which says what's selected, and what that reads and feeds.
 import extra/term_ui as ui
 import extra/tui { Run, Style }
+import ./address { Place }
 import ./app { App, Side, Target }
 import ./model { Model }
 import ./wording { one_line }
 
 pub fn show(model: Model, edit app: App) {
   ui.column(height: :fixed(3), padding: (1, 0), () => {
-    if app.selected_item() is some(block) { describe_block(model, block) }
+    match app.subject() {
+      :nothing => {}
+      :block(block) => describe_block(model, block)
+      :cell(place) => describe_cell(model, place)
+    }
   })
 
   ui.row(height: :percent(30), () => {
@@ -22,18 +27,32 @@ pub fn show(model: Model, edit app: App) {
 fn describe_block(model: Model, number: Size) {
   block = model.blocks[number]
   first = model.first_cell(number)
-  ui.styled_text(
-    [
-      Run { text: model.region_text(block.bounds), style: Style { bold: true } },
-      Run { text: "  {wording.contents(model, number)}  " },
-      Run {
-        text: one_line(block.headings.first_items(20).join(" · ")),
-        style: Style { dim: true },
-      },
-    ],
-    wraps: false,
-  )
+  title(model.region_text(block.bounds), wording.contents(model, number), block.headings)
   ui.text("{first.place.position.text()}: {one_line(first.source)}")
+}
+
+fn describe_cell(model: Model, place: Place) {
+  address = model.book.place_text(place)
+  cell = model.book.find_cell(place) else return title(address, "empty", [])
+  number = model.partition.group_of[cell]
+  block = model.blocks[number]
+  contents = wording.contents(model, number)
+  title(
+    address,
+    if block.cell_count == 1 { contents } else { "one of {contents} in {block.bounds.text()}" },
+    block.headings,
+  )
+  ui.text(one_line(model.book.cells[cell].source))
+}
+
+fn title(address: Str, summary: Str, headings: [Text]) {
+  runs: List<Run> = [
+    Run { text: address, style: Style { bold: true } },
+    Run { text: "  {summary}  " },
+    Run { text: one_line(headings.first_items(20).join(" · ")), style: Style { dim: true } },
+  ]
+
+  ui.styled_text(runs, wraps: false)
 }
 
 fn link_panel(model: Model, edit app: App, side: Side) {
@@ -57,8 +76,11 @@ fn link_panel(model: Model, edit app: App, side: Side) {
 
 fn link_label(model: Model, app: App, target: Target) {
   (cells, note) = match target {
-    :block(block) if block == app.selected_item() => (model.blocks[block].bounds, Text("(itself)"))
+    :block(block) if app.subject() == :block(block) =>
+      (model.blocks[block].bounds, Text("(itself)"))
     :block(block) => (model.blocks[block].bounds, wording.heading(model, block))
+    :cells(cells) =>
+      (cells, model.block_at(cells.corner()).map(block => wording.heading(model, block)) else "")
   }
 
   ui.styled_text(

@@ -43,6 +43,10 @@ fn main() -> u8 {
     return io.report(1, "formula-explorer: line {line.number}: {line.problem.message}")
   }
 
+  if book.cells.is_empty() {
+    return io.report(1, "formula-explorer: the export has no cells")
+  }
+
   ending = run_on_screen(Model(book)) catch e {
     return io.report(1, "formula-explorer: can't use the terminal: {e}")
   }

@@ -57,3 +57,8 @@ test "it says so if the export is missing" {
   Fs.files.clear()
   expect main() == 1 and Log.lines.any(line => line.contains("no such file"))
 }
+
+test "it says so if the export has no cells" {
+  Fs.files["model.txt"] = []
+  expect main() == 1 and Log.lines.any(line => line.contains("has no cells"))
+}

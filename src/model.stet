@@ -1,5 +1,6 @@
 // All that's worked out about a workbook when it's opened. None of it changes afterwards.
 import text_search
+import ./address { Place }
 import ./blocks
 import ./breaks { Break }
 import ./headings
@@ -65,4 +66,26 @@ pub fn Model.has_formulas(self, block: Size) -> Bool { @first_cell(block).conten
 
 pub fn Model.region_text(self, cells: Region) -> Text {
   "{@book.sheets[cells.sheet]}!{cells.text()}"
+}
+
+pub fn Model.block_at(self, place: Place) -> Size? {
+  @partition.group_of[try @book.find_cell(place)]
+}
+
+// Returns the cells that read this place, as rectangles that each lie within one block.
+pub fn Model.dependents(self, place: Place) -> List<Region> {
+  var regions = List<Region>()
+  for _, cells in reads.dependents(@all_reads, place).group_by(cell => @partition.group_of[cell]) {
+    regions.append(@regions_of(cells))
+  }
+
+  regions
+}
+
+fn Model.regions_of(self, cells: [Size]) -> List<Region> {
+  region.merge(cells.map(cell => region.of_cell(@book.cells[cell].place)))
+}
+
+pub fn Model.precedents(self, place: Place) -> List<Region> {
+  if @book.find_cell(place) is some(cell) { region.merge(@all_reads[cell].regions) } else { [] }
 }

@@ -1,50 +1,124 @@
 // What the screen shows, and what each key does.
 import extra/term_ui as ui
 import extra/tui { Style }
-import ./app { App, Filter }
+import ./app { App, Filter, Page }
+import ./region
 import ./wording { one_line }
 import ./details
+import ./grid
 import ./model { Model }
 
 // What the program is asking for, if anything.
-type Prompt = closed | heading | sheet(Size)
+type Prompt = closed | heading | sheet(Size) | address(typed: Text, is_wrong: Bool)
 
 pub type Screen { app: App, prompt: Prompt = :closed }
 
-pub fn Screen.new(model: Model) -> Screen { Screen { app: App(model) } }
+pub fn Screen.new(model: Model) -> Screen {
+  require not model.book.sheets.is_empty()
+
+  Screen { app: App(model) }
+}
 
 // This runs several times for each key, so the state changes only in handlers and selections.
 pub fn show(model: Model, edit screen: Screen) {
-  ui.panel(list_title(model, screen.app), height: :fill, () => block_list(model, edit screen.app))
-  details.show(model, edit screen.app)
-  if screen.prompt is :heading {
-    heading_prompt(model, edit screen)
+  page_tabs(screen.app)
+  if screen.app.here.page is :cells {
+    cells_page(model, edit screen.app)
   } else {
-    shortcuts(model, edit screen)
+    list_page(model, edit screen.app)
   }
 
-  if screen.prompt is :sheet(selected) { sheet_dialog(model, edit screen, selected) }
+  details.show(model, edit screen.app)
+  match screen.prompt {
+    :closed => shortcuts(model, edit screen)
+    :heading => heading_prompt(model, edit screen)
+    :sheet(selected) => sheet_dialog(model, edit screen, selected)
+    :address(typed, is_wrong) => address_prompt(model, edit screen, typed, is_wrong)
+  }
+}
+
+fn page_tabs(app: App) {
+  ui.row(() => {
+    for page in Page.all {
+      is_open = page == app.here.page
+      ui.label(" {page.key} {page.title} ", style: Style {
+        bold: is_open,
+        underline: is_open,
+        dim: not is_open,
+      })
+    }
+  })
+}
+
+fn list_page(model: Model, edit app: App) {
+  ui.panel(list_title(model, app), height: :fill, () => {
+    block_list(model, edit app)
+    if not app.rows.is_empty() and ui.is_pressed(:enter, help: "cells") {
+      open(model, edit app, :cells)
+    }
+  })
+}
+
+fn cells_page(model: Model, edit app: App) {
+  ui.panel(model.book.sheets[app.here.cursor.sheet], height: :fill, () => {
+    grid.show("list", model, edit app)
+    if model.block_at(app.here.cursor) is not none and ui.is_pressed(:enter, help: "block") {
+      open(model, edit app, :blocks)
+    }
+  })
+}
+
+fn open(model: Model, edit app: App, page: Page) {
+  app.open(model, page)
+  ui.focus("list")
 }
 
 fn shortcuts(model: Model, edit screen: Screen) {
-  filter = screen.app.here.filter
+  for page in Page.all {
+    if ui.is_pressed(:char(page.key)) { open(model, edit screen.app, page) }
+  }
+
   if not screen.app.trail.is_empty() and ui.is_pressed(:backspace, help: "back") {
     screen.app.step_back(model)
     ui.focus("list")
   }
 
+  if screen.app.here.page is not :cells { filter_shortcuts(model, edit screen) }
+  if ui.is_pressed(:char('g'), help: "go to") { screen.prompt = :address("", false) }
+  if ui.is_pressed(:char('q'), help: "quit") { ui.quit() }
+  ui.key_help()
+}
+
+fn filter_shortcuts(model: Model, edit screen: Screen) {
+  filter = screen.app.here.filter
   if ui.is_pressed(:char('/'), help: "heading") { screen.prompt = :heading }
   if ui.is_pressed(:char('s'), help: "sheet") {
     screen.prompt = :sheet(filter.sheet.map(sheet => Size(sheet + 1)) else 0)
   }
 
   if ui.is_pressed(:char('t')) {
-    screen.app.set_filter(model, Filter { ..filter, shows_typed: not filter.shows_typed })
+    screen.app.set_filter(model, Filter { ..filter, shows_numbers: not filter.shows_numbers })
   }
 
   if ui.is_pressed(:escape) { screen.app.set_filter(model, Filter {}) }
-  if ui.is_pressed(:char('q'), help: "quit") { ui.quit() }
-  ui.key_help()
+}
+
+fn address_prompt(model: Model, edit screen: Screen, typed: Str, is_wrong: Bool) {
+  ui.row(() => {
+    var text = Text(typed)
+    ui.label("Go to: ", style: Style { bold: true })
+    ui.autofocus("address")
+    is_entered = ui.text_input("address", edit text, placeholder: "B7 or Sheet1!B7")
+    if is_wrong { ui.label("There's no such cell.", style: ui.theme().error) }
+    screen.prompt = :address(text, is_entered or (is_wrong and text == typed))
+    if is_entered and model.book.find_place(text, screen.app.place(model).sheet) is some(place) {
+      screen.app.step_to(model, :cells(region.of_cell(place)))
+      screen.prompt = :closed
+      ui.focus("list")
+    }
+
+    if ui.is_pressed(:escape) { screen.prompt = :closed }
+  })
 }
 
 // The list is filtered as she types.
@@ -94,7 +168,7 @@ fn list_title(model: Model, app: App) -> Text {
   var title = app.rows.size.with_noun("block", "blocks")
   if filter.sheet is some(sheet) { title.add(" on {model.book.sheets[sheet]}") }
   if not filter.heading.is_blank() { title.add(" under \"{filter.heading}\"") }
-  if filter.shows_typed { title.add(", including typed cells") }
+  if filter.shows_numbers { title.add(", including typed numbers") }
   title
 }
 

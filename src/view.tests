@@ -49,7 +49,7 @@ test "the selection stays on its block when the filter changes" {
   expect selection("{down}{down}/sal\r{escape}").starts_with("Members!F2:F11")
 }
 
-test "t adds the blocks of typed cells" {
+test "t adds the blocks of typed numbers" {
   expect shown("t").contains("Members!C2:C11 10 Salary 52000")
     and not shown("tt").contains("Members!C2:C11 10")
 }
@@ -85,4 +85,35 @@ test "a block that reads its own cells lists itself last" {
   screen = squeezed(frame_after("S!A1\t=A2\nS!A2\t=A3\nS!A3\t5", "r").text())
   expect screen.contains("Reads 2") and screen.contains("S!A1:A2 (itself)")
   expect squeezed(ui.highlighted_text(frame_after("S!A1\t=A2\nS!A2\t=A3\nS!A3\t5", "r"))) == "S!A3"
+}
+
+const right = "\x1b[C"
+
+test "Enter shows a block's cells, and then a cell's block" {
+  expect shown("/final\r\r{down}").contains("Members!F3 one of 9 formulas in F2:F11 Final salary")
+  expect shown("/final\r\r").contains("!81000")
+  expect selection("/final\r\r{right}\r").starts_with("Members!G2:G11")
+}
+
+test "a cell lists the formulas that read it, even if it's empty" {
+  expect shown("gassumptions!b4\r").contains("│Members!G2:G7 Pension")
+  expect shown("gassumptions!b4\r").contains("│Members!G8 Pension")
+  expect shown("gMembers!H900\r").contains("Members!H900 empty")
+  expect selection("gMembers!H900\rf") == "Summary!B2 Total liability"
+}
+
+test "she steps from a cell to a range that it reads" {
+  expect shown("gSummary!B1\rr\r").contains("Members!G2 one of 9 formulas")
+}
+
+test "an address with no sheet is on the selected one, and a wrong one is refused" {
+  expect shown("{down}gC3\r").contains("Members!C3 one of 10 typed numbers")
+  expect shown(each("gNowhere!A1\r", "gA0\r", "g\r")).contains("There's no such cell.")
+  expect not shown("gA0\r{backspace}").contains("There's no such cell.")
+}
+
+test "the cursor stops at the edges of a sheet, and [ and ] change sheets" {
+  expect shown("gXFD1048576\r{down}{right}").contains("Assumptions!XFD1048576 empty")
+  expect shown("gA1\r\x1b[A\x1b[D[").contains("Summary!A1")
+  expect shown("gA1\r]\x1b[F").contains("Mortality!A5")
 }

@@ -1,7 +1,7 @@
 // Words that several parts of the screen share.
 import ./model { Model }
 
-pub fn one_line(text: Str) -> Text { text.replace("\n", " ") }
+pub fn one_line(text: Str) -> Text { text.replace("\n", " ").replace("\t", " ") }
 
 pub fn heading(model: Model, block: Size) -> Text {
   one_line(model.blocks[block].headings.first() else "")

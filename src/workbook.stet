@@ -124,6 +124,13 @@ pub fn Workbook.find_neighbor(self, cell: Size, down: Int, right: Int) -> Size? 
   })
 }
 
+// Reads an address as she would type it. One that names no sheet is on `own_sheet`.
+pub fn Workbook.find_place(self, text: Str, own_sheet: Size) -> Place? {
+  (before, after) = text.trim().cut_last('!')
+  sheet = if after is none { own_sheet } else { try @find_sheet(address.unquote_sheet(before)) }
+  Place { sheet, position: try address.parse_position(after else before) }
+}
+
 pub fn Workbook.place_text(self, place: Place) -> Text {
   "{@sheets[place.sheet]}!{place.position.text()}"
 }
