@@ -3,6 +3,7 @@ import text_search
 import ./address { Place }
 import ./blocks
 import ./breaks { Break }
+import ./findings { Oddity, Unfollowed }
 import ./headings
 import ./links { Footprint }
 import ./partition { Partition }
@@ -29,6 +30,8 @@ pub type Model {
   // These two have an entry for each block.
   pub readonly blocks: List<Block>,
   pub readonly footprints: List<Footprint>,
+  pub readonly oddities: List<Oddity>,
+  pub readonly unfollowed: List<Unfollowed>,
 }
 
 pub fn Model.new(take book: Workbook) -> Model {
@@ -50,6 +53,8 @@ pub fn Model.new(take book: Workbook) -> Model {
     }
   })
 
+  oddities = findings.oddities(book, grouping.blocks, grouping.breaks)
+  unfollowed = findings.unfollowed(grouping.blocks, all_reads)
   Model {
     book,
     all_reads,
@@ -57,6 +62,8 @@ pub fn Model.new(take book: Workbook) -> Model {
     partition: grouping.blocks,
     blocks: summaries,
     footprints,
+    oddities,
+    unfollowed,
   }
 }
 
@@ -88,4 +95,16 @@ fn Model.regions_of(self, cells: [Size]) -> List<Region> {
 
 pub fn Model.precedents(self, place: Place) -> List<Region> {
   if @book.find_cell(place) is some(cell) { region.merge(@all_reads[cell].regions) } else { [] }
+}
+
+// If this cell breaks a pattern, returns the formula that a copy would have there.
+pub fn Model.expected_formula(self, cell: Size) -> Text? {
+  host = @book.cells[try @breaks[cell]?.host]
+  :formula(written) = host.content else panic("only a formula has a pattern to break")
+  written.pasted(host.place.position, @book.cells[cell].place.position)
+}
+
+// Returns the cell that stands for an oddity, which is the one at its top left.
+pub fn Model.odd_cell(self, oddity: Oddity) -> Size {
+  @book.find_cell(oddity.cells.corner()) else panic("an oddity is made of cells")
 }
