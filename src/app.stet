@@ -8,9 +8,11 @@ import ./region { Region }
 // `sheet` is none for all sheets. Each word of `heading` has to be in one of a block's headings.
 pub data Filter { sheet: Size? = none, heading: Text = "", shows_numbers: Bool = false }
 
-pub table Page | title: Str | key: Char {
-  blocks       | "Blocks"   | '1'
-  cells        | "Cells"    | '2'
+pub table Page | title: Str   | key: Char {
+  blocks       | "Blocks"     | '1'
+  breaks       | "Breaks"     | '2'
+  unfollowed   | "Unfollowed" | '3'
+  cells        | "Cells"      | '4'
 }
 
 // All that decides what's on the screen.
@@ -59,16 +61,19 @@ fn App.go(edit self, model: Model, take location: Location) {
   @find_links(model)
 }
 
-pub fn App.subject(self) -> Subject {
-  match @here.page {
-    :blocks => if @selected_item() is some(block) { :block(block) } else { :nothing }
-    :cells => :cell(@here.cursor)
+pub fn App.subject(self, model: Model) -> Subject {
+  match (@here.page, @selected_item()) {
+    (:cells, _) => :cell(@here.cursor)
+    (_, none) => :nothing
+    (:blocks, some(block)) => :block(block)
+    (:breaks, some(at)) => :cell(model.oddities[at].cells.corner())
+    (:unfollowed, some(at)) => :block(model.unfollowed[at].block)
   }
 }
 
 // Returns the cell that stands for the subject.
 pub fn App.place(self, model: Model) -> Place {
-  match @subject() {
+  match @subject(model) {
     :nothing => @here.cursor
     :block(block) => model.first_cell(block).place
     :cell(place) => place
@@ -77,7 +82,7 @@ pub fn App.place(self, model: Model) -> Place {
 
 fn App.find_links(edit self, model: Model) {
   (@reads, @feeds) = (Links {}, Links {})
-  match @subject() {
+  match @subject(model) {
     :nothing => {}
     :block(block) => {
       own = model.footprints[block]
@@ -96,15 +101,22 @@ fn block_targets(blocks: [Size], own: Size) -> List<Target> {
   blocks.sorted_by(block => block == own).map(block => Target.block(block))
 }
 
+// Returns the indexes of what's listed, in the model's blocks, oddities or unfollowed references.
 fn rows_at(model: Model, location: Location) -> List<Size> {
-  if location.page is :cells { return [] }
-  filter = location.filter
-  words = text_search.fold(filter.heading).words().map(word => Text(word))
-  numbers(model.blocks.size).filter(block => {
-    is_wanted = model.has_formulas(block)
-      or (filter.shows_numbers and model.first_cell(block).content is :number)
-    block == location.visitor or (is_wanted and passes(model.blocks[block], filter.sheet, words))
-  })
+  Filter { sheet, heading, shows_numbers } = location.filter
+  words = text_search.fold(heading).words().map(word => Text(word))
+  match location.page {
+    :blocks => numbers(model.blocks.size).filter(block => {
+      is_wanted =
+        model.has_formulas(block) or (shows_numbers and model.first_cell(block).content is :number)
+      block == location.visitor or (is_wanted and passes(model.blocks[block], sheet, words))
+    })
+    :breaks => numbers(model.oddities.size)
+      .filter(at => passes(model.blocks[model.oddities[at].host], sheet, words))
+    :unfollowed => numbers(model.unfollowed.size)
+      .filter(at => passes(model.blocks[model.unfollowed[at].block], sheet, words))
+    :cells => []
+  }
 }
 
 fn numbers(count: Size) -> List<Size> { List.filled_by(count, at => Size(at)) }
@@ -159,8 +171,15 @@ pub fn App.open(edit self, model: Model, page: Page) {
   if page == @here.page { return }
   place = @place(model)
   @trail.push(@here)
-  block = if @here.page is :cells { model.block_at(place) } else { none }
-  @go_to_item(model, Location { ..@here, page, cursor: place, visitor: block }, block)
+  block = if @subject(model) is :nothing { none } else { model.block_at(place) }
+  item = match page {
+    :blocks => block
+    :breaks => model.oddities.find_where(each => each.cells.has(place))
+    :unfollowed => model.unfollowed.find_where(each => each.block == block)
+    :cells => none
+  }
+
+  @go_to_item(model, Location { ..@here, page, cursor: place, visitor: block }, item)
 }
 
 pub fn App.move_cursor(edit self, model: Model, place: Place) {

@@ -6,9 +6,11 @@ import ./app { App, Side, Target }
 import ./model { Model }
 import ./wording { one_line }
 
+const warning = Style { color: :red }
+
 pub fn show(model: Model, edit app: App) {
-  ui.column(height: :fixed(3), padding: (1, 0), () => {
-    match app.subject() {
+  ui.column(height: :fixed(4), padding: (1, 0), () => {
+    match app.subject(model) {
       :nothing => {}
       :block(block) => describe_block(model, block)
       :cell(place) => describe_cell(model, place)
@@ -29,6 +31,12 @@ fn describe_block(model: Model, number: Size) {
   first = model.first_cell(number)
   title(model.region_text(block.bounds), wording.contents(model, number), block.headings)
   ui.text("{first.place.position.text()}: {one_line(first.source)}")
+  describe_gaps(model, block.first)
+  breaks = model.oddities.filter(each => each.host == number)
+  if not breaks.is_empty() {
+    listed = breaks.first_items(20).map(each => each.cells.text()).join(", ")
+    ui.label("Broken at {listed}{if breaks.size > 20 { " and more" } else { "" }}", style: warning)
+  }
 }
 
 fn describe_cell(model: Model, place: Place) {
@@ -42,7 +50,21 @@ fn describe_cell(model: Model, place: Place) {
     if block.cell_count == 1 { contents } else { "one of {contents} in {block.bounds.text()}" },
     block.headings,
   )
-  ui.text(one_line(model.book.cells[cell].source))
+  source = one_line(model.book.cells[cell].source)
+  if model.expected_formula(cell) is some(expected) {
+    ui.text("It has:       {source}", style: warning)
+    ui.text("A copy gives: {one_line(expected)}")
+  } else {
+    ui.text(source)
+  }
+
+  describe_gaps(model, cell)
+}
+
+fn describe_gaps(model: Model, cell: Size) {
+  for gap in model.all_reads[cell].gaps {
+    ui.label("Unfollowed: {gap.message()}", style: Style { color: :yellow })
+  }
 }
 
 fn title(address: Str, summary: Str, headings: [Text]) {
@@ -76,7 +98,7 @@ fn link_panel(model: Model, edit app: App, side: Side) {
 
 fn link_label(model: Model, app: App, target: Target) {
   (cells, note) = match target {
-    :block(block) if app.subject() == :block(block) =>
+    :block(block) if app.subject(model) == :block(block) =>
       (model.blocks[block].bounds, Text("(itself)"))
     :block(block) => (model.blocks[block].bounds, wording.heading(model, block))
     :cells(cells) =>

@@ -23,6 +23,7 @@ pub data Block {
 
 pub type Model {
   pub readonly book: Workbook,
+  pub readonly formula_count: Size,
   // These two have an entry for each cell.
   pub readonly all_reads: List<Reads>,
   pub readonly breaks: List<Break?>,
@@ -55,8 +56,10 @@ pub fn Model.new(take book: Workbook) -> Model {
 
   oddities = findings.oddities(book, grouping.blocks, grouping.breaks)
   unfollowed = findings.unfollowed(grouping.blocks, all_reads)
+  formula_count = book.cells.count(cell => cell.content is :formula(_))
   Model {
     book,
+    formula_count,
     all_reads,
     breaks: grouping.breaks,
     partition: grouping.blocks,

@@ -3,9 +3,9 @@ import extra/term_ui as ui
 import extra/tui { Style }
 import ./app { App, Filter, Page }
 import ./region
-import ./wording { one_line }
 import ./details
 import ./grid
+import ./lists
 import ./model { Model }
 
 // What the program is asking for, if anything.
@@ -21,7 +21,7 @@ pub fn Screen.new(model: Model) -> Screen {
 
 // This runs several times for each key, so the state changes only in handlers and selections.
 pub fn show(model: Model, edit screen: Screen) {
-  page_tabs(screen.app)
+  page_tabs(model, screen.app)
   if screen.app.here.page is :cells {
     cells_page(model, edit screen.app)
   } else {
@@ -37,22 +37,31 @@ pub fn show(model: Model, edit screen: Screen) {
   }
 }
 
-fn page_tabs(app: App) {
+fn page_tabs(model: Model, app: App) {
   ui.row(() => {
     for page in Page.all {
+      count = match page {
+        :breaks => " ({model.oddities.size.with_commas()})"
+        :unfollowed => " ({model.unfollowed.size.with_commas()})"
+        :blocks | :cells => ""
+      }
+
       is_open = page == app.here.page
-      ui.label(" {page.key} {page.title} ", style: Style {
+      ui.label(" {page.key} {page.title}{count} ", style: Style {
         bold: is_open,
         underline: is_open,
         dim: not is_open,
       })
     }
+
+    ui.spacer()
+    ui.label("{model.formula_count.with_noun("formula", "formulas")} ", style: ui.theme().muted)
   })
 }
 
 fn list_page(model: Model, edit app: App) {
-  ui.panel(list_title(model, app), height: :fill, () => {
-    block_list(model, edit app)
+  ui.panel(lists.title(model, app), height: :fill, () => {
+    lists.show("list", model, edit app)
     if not app.rows.is_empty() and ui.is_pressed(:enter, help: "cells") {
       open(model, edit app, :cells)
     }
@@ -161,42 +170,4 @@ fn sheet_dialog(model: Model, edit screen: Screen, selected: Size) {
     if ui.is_pressed(:escape, help: "cancel") { screen.prompt = :closed }
     ui.key_help()
   })
-}
-
-fn list_title(model: Model, app: App) -> Text {
-  filter = app.here.filter
-  var title = app.rows.size.with_noun("block", "blocks")
-  if filter.sheet is some(sheet) { title.add(" on {model.book.sheets[sheet]}") }
-  if not filter.heading.is_blank() { title.add(" under \"{filter.heading}\"") }
-  if filter.shows_numbers { title.add(", including typed numbers") }
-  title
-}
-
-const block_columns = [
-  ui.TableColumn { title: "Block", width: :at_most(28) },
-  ui.TableColumn { title: "Cells", width: :fixed(7), align: :right },
-  ui.TableColumn { title: "Heading", width: :at_most(20) },
-  ui.TableColumn { title: "First cell" },
-]
-
-fn block_list(model: Model, edit app: App) {
-  row = ui.table_list(
-    "list",
-    block_columns,
-    app.rows.size,
-    app.here.selected,
-    (at, column) => block_cell(model, app.rows[at], column),
-  )
-  app.select(model, row)
-}
-
-fn block_cell(model: Model, number: Size, column: Size) {
-  block = model.blocks[number]
-  style = Style { dim: not model.has_formulas(number) }
-  match column {
-    0 => ui.label(model.region_text(block.bounds), style: style)
-    1 => ui.label(block.cell_count.with_commas(), style: style, align: :right)
-    2 => ui.label(wording.heading(model, number), style: style)
-    else => ui.label(one_line(model.first_cell(number).source), style: style)
-  }
 }

@@ -117,3 +117,32 @@ test "the cursor stops at the edges of a sheet, and [ and ] change sheets" {
   expect shown("gA1\r\x1b[A\x1b[D[").contains("Summary!A1")
   expect shown("gA1\r]\x1b[F").contains("Mortality!A5")
 }
+
+test "typed numbers and odd formulas have their own list" {
+  screen = shown("2")
+  expect screen.contains("2 Breaks (3)") and screen.contains("3 breaks")
+  expect screen.contains("Members!F5 typed number in F2:F11 Final salary 81000")
+  expect screen.contains("Members!G8 odd formula in G2:G11 Pension =F8*D8*Assumptions!B4")
+  expect screen.contains("Members!H11 typed number edge of H2:H10 Liability 0")
+}
+
+test "a break is shown beside the formula that a copy would give" {
+  expect shown("2").contains("It has: 81000\nA copy gives: =C5*(1+Assumptions!$B$3)^E5")
+  expect shown("/final\r").contains("Broken at F5")
+}
+
+test "the filters apply to the breaks too" {
+  expect shown("/pension\r2").contains(`1 break under "pension"`)
+  expect shown("2s{down}\r").contains("0 breaks on Assumptions")
+}
+
+test "each page opens at the same cell, and takes the keys" {
+  expect selection("2{down}1").starts_with("Members!G8 1")
+  expect selection("2{down}\r2{down}").starts_with("Members!H11")
+  expect selection("2{down}r\r{backspace}").starts_with("Members!G8 odd formula")
+}
+
+test "a reference that can't be followed is listed" {
+  expect selection("3").starts_with("Summary!B3 Factor used INDIRECT and OFFSET")
+  expect shown("3\r").contains("Unfollowed: INDIRECT and OFFSET")
+}
