@@ -42,7 +42,7 @@ pub data Links { targets: List<Target> = [], selected: Size = 0 }
 pub type App {
   pub readonly here: Location = Location {},
   // Where she stepped from, with the latest last.
-  pub readonly trail: List<Location> = [],
+  trail: List<Location> = [],
   // The rest follows from `here`, and is kept so that drawing is quick.
   pub readonly rows: List<Size> = [],
   reads: Links = Links {},

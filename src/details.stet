@@ -9,20 +9,21 @@ import ./wording { one_line }
 const warning = Style { color: :red }
 
 pub fn show(model: Model, edit app: App) {
-  ui.column(height: :fixed(4), padding: (1, 0), () => {
-    match app.subject(model) {
-      :nothing => {}
-      :block(block) => describe_block(model, block)
-      :cell(place) => describe_cell(model, place)
-    }
-  })
-
+  ui.column(height: :fixed(4), padding: (1, 0), () => describe(model, app))
   ui.row(height: :percent(30), () => {
     for side in Side.all { link_panel(model, edit app, side) }
   })
 
   for side in Side.all {
     if ui.is_pressed(:char(side.key), help: side.name) { ui.focus(side.name) }
+  }
+}
+
+pub fn describe(model: Model, app: App) {
+  match app.subject(model) {
+    :nothing => {}
+    :block(block) => describe_block(model, block)
+    :cell(place) => describe_cell(model, place)
   }
 }
 
@@ -63,7 +64,7 @@ fn describe_cell(model: Model, place: Place) {
 
 fn describe_gaps(model: Model, cell: Size) {
   for gap in model.all_reads[cell].gaps {
-    ui.label("Unfollowed: {gap.message()}", style: Style { color: :yellow })
+    ui.text("Unfollowed: {gap.message()}", style: Style { color: :yellow })
   }
 }
 

@@ -8,8 +8,14 @@ import ./grid
 import ./lists
 import ./model { Model }
 
-// What the program is asking for, if anything.
-type Prompt = closed | heading | sheet(Size) | address(typed: Text, is_wrong: Bool)
+// The question or the dialog that's open, if any.
+type Prompt =
+  | closed
+  | heading
+  | sheet(Size)
+  | address(typed: Text, is_wrong: Bool)
+  | whole_formula
+  | help
 
 pub type Screen { app: App, prompt: Prompt = :closed }
 
@@ -29,12 +35,15 @@ pub fn show(model: Model, edit screen: Screen) {
   }
 
   details.show(model, edit screen.app)
-  match screen.prompt {
+  ui.column(height: :fixed(1), () => match screen.prompt {
     :closed => shortcuts(model, edit screen)
     :heading => heading_prompt(model, edit screen)
     :sheet(selected) => sheet_dialog(model, edit screen, selected)
     :address(typed, is_wrong) => address_prompt(model, edit screen, typed, is_wrong)
-  }
+    :whole_formula =>
+      reading_dialog("In full", edit screen.prompt, () => details.describe(model, screen.app))
+    :help => reading_dialog("Keys", edit screen.prompt, () => ui.text(help_text))
+  })
 }
 
 fn page_tabs(model: Model, app: App) {
@@ -87,13 +96,15 @@ fn shortcuts(model: Model, edit screen: Screen) {
     if ui.is_pressed(:char(page.key)) { open(model, edit screen.app, page) }
   }
 
-  if not screen.app.trail.is_empty() and ui.is_pressed(:backspace, help: "back") {
+  if ui.is_pressed(:backspace) {
     screen.app.step_back(model)
     ui.focus("list")
   }
 
   if screen.app.here.page is not :cells { filter_shortcuts(model, edit screen) }
-  if ui.is_pressed(:char('g'), help: "go to") { screen.prompt = :address("", false) }
+  if ui.is_pressed(:char('g')) { screen.prompt = :address("", false) }
+  if ui.is_pressed(:char('v')) { screen.prompt = :whole_formula }
+  if ui.is_pressed(:char('?'), help: "keys") { screen.prompt = :help }
   if ui.is_pressed(:char('q'), help: "quit") { ui.quit() }
   ui.key_help()
 }
@@ -168,6 +179,31 @@ fn sheet_dialog(model: Model, edit screen: Screen, selected: Size) {
     }
 
     if ui.is_pressed(:escape, help: "cancel") { screen.prompt = :closed }
+    ui.key_help()
+  })
+}
+
+const help_text = """
+  1 2 3 4    Blocks, breaks, unfollowed references, cells
+  Arrows     Move. So do Page Up, Page Down, Home and End
+  Enter      Show the cells of a row, or the block of a cell
+  r f        Choose among what this reads or feeds. Enter steps there
+  Backspace  Step back
+  / s        Filter by heading, or by sheet. Esc clears the filters
+  t          List the blocks of typed numbers too
+  g          Go to a cell by its address
+  [ ]        The previous or the next sheet, on the page of cells
+  v          View a long formula in full
+  q          Quit
+  """
+
+fn reading_dialog(title: Str, edit prompt: Prompt, contents: fn()) {
+  ui.dialog(title, title, width: :percent(94), () => {
+    contents()
+    if ui.is_pressed(:escape, help: "close") or ui.is_pressed(:enter) or ui.is_pressed(:char('q')) {
+      prompt = :closed
+    }
+
     ui.key_help()
   })
 }

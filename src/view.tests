@@ -1,4 +1,5 @@
 // A Session runs the view with no terminal.
+import ./links
 import ./workbook
 
 const pension: [u8] = embed "../examples/pension.txt"
@@ -145,4 +146,70 @@ test "each page opens at the same cell, and takes the keys" {
 test "a reference that can't be followed is listed" {
   expect selection("3").starts_with("Summary!B3 Factor used INDIRECT and OFFSET")
   expect shown("3\r").contains("Unfollowed: INDIRECT and OFFSET")
+}
+
+test "? lists the keys, until it's closed" {
+  expect shown("?").contains("Backspace Step back") and not shown("?{escape}").contains("Step back")
+}
+
+test "v shows the end of a formula that's too long for the screen" {
+  export_text = "S!A1\t={"B1+".repeat(300)}987654"
+  expect not frame_after(export_text, "").text().contains("987654")
+  expect frame_after(export_text, "v").text().contains("987654")
+}
+
+test "control characters in a cell aren't sent to the terminal" {
+  expect not frame_after("S!A1\t=\"\x1b[2J\"", each("", "4", "v")).text().contains("\x1b")
+}
+
+const all_keys = [
+  "1",
+  "2",
+  "3",
+  "4",
+  "\r",
+  "\t",
+  "r",
+  "f",
+  "/",
+  "s",
+  "t",
+  "g",
+  "v",
+  "?",
+  "[",
+  "]",
+  "a",
+  "B4",
+  down,
+  right,
+  escape,
+  backspace,
+  "\x1b[A",
+  "\x1b[F",
+  "\x1b[6~",
+]
+
+type Columns = Int where 1 <= it <= 120
+type Rows = Int where 1 <= it <= 40
+
+test "no keys at any size leave the links out of step with the selection" (
+  picks: List<u8>,
+  columns: Columns,
+  rows: Rows,
+) {
+  model = model_of(pension)
+  var screen = Screen(model), session = ui.Session.new((columns, rows))
+  for pick in picks {
+    session.send_keys(all_keys[Int(pick) % all_keys.size])
+    _ = session.render((edit provider) => with ui.View = edit provider { show(model, edit screen) })
+    expect screen.app.rows.is_empty() or screen.app.selected_item() is not none
+    feeds = screen.app.links(:feeds).targets
+    match screen.app.subject(model) {
+      :nothing => expect feeds.is_empty()
+      :cell(place) => expect feeds == model.dependents(place).map(cells => app.Target.cells(cells))
+      :block(block) =>
+        expect feeds.size == links.readers(model.footprints, model.footprints[block]).size
+    }
+  }
 }
