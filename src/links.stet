@@ -3,6 +3,7 @@
 import ./address { Place }
 import ./reads { Reads }
 import ./region { Region, covers }
+import ./region_index
 import ./workbook { Cell }
 
 // The cells that a block is made of, and the cells that it reads.
@@ -45,9 +46,10 @@ spec fn reads_from(reader: Footprint, source: Footprint) -> Bool {
 pub fn sources(blocks: [Footprint], reader: Footprint) -> List<Size> {
   claim every at, source in blocks { result.has(at) == reads_from(reader, source) }
 
+  wanted = region_index.of(reader.reads)
   var found = List<Size>()
   for at, source in blocks {
-    if region.share_a_cell(reader.reads, source.parts) { found.push(at) }
+    if wanted.shares_a_cell(source.parts) { found.push(at) }
   }
 
   found
@@ -57,9 +59,10 @@ pub fn sources(blocks: [Footprint], reader: Footprint) -> List<Size> {
 pub fn readers(blocks: [Footprint], source: Footprint) -> List<Size> {
   claim every at, reader in blocks { result.has(at) == reads_from(reader, source) }
 
+  own = region_index.of(source.parts)
   var found = List<Size>()
   for at, reader in blocks {
-    if region.share_a_cell(source.parts, reader.reads) { found.push(at) }
+    if own.shares_a_cell(reader.reads) { found.push(at) }
   }
 
   found

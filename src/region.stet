@@ -14,7 +14,7 @@ pub fn Interval.has(self, line: Int) -> Bool { @first <= line <= @last }
 
 pub fn Interval.size(self) -> Int { @last - @first + 1 }
 
-fn Interval.overlaps(self, other: Interval) -> Bool {
+pub fn Interval.overlaps(self, other: Interval) -> Bool {
   @first <= other.last and other.first <= @last
 }
 
@@ -131,17 +131,4 @@ pub fn bounds(regions: [Region]) -> Region {
   var whole = regions[0]
   for each in regions { whole = whole.including(each) }
   whole
-}
-
-// Whether some cell is in both lists.
-pub fn share_a_cell(one: [Region], other: [Region]) -> Bool {
-  claim result == any place: Place { covers(one, place) and covers(other, place) }
-
-  prove every a in one, b in other {
-    a.overlaps(b) == any place: Place { a.has(place) and b.has(place) }
-  } by {
-    overlapping_is_sharing_a_cell(a, b)
-  }
-
-  one.any(a => other.any(b => a.overlaps(b)))
 }

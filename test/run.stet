@@ -1,6 +1,5 @@
-// Types into the built program, PROGRAM, on a terminal of its own, and checks what it draws.
-//
-// Keep this to starting, a key or two and quitting. Test whole screens with a ui.Session.
+// Types into the built program, PROGRAM, on a terminal of its own, with workbooks of eighty
+// thousand formulas. Whole screens are tested with a ui.Session.
 import exec
 import io
 import net
@@ -8,32 +7,105 @@ import settings
 import tasks
 import extra/tui
 
+const down = "\x1b[B"
+
+// Some keys, and text that's on the screen once they've been handled.
+data Step { keys: Text, shows: Text }
+
 // Plays the program's output on `screen`, which is a terminal emulator, until that shows `text`.
 fn wait_for(terminal: net.Conn, edit screen: tui.Pane, text: Str) {
   while not screen.frame(0).text().contains(text) {
-    output = tasks.limit_waits(10s, () => terminal.next()) catch _ { none }
+    output = tasks.limit_waits(30s, () => terminal.next()) catch _ { none }
     _ = screen.push(output else panic("it didn't show {text}, but {screen.frame(0).text()}"))
   }
 }
 
-fn main() {
+fn explore(title: Str, export_text: Str, steps: [Step]) {
+  io.save("model.txt", export_text)
   program = settings.program("PROGRAM") else panic("PROGRAM isn't set")
   options = exec.Start {
     input: :terminal,
     output: :terminal,
-    rows: 24,
-    columns: 80,
+    rows: 30,
+    columns: 100,
     input_permit: exec.any_input(),
   }
 
-  io.save("model.txt", "Plan!A1\t=B1*2\n")
   :started(child) = exec.start("{program} model.txt", options) else panic("it didn't start")
   terminal = Exec.stream(child, :input) else panic("it has no terminal")
-  var screen = tui.Pane.new(80, 24, 0)
-  wait_for(terminal, edit screen, "Plan!A1")
+  var screen = tui.Pane.new(100, 30, 0)
+  for step in steps {
+    start = Clock.monotonic()
+    terminal.add(step.keys.bytes)
+    wait_for(terminal, edit screen, step.shows)
+    Console.print("{title}: {step.shows} after {(Clock.monotonic() - start).ms()} ms")
+  }
+
   terminal.add("q".bytes)
 
   // Read to the end, since it can't end while the terminal's buffer is full.
-  while tasks.limit_waits(10s, () => terminal.next()) is not none {}
+  while tasks.limit_waits(30s, () => terminal.next()) is not none {}
   if not exec.wait_for_end(child) is :exited(0) { panic("it didn't end cleanly") }
+  if io.read_text("model.txt") != export_text { panic("it changed the export") }
+}
+
+// Ten thousand members with eight formulas each, of which two are wrong.
+fn pension_model() {
+  var text =
+    "Rate\t=Basis!$B$1\nBasis!A1\tDiscount rate\nBasis!B1\t0.04\nTotal!A1\t=SUM(Plan!I:I)\n"
+  letters = "ABCDEFGHI".char_list()
+  for column, letter in letters {
+    text.add("Plan!{letter}1\tStage {column}\n")
+    for row in 2..=10_001 {
+      contents = match (letter, row) {
+        ('A', _) | ('C', 5000) => "{row}"
+        ('F', 7000) => "=E7000*1.1"
+        else => "=MAX({letters[column - 1]}{row},$A{row})/(1+Rate)^{column}+SUM(A$2:A{row})"
+      }
+
+      text.add("Plan!{letter}{row}\t{contents}\n")
+    }
+  }
+
+  explore("pension", text, [
+    Step { keys: "", shows: "10 blocks" },
+    Step { keys: "/stage 2\r", shows: "Plan!C2:C10001  9,999 formulas" },
+    Step { keys: "r\r", shows: "Basis!B1  1 typed number" },
+    Step { keys: "\r", shows: "Feeds 10" },
+    Step { keys: "2", shows: "A copy gives: =MAX(B5000,$A5000)/(1+Rate)^2+SUM(A$2:A5000)" },
+    Step { keys: "gI999999\r", shows: "Total!A1" },
+  ])
+}
+
+// No formula is a copy, and each reads nearly all of the others.
+fn no_copies() {
+  var text = ""
+  for row in 1..=80_000 { text.add("S!A{row}\t=SUM(A$2:A$80000)*{row}\n") }
+  explore("no copies", text, [
+    Step { keys: "", shows: "80,000 blocks" },
+    Step { keys: down, shows: "Feeds 80,000" },
+    Step { keys: "\r{down}", shows: "S!A3  1 formula" },
+  ])
+}
+
+// Every fourth cell is a break, so each block is in ten thousand pieces.
+fn many_holes() {
+  var text = ""
+  for row in 1..=40_001 {
+    for (letter, reads) in [("A", "C{row}+E{row}+G{row}"), ("C", "E{row}+G{row}+I{row}")] {
+      text.add("S!{letter}{row}\t={if row % 4 == 0 { "{reads}+{row}" } else { reads }}\n")
+    }
+  }
+
+  explore("many holes", text, [
+    Step { keys: "", shows: "2 Breaks (20,000)" },
+    Step { keys: down, shows: "S!C1:C40001  30,001 formulas" },
+    Step { keys: "2", shows: "20,000 breaks" },
+  ])
+}
+
+fn main() {
+  pension_model()
+  no_copies()
+  many_holes()
 }
