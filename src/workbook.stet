@@ -51,15 +51,17 @@ pub fn parse(export_text: Str) -> Workbook {
   var book = Workbook {}, seen = Set<Place>()
   for entry in entries(export_text) {
     number = entry.number
+    source = unwrapped(entry.source)
     place = book.add_address(entry.label) else {
-      book.define(entry.label, entry.source) catch problem { fail BadLine { number, problem } }
+      book.define(entry.label, source) catch problem { fail BadLine { number, problem } }
       continue
     }
 
     if seen.has(place) { fail BadLine { number, problem: :repeated } }
     seen.add(place)
-    if entry.source.is_blank() { continue }
-    book.cells.push(Cell { place, content: content_of(entry.source), source: entry.source })
+    if not source.is_empty() {
+      book.cells.push(Cell { place, content: content_of(source), source })
+    }
   }
 
   book.cells.sort_by(cell => cell.place)
@@ -135,10 +137,22 @@ pub fn Workbook.place_text(self, place: Place) -> Text {
   "{@sheets[place.sheet]}!{place.position.text()}"
 }
 
+// Takes off the padding and the quotes that a writer of tab-separated text may add, either of which
+// would make a formula pass for text.
+fn unwrapped(source: Str) -> Text {
+  trimmed = source.trim()
+  if trimmed.strip_prefix("\"")?.strip_suffix("\"") is some(inner)
+      and inner.trim_prefix("\{").starts_with("=") {
+    inner.replace("\"\"", "\"")
+  } else {
+    trimmed
+  }
+}
+
 fn content_of(source: Str) -> Content {
   if source.starts_with("=") or (source.starts_with("\{=") and source.ends_with("}")) {
     :formula(formula.parse(source))
-  } else if is_number(source.trim()) {
+  } else if is_number(source) {
     :number
   } else {
     :text

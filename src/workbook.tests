@@ -37,7 +37,7 @@ test "a cell is found by its place" {
 
 expect content_of(each("=A1", "=5", "\{=SUM(A1:A3*B1:B3)}")) is :formula(_)
 
-expect content_of(each("5", "-0.5", "1e-3", "4.5%", "£1,200", "(300)", "2027-01-07", " 7 "))
+expect content_of(each("5", "-0.5", "1e-3", "4.5%", "£1,200", "(300)", "2027-01-07", "1 200"))
   == :number
 
 expect content_of(each("Age", "inf", "NaN", "-", "'=A1", "'12", "Year 1", "#N/A")) == :text
@@ -56,4 +56,10 @@ test "a name has to be a word that's defined once, by a formula" {
   }
 
   expect parse("Rate\t=1\nRATE\t=2") fails BadLine { number: 2, problem: :repeated }
+}
+
+test "a formula that's padded or quoted is still a formula" {
+  expect listing("S!A1\t\t =B1 \nS!A2\t 7 ") == ["S!A1 =B1", "S!A2 7"]
+  expect listing("S!A1\t" + `"=B1&""x"""`) == [`S!A1 =B1&"x"`]
+  expect listing("S!A1\t" + `"Best estimate"`) == [`S!A1 "Best estimate"`]
 }
