@@ -103,27 +103,39 @@ fn block_targets(blocks: [Size], own: Size) -> List<Target> {
 
 // Returns the indexes of what's listed, in the model's blocks, oddities or unfollowed references.
 fn rows_at(model: Model, location: Location) -> List<Size> {
-  Filter { sheet, heading, shows_numbers } = location.filter
-  words = text_search.fold(heading).words().map(word => Text(word))
+  filter = location.filter
+  words = filter.words()
   match location.page {
-    :blocks => numbers(model.blocks.size).filter(block => {
-      is_wanted =
-        model.has_formulas(block) or (shows_numbers and model.first_cell(block).content is :number)
-      block == location.visitor or (is_wanted and passes(model.blocks[block], sheet, words))
-    })
+    :blocks => numbers(model.blocks.size)
+      .filter(block => block == location.visitor or filter.lists(model, block, words))
     :breaks => numbers(model.oddities.size)
-      .filter(at => passes(model.blocks[model.oddities[at].host], sheet, words))
+      .filter(at => filter.passes(model.blocks[model.oddities[at].host], words))
     :unfollowed => numbers(model.unfollowed.size)
-      .filter(at => passes(model.blocks[model.unfollowed[at].block], sheet, words))
+      .filter(at => filter.passes(model.blocks[model.unfollowed[at].block], words))
     :cells => []
   }
 }
 
 fn numbers(count: Size) -> List<Size> { List.filled_by(count, at => Size(at)) }
 
-fn passes(block: Block, sheet: Size?, words: [Text]) -> Bool {
-  (sheet is none or sheet == block.bounds.sheet)
+fn Filter.words(self) -> List<Text> { text_search.fold(@heading).words().map(word => Text(word)) }
+
+fn Filter.passes(self, block: Block, words: [Text]) -> Bool {
+  (@sheet is none or @sheet == block.bounds.sheet)
     and words.all(word => block.search_text.contains(word))
+}
+
+fn Filter.lists(self, model: Model, block: Size, words: [Text]) -> Bool {
+  is_wanted =
+    model.has_formulas(block) or (@shows_numbers and model.first_cell(block).content is :number)
+  is_wanted and @passes(model.blocks[block], words)
+}
+
+// Whether a block is listed only because she stepped to it.
+pub fn App.has_visitor(self, model: Model) -> Bool {
+  @here.page is :blocks
+    and @here.visitor is some(block)
+    and not @here.filter.lists(model, block, @here.filter.words())
 }
 
 // Returns what's in the selected row, or none if the list is empty.

@@ -8,15 +8,18 @@ import ./wording { one_line }
 
 pub fn title(model: Model, app: App) -> Text {
   filter = app.here.filter
+  has_visitor = app.has_visitor(model)
+  count = app.rows.size - if has_visitor { 1 } else { 0 }
   var text = match app.here.page {
-    :blocks | :cells => app.rows.size.with_noun("block", "blocks")
-    :breaks => app.rows.size.with_noun("break", "breaks")
-    :unfollowed => app.rows.size.with_noun("unfollowed reference", "unfollowed references")
+    :blocks | :cells => count.with_noun("block", "blocks")
+    :breaks => count.with_noun("break", "breaks")
+    :unfollowed => count.with_noun("unfollowed reference", "unfollowed references")
   }
 
   if filter.sheet is some(sheet) { text.add(" on {model.book.sheets[sheet]}") }
   if not filter.heading.is_blank() { text.add(" under \"{filter.heading}\"") }
   if filter.shows_numbers and app.here.page is :blocks { text.add(", including typed numbers") }
+  if has_visitor { text.add(", and one that you stepped to") }
   text
 }
 

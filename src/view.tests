@@ -73,6 +73,7 @@ test "a block lists what it reads and feeds" {
 
 test "she steps past the filter to what a block reads, and on to what that feeds" {
   expect selection("/final\rr\r") == "Assumptions!B3 1 Salary growth 3.0%"
+  expect shown("/final\rr\r").contains(`1 block under "final", and one that you stepped to`)
   expect selection("/final\rr\rf\rf{down}\r").starts_with("Members!G8")
 }
 
