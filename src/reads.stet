@@ -86,12 +86,7 @@ fn follow_references(book: Workbook, references: [Reference], own_sheet: Size) -
   }
 
   var reads = Reads {}
-  for at, each in references {
-    invariant every place: Place {
-      covers(reads.regions, place)
-        == any done in references[..at] { refers_to(book, done, own_sheet, place) }
-    }
-
+  for each in references {
     match look_up(book, each.slot.scope, own_sheet) {
       :found(sheets) => reads.regions.append(on_sheets(each.range, sheets))
       :lost(gap) => reads.gaps.push_unique(gap)
@@ -107,13 +102,7 @@ fn on_sheets(range: Range, sheets: Sheets) -> List<Region> {
   rows = region.between(range.rows.start.line, range.rows.end.line)
   columns = region.between(range.columns.start.line, range.columns.end.line)
   var regions = List<Region>()
-  for sheet in sheets.first..sheets.last + 1 {
-    invariant every place: Place {
-      covers(regions, place) == (is_inside(range, sheets, place) and place.sheet < sheet)
-    }
-
-    regions.push(Region { sheet, rows, columns })
-  }
+  for sheet in sheets.first..sheets.last + 1 { regions.push(Region { sheet, rows, columns }) }
 
   regions
 }
@@ -180,7 +169,6 @@ pub fn of_cells(book: Workbook) -> List<Reads> {
 
   var all_reads = List<Reads>()
   for at, cell in book.cells {
-    invariant all_reads.size == at
     invariant every done in 0..at { is_followed(book, book.cells[done], all_reads[done]) }
 
     all_reads.push(

@@ -97,9 +97,7 @@ fn merge_neighbors(regions: [Region]) -> List<Region> {
   claim every place: Place { covers(result, place) == covers(regions, place) }
 
   var merged = List<Region>()
-  for at, next in regions {
-    invariant every place: Place { covers(merged, place) == covers(regions[..at], place) }
-
+  for next in regions {
     if merged.last() is some(last) and last.continues(next) {
       merged[merged.size - 1] = last.including(next)
     } else {

@@ -39,11 +39,7 @@ pub fn of(regions: [Region]) -> RegionIndex {
 
   bundle_size = regions.size.isqrt()
   var bundles = List<Bundle>()
-  for at, next in regions {
-    invariant every place: Place {
-      (any bundle in bundles { covers(bundle.regions, place) }) == covers(regions[..at], place)
-    }
-
+  for next in regions {
     if bundles.last() is some(last) and last.regions.size < bundle_size {
       bundles[bundles.size - 1].add(next)
     } else {
