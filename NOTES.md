@@ -1,20 +1,57 @@
 # Notes
 
 ## Open questions
-- **What does the export look like?** SPEC.md names no format. The program reads one cell on each
-  line, as `Sheet!A1`, a tab and the contents, with formulas in Excel's A1 notation.
-- **How uniform is "otherwise uniform"?** A stretch of cells is listed if the copies around it
-  outnumber it by more than two to one. A needless entry costs the reviewer less than a missed one,
-  so subtotals and opening balances can be listed too.
+- **What does the export look like?** SPEC.md names no format, so README.md defines one. It hasn't
+  been tried against a real exporter. R1C1 notation isn't read.
+- **How uniform is "otherwise uniform"?** The rules are under Breaks below. A needless entry costs
+  the reviewer less than a missed one, so subtotals and opening balances can be listed too.
+- **Should a missing formula be a break?** SPEC.md names only typed numbers and odd formulas, and
+  blank rows usually just separate tables. So an empty cell ends a block, and isn't listed.
 
 ## Rules that must always hold
 1. Two cells share a pattern only if copying one to the other's position would give the same
    formula, respecting fixed references.
 2. Every formula belongs to exactly one block.
 3. A cell inside a referenced range always lists that range's reader among its dependents.
-4. A block reads another exactly when that one feeds it, and only if one of its formulas really
-   refers to one of the other's cells.
-5. A typed number or an odd formula in the middle of a run of copies is always listed.
+4. A block reads another exactly when that one feeds it, which is when one of its formulas refers to
+   one of the other's cells.
+5. A typed number or a one-off formula with two copies on each side of it is always listed.
 6. Nothing is dropped silently. A line that can't be read stops the program, and a reference that
    can't be followed is listed.
 7. Nothing is recalculated, and the export is never changed.
+
+## Other rules
+The export
+- A bad line, a repeated address or name, text that isn't UTF-8 or an export with no cells is
+  refused, with exit code 1. A sheet is as large as Excel's, which ends at XFD1048576.
+- Case doesn't matter in addresses, or when a sheet or a name is looked up.
+- Spaces around a cell's contents are dropped, as are double quotes around a formula.
+- Amounts, percentages and dates that are written in digits count as typed numbers.
+
+Patterns and blocks
+- Apart from its addresses, a copy has to have the same text, including its spaces and its case.
+- A range's corners may be in either order, since copying A$5:A6 up two rows gives A4:A$5.
+- A block is the copies on one sheet that touch, or have only breaks between them. Its address is
+  the rectangle around it, which it needn't fill. An odd formula is in a block of its own.
+- Typed numbers and text make blocks too, split by column heading. A cell that a fixed reference or
+  a name picks out is a block by itself.
+- A block's headings are the nearest text above its columns and to the left of its rows. A single
+  column takes just the first kind, and a single row just the second, if there's any.
+- Each word of the heading filter has to be in one of those, ignoring case and accents. A break is
+  filtered by the block that it breaks. A block that she steps to is listed whatever the filter.
+
+Breaks
+- Down a column or along a row, the cells between two runs of one pattern are breaks if those copies
+  outnumber them by more than two to one. Typed text counts too.
+- One cell between just two copies is a break, unless a cell beside it is of its own kind.
+- At the end of a run, outnumbered in the same way, numbers after the last copy are breaks. Numbers
+  before the first, and odd formulas at either end, are breaks only if the line on one side carries
+  on unchanged there and the line on the other doesn't change alike. These are listed last.
+- Neighboring breaks of one kind in one block are one entry, whose details are of its first cell.
+
+References
+- Jan:Dec!A1 covers the sheets between those two, in the order in which the export first names them.
+- A range that ends at a name or a function, such as A1:INDEX(C:C,5), counts as reading the whole
+  rectangle around its formula's references. It's also listed as unfollowed.
+- A name's relative references aren't followed, and nor are spilled ranges. They're listed, as are
+  sheets and names that aren't in the export, which includes the variables of LET and LAMBDA.
