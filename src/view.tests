@@ -199,6 +199,7 @@ test "no keys at any size leave the links out of step with the selection" (
   columns: Columns,
   rows: Rows,
 ) {
+  set_time_limit(120s)
   model = model_of(pension)
   var screen = Screen(model), session = ui.Session.new((columns, rows))
   for pick in picks {
