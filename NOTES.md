@@ -50,7 +50,8 @@ Breaks
 - Neighboring breaks of one kind in one block are one entry, whose details are of its first cell.
 
 References
-- Jan:Dec!A1 covers the sheets between those two, in the order in which the export first names them.
+- Jan:Dec!A1 covers the sheets between those two, in the order of their first cells in the export.
+  An empty cell counts, and a name doesn't. A sheet that has only names comes last.
 - A range that ends at a name or a function, such as A1:INDEX(C:C,5), counts as reading the whole
   rectangle around its formula's references. It's also listed as unfollowed.
 - A name's relative references aren't followed, and nor are spilled ranges. They're listed, as are

@@ -10,7 +10,7 @@ pub type Line = Int where 1 <= it <= max_row
 pub data Position { row: Line, column: Line }
 Position is Ordered
 
-// A cell's position in the workbook. Sheets are numbered in the order of the export.
+// A cell's position in the workbook. Sheets are numbered in the order of their first cells.
 pub data Place { sheet: Size, position: Position }
 Place is Ordered
 

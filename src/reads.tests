@@ -59,3 +59,13 @@ test "a cell in a range lists the range's reader, even if it's empty" {
   expect dependents(of_cells(book), place).map(at => book.place_text(book.cells[at].place))
     == ["S!C1", "S!C2", "T!A1"]
 }
+
+test "a name's line doesn't take a sheet out of a run" {
+  lines: List<Text> = ["Jan!A1\t1", "Feb!A1\t2", "Dec!A1\t3", "T!A1\t=SUM(Jan:Dec!A1)"]
+  at = each(0..=4)
+  name: Text = each("Dec!Y\t=Dec!$A$1", "Feb!Y\t=Feb!$A$1", "T!Y\t=Dec!$A$1")
+  book = workbook.parse((lines[..at] + [name] + lines[at..]).join("\n"))
+  february = book.find_place("Feb!A1", 0) else panic("it's an address")
+  expect dependents(of_cells(book), february).map(cell => book.place_text(book.cells[cell].place))
+    == ["T!A1"]
+}

@@ -49,10 +49,14 @@ fn entries(export_text: Str) -> List<Entry> {
 
 pub fn parse(export_text: Str) -> Workbook {
   var book = Workbook {}, seen = Set<Place>()
-  for entry in entries(export_text) {
+  lines = entries(export_text)
+
+  // The cells put the sheets in order before any name is read, since Jan:Dec!A1 goes by that order.
+  places = lines.map(entry => book.add_address(entry.label))
+  for at, entry in lines {
     number = entry.number
     source = unwrapped(entry.source)
-    place = book.add_address(entry.label) else {
+    place = places[at] else {
       book.define(entry.label, source) catch problem { fail BadLine { number, problem } }
       continue
     }

@@ -8,6 +8,11 @@ test "cells come out in reading order, whatever the order of the export" {
     == ["Plan!A1 1", "Plan!B1 2", "Plan!A2 3", "Rates!A1 4"]
 }
 
+test "sheets are in the order of their first cells, even empty ones, and then those with none" {
+  expect parse("Notes!Y\t=1\nDec!Y\t=1\nStart!A1\t\nJan!A1\t1\nDec!A1\t1\nJan!A2\t1").sheets
+    == ["Start", "Jan", "Dec", "Notes"]
+}
+
 test "a byte-order mark, CR LF, blank lines and empty cells are accepted" {
   expect listing("\u{feff}S!A1\t1\r\n\r\nS!A2\t\r\nS!A3\ta\tb\r\n") == ["S!A1 1", "S!A3 a\tb"]
   expect listing("").is_empty()
