@@ -3,6 +3,9 @@
 ## Open questions
 - **What does the export look like?** SPEC.md names no format, so README.md defines one. It hasn't
   been tried against a real exporter. R1C1 notation isn't read.
+- **Are an export's sheets in the order of the workbook's tabs?** Jan:Dec!A1 depends on it, and
+  nothing in the export says so. A run of sheets is followed in the export's order, and always
+  listed as unfollowed too. If the real exporter keeps the order, that entry could go.
 - **How uniform is "otherwise uniform"?** The rules are under Breaks below. A needless entry costs
   the reviewer less than a missed one, so subtotals and opening balances can be listed too.
 - **Should a missing formula be a break?** SPEC.md names only typed numbers and odd formulas, and
@@ -51,7 +54,8 @@ Breaks
 
 References
 - Jan:Dec!A1 covers the sheets between those two, in the order of their first cells in the export.
-  An empty cell counts, and a name doesn't. A sheet that has only names comes last.
+  An empty cell counts, and a name doesn't. A sheet that has only names comes last. The run is also
+  listed as unfollowed.
 - A range that ends at a name or a function, such as A1:INDEX(C:C,5), counts as reading the whole
   rectangle around its formula's references. It's also listed as unfollowed.
 - A name's relative references aren't followed, and nor are spilled ranges. They're listed, as are

@@ -10,9 +10,13 @@ thousand formulas open in under a second.
 Press `2` to see the three mistakes in that example, each beside the formula that a copy would give.
 
 ## The export
-It's UTF-8 text with a line for each cell, in any order: an address, a tab and the contents.
+It's UTF-8 text with a line for each cell: an address, a tab and the contents.
 Formulas are in Excel's A1 notation. A line may also define a name, for the workbook or for one
 sheet (`Plan!Rate`). A line that starts with a tab continues the one above.
+
+The order of the lines matters only to a run of sheets, such as `Jan:Dec!A1`. That covers the sheets
+whose first cells come between Jan's and Dec's, so keep the sheets in the order of their tabs. Each
+such run is listed on page `3`, for you to check.
 
     Basis!A1	Discount rate
     Basis!B1	4.5%

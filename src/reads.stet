@@ -10,6 +10,7 @@ pub type Gap =
   | doubt(Doubt)
   | other_workbook
   | missing_sheet(Text)
+  | sheet_order(first: Text, last: Text)
   | unknown_name(Text)
   | relative_name(Text)
 
@@ -18,6 +19,7 @@ pub fn Gap.message(self) -> Text {
     :doubt(doubt) => doubt.message
     :other_workbook => "it reads another workbook"
     :missing_sheet(name) => "the sheet {name} isn't in the export"
+    :sheet_order(first, last) => "{first}:{last} goes by the order of the sheets in the export"
     :unknown_name(word) => "the name {word} isn't in the export"
     :relative_name(word) => "the name {word} has a reference that isn't fixed"
   }
@@ -88,7 +90,14 @@ fn follow_references(book: Workbook, references: [Reference], own_sheet: Size) -
   var reads = Reads {}
   for each in references {
     match look_up(book, each.slot.scope, own_sheet) {
-      :found(sheets) => reads.regions.append(on_sheets(each.range, sheets))
+      :found(sheets) => {
+        reads.regions.append(on_sheets(each.range, sheets))
+
+        // Nothing in an export says that its sheets are in the order of the workbook's tabs.
+        if sheets.first != sheets.last and each.slot.scope is :sheets(first, last) {
+          reads.gaps.push_unique(:sheet_order(first, last))
+        }
+      }
       :lost(gap) => reads.gaps.push_unique(gap)
     }
   }

@@ -69,3 +69,10 @@ test "a name's line doesn't take a sheet out of a run" {
   expect dependents(of_cells(book), february).map(cell => book.place_text(book.cells[cell].place))
     == ["T!A1"]
 }
+
+test "a run of sheets is listed, since the export's order may not be the workbook's" {
+  book = workbook.parse("Jan!A1\t1\nDec!A1\t3\nFeb!A1\t2\nYear\t=Jan:Dec!$A$1")
+  expect follow(book, formula.parse(each("=SUM(Jan:Dec!A1)", "=SUM(Year)")), 0).gaps
+    == [:sheet_order("Jan", "Dec")]
+  expect follow(book, formula.parse("=SUM(Jan:jan!A1,Dec!A1)"), 0).gaps.is_empty()
+}

@@ -149,6 +149,19 @@ test "a reference that can't be followed is listed" {
   expect shown("3\r").contains("Unfollowed: INDIRECT and OFFSET")
 }
 
+test "each reason for listing a reference is put in words" {
+  (source, reason) = each(
+    ("=[Old.xlsx]Jan!A1", "it reads another workbook"),
+    ("=SUM(Jan:Nov!A1)", "the sheet Nov isn't in the export"),
+    ("=SUM(Jan:Dec!A1)", "Jan:Dec goes by the order of the sheets in the export"),
+    ("=Rate", "the name Rate isn't in the export"),
+    ("=Left", "the name Left has a reference that isn't fixed"),
+  )
+
+  export_text = "Jan!A1\t1\nDec!A1\t2\nLeft\t=Jan!A1\nT!A1\t{source}"
+  expect squeezed(ui.highlighted_text(frame_after(export_text, "3"))) == "T!A1 {reason}"
+}
+
 test "? lists the keys, until it's closed" {
   expect shown("?").contains("Backspace Step back") and not shown("?{escape}").contains("Step back")
 }
