@@ -58,5 +58,7 @@ References
   listed as unfollowed.
 - A range that ends at a name or a function, such as A1:INDEX(C:C,5), counts as reading the whole
   rectangle around its formula's references. It's also listed as unfollowed.
+- In a name, a reference that gives no sheet is on the name's own sheet. If the name is the
+  workbook's, it's on the sheet of the formula that uses it.
 - A name's relative references aren't followed, and nor are spilled ranges. They're listed, as are
   sheets and names that aren't in the export, which includes the variables of LET and LAMBDA.

@@ -136,8 +136,11 @@ fn follow_names(book: Workbook, names: [Name], own_sheet: Size) -> Reads {
       reads.gaps.push(:relative_name(name.word))
     }
 
-    fixed =
-      follow_references(book, written.references.filter(each => each.range.is_fixed()), own_sheet)
+    fixed = follow_references(
+      book,
+      written.references.filter(each => each.range.is_fixed()),
+      definition.sheet else own_sheet,
+    )
     reads.regions.extend(fixed.regions)
     reads.gaps.extend(fixed.gaps)
     for doubt in written.doubts { reads.gaps.push(:doubt(doubt)) }

@@ -37,6 +37,12 @@ test "a name is followed to its cells" {
   expect followed("=SUM(Rate,Ping)").gaps.is_empty()
 }
 
+test "a sheet's own name reads that sheet, wherever it's used" {
+  book = workbook.parse("Plan!B1\t1\nTotal!A1\t=Plan!Rate\nPlan!Rate\t=$B$1")
+  rate = book.find_place("Plan!B1", 0) else panic("it's an address")
+  expect follow(book, formula.parse("=Plan!Rate"), 1).regions == [region.of_cell(rate)]
+}
+
 test "a range with a calculated end reads all that it could" {
   expect regions_of("=SUM(Rate:D9)").contains("Feb!B2:D9")
   expect regions_of("=SUM(A1:INDEX(C1:C9,2))").contains("Feb!A1:C9")
