@@ -61,4 +61,5 @@ References
 - In a name, a reference that gives no sheet is on the name's own sheet. If the name is the
   workbook's, it's on the sheet of the formula that uses it.
 - A name's relative references aren't followed, and nor are spilled ranges. They're listed, as are
-  sheets and names that aren't in the export, which includes the variables of LET and LAMBDA.
+  sheets and names that aren't in the export, which includes the variables of LET and LAMBDA,
+  and a name after a run of sheets, such as Jan:Dec!Rate.

@@ -1,6 +1,7 @@
 // Draws small workbooks at random. Their formulas are written from parts, and what they read is
 // worked out from the same parts, so nothing here reads a formula or calls the program.
 import random { Rng }
+import ./reads { Gap }
 
 const sheet_names: List<Text> = ["Jan", "Q 2", "Ann's plan!", "Größe"]
 
@@ -8,6 +9,8 @@ const words: List<Text> = ["Rate", "Q1_total", "Höhe"]
 
 // The cells and the ends of ranges are all within this many rows and columns.
 const side = 7
+const last_row = 1_048_576
+const last_column = 16_384
 
 pub data Spot { sheet: Int, row: Int, column: Int }
 
@@ -19,8 +22,8 @@ pub fn all_spots() -> List<Spot> {
       for column in 1..=side { spots.push(Spot { sheet, row, column }) }
     }
 
-    spots.push(Spot { sheet, row: 1_048_576, column: 3 })
-    spots.push(Spot { sheet, row: 3, column: 16_384 })
+    spots.push(Spot { sheet, row: last_row, column: 3 })
+    spots.push(Spot { sheet, row: 3, column: last_column })
   }
 
   spots
@@ -29,9 +32,41 @@ pub fn all_spots() -> List<Spot> {
 // `amount` is the line if it's fixed, or else how far that is from the formula's own.
 data End { is_fixed: Bool, amount: Int }
 type Form = cell | cells | columns | rows
-type Sheets = own | one(Int) | run(Int, Int)
+type Sheets = own | one(Int) | run(Int, Int) | lost(LostSheet)
 data Area { sheets: Sheets, form: Form, top: End, left: End, bottom: End, right: End }
-type Term = area(Area) | name(sheet: Int?, word: Text) | call(Text)
+
+// `open_area` is a range that starts at an area and ends at a function.
+type Term =
+  | area(Area)
+  | open_area(Area)
+  | name(sheet: Int?, word: Text)
+  | call(Text)
+  | lost_name(LostSheet)
+  | other(Other)
+
+// What can come before the ! and not be followed.
+table LostSheet    | prefix: Str             | gap: Gap {
+  missing          | "Apr!"                  | :missing_sheet("Apr")
+  run_from_missing | "Apr:Jan!"              | :missing_sheet("Apr")
+  run_to_missing   | "'Jan:Q 9'!"            | :missing_sheet("Q 9")
+  other_workbook   | "[Old.xlsx]Jan!"        | :other_workbook
+  other_folder     | `'C:\x\[Old.xlsx]Q 2'!` | :other_workbook
+  deleted          | "#REF!"                 | :doubt(:deleted)
+}
+
+// Terms that read no cell that could be known. Some of them only look as if they do.
+table Other    | written: Str               | gap: Gap? {
+  indirect     | `INDIRECT("B2")`           | :doubt(:computed)
+  offset       | "offset(1,1,1)"            | :doubt(:computed)
+  spill        | "SORT(1)#"                 | :doubt(:spill)
+  table_column | "Tab1[[#All],[B2]]"        | :doubt(:table_column)
+  deleted      | "Jan!#REF!"                | :doubt(:deleted)
+  name_on_run  | "Jan:Größe!Rate"           | :unknown_name("Jan:Größe!Rate")
+  text         | `"B2:C3 ""Rate"" it's [#"` | none
+  number       | "1E5"                      | none
+  function     | "LOG10(TRUE)"              | none
+  error        | "#N/A"                     | none
+}
 
 // A formula, or a typed number if there are no terms.
 data Sum { terms: List<Term>, separator: Text, is_upper_case: Bool }
@@ -56,9 +91,10 @@ fn draw_end(edit rng: Rng, fixed_share: F64) -> End {
 }
 
 fn draw_area(edit rng: Rng, fixed_share: F64) -> Area {
-  sheets: Sheets = match rng.below(4) {
-    0 => :run(draw_sheet(edit rng), draw_sheet(edit rng))
-    1 => :one(draw_sheet(edit rng))
+  sheets: Sheets = match rng.below(9) {
+    0 | 1 => :run(draw_sheet(edit rng), draw_sheet(edit rng))
+    2 | 3 => :one(draw_sheet(edit rng))
+    4 => :lost(pick(edit rng, LostSheet.all))
     else => :own
   }
 
@@ -79,10 +115,13 @@ fn draw_area(edit rng: Rng, fixed_share: F64) -> Area {
 }
 
 fn draw_term(edit rng: Rng, fixed_share: F64) -> Term {
-  match rng.below(10) {
-    0 | 1 => :name(none, pick(edit rng, words))
-    2 => :name(draw_sheet(edit rng), pick(edit rng, words))
-    3 => :call(pick(edit rng, words))
+  match rng.below(24) {
+    0..=3 => :name(none, pick(edit rng, words))
+    4 | 5 => :name(draw_sheet(edit rng), pick(edit rng, words))
+    6 => :call(pick(edit rng, words))
+    7 => :lost_name(pick(edit rng, LostSheet.all))
+    8 => :open_area(draw_area(edit rng, fixed_share))
+    9..=11 => :other(pick(edit rng, Other.all))
     else => :area(draw_area(edit rng, fixed_share))
   }
 }
@@ -164,6 +203,7 @@ fn Sheets.text(self) -> Text {
     :own => ""
     :one(sheet) => "{quoted(sheet_names[sheet])}!"
     :run(first, last) => "{quoted("{sheet_names[first]}:{sheet_names[last]}")}!"
+    :lost(lost) => lost.prefix
   }
 }
 
@@ -188,6 +228,9 @@ fn Term.text(self, own: Spot) -> Text {
     :area(area) => area.text(own)
     :name(sheet, word) => on_sheet(sheet, word)
     :call(word) => "{word}(1)"
+    :open_area(area) => "{area.text(own)}:CHOOSE(1)"
+    :lost_name(lost) => "{lost.prefix}Rate"
+    :other(other) => other.written
   }
 }
 
@@ -207,20 +250,42 @@ fn Naming.export_line(self) -> Text {
 
 // Working out what's read
 
-fn is_between(line: Int, one: Int, other: Int) -> Bool {
-  min(one, other) <= line <= max(one, other)
-}
+// The cells between two corners, on each sheet from the first corner's to the second's.
+data Extent { low: Spot, high: Spot }
 
-fn Area.has(self, own: Spot, spot: Spot) -> Bool {
-  is_on_sheet = match @sheets {
-    :own => spot.sheet == own.sheet
-    :one(sheet) => spot.sheet == sheet
-    :run(first, last) => is_between(spot.sheet, first, last)
+fn Area.extent(self, own: Spot) -> Extent? {
+  (first, last) = match @sheets {
+    :own => (own.sheet, own.sheet)
+    :one(sheet) => (sheet, sheet)
+    :run(one, other) => (one, other)
+    :lost(_) => return none
   }
 
-  is_on_sheet
-    and (@form is :columns or is_between(spot.row, @top.line(own.row), @bottom.line(own.row)))
-    and (@form is :rows or is_between(spot.column, @left.line(own.column), @right.line(own.column)))
+  (top, bottom) = if @form is :columns {
+    (1, last_row)
+  } else {
+    (@top.line(own.row), @bottom.line(own.row))
+  }
+
+  (left, right) = if @form is :rows {
+    (1, last_column)
+  } else {
+    (@left.line(own.column), @right.line(own.column))
+  }
+
+  Extent {
+    low: Spot { sheet: min(first, last), row: min(top, bottom), column: min(left, right) },
+    high: Spot { sheet: max(first, last), row: max(top, bottom), column: max(left, right) },
+  }
+}
+
+// Whether the spot is in the rectangle around those of the extents that are on its sheet.
+fn is_among(spot: Spot, extents: [Extent]) -> Bool {
+  near = extents.filter(extent => extent.low.sheet <= spot.sheet <= extent.high.sheet)
+  near.any(extent => extent.low.row <= spot.row)
+    and near.any(extent => spot.row <= extent.high.row)
+    and near.any(extent => extent.low.column <= spot.column)
+    and near.any(extent => spot.column <= extent.high.column)
 }
 
 fn Area.is_fixed(self) -> Bool {
@@ -241,14 +306,16 @@ fn Drawing.meaning(self, term: Term, home: Int?) -> Naming? {
 }
 
 // A term of a cell's formula, or of a name's.
-data Use { term: Term, name: Naming? }
+data Use { term: Term, name: Naming?, is_defined: Bool }
 
 // Adds the terms of a formula, and those of each name that it leads to.
 fn Drawing.add_uses(self, edit found: List<Use>, sum: Sum, name: Naming?, home: Int?) {
   for term in sum.terms {
-    if found.has(Use { term, name }) { continue }
-    found.push(Use { term, name })
-    if @meaning(term, home) is some(inner) { @add_uses(edit found, inner.sum, inner, inner.sheet) }
+    meant = @meaning(term, home)
+    use = Use { term, name, is_defined: meant is not none }
+    if found.has(use) { continue }
+    found.push(use)
+    if meant is some(inner) { @add_uses(edit found, inner.sum, inner, inner.sheet) }
   }
 }
 
@@ -260,14 +327,45 @@ fn Drawing.uses_of(self, reader: Filled) -> List<Use> {
 
 // Only a name's fixed references count. One that gives no sheet is on the name's own sheet, or if
 // the name is the workbook's, on the reader's.
-fn Use.reads(self, reader: Spot, spot: Spot) -> Bool {
-  :area(area) = @term else return false
-  (@name is none or area.is_fixed())
-    and area.has(Spot { ..reader, sheet: @name?.sheet else reader.sheet }, spot)
+fn Use.extent(self, reader: Spot) -> Extent? {
+  (:area(area) | :open_area(area)) = @term else return none
+  if @name is not none and not area.is_fixed() { return none }
+  area.extent(Spot { ..reader, sheet: @name?.sheet else reader.sheet })
 }
 
 // Returns those of `spots` that this cell reads.
 pub fn Drawing.read_by(self, reader: Filled, spots: [Spot]) -> List<Spot> {
   used = @uses_of(reader)
-  spots.filter(spot => used.any(each => each.reads(reader.spot, spot)))
+  extents = used.filter_map(each => each.extent(reader.spot))
+  if used.any(each => each.term is :open_area(_)) {
+    return spots.filter(spot => is_among(spot, extents))
+  }
+
+  spots.filter(spot => extents.any(extent => is_among(spot, [extent])))
+}
+
+fn Use.gap(self) -> Gap? {
+  match @term {
+    :area(area) | :open_area(area) if @name is some(name) and not area.is_fixed() =>
+      :relative_name(name.word)
+    :area(area) | :open_area(area) => match area.sheets {
+      :run(first, last) if first != last => :sheet_order(sheet_names[first], sheet_names[last])
+      :lost(lost) => lost.gap
+      else => none
+    }
+    :name(_, word) => if @is_defined { none } else { :unknown_name(word) }
+    :call(_) => none
+    :lost_name(:run_from_missing) => :unknown_name("Apr:Jan!Rate")
+    :lost_name(:run_to_missing) => :unknown_name("Jan:Q 9!Rate")
+    :lost_name(lost) => lost.gap
+    :other(other) => other.gap
+  }
+}
+
+// Returns what has to be listed as unfollowed for this cell.
+pub fn Drawing.gaps_of(self, reader: Filled) -> List<Gap> {
+  used = @uses_of(reader)
+  var gaps = used.filter_map(each => each.gap())
+  if used.any(each => each.term is :open_area(_)) { gaps.push(:doubt(:computed_range)) }
+  gaps
 }

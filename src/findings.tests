@@ -1,5 +1,7 @@
+import ./drawn
 import ./model { Model }
 import ./sketch
+import ./workbook
 
 fn listed(drawing: Str) -> List<Text> {
   found = Model(sketch.book_of(drawing))
@@ -23,5 +25,21 @@ test "each break is in exactly one entry, and no other cell is" (symbols: List<u
   for at, cell in found.book.cells {
     entries = found.oddities.count(each => each.cells.has(cell.place))
     expect entries == if found.breaks[at] is none { 0 } else { 1 }
+  }
+}
+
+// A name or a sheet may be written in either case.
+fn reasons(gaps: [Gap]) -> Set<Text> { Set.of(gaps.map(gap => gap.message().lower_ascii())) }
+
+// model.tests checks that the rest of these workbooks' references are followed.
+test "all that a drawn formula can't follow is listed for its block, and nothing else is" (
+  seed: u64,
+) {
+  drawing = drawn.workbook(seed)
+  found = Model(workbook.parse(drawing.export_text))
+  for at, cell in drawing.cells {
+    entries = found.unfollowed.filter(each => each.block == found.partition.group_of[at])
+    expect reasons(entries.map(each => each.gap)) == reasons(drawing.gaps_of(cell))
+    expect reasons(found.all_reads[at].gaps) == reasons(drawing.gaps_of(cell))
   }
 }

@@ -154,6 +154,7 @@ fn follow_names(book: Workbook, names: [Name], own_sheet: Size) -> Reads {
 fn find_definition(book: Workbook, name: Name, home: Size?) -> Definition? {
   sheet: Size? = match name.scope {
     :own_sheet => home
+    :sheets(first, last) if first != last => fail Gap.unknown_name("{first}:{last}!{name.word}")
     :sheets(first, _) => book.find_sheet(first) else fail Gap.missing_sheet(first)
     :other_workbook => fail Gap.other_workbook
     :deleted_sheet => fail Gap.doubt(:deleted)

@@ -53,6 +53,7 @@ test "what can't be followed is reported" {
   expect followed(each("=[Old.xlsx]Jan!A1", "=[1]!Rate")).gaps == [:other_workbook]
   expect followed("=#REF!A1").gaps == [:doubt(:deleted)]
   expect followed("=Nothing").gaps == [:unknown_name("Nothing")]
+  expect followed("=Jan:Mar!Rate") == Reads { gaps: [:unknown_name("Jan:Mar!Rate")] }
   expect followed("=Left") == Reads { gaps: [:relative_name("Left")] }
   expect followed("=Growing").gaps == [:doubt(:computed)]
 }
