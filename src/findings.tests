@@ -1,3 +1,6 @@
+import random
+import ./address { Place, Position }
+import ./app { App }
 import ./drawn
 import ./model { Model }
 import ./sketch
@@ -26,6 +29,42 @@ test "each break is in exactly one entry, and no other cell is" (symbols: List<u
     entries = found.oddities.count(each => each.cells.has(cell.place))
     expect entries == if found.breaks[at] is none { 0 } else { 1 }
   }
+}
+
+// Whether the page of breaks has this cell, as one that's inside a block.
+fn is_listed(drawing: Str, row: Int, column: Int) -> Bool {
+  found = Model(sketch.book_of(drawing))
+  var state = App(found)
+  state.open(found, :breaks)
+  place = Place { sheet: 0, position: Position { row: row + 1, column: column + 1 } }
+  state.rows.any(
+    at => found.oddities[at].cells.has(place) and found.oddities[at].setting is :inside
+  )
+}
+
+test "one stray cell with two copies on each side is listed, whatever is around it" (seed: u64) {
+  var rng = random.new(seed)
+  (height, width) = (rng.between(1, 16), rng.between(5, 24))
+  var rows = sketch.random_rows(edit rng, height, width)
+  (row, column) = (rng.below(height), rng.between(2, width - 3))
+  for near in column - 2..=column + 2 { rows[row][near] = 'A' }
+  rows[row][column] = if rng.chance(0.5) { '5' } else { 'Q' }
+  drawing = sketch.of_rows(rows)
+  expect is_listed(drawing, row, column)
+  expect is_listed(sketch.turned(drawing), column, row)
+}
+
+test "it's listed even if it's part of a table that crosses those copies" {
+  stray = each("5", "Q")
+  (above, below) = (each(".", "5", "t", "A", "B"), each(".", "5", "t", "A", "B"))
+  flank = each(".", "5", "A", "B")
+  drawing = [
+    "{flank}{flank}{above}{flank}{flank} ".repeat(5),
+    "AA{stray}AA",
+    " {flank}{flank}{below}{flank}{flank}".repeat(5),
+  ].join("")
+
+  expect is_listed(drawing, 5, 2) and is_listed(sketch.turned(drawing), 2, 5)
 }
 
 // A name or a sheet may be written in either case.

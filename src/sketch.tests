@@ -1,5 +1,6 @@
 // Makes small workbooks from sketches, which have a word for each row and a character for each
 // cell.
+import random { Rng }
 import ./address
 import ./workbook { Workbook }
 
@@ -41,4 +42,26 @@ pub fn redrawn(sketch: Str, redraw: fn(Size, Char) -> Char) -> Text {
 pub fn turned(sketch: Str) -> Text {
   rows = sketch.words().list()
   List.filled_by(rows[0].size, column => rows.map(row => "{Char(row[column])}").join("")).join(" ")
+}
+
+// Draws rectangles over each other, large ones first, so that there are tables with blemishes.
+pub fn random_rows(edit rng: Rng, height: Int, width: Int) -> List<List<Char>> {
+  symbols = "AAABBC55t.".char_list()
+  var rows = List.filled(height, List.filled(width, symbols[rng.below(symbols.size)]))
+  for reach in [width, width, 6, 3, 0] {
+    for _ in 0..rng.below(6) {
+      symbol = symbols[rng.below(symbols.size)]
+      (top, left) = (rng.below(height), rng.below(width))
+      (bottom, right) = (top + rng.between(0, reach), left + rng.between(0, reach))
+      for row in top..=min(bottom, height - 1) {
+        for column in left..=min(right, width - 1) { rows[row][column] = symbol }
+      }
+    }
+  }
+
+  rows
+}
+
+pub fn of_rows(rows: [List<Char>]) -> Text {
+  rows.map(row => row.map(symbol => "{symbol}").join("")).join(" ")
 }
