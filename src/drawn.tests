@@ -136,7 +136,8 @@ fn draw_sum(edit rng: Rng, term_count: Int, fixed_share: F64) -> Sum {
   }
 }
 
-// Fills some rectangles with copies. Later ones overlap earlier ones, which leaves holes in those.
+// Fills some rectangles with copies. Later ones overlap earlier ones, and a few cells are typed
+// over.
 fn draw_cells(edit rng: Rng) -> List<Filled> {
   var sums = Map<(Int, Int, Int), Sum>()
   for _ in 0..rng.between(1, 12) {
@@ -147,6 +148,11 @@ fn draw_cells(edit rng: Rng) -> List<Filled> {
     for row in top..=bottom {
       for column in left..=right { sums[(sheet, row, column)] = sum }
     }
+  }
+
+  for place in rng.sample(sums.keys(), min(sums.size / 8, 5)) {
+    term_count = rng.below(2)
+    sums[place] = draw_sum(edit rng, term_count, 0.4)
   }
 
   sums.keys().sorted().map(((sheet, row, column)) => Filled {
@@ -240,8 +246,13 @@ fn Sum.text(self, own: Spot) -> Text {
   if @is_upper_case { text.upper_ascii() } else { text }
 }
 
-fn Filled.export_line(self) -> Text {
-  "{quoted(sheet_names[@spot.sheet])}!{letter(@spot.column)}{@spot.row}\t{@sum.text(@spot)}"
+fn Spot.text(self) -> Text { "{quoted(sheet_names[@sheet])}!{letter(@column)}{@row}" }
+
+fn Filled.export_line(self) -> Text { "{@spot.text()}\t{@sum.text(@spot)}" }
+
+// Returns the export after she has typed this formula into one of its cells.
+pub fn Drawing.retyped(self, cell: Filled, source: Str) -> Text {
+  @export_text.replace(cell.export_line(), "{cell.spot.text()}\t{source.replace("\n", "\n\t")}")
 }
 
 fn Naming.export_line(self) -> Text {

@@ -1,5 +1,8 @@
+import random
 import ./address { Position }
-import ./drawn { Spot }
+import ./drawn { Filled, Spot }
+import ./pattern
+import ./sketch
 import ./workbook
 
 fn place_of(spot: Spot) -> Place {
@@ -42,4 +45,47 @@ test "what a drawn cell reads, and each of its dependents, is shown once and not
         .all(place => found.block_at(place) == found.block_at(cells.corner()))
     }
   }
+}
+
+test "what a copy gives, put in a break's place, has the broken block's pattern" (seed: u64) {
+  drawing = drawn.workbook(seed)
+  found = Model(workbook.parse(drawing.export_text))
+  spots = drawn.all_spots()
+  for at, cell in drawing.cells {
+    oddity = found.oddities.first_where(each => each.cells.has(place_of(cell.spot))) else {
+      expect found.expected_formula(at) is none
+      continue
+    }
+
+    source = found.expected_formula(at) else panic("a break has no formula to offer")
+    mended = workbook.parse(drawing.retyped(cell, source))
+    first = found.blocks[oddity.host].first
+    (before, after) = (pattern.kinds_of(found.book.cells), pattern.kinds_of(mended.cells))
+    expect before[at] != before[first] and after[at] == after[first]
+
+    // It also reads what the drawing's own copy would, which doesn't rest on patterns.
+    regions = reads.of_cells(mended)[at].regions
+    expect spots.filter(spot => regions.any(cells => cells.has(place_of(spot))))
+      == drawing.read_by(Filled { ..cell, sum: drawing.cells[first].sum }, spots)
+  }
+}
+
+test "among many tables, a break is offered the pattern of the block that it's listed under" (
+  seed: u64,
+) {
+  var rng = random.new(seed)
+  found = Model(sketch.book_of(sketch.of_rows(sketch.random_rows(edit rng, 14, 14))))
+  for oddity in found.oddities {
+    (_, some(factor)) = found.first_cell(oddity.host).source.cut('*') else panic("it's a formula")
+    for place in places_in([oddity.cells]) {
+      cell = found.book.find_cell(place) else panic("an empty cell is listed")
+      expect found.expected_formula(cell) == "=Other!{place.position.text()}*{factor}"
+    }
+  }
+}
+
+test "a copy that would read off the sheet gives #REF!, as it does in a spreadsheet" {
+  found =
+    Model(workbook.parse("S!A1\t0\nS!A2\t=A1+B2\nS!A3\t=A2+B3\nS!A4\t=A3+B4\nS!B1\t1\nS!B2\t1"))
+  expect found.expected_formula(0) == "=#REF!+B1"
 }
