@@ -30,7 +30,7 @@ fn Partition.add(edit self, group: Size) {
 pub fn by_key<K: Key + Copy + Owned>(keys: [K]) -> Partition {
   claim result.group_of.size == keys.size
   claim every one in 0..keys.size, other in 0..keys.size {
-    if result.group_of[one] == result.group_of[other] { keys[one] == keys[other] }
+    (result.group_of[one] == result.group_of[other]) == (keys[one] == keys[other])
   }
 
   var partition = Partition {}, groups = Map<K, Size>()

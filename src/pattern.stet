@@ -49,10 +49,10 @@ spec fn has_pattern(cells: [Cell], at: Int, wanted: Pattern) -> Bool {
     and of(written, cells[at].place.position) == wanted
 }
 
-spec fn is_kind_of(cells: [Cell], at: Int, kind: Kind) -> Bool {
-  match cells[at].content {
+spec fn is_kind_of(cell: Cell, kind: Kind, firsts: Map<Pattern, Size>) -> Bool {
+  match cell.content {
     :formula(written) =>
-      kind is :formula(first) and has_pattern(cells, first, of(written, cells[at].place.position))
+      kind is :formula(first) and firsts.get(of(written, cell.place.position)) == first
     :number => kind is :number
     :text => kind is :text
   }
@@ -61,14 +61,17 @@ spec fn is_kind_of(cells: [Cell], at: Int, kind: Kind) -> Bool {
 pub fn kinds_of(cells: [Cell]) -> List<Kind> {
   claim result.size == cells.size
   claim every one in 0..cells.size, other in 0..cells.size {
-    if cells[one].content is :formula(_) and result[one] == result[other] {
-      is_copy(cells[one], cells[other])
+    if cells[one].content is :formula(_) {
+      (result[one] == result[other]) == is_copy(cells[one], cells[other])
     }
   }
 
+  claim every at, cell in cells { (result[at] is :formula(_)) == (cell.content is :formula(_)) }
+
   var kinds = List<Kind>(), firsts = Map<Pattern, Size>()
   for at, cell in cells {
-    invariant kinds.size == at and every done in 0..at { is_kind_of(cells, done, kinds[done]) }
+    invariant kinds.size == at
+      and every done in 0..at { is_kind_of(cells[done], kinds[done], firsts) }
     invariant every known, first in firsts { has_pattern(cells, first, known) }
 
     kinds.push(match cell.content {
