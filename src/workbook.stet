@@ -19,6 +19,9 @@ pub type Workbook {
   cell_numbers: Map<Place, Size> = Map(),
   names: Map<(Size?, Text), Definition> = Map(),
 }
+  // Each cell is found at its own place, so no two have the same one.
+  claim every at, cell in @cells { @cell_numbers.get(cell.place) == at }
+  claim every place, at in @cell_numbers { at < @cells.size and @cells[at].place == place }
 
 pub table Problem | message: LogLine {
   no_tab          | "expected an address, a tab and the cell's contents"
@@ -48,12 +51,15 @@ fn entries(export_text: Str) -> List<Entry> {
 }
 
 pub fn parse(export_text: Str) -> Workbook {
-  var book = Workbook {}, seen = Set<Place>()
+  var book = Workbook {}, cells = List<Cell>(), seen = Set<Place>()
   lines = entries(export_text)
 
   // The cells put the sheets in order before any name is read, since Jan:Dec!A1 goes by that order.
   places = lines.map(entry => book.add_address(entry.label))
   for at, entry in lines {
+    invariant every cell in cells { seen.has(cell.place) }
+    invariant are_apart(cells)
+
     number = entry.number
     source = unwrapped(entry.source)
     place = places[at] else {
@@ -64,13 +70,33 @@ pub fn parse(export_text: Str) -> Workbook {
     if seen.has(place) { fail BadLine { number, problem: :repeated } }
     seen.add(place)
     if not source.is_empty() {
-      book.cells.push(Cell { place, content: content_of(source), source })
+      cells.push(Cell { place, content: content_of(source), source })
     }
   }
 
-  book.cells.sort_by(cell => cell.place)
-  for number, cell in book.cells { book.cell_numbers[cell.place] = number }
+  cells.sort_by(cell => cell.place)
+  book.set_cells(cells)
   book
+}
+
+spec fn are_apart(cells: [Cell]) -> Bool {
+  every one in 0..cells.size, other in 0..cells.size {
+    if one != other { cells[one].place != cells[other].place }
+  }
+}
+
+fn Workbook.set_cells(edit self, take cells: List<Cell>) {
+  proved require are_apart(cells)
+
+  var numbers = Map<Place, Size>()
+  for at, cell in cells {
+    invariant every done in 0..at { numbers.get(cells[done].place) == done }
+    invariant every place, done in numbers { done < at and cells[done].place == place }
+
+    numbers[cell.place] = at
+  }
+
+  (@cells, @cell_numbers) = (cells, numbers)
 }
 
 // Reads an address, and adds its sheet if that's new.
@@ -116,10 +142,28 @@ pub fn Workbook.find_sheet(self, name: Str) -> Size? {
 }
 
 // Returns the index in `cells` of the cell at this place, or none if it's empty.
-pub fn Workbook.find_cell(self, place: Place) -> Size? { @cell_numbers.get(place) }
+pub fn Workbook.find_cell(self, place: Place) -> Size? {
+  claim if result is some(at) { at < @cells.size }
+  claim every at, cell in @cells { (result == at) == (cell.place == place) }
+
+  @cell_numbers.get(place)
+}
+
+// Whether `to` is so many rows down and columns to the right of `from`, on the same sheet.
+pub spec fn is_offset(from: Place, down: Int, right: Int, to: Place) -> Bool {
+  to.sheet == from.sheet
+    and to.position.row == from.position.row + down
+    and to.position.column == from.position.column + right
+}
 
 // Returns the cell that's so many rows down and columns to the right of another, if there is one.
 pub fn Workbook.find_neighbor(self, cell: Size, down: Int, right: Int) -> Size? {
+  require cell < @cells.size
+  claim if result is some(at) { at < @cells.size }
+  claim every at, other in @cells {
+    (result == at) == is_offset(@cells[cell].place, down, right, other.place)
+  }
+
   Place { sheet, position } = @cells[cell].place
   @find_cell(Place {
     sheet,
