@@ -8,27 +8,45 @@ import ./headings { Labels }
 import ./partition { Partition }
 import ./pattern { Kind, is_copy }
 import ./reads
-import ./workbook { Workbook }
+import ./workbook { Cell, Workbook, is_offset }
 
 pub data Grouping { blocks: Partition, breaks: List<Break?> }
 
-pub fn group(book: Workbook, labels: [Labels]) -> Grouping {
-  // With Partition's own claims, this puts every cell in exactly one block.
-  claim result.blocks.group_of.size == book.cells.size
-  claim every one in 0..book.cells.size, other in 0..book.cells.size {
-    if book.cells[one].content is :formula(_)
-        and result.blocks.group_of[one] == result.blocks.group_of[other] {
-      is_copy(book.cells[one], book.cells[other])
+// Whether `next` is right below `cell`, or right after it in its row.
+spec fn touches(cell: Cell, next: Cell) -> Bool {
+  is_offset(cell.place, 1, 0, next.place) or is_offset(cell.place, 0, 1, next.place)
+}
+
+// With Partition's own claims, this puts every cell in exactly one block.
+pub spec fn is_grouped(cells: [Cell], blocks: Partition) -> Bool {
+  blocks.group_of.size == cells.size and every one in 0..cells.size, other in 0..cells.size {
+    if blocks.group_of[one] == blocks.group_of[other] {
+      // A block is on one sheet, and a formula shares it only with its copies.
+      cells[one].place.sheet == cells[other].place.sheet
+        and (cells[one].content is not :formula(_) or is_copy(cells[one], cells[other]))
+    } else {
+      // Copies that touch are never in different blocks.
+      not (touches(cells[one], cells[other]) and is_copy(cells[one], cells[other]))
     }
   }
+}
+
+pub fn group(book: Workbook, labels: [Labels]) -> Grouping {
+  claim is_grouped(book.cells, result.blocks)
 
   kinds = pattern.kinds_of(book.cells)
   survey = breaks.survey(book, kinds)
   patch_of = patches(book, kinds, survey, labels, constants(book, kinds))
 
-  // The kind is part of the key, so no mistake in finding the patches could mix two patterns.
-  blocks = partition.by_key(List.filled_by(kinds.size, cell => (patch_of[cell], kinds[cell])))
+  // These are part of the key, so no mistake in finding the patches could mix patterns or sheets.
+  blocks = partition.by_key(
+    List.filled_by(kinds.size, cell => (patch_of[cell], kinds[cell], book.cells[cell].place.sheet))
+  )
   Grouping { blocks, breaks: survey.breaks }
+}
+
+spec fn are_alike(kinds: [Kind], one: Int, other: Int) -> Bool {
+  kinds[one] is :formula(_) and kinds[one] == kinds[other]
 }
 
 // Returns the same number for all the cells of a patch.
@@ -39,9 +57,23 @@ fn patches(
   labels: [Labels],
   apart: Set<Place>,
 ) -> List<Size> {
+  require kinds.size == book.cells.size
+  claim result.size == kinds.size
+  claim every cell in 0..kinds.size, next in 0..kinds.size {
+    if are_alike(kinds, cell, next) and touches(book.cells[cell], book.cells[next]) {
+      result[cell] == result[next]
+    }
+  }
+
   var joined = UnionFind.new()
   for (one, other) in survey.bridges { _ = joined.union(one, other) }
   for cell, kind in kinds {
+    invariant every done in 0..cell, next in 0..kinds.size {
+      if are_alike(kinds, done, next) and touches(book.cells[done], book.cells[next]) {
+        joined.smallest_in_set(done) == joined.smallest_in_set(next)
+      }
+    }
+
     for (down, right) in [(1, 0), (0, 1)] {
       next = book.find_neighbor(cell, down, right) else continue
       if kinds[next] != kind { continue }
