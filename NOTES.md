@@ -34,8 +34,9 @@ The export
 Patterns and blocks
 - Apart from its addresses, a copy has to have the same text, including its spaces and its case.
 - A range's corners may be in either order, since copying A$5:A6 up two rows gives A4:A$5.
-- A block is the copies on one sheet that touch, or have only breaks between them. Its address is
-  the rectangle around it, which it needn't fill. An odd formula is in a block of its own.
+- A block is the copies on one sheet that touch, or have only breaks of their own run between them.
+  Its address is the rectangle around it, which it needn't fill. An odd formula isn't part of the
+  block that it breaks.
 - Typed numbers and text make blocks too, split by column heading. A cell that a fixed reference or
   a name picks out is a block by itself.
 - A block's headings are the nearest text above its columns and to the left of its rows. A single

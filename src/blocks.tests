@@ -1,3 +1,4 @@
+import random
 import ./sketch
 
 fn blocks_of(book: Workbook) -> Partition { group(book, headings.labels_of(book)).blocks }
@@ -41,4 +42,39 @@ test "a number that formulas pick out is a block of its own" {
 
 test "a block stays on one sheet" {
   expect blocks_of(workbook.parse("S!A1\t=1\nT!A2\t=1")).groups == [[0], [1]]
+}
+
+// Returns the cells that follow this one down its column or along its row, up to an empty one.
+fn line_from(book: Workbook, cell: Size, down: Int, right: Int) -> List<Size> {
+  var line: List<Size> = [cell]
+  while book.find_neighbor(line[line.size - 1], down, right) is some(next) { line.push(next) }
+  line
+}
+
+test "a block carries on past a stray cell, and never past anything but breaks" (seed: u64) {
+  var rng = random.new(seed)
+  drawing = sketch.of_rows(sketch.random_rows(edit rng, 12, 12))
+  symbols = drawing.char_list().filter(symbol => symbol is not '.' | ' ')
+  book = sketch.book_of(drawing)
+  Grouping { blocks, breaks } = group(book, headings.labels_of(book))
+  var joinable = UnionFind.new()
+  for cell, symbol in symbols {
+    if symbol is not 'A'..='Z' { continue }
+    for line in [line_from(book, cell, 1, 0), line_from(book, cell, 0, 1)] {
+      for next in line[1..] {
+        if symbols[next] == symbol { _ = joinable.union(cell, next) }
+        if breaks[next] is none { break }
+      }
+
+      if line.size >= 5
+          and [1, 3, 4].all(at => symbols[line[at]] == symbol and breaks[line[at]] is none) {
+        expect blocks.group_of[line[1]] == blocks.group_of[line[3]]
+      }
+    }
+  }
+
+  for members in blocks.groups {
+    if symbols[members[0]] is not 'A'..='Z' { continue }
+    for member in members { expect joinable.find(member) == joinable.find(members[0]) }
+  }
 }
