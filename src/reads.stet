@@ -1,7 +1,7 @@
 // Follows a formula's references and names to the cells that it reads.
-import ./address { Place }
+import ./address { Place, Position }
 import ./formula { Doubt, Formula, Name, Reference, Scope }
-import ./reference { Range, Span }
+import ./reference { Range }
 import ./region { Region, covers }
 import ./workbook { Cell, Definition, Workbook }
 
@@ -32,7 +32,27 @@ data Sheets { first: Size, last: Size }
 
 type Lookup = found(Sheets) | lost(Gap)
 
+spec fn is_between(number: Int, one: Int, other: Int) -> Bool {
+  one <= number <= other or other <= number <= one
+}
+
+// Whether `sheet` is one of those that a formula on `own_sheet` means by what's before the !.
+spec fn is_in_scope(book: Workbook, scope: Scope, own_sheet: Size, sheet: Size) -> Bool {
+  match scope {
+    :own_sheet => sheet == own_sheet
+    :sheets(first, last) => any one: Size, other: Size {
+      book.is_called(one, first) and book.is_called(other, last) and is_between(sheet, one, other)
+    }
+    :other_workbook | :deleted_sheet => false
+  }
+}
+
 fn look_up(book: Workbook, scope: Scope, own_sheet: Size) -> Lookup {
+  claim every sheet: Size {
+    is_in_scope(book, scope, own_sheet, sheet)
+      == (result is :found(sheets) and sheets.first <= sheet <= sheets.last)
+  }
+
   match scope {
     :own_sheet => :found(Sheets { first: own_sheet, last: own_sheet })
     :other_workbook => :lost(:other_workbook)
@@ -45,20 +65,15 @@ fn look_up(book: Workbook, scope: Scope, own_sheet: Size) -> Lookup {
   }
 }
 
-spec fn spans(span: Span, line: Int) -> Bool {
-  span.start.line <= line <= span.end.line or span.end.line <= line <= span.start.line
-}
-
-spec fn is_inside(range: Range, sheets: Sheets, place: Place) -> Bool {
-  sheets.first <= place.sheet <= sheets.last
-    and spans(range.rows, place.position.row)
-    and spans(range.columns, place.position.column)
+spec fn is_inside(range: Range, position: Position) -> Bool {
+  is_between(position.row, range.rows.start.line, range.rows.end.line)
+    and is_between(position.column, range.columns.start.line, range.columns.end.line)
 }
 
 // Whether `place` is inside the range that a formula on `own_sheet` refers to by `written`.
 pub spec fn refers_to(book: Workbook, written: Reference, own_sheet: Size, place: Place) -> Bool {
-  look_up(book, written.slot.scope, own_sheet) is :found(sheets)
-    and is_inside(written.range, sheets, place)
+  is_in_scope(book, written.slot.scope, own_sheet, place.sheet)
+    and is_inside(written.range, place.position)
 }
 
 // Returns what a formula on `sheet` reads.
@@ -106,7 +121,10 @@ fn follow_references(book: Workbook, references: [Reference], own_sheet: Size) -
 }
 
 fn on_sheets(range: Range, sheets: Sheets) -> List<Region> {
-  claim every place: Place { covers(result, place) == is_inside(range, sheets, place) }
+  claim every place: Place {
+    covers(result, place)
+      == (sheets.first <= place.sheet <= sheets.last and is_inside(range, place.position))
+  }
 
   rows = region.between(range.rows.start.line, range.rows.end.line)
   columns = region.between(range.columns.start.line, range.columns.end.line)

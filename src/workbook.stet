@@ -19,6 +19,13 @@ pub type Workbook {
   cell_numbers: Map<Place, Size> = Map(),
   names: Map<(Size?, Text), Definition> = Map(),
 }
+  // Each sheet is found by its own name, in any case.
+  claim every sheet in 0..@sheets.size {
+    any _, found in @sheet_numbers { found == sheet }
+  }
+  claim every key, sheet in @sheet_numbers {
+    sheet < @sheets.size and unicode.folded(@sheets[sheet]) == key
+  }
   // Each cell is found at its own place, so no two have the same one.
   claim every at, cell in @cells { @cell_numbers.get(cell.place) == at }
   claim every place, at in @cell_numbers { at < @cells.size and @cells[at].place == place }
@@ -137,7 +144,13 @@ fn Workbook.add_sheet(edit self, name: Str) -> Size? {
 }
 
 // As in a spreadsheet, the name's case doesn't matter.
+pub spec fn Workbook.is_called(self, sheet: Int, name: Str) -> Bool {
+  0 <= sheet < @sheets.size and unicode.folded(@sheets[sheet]) == unicode.folded(name)
+}
+
 pub fn Workbook.find_sheet(self, name: Str) -> Size? {
+  claim every sheet: Size { (result == sheet) == @is_called(sheet, name) }
+
   @sheet_numbers.get(unicode.fold_simple(name))
 }
 
