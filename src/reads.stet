@@ -1,9 +1,10 @@
 // Follows a formula's references and names to the cells that it reads.
 import ./address { Place, Position }
 import ./formula { Doubt, Formula, Name, Reference, Scope }
+import ./names
 import ./reference { Range }
 import ./region { Region, covers }
-import ./workbook { Cell, Definition, Workbook }
+import ./workbook { Cell, Workbook }
 
 // A reason why a formula may read more than was found.
 pub type Gap =
@@ -134,24 +135,16 @@ fn on_sheets(range: Range, sheets: Sheets) -> List<Region> {
   regions
 }
 
-// Follows these names and the ones that they use. Each is followed once, so a circle of them ends.
-fn follow_names(book: Workbook, names: [Name], own_sheet: Size) -> Reads {
-  var reads = Reads {}, seen = Set<Definition>()
-  var waiting: List<(Name, Size?)> = names.map(name => (name, some(own_sheet)))
-  while waiting.pop() is some((name, home)) {
-    found = find_definition(book, name, home) catch gap {
-      reads.gaps.push(gap)
-      continue
-    }
-
-    definition = found else continue
-    if seen.has(definition) { continue }
-    seen.add(definition)
+// Follows these names and the ones that they use.
+fn follow_names(book: Workbook, used: [Name], own_sheet: Size) -> Reads {
+  var reads = Reads { gaps: used.filter_map(name => gap_of(book, name, own_sheet)) }
+  for at in names.definitions_behind(book, used, own_sheet) {
+    definition = book.definitions[at]
+    written = definition.formula
 
     // An export doesn't say which cell a name's relative references start from.
-    written = formula.parse(definition.source)
     if not written.references.all(each => each.range.is_fixed()) {
-      reads.gaps.push(:relative_name(name.word))
+      reads.gaps.push(:relative_name(definition.word))
     }
 
     fixed = follow_references(
@@ -162,25 +155,25 @@ fn follow_names(book: Workbook, names: [Name], own_sheet: Size) -> Reads {
     reads.regions.extend(fixed.regions)
     reads.gaps.extend(fixed.gaps)
     for doubt in written.doubts { reads.gaps.push(:doubt(doubt)) }
-    for inner in written.names { waiting.push((inner, definition.sheet)) }
+    reads.gaps.append(written.names.filter_map(name => gap_of(book, name, definition.sheet)))
   }
 
   reads
 }
 
-// `home` is the sheet whose names are in sight. Returns none for a call of a built-in function.
-fn find_definition(book: Workbook, name: Name, home: Size?) -> Definition? {
-  sheet: Size? = match name.scope {
-    :own_sheet => home
-    :sheets(first, last) if first != last => fail Gap.unknown_name("{first}:{last}!{name.word}")
-    :sheets(first, _) => book.find_sheet(first) else fail Gap.missing_sheet(first)
-    :other_workbook => fail Gap.other_workbook
-    :deleted_sheet => fail Gap.doubt(:deleted)
+// Returns why a name can't be followed. A call of one that isn't defined is of a built-in function.
+fn gap_of(book: Workbook, name: Name, home: Size?) -> Gap? {
+  match name.scope {
+    :other_workbook => :other_workbook
+    :deleted_sheet => :doubt(:deleted)
+    :sheets(first, last) if first != last => :unknown_name("{first}:{last}!{name.word}")
+    :sheets(first, _) if book.find_sheet(first) is none => :missing_sheet(first)
+    else => if name.is_call or names.find(book, name, home) is not none {
+      none
+    } else {
+      :unknown_name(name.word)
+    }
   }
-
-  definition = book.find_name(sheet, name.word)
-  if definition is none and not name.is_call { fail Gap.unknown_name(name.word) }
-  definition
 }
 
 // A range such as A1:INDEX(C:C,n) lies somewhere between the references of its formula.

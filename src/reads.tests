@@ -83,3 +83,9 @@ test "a run of sheets is listed, since the export's order may not be the workboo
     == [:sheet_order("Jan", "Dec")]
   expect follow(book, formula.parse("=SUM(Jan:jan!A1,Dec!A1)"), 0).gaps.is_empty()
 }
+
+test "two names with the same definition are both listed" {
+  book = workbook.parse("S!A1\t1\nLeft\t=S!A1\nPrevious\t=S!A1")
+  expect follow(book, formula.parse("=Left+Previous"), 0).gaps
+    == [:relative_name("Left"), :relative_name("Previous")]
+}

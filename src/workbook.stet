@@ -9,15 +9,16 @@ pub type Content = formula(Formula) | number | text
 pub data Cell { place: Place, content: Content, source: Text }
 
 // What a name stands for. `sheet` is none if the name belongs to the whole workbook.
-pub data Definition { sheet: Size?, source: Text }
+pub data Definition { sheet: Size?, word: Text, formula: Formula }
 
 pub type Workbook {
   pub readonly sheets: List<Text> = [],
   // In reading order: by sheet, then row, then column. Empty cells are left out.
   pub readonly cells: List<Cell> = [],
+  pub readonly definitions: List<Definition> = [],
   sheet_numbers: Map<Text, Size> = Map(),
   cell_numbers: Map<Place, Size> = Map(),
-  names: Map<(Size?, Text), Definition> = Map(),
+  definition_numbers: Map<(Size?, Text), Size> = Map(),
 }
   // Each sheet is found by its own name, in any case.
   claim every sheet in 0..@sheets.size {
@@ -25,6 +26,15 @@ pub type Workbook {
   }
   claim every key, sheet in @sheet_numbers {
     sheet < @sheets.size and unicode.folded(@sheets[sheet]) == key
+  }
+  // So is each definition, along with its sheet.
+  claim every at in 0..@definitions.size {
+    any _, found in @definition_numbers { found == at }
+  }
+  claim every key, at in @definition_numbers {
+    at < @definitions.size
+      and @definitions[at].sheet == key.0
+      and unicode.folded(@definitions[at].word) == key.1
   }
   // Each cell is found at its own place, so no two have the same one.
   claim every at, cell in @cells { @cell_numbers.get(cell.place) == at }
@@ -124,14 +134,29 @@ fn Workbook.define(edit self, label: Str, source: Str) {
   }
 
   key = (sheet, unicode.fold_simple(word))
-  if @names.has(key) { fail Problem.repeated }
-  @names[key] = Definition { sheet, source }
+  if @definition_numbers.has(key) { fail Problem.repeated }
+  @definition_numbers[key] = @definitions.size
+  @definitions.push(Definition { sheet, word, formula: formula.parse(source) })
 }
 
-// A sheet's own name hides the workbook's.
-pub fn Workbook.find_name(self, sheet: Size?, word: Str) -> Definition? {
+spec fn Workbook.defines(self, sheet: Size?, word: Str, definition: Size) -> Bool {
+  definition < @definitions.size
+    and @definitions[definition].sheet == sheet
+    and unicode.folded(@definitions[definition].word) == unicode.folded(word)
+}
+
+// Whether a word means this definition on `sheet`. A sheet's own name hides the workbook's.
+pub spec fn Workbook.means(self, sheet: Size?, word: Str, definition: Size) -> Bool {
+  @defines(sheet, word, definition)
+    or (@defines(none, word, definition) and not any own: Size { @defines(sheet, word, own) })
+}
+
+// Returns an index into `definitions`.
+pub fn Workbook.find_name(self, sheet: Size?, word: Str) -> Size? {
+  claim every definition: Size { (result == definition) == @means(sheet, word, definition) }
+
   folded = unicode.fold_simple(word)
-  @names.get((sheet, folded)) else @names.get((none, folded))
+  @definition_numbers.get((sheet, folded)) else @definition_numbers.get((none, folded))
 }
 
 fn Workbook.add_sheet(edit self, name: Str) -> Size? {
