@@ -4,7 +4,7 @@ import ./formula { Doubt, Formula, Name, Reference, Scope }
 import ./names
 import ./reference { Range }
 import ./region { Region, covers }
-import ./workbook { Cell, Workbook }
+import ./workbook { Cell, Definition, Workbook }
 
 // A reason why a formula may read more than was found.
 pub type Gap =
@@ -77,11 +77,42 @@ pub spec fn refers_to(book: Workbook, written: Reference, own_sheet: Size, place
     and is_inside(written.range, place.position)
 }
 
+// Whether a name's definition has a fixed reference to a range that `place` is inside.
+spec fn definition_refers_to(
+  book: Workbook,
+  definition: Definition,
+  own_sheet: Size,
+  place: Place,
+) -> Bool {
+  any each in definition.formula.references {
+    each.range.is_fixed() and refers_to(book, each, definition.sheet else own_sheet, place)
+  }
+}
+
+spec fn names_refer_to(book: Workbook, used: [Name], own_sheet: Size, place: Place) -> Bool {
+  any at, definition in book.definitions {
+    names.leads_to(book, used, own_sheet, at)
+      and definition_refers_to(book, definition, own_sheet, place)
+  }
+}
+
+// Whether `place` is inside a range that's written out in the formula, or is behind one of its
+// names.
+spec fn formula_refers_to(book: Workbook, written: Formula, own_sheet: Size, place: Place) -> Bool {
+  (any each in written.references { refers_to(book, each, own_sheet, place) })
+    or names_refer_to(book, written.names, own_sheet, place)
+}
+
+// Whether a range ends at a name or a function, so that more counts as read than is referred to.
+pub spec fn Reads.is_widened(self) -> Bool { @gaps.has(:doubt(:computed_range)) }
+
 // Returns what a formula on `sheet` reads.
 pub fn follow(book: Workbook, written: Formula, sheet: Size) -> Reads {
-  claim every each in written.references {
-    every place: Place {
-      if refers_to(book, each, sheet, place) { covers(result.regions, place) }
+  claim every place: Place {
+    if formula_refers_to(book, written, sheet, place) {
+      covers(result.regions, place)
+    } else {
+      result.is_widened() or not covers(result.regions, place)
     }
   }
 
@@ -137,28 +168,48 @@ fn on_sheets(range: Range, sheets: Sheets) -> List<Region> {
 
 // Follows these names and the ones that they use.
 fn follow_names(book: Workbook, used: [Name], own_sheet: Size) -> Reads {
-  var reads = Reads { gaps: used.filter_map(name => gap_of(book, name, own_sheet)) }
-  for at in names.definitions_behind(book, used, own_sheet) {
-    definition = book.definitions[at]
-    written = definition.formula
+  claim every place: Place {
+    covers(result.regions, place) == names_refer_to(book, used, own_sheet, place)
+  }
 
-    // An export doesn't say which cell a name's relative references start from.
-    if not written.references.all(each => each.range.is_fixed()) {
-      reads.gaps.push(:relative_name(definition.word))
+  var reads = Reads { gaps: gaps_of(book, used, own_sheet) }
+  behind = names.definitions_behind(book, used, own_sheet)
+  for count, at in behind {
+    invariant every place: Place {
+      covers(reads.regions, place) == any done in behind[..count] {
+        definition_refers_to(book, book.definitions[done], own_sheet, place)
+      }
     }
 
-    fixed = follow_references(
-      book,
-      written.references.filter(each => each.range.is_fixed()),
-      definition.sheet else own_sheet,
-    )
-    reads.regions.extend(fixed.regions)
-    reads.gaps.extend(fixed.gaps)
-    for doubt in written.doubts { reads.gaps.push(:doubt(doubt)) }
-    reads.gaps.append(written.names.filter_map(name => gap_of(book, name, definition.sheet)))
+    named = follow_definition(book, book.definitions[at], own_sheet)
+    reads.regions.extend(named.regions)
+    reads.gaps.extend(named.gaps)
   }
 
   reads
+}
+
+// Follows a definition's own references, and not the names that it uses.
+fn follow_definition(book: Workbook, definition: Definition, own_sheet: Size) -> Reads {
+  claim every place: Place {
+    covers(result.regions, place) == definition_refers_to(book, definition, own_sheet, place)
+  }
+
+  // An export doesn't say which cell a name's relative references start from.
+  written = definition.formula
+  fixed = written.references.filter(each => each.range.is_fixed())
+  var reads = follow_references(book, fixed, definition.sheet else own_sheet)
+  if not written.references.all(each => each.range.is_fixed()) {
+    reads.gaps.push(:relative_name(definition.word))
+  }
+
+  for doubt in written.doubts { reads.gaps.push(:doubt(doubt)) }
+  reads.gaps.append(gaps_of(book, written.names, definition.sheet))
+  reads
+}
+
+fn gaps_of(book: Workbook, used: [Name], home: Size?) -> List<Gap> {
+  used.filter_map(name => gap_of(book, name, home))
 }
 
 // Returns why a name can't be followed. A call of one that isn't defined is of a built-in function.
@@ -207,15 +258,19 @@ pub fn of_cells(book: Workbook) -> List<Reads> {
   all_reads
 }
 
-// Whether the cell has a formula with a reference to a range that `place` is inside.
-spec fn cell_refers_to(book: Workbook, cell: Cell, place: Place) -> Bool {
-  cell.content is :formula(written)
-    and any each in written.references { refers_to(book, each, cell.place.sheet, place) }
+// Whether the cell has a formula that refers to a range that `place` is inside.
+pub spec fn cell_refers_to(book: Workbook, cell: Cell, place: Place) -> Bool {
+  cell.content is :formula(written) and formula_refers_to(book, written, cell.place.sheet, place)
 }
 
-spec fn is_followed(book: Workbook, cell: Cell, reads: Reads) -> Bool {
+// Whether `reads` has all that the cell refers to, and unless it's widened, nothing else.
+pub spec fn is_followed(book: Workbook, cell: Cell, reads: Reads) -> Bool {
   every place: Place {
-    if cell_refers_to(book, cell, place) { covers(reads.regions, place) }
+    if cell_refers_to(book, cell, place) {
+      covers(reads.regions, place)
+    } else {
+      reads.is_widened() or not covers(reads.regions, place)
+    }
   }
 }
 
