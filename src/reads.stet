@@ -103,6 +103,44 @@ spec fn formula_refers_to(book: Workbook, written: Formula, own_sheet: Size, pla
     or names_refer_to(book, written.names, own_sheet, place)
 }
 
+spec fn is_one_sheet(book: Workbook, scope: Scope) -> Bool {
+  scope is :own_sheet
+    or (scope is :sheets(first, last)
+      and any sheet: Size { book.is_called(sheet, first) and book.is_called(sheet, last) })
+}
+
+// A call needs no definition, since it may be of a built-in function.
+spec fn is_known(book: Workbook, name: Name, home: Size?) -> Bool {
+  if name.is_call {
+    is_one_sheet(book, name.scope) and not (name.scope is :sheets(first, last) and first != last)
+  } else {
+    any definition: Size { names.stands_for(book, name, home, definition) }
+  }
+}
+
+// Whether the export has all that a formula's own text mentions, and that text hides nothing.
+spec fn is_clear(book: Workbook, written: Formula, home: Size?) -> Bool {
+  written.doubts.is_empty()
+    and (every each in written.references { is_one_sheet(book, each.slot.scope) })
+    and every name in written.names { is_known(book, name, home) }
+}
+
+spec fn is_clear_definition(book: Workbook, definition: Definition) -> Bool {
+  is_clear(book, definition.formula, definition.sheet)
+    and every each in definition.formula.references { each.range.is_fixed() }
+}
+
+spec fn has_clear_definitions(book: Workbook, used: [Name], own_sheet: Size) -> Bool {
+  every at, definition in book.definitions {
+    if names.leads_to(book, used, own_sheet, at) { is_clear_definition(book, definition) }
+  }
+}
+
+// Whether all of a formula can be followed, along with the names that it leads to.
+spec fn can_follow(book: Workbook, written: Formula, own_sheet: Size) -> Bool {
+  is_clear(book, written, own_sheet) and has_clear_definitions(book, written.names, own_sheet)
+}
+
 // Whether a range ends at a name or a function, so that more counts as read than is referred to.
 pub spec fn Reads.is_widened(self) -> Bool { @gaps.has(:doubt(:computed_range)) }
 
@@ -116,11 +154,13 @@ pub fn follow(book: Workbook, written: Formula, sheet: Size) -> Reads {
     }
   }
 
+  claim result.gaps.is_empty() == can_follow(book, written, sheet)
+
   var reads = follow_references(book, written.references, sheet)
-  for doubt in written.doubts { reads.gaps.push_unique(:doubt(doubt)) }
+  reads.add_gaps(written.doubts.map(doubt => Gap.doubt(doubt)))
   named = follow_names(book, written.names, sheet)
   reads.regions.extend(named.regions)
-  for gap in named.gaps { reads.gaps.push_unique(gap) }
+  reads.add_gaps(named.gaps)
   if reads.gaps.has(:doubt(:computed_range)) {
     reads.regions.append(bounds_by_sheet(reads.regions))
   }
@@ -128,11 +168,19 @@ pub fn follow(book: Workbook, written: Formula, sheet: Size) -> Reads {
   reads
 }
 
+fn Reads.add_gaps(edit self, more: [Gap]) {
+  claim @gaps.is_empty() == ((old @gaps).is_empty() and more.is_empty())
+
+  for gap in more { @gaps.push_unique(gap) }
+}
+
 fn follow_references(book: Workbook, references: [Reference], own_sheet: Size) -> Reads {
   claim every place: Place {
     covers(result.regions, place)
       == any each in references { refers_to(book, each, own_sheet, place) }
   }
+
+  claim result.gaps.is_empty() == every each in references { is_one_sheet(book, each.slot.scope) }
 
   var reads = Reads {}
   for each in references {
@@ -172,6 +220,10 @@ fn follow_names(book: Workbook, used: [Name], own_sheet: Size) -> Reads {
     covers(result.regions, place) == names_refer_to(book, used, own_sheet, place)
   }
 
+  claim result.gaps.is_empty()
+    == ((every name in used { is_known(book, name, own_sheet) })
+      and has_clear_definitions(book, used, own_sheet))
+
   var reads = Reads { gaps: gaps_of(book, used, own_sheet) }
   behind = names.definitions_behind(book, used, own_sheet)
   for count, at in behind {
@@ -180,6 +232,10 @@ fn follow_names(book: Workbook, used: [Name], own_sheet: Size) -> Reads {
         definition_refers_to(book, book.definitions[done], own_sheet, place)
       }
     }
+
+    invariant reads.gaps.is_empty()
+      == ((every name in used { is_known(book, name, own_sheet) })
+        and every done in behind[..count] { is_clear_definition(book, book.definitions[done]) })
 
     named = follow_definition(book, book.definitions[at], own_sheet)
     reads.regions.extend(named.regions)
@@ -195,6 +251,8 @@ fn follow_definition(book: Workbook, definition: Definition, own_sheet: Size) ->
     covers(result.regions, place) == definition_refers_to(book, definition, own_sheet, place)
   }
 
+  claim result.gaps.is_empty() == is_clear_definition(book, definition)
+
   // An export doesn't say which cell a name's relative references start from.
   written = definition.formula
   fixed = written.references.filter(each => each.range.is_fixed())
@@ -209,11 +267,15 @@ fn follow_definition(book: Workbook, definition: Definition, own_sheet: Size) ->
 }
 
 fn gaps_of(book: Workbook, used: [Name], home: Size?) -> List<Gap> {
+  claim result.is_empty() == every name in used { is_known(book, name, home) }
+
   used.filter_map(name => gap_of(book, name, home))
 }
 
 // Returns why a name can't be followed. A call of one that isn't defined is of a built-in function.
 fn gap_of(book: Workbook, name: Name, home: Size?) -> Gap? {
+  claim (result is none) == is_known(book, name, home)
+
   match name.scope {
     :other_workbook => :other_workbook
     :deleted_sheet => :doubt(:deleted)
@@ -241,6 +303,7 @@ fn bounds_by_sheet(regions: [Region]) -> List<Region> {
 pub fn of_cells(book: Workbook) -> List<Reads> {
   claim result.size == book.cells.size
   claim every at, cell in book.cells { is_followed(book, cell, result[at]) }
+  claim every at, cell in book.cells { result[at].gaps.is_empty() != is_in_doubt(book, cell) }
 
   var all_reads = List<Reads>()
   for at, cell in book.cells {
@@ -272,6 +335,11 @@ pub spec fn is_followed(book: Workbook, cell: Cell, reads: Reads) -> Bool {
       reads.is_widened() or not covers(reads.regions, place)
     }
   }
+}
+
+// Whether the cell has a formula that may read more than it's found to.
+pub spec fn is_in_doubt(book: Workbook, cell: Cell) -> Bool {
+  cell.content is :formula(written) and not can_follow(book, written, cell.place.sheet)
 }
 
 // Returns the cells that read `place`, which may be empty. `all_reads` comes from `of_cells`.
