@@ -1,10 +1,11 @@
 // The lists that need the reviewer's attention. Neighboring cells with the same story are one
 // entry.
+import ./address { Place }
 import ./breaks { Break, Setting }
 import ./partition { Partition }
 import ./reads { Gap, Reads }
-import ./region { Region }
-import ./workbook { Workbook }
+import ./region { Region, covers }
+import ./workbook { Cell, Workbook }
 
 // Cells that break the pattern of the block `host`. They're all in one block of their own.
 pub data Oddity { cells: Region, host: Size, setting: Setting }
@@ -12,30 +13,105 @@ pub data Oddity { cells: Region, host: Size, setting: Setting }
 // Formulas in `block` that may read more than was found.
 pub data Unfollowed { block: Size, gap: Gap }
 
+// Whether the cell at `place` breaks the pattern of the block `host`.
+spec fn breaks_block(
+  cells: [Cell],
+  blocks: Partition,
+  breaks: [Break?],
+  place: Place,
+  host: Size,
+) -> Bool {
+  any cell, maybe in breaks {
+    maybe is some(found)
+      and cell < cells.size
+      and cells[cell].place == place
+      and blocks.group_of.get(found.host) == host
+  }
+}
+
+spec fn has_entry(entries: [Oddity], place: Place, host: Size) -> Bool {
+  any entry in entries { entry.host == host and entry.cells.has(place) }
+}
+
+// Whether the entries have each break, under the block that it breaks, and no other cell.
+pub spec fn lists_breaks(
+  entries: [Oddity],
+  cells: [Cell],
+  blocks: Partition,
+  breaks: [Break?],
+) -> Bool {
+  every place: Place, host: Size {
+    has_entry(entries, place, host) == breaks_block(cells, blocks, breaks, place, host)
+  }
+}
+
+// Breaks go together if they're in one block, break one block and have one setting.
+data Story { own: Size, host: Size, setting: Setting }
+
+spec fn has_story(stories: Map<Story, List<Region>>, place: Place, host: Size) -> Bool {
+  any story, regions in stories { story.host == host and covers(regions, place) }
+}
+
 // Those inside a block come first, since those at an edge are more often meant.
 pub fn oddities(book: Workbook, blocks: Partition, breaks: [Break?]) -> List<Oddity> {
-  var stories = Map<(Size, Size, Setting), List<Region>>()
+  claim lists_breaks(result, book.cells, blocks, breaks)
+
+  var stories = Map<Story, List<Region>>()
   for cell, maybe in breaks {
+    invariant every place: Place, host: Size {
+      has_story(stories, place, host)
+        == breaks_block(book.cells, blocks, breaks[..cell], place, host)
+    }
+
     found = maybe else continue
-    story = (blocks.group_of[cell], blocks.group_of[found.host], found.setting)
+    story = Story {
+      own: blocks.group_of[cell],
+      host: blocks.group_of[found.host],
+      setting: found.setting,
+    }
+
     stories.get_or_insert(story, []).push(region.of_cell(book.cells[cell].place))
   }
 
   var listed = List<Oddity>()
-  for (_, host, setting), regions in stories {
-    for cells in region.merge(regions) { listed.push(Oddity { cells, host, setting }) }
+  for story, regions in stories {
+    invariant every place: Place, host: Size {
+      has_entry(listed, place, host) == any done, parts in stories {
+        not _rest.has(done) and done.host == host and covers(parts, place)
+      }
+    }
+
+    listed.append(region.merge(regions)
+      .map(cells => Oddity { cells, host: story.host, setting: story.setting }))
   }
 
   listed.sort_by(each => (each.setting is :edge, each.cells.corner()))
   listed
 }
 
-// Copies have the same gaps, so a block's first cell speaks for it.
+// Whether the entries are the gaps of each block's cells, and no others.
+pub spec fn lists_gaps(entries: [Unfollowed], blocks: Partition, all_reads: [Reads]) -> Bool {
+  all_reads.size == blocks.group_of.size and every entry: Unfollowed {
+    entries.has(entry) == any cell, reads in all_reads {
+      blocks.group_of[cell] == entry.block and reads.gaps.has(entry.gap)
+    }
+  }
+}
+
 pub fn unfollowed(blocks: Partition, all_reads: [Reads]) -> List<Unfollowed> {
-  var listed = List<Unfollowed>()
-  for block, cells in blocks.groups {
-    for gap in all_reads[cells[0]].gaps { listed.push(Unfollowed { block, gap }) }
+  require all_reads.size == blocks.group_of.size
+  claim lists_gaps(result, blocks, all_reads)
+
+  var listed = Set<Unfollowed>()
+  for cell, reads in all_reads {
+    invariant every entry: Unfollowed {
+      listed.has(entry) == any done in 0..cell {
+        blocks.group_of[done] == entry.block and all_reads[done].gaps.has(entry.gap)
+      }
+    }
+
+    listed.extend(reads.gaps.map(gap => Unfollowed { block: blocks.group_of[cell], gap }))
   }
 
-  listed
+  listed.into_list()
 }

@@ -1,5 +1,5 @@
 import random
-import ./address { Place, Position }
+import ./address { Position }
 import ./app { App }
 import ./drawn
 import ./model { Model }
