@@ -10,16 +10,25 @@ import ./workbook { Cell }
 pub data Footprint { parts: List<Region>, reads: List<Region> }
 
 // `members` are the indexes of the block's cells.
+pub spec fn is_footprint(
+  found: Footprint,
+  cells: [Cell],
+  all_reads: [Reads],
+  members: [Size],
+) -> Bool {
+  (every member in members { member < cells.size and member < all_reads.size })
+    and (every place: Place {
+      covers(found.parts, place) == any member in members { cells[member].place == place }
+    })
+    and every place: Place {
+      covers(found.reads, place)
+        == any member in members { covers(all_reads[member].regions, place) }
+    }
+}
+
 pub fn footprint(cells: [Cell], all_reads: [Reads], members: [Size]) -> Footprint {
   require every member in members { member < cells.size and member < all_reads.size }
-  claim every place: Place {
-    covers(result.parts, place) == any member in members { cells[member].place == place }
-  }
-
-  claim every place: Place {
-    covers(result.reads, place)
-      == any member in members { covers(all_reads[member].regions, place) }
-  }
+  claim is_footprint(result, cells, all_reads, members)
 
   var parts = List<Region>(), regions = List<Region>()
   for at, member in members {

@@ -34,8 +34,24 @@ pub type Model {
   pub readonly oddities: List<Oddity>,
   pub readonly unfollowed: List<Unfollowed>,
 }
+  // Every part is about this workbook, and about the same blocks of it.
+  claim blocks.is_grouped(@book.cells, @partition)
+  claim @all_reads.size == @book.cells.size and every at, cell in @book.cells {
+    reads.is_followed(@book, cell, @all_reads[at])
+      and @all_reads[at].gaps.is_empty() != reads.is_in_doubt(@book, cell)
+  }
+  claim @footprints.size == @partition.groups.size and every block, members in @partition.groups {
+    links.is_footprint(@footprints[block], @book.cells, @all_reads, members)
+  }
+  claim @blocks.size == @partition.groups.size and every block, members in @partition.groups {
+    members.has(@blocks[block].first) and @blocks[block].cell_count == members.size
+  }
+  claim findings.lists_breaks(@oddities, @book.cells, @partition, @breaks)
+  claim findings.lists_gaps(@unfollowed, @partition, @all_reads)
 
 pub fn Model.new(take book: Workbook) -> Model {
+  claim identical(result.book, old book)
+
   labels = headings.labels_of(book)
   all_reads = reads.of_cells(book)
   grouping = blocks.group(book, labels)
