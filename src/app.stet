@@ -1,7 +1,6 @@
 // Where the reviewer is and what she has filtered, and how each of her actions changes that.
 import text_search
 import ./address { Place, Position }
-import ./links
 import ./model { Block, Model }
 import ./region { Region }
 
@@ -85,9 +84,8 @@ fn App.find_links(edit self, model: Model) {
   match @subject(model) {
     :nothing => {}
     :block(block) => {
-      own = model.footprints[block]
-      @reads.targets = block_targets(links.sources(model.footprints, own), block)
-      @feeds.targets = block_targets(links.readers(model.footprints, own), block)
+      @reads.targets = block_targets(model.sources(block), block)
+      @feeds.targets = block_targets(model.readers(block), block)
     }
     :cell(place) => {
       @reads.targets = model.precedents(place).map(cells => Target.cells(cells))

@@ -53,6 +53,7 @@ spec fn reads_from(reader: Footprint, source: Footprint) -> Bool {
 
 // Returns the blocks that this one reads, which includes itself if its cells read each other.
 pub fn sources(blocks: [Footprint], reader: Footprint) -> List<Size> {
+  claim every at in result { at < blocks.size }
   claim every at, source in blocks { result.has(at) == reads_from(reader, source) }
 
   wanted = region_index.of(reader.reads)
@@ -66,6 +67,7 @@ pub fn sources(blocks: [Footprint], reader: Footprint) -> List<Size> {
 
 // Returns the blocks that this one feeds.
 pub fn readers(blocks: [Footprint], source: Footprint) -> List<Size> {
+  claim every at in result { at < blocks.size }
   claim every at, reader in blocks { result.has(at) == reads_from(reader, source) }
 
   own = region_index.of(source.parts)

@@ -17,11 +17,10 @@ test "links agree with a model that goes a cell at a time" (seed: u64) {
     }
   }
 
-  footprints = found.footprints
-  numbers = List.filled_by(footprints.size, at => at)
-  for block, own in footprints {
-    expect sources(footprints, own) == numbers.filter(other => links.has((block, other)))
-    expect readers(footprints, own) == numbers.filter(other => links.has((other, block)))
+  numbers = List.filled_by(found.blocks.size, at => at)
+  for block in numbers {
+    expect found.sources(block) == numbers.filter(other => links.has((block, other)))
+    expect found.readers(block) == numbers.filter(other => links.has((other, block)))
   }
 }
 

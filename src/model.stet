@@ -8,7 +8,7 @@ import ./headings
 import ./links { Footprint }
 import ./partition { Partition }
 import ./reads { Reads }
-import ./region { Region }
+import ./region { Region, covers }
 import ./workbook { Cell, Workbook }
 
 pub data Block {
@@ -98,22 +98,72 @@ pub fn Model.block_at(self, place: Place) -> Size? {
   @partition.group_of[try @book.find_cell(place)]
 }
 
+// Whether the cell with this index was found to read `place`. The model's claims say when that is.
+pub spec fn Model.is_read(self, reader: Int, place: Place) -> Bool {
+  0 <= reader < @all_reads.size and covers(@all_reads[reader].regions, place)
+}
+
+// Whether there's a cell at `reader`, and it was found to read `place`.
+pub spec fn Model.depends(self, reader: Place, place: Place) -> Bool {
+  any at, cell in @book.cells { cell.place == reader and @is_read(at, place) }
+}
+
 // Returns the cells that read this place, as rectangles that each lie within one block.
 pub fn Model.dependents(self, place: Place) -> List<Region> {
+  claim every reader: Place { covers(result, reader) == @depends(reader, place) }
+
   var regions = List<Region>()
-  for _, cells in reads.dependents(@all_reads, place).group_by(cell => @partition.group_of[cell]) {
+  by_block = reads.dependents(@all_reads, place).group_by(cell => @partition.group_of[cell])
+  for _, cells in by_block {
+    invariant every reader: Place {
+      covers(regions, reader)
+        == any block, done in by_block { not _rest.has(block) and @has_place(done, reader) }
+    }
+
     regions.append(@regions_of(cells))
   }
 
   regions
 }
 
+spec fn Model.has_place(self, cells: [Size], place: Place) -> Bool {
+  any cell in cells { cell < @book.cells.size and @book.cells[cell].place == place }
+}
+
 fn Model.regions_of(self, cells: [Size]) -> List<Region> {
+  claim every place: Place { covers(result, place) == @has_place(cells, place) }
+
   region.merge(cells.map(cell => region.of_cell(@book.cells[cell].place)))
 }
 
-pub fn Model.precedents(self, place: Place) -> List<Region> {
-  if @book.find_cell(place) is some(cell) { region.merge(@all_reads[cell].regions) } else { [] }
+// Returns the cells that this one reads.
+pub fn Model.precedents(self, reader: Place) -> List<Region> {
+  claim every place: Place { covers(result, place) == @depends(reader, place) }
+
+  if @book.find_cell(reader) is some(cell) { region.merge(@all_reads[cell].regions) } else { [] }
+}
+
+// Whether one of the formulas in the block `reader` reads one of the cells in `source`.
+pub spec fn Model.is_linked(self, reader: Int, source: Int) -> Bool {
+  any one in 0..@book.cells.size, other in 0..@book.cells.size {
+    @partition.group_of[one] == reader
+      and @partition.group_of[other] == source
+      and @is_read(one, @book.cells[other].place)
+  }
+}
+
+// Returns the blocks that this one reads.
+pub fn Model.sources(self, block: Size) -> List<Size> {
+  claim every other: Size { result.has(other) == @is_linked(block, other) }
+
+  links.sources(@footprints, @footprints[block])
+}
+
+// Returns the blocks that this one feeds.
+pub fn Model.readers(self, block: Size) -> List<Size> {
+  claim every other: Size { result.has(other) == @is_linked(other, block) }
+
+  links.readers(@footprints, @footprints[block])
 }
 
 // If this cell breaks a pattern, returns the formula that a copy would have there.

@@ -7,8 +7,9 @@ pub type Partition {
 }
   // Each item is in its own group once, and in no other.
   claim every group in @group_of { group < @groups.size }
-  claim every items in @groups {
-    not items.is_empty() and every item in items { item < @group_of.size }
+  claim every group, items in @groups {
+    not items.is_empty()
+      and every item in items { item < @group_of.size and @group_of[item] == group }
   }
   claim every group, items in @groups {
     every item, own in @group_of {

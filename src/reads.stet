@@ -344,6 +344,7 @@ pub spec fn is_in_doubt(book: Workbook, cell: Cell) -> Bool {
 
 // Returns the cells that read `place`, which may be empty. `all_reads` comes from `of_cells`.
 pub fn dependents(all_reads: [Reads], place: Place) -> List<Size> {
+  claim every reader in result { reader < all_reads.size }
   claim every at, reads in all_reads { result.has(at) == covers(reads.regions, place) }
 
   var readers = List<Size>()
