@@ -2,6 +2,7 @@
 import text_search
 import ./address { Place, Position }
 import ./model { Block, Model }
+import ./reads { cell_refers_to }
 import ./region { Region }
 
 // `sheet` is none for all sheets. Each word of `heading` has to be in one of a block's headings.
@@ -48,13 +49,50 @@ pub type App {
   feeds: Links = Links {},
 }
 
+spec fn Links.has_cell(self, place: Place) -> Bool {
+  any target in @targets { target is :cells(cells) and cells.has(place) }
+}
+
+// Whether the two panels list just what this subject reads and feeds.
+spec fn are_links_of(model: Model, subject: Subject, reads: Links, feeds: Links) -> Bool {
+  match subject {
+    :nothing => reads.targets.is_empty() and feeds.targets.is_empty()
+    :block(block) => every other: Size {
+      reads.targets.has(:block(other)) == model.is_linked(block, other)
+        and feeds.targets.has(:block(other)) == model.is_linked(other, block)
+    }
+    :cell(place) => every other: Place {
+      reads.has_cell(other) == model.depends(place, other)
+        and feeds.has_cell(other) == model.depends(other, place)
+    }
+  }
+}
+
+// Whether the links are those of what's selected now. Each of her actions has to keep this.
+spec fn App.is_in_step(self, model: Model) -> Bool {
+  are_links_of(model, @subject(model), @reads, @feeds)
+}
+
+// This is the rule about dependents, from a formula's references to the panel that she sees.
+pub proof fn a_selected_cell_lists_its_reader(model: Model, app: App, reader: Size, place: Place) {
+  require app.is_in_step(model) and app.subject(model) == :cell(place)
+  require reader < model.book.cells.size
+    and cell_refers_to(model.book, model.book.cells[reader], place)
+
+  claim app.feeds.has_cell(model.book.cells[reader].place)
+}
+
 pub fn App.new(model: Model) -> App {
+  claim result.is_in_step(model)
+
   var app = App {}
   app.go(model, Location {})
   app
 }
 
 fn App.go(edit self, model: Model, take location: Location) {
+  claim @is_in_step(model)
+
   @rows = rows_at(model, location)
   @here = location
   @find_links(model)
@@ -80,6 +118,8 @@ pub fn App.place(self, model: Model) -> Place {
 }
 
 fn App.find_links(edit self, model: Model) {
+  claim @is_in_step(model)
+
   (@reads, @feeds) = (Links {}, Links {})
   match @subject(model) {
     :nothing => {}
@@ -96,6 +136,8 @@ fn App.find_links(edit self, model: Model) {
 
 // A link from a block to itself goes last, since stepping there leads nowhere.
 fn block_targets(blocks: [Size], own: Size) -> List<Target> {
+  claim every block: Size { result.has(:block(block)) == blocks.has(block) }
+
   blocks.sorted_by(block => block == own).map(block => Target.block(block))
 }
 
@@ -140,6 +182,8 @@ pub fn App.has_visitor(self, model: Model) -> Bool {
 pub fn App.selected_item(self) -> Size? { @rows.get(@here.selected) }
 
 pub fn App.select(edit self, model: Model, row: Size) {
+  claim if (old self).is_in_step(model) { @is_in_step(model) }
+
   if row == @here.selected { return }
   @here.selected = row
   @find_links(model)
@@ -147,6 +191,8 @@ pub fn App.select(edit self, model: Model, row: Size) {
 
 // The selection stays where it is, if that's still listed.
 pub fn App.set_filter(edit self, model: Model, take filter: Filter) {
+  claim @is_in_step(model)
+
   @go_to_item(model, Location { ..@here, filter, visitor: none }, @selected_item())
 }
 
@@ -161,10 +207,16 @@ pub fn App.links(self, side: Side) -> read Links {
 }
 
 pub fn App.select_link(edit self, side: Side, row: Size) {
+  claim every model: Model {
+    if (old self).is_in_step(model) { @is_in_step(model) }
+  }
+
   if side is :reads { @reads.selected = row } else { @feeds.selected = row }
 }
 
 pub fn App.step_to(edit self, model: Model, target: Target) {
+  claim @is_in_step(model)
+
   @trail.push(@here)
   match target {
     :block(block) => @go_to_item(model, Location { ..@here, page: :blocks, visitor: block }, block)
@@ -173,11 +225,15 @@ pub fn App.step_to(edit self, model: Model, target: Target) {
 }
 
 pub fn App.step_back(edit self, model: Model) {
+  claim if (old self).is_in_step(model) { @is_in_step(model) }
+
   if @trail.pop() is some(location) { @go(model, location) }
 }
 
 // Turns to another page, at the same cell if that page has it.
 pub fn App.open(edit self, model: Model, page: Page) {
+  claim if (old self).is_in_step(model) { @is_in_step(model) }
+
   if page == @here.page { return }
   place = @place(model)
   @trail.push(@here)
@@ -193,6 +249,8 @@ pub fn App.open(edit self, model: Model, page: Page) {
 }
 
 pub fn App.move_cursor(edit self, model: Model, place: Place) {
+  claim @is_in_step(model)
+
   @here.cursor = place
   @find_links(model)
 }
