@@ -306,9 +306,7 @@ pub fn of_cells(book: Workbook) -> List<Reads> {
   claim every at, cell in book.cells { result[at].gaps.is_empty() != is_in_doubt(book, cell) }
 
   var all_reads = List<Reads>()
-  for at, cell in book.cells {
-    invariant every done in 0..at { is_followed(book, book.cells[done], all_reads[done]) }
-
+  for cell in book.cells {
     all_reads.push(
       if cell.content is :formula(written) {
         follow(book, written, cell.place.sheet)

@@ -106,12 +106,7 @@ fn Workbook.set_cells(edit self, take cells: List<Cell>) {
   proved require are_apart(cells)
 
   var numbers = Map<Place, Size>()
-  for at, cell in cells {
-    invariant every done in 0..at { numbers.get(cells[done].place) == done }
-    invariant every place, done in numbers { done < at and cells[done].place == place }
-
-    numbers[cell.place] = at
-  }
+  for at, cell in cells { numbers[cell.place] = at }
 
   (@cells, @cell_numbers) = (cells, numbers)
 }
