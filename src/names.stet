@@ -88,12 +88,8 @@ pub fn definitions_behind(book: Workbook, names: [Name], sheet: Size) -> List<Si
 
     user = found.key_at(done)
     proof one_step_further(book, names, sheet, user)
-    add_mentioned(
-      edit found,
-      book,
-      book.definitions[user].formula.names,
-      book.definitions[user].sheet,
-    )
+    next = book.definitions[user]
+    add_mentioned(edit found, book, next.formula.names, next.sheet)
     done += 1
   }
 
@@ -122,6 +118,7 @@ fn add_mentioned(edit found: Set<Size>, book: Workbook, names: [Name], home: Siz
   }
 }
 
+// A chain that ends at `user` goes on to each definition that it relies on.
 proof fn one_step_further(book: Workbook, names: [Name], sheet: Size, user: Size) {
   require leads_to(book, names, sheet, user)
   claim every used: Size {
@@ -135,6 +132,7 @@ proof fn one_step_further(book: Workbook, names: [Name], sheet: Size, user: Size
   }
 }
 
+// No chain leaves a set that has the formula's own names, and all that its members rely on.
 proof fn nothing_is_missed(
   book: Workbook,
   names: [Name],
