@@ -41,19 +41,41 @@ such run is listed on page `3`, for you to check.
 | `?`, `q` | List the keys, and quit |
 
 ## What's proved
-These start from the references that were found in each formula. Reading the export, finding those
-references, and looking up sheets and names are only tested.
+The proofs start from the sheets, cells and names that were read from the export, and the references
+that were found in each formula. They end at the lists that the screen is drawn from.
 - Two formulas share a pattern exactly when copying one to the other's position gives the other,
   respecting fixed references.
-- Every formula is in exactly one block, and the other cells of that block are its copies.
-- A cell inside a range that a formula writes out is found to have that formula among its
-  dependents, even if the cell is empty. For a range behind a name, that's only tested.
-- One block is found to read another, and that one to feed it, exactly when one of the other's cells
-  is among those that it was found to read.
+- Every formula is in exactly one block. The other cells of that block are its copies, on the same
+  sheet, and they include every copy that shares a side with it.
+- A cell inside a range that a formula refers to has that formula among its dependents, even if the
+  cell is empty. That includes a run of sheets, taken in the export's order, and a fixed range
+  behind a name, through any number of other names.
+- A formula reads nothing else, unless it's listed for a range that ends at a name or a function.
+  How much more such a formula reads is only tested.
+- One block reads another, and that one feeds it, exactly when one of its formulas reads one of the
+  other's cells.
+- After each step, filter or move, Reads and Feeds hold just those cells or blocks for whatever is
+  selected.
+- A block is listed as unfollowed exactly when something in one of its formulas, or behind their
+  names, can't be followed or is a run of sheets. That each reason is given, and is the right one,
+  is only tested.
+- Each cell that's found to be a break is in the list of breaks, under the block that it breaks, and
+  no other cell is. Finding the breaks is only tested.
 
 ## What's only tested
-Which cells are breaks, where one block ends and the next begins, headings, filters, the list of
-unfollowed references, and all that carries the proved answers to the screen. Patterns, dependents
-and links are also compared with plain models, from the export's text onward. test/run.stet types
-into the built program with three workbooks of eighty thousand formulas. Indexes and arithmetic are
-checked at run time.
+- Reading the export, the order of its sheets, and finding the references, the names and the likes
+  of INDIRECT in a formula's text. Random workbooks are compared with a plain model, from their text
+  to their dependents, links and unfollowed references. They have names, whole rows and columns,
+  runs of sheets, quoted sheet names and shuffled lines (src/drawn.tests).
+- Which cells are breaks. On random sheets, a stray cell with two copies on each side has to be
+  listed, whatever is around it.
+- That a block carries on past a break, and past nothing else, also on random sheets.
+- That "A copy gives", put in a break's place, has the pattern of the broken block, on random
+  workbooks. A reference that would leave the sheet is shown as #REF!, as a spreadsheet would.
+- Headings, filters, a block's address, how typed cells are grouped, the keys and the drawing of the
+  screen. test/run.stet types into the built program with three workbooks of eighty thousand
+  formulas.
+
+## What's checked at run time
+Indexes and arithmetic are, and so is the limit in package.stet, which lets the program read the
+export and change no file. The proofs say nothing about a call that panics or never ends.
