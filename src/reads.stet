@@ -77,6 +77,12 @@ pub spec fn refers_to(book: Workbook, written: Reference, own_sheet: Size, place
     and is_inside(written.range, place.position)
 }
 
+spec fn is_all_fixed(range: Range) -> Bool {
+  [range.rows.start, range.rows.end, range.columns.start, range.columns.end].all(
+    mark => mark.is_fixed
+  )
+}
+
 // Whether a name's definition has a fixed reference to a range that `place` is inside.
 spec fn definition_refers_to(
   book: Workbook,
@@ -85,7 +91,7 @@ spec fn definition_refers_to(
   place: Place,
 ) -> Bool {
   any each in definition.formula.references {
-    each.range.is_fixed() and refers_to(book, each, definition.sheet else own_sheet, place)
+    is_all_fixed(each.range) and refers_to(book, each, definition.sheet else own_sheet, place)
   }
 }
 
@@ -127,7 +133,7 @@ spec fn is_clear(book: Workbook, written: Formula, home: Size?) -> Bool {
 
 spec fn is_clear_definition(book: Workbook, definition: Definition) -> Bool {
   is_clear(book, definition.formula, definition.sheet)
-    and every each in definition.formula.references { each.range.is_fixed() }
+    and every each in definition.formula.references { is_all_fixed(each.range) }
 }
 
 spec fn has_clear_definitions(book: Workbook, used: [Name], own_sheet: Size) -> Bool {
