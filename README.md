@@ -14,14 +14,14 @@ It's UTF-8 text with a line for each cell: an address, a tab and the contents.
 Formulas are in Excel's A1 notation. A line may also define a name, for the workbook or for one
 sheet (`Plan!Rate`). A line that starts with a tab continues the one above.
 
-The order of the lines matters only to a run of sheets, such as `Jan:Dec!A1`. That covers the sheets
-whose first cells come between Jan's and Dec's, so keep the sheets in the order of their tabs. Each
-such run is listed on page `3`, for you to check.
-
     Basis!A1	Discount rate
     Basis!B1	4.5%
     Rate	=Basis!$B$1
     'Cash flow'!B2	=A2/(1+Rate)
+
+The lines may come in any order, but the sheets are taken in the order of their first cells. A run
+such as `Jan:Dec!A1` covers those between its ends, so keep the sheets in the order of their tabs.
+Each such run is listed on page `3`, for you to check.
 
 ## Keys
 | Key | What it does |
@@ -55,7 +55,7 @@ that were found in each formula. They end at the lists that the screen is drawn 
 - One block reads another, and that one feeds it, exactly when one of its formulas reads one of the
   other's cells.
 - After each step, filter or move, Reads and Feeds hold just those cells or blocks for whatever is
-  selected.
+  selected. Which cell or block a key selects is only tested.
 - A block is listed as unfollowed exactly when something in one of its formulas, or behind their
   names, can't be followed or is a run of sheets. That each reason is given, and is the right one,
   is only tested.
