@@ -89,3 +89,9 @@ test "a copy that would read off the sheet gives #REF!, as it does in a spreadsh
     Model(workbook.parse("S!A1\t0\nS!A2\t=A1+B2\nS!A3\t=A2+B3\nS!A4\t=A3+B4\nS!B1\t1\nS!B2\t1"))
   expect found.expected_formula(0) == "=#REF!+B1"
 }
+
+test "a number typed in a row is offered that row's formula, though the rows around it are alike" {
+  found = Model(sketch.book_of("AAAAAAA BBB5BBB AAAAAAA"))
+  expect found.expected_formula(10) == "=Other!D2*66"
+  expect found.blocks.map(block => block.bounds.text()) == ["A1:G1", "A2:G2", "D2", "A3:G3"]
+}
