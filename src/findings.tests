@@ -82,3 +82,35 @@ test "all that a drawn formula can't follow is listed for its block, and nothing
     expect reasons(found.all_reads[at].gaps) == reasons(drawing.gaps_of(cell))
   }
 }
+
+// The cells that are breaks, each with the letter of the pattern that it's listed under.
+fn blamed(drawing: Str) -> List<(Position, Char)> {
+  symbols = drawing.char_list().filter(symbol => symbol is not '.' | ' ')
+  found = Model(sketch.book_of(drawing))
+  found.oddities.map(each => (each.cells.corner().position, symbols[found.blocks[each.host].first]))
+}
+
+// Each line of the table has its own pattern, and is longer than the table is wide.
+test "a stray cell breaks its own line's pattern, and changes nothing else" (seed: u64) {
+  var rng = random.new(seed)
+  (count, length) = (rng.between(1, 6), rng.between(10, 14))
+  lines = List.filled_by(count, _ => "AABC".char_list()[rng.below(4)])
+  var rows = lines.map(symbol => List.filled(length, symbol))
+  (line, along) = (rng.below(count), rng.between(1, length - 2))
+  sound = sketch.of_rows(rows)
+  rows[line][along] = if rng.chance(0.5) { '5' } else { 'Q' }
+  broken = sketch.of_rows(rows)
+  for (before, after, stray) in [
+    (sound, broken, Position { row: line + 1, column: along + 1 }),
+    (sketch.turned(sound), sketch.turned(broken), Position { row: along + 1, column: line + 1 }),
+  ] {
+    expect blamed(after).has((stray, lines[line]))
+    (was, now) = (Model(sketch.book_of(before)), Model(sketch.book_of(after)))
+    expect now.blocks.size == was.blocks.size + 1
+    for at, cell in now.book.cells {
+      if was.breaks[at] is none {
+        expect (now.breaks[at] is none) == (cell.place.position != stray)
+      }
+    }
+  }
+}
