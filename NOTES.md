@@ -47,7 +47,10 @@ Patterns and blocks
 Breaks
 - Down a column or along a row, the cells between two runs of one pattern are breaks if those copies
   outnumber them by more than two to one. Typed text counts too.
-- One cell between just two copies is a break, unless a cell beside it is of its own kind.
+- One cell between just two copies is a break, unless a cell beside it is of its own kind, or the
+  line across them has it as one of its copies or as a break in another pattern.
+- A cell that breaks two patterns is listed under the one that it's inside, or else under the one
+  with more copies in its line. In a tie, its column wins.
 - At the end of a run, outnumbered in the same way, numbers after the last copy are breaks. Numbers
   before the first, and odd formulas at either end, are breaks only if the line on one side carries
   on unchanged there and the line on the other doesn't change alike. These are listed last.

@@ -9,8 +9,11 @@ const majority = 2
 // Whether the copies go on past the break, or end at it.
 pub type Setting = inside | edge
 
-// `host` is one of the copies whose pattern is broken.
-pub data Break { host: Size, setting: Setting }
+// `host` is one of the copies whose pattern is broken, and `copies` is how many speak for it.
+pub data Break { host: Size, setting: Setting, copies: Int }
+
+// A cell may break one pattern down its column and another along its row. The stronger case wins.
+fn Break.strength(self) -> (Bool, Int) { (@setting is :inside, @copies) }
 
 pub data Survey {
   // An entry for each of the workbook's cells.
@@ -32,14 +35,19 @@ data Strip { direction: Direction, cells: List<Size>, runs: List<Run> }
 // Two runs of one pattern, by their indexes, and how many copies speak for it.
 data Flanks { before: Size, after: Size, copies: Int }
 
+// One cell between just two copies, by the indexes of the three.
+data Sandwich { before: Size, middle: Size, after: Size }
+
 pub fn survey(book: Workbook, kinds: [Kind]) -> Survey {
-  var found = Survey { breaks: List.filled(kinds.size, none) }
+  var found = Survey { breaks: List.filled(kinds.size, none) }, sandwiches = List<Sandwich>()
   for direction in Direction.all {
     for cells in unbroken_lines(book, direction) {
-      found.add_strip(book, kinds, Strip { direction, cells, runs: runs_of(cells, kinds) })
+      strip = Strip { direction, cells, runs: runs_of(cells, kinds) }
+      found.add_strip(book, kinds, strip, edit sandwiches)
     }
   }
 
+  found.add_sandwiches(kinds, sandwiches)
   found
 }
 
@@ -111,7 +119,13 @@ fn Strip.interruptions(self, book: Workbook, kinds: [Kind]) -> List<Flanks> {
 
 type Role = unclaimed | host | intruder
 
-fn Survey.add_strip(edit self, book: Workbook, kinds: [Kind], strip: Strip) {
+fn Survey.add_strip(
+  edit self,
+  book: Workbook,
+  kinds: [Kind],
+  strip: Strip,
+  edit sandwiches: List<Sandwich>,
+) {
   var roles = List.filled(strip.runs.size, Role.unclaimed)
 
   // How many copies each run has, along with those that it's bridged to.
@@ -123,11 +137,14 @@ fn Survey.add_strip(edit self, book: Workbook, kinds: [Kind], strip: Strip) {
     if roles[before] is :intruder or roles[after] is :intruder { continue }
     (roles[before], roles[after]) = (:host, :host)
     for flank in [before, after] { sizes[flank] = max(sizes[flank], copies) }
-    host = strip.cells[strip.runs[before].end - 1]
-    @bridges.push((host, strip.cells[strip.runs[after].start]))
-    for between in before + 1..after {
-      roles[between] = :intruder
-      @mark(strip, strip.runs[between], Break { host, setting: :inside })
+    for between in before + 1..after { roles[between] = :intruder }
+    gap = strip.cells[strip.runs[before].end..strip.runs[after].start]
+    (host, next) = (strip.cells[strip.runs[before].end - 1], strip.cells[strip.runs[after].start])
+    if copies > majority * gap.size {
+      @bridges.push((host, next))
+      @mark(gap, Break { host, setting: :inside, copies })
+    } else {
+      sandwiches.push(Sandwich { before: host, middle: gap[0], after: next })
     }
   }
 
@@ -135,12 +152,25 @@ fn Survey.add_strip(edit self, book: Workbook, kinds: [Kind], strip: Strip) {
     for (own, odd) in [(at - 1, at), (at, at - 1)] {
       if roles[own] is :intruder or roles[odd] is not :unclaimed { continue }
       if strip.frays(book, kinds, strip.runs[own], sizes[own], strip.runs[odd]) {
-        @mark(strip, strip.runs[odd], Break {
+        @mark(strip.cells[strip.runs[odd].start..strip.runs[odd].end], Break {
           host: strip.cells[strip.runs[own].start],
           setting: :edge,
+          copies: sizes[own],
         })
       }
     }
+  }
+}
+
+// Two copies are the weakest case, so they leave alone a cell that the line across them accounts
+// for, as one of its copies or as a break in another pattern.
+fn Survey.add_sandwiches(edit self, kinds: [Kind], sandwiches: [Sandwich]) {
+  bridged = Set.of(@bridges.flat_map(((one, other)) => [one, other]))
+  for Sandwich { before, middle, after } in sandwiches {
+    if bridged.has(middle) { continue }
+    if @breaks[middle] is some(other) and kinds[other.host] != kinds[before] { continue }
+    @bridges.push((before, after))
+    @mark([middle], Break { host: before, setting: :inside, copies: 2 })
   }
 }
 
@@ -169,9 +199,9 @@ fn Strip.frays(self, book: Workbook, kinds: [Kind], run: Run, copies: Int, odd: 
   carries_on and not changes_alike
 }
 
-fn Survey.mark(edit self, strip: Strip, run: Run, found: Break) {
-  for cell in strip.cells[run.start..run.end] {
-    is_clearer = @breaks[cell]?.setting == :edge and found.setting is :inside
-    if @breaks[cell] is none or is_clearer { @breaks[cell] = found }
+fn Survey.mark(edit self, cells: [Size], found: Break) {
+  for cell in cells {
+    if @breaks[cell] is some(earlier) and earlier.strength() >= found.strength() { continue }
+    @breaks[cell] = found
   }
 }
