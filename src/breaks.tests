@@ -42,6 +42,10 @@ test "a good cell between two odd ones isn't blamed" {
   check("AAAAAAAAAAAA55A55A55AAAA", "AAAAAAAAAAAA!!A!!A!!AAAA")
 }
 
+test "breaks near the start of a long run are found, as they are near its end" {
+  check("A55A55AAAAAAAAAAAA", "A!!A!!AAAAAAAAAAAA")
+}
+
 test "a pattern that's common elsewhere is still a break" {
   check("AABAA.BBBBBBBB", "AA!AA.BBBBBBBB")
 }
