@@ -100,11 +100,15 @@ test "a stray cell breaks its own line's pattern, and changes nothing else" (see
   sound = sketch.of_rows(rows)
   rows[line][along] = if rng.chance(0.5) { '5' } else { 'Q' }
   broken = sketch.of_rows(rows)
+
+  // Across the lines AACACC, either pattern could be breaking the other, and a stray tips that.
+  has_rivals = Set.of(lines).count(symbol => lines.count(each => each == symbol) >= 3) == 2
   for (before, after, stray) in [
     (sound, broken, Position { row: line + 1, column: along + 1 }),
     (sketch.turned(sound), sketch.turned(broken), Position { row: along + 1, column: line + 1 }),
   ] {
     expect blamed(after).has((stray, lines[line]))
+    if has_rivals { continue }
     (was, now) = (Model(sketch.book_of(before)), Model(sketch.book_of(after)))
     expect now.blocks.size == was.blocks.size + 1
     for at, cell in now.book.cells {
