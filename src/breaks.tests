@@ -1,3 +1,4 @@
+import random
 import ./sketch
 
 // Redraws a sketch with ! for each break inside a run, and ? for each at an edge.
@@ -84,4 +85,37 @@ test "one stray cell with two copies on each side is listed, whatever else is in
   )
   stray = if is_typed { "7" } else { "Q" }
   expect marked("{left}AA{stray}AA{right}")[left.size + 2] == '!'
+}
+
+// Whether this cell is in a stretch from one copy to another that's over two thirds copies.
+fn is_outnumbered(line: [Char], at: Int) -> Bool {
+  for first in 0..at {
+    for last in at + 1..line.size {
+      copies = line[first..last + 1].count(symbol => symbol == 'A')
+      if line[first] == 'A' and line[last] == 'A' and 3 * copies > 2 * (last + 1 - first) {
+        return true
+      }
+    }
+  }
+
+  false
+}
+
+test "a typed cell is inside a run just when the copies around it outnumber such cells" (
+  seed: u64,
+) {
+  var rng = random.new(seed)
+  var line = List<Char>()
+  for _ in 0..rng.between(1, 6) {
+    line.grow_by(if rng.chance(0.3) { rng.between(5, 20) } else { rng.between(1, 2) }, 'A')
+    for _ in 0..rng.between(1, 4) {
+      line.push(if rng.chance(0.8) { '5' } else { 't' })
+    }
+  }
+
+  found = marked(sketch.of_rows([line]))
+  for at, symbol in line {
+    is_between_two = 0 < at < line.size - 1 and line[at - 1] == 'A' and line[at + 1] == 'A'
+    expect (found[at] == '!') == (symbol != 'A' and (is_between_two or is_outnumbered(line, at)))
+  }
 }
