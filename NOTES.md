@@ -45,8 +45,9 @@ Patterns and blocks
   filtered by the block that it breaks. A block that she steps to is listed whatever the filter.
 
 Breaks
-- Down a column or along a row, the cells between two runs of one pattern are breaks if those copies
-  outnumber them by more than two to one. Typed text counts too.
+- Down a column or along a row, the cells between two copies are breaks if, over some stretch that
+  includes them, the copies outnumber the other cells by more than two to one. Typed text counts too.
+  Where two patterns could each be breaking the other, the one with more copies stands.
 - One cell between just two copies is a break, unless a cell beside it is of its own kind, or the
   line across them has it as one of its copies or as a break in another pattern.
 - A cell that breaks two patterns is listed under the one that it's inside, or else under the one

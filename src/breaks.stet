@@ -91,27 +91,40 @@ fn beside(book: Workbook, kinds: [Kind], direction: Direction, cell: Size) -> Li
   })
 }
 
+// Returns the copies that speak for each run: its own, and any that earlier runs of its pattern
+// have to spare after outnumbering the cells in between.
+fn backing(runs: [Run]) -> List<Int> {
+  var latest = Map<Kind, (Int, Int)>(), passed = 0, copies = List<Int>()
+  for run in runs {
+    (earlier, end) = latest.get(run.kind) else (0, passed)
+    total = run.size() + max(earlier - majority * (passed - end), 0)
+    passed += run.size()
+    latest[run.kind] = (total, passed)
+    copies.push(total)
+  }
+
+  copies
+}
+
 // Returns each pair of runs of one pattern that's only briefly interrupted.
 fn Strip.interruptions(self, book: Workbook, kinds: [Kind]) -> List<Flanks> {
-  // For each pattern, its latest run, and that run's copies plus any to spare from earlier ones.
-  var latest = Map<Kind, (Size, Int)>(), found = List<Flanks>()
+  (from_start, from_end) = (backing(@runs), backing(@runs.reversed()).reversed())
+  var latest = Map<Kind, Size>(), found = List<Flanks>()
   for after, run in @runs {
     if run.kind is not :formula(_) { continue }
-    var spare = 0
-    if latest.get(run.kind) is some((before, earlier_copies)) {
+    if latest.get(run.kind) is some(before) {
       gap = run.start - @runs[before].end
-      copies = earlier_copies + run.size()
+      copies = from_start[before] + from_end[after]
 
       // One cell between two is a break too, unless it's part of a line of its own.
       first = @cells[run.start - 1]
       if copies > majority * gap
           or (gap == 1 and not beside(book, kinds, @direction, first).has(kinds[first])) {
         found.push(Flanks { before, after, copies })
-        spare = max(earlier_copies - majority * gap, 0)
       }
     }
 
-    latest[run.kind] = (after, run.size() + spare)
+    latest[run.kind] = after
   }
 
   found
