@@ -63,6 +63,12 @@ test "an end that differs is a break if the line beside it carries on" {
   check("AAAAAAAQQ BBBBBBBBB", "AAAAAAA?? BBBBBBBBB")
 }
 
+test "a break at the end of a run doesn't hide the ones beyond it" {
+  check("AAAAAAAAQ5 BBBBBBBBBB", "AAAAAAAA?? BBBBBBBBBB")
+  check("RQAAAAAAAA BBBBBBBBBB", "??AAAAAAAA BBBBBBBBBB")
+  check("AAAAAAAAQT BBBBBBBBBT", "AAAAAAAA?T BBBBBBBBBT")
+}
+
 test "headings, starting values and totals aren't breaks" {
   drawing = each("tAAAt", "5AAA", "5AAA 5AAA", "AAAQ", "AAAQ BBBQ", "AAAQ AAAQ TTTT")
   check(drawing, drawing)
