@@ -125,3 +125,21 @@ test "a typed cell is inside a run just when the copies around it outnumber such
     expect (found[at] == '!') == (symbol != 'A' and (is_between_two or is_outnumbered(line, at)))
   }
 }
+
+fn draw_strays(edit rng: random.Rng) -> List<Char> {
+  count = rng.below(6)
+  List.filled_by(count, _ => "5QRS".char_list()[rng.below(4)])
+}
+
+test "whatever is typed over the ends of a table's line is listed, if copies outnumber it" (
+  seed: u64,
+) {
+  var rng = random.new(seed)
+  (first, last) = (draw_strays(edit rng), draw_strays(edit rng))
+  line = first + List.filled(2 * (first.size + last.size) + 1, 'A') + last
+  other = List.filled(line.size, if rng.chance(0.5) { 'B' } else { '5' })
+  drawing = sketch.of_rows([line, other])
+  for found in [marked(drawing), sketch.turned(marked(sketch.turned(drawing)))] {
+    for at, symbol in line { expect (found[at] is '!' | '?') == (symbol != 'A') }
+  }
+}
