@@ -54,7 +54,8 @@ Breaks
   with more copies in its line. In a tie, its column wins.
 - At the end of a run, outnumbered in the same way, numbers after the last copy are breaks. Numbers
   before the first, and odd formulas at either end, are breaks only if the line on one side carries
-  on unchanged there and the line on the other doesn't change alike. These are listed last.
+  on unchanged there and the line on the other doesn't change alike. One such break may
+  follow another, until text or a cell that isn't a break. These are listed last.
 - Neighboring breaks of one kind in one block are one entry, whose details are of its first cell.
 
 References

@@ -130,8 +130,6 @@ fn Strip.interruptions(self, book: Workbook, kinds: [Kind]) -> List<Flanks> {
   found
 }
 
-type Role = unclaimed | host | intruder
-
 fn Survey.add_strip(
   edit self,
   book: Workbook,
@@ -139,7 +137,7 @@ fn Survey.add_strip(
   strip: Strip,
   edit sandwiches: List<Sandwich>,
 ) {
-  var roles = List.filled(strip.runs.size, Role.unclaimed)
+  var is_intruder = List.filled(strip.runs.size, false)
 
   // How many copies each run has, along with those that it's bridged to.
   var sizes = strip.runs.map(run => run.size())
@@ -147,10 +145,9 @@ fn Survey.add_strip(
   // The larger pattern goes first, so that a good cell between two odd ones isn't blamed.
   for Flanks { before, after, copies } in strip.interruptions(book, kinds)
       .sorted_by(each => -each.copies) {
-    if roles[before] is :intruder or roles[after] is :intruder { continue }
-    (roles[before], roles[after]) = (:host, :host)
+    if is_intruder[before] or is_intruder[after] { continue }
     for flank in [before, after] { sizes[flank] = max(sizes[flank], copies) }
-    for between in before + 1..after { roles[between] = :intruder }
+    for between in before + 1..after { is_intruder[between] = true }
     gap = strip.cells[strip.runs[before].end..strip.runs[after].start]
     (host, next) = (strip.cells[strip.runs[before].end - 1], strip.cells[strip.runs[after].start])
     if copies > majority * gap.size {
@@ -161,17 +158,32 @@ fn Survey.add_strip(
     }
   }
 
-  for at in 1..strip.runs.size {
-    for (own, odd) in [(at - 1, at), (at, at - 1)] {
-      if roles[own] is :intruder or roles[odd] is not :unclaimed { continue }
-      if strip.frays(book, kinds, strip.runs[own], sizes[own], strip.runs[odd]) {
-        @mark(strip.cells[strip.runs[odd].start..strip.runs[odd].end], Break {
-          host: strip.cells[strip.runs[own].start],
-          setting: :edge,
-          copies: sizes[own],
-        })
-      }
+  for own, run in strip.runs {
+    if run.kind is :formula(_) and not is_intruder[own] {
+      for step in [-1, 1] { @add_edge(book, kinds, strip, sizes, own, step) }
     }
+  }
+}
+
+// Goes outward from one end of the run `own`, for as long as its copies outnumber what's there.
+fn Survey.add_edge(
+  edit self,
+  book: Workbook,
+  kinds: [Kind],
+  strip: Strip,
+  sizes: [Int],
+  own: Size,
+  step: Int,
+) {
+  run = strip.runs[own]
+  found = Break { host: strip.cells[run.start], setting: :edge, copies: sizes[own] }
+  var at = own + step, passed = 0
+  while strip.runs.get(at) is some(odd) {
+    passed += odd.size()
+    is_outnumbered = found.copies > majority * max(passed, sizes[at])
+    if not is_outnumbered or not strip.frays(book, kinds, run, odd) { return }
+    @mark(strip.cells[odd.start..odd.end], found)
+    at += step
   }
 }
 
@@ -187,14 +199,12 @@ fn Survey.add_sandwiches(edit self, kinds: [Kind], sandwiches: [Sandwich]) {
   }
 }
 
-// Whether `odd`, which is next to `run`, looks like the end of that run gone wrong. It may rightly
+// Whether `odd`, which is beyond `run`, looks like the end of that run gone wrong. It may rightly
 // differ, as an opening balance or a total does, so this goes by the lines on either side.
-fn Strip.frays(self, book: Workbook, kinds: [Kind], run: Run, copies: Int, odd: Run) -> Bool {
-  if run.kind is not :formula(_) or odd.kind is :text or copies <= majority * odd.size() {
-    return false
-  }
+fn Strip.frays(self, book: Workbook, kinds: [Kind], run: Run, odd: Run) -> Bool {
+  if odd.kind is :text or odd.kind == run.kind { return false }
 
-  is_after = odd.start == run.end
+  is_after = odd.start >= run.end
   if is_after and odd.kind is :number { return true }
 
   (last_copy, first_odd) = if is_after {
