@@ -89,3 +89,16 @@ test "two names with the same definition are both listed" {
   expect follow(book, formula.parse("=Left+Previous"), 0).gaps
     == [:relative_name("Left"), :relative_name("Previous")]
 }
+
+test "a built-in function isn't taken for a name that's spelled like it" {
+  expect followed("=RATE(10,-100,800)") == Reads {}
+}
+
+test "a call that may read cells of its own is listed" {
+  expect followed("=Annuity(65)").gaps == [:unknown_name("Annuity")]
+  expect followed("=SUM(_xlfn.ANCHORARRAY(C1))").gaps == [:doubt(:spill)]
+}
+
+test "a variable that hides a name is listed" {
+  expect not followed("=LET(Rate,0.05,Rate*2)").gaps.is_empty()
+}
