@@ -5,7 +5,10 @@ import ./reads { Gap }
 
 const sheet_names: List<Text> = ["Jan", "Q 2", "Ann's plan!", "Größe"]
 
-const words: List<Text> = ["Rate", "Q1_total", "Höhe"]
+const words: List<Text> = ["Rate", "Year", "Q1_total", "Höhe"]
+
+// A spreadsheet calls its own function, whatever names the workbook has.
+const built_in: List<Text> = ["Rate", "Year"]
 
 // The cells and the ends of ranges are all within this many rows and columns.
 const side = 7
@@ -65,6 +68,9 @@ table Other    | written: Str               | gap: Gap? {
   text         | `"B2:C3 ""Rate"" it's [#"` | none
   number       | "1E5"                      | none
   function     | "LOG10(TRUE)"              | none
+  new_function | "_xlfn._xlws.SORT(1)"      | none
+  saved_spill  | "_xlfn.ANCHORARRAY(1)"     | :doubt(:spill)
+  macro        | "Annuity(65)"              | :unknown_name("Annuity")
   error        | "#N/A"                     | none
 }
 
@@ -308,7 +314,7 @@ fn Area.is_fixed(self) -> Bool {
 fn Drawing.meaning(self, term: Term, home: Int?) -> Naming? {
   (sheet, word) = match term {
     :name(sheet, word) => (sheet else home, word)
-    :call(word) => (home, word)
+    :call(word) if not built_in.has(word) => (home, word)
     else => return none
   }
 
@@ -364,8 +370,8 @@ fn Use.gap(self) -> Gap? {
       :lost(lost) => lost.gap
       else => none
     }
-    :name(_, word) => if @is_defined { none } else { :unknown_name(word) }
-    :call(_) => none
+    :call(word) if built_in.has(word) => none
+    :name(_, word) | :call(word) => if @is_defined { none } else { :unknown_name(word) }
     :lost_name(:run_from_missing) => :unknown_name("Apr:Jan!Rate")
     :lost_name(:run_to_missing) => :unknown_name("Jan:Q 9!Rate")
     :lost_name(lost) => lost.gap

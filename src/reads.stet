@@ -115,13 +115,8 @@ spec fn is_one_sheet(book: Workbook, scope: Scope) -> Bool {
       and any sheet: Size { book.is_called(sheet, first) and book.is_called(sheet, last) })
 }
 
-// A call needs no definition, since it may be of a built-in function.
 spec fn is_known(book: Workbook, name: Name, home: Size?) -> Bool {
-  if name.is_call {
-    is_one_sheet(book, name.scope) and not (name.scope is :sheets(first, last) and first != last)
-  } else {
-    any definition: Size { names.stands_for(book, name, home, definition) }
-  }
+  any definition: Size { names.stands_for(book, name, home, definition) }
 }
 
 // Whether the export has all that a formula's own text mentions, and that text hides nothing.
