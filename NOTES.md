@@ -67,5 +67,8 @@ References
 - In a name, a reference that gives no sheet is on the name's own sheet. If the name is the
   workbook's, it's on the sheet of the formula that uses it.
 - A name's relative references aren't followed, and nor are spilled ranges. They're listed, as are
-  sheets and names that aren't in the export, which includes the variables of LET and LAMBDA,
-  and a name after a run of sheets, such as Jan:Dec!Rate.
+  sheets and names that aren't in the export, and a name after a run of sheets, such as Jan:Dec!Rate.
+- A call is of Excel's own function if there's one by that English name. Any other call is of a name,
+  so a macro is listed as a name that isn't in the export.
+- The variables of LET and LAMBDA are taken for names, and their formula is listed. One that's
+  spelled like a name counts as reading that name's cells.

@@ -70,6 +70,7 @@ table Other    | written: Str               | gap: Gap? {
   function     | "LOG10(TRUE)"              | none
   new_function | "_xlfn._xlws.SORT(1)"      | none
   saved_spill  | "_xlfn.ANCHORARRAY(1)"     | :doubt(:spill)
+  variables    | "LET(1)"                   | :doubt(:variables)
   macro        | "Annuity(65)"              | :unknown_name("Annuity")
   error        | "#N/A"                     | none
 }

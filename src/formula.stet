@@ -1,6 +1,7 @@
 // Finds the references in a formula. Nothing is calculated, so the rest of it is kept as text.
 import scan { Scanner }
 import ./address { Position }
+import ./functions
 import ./reference { Range, Shape }
 
 // What comes before the ! of a reference or a name. `sheets` has the first and the last of a run of
@@ -13,14 +14,15 @@ pub data Slot { before: Text, scope: Scope, shape: Shape, joint: Text }
 
 pub data Reference { slot: Slot, range: Range }
 
-// A word that the workbook may define. A call may also be of one of the spreadsheet's functions.
-pub data Name { scope: Scope, word: Text, is_call: Bool }
+// A word that the workbook may define.
+pub data Name { scope: Scope, word: Text }
 
 // A way in which a formula may read cells that its text doesn't give away.
 pub table Doubt  | message: Str {
   computed       | "INDIRECT and OFFSET choose their cells when they're calculated"
   computed_range | "a range ends at a name or a function, so all between its references counts as read"
   spill          | "the size of a spilled range isn't in the export"
+  variables      | "the variables of LET and LAMBDA are taken for names"
   table_column   | "tables aren't in the export"
   deleted        | "it refers to cells that were deleted"
   unclosed       | "a quote or a bracket isn't closed"
@@ -130,11 +132,10 @@ fn read_corner(edit scanner: Scanner) -> Str? {
 fn Formula.read_name(edit self, edit scanner: Scanner, scope: Scope) {
   word = read_word(edit scanner)
   if scanner.peek_byte() == '[' { return }
-  is_call = scanner.peek_byte() == '('
-  if is_call and word.upper_ascii() is "INDIRECT" | "OFFSET" {
-    @doubts.push_unique(:computed)
+  if scope is :own_sheet and scanner.peek_byte() == '(' and functions.find(word) is some(function) {
+    if function is :doubtful(doubt) { @doubts.push_unique(doubt) }
   } else if is_name(word) {
-    @names.push_unique(Name { scope, word, is_call })
+    @names.push_unique(Name { scope, word })
   }
 }
 

@@ -4,9 +4,7 @@ fn ranges(source: Str) -> List<Text> {
 
 fn scopes(source: Str) -> List<Scope> { parse(source).references.map(each => each.slot.scope) }
 
-fn names(source: Str) -> List<Text> {
-  parse(source).names.filter(name => not name.is_call).map(name => name.word)
-}
+fn names(source: Str) -> List<Text> { parse(source).names.map(name => name.word) }
 
 test "cells, ranges, whole columns and whole rows are found" {
   expect ranges("=a1+$B$2*SUM(C$3:D4,E:$F,5:6)-G7%")

@@ -273,7 +273,7 @@ fn gaps_of(book: Workbook, used: [Name], home: Size?) -> List<Gap> {
   used.filter_map(name => gap_of(book, name, home))
 }
 
-// Returns why a name can't be followed. A call of one that isn't defined is of a built-in function.
+// Returns why a name can't be followed.
 fn gap_of(book: Workbook, name: Name, home: Size?) -> Gap? {
   claim (result is none) == is_known(book, name, home)
 
@@ -282,11 +282,7 @@ fn gap_of(book: Workbook, name: Name, home: Size?) -> Gap? {
     :deleted_sheet => :doubt(:deleted)
     :sheets(first, last) if first != last => :unknown_name("{first}:{last}!{name.word}")
     :sheets(first, _) if book.find_sheet(first) is none => :missing_sheet(first)
-    else => if name.is_call or names.find(book, name, home) is not none {
-      none
-    } else {
-      :unknown_name(name.word)
-    }
+    else => if names.find(book, name, home) is not none { none } else { :unknown_name(name.word) }
   }
 }
 

@@ -100,5 +100,5 @@ test "a call that may read cells of its own is listed" {
 }
 
 test "a variable that hides a name is listed" {
-  expect not followed("=LET(Rate,0.05,Rate*2)").gaps.is_empty()
+  expect followed("=LET(Rate,0.05,Rate*2)").gaps == [:doubt(:variables)]
 }
