@@ -102,3 +102,7 @@ test "a call that may read cells of its own is listed" {
 test "a variable that hides a name is listed" {
   expect followed("=LET(Rate,0.05,Rate*2)").gaps == [:doubt(:variables)]
 }
+
+test "a range that's trimmed of its empty ends is still a range" {
+  expect regions_of(each("=SUM(C2:.C9)", "=SUM(C2.:C9)", "=SUM(C2.:.C9)")) == "Feb!C2:C9"
+}
