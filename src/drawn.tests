@@ -36,7 +36,7 @@ pub fn all_spots() -> List<Spot> {
 data End { is_fixed: Bool, amount: Int }
 type Form = cell | cells | columns | rows
 type Sheets = own | one(Int) | run(Int, Int) | lost(LostSheet)
-data Area { sheets: Sheets, form: Form, top: End, left: End, bottom: End, right: End }
+data Area { sheets: Sheets, form: Form, joint: Text, top: End, left: End, bottom: End, right: End }
 
 // `open_area` is a range that starts at an area and ends at a function.
 type Term =
@@ -97,6 +97,9 @@ fn draw_end(edit rng: Rng, fixed_share: F64) -> End {
   End { is_fixed, amount: if is_fixed { rng.between(1, side) } else { rng.between(-1, 1) } }
 }
 
+// A dot trims the empty cells from that end of a range.
+const joints: List<Text> = [":", ":", ":", ":.", ".:", ".:."]
+
 fn draw_area(edit rng: Rng, fixed_share: F64) -> Area {
   sheets: Sheets = match rng.below(9) {
     0 | 1 => :run(draw_sheet(edit rng), draw_sheet(edit rng))
@@ -105,15 +108,16 @@ fn draw_area(edit rng: Rng, fixed_share: F64) -> Area {
     else => :own
   }
 
-  form = pick(edit rng, Form.all)
+  (form, joint) = (pick(edit rng, Form.all), pick(edit rng, joints))
   (top, left) = (draw_end(edit rng, fixed_share), draw_end(edit rng, fixed_share))
   if form is :cell {
-    return Area { sheets, form, top, left, bottom: top, right: left }
+    return Area { sheets, form, joint, top, left, bottom: top, right: left }
   }
 
   Area {
     sheets,
     form,
+    joint,
     top,
     left,
     bottom: draw_end(edit rng, fixed_share),
@@ -230,9 +234,9 @@ fn Area.text(self, own: Spot) -> Text {
   right = @right.text("{letter(@right.line(own.column))}")
   @sheets.text() + match @form {
     :cell => "{left}{top}"
-    :cells => "{left}{top}:{right}{bottom}"
-    :columns => "{left}:{right}"
-    :rows => "{top}:{bottom}"
+    :cells => "{left}{top}{@joint}{right}{bottom}"
+    :columns => "{left}{@joint}{right}"
+    :rows => "{top}{@joint}{bottom}"
   }
 }
 
