@@ -62,6 +62,7 @@ References
 - Jan:Dec!A1 covers the sheets between those two, in the order of their first cells in the export.
   An empty cell counts, and a name doesn't. A sheet that has only names comes last. The run is also
   listed as unfollowed.
+- A trimmed range, such as A1:.A9, counts as reading all of A1:A9.
 - A range that ends at a name or a function, such as A1:INDEX(C:C,5), counts as reading the whole
   rectangle around its formula's references. It's also listed as unfollowed.
 - In a name, a reference that gives no sheet is on the name's own sheet. If the name is the

@@ -109,12 +109,15 @@ fn read_range(edit scanner: Scanner, scope: Scope) -> (Range, Shape, Text)? {
   if ahead.eat(":") {
     // The sheet may be repeated, as in Plan!A1:Plan!B2.
     second_scope = read_scope(edit ahead)
-    joint: Text = ahead.text_since(after_first.offset())
+    colon = ahead.text_since(after_first.offset())
     if (second_scope is :own_sheet or second_scope == scope)
-        and read_corner(edit ahead) is some(second)
-        and reference.parse_range(first, second) is some((range, shape)) {
-      scanner = ahead
-      return (range, shape, joint)
+        and read_corner(edit ahead) is some(second) {
+      // A dot beside the colon trims empty cells from that end, as in A1:.A9.
+      (start, end) = (first.trim_suffix("."), second.trim_prefix("."))
+      if reference.parse_range(start, end) is some((range, shape)) {
+        scanner = ahead
+        return (range, shape, "{first[start.size..]}{colon}{second[..second.size - end.size]}")
+      }
     }
   }
 
