@@ -71,3 +71,11 @@ test "a formula that's padded or quoted is still a formula" {
   expect listing("S!A1\t" + `"=B1&""x"""`) == [`S!A1 =B1&"x"`]
   expect listing("S!A1\t" + `"Best estimate"`) == [`S!A1 "Best estimate"`]
 }
+
+test "lines may end with just a CR" {
+  expect listing("S!A1\t1\rS!A2\t=A1\r") == ["S!A1 1", "S!A2 =A1"]
+}
+
+test "a blank line inside a cell is kept" {
+  expect listing("S!A1\t=\"a\n\t\n\tb\"") == ["S!A1 =\"a\n\nb\""]
+}
