@@ -79,3 +79,18 @@ test "lines may end with just a CR" {
 test "a blank line inside a cell is kept" {
   expect listing("S!A1\t=\"a\n\t\n\tb\"") == ["S!A1 =\"a\n\nb\""]
 }
+
+const pieces = ["a", "=", " ", "\t", "\n", "S!A1", "é"]
+
+test "cells that are written out are read back the same, however the lines end" (
+  picks: List<List<u8>>,
+) {
+  ending = each("\n", "\r\n", "\r")
+  sources = picks.map(cell => "<{cell.map(pick => pieces[Int(pick) % pieces.size]).join("")}>")
+  var export_text = ""
+  for at, source in sources {
+    export_text.add("S!A{at + 1}\t{source.replace("\n", "{ending}\t")}{ending}")
+  }
+
+  expect parse(export_text).cells.map(cell => cell.source) == sources
+}
