@@ -27,6 +27,7 @@
 The export
 - A bad line, a repeated address or name, text that isn't UTF-8 or an export with no cells is
   refused, with exit code 1. A sheet is as large as Excel's, which ends at XFD1048576.
+- A line ends at LF, CR LF or CR.
 - Case doesn't matter in addresses, or when a sheet or a name is looked up.
 - Spaces around a cell's contents are dropped, as are double quotes around a formula.
 - Amounts, percentages and dates that are written in digits count as typed numbers.

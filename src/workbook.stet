@@ -49,17 +49,17 @@ pub table Problem | message: LogLine {
 pub data BadLine { number: Int, problem: Problem }
 
 // A line of the export, along with any lines that continue it.
-type Entry { number: Int, label: Str, source: Text }
+type Entry { number: Int, label: Text, source: Text }
 
 fn entries(export_text: Str) -> List<Entry> {
   var found = List<Entry>()
-  for index, line in export_text.trim_prefix("\u{feff}").lines() {
-    if line.is_blank() { continue }
-    number = index + 1
-    (label, some(source)) = line.cut('\t') else fail BadLine { number, problem: :no_tab }
-    if label.is_empty() and not found.is_empty() {
-      found[found.size - 1].source.add("\n{source}")
-    } else {
+  text = export_text.trim_prefix("\u{feff}").replace("\r\n", "\n").replace("\r", "\n")
+  for index, line in text.lines() {
+    if line.strip_prefix("\t") is some(more) and not found.is_empty() {
+      found[found.size - 1].source.add("\n{more}")
+    } else if not line.is_blank() {
+      number = index + 1
+      (label, some(source)) = line.cut('\t') else fail BadLine { number, problem: :no_tab }
       found.push(Entry { number, label: label.trim(), source })
     }
   }
