@@ -94,3 +94,7 @@ test "cells that are written out are read back the same, however the lines end" 
 
   expect parse(export_text).cells.map(cell => cell.source) == sources
 }
+
+test "an amount is a number in any currency, and in quotes" {
+  expect content_of(each("¥1,200", `"1,200"`, "1\u{a0}200,50\u{a0}€")) == :number
+}
