@@ -98,3 +98,11 @@ test "cells that are written out are read back the same, however the lines end" 
 test "an amount is a number in any currency, and in quotes" {
   expect content_of(each("¥1,200", `"1,200"`, "1\u{a0}200,50\u{a0}€")) == :number
 }
+
+test "an amount is a number, however it's displayed" {
+  currency = each("", "$", "€", "¥", "₹", "₩")
+  thousands = each("", ",", ".", " ", "\u{a0}", "\u{202f}", "'", "’")
+  (before, after) = each(("", ""), ("-", ""), ("−", ""), ("(", ")"), ("\"", "\""))
+  book = parse("S!A1\t{before}{currency}1{thousands}200{after}")
+  expect book.cells[0].content == :number
+}
