@@ -30,7 +30,8 @@ The export
 - A line ends at LF, CR LF or CR.
 - Case doesn't matter in addresses, or when a sheet or a name is looked up.
 - Spaces around a cell's contents are dropped, as are double quotes around a formula.
-- Amounts, percentages and dates that are written in digits count as typed numbers.
+- Amounts, percentages and dates that are written in digits count as typed numbers, with any
+  currency sign and even in double quotes. With letters, as in CHF 5, they're text.
 
 Patterns and blocks
 - Apart from its addresses, a copy has to have the same text, including its spaces and its case.

@@ -242,10 +242,15 @@ fn content_of(source: Str) -> Content {
 
 // An export may write a number as it's displayed, so amounts, percentages and dates count too.
 fn is_number(source: Str) -> Bool {
-  source.bytes.any(byte => byte.is_digit())
-    and (source.to_float() is not none or source.chars.all(is_part_of_number))
+  bare = source.strip_prefix("\"")?.strip_suffix("\"") else source
+
+  // A leading apostrophe marks text, but a later one separates thousands.
+  bare.bytes.any(byte => byte.is_digit())
+    and not bare.starts_with("'")
+    and (bare.to_float() is not none or bare.chars.all(is_part_of_number))
 }
 
 fn is_part_of_number(char: Char) -> Bool {
-  char is '0'..='9' | '+' | '-' | '.' | ',' | '%' | '/' | ':' | '(' | ')' | ' ' | '$' | '£' | '€'
+  char is '0'..='9' | '+' | '-' | '−' | '.' | ',' | '\'' | '’' | '%' | '/' | ':' | '(' | ')'
+    or unicode.category(char) is :currency_symbol | :space_separator
 }
