@@ -1,4 +1,5 @@
 // A Session runs the view with no terminal.
+import ./address
 import ./links
 import ./workbook
 
@@ -227,4 +228,30 @@ test "no keys at any size leave the links out of step with the selection" (
         expect feeds.size == links.readers(model.footprints, model.footprints[block]).size
     }
   }
+}
+
+// One block of copies from B2, under Year1, Year2 and so on, and beside Life1, Life2 and so on.
+fn projection(sheet: Str, lives: Int, years: Int, is_typed: fn(Int, Int) -> Bool) -> Text {
+  var text = ""
+  for life in 1..=lives { text.add("{sheet}!A{life + 1}\tLife{life}\n") }
+  for year in 1..=years {
+    (column, before) = (address.column_name(year + 1), address.column_name(year))
+    text.add("{sheet}!{column}1\tYear{year}\n")
+    for life in 1..=lives {
+      contents = if is_typed(life, year) { "77" } else { "={before}{life + 1}*2" }
+      text.add("{sheet}!{column}{life + 1}\t{contents}\n")
+    }
+  }
+
+  text
+}
+
+fn selected_in(export_text: Str, keys: Str) -> Text {
+  squeezed(ui.highlighted_text(frame_after(export_text, keys)))
+}
+
+test "a column that's typed over goes by its own heading" {
+  export_text = projection("S", 9, 7, (_, year) => year == 4)
+  expect selected_in(export_text, "2") == "S!E2:E10 typed number in B2:H10 Year4 77"
+  expect selected_in(export_text, "/year4\r2").starts_with("S!E2:E10")
 }
