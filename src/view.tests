@@ -255,3 +255,30 @@ test "a column that's typed over goes by its own heading" {
   expect selected_in(export_text, "2") == "S!E2:E10 typed number in B2:H10 Year4 77"
   expect selected_in(export_text, "/year4\r2").starts_with("S!E2:E10")
 }
+
+type Extent = Int where 5 <= it <= 9
+
+test "wherever a cell is listed it has a heading of its own, which the filter finds it by" (
+  lives: Extent,
+  years: Extent,
+  pick: (u8, u8),
+) {
+  (life, year) = (2 + Int(pick.0) % (lives - 2), 2 + Int(pick.1) % (years - 2))
+  (is_column, is_row) = each((false, false), (true, false), (false, true))
+  export_text = projection(
+    "S",
+    lives,
+    years,
+    (row, column) => (is_column or row == life) and (is_row or column == year),
+  )
+
+  (top, left) = (if is_column { 1 } else { life }, if is_row { 1 } else { year })
+  listed = selected_in(export_text, "2")
+  expect listed.contains(" Life{top} ") or listed.contains(" Year{left} ")
+  if not is_column { expect selected_in(export_text, "/life{life}\r2") == listed }
+  if not is_row { expect selected_in(export_text, "/year{year}\r2") == listed }
+
+  // The last cell reads the one before it.
+  link = selected_in(export_text, "g{address.column_name(years + 1)}{lives + 1}\rr")
+  expect link.ends_with(" Life{lives}") or link.ends_with(" Year{years - 1}")
+}
