@@ -44,7 +44,9 @@ Patterns and blocks
 - A block's headings are the nearest text above its columns and to the left of its rows. A single
   column takes just the first kind, and a single row just the second, if there's any.
 - Each word of the heading filter has to be in one of those, ignoring case and accents. A break is
-  filtered by the block that it breaks. A block that she steps to is listed whatever the filter.
+  listed if its own block passes or the one that it breaks does. A block that she steps to is listed
+  whatever the filter.
+- In a list, a cell or a break has a heading of its own column or row, and not its block's first.
 
 Breaks
 - Down a column or along a row, the cells between two copies are breaks if, over some stretch that

@@ -1,6 +1,7 @@
 // Where the reviewer is and what she has filtered, and how each of her actions changes that.
 import text_search
 import ./address { Place, Position }
+import ./findings { Oddity }
 import ./model { Block, Model }
 import ./reads { cell_refers_to }
 import ./region { Region }
@@ -149,7 +150,7 @@ fn rows_at(model: Model, location: Location) -> List<Size> {
     :blocks => numbers(model.blocks.size)
       .filter(block => block == location.visitor or filter.lists(model, block, words))
     :breaks => numbers(model.oddities.size)
-      .filter(at => filter.passes(model.blocks[model.oddities[at].host], words))
+      .filter(at => filter.passes_break(model, model.oddities[at], words))
     :unfollowed => numbers(model.unfollowed.size)
       .filter(at => filter.passes(model.blocks[model.unfollowed[at].block], words))
     :cells => []
@@ -163,6 +164,12 @@ fn Filter.words(self) -> List<Text> { text_search.fold(@heading).words().map(wor
 fn Filter.passes(self, block: Block, words: [Text]) -> Bool {
   (@sheet is none or @sheet == block.bounds.sheet)
     and words.all(word => block.search_text.contains(word))
+}
+
+// A line that's typed over from end to end has a heading that the block it breaks doesn't.
+fn Filter.passes_break(self, model: Model, oddity: Oddity, words: [Text]) -> Bool {
+  own = model.partition.group_of[model.odd_cell(oddity)]
+  @passes(model.blocks[oddity.host], words) or @passes(model.blocks[own], words)
 }
 
 fn Filter.lists(self, model: Model, block: Size, words: [Text]) -> Bool {

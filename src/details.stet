@@ -102,8 +102,7 @@ fn link_label(model: Model, app: App, target: Target) {
     :block(block) if app.subject(model) == :block(block) =>
       (model.blocks[block].bounds, Text("(itself)"))
     :block(block) => (model.blocks[block].bounds, wording.heading(model, block))
-    :cells(cells) =>
-      (cells, model.block_at(cells.corner()).map(block => wording.heading(model, block)) else "")
+    :cells(cells) => (cells, wording.cell_heading(model, cells.corner()))
   }
 
   ui.styled_text(

@@ -31,8 +31,14 @@ pub fn of_block(book: Workbook, labels: [Labels], cells: [Size], bounds: Region)
   if width == 1 and height > 1 and not above.is_empty() { return above }
   if height == 1 and width > 1 and not left.is_empty() { return left }
 
+  if goes_by_rows(book, labels, first, bounds) { left + above } else { above + left }
+}
+
+// Whether the labels of a block's rows describe it better than those of its columns.
+pub fn goes_by_rows(book: Workbook, labels: [Labels], first: Size, bounds: Region) -> Bool {
+  (height, width) = (bounds.rows.size(), bounds.columns.size())
   is_next_to_label = labels[first].left is some(label) and book.find_neighbor(first, 0, -1) == label
-  if width > height or (width == height and is_next_to_label) { left + above } else { above + left }
+  width > height or (width == height and is_next_to_label)
 }
 
 fn texts(book: Workbook, cells: [Size]) -> List<Text> {

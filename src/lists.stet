@@ -81,7 +81,8 @@ fn block_cell(model: Model, number: Size, column: Size) {
 }
 
 fn break_cell(model: Model, oddity: Oddity, column: Size) {
-  cell = model.book.cells[model.odd_cell(oddity)]
+  at = model.odd_cell(oddity)
+  cell = model.book.cells[at]
   ui.label(match column {
     0 => model.region_text(oddity.cells)
     1 => match cell.content {
@@ -90,7 +91,7 @@ fn break_cell(model: Model, oddity: Oddity, column: Size) {
       :text => "typed text"
     }
     2 => "{if oddity.setting is :inside { "in" } else { "edge of" }} {model.blocks[oddity.host].bounds.text()}"
-    3 => wording.heading(model, oddity.host)
+    3 => one_line(model.heading_at(at, oddity.host) else "")
     else => one_line(cell.source)
   })
 }

@@ -4,7 +4,7 @@ import ./address { Place }
 import ./blocks
 import ./breaks { Break }
 import ./findings { Oddity, Unfollowed }
-import ./headings
+import ./headings { Labels }
 import ./links { Footprint }
 import ./partition { Partition }
 import ./reads { Reads }
@@ -24,7 +24,8 @@ pub data Block {
 pub type Model {
   pub readonly book: Workbook,
   pub readonly formula_count: Size,
-  // These two have an entry for each cell.
+  // These three have an entry for each cell.
+  labels: List<Labels>,
   pub readonly all_reads: List<Reads>,
   pub readonly breaks: List<Break?>,
   pub readonly partition: Partition,
@@ -76,6 +77,7 @@ pub fn Model.new(take book: Workbook) -> Model {
   Model {
     book,
     formula_count,
+    labels,
     all_reads,
     breaks: grouping.breaks,
     partition: grouping.blocks,
@@ -89,6 +91,13 @@ pub fn Model.new(take book: Workbook) -> Model {
 pub fn Model.first_cell(self, block: Size) -> read Cell { @book.cells[@blocks[block].first] }
 
 pub fn Model.has_formulas(self, block: Size) -> Bool { @first_cell(block).content is :formula(_) }
+
+// Returns a cell's own heading, of the kind that describes this block best if it has both.
+pub fn Model.heading_at(self, cell: Size, block: Size) -> Text? {
+  Labels { above, left } = @labels[cell]
+  is_by_row = headings.goes_by_rows(@book, @labels, @blocks[block].first, @blocks[block].bounds)
+  @book.cells[try if is_by_row { left else above } else { above else left }].source
+}
 
 pub fn Model.region_text(self, cells: Region) -> Text {
   "{@book.sheets[cells.sheet]}!{cells.text()}"

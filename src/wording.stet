@@ -1,10 +1,18 @@
 // Words that several parts of the screen share.
+import ./address { Place }
 import ./model { Model }
 
 pub fn one_line(text: Str) -> Text { text.replace("\n", " ").replace("\t", " ") }
 
 pub fn heading(model: Model, block: Size) -> Text {
   one_line(model.blocks[block].headings.first() else "")
+}
+
+// Text is its own heading.
+pub fn cell_heading(model: Model, place: Place) -> Text {
+  cell = model.book.find_cell(place) else return ""
+  if model.book.cells[cell].content is :text { return one_line(model.book.cells[cell].source) }
+  one_line(model.heading_at(cell, model.partition.group_of[cell]) else "")
 }
 
 // Such as "9 formulas" or "1 typed number".
