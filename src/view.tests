@@ -282,3 +282,8 @@ test "wherever a cell is listed it has a heading of its own, which the filter fi
   link = selected_in(export_text, "g{address.column_name(years + 1)}{lives + 1}\rr")
   expect link.ends_with(" Life{lives}") or link.ends_with(" Year{years - 1}")
 }
+
+test "a long sheet name doesn't push the address out of a list" {
+  export_text = projection("Deferred pensioner cash flows", 9, 7, (_, year) => year == 4)
+  expect selected_in(export_text, "2").contains("!E2:E10 ")
+}
