@@ -287,3 +287,18 @@ test "a long sheet name doesn't push the address out of a list" {
   export_text = projection("Deferred pensioner cash flows", 9, 7, (_, year) => year == 4)
   expect selected_in(export_text, "2").contains("!E2:E10 ")
 }
+
+// Excel allows a sheet's name 31 characters.
+test "every list shows the whole address at 80 columns, whatever the sheet is called" {
+  sheet = each("n", "年").repeat(each(1, 12, 20, 31))
+  export_text =
+    projection(sheet, 12, 30, (_, year) => year == 28) + "{sheet}!AB100000\t=INDIRECT(AC2:AD13)"
+  (keys, cells) = each(
+    ("", "B2:AE13"),
+    ("2", "AC2:AC13"),
+    ("3", "AB100000"),
+    ("3r", "B2:AE13"),
+    ("3\rr", "AC2:AD13"),
+  )
+  expect ui.highlighted_text(frame_after(export_text, keys, (80, 24))).contains("!{cells}")
+}
