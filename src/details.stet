@@ -106,7 +106,10 @@ fn link_label(model: Model, app: App, target: Target) {
   }
 
   ui.styled_text(
-    [Run { text: model.region_text(cells) }, Run { text: "  {note}", style: Style { dim: true } }],
+    [
+      Run { text: wording.short_address(model, cells) },
+      Run { text: "  {note}", style: Style { dim: true } },
+    ],
     wraps: false,
   )
 }

@@ -26,14 +26,14 @@ pub fn title(model: Model, app: App) -> Text {
 const heading_column = ui.TableColumn { title: "Heading", width: :at_most(20) }
 
 const block_columns = [
-  ui.TableColumn { title: "Block", width: :at_most(28) },
+  ui.TableColumn { title: "Block", width: :at_most(wording.address_width) },
   ui.TableColumn { title: "Cells", width: :fixed(7), align: :right },
   heading_column,
   ui.TableColumn { title: "First cell" },
 ]
 
 const break_columns = [
-  ui.TableColumn { title: "Cells", width: :at_most(28) },
+  ui.TableColumn { title: "Cells", width: :at_most(wording.address_width) },
   ui.TableColumn { title: "What", width: :fit },
   ui.TableColumn { title: "Where", width: :at_most(24) },
   heading_column,
@@ -41,7 +41,7 @@ const break_columns = [
 ]
 
 const unfollowed_columns = [
-  ui.TableColumn { title: "Block", width: :at_most(28) },
+  ui.TableColumn { title: "Block", width: :at_most(wording.address_width) },
   heading_column,
   ui.TableColumn { title: "Why" },
 ]
@@ -73,7 +73,7 @@ fn block_cell(model: Model, number: Size, column: Size) {
   block = model.blocks[number]
   style = Style { dim: not model.has_formulas(number) }
   match column {
-    0 => ui.label(model.region_text(block.bounds), style: style)
+    0 => ui.label(wording.short_address(model, block.bounds), style: style)
     1 => ui.label(block.cell_count.with_commas(), style: style, align: :right)
     2 => ui.label(wording.heading(model, number), style: style)
     else => ui.label(one_line(model.first_cell(number).source), style: style)
@@ -84,7 +84,7 @@ fn break_cell(model: Model, oddity: Oddity, column: Size) {
   at = model.odd_cell(oddity)
   cell = model.book.cells[at]
   ui.label(match column {
-    0 => model.region_text(oddity.cells)
+    0 => wording.short_address(model, oddity.cells)
     1 => match cell.content {
       :formula(_) => "odd formula"
       :number => "typed number"
@@ -98,7 +98,7 @@ fn break_cell(model: Model, oddity: Oddity, column: Size) {
 
 fn unfollowed_cell(model: Model, entry: Unfollowed, column: Size) {
   ui.label(match column {
-    0 => model.region_text(model.blocks[entry.block].bounds)
+    0 => wording.short_address(model, model.blocks[entry.block].bounds)
     1 => wording.heading(model, entry.block)
     else => entry.gap.message()
   })

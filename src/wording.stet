@@ -1,6 +1,17 @@
 // Words that several parts of the screen share.
+import unicode
 import ./address { Place }
 import ./model { Model }
+import ./region { Region }
+
+// The most room that a list gives to an address.
+pub const address_width = 28
+
+// It's the sheet's name that gives way, since that's the part that neighboring rows share.
+pub fn short_address(model: Model, cells: Region) -> Text {
+  text = "!{cells.text()}"
+  unicode.truncate(model.book.sheets[cells.sheet], address_width - text.size) + text
+}
 
 pub fn one_line(text: Str) -> Text { text.replace("\n", " ").replace("\t", " ") }
 
