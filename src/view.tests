@@ -302,3 +302,18 @@ test "every list shows the whole address at 80 columns, whatever the sheet is ca
   )
   expect ui.highlighted_text(frame_after(export_text, keys, (80, 24))).contains("!{cells}")
 }
+
+// Five copies down a column, with `usual` between their terms, except that the third has `odd`.
+fn spaced(usual: Str, odd: Str) -> Text {
+  List
+    .filled_by(5, at => {
+      space = if at == 2 { odd } else { usual }
+      "S!A{at + 1}\t=B{at + 1}+{space.replace("\n", "\n\t")}1"
+    })
+    .join("\n")
+}
+
+test "a line break in a formula doesn't look like a space" {
+  screen = squeezed(frame_after(spaced("\n", " "), "2").text())
+  expect screen.contains("It has: =B3+ 1\nA copy gives: =B3+↵1")
+}
