@@ -317,3 +317,13 @@ test "a line break in a formula doesn't look like a space" {
   screen = squeezed(frame_after(spaced("\n", " "), "2").text())
   expect screen.contains("It has: =B3+ 1\nA copy gives: =B3+↵1")
 }
+
+test "formulas that differ only in their spacing are shown differently" {
+  (usual, odd) = (each("", " ", "  ", "\n", "\t", "\n "), each("", " ", "  ", "\n", "\t", "\n "))
+  if usual == odd { return }
+  lines = frame_after(spaced(usual, odd), "2").text().lines().map(line => Text(line.trim()))
+  [has, gives] = ["It has:", "A copy gives:"].flat_map(
+    start => lines.filter_map(line => line.strip_prefix(start).map(rest => Text(rest.trim())))
+  ) else panic("a break is shown in two lines")
+  expect has != gives
+}
