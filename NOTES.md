@@ -35,6 +35,7 @@ The export
 
 Patterns and blocks
 - Apart from its addresses, a copy has to have the same text, including its spaces and its case.
+  So a line break in a cell is shown as ↵, and a tab as →.
 - A range's corners may be in either order, since copying A$5:A6 up two rows gives A4:A$5.
 - A block is the copies on one sheet that touch, or have only breaks of their own run between them.
   Its address is the rectangle around it, which it needn't fill. An odd formula isn't part of the

@@ -4,7 +4,7 @@ import extra/tui { Run, Style }
 import ./address { Place }
 import ./app { App, Side, Target }
 import ./model { Model }
-import ./wording { one_line }
+import ./wording { marked, one_line }
 
 const warning = Style { color: :red }
 
@@ -31,7 +31,7 @@ fn describe_block(model: Model, number: Size) {
   block = model.blocks[number]
   first = model.first_cell(number)
   title(model.region_text(block.bounds), wording.contents(model, number), block.headings)
-  ui.text("{first.place.position.text()}: {one_line(first.source)}")
+  ui.text("{first.place.position.text()}: {marked(first.source)}")
   describe_gaps(model, block.first)
   breaks = model.oddities.filter(each => each.host == number)
   if not breaks.is_empty() {
@@ -51,10 +51,10 @@ fn describe_cell(model: Model, place: Place) {
     if block.cell_count == 1 { contents } else { "one of {contents} in {block.bounds.text()}" },
     block.headings,
   )
-  source = one_line(model.book.cells[cell].source)
+  source = marked(model.book.cells[cell].source)
   if model.expected_formula(cell) is some(expected) {
     ui.text("It has:       {source}", style: warning)
-    ui.text("A copy gives: {one_line(expected)}")
+    ui.text("A copy gives: {marked(expected)}")
   } else {
     ui.text(source)
   }

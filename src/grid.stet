@@ -5,7 +5,7 @@ import extra/tui { Color, Frame, Key, Style }
 import ./address { Line, Place, Position, max_column, max_row }
 import ./app { App }
 import ./model { Model }
-import ./wording { one_line }
+import ./wording { marked }
 
 // These include a space after the text.
 const margin_width = 8
@@ -95,7 +95,7 @@ fn fitted(text: Str) -> Text {
 // A break has a mark as well as a color, so that it shows on any terminal.
 fn appearance(model: Model, place: Place) -> (Text, Style) {
   cell = model.book.find_cell(place) else return ("", Style {})
-  text = one_line(model.book.cells[cell].source)
+  text = marked(model.book.cells[cell].source)
   if model.breaks[cell] is not none { return ("!{text}", Style { color: :red, bold: true }) }
   if model.book.cells[cell].content is not :formula(_) { return (text, Style {}) }
   (text, Style { color: block_colors[model.partition.group_of[cell] % block_colors.size] })

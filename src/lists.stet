@@ -4,7 +4,7 @@ import extra/tui { Style }
 import ./app { App }
 import ./findings { Oddity, Unfollowed }
 import ./model { Model }
-import ./wording { one_line }
+import ./wording { marked, one_line }
 
 pub fn title(model: Model, app: App) -> Text {
   filter = app.here.filter
@@ -76,7 +76,7 @@ fn block_cell(model: Model, number: Size, column: Size) {
     0 => ui.label(wording.short_address(model, block.bounds), style: style)
     1 => ui.label(block.cell_count.with_commas(), style: style, align: :right)
     2 => ui.label(wording.heading(model, number), style: style)
-    else => ui.label(one_line(model.first_cell(number).source), style: style)
+    else => ui.label(marked(model.first_cell(number).source), style: style)
   }
 }
 
@@ -92,7 +92,7 @@ fn break_cell(model: Model, oddity: Oddity, column: Size) {
     }
     2 => "{if oddity.setting is :inside { "in" } else { "edge of" }} {model.blocks[oddity.host].bounds.text()}"
     3 => one_line(model.heading_at(at, oddity.host) else "")
-    else => one_line(cell.source)
+    else => marked(cell.source)
   })
 }
 
