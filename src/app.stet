@@ -69,9 +69,37 @@ spec fn are_links_of(model: Model, subject: Subject, reads: Links, feeds: Links)
   }
 }
 
-// Whether the links are those of what's selected now. Each of her actions has to keep this.
+spec fn item_count(model: Model, page: Page) -> Int {
+  match page {
+    :blocks => model.blocks.size
+    :breaks => model.oddities.size
+    :unfollowed => model.unfollowed.size
+    :cells => 0
+  }
+}
+
+spec fn is_typed_block(model: Model, block: Int) -> Bool {
+  model.book.cells[model.blocks[block].first].content is not :formula(_)
+}
+
+// Whether each row is one of the page's items, and only a filter hides any but the typed blocks.
+spec fn are_rows_of(model: Model, page: Page, filter: Filter, rows: [Size]) -> Bool {
+  (every item in rows { item < item_count(model, page) })
+    and if filter.sheet is none and filter.heading.is_empty() {
+      every item in 0..item_count(model, page) {
+        rows.has(item) or (page is :blocks and is_typed_block(model, item))
+      }
+    }
+}
+
+spec fn App.has_its_rows(self, model: Model) -> Bool {
+  are_rows_of(model, @here.page, @here.filter, @rows)
+}
+
+// Whether the rows and the links are those of where she is now. Each of her actions has to keep
+// this.
 spec fn App.is_in_step(self, model: Model) -> Bool {
-  are_links_of(model, @subject(model), @reads, @feeds)
+  @has_its_rows(model) and are_links_of(model, @subject(model), @reads, @feeds)
 }
 
 // This is the rule about dependents, from a formula's references to the panel that she sees.
@@ -119,7 +147,7 @@ pub fn App.place(self, model: Model) -> Place {
 }
 
 fn App.find_links(edit self, model: Model) {
-  claim @is_in_step(model)
+  claim if (old self).has_its_rows(model) { @is_in_step(model) }
 
   (@reads, @feeds) = (Links {}, Links {})
   match @subject(model) {
@@ -144,6 +172,8 @@ fn block_targets(blocks: [Size], own: Size) -> List<Target> {
 
 // Returns the indexes of what's listed, in the model's blocks, oddities or unfollowed references.
 fn rows_at(model: Model, location: Location) -> List<Size> {
+  claim are_rows_of(model, location.page, location.filter, result)
+
   filter = location.filter
   words = filter.words()
   match location.page {
@@ -157,9 +187,17 @@ fn rows_at(model: Model, location: Location) -> List<Size> {
   }
 }
 
-fn numbers(count: Size) -> List<Size> { List.filled_by(count, at => Size(at)) }
+fn numbers(count: Size) -> List<Size> {
+  claim every number: Size { result.has(number) == (number < count) }
 
-fn Filter.words(self) -> List<Text> { text_search.fold(@heading).words().map(word => Text(word)) }
+  List.filled_by(count, at => Size(at))
+}
+
+fn Filter.words(self) -> List<Text> {
+  claim if @heading.is_empty() { result.is_empty() }
+
+  text_search.fold(@heading).words().map(word => Text(word))
+}
 
 fn Filter.passes(self, block: Block, words: [Text]) -> Bool {
   (@sheet is none or @sheet == block.bounds.sheet)
@@ -256,7 +294,7 @@ pub fn App.open(edit self, model: Model, page: Page) {
 }
 
 pub fn App.move_cursor(edit self, model: Model, place: Place) {
-  claim @is_in_step(model)
+  claim if (old self).is_in_step(model) { @is_in_step(model) }
 
   @here.cursor = place
   @find_links(model)
