@@ -8,8 +8,19 @@
   listed as unfollowed too. If the real exporter keeps the order, that entry could go.
 - **How uniform is "otherwise uniform"?** The rules are under Breaks below. A needless entry costs
   the reviewer less than a missed one, so subtotals and opening balances can be listed too.
+  But if a third or more of a one-column block is pasted over in one piece, it isn't listed, and the
+  copies on each side are two blocks. The alternative is to list any typed run between two copies.
 - **Should a missing formula be a break?** SPEC.md names only typed numbers and odd formulas, and
-  blank rows usually just separate tables. So an empty cell ends a block, and isn't listed.
+  blank rows usually just separate tables. So an empty cell ends a block, and isn't listed. The
+  alternative is to list one that has copies on both sides, in a row that's otherwise filled.
+- **Should a name's relative references be followed?** A name such as =Basis!B1 is only listed as
+  unfollowed, so B1 lacks that name's readers. Following it needs the cell that the exporter counts
+  from, which is A1 in a workbook's file and the selected cell in Excel's Name Manager.
+- **Does a function read more than it's given?** SUMIF(A1:A9,1,B1) adds up B1:B9, but only B1 counts
+  as read, and nothing is listed. SPEC.md speaks only of referenced ranges. The alternative is to
+  stretch that argument of SUMIF and AVERAGEIF.
+- **Can a year or a formula be a heading?** Only typed text is, so the filter can't find a column
+  under 2027 or ="Year "&B1.
 
 ## Rules that must always hold
 1. Two cells share a pattern only if copying one to the other's position would give the same
@@ -51,8 +62,8 @@ Patterns and blocks
 
 Breaks
 - Down a column or along a row, the cells between two copies are breaks if, over some stretch that
-  includes them, the copies outnumber the other cells by more than two to one. Typed text counts too.
-  Where two patterns could each be breaking the other, the one with more copies stands.
+  includes them, the copies outnumber the other cells by more than two to one. Typed text counts
+  too. Where two patterns could each be breaking the other, the one with more copies stands.
 - One cell between just two copies is a break, unless a cell beside it is of its own kind, or the
   line across them has it as one of its copies or as a break in another pattern.
 - A cell that breaks two patterns is listed under the one that it's inside, or else under the one
@@ -73,8 +84,9 @@ References
 - In a name, a reference that gives no sheet is on the name's own sheet. If the name is the
   workbook's, it's on the sheet of the formula that uses it.
 - A name's relative references aren't followed, and nor are spilled ranges. They're listed, as are
-  sheets and names that aren't in the export, and a name after a run of sheets, such as Jan:Dec!Rate.
-- A call is of Excel's own function if there's one by that English name. Any other call is of a name,
-  so a macro is listed as a name that isn't in the export.
+  sheets and names that aren't in the export, and a name after a run of sheets, such as
+  Jan:Dec!Rate.
+- A call is of Excel's own function if there's one by that English name. Any other call is of a
+  name, so a macro is listed as a name that isn't in the export.
 - The variables of LET and LAMBDA are taken for names, and their formula is listed. One that's
   spelled like a name counts as reading that name's cells.

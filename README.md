@@ -2,7 +2,8 @@
 A full-screen terminal program for reviewing a large workbook. It collapses copied formulas into
 blocks, steps between the blocks that read and feed each other, and lists the typed numbers and odd
 formulas that break a block's pattern. Nothing is recalculated, and the file is only read. Eighty
-thousand formulas open in under a second.
+thousand ordinary formulas open in under a second. If each one reads dozens of ranges or a hundred
+sheets, it takes a few seconds and over a gigabyte of memory.
 
     stet build -o tmp/formula-explorer
     tmp/formula-explorer examples/pension.txt
@@ -28,7 +29,7 @@ Each such run is listed on page `3`, for you to check.
 |-|-|
 | `1` | The blocks |
 | `2` | The breaks: typed values and odd formulas among copies |
-| `3` | References that can't be followed, such as INDIRECT, tables and other workbooks |
+| `3` | References that can't be followed, such as INDIRECT, tables, macros and other workbooks |
 | `4` | The cells of a sheet, where `[` and `]` change sheets |
 | Arrows, Page Up, Page Down, Home, End | Move |
 | Enter | Show the cells of a row, or the block of a cell |
@@ -51,7 +52,7 @@ that were found in each formula. They end at the lists that the screen is drawn 
   cell is empty. That includes a run of sheets, taken in the export's order, and a fixed range
   behind a name, through any number of other names.
 - A formula reads nothing else, unless it's listed for a range that ends at a name or a function.
-  How much more such a formula reads is only tested.
+  How much more such a formula reads is only tested. A variable of LET or LAMBDA counts as a name.
 - One block reads another, and that one feeds it, exactly when one of its formulas reads one of the
   other's cells.
 - After each step, filter or move, Reads and Feeds hold just those cells or blocks for whatever is
@@ -61,14 +62,18 @@ that were found in each formula. They end at the lists that the screen is drawn 
   is only tested.
 - Each cell that's found to be a break is in the list of breaks, under the block that it breaks, and
   no other cell is. Finding the breaks is only tested.
+- With no filter, the pages have a row for every block of formulas, every entry in the list of
+  breaks and every unfollowed reference. What a filter hides is only tested.
 
 ## What's only tested
 - Reading the export, the order of its sheets, and finding the references, the names and the likes
-  of INDIRECT in a formula's text. Random workbooks are compared with a plain model, from their text
+  of INDIRECT in a formula's text. The list of Excel's functions in src/functions.stet hasn't been
+  checked against Excel. Random workbooks are compared with a plain model, from their text
   to their dependents, links and unfollowed references. They have names, whole rows and columns,
   runs of sheets, quoted sheet names and shuffled lines (src/drawn.tests).
-- Which cells are breaks. On random sheets, a stray cell with two copies on each side has to be
-  listed, whatever is around it.
+- Which cells are breaks, and of which pattern. On random sheets, a stray cell with two copies on
+  each side has to be listed, whatever is around it. In random tables, a stray has to be listed
+  under its own line's pattern, and strays at a line's ends have to be listed too.
 - That a block carries on past a break, and past nothing else, also on random sheets.
 - That "A copy gives", put in a break's place, has the pattern of the broken block, on random
   workbooks. A reference that would leave the sheet is shown as #REF!, as a spreadsheet would.
