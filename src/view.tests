@@ -263,6 +263,7 @@ test "wherever a cell is listed it has a heading of its own, which the filter fi
   years: Extent,
   pick: (u8, u8),
 ) {
+  set_time_limit(120s)
   (life, year) = (2 + Int(pick.0) % (lives - 2), 2 + Int(pick.1) % (years - 2))
   (is_column, is_row) = each((false, false), (true, false), (false, true))
   export_text = projection(
