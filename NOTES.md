@@ -1,11 +1,6 @@
 # Notes
 
 ## Open questions
-- **What does the export look like?** SPEC.md names no format, so README.md defines one. It hasn't
-  been tried against a real exporter. R1C1 notation isn't read.
-- **Are an export's sheets in the order of the workbook's tabs?** Jan:Dec!A1 depends on it, and
-  nothing in the export says so. A run of sheets is followed in the export's order, and always
-  listed as unfollowed too. If the real exporter keeps the order, that entry could go.
 - **How uniform is "otherwise uniform"?** The rules are under Breaks below. A needless entry costs
   the reviewer less than a missed one, so subtotals and opening balances can be listed too.
   But if a third or more of a one-column block is pasted over in one piece, it isn't listed, and the
@@ -13,14 +8,9 @@
 - **Should a missing formula be a break?** SPEC.md names only typed numbers and odd formulas, and
   blank rows usually just separate tables. So an empty cell ends a block, and isn't listed. The
   alternative is to list one that has copies on both sides, in a row that's otherwise filled.
-- **Should a name's relative references be followed?** A name such as =Basis!B1 is only listed as
-  unfollowed, so B1 lacks that name's readers. Following it needs the cell that the exporter counts
-  from, which is A1 in a workbook's file and the selected cell in Excel's Name Manager.
 - **Does a function read more than it's given?** SUMIF(A1:A9,1,B1) adds up B1:B9, but only B1 counts
   as read, and nothing is listed. SPEC.md speaks only of referenced ranges. The alternative is to
   stretch that argument of SUMIF and AVERAGEIF.
-- **Can a year or a formula be a heading?** Only typed text is, so the filter can't find a column
-  under 2027 or ="Year "&B1.
 
 ## Rules that must always hold
 1. Two cells share a pattern only if copying one to the other's position would give the same
@@ -36,6 +26,7 @@
 
 ## Other rules
 The export
+- Its format is the one in README.md, in A1 notation only. R1C1 isn't read.
 - A bad line, a repeated address or name, text that isn't UTF-8 or an export with no cells is
   refused, with exit code 1. A sheet is as large as Excel's, which ends at XFD1048576.
 - A line ends at LF, CR LF or CR.
@@ -53,6 +44,7 @@ Patterns and blocks
   block that it breaks.
 - Typed numbers and text make blocks too, split by column heading. A cell that a fixed reference or
   a name picks out is a block by itself.
+- Only typed text is a heading, so the filter can't find a column under 2027 or ="Year "&B1.
 - A block's headings are the nearest text above its columns and to the left of its rows. A single
   column takes just the first kind, and a single row just the second, if there's any.
 - Each word of the heading filter has to be in one of those, ignoring case and accents. A break is
@@ -77,7 +69,7 @@ Breaks
 References
 - Jan:Dec!A1 covers the sheets between those two, in the order of their first cells in the export.
   An empty cell counts, and a name doesn't. A sheet that has only names comes last. The run is also
-  listed as unfollowed.
+  listed as unfollowed, since nothing in the export says that this is the order of the tabs.
 - A trimmed range, such as A1:.A9, counts as reading all of A1:A9.
 - A range that ends at a name or a function, such as A1:INDEX(C:C,5), counts as reading the whole
   rectangle around its formula's references. It's also listed as unfollowed.
