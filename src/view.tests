@@ -328,3 +328,27 @@ test "formulas that differ only in their spacing are shown differently" {
   ) else panic("a break is shown in two lines")
   expect has != gives
 }
+
+// Salaries in A2:A31, with a pension and a cost beside each. `change` gives what a cell has in
+// place of that, where "" leaves it out.
+fn members(change: fn(Char, Int) -> Str?) -> Text {
+  var text = "S!A1\tSalary\nS!B1\tPension\nS!C1\tCost\n"
+  for row in 2..=31 {
+    usual: List<(Char, Text)> = [('A', "{row}000"), ('B', "=A{row}/60"), ('C', "=B{row}*2")]
+    for (column, contents) in usual {
+      written = change(column, row) else contents
+      if not written.is_empty() { text.add("S!{column}{row}\t{written}\n") }
+    }
+  }
+
+  text
+}
+
+fn shown_in(export_text: Str, keys: Str) -> Text { squeezed(frame_after(export_text, keys).text()) }
+
+test "a long paste is listed, and its block carries on past it" {
+  export_text = members((column, row) => if column == 'B' and 10 <= row <= 21 { "7" } else { none })
+  expect shown_in(export_text, "2").contains("2 Breaks (1)")
+  expect selected_in(export_text, "2") == "S!B10:B21 typed number in B2:B31 Pension 7"
+  expect shown_in(export_text, "").contains("S!B2:B31 18 formulas")
+}
