@@ -67,6 +67,36 @@ test "it's listed even if it's part of a table that crosses those copies" {
   expect is_listed(drawing, 5, 2) and is_listed(sketch.turned(drawing), 2, 5)
 }
 
+fn place_at(row: Int, column: Int, is_turned: Bool) -> Place {
+  (down, right) = if is_turned { (column, row) } else { (row, column) }
+  Place { sheet: 0, position: Position { row: down + 1, column: right + 1 } }
+}
+
+test "typed cells with two copies on each side are listed, however many they are" (seed: u64) {
+  var rng = random.new(seed)
+  length = rng.between(1, 30)
+  (height, width) = (rng.between(1, 8), length + rng.between(4, 16))
+  var rows = sketch.random_rows(edit rng, height, width)
+  (row, start) = (rng.below(height), rng.between(2, width - length - 2))
+  end = start + length
+  for column in start - 2..end + 2 { rows[row][column] = 'A' }
+  for column in start..end { rows[row][column] = "55t".char_list()[rng.below(3)] }
+
+  drawing = sketch.of_rows(rows)
+  is_turned = each(false, true)
+  found = Model(sketch.book_of(if is_turned { sketch.turned(drawing) } else { drawing }))
+  for column in start..end {
+    place = place_at(row, column, is_turned)
+    expect found.oddities.count(each => each.cells.has(place) and each.setting is :inside) == 1
+  }
+
+  // The block carries on, unless these copies are themselves breaks in a larger pattern.
+  flanks = [place_at(row, start - 1, is_turned), place_at(row, end, is_turned)]
+  if not flanks.any(place => found.oddities.any(each => each.cells.has(place))) {
+    expect found.block_at(flanks[0]) == found.block_at(flanks[1])
+  }
+}
+
 // A name or a sheet may be written in either case.
 fn reasons(gaps: [Gap]) -> Set<Text> { Set.of(gaps.map(gap => gap.message().lower_ascii())) }
 
