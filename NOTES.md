@@ -1,10 +1,6 @@
 # Notes
 
 ## Open questions
-- **How uniform is "otherwise uniform"?** The rules are under Breaks below. A needless entry costs
-  the reviewer less than a missed one, so subtotals and opening balances can be listed too.
-  But if a third or more of a one-column block is pasted over in one piece, it isn't listed, and the
-  copies on each side are two blocks. The alternative is to list any typed run between two copies.
 - **Should a missing formula be a break?** SPEC.md names only typed numbers and odd formulas, and
   blank rows usually just separate tables. So an empty cell ends a block, and isn't listed. The
   alternative is to list one that has copies on both sides, in a row that's otherwise filled.
@@ -19,7 +15,8 @@
 3. A cell inside a referenced range always lists that range's reader among its dependents.
 4. A block reads another exactly when that one feeds it, which is when one of its formulas refers to
    one of the other's cells.
-5. A typed number or a one-off formula with two copies on each side of it is always listed.
+5. A typed number or a one-off formula with two copies on each side of it is always listed. So
+   are typed cells with two copies of one pattern on each side, however many they are.
 6. Nothing is dropped silently. A line that can't be read stops the program, and a reference that
    can't be followed is listed.
 7. Nothing is recalculated, and the export is never changed.
@@ -53,9 +50,13 @@ Patterns and blocks
 - In a list, a cell or a break has a heading of its own column or row, and not its block's first.
 
 Breaks
+- A needless entry costs the reviewer less than a missed one, so subtotals and opening balances can
+  be listed too.
 - Down a column or along a row, the cells between two copies are breaks if, over some stretch that
   includes them, the copies outnumber the other cells by more than two to one. Typed text counts
   too. Where two patterns could each be breaking the other, the one with more copies stands.
+- A stretch of typed cells with two copies of one pattern directly on each side is a break, however
+  long it is. If it isn't outnumbered, the copies beyond it don't count at the run's ends.
 - One cell between just two copies is a break, unless a cell beside it is of its own kind, or the
   line across them has it as one of its copies or as a break in another pattern.
 - A cell that breaks two patterns is listed under the one that it's inside, or else under the one

@@ -32,8 +32,11 @@ fn Run.size(self) -> Int { @end - @start }
 // Cells that follow each other down a column or along a row, with no empty one between them.
 data Strip { direction: Direction, cells: List<Size>, runs: List<Run> }
 
+// Why the cells between two runs of one pattern are taken for breaks.
+type Grounds = outnumbered | pasted_over | sandwiched
+
 // Two runs of one pattern, by their indexes, and how many copies speak for it.
-data Flanks { before: Size, after: Size, copies: Int }
+data Flanks { before: Size, after: Size, copies: Int, grounds: Grounds }
 
 // One cell between just two copies, by the indexes of the three.
 data Sandwich { before: Size, middle: Size, after: Size }
@@ -106,21 +109,16 @@ fn backing(runs: [Run]) -> List<Int> {
   copies
 }
 
-// Returns each pair of runs of one pattern that's only briefly interrupted.
+// Returns each pair of runs of one pattern that has only breaks between them.
 fn Strip.interruptions(self, book: Workbook, kinds: [Kind]) -> List<Flanks> {
   (from_start, from_end) = (backing(@runs), backing(@runs.reversed()).reversed())
   var latest = Map<Kind, Size>(), found = List<Flanks>()
   for after, run in @runs {
     if run.kind is not :formula(_) { continue }
     if latest.get(run.kind) is some(before) {
-      gap = run.start - @runs[before].end
       copies = from_start[before] + from_end[after]
-
-      // One cell between two is a break too, unless it's part of a line of its own.
-      first = @cells[run.start - 1]
-      if copies > majority * gap
-          or (gap == 1 and not beside(book, kinds, @direction, first).has(kinds[first])) {
-        found.push(Flanks { before, after, copies })
+      if @grounds(book, kinds, before, after, copies) is some(grounds) {
+        found.push(Flanks { before, after, copies, grounds })
       }
     }
 
@@ -128,6 +126,32 @@ fn Strip.interruptions(self, book: Workbook, kinds: [Kind]) -> List<Flanks> {
   }
 
   found
+}
+
+fn Strip.grounds(
+  self,
+  book: Workbook,
+  kinds: [Kind],
+  before: Size,
+  after: Size,
+  copies: Int,
+) -> Grounds? {
+  gap = @runs[after].start - @runs[before].end
+  if copies > majority * gap { return :outnumbered }
+
+  // With two copies on each side, typed cells are breaks however many they are.
+  if min(@runs[before].size(), @runs[after].size()) >= 2
+      and @runs[before + 1..after].all(run => run.kind is not :formula(_)) {
+    return :pasted_over
+  }
+
+  // One cell between two is a break too, unless it's part of a line of its own.
+  first = @cells[@runs[before].end]
+  if gap == 1 and not beside(book, kinds, @direction, first).has(kinds[first]) {
+    return :sandwiched
+  }
+
+  none
 }
 
 fn Survey.add_strip(
@@ -143,18 +167,23 @@ fn Survey.add_strip(
   var sizes = strip.runs.map(run => run.size())
 
   // The larger pattern goes first, so that a good cell between two odd ones isn't blamed.
-  for Flanks { before, after, copies } in strip.interruptions(book, kinds)
+  for Flanks { before, after, copies, grounds } in strip.interruptions(book, kinds)
       .sorted_by(each => -each.copies) {
     if is_intruder[before] or is_intruder[after] { continue }
-    for flank in [before, after] { sizes[flank] = max(sizes[flank], copies) }
+
+    // Copies on the far side of a long paste don't help to outnumber what's at a run's end.
+    if grounds is not :pasted_over {
+      for flank in [before, after] { sizes[flank] = max(sizes[flank], copies) }
+    }
+
     for between in before + 1..after { is_intruder[between] = true }
     gap = strip.cells[strip.runs[before].end..strip.runs[after].start]
     (host, next) = (strip.cells[strip.runs[before].end - 1], strip.cells[strip.runs[after].start])
-    if copies > majority * gap.size {
+    if grounds is :sandwiched {
+      sandwiches.push(Sandwich { before: host, middle: gap[0], after: next })
+    } else {
       @bridges.push((host, next))
       @mark(gap, Break { host, setting: :inside, copies })
-    } else {
-      sandwiches.push(Sandwich { before: host, middle: gap[0], after: next })
     }
   }
 

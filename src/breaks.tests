@@ -27,12 +27,24 @@ test "a typed number, typed text or an odd formula among copies is a break" {
   check("AAA A5A AAA", "AAA A!A AAA")
 }
 
+test "a paste of any length is a break, if it has two copies on each side and no formula in it" {
+  check("AA555AA", "AA!!!AA")
+  check("AA55t5555AA5555AA", "AA!!!!!!!AA!!!!AA")
+  drawing = each("A5555AAAA", "AA55Q55AA", "AA555BB")
+  check(drawing, drawing)
+}
+
+test "a long paste doesn't change what's a break at the ends" {
+  check("AAAA555555AA5", "AAAA!!!!!!AA5")
+  check("AA555555AAA5", "AA!!!!!!AAA?")
+}
+
 test "a whole row of a block that's typed over is found" {
   check("AAA AAA 555 AAA", "AAA AAA !!! AAA")
 }
 
 test "uniform blocks and neighboring tables have no breaks" {
-  drawing = each("AAA AAA", "5AB 5AB 5AB", "AAABBB", "AA555AA", "AAA.5.AAA", "55Q55")
+  drawing = each("AAA AAA", "5AB 5AB 5AB", "AAABBB", "AAA555A", "AAA.5.AAA", "55Q55")
   check(drawing, drawing)
 }
 
@@ -107,7 +119,13 @@ fn is_outnumbered(line: [Char], at: Int) -> Bool {
   false
 }
 
-test "a typed cell is inside a run just when the copies around it outnumber such cells" (
+// Whether the nearest copy on each side of this cell has another right behind it.
+fn is_between_pairs(line: [Char], at: Int) -> Bool {
+  text = line.map(symbol => if symbol == 'A' { "A" } else { "5" }).join("")
+  text[..at].trim_chars("5").ends_with("AA") and text[at..].trim_chars("5").starts_with("AA")
+}
+
+test "a typed cell is inside a run just when it's outnumbered, or between pairs of copies" (
   seed: u64,
 ) {
   var rng = random.new(seed)
@@ -122,7 +140,8 @@ test "a typed cell is inside a run just when the copies around it outnumber such
   found = marked(sketch.of_rows([line]))
   for at, symbol in line {
     is_between_two = 0 < at < line.size - 1 and line[at - 1] == 'A' and line[at + 1] == 'A'
-    expect (found[at] == '!') == (symbol != 'A' and (is_between_two or is_outnumbered(line, at)))
+    is_inside = is_between_two or is_outnumbered(line, at) or is_between_pairs(line, at)
+    expect (found[at] == '!') == (symbol != 'A' and is_inside)
   }
 }
 
