@@ -352,3 +352,13 @@ test "a long paste is listed, and its block carries on past it" {
   expect selected_in(export_text, "2") == "S!B10:B21 typed number in B2:B31 Pension 7"
   expect shown_in(export_text, "").contains("S!B2:B31 18 formulas")
 }
+
+test "text that's a break doesn't head the cells below it" {
+  export_text = members((column, row) => if (column, row) == ('C', 10) { "n/a" } else { none })
+    + "S!C32\t=SUM(C2:C31)\n"
+  expect selected_in(export_text, "2") == "S!C10 typed text in C2:C31 Cost n/a"
+  expect shown_in(export_text, "gC32\r").contains("S!C32 1 formula Cost\n")
+  screen = shown_in(export_text, "/cost\r")
+  expect screen.contains(`2 blocks under "cost"`)
+  expect screen.contains("S!C2:C31 29 Cost") and screen.contains("S!C32 1 Cost")
+}
