@@ -95,3 +95,33 @@ test "a number typed in a row is offered that row's formula, though the rows aro
   expect found.expected_formula(10) == "=Other!D2*66"
   expect found.blocks.map(block => block.bounds.text()) == ["A1:G1", "A2:G2", "D2", "A3:G3"]
 }
+
+test "among many tables, a heading is the nearest text that isn't a break" (seed: u64) {
+  var rng = random.new(seed)
+  drawing = sketch.of_rows(sketch.random_rows(edit rng, 12, 12))
+
+  // Each text is different, so that a wrong one shows.
+  named = sketch.redrawn(drawing, (cell, symbol) => if symbol == 't' {
+    Char.of(u32(0x4e00 + cell)) else symbol
+  } else {
+    symbol
+  })
+
+  found = Model(sketch.book_of(named))
+  cells = found.book.cells
+  titles = List
+    .filled_by(cells.size, at => Size(at))
+    .filter(at => cells[at].content is :text and found.breaks[at] is none)
+    .map(at => (cells[at].place.position, cells[at].source))
+
+  for at, cell in cells {
+    Position { row, column } = cell.place.position
+    above = titles.last_where(((title, _)) => title.column == column and title.row < row)?.1
+    left = titles.last_where(((title, _)) => title.row == row and title.column < column)?.1
+    block = found.partition.group_of[at]
+    expect [above else left, left else above].has(found.heading_at(at, block))
+    if cell.content is not :text {
+      expect found.blocks[block].headings.all(heading => titles.any(title => title.1 == heading))
+    }
+  }
+}
