@@ -42,6 +42,7 @@ Patterns and blocks
 - Typed numbers and text make blocks too, split by column heading. A cell that a fixed reference or
   a name picks out is a block by itself.
 - Only typed text is a heading, so the filter can't find a column under 2027 or ="Year "&B1.
+  Text that's a break is passed over when the headings of other cells and blocks are found.
 - A block's headings are the nearest text above its columns and to the left of its rows. A single
   column takes just the first kind, and a single row just the second, if there's any.
 - Each word of the heading filter has to be in one of those, ignoring case and accents. A break is

@@ -10,7 +10,7 @@ import ./pattern { Kind, is_copy }
 import ./reads
 import ./workbook { Cell, Workbook, is_offset }
 
-pub data Grouping { blocks: Partition, breaks: List<Break?> }
+pub data Grouping { blocks: Partition, breaks: List<Break?>, labels: List<Labels> }
 
 // Whether `next` is right below `cell`, or right after it in its row.
 spec fn touches(cell: Cell, next: Cell) -> Bool {
@@ -31,18 +31,19 @@ pub spec fn is_grouped(cells: [Cell], blocks: Partition) -> Bool {
   }
 }
 
-pub fn group(book: Workbook, labels: [Labels]) -> Grouping {
+pub fn group(book: Workbook) -> Grouping {
   claim is_grouped(book.cells, result.blocks)
 
   kinds = pattern.kinds_of(book.cells)
   survey = breaks.survey(book, kinds)
+  labels = headings.labels_of(book, survey.breaks)
   patch_of = patches(book, kinds, survey, labels, constants(book, kinds))
 
   // These are part of the key, so no mistake in finding the patches could mix patterns or sheets.
   blocks = partition.by_key(
     List.filled_by(kinds.size, cell => (patch_of[cell], kinds[cell], book.cells[cell].place.sheet))
   )
-  Grouping { blocks, breaks: survey.breaks }
+  Grouping { blocks, breaks: survey.breaks, labels }
 }
 
 spec fn are_alike(kinds: [Kind], one: Int, other: Int) -> Bool {

@@ -1,7 +1,7 @@
 import random
 import ./sketch
 
-fn blocks_of(book: Workbook) -> Partition { group(book, headings.labels_of(book)).blocks }
+fn blocks_of(book: Workbook) -> Partition { group(book).blocks }
 
 // Redraws a sketch with a letter for each block.
 fn lettered(drawing: Str) -> Text {
@@ -56,7 +56,7 @@ test "a block carries on past a stray cell, and never past anything but breaks" 
   drawing = sketch.of_rows(sketch.random_rows(edit rng, 12, 12))
   symbols = drawing.char_list().filter(symbol => symbol is not '.' | ' ')
   book = sketch.book_of(drawing)
-  Grouping { blocks, breaks } = group(book, headings.labels_of(book))
+  Grouping { blocks, breaks, .. } = group(book)
   var joinable = UnionFind.new()
   for cell, symbol in symbols {
     if symbol is not 'A'..='Z' { continue }

@@ -1,6 +1,5 @@
 import ./blocks
 import ./drawn
-import ./headings
 import ./model { Model }
 import ./workbook
 
@@ -27,7 +26,7 @@ test "links agree with a model that goes a cell at a time" (seed: u64) {
 test "a block doesn't read what's only across from its holes" {
   book = workbook.parse("S!A1\t=C1\nS!A2\t5\nS!A3\t=C3\nS!C2\t7")
   all_reads = reads.of_cells(book)
-  footprints = blocks.group(book, headings.labels_of(book)).blocks.groups
-    .map(members => footprint(book.cells, all_reads, members))
+  footprints =
+    blocks.group(book).blocks.groups.map(members => footprint(book.cells, all_reads, members))
   expect footprints[0].parts.size == 2 and sources(footprints, footprints[0]).is_empty()
 }

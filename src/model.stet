@@ -53,15 +53,14 @@ pub type Model {
 pub fn Model.new(take book: Workbook) -> Model {
   claim identical(result.book, old book)
 
-  labels = headings.labels_of(book)
   all_reads = reads.of_cells(book)
-  grouping = blocks.group(book, labels)
+  grouping = blocks.group(book)
   groups = grouping.blocks.groups
   footprints = groups.map(members => links.footprint(book.cells, all_reads, members))
   summaries = List.filled_by(groups.size, block => {
     members = groups[block]
     bounds = region.bounds(footprints[block].parts)
-    titles = headings.of_block(book, labels, members, bounds)
+    titles = headings.of_block(book, grouping.labels, members, bounds)
     Block {
       first: members[0],
       cell_count: members.size,
@@ -77,7 +76,7 @@ pub fn Model.new(take book: Workbook) -> Model {
   Model {
     book,
     formula_count,
-    labels,
+    labels: grouping.labels,
     all_reads,
     breaks: grouping.breaks,
     partition: grouping.blocks,
