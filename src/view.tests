@@ -362,3 +362,10 @@ test "text that's a break doesn't head the cells below it" {
   expect screen.contains(`2 blocks under "cost"`)
   expect screen.contains("S!C2:C31 29 Cost") and screen.contains("S!C32 1 Cost")
 }
+
+const shift_tab = "\x1b[Z"
+
+test "Tab doesn't strand a prompt" {
+  expect shown_in(members((_, _) => none), "gS!\t\tB5\r").contains("S!B5 one of 30 formulas")
+  expect not shown_in(members((_, _) => none), "/pe\t\t{escape}").contains("Heading: ")
+}
