@@ -369,3 +369,25 @@ test "Tab doesn't strand a prompt" {
   expect shown_in(members((_, _) => none), "gS!\t\tB5\r").contains("S!B5 one of 30 formulas")
   expect not shown_in(members((_, _) => none), "/pe\t\t{escape}").contains("Heading: ")
 }
+
+// The text and the highlight after these keys, which shows where the focus is.
+fn appearance_after(keys: Str) -> (Text, Text) {
+  frame = frame_after(spaced("", " "), keys, (80, 24))
+  (frame.text(), ui.highlighted_text(frame))
+}
+
+test "Tab and Shift-Tab do nothing in any prompt, wherever the focus was, and one Esc closes it" {
+  set_time_limit(120s)
+  (before, prompt) = (each("", "r", "2f"), each("g", "/", "s", "v", "?"))
+  tabs = each("\t", shift_tab).repeat(each(1, 2, 3))
+  expect appearance_after("{before}{prompt}{tabs}e") == appearance_after("{before}{prompt}e")
+  expect appearance_after("{before}{prompt}{tabs}{escape}") == appearance_after(before)
+}
+
+test "a click doesn't strand a prompt either" {
+  (key, title) = each(("g", "Go to: "), ("/", "Heading: "))
+  (column, row) = each((5, 4), (5, 30), (60, 30))
+  keys = "{key}a\x1b[<0;{column};{row}M\x1b[<0;{column};{row}m"
+  expect shown("{keys}l").contains("{title}al")
+  expect not shown("{keys}{escape}").contains(title)
+}
