@@ -84,3 +84,7 @@ References
   name, so a macro is listed as a name that isn't in the export.
 - The variables of LET and LAMBDA are taken for names, and their formula is listed. One that's
   spelled like a name counts as reading that name's cells.
+
+Keys
+- While a prompt is open, Tab and Shift-Tab do nothing, and one Esc closes it. A click can select a
+  row, but what she types still goes to the prompt.

@@ -27,6 +27,8 @@ pub fn Screen.new(model: Model) -> Screen {
 
 // This runs several times for each key, so the state changes only in handlers and selections.
 pub fn show(model: Model, edit screen: Screen) {
+  // A prompt holds the focus for as long as it's open, so Tab has nowhere to go.
+  ui.intercept_keys(event => screen.prompt is not :closed and event is :key(:tab, _))
   page_tabs(model, screen.app)
   if screen.app.here.page is :cells {
     cells_page(model, edit screen.app)
@@ -127,7 +129,7 @@ fn address_prompt(model: Model, edit screen: Screen, typed: Str, is_wrong: Bool)
   ui.row(() => {
     var text = Text(typed)
     ui.label("Go to: ", style: Style { bold: true })
-    ui.autofocus("address")
+    ui.focus("address")
     is_entered = ui.text_input("address", edit text, placeholder: "B7 or Sheet1!B7")
     if is_wrong { ui.label("There's no such cell.", style: ui.theme().error) }
     screen.prompt = :address(text, is_entered or (is_wrong and text == typed))
@@ -146,7 +148,7 @@ fn heading_prompt(model: Model, edit screen: Screen) {
   ui.row(() => {
     var heading = screen.app.here.filter.heading
     ui.label("Heading: ", style: Style { bold: true })
-    ui.autofocus("heading")
+    ui.focus("heading")
     if ui.text_input("heading", edit heading, placeholder: "Enter keeps it, Esc clears it") {
       screen.prompt = :closed
     }
