@@ -391,3 +391,28 @@ test "a click doesn't strand a prompt either" {
   expect shown("{keys}l").contains("{title}al")
   expect not shown("{keys}{escape}").contains(title)
 }
+
+fn with_total(source: Str) -> Text {
+  members((_, _) => none)
+    + "Pay\t=S!$A$2:$A$31\nCosts\t=S!$C$2:$C$31\nShort\t=S!$C$2:$C$30\nS!E1\t{source}\n"
+}
+
+test "a SUMIF that may read more than it shows is listed" {
+  export_text = with_total(each(`=SUMIF(A2:A31,">0",C2)`, `=AVERAGEIF(Pay,">0",Short)`))
+  expect shown_in(export_text, "3").contains("3 Unfollowed (1)")
+  expect selected_in(export_text, "3").starts_with("S!E1 Cost SUMIF or AVERAGEIF may read more")
+
+  // What it counts as reading is still just what's written.
+  expect shown_in(export_text, "gC31\r").contains("Feeds 0")
+}
+
+test "a SUMIF that reads just what it shows isn't" {
+  source = each(
+    `=SUMIF(A2:A31,">0",C2:C31)`,
+    `=SUMIF(A:A,">0",C:C)`,
+    `=SUMIF(A2:A31,">0")`,
+    `=AVERAGEIF(Pay,">0",Costs)`,
+  )
+
+  expect shown_in(with_total(source), "3").contains("3 Unfollowed (0)")
+}
