@@ -148,3 +148,72 @@ test "a stray cell breaks its own line's pattern, and changes nothing else" (see
     }
   }
 }
+
+// An argument as it's written in the row `row`, with its height and width if they're plain to see.
+fn argument(pick: Int, row: Int) -> (Text, (Int, Int)?) {
+  choices: List<(Text, (Int, Int)?)> = [
+    ("$A$1:$A$3", (3, 1)),
+    ("B{row + 2}:B{row}", (3, 1)),
+    (" 'a, (b'!$B$2:$B$4\n\t", (3, 1)),
+    ("S!$A$1:S!$C$1", (1, 3)),
+    ("C{row}", (1, 1)),
+    ("A$1:A{row}", (row, 1)),
+    ("A:A", (1_048_576, 1)),
+    ("$1:$1", (1, 16_384)),
+    ("Three", (3, 1)),
+    ("one", (1, 1)),
+    ("'a, (b'!Three", (1, 3)),
+    ("Chosen", none),
+    ("Doubled", none),
+    ("INDEX($A$1:$A$3,1,1)", none),
+    ("IF(1,$A$1:$A$3,C{row})", none),
+    ("$A$1:$A$3 $A$2:$A$4", none),
+    ("$A$1.:$A$3", none),
+    ("@$A$1:$A$3", none),
+    ("Three(1)", none),
+  ]
+
+  choices[pick % choices.size]
+}
+
+const names_for_arguments = """
+  'a, (b'!Three\t=$A$1:$C$1
+  Three\t=S!$D$1:$D$3
+  One\t= S!$D$1
+  Chosen\t=CHOOSE(1,S!$D$1:$D$3)
+  Doubled\t=S!$D$1:$D$3*2
+  """
+
+// These have commas, brackets and references that are no part of the call's own.
+const criteria: List<Text> = [
+  `">0"`,
+  `"a"",b),"`,
+  "MAX($A$1,2)",
+  "\{1,2;3,4}",
+  `SUMIF($A$1:$A$3,"(")`,
+  "",
+]
+
+test "a block is listed just when one of its SUMIFs has ranges that aren't plainly alike" (
+  seed: u64,
+) {
+  var rng = random.new(seed)
+  for _ in 0..10 {
+    (first, third) = (rng.below(1000), rng.below(1000))
+    (function, criterion) =
+      (["SUMIF", "averageif"][rng.below(2)], criteria[rng.below(criteria.size)])
+    (opening, ending) =
+      [("=", ""), ("\{=1+MAX(2,", ",$A$9)}"), ("=SUMIF($A$1,", ",$B$1)")][rng.below(3)]
+    (top, count) = (rng.between(1, 3), rng.between(1, 3))
+    var export_text = "{names_for_arguments}\n", is_in_doubt = false
+    for row in top..top + count {
+      ((tested, tested_size), (added, added_size)) = (argument(first, row), argument(third, row))
+      export_text.add("S!H{row}\t{opening}{function}({tested},{criterion},{added}){ending}\n")
+      if tested_size is none or tested_size != added_size { is_in_doubt = true }
+    }
+
+    found = Model(workbook.parse(export_text))
+    expect found.blocks.size == 1
+    expect found.unfollowed.size == if is_in_doubt { 1 } else { 0 }
+  }
+}
