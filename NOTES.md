@@ -4,9 +4,6 @@
 - **Should a missing formula be a break?** SPEC.md names only typed numbers and odd formulas, and
   blank rows usually just separate tables. So an empty cell ends a block, and isn't listed. The
   alternative is to list one that has copies on both sides, in a row that's otherwise filled.
-- **Does a function read more than it's given?** SUMIF(A1:A9,1,B1) adds up B1:B9, but only B1 counts
-  as read, and nothing is listed. SPEC.md speaks only of referenced ranges. The alternative is to
-  stretch that argument of SUMIF and AVERAGEIF.
 
 ## Rules that must always hold
 1. Two cells share a pattern only if copying one to the other's position would give the same
@@ -19,7 +16,8 @@
    are typed cells with two copies of one pattern on each side, however many they are.
 6. Nothing is dropped silently. A line that can't be read stops the program, and a reference that
    can't be followed is listed.
-7. Nothing is recalculated, and the export is never changed.
+7. Where SUMIF or AVERAGEIF may read more than is shown, page 3 says so.
+8. Nothing is recalculated, and the export is never changed.
 
 ## Other rules
 The export
@@ -82,6 +80,9 @@ References
   Jan:Dec!Rate.
 - A call is of Excel's own function if there's one by that English name. Any other call is of a
   name, so a macro is listed as a name that isn't in the export.
+- SUMIF and AVERAGEIF count as reading just what's written. A call with a third argument is listed,
+  even behind a name, unless its first and third are each a plain reference or a name for a fixed
+  one, of the same height and width. A trimmed range isn't plain, and nor is a name for a name.
 - The variables of LET and LAMBDA are taken for names, and their formula is listed. One that's
   spelled like a name counts as reading that name's cells.
 

@@ -4,6 +4,7 @@ import extra/tui { Run, Style }
 import ./address { Place }
 import ./app { App, Side, Target }
 import ./model { Model }
+import ./reads { Gap }
 import ./wording { marked, one_line }
 
 const warning = Style { color: :red }
@@ -32,7 +33,7 @@ fn describe_block(model: Model, number: Size) {
   first = model.first_cell(number)
   title(model.region_text(block.bounds), wording.contents(model, number), block.headings)
   ui.text("{first.place.position.text()}: {marked(first.source)}")
-  describe_gaps(model, block.first)
+  describe_gaps(model.unfollowed.filter(each => each.block == number).map(each => each.gap))
   breaks = model.oddities.filter(each => each.host == number)
   if not breaks.is_empty() {
     listed = breaks.first_items(20).map(each => each.cells.text()).join(", ")
@@ -59,11 +60,11 @@ fn describe_cell(model: Model, place: Place) {
     ui.text(source)
   }
 
-  describe_gaps(model, cell)
+  describe_gaps(model.all_reads[cell].gaps)
 }
 
-fn describe_gaps(model: Model, cell: Size) {
-  for gap in model.all_reads[cell].gaps {
+fn describe_gaps(gaps: [Gap]) {
+  for gap in gaps {
     ui.text("Unfollowed: {gap.message()}", style: Style { color: :yellow })
   }
 }

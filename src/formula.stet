@@ -17,6 +17,12 @@ pub data Reference { slot: Slot, range: Range }
 // A word that the workbook may define.
 pub data Name { scope: Scope, word: Text }
 
+// An argument, or what a name stands for. It's a range or a name only if it has nothing else in it.
+pub type Operand = range(Range) | name(Name) | other
+
+// A call of SUMIF or AVERAGEIF, which reads as much from `added` on as there is of `tested`.
+pub data Stretch { tested: Operand, added: Operand }
+
 // A way in which a formula may read cells that its text doesn't give away.
 pub table Doubt  | message: Str {
   computed       | "INDIRECT and OFFSET choose their cells when they're calculated"
@@ -34,6 +40,7 @@ pub data Formula {
   ending: Text = "",
   names: List<Name> = [],
   doubts: List<Doubt> = [],
+  stretches: List<Stretch> = [],
 }
 
 pub fn parse(source: Str) -> Formula {
@@ -136,10 +143,54 @@ fn Formula.read_name(edit self, edit scanner: Scanner, scope: Scope) {
   word = read_word(edit scanner)
   if scanner.peek_byte() == '[' { return }
   if scope is :own_sheet and scanner.peek_byte() == '(' and functions.find(word) is some(function) {
-    if function is :doubtful(doubt) { @doubts.push_unique(doubt) }
+    match function {
+      :plain => {}
+      :stretches => if read_stretch(scanner) is some(stretch) { @stretches.push(stretch) }
+      :doubtful(doubt) => @doubts.push_unique(doubt)
+    }
   } else if is_name(word) {
     @names.push_unique(Name { scope, word })
   }
+}
+
+// Looks ahead from a call's opening bracket. Returns none if it has no third argument.
+fn read_stretch(take scanner: Scanner) -> Stretch? {
+  [tested, _, added, ..] = read_arguments(edit scanner) else return none
+  if added.is_blank() { return none }
+  Stretch { tested: parse_operand(tested), added: parse_operand(added) }
+}
+
+// Some languages' spreadsheets have a semicolon in place of the comma.
+fn read_arguments(edit scanner: Scanner) -> List<Text> {
+  _ = scanner.next()
+  var arguments = List<Text>(), start = scanner.offset(), depth = 0
+  while scanner.peek() is some(char) {
+    match char {
+      '(' | '{' => depth += 1
+      ')' | '}' => if depth == 0 { break } else { depth -= 1 }
+      ',' | ';' if depth == 0 => {
+        arguments.push(scanner.text_since(start))
+        start = scanner.offset() + 1
+      }
+      else => {}
+    }
+
+    _ = read_symbol(edit scanner, char)
+  }
+
+  arguments.push(scanner.text_since(start))
+  arguments
+}
+
+pub fn parse_operand(source: Str) -> Operand {
+  var scanner = scan.new(source.trim())
+  scope = read_scope(edit scanner)
+  if is_name(scanner.rest) { return :name(Name { scope, word: scanner.rest }) }
+  (range, _, joint) = read_range(edit scanner, scope) else return :other
+
+  // A trimmed range's corners depend on what's in its cells.
+  is_trimmed = joint.starts_with(".") or joint.ends_with(".")
+  if scanner.is_at_end() and not is_trimmed { :range(range) } else { :other }
 }
 
 const error_values = [

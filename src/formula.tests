@@ -52,7 +52,7 @@ test "pasting moves the references and nothing else" {
 
 const fragments = [
   "A1", "$B$2", "C", "7", "Plan", "!", ":", "'", "\"", "[", "]", "#REF!", "#", "(", "+", "é", " ",
-  ".",
+  ".", "SUMIF(", ",", ")",
 ]
 
 test "any jumble is read to its end, and can be written out again" (picks: List<u8>) {

@@ -2,8 +2,9 @@
 // that's spelled the same.
 import ./formula { Doubt }
 
-// A plain function reads only what it's given.
-pub type Function = plain | doubtful(Doubt)
+// A plain function reads only what it's given. One that stretches gives its third argument the
+// height and width of its first.
+pub type Function = plain | stretches | doubtful(Doubt)
 
 pub fn find(word: Str) -> Function? {
   upper = word.upper_ascii()
@@ -13,6 +14,7 @@ pub fn find(word: Str) -> Function? {
     "INDIRECT" | "OFFSET" => :doubtful(:computed)
     "ANCHORARRAY" => :doubtful(:spill)
     "LET" | "LAMBDA" => :doubtful(:variables)
+    "SUMIF" | "AVERAGEIF" => :stretches
     bare => if plain_functions.has(bare) { :plain } else { none }
   }
 }
@@ -23,7 +25,7 @@ const plain_functions: Set<Text> = Set.of(plain_names.words().map(name => Text(n
 // from elsewhere, such as GETPIVOTDATA, are left out on purpose.
 const plain_names = """
   ABS ACCRINT ACCRINTM ACOS ACOSH ACOT ACOTH ADDRESS AGGREGATE AMORDEGRC AMORLINC AND ARABIC AREAS
-  ARRAYTOTEXT ASC ASIN ASINH ATAN ATAN2 ATANH AVEDEV AVERAGE AVERAGEA AVERAGEIF AVERAGEIFS BAHTTEXT
+  ARRAYTOTEXT ASC ASIN ASINH ATAN ATAN2 ATANH AVEDEV AVERAGE AVERAGEA AVERAGEIFS BAHTTEXT
   BASE BESSELI BESSELJ BESSELK BESSELY BETA.DIST BETA.INV BETADIST BETAINV BIN2DEC BIN2HEX BIN2OCT
   BINOM.DIST BINOM.DIST.RANGE BINOM.INV BINOMDIST BITAND BITLSHIFT BITOR BITRSHIFT BITXOR BYCOL
   BYROW CEILING CEILING.MATH CEILING.PRECISE CELL CHAR CHIDIST CHIINV CHISQ.DIST CHISQ.DIST.RT
@@ -56,7 +58,7 @@ const plain_names = """
   RECEIVED REDUCE REGEXEXTRACT REGEXREPLACE REGEXTEST REPLACE REPLACEB REPT RIGHT RIGHTB ROMAN ROUND
   ROUNDDOWN ROUNDUP ROW ROWS RRI RSQ SCAN SEARCH SEARCHB SEC SECH SECOND SEQUENCE SERIESSUM SHEET
   SHEETS SIGN SIN SINGLE SINH SKEW SKEW.P SLN SLOPE SMALL SORT SORTBY SQRT SQRTPI STANDARDIZE STDEV
-  STDEV.P STDEV.S STDEVA STDEVP STDEVPA STEYX SUBSTITUTE SUBTOTAL SUM SUMIF SUMIFS SUMPRODUCT SUMSQ
+  STDEV.P STDEV.S STDEVA STDEVP STDEVPA STEYX SUBSTITUTE SUBTOTAL SUM SUMIFS SUMPRODUCT SUMSQ
   SUMX2MY2 SUMX2PY2 SUMXMY2 SWITCH SYD T T.DIST T.DIST.2T T.DIST.RT T.INV T.INV.2T T.TEST TAKE TAN
   TANH TBILLEQ TBILLPRICE TBILLYIELD TDIST TEXT TEXTAFTER TEXTBEFORE TEXTJOIN TEXTSPLIT TIME
   TIMEVALUE TINV TOCOL TODAY TOROW TRANSPOSE TREND TRIM TRIMMEAN TRIMRANGE TRUNC TTEST TYPE UNICHAR

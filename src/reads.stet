@@ -1,8 +1,8 @@
 // Follows a formula's references and names to the cells that it reads.
 import ./address { Place, Position }
-import ./formula { Doubt, Formula, Name, Reference, Scope }
+import ./formula { Doubt, Formula, Name, Operand, Reference, Scope, Stretch }
 import ./names
-import ./reference { Range }
+import ./reference { Range, Span }
 import ./region { Region, covers }
 import ./workbook { Cell, Definition, Workbook }
 
@@ -14,6 +14,7 @@ pub type Gap =
   | sheet_order(first: Text, last: Text)
   | unknown_name(Text)
   | relative_name(Text)
+  | stretched
 
 pub fn Gap.message(self) -> Text {
   match self {
@@ -23,6 +24,8 @@ pub fn Gap.message(self) -> Text {
     :sheet_order(first, last) => "{first}:{last} goes by the order of the sheets in the export"
     :unknown_name(word) => "the name {word} isn't in the export"
     :relative_name(word) => "the name {word} has a reference that isn't fixed"
+    :stretched =>
+      "SUMIF or AVERAGEIF may read more, as it gives its third argument the size of its first"
   }
 }
 
@@ -119,9 +122,38 @@ spec fn is_known(book: Workbook, name: Name, home: Size?) -> Bool {
   any definition: Size { names.stands_for(book, name, home, definition) }
 }
 
+// Whether an argument is this range, or a name for it. Only a fixed one has a known size in a name.
+spec fn is_range(book: Workbook, operand: Operand, home: Size?, range: Range) -> Bool {
+  match operand {
+    :range(written) => written == range
+    :name(name) => any at, definition in book.definitions {
+      names.stands_for(book, name, home, at)
+        and definition.operand == :range(range)
+        and is_all_fixed(range)
+    }
+    :other => false
+  }
+}
+
+spec fn are_as_long(one: Span, other: Span) -> Bool {
+  one.end.line - one.start.line == other.end.line - other.start.line
+    or one.end.line - one.start.line == other.start.line - other.end.line
+}
+
+// Whether the third argument is known to have the height and width of the first already.
+spec fn is_unstretched(book: Workbook, call: Stretch, home: Size?) -> Bool {
+  any tested: Range, added: Range {
+    is_range(book, call.tested, home, tested)
+      and is_range(book, call.added, home, added)
+      and are_as_long(tested.rows, added.rows)
+      and are_as_long(tested.columns, added.columns)
+  }
+}
+
 // Whether the export has all that a formula's own text mentions, and that text hides nothing.
 spec fn is_clear(book: Workbook, written: Formula, home: Size?) -> Bool {
   written.doubts.is_empty()
+    and (every call in written.stretches { is_unstretched(book, call, home) })
     and (every each in written.references { is_one_sheet(book, each.slot.scope) })
     and every name in written.names { is_known(book, name, home) }
 }
@@ -159,6 +191,7 @@ pub fn follow(book: Workbook, written: Formula, sheet: Size) -> Reads {
 
   var reads = follow_references(book, written.references, sheet)
   reads.add_gaps(written.doubts.map(doubt => Gap.doubt(doubt)))
+  if may_stretch(book, written.stretches, sheet) { reads.add_gaps([:stretched]) }
   named = follow_names(book, written.names, sheet)
   reads.regions.extend(named.regions)
   reads.add_gaps(named.gaps)
@@ -263,8 +296,36 @@ fn follow_definition(book: Workbook, definition: Definition, own_sheet: Size) ->
   }
 
   for doubt in written.doubts { reads.gaps.push(:doubt(doubt)) }
+  if may_stretch(book, written.stretches, definition.sheet) { reads.gaps.push(:stretched) }
   reads.gaps.append(gaps_of(book, written.names, definition.sheet))
   reads
+}
+
+fn may_stretch(book: Workbook, calls: [Stretch], home: Size?) -> Bool {
+  claim result != every call in calls { is_unstretched(book, call, home) }
+
+  not calls.all(call => fits(book, call, home))
+}
+
+fn fits(book: Workbook, call: Stretch, home: Size?) -> Bool {
+  claim result == is_unstretched(book, call, home)
+
+  tested = range_of(book, call.tested, home) else return false
+  added = range_of(book, call.added, home) else return false
+  tested.rows.size() == added.rows.size() and tested.columns.size() == added.columns.size()
+}
+
+fn range_of(book: Workbook, operand: Operand, home: Size?) -> Range? {
+  claim every range: Range { (result == range) == is_range(book, operand, home, range) }
+
+  match operand {
+    :range(range) => range
+    :name(name) => {
+      :range(range) = book.definitions[try names.find(book, name, home)].operand else return none
+      if range.is_fixed() { range } else { none }
+    }
+    :other => none
+  }
 }
 
 fn gaps_of(book: Workbook, used: [Name], home: Size?) -> List<Gap> {

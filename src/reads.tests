@@ -106,3 +106,30 @@ test "a variable that hides a name is listed" {
 test "a range that's trimmed of its empty ends is still a range" {
   expect regions_of(each("=SUM(C2:.C9)", "=SUM(C2.:C9)", "=SUM(C2.:.C9)")) == "Feb!C2:C9"
 }
+
+test "a SUMIF behind a name is listed too" {
+  book = workbook.parse("""
+    S!A1\t1
+    Pay\t=S!$A$1:$A$9
+    Short\t=SUMIF(Pay,1,S!$B$1)
+    Whole\t=SUMIF(Pay,1,S!$B$1:$B$9)
+    Twice\t=Short*2
+    Wages\t=Pay
+    """)
+
+  source = each("=Short", "=Twice", "=Short+SUMIF(A1:A9,1,B1)", "=SUMIF(Wages,1,Pay)")
+  expect follow(book, formula.parse(source), 0).gaps == [:stretched]
+  expect follow(book, formula.parse("=Whole"), 0).gaps.is_empty()
+}
+
+test "a SUMIF is listed however its arguments are separated, and even if it isn't closed" {
+  source = each(
+    "=SUMIF(A1:A9;1;B1)",
+    "=SUMIF(A1:A9,1,B1",
+    "=SUMIF(,1,B1)",
+    "=SUMIF(A1,1,B1)+SUMIF(A1:A9,1,B1)",
+  )
+  expect followed(source).gaps == [:stretched]
+  expect followed(each("=SUMIF(A1:A9;1;B1:B9)", "=SUMIF(A1:A9,1, )", "=SUMIFS(B1,A1:A9,C1)")).gaps
+    .is_empty()
+}

@@ -148,6 +148,8 @@ pub fn Range.text(self, shape: Shape, joint: Str = ":") -> Text {
   }
 }
 
+pub fn Span.size(self) -> Int { (@end.line - @start.line).abs() + 1 }
+
 pub fn Range.is_fixed(self) -> Bool {
   @rows.start.is_fixed and @rows.end.is_fixed and @columns.start.is_fixed and @columns.end.is_fixed
 }

@@ -416,3 +416,9 @@ test "a SUMIF that reads just what it shows isn't" {
 
   expect shown_in(with_total(source), "3").contains("3 Unfollowed (0)")
 }
+
+test "a block gives the reason, even if its first formula reads just what it shows" {
+  export_text = "S!C1\t=SUMIF(A$1:A1,1,B$1)\nS!C2\t=SUMIF(A$1:A2,1,B$1)"
+  expect shown_in(export_text, each("", "3", "gC2\r")).contains("Unfollowed: SUMIF or AVERAGEIF")
+  expect not shown_in(export_text, "gC1\r").contains("Unfollowed: ")
+}

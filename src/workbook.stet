@@ -1,7 +1,7 @@
 // Reads the text export of a workbook. Each line has an address, a tab and the cell's contents.
 import unicode
 import ./address { Line, Place, Position }
-import ./formula { Formula }
+import ./formula { Formula, Operand }
 
 pub type Content = formula(Formula) | number | text
 
@@ -9,7 +9,7 @@ pub type Content = formula(Formula) | number | text
 pub data Cell { place: Place, content: Content, source: Text }
 
 // What a name stands for. `sheet` is none if the name belongs to the whole workbook.
-pub data Definition { sheet: Size?, word: Text, formula: Formula }
+pub data Definition { sheet: Size?, word: Text, formula: Formula, operand: Operand }
 
 pub type Workbook {
   pub readonly sheets: List<Text> = [],
@@ -131,7 +131,12 @@ fn Workbook.define(edit self, label: Str, source: Str) {
   key = (sheet, unicode.fold_simple(word))
   if @definition_numbers.has(key) { fail Problem.repeated }
   @definition_numbers[key] = @definitions.size
-  @definitions.push(Definition { sheet, word, formula: formula.parse(source) })
+  @definitions.push(Definition {
+    sheet,
+    word,
+    formula: formula.parse(source),
+    operand: formula.parse_operand(source.trim_prefix("=")),
+  })
 }
 
 spec fn Workbook.defines(self, sheet: Size?, word: Str, definition: Size) -> Bool {

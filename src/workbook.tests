@@ -50,10 +50,8 @@ expect content_of(each("Age", "inf", "NaN", "-", "'=A1", "'12", "Year 1", "#N/A"
 test "a name is defined for the workbook or for one sheet" {
   book = parse("Rate\t=S!$A$1\nS!A1\t1\nT!rate\t=S!$A$2")
   expect book.find_name(0, "RATE") == 0 and book.find_name(1, "Rate") == 1
-  expect book.definitions == [
-    Definition { sheet: none, word: "Rate", formula: formula.parse("=S!$A$1") },
-    Definition { sheet: 1, word: "rate", formula: formula.parse("=S!$A$2") },
-  ]
+  expect book.definitions.map(each => (each.sheet, each.word, each.formula))
+    == [(none, "Rate", formula.parse("=S!$A$1")), (1, "rate", formula.parse("=S!$A$2"))]
   expect book.find_name(0, "Other") is none and book.cells.size == 1
 }
 
