@@ -1,6 +1,7 @@
 // Finds the cells that break a pattern, by looking along each column and each row.
-import ./address { Line, Place, Position }
+import ./address { Line }
 import ./pattern { Kind }
+import ./strips { Direction, Run, Strip, Track }
 import ./workbook { Workbook }
 
 // Copies have to outnumber the cells that break their pattern by more than this many to one.
@@ -22,16 +23,6 @@ pub data Survey {
   bridges: List<(Size, Size)> = [],
 }
 
-type Direction = down | across
-
-// Cells of one kind that follow each other in a line. `start` and `end` are indexes into the line.
-data Run { kind: Kind, start: Size, end: Size }
-
-fn Run.size(self) -> Int { @end - @start }
-
-// Cells that follow each other down a column or along a row, with no empty one between them.
-data Strip { direction: Direction, cells: List<Size>, runs: List<Run> }
-
 // Why the cells between two runs of one pattern are taken for breaks.
 type Grounds = outnumbered | pasted_over | sandwiched
 
@@ -44,8 +35,7 @@ data Sandwich { before: Size, middle: Size, after: Size }
 pub fn survey(book: Workbook, kinds: [Kind]) -> Survey {
   var found = Survey { breaks: List.filled(kinds.size, none) }, sandwiches = List<Sandwich>()
   for direction in Direction.all {
-    for cells in unbroken_lines(book, direction) {
-      strip = Strip { direction, cells, runs: runs_of(cells, kinds) }
+    for strip in strips.of(book, kinds, direction) {
       found.add_strip(book, kinds, strip, edit sandwiches)
     }
   }
@@ -54,43 +44,11 @@ pub fn survey(book: Workbook, kinds: [Kind]) -> Survey {
   found
 }
 
-// Returns the line that a place is on, and how far along it.
-fn Direction.locate(self, place: Place) -> (Size, Line, Line) {
-  Position { row, column } = place.position
-  if self is :down { (place.sheet, column, row) } else { (place.sheet, row, column) }
-}
-
-fn unbroken_lines(book: Workbook, direction: Direction) -> List<List<Size>> {
-  var order = List.filled_by(book.cells.size, at => (direction.locate(book.cells[at].place), at))
-  order.sort()
-  var lines = List<List<Size>>(), expected: (Size, Int, Int)? = none
-  for ((sheet, line, along), cell) in order {
-    if expected != (sheet, line, along) { lines.push([]) }
-    lines[lines.size - 1].push(cell)
-    expected = (sheet, line, along + 1)
-  }
-
-  lines
-}
-
-fn runs_of(cells: [Size], kinds: [Kind]) -> List<Run> {
-  var runs = List<Run>()
-  for at, cell in cells {
-    if runs.last()?.kind == kinds[cell] {
-      runs[runs.size - 1].end = at + 1
-    } else {
-      runs.push(Run { kind: kinds[cell], start: at, end: at + 1 })
-    }
-  }
-
-  runs
-}
-
 // Returns the kinds of the two cells beside this one, in the lines on either side.
-fn beside(book: Workbook, kinds: [Kind], direction: Direction, cell: Size) -> List<Kind?> {
+fn beside(book: Workbook, kinds: [Kind], track: Track, along: Line) -> List<Kind?> {
   [-1, 1].map(side => {
-    (down, right) = if direction is :down { (0, side) } else { (side, 0) }
-    kinds[try book.find_neighbor(cell, down, right)]
+    next = Track { ..track, line: try Line.of(track.line + side) }
+    kinds[try book.find_cell(next.place(along))]
   })
 }
 
@@ -110,14 +68,15 @@ fn backing(runs: [Run]) -> List<Int> {
 }
 
 // Returns each pair of runs of one pattern that has only breaks between them.
-fn Strip.interruptions(self, book: Workbook, kinds: [Kind]) -> List<Flanks> {
-  (from_start, from_end) = (backing(@runs), backing(@runs.reversed()).reversed())
+fn interruptions(book: Workbook, kinds: [Kind], strip: Strip) -> List<Flanks> {
+  (from_start, from_end) = (backing(strip.runs), backing(strip.runs.reversed()).reversed())
   var latest = Map<Kind, Size>(), found = List<Flanks>()
-  for after, run in @runs {
+  for after, run in strip.runs {
     if run.kind is not :formula(_) { continue }
     if latest.get(run.kind) is some(before) {
       copies = from_start[before] + from_end[after]
-      if @grounds(book, kinds, before, after, copies) is some(grounds) {
+      if grounds_for(book, kinds, strip.track, strip.runs[before..after + 1], copies)
+          is some(grounds) {
         found.push(Flanks { before, after, copies, grounds })
       }
     }
@@ -128,26 +87,19 @@ fn Strip.interruptions(self, book: Workbook, kinds: [Kind]) -> List<Flanks> {
   found
 }
 
-fn Strip.grounds(
-  self,
-  book: Workbook,
-  kinds: [Kind],
-  before: Size,
-  after: Size,
-  copies: Int,
-) -> Grounds? {
-  gap = @runs[after].start - @runs[before].end
+// `runs` goes from one run of a pattern to the next.
+fn grounds_for(book: Workbook, kinds: [Kind], track: Track, runs: [Run], copies: Int) -> Grounds? {
+  (before, between, after) = (runs[0], runs[1..runs.size - 1], runs[runs.size - 1])
+  gap = after.along.first - before.along.last - 1
   if copies > majority * gap { return :outnumbered }
 
   // With two copies on each side, typed cells are breaks however many they are.
-  if min(@runs[before].size(), @runs[after].size()) >= 2
-      and @runs[before + 1..after].all(run => run.kind is not :formula(_)) {
+  if min(before.size(), after.size()) >= 2 and between.all(run => run.kind is not :formula(_)) {
     return :pasted_over
   }
 
   // One cell between two is a break too, unless it's part of a line of its own.
-  first = @cells[@runs[before].end]
-  if gap == 1 and not beside(book, kinds, @direction, first).has(kinds[first]) {
+  if gap == 1 and not beside(book, kinds, track, between[0].along.first).has(between[0].kind) {
     return :sandwiched
   }
 
@@ -167,7 +119,7 @@ fn Survey.add_strip(
   var sizes = strip.runs.map(run => run.size())
 
   // The larger pattern goes first, so that a good cell between two odd ones isn't blamed.
-  for Flanks { before, after, copies, grounds } in strip.interruptions(book, kinds)
+  for Flanks { before, after, copies, grounds } in interruptions(book, kinds, strip)
       .sorted_by(each => -each.copies) {
     if is_intruder[before] or is_intruder[after] { continue }
 
@@ -177,13 +129,13 @@ fn Survey.add_strip(
     }
 
     for between in before + 1..after { is_intruder[between] = true }
-    gap = strip.cells[strip.runs[before].end..strip.runs[after].start]
-    (host, next) = (strip.cells[strip.runs[before].end - 1], strip.cells[strip.runs[after].start])
+    (earlier, gap) = (strip.runs[before].cells, strip.runs[before + 1..after])
+    (host, next) = (earlier[earlier.size - 1], strip.runs[after].cells[0])
     if grounds is :sandwiched {
-      sandwiches.push(Sandwich { before: host, middle: gap[0], after: next })
+      sandwiches.push(Sandwich { before: host, middle: gap[0].cells[0], after: next })
     } else {
       @bridges.push((host, next))
-      @mark(gap, Break { host, setting: :inside, copies })
+      for run in gap { @mark(run.cells, Break { host, setting: :inside, copies }) }
     }
   }
 
@@ -205,13 +157,13 @@ fn Survey.add_edge(
   step: Int,
 ) {
   run = strip.runs[own]
-  found = Break { host: strip.cells[run.start], setting: :edge, copies: sizes[own] }
+  found = Break { host: run.cells[0], setting: :edge, copies: sizes[own] }
   var at = own + step, passed = 0
   while strip.runs.get(at) is some(odd) {
     passed += odd.size()
     is_outnumbered = found.copies > majority * max(passed, sizes[at])
-    if not is_outnumbered or not strip.frays(book, kinds, run, odd) { return }
-    @mark(strip.cells[odd.start..odd.end], found)
+    if not is_outnumbered or not frays(book, kinds, strip.track, run, odd) { return }
+    @mark(odd.cells, found)
     at += step
   }
 }
@@ -230,20 +182,20 @@ fn Survey.add_sandwiches(edit self, kinds: [Kind], sandwiches: [Sandwich]) {
 
 // Whether `odd`, which is beyond `run`, looks like the end of that run gone wrong. It may rightly
 // differ, as an opening balance or a total does, so this goes by the lines on either side.
-fn Strip.frays(self, book: Workbook, kinds: [Kind], run: Run, odd: Run) -> Bool {
+fn frays(book: Workbook, kinds: [Kind], track: Track, run: Run, odd: Run) -> Bool {
   if odd.kind is :text or odd.kind == run.kind { return false }
 
-  is_after = odd.start >= run.end
+  is_after = odd.along.first > run.along.last
   if is_after and odd.kind is :number { return true }
 
   (last_copy, first_odd) = if is_after {
-    (run.end - 1, odd.start)
+    (run.along.last, odd.along.first)
   } else {
-    (run.start, odd.end - 1)
+    (run.along.first, odd.along.last)
   }
 
-  by_copy = beside(book, kinds, @direction, @cells[last_copy])
-  by_odd = beside(book, kinds, @direction, @cells[first_odd])
+  by_copy = beside(book, kinds, track, last_copy)
+  by_odd = beside(book, kinds, track, first_odd)
   carries_on = [0, 1].any(
     side => by_copy[side] == by_odd[side] and by_odd[side] is some(:formula(_) | :number)
   )
