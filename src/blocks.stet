@@ -4,13 +4,13 @@ import graph { UnionFind }
 import ./address { Place }
 import ./formula { Formula }
 import ./breaks { Break, Survey }
-import ./headings { Labels }
+import ./headings { Headings }
 import ./partition { Partition }
 import ./pattern { Kind, is_copy }
 import ./reads
 import ./workbook { Cell, Workbook, is_offset }
 
-pub data Grouping { blocks: Partition, breaks: List<Break?>, labels: List<Labels> }
+pub data Grouping { blocks: Partition, breaks: List<Break?>, labels: Headings }
 
 // Whether `next` is right below `cell`, or right after it in its row.
 spec fn touches(cell: Cell, next: Cell) -> Bool {
@@ -36,7 +36,7 @@ pub fn group(book: Workbook) -> Grouping {
 
   kinds = pattern.kinds_of(book.cells)
   survey = breaks.survey(book, kinds)
-  labels = headings.labels_of(book, survey.breaks)
+  labels = Headings(book, survey.breaks)
   patch_of = patches(book, kinds, survey, labels, constants(book, kinds))
 
   // These are part of the key, so no mistake in finding the patches could mix patterns or sheets.
@@ -55,7 +55,7 @@ fn patches(
   book: Workbook,
   kinds: [Kind],
   survey: Survey,
-  labels: [Labels],
+  labels: Headings,
   apart: Set<Place>,
 ) -> List<Size> {
   require kinds.size == book.cells.size
@@ -84,7 +84,8 @@ fn patches(
         if (survey.breaks[cell] is none) != (survey.breaks[next] is none) { continue }
         if [cell, next].any(each => apart.has(book.cells[each].place)) { continue }
         if right == 1
-            and (kind is :text or [cell, next].any(each => labels[each].above is not none)) {
+            and (kind is :text
+              or [cell, next].any(each => labels.at(book.cells[each].place).above is not none)) {
           continue
         }
       }

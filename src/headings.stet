@@ -1,5 +1,5 @@
 // Finds the text that labels each cell: the nearest above it, and the nearest to its left.
-import ./address { Line }
+import ./address { Line, Place, Position }
 import ./breaks { Break }
 import ./region { Region }
 import ./workbook { Workbook }
@@ -7,39 +7,67 @@ import ./workbook { Workbook }
 // These are indexes of text cells.
 pub data Labels { above: Size?, left: Size? }
 
+// The text cells of each column and each row, in order, with how far along it they are.
+pub type Headings {
+  by_column: Map<(Size, Line), List<(Line, Size)>> = Map(),
+  by_row: Map<(Size, Line), List<(Line, Size)>> = Map(),
+}
+
 // Text that's a break was typed over a formula, so it labels nothing.
-pub fn labels_of(book: Workbook, breaks: [Break?]) -> List<Labels> {
-  var by_column = Map<(Size, Line), Size>(), by_row = Map<(Size, Line), Size>()
-  var labels = List<Labels>()
+pub fn Headings.new(book: Workbook, breaks: [Break?]) -> Headings {
+  var found = Headings {}
   for at, cell in book.cells {
-    column = (cell.place.sheet, cell.place.position.column)
-    row = (cell.place.sheet, cell.place.position.row)
-    labels.push(Labels { above: by_column.get(column), left: by_row.get(row) })
-    if cell.content is :text and breaks[at] is none { (by_column[column], by_row[row]) = (at, at) }
+    if cell.content is not :text or breaks[at] is not none { continue }
+    Position { row, column } = cell.place.position
+    found.by_column.get_or_insert((cell.place.sheet, column), []).push((row, at))
+    found.by_row.get_or_insert((cell.place.sheet, row), []).push((column, at))
   }
 
-  labels
+  found
+}
+
+// The place may be empty.
+pub fn Headings.at(self, place: Place) -> Labels {
+  Position { row, column } = place.position
+  Labels {
+    above: if @by_column.get((place.sheet, column)) is some(cells) {
+      last_before(cells, row)
+    } else {
+      none
+    },
+    left: if @by_row.get((place.sheet, row)) is some(cells) {
+      last_before(cells, column)
+    } else {
+      none
+    },
+  }
+}
+
+fn last_before(cells: [(Line, Size)], along: Line) -> Size? {
+  cells.get(cells.partition_point(each => each.0 < along) - 1)?.1
 }
 
 // Returns the headings of a block, with the one that describes it best first. A block in one column
 // takes that column's heading, and not the label of each row that it crosses.
-pub fn of_block(book: Workbook, labels: [Labels], cells: [Size], bounds: Region) -> List<Text> {
+pub fn Headings.of_block(self, book: Workbook, cells: [Size], bounds: Region) -> List<Text> {
   first = cells[0]
   if book.cells[first].content is :text { return [book.cells[first].source] }
 
-  above = texts(book, cells.filter_map(cell => labels[cell].above))
-  left = texts(book, cells.filter_map(cell => labels[cell].left))
+  labels = cells.map(cell => @at(book.cells[cell].place))
+  above = texts(book, labels.filter_map(each => each.above))
+  left = texts(book, labels.filter_map(each => each.left))
   (height, width) = (bounds.rows.size(), bounds.columns.size())
   if width == 1 and height > 1 and not above.is_empty() { return above }
   if height == 1 and width > 1 and not left.is_empty() { return left }
 
-  if goes_by_rows(book, labels, first, bounds) { left + above } else { above + left }
+  if @goes_by_rows(book, first, bounds) { left + above } else { above + left }
 }
 
 // Whether the labels of a block's rows describe it better than those of its columns.
-pub fn goes_by_rows(book: Workbook, labels: [Labels], first: Size, bounds: Region) -> Bool {
+pub fn Headings.goes_by_rows(self, book: Workbook, first: Size, bounds: Region) -> Bool {
   (height, width) = (bounds.rows.size(), bounds.columns.size())
-  is_next_to_label = labels[first].left is some(label) and book.find_neighbor(first, 0, -1) == label
+  is_next_to_label =
+    @at(book.cells[first].place).left is some(label) and book.find_neighbor(first, 0, -1) == label
   width > height or (width == height and is_next_to_label)
 }
 

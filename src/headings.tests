@@ -7,7 +7,7 @@ fn headings_in(drawing: Str) -> List<Text> {
     .filled_by(book.cells.size, at => Size(at))
     .filter(at => book.cells[at].content is :formula(_))
   bounds = region.bounds(cells.map(at => region.of_cell(book.cells[at].place)))
-  of_block(book, labels_of(book, List.filled(book.cells.size, none)), cells, bounds)
+  Headings(book, List.filled(book.cells.size, none)).of_block(book, cells, bounds)
 }
 
 test "a column takes the nearest text above it, and a row the nearest to its left" {

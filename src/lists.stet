@@ -81,8 +81,7 @@ fn block_cell(model: Model, number: Size, column: Size) {
 }
 
 fn break_cell(model: Model, oddity: Oddity, column: Size) {
-  at = model.odd_cell(oddity)
-  cell = model.book.cells[at]
+  cell = model.book.cells[model.odd_cell(oddity)]
   ui.label(match column {
     0 => wording.short_address(model, oddity.cells)
     1 => match cell.content {
@@ -91,7 +90,7 @@ fn break_cell(model: Model, oddity: Oddity, column: Size) {
       :text => "typed text"
     }
     2 => "{if oddity.setting is :inside { "in" } else { "edge of" }} {model.blocks[oddity.host].bounds.text()}"
-    3 => one_line(model.heading_at(at, oddity.host) else "")
+    3 => one_line(model.heading_at(cell.place, oddity.host) else "")
     else => marked(cell.source)
   })
 }

@@ -4,7 +4,7 @@ import ./address { Place }
 import ./blocks
 import ./breaks { Break }
 import ./findings { Oddity, Unfollowed }
-import ./headings { Labels }
+import ./headings { Headings, Labels }
 import ./links { Footprint }
 import ./partition { Partition }
 import ./reads { Reads }
@@ -24,8 +24,8 @@ pub data Block {
 pub type Model {
   pub readonly book: Workbook,
   pub readonly formula_count: Size,
-  // These three have an entry for each cell.
-  labels: List<Labels>,
+  labels: Headings,
+  // These two have an entry for each cell.
   pub readonly all_reads: List<Reads>,
   pub readonly breaks: List<Break?>,
   pub readonly partition: Partition,
@@ -60,7 +60,7 @@ pub fn Model.new(take book: Workbook) -> Model {
   summaries = List.filled_by(groups.size, block => {
     members = groups[block]
     bounds = region.bounds(footprints[block].parts)
-    titles = headings.of_block(book, grouping.labels, members, bounds)
+    titles = grouping.labels.of_block(book, members, bounds)
     Block {
       first: members[0],
       cell_count: members.size,
@@ -92,9 +92,9 @@ pub fn Model.first_cell(self, block: Size) -> read Cell { @book.cells[@blocks[bl
 pub fn Model.has_formulas(self, block: Size) -> Bool { @first_cell(block).content is :formula(_) }
 
 // Returns a cell's own heading, of the kind that describes this block best if it has both.
-pub fn Model.heading_at(self, cell: Size, block: Size) -> Text? {
-  Labels { above, left } = @labels[cell]
-  is_by_row = headings.goes_by_rows(@book, @labels, @blocks[block].first, @blocks[block].bounds)
+pub fn Model.heading_at(self, place: Place, block: Size) -> Text? {
+  Labels { above, left } = @labels.at(place)
+  is_by_row = @labels.goes_by_rows(@book, @blocks[block].first, @blocks[block].bounds)
   @book.cells[try if is_by_row { left else above } else { above else left }].source
 }
 

@@ -119,7 +119,7 @@ test "among many tables, a heading is the nearest text that isn't a break" (seed
     above = titles.last_where(((title, _)) => title.column == column and title.row < row)?.1
     left = titles.last_where(((title, _)) => title.row == row and title.column < column)?.1
     block = found.partition.group_of[at]
-    expect [above else left, left else above].has(found.heading_at(at, block))
+    expect [above else left, left else above].has(found.heading_at(cell.place, block))
     if cell.content is not :text {
       expect found.blocks[block].headings.all(heading => titles.any(title => title.1 == heading))
     }

@@ -26,7 +26,7 @@ pub fn heading(model: Model, block: Size) -> Text {
 pub fn cell_heading(model: Model, place: Place) -> Text {
   cell = model.book.find_cell(place) else return ""
   if model.book.cells[cell].content is :text { return one_line(model.book.cells[cell].source) }
-  one_line(model.heading_at(cell, model.partition.group_of[cell]) else "")
+  one_line(model.heading_at(place, model.partition.group_of[cell]) else "")
 }
 
 // Such as "9 formulas" or "1 typed number".
