@@ -422,3 +422,67 @@ test "a block gives the reason, even if its first formula reads just what it sho
   expect shown_in(export_text, each("", "3", "gC2\r")).contains("Unfollowed: SUMIF or AVERAGEIF")
   expect not shown_in(export_text, "gC1\r").contains("Unfollowed: ")
 }
+
+fn members_without(left_out: [(Char, Int)]) -> Text {
+  members((column, row) => if left_out.has((column, row)) { "" } else { none })
+}
+
+test "a deleted formula is listed, with its heading, what a copy gives and its dependents" {
+  export_text = members_without([('B', 10)])
+  expect selected_in(export_text, "2") == "S!B10 missing formula in B2:B31 Pension"
+  for keys in ["2", "2\r", "gB10\r"] {
+    screen = shown_in(export_text, keys)
+    expect screen.contains("2 Breaks (1)") and screen.contains("59 formulas")
+    expect screen.contains("S!B10 missing formula in B2:B31 Pension\n")
+    expect screen.contains("A copy gives: =A10/60")
+    expect screen.contains("Reads 0") and screen.contains("Feeds 1")
+  }
+
+  expect selected_in(export_text, "2f") == "S!C10 Cost"
+  expect selected_in(export_text, "gC10\rr") == "S!B10 Pension"
+  expect selected_in(export_text, "2\r") == "!missing"
+  expect shown_in(export_text, "").contains("S!B2:B31 29 formulas")
+  expect shown_in(export_text, "").contains("Broken at B10")
+}
+
+test "the filters treat a missing formula like any break" {
+  export_text = members_without([('B', 10)]) + "T!A1\t1"
+  expect shown_in(export_text, "2/pension\r").contains(`1 break under "pension"`)
+  expect shown_in(export_text, "2/cost\r").contains(`0 breaks under "cost"`)
+  expect shown_in(export_text, "2s{down}\r").contains("1 break on S")
+  expect shown_in(export_text, "2s{down}{down}\r").contains("0 breaks on T")
+}
+
+test "a formula that's deleted from either end of a column isn't listed" {
+  row = each(2, 31)
+  screen = shown_in(members_without([('B', row)]), "gB{row}\r")
+  expect screen.contains("2 Breaks (0)") and screen.contains("S!B{row} empty")
+}
+
+test "missing formulas are one entry, apart from a typed number beside them" {
+  export_text = members_without([('B', 10), ('B', 11), ('B', 12)]) + "S!B10\t7"
+  expect shown_in(export_text, "2").contains("2 Breaks (2)")
+  expect selected_in(export_text, "2") == "S!B10 typed number in B2:B31 Pension 7"
+  expect selected_in(export_text, "2{down}") == "S!B11:B12 missing formula in B2:B31 Pension"
+  expect shown_in(export_text, "").contains("S!B2:B31 27 formulas")
+}
+
+test "a row that's empty or has only text separates tables" {
+  export_text = members((_, row) => if row is 10 | 20 { "" } else { none }) + "S!A20\tPensioners"
+  screen = shown_in(export_text, "")
+  expect screen.contains("2 Breaks (0)") and screen.contains("6 blocks")
+  for block in ["B2:B9", "B11:B19", "B21:B31", "C2:C9", "C11:C19", "C21:C31"] {
+    expect screen.contains("S!{block} ")
+  }
+}
+
+test "a row's typed and missing formulas are listed, however many they are" {
+  var export_text = members_without([])
+  for column in "BCDEFGHIJK".chars { export_text.add("T!{column}1\t1\n") }
+  for column in "BCJK".chars { export_text.add("T!{column}2\t={column}1*2\n") }
+  for column in "DEF".chars { export_text.add("T!{column}2\t7\n") }
+  expect shown_in(export_text, "2").contains("2 Breaks (2)")
+  expect selected_in(export_text, "2") == "T!D2:F2 typed number in B2:K2 7"
+  expect selected_in(export_text, "2{down}") == "T!G2:I2 missing formula in B2:K2"
+  expect shown_in(export_text, "gT!B2\r").contains("one of 4 formulas in B2:K2")
+}
