@@ -72,15 +72,24 @@ fn place_at(row: Int, column: Int, is_turned: Bool) -> Place {
   Place { sheet: 0, position: Position { row: down + 1, column: right + 1 } }
 }
 
-test "typed cells with two copies on each side are listed, however many they are" (seed: u64) {
+test "typed or missing cells with two copies on each side are listed, however many they are" (
+  seed: u64,
+) {
   var rng = random.new(seed)
   length = rng.between(1, 30)
   (height, width) = (rng.between(1, 8), length + rng.between(4, 16))
   var rows = sketch.random_rows(edit rng, height, width)
   (row, start) = (rng.below(height), rng.between(2, width - length - 2))
   end = start + length
+  strays = each("55t", ".", "5t..").char_list()
   for column in start - 2..end + 2 { rows[row][column] = 'A' }
-  for column in start..end { rows[row][column] = "55t".char_list()[rng.below(3)] }
+  for column in start..end { rows[row][column] = strays[rng.below(strays.size)] }
+
+  // An empty cell is missing only if its column has a number or a formula, however far away.
+  if strays.has('.') {
+    rows.push(List.filled(width, '.'))
+    rows.push(List.filled(width, "5B".char_list()[rng.below(2)]))
+  }
 
   drawing = sketch.of_rows(rows)
   is_turned = each(false, true)
@@ -94,6 +103,42 @@ test "typed cells with two copies on each side are listed, however many they are
   flanks = [place_at(row, start - 1, is_turned), place_at(row, end, is_turned)]
   if not flanks.any(place => found.oddities.any(each => each.cells.has(place))) {
     expect found.block_at(flanks[0]) == found.block_at(flanks[1])
+  }
+}
+
+// The patterns that this place is listed under, each with its setting.
+fn verdicts(found: Model, place: Place) -> List<(Text, Setting)> {
+  found.oddities
+    .filter(each => each.cells.has(place))
+    .map(each => (Text(found.first_cell(each.host).source.cut('*').1 else ""), each.setting))
+}
+
+test "an empty cell is listed just when it's missing, and a number there would be inside a run" (
+  seed: u64,
+) {
+  set_time_limit(120s)
+  var rng = random.new(seed)
+  (height, width) = (rng.between(1, 9), rng.between(3, 9))
+  var rows = sketch.random_rows(edit rng, height, width)
+  for _ in 0..rng.below(height * width / 3 + 1) { rows[rng.below(height)][rng.below(width)] = '.' }
+
+  found = Model(sketch.book_of(sketch.of_rows(rows)))
+  for row in 0..height {
+    for column in 0..width {
+      if rows[row][column] != '.' { continue }
+      place = place_at(row, column, false)
+      if rows[row].all(symbol => symbol is '.' | 't')
+          or rows.all(line => line[column] is '.' | 't') {
+        expect verdicts(found, place).is_empty()
+        continue
+      }
+
+      var typed = copy rows
+      typed[row][column] = '5'
+      expect verdicts(found, place)
+        == verdicts(Model(sketch.book_of(sketch.of_rows(typed))), place)
+          .filter(each => each.1 is :inside)
+    }
   }
 }
 
