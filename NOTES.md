@@ -1,9 +1,10 @@
 # Notes
 
 ## Open questions
-- **Should a missing formula be a break?** SPEC.md names only typed numbers and odd formulas, and
-  blank rows usually just separate tables. So an empty cell ends a block, and isn't listed. The
-  alternative is to list one that has copies on both sides, in a row that's otherwise filled.
+- **Is a missing cell listed if it's between two copies one way, and at a run's end the other?**
+  With the rows ABA, ABA, ABA and A, empty, A, a typed number would be listed at the edge of B. An
+  empty cell is never listed there, and A is the wrong formula to offer, so it isn't listed. It is
+  if it has more than those two copies to speak for it.
 
 ## Rules that must always hold
 1. Two cells share a pattern only if copying one to the other's position would give the same
@@ -13,7 +14,7 @@
 4. A block reads another exactly when that one feeds it, which is when one of its formulas refers to
    one of the other's cells.
 5. A typed number or a one-off formula with two copies on each side of it is always listed. So
-   are typed cells with two copies of one pattern on each side, however many they are.
+   are typed or missing cells with two copies of one pattern on each side, however many they are.
 6. Nothing is dropped silently. A line that can't be read stops the program, and a reference that
    can't be followed is listed.
 7. Where SUMIF or AVERAGEIF may read more than is shown, page 3 says so.
@@ -64,7 +65,16 @@ Breaks
   before the first, and odd formulas at either end, are breaks only if the line on one side carries
   on unchanged there and the line on the other doesn't change alike. One such break may
   follow another, until text or a cell that isn't a break. These are listed last.
-- Neighboring breaks of one kind in one block are one entry, whose details are of its first cell.
+- Looking down a column, an empty cell is missing if its row has a typed number or a formula
+  anywhere on the sheet. Looking along a row, it is if its column has one. Any other empty cell
+  separates tables, and ends a block.
+- Between two copies, a missing cell is judged as a typed number would be, if that were typed in
+  just this cell. It's never listed before a run's first copy or after its last, and an edge's
+  breaks stop at it.
+- It's listed as a missing formula, and shown among the cells as !missing. The filter finds it by
+  the headings that a typed number would have. It's in no count of formulas or cells.
+- Neighboring breaks of one kind in one block are one entry, as far as they make a rectangle. Its
+  details are of its first cell.
 
 References
 - Jan:Dec!A1 covers the sheets between those two, in the order of their first cells in the export.

@@ -199,15 +199,20 @@ fn Filter.words(self) -> List<Text> {
   text_search.fold(@heading).words().map(word => Text(word))
 }
 
+fn Filter.allows(self, sheet: Size) -> Bool { @sheet is none or @sheet == sheet }
+
+fn has_words(search_text: Str, words: [Text]) -> Bool {
+  words.all(word => search_text.contains(word))
+}
+
 fn Filter.passes(self, block: Block, words: [Text]) -> Bool {
-  (@sheet is none or @sheet == block.bounds.sheet)
-    and words.all(word => block.search_text.contains(word))
+  @allows(block.bounds.sheet) and has_words(block.search_text, words)
 }
 
 // A line that's typed over from end to end has a heading that the block it breaks doesn't.
 fn Filter.passes_break(self, model: Model, oddity: Oddity, words: [Text]) -> Bool {
-  own = model.partition.group_of[model.odd_cell(oddity)]
-  @passes(model.blocks[oddity.host], words) or @passes(model.blocks[own], words)
+  @passes(model.blocks[oddity.host], words)
+    or (@allows(oddity.cells.sheet) and has_words(model.own_search_text(oddity), words))
 }
 
 fn Filter.lists(self, model: Model, block: Size, words: [Text]) -> Bool {

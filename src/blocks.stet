@@ -1,16 +1,17 @@
-// Groups cells into blocks. A block of formulas is a patch of copies, which may have breaks as
-// holes. Typed numbers and text make blocks too, so that there's something to step to.
+// Groups cells into blocks. A block of formulas is a patch of copies, which may have breaks
+// among them. Typed numbers and text make blocks too, so that there's something to step to.
 import graph { UnionFind }
 import ./address { Place }
 import ./formula { Formula }
 import ./breaks { Break, Survey }
 import ./headings { Headings }
+import ./holes { Absences, Hole }
 import ./partition { Partition }
 import ./pattern { Kind, is_copy }
 import ./reads
 import ./workbook { Cell, Workbook, is_offset }
 
-pub data Grouping { blocks: Partition, breaks: List<Break?>, labels: Headings }
+pub data Grouping { blocks: Partition, breaks: List<Break?>, holes: List<Hole>, labels: Headings }
 
 // Whether `next` is right below `cell`, or right after it in its row.
 spec fn touches(cell: Cell, next: Cell) -> Bool {
@@ -43,7 +44,8 @@ pub fn group(book: Workbook) -> Grouping {
   blocks = partition.by_key(
     List.filled_by(kinds.size, cell => (patch_of[cell], kinds[cell], book.cells[cell].place.sheet))
   )
-  Grouping { blocks, breaks: survey.breaks, labels }
+  holes = Absences(survey.absences).holes(blocks.group_of)
+  Grouping { blocks, breaks: survey.breaks, holes, labels }
 }
 
 spec fn are_alike(kinds: [Kind], one: Int, other: Int) -> Bool {

@@ -1,4 +1,5 @@
 import random
+import ./address { Position }
 import ./sketch
 
 fn blocks_of(book: Workbook) -> Partition { group(book).blocks }
@@ -51,21 +52,34 @@ fn line_from(book: Workbook, cell: Size, down: Int, right: Int) -> List<Size> {
   line
 }
 
+// Returns the next cell down the column or along the row, if only listed holes come before it.
+fn past_holes(book: Workbook, holes: [Hole], cell: Size, down: Int, right: Int) -> Size? {
+  var place = book.cells[cell].place
+  loop {
+    Position { row, column } = place.position
+    place.position = Position { row: row + down, column: column + right }
+    if not holes.any(hole => hole.cells.has(place)) { return book.find_cell(place) }
+  }
+}
+
 test "a block carries on past a stray cell, and never past anything but breaks" (seed: u64) {
   var rng = random.new(seed)
   drawing = sketch.of_rows(sketch.random_rows(edit rng, 12, 12))
   symbols = drawing.char_list().filter(symbol => symbol is not '.' | ' ')
   book = sketch.book_of(drawing)
-  Grouping { blocks, breaks, .. } = group(book)
+  Grouping { blocks, breaks, holes, .. } = group(book)
   var joinable = UnionFind.new()
   for cell, symbol in symbols {
     if symbol is not 'A'..='Z' { continue }
-    for line in [line_from(book, cell, 1, 0), line_from(book, cell, 0, 1)] {
-      for next in line[1..] {
+    for (down, right) in [(1, 0), (0, 1)] {
+      var last = cell
+      while past_holes(book, holes, last, down, right) is some(next) {
         if symbols[next] == symbol { _ = joinable.union(cell, next) }
         if breaks[next] is none { break }
+        last = next
       }
 
+      line = line_from(book, cell, down, right)
       if line.size >= 5
           and [1, 3, 4].all(at => symbols[line[at]] == symbol and breaks[line[at]] is none) {
         expect blocks.group_of[line[1]] == blocks.group_of[line[3]]

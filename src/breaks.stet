@@ -1,6 +1,8 @@
 // Finds the cells that break a pattern, by looking along each column and each row.
-import ./address { Line }
+import ./address { Line, Place }
+import ./holes { Absence, Absences }
 import ./pattern { Kind }
+import ./region
 import ./strips { Direction, Run, Strip, Track }
 import ./workbook { Workbook }
 
@@ -16,9 +18,17 @@ pub data Break { host: Size, setting: Setting, copies: Int }
 // A cell may break one pattern down its column and another along its row. The stronger case wins.
 fn Break.strength(self) -> (Bool, Int) { (@setting is :inside, @copies) }
 
+fn Break.beats(self, other: Break?) -> Bool {
+  earlier = other else return true
+  @strength() > earlier.strength()
+}
+
 pub data Survey {
   // An entry for each of the workbook's cells.
   breaks: List<Break?>,
+  absences: List<Absence> = [],
+  // What a typed number would be, in an empty cell at a run's edge or between just two copies.
+  supposed: Map<Place, Break> = Map(),
   // Pairs of copies that have only breaks between them.
   bridges: List<(Size, Size)> = [],
 }
@@ -29,8 +39,8 @@ type Grounds = outnumbered | pasted_over | sandwiched
 // Two runs of one pattern, by their indexes, and how many copies speak for it.
 data Flanks { before: Size, after: Size, copies: Int, grounds: Grounds }
 
-// One cell between just two copies, by the indexes of the three.
-data Sandwich { before: Size, middle: Size, after: Size }
+// One cell between just two copies, which are given by their indexes.
+data Sandwich { track: Track, before: Size, middle: Run, after: Size }
 
 pub fn survey(book: Workbook, kinds: [Kind]) -> Survey {
   var found = Survey { breaks: List.filled(kinds.size, none) }, sandwiches = List<Sandwich>()
@@ -55,7 +65,7 @@ fn beside(book: Workbook, kinds: [Kind], track: Track, along: Line) -> List<Kind
 // Returns the copies that speak for each run: its own, and any that earlier runs of its pattern
 // have to spare after outnumbering the cells in between.
 fn backing(runs: [Run]) -> List<Int> {
-  var latest = Map<Kind, (Int, Int)>(), passed = 0, copies = List<Int>()
+  var latest = Map<Kind?, (Int, Int)>(), passed = 0, copies = List<Int>()
   for run in runs {
     (earlier, end) = latest.get(run.kind) else (0, passed)
     total = run.size() + max(earlier - majority * (passed - end), 0)
@@ -70,9 +80,9 @@ fn backing(runs: [Run]) -> List<Int> {
 // Returns each pair of runs of one pattern that has only breaks between them.
 fn interruptions(book: Workbook, kinds: [Kind], strip: Strip) -> List<Flanks> {
   (from_start, from_end) = (backing(strip.runs), backing(strip.runs.reversed()).reversed())
-  var latest = Map<Kind, Size>(), found = List<Flanks>()
+  var latest = Map<Kind?, Size>(), found = List<Flanks>()
   for after, run in strip.runs {
-    if run.kind is not :formula(_) { continue }
+    if not run.has_formulas() { continue }
     if latest.get(run.kind) is some(before) {
       copies = from_start[before] + from_end[after]
       if grounds_for(book, kinds, strip.track, strip.runs[before..after + 1], copies)
@@ -93,13 +103,15 @@ fn grounds_for(book: Workbook, kinds: [Kind], track: Track, runs: [Run], copies:
   gap = after.along.first - before.along.last - 1
   if copies > majority * gap { return :outnumbered }
 
-  // With two copies on each side, typed cells are breaks however many they are.
-  if min(before.size(), after.size()) >= 2 and between.all(run => run.kind is not :formula(_)) {
+  // With two copies on each side, typed or missing cells are breaks however many they are.
+  if min(before.size(), after.size()) >= 2 and between.all(run => not run.has_formulas()) {
     return :pasted_over
   }
 
-  // One cell between two is a break too, unless it's part of a line of its own.
-  if gap == 1 and not beside(book, kinds, track, between[0].along.first).has(between[0].kind) {
+  // One cell between two is a break too, unless it's part of a line of its own. A missing one is
+  // judged as a typed number would be.
+  kind: Kind = between[0].kind else :number
+  if gap == 1 and not beside(book, kinds, track, between[0].along.first).has(kind) {
     return :sandwiched
   }
 
@@ -132,15 +144,17 @@ fn Survey.add_strip(
     (earlier, gap) = (strip.runs[before].cells, strip.runs[before + 1..after])
     (host, next) = (earlier[earlier.size - 1], strip.runs[after].cells[0])
     if grounds is :sandwiched {
-      sandwiches.push(Sandwich { before: host, middle: gap[0].cells[0], after: next })
+      sandwiches.push(Sandwich { track: strip.track, before: host, middle: gap[0], after: next })
     } else {
       @bridges.push((host, next))
-      for run in gap { @mark(run.cells, Break { host, setting: :inside, copies }) }
+      for run in gap {
+        @mark(strip.track, run, Break { host, setting: :inside, copies })
+      }
     }
   }
 
   for own, run in strip.runs {
-    if run.kind is :formula(_) and not is_intruder[own] {
+    if run.has_formulas() and not is_intruder[own] {
       for step in [-1, 1] { @add_edge(book, kinds, strip, sizes, own, step) }
     }
   }
@@ -159,12 +173,21 @@ fn Survey.add_edge(
   run = strip.runs[own]
   found = Break { host: run.cells[0], setting: :edge, copies: sizes[own] }
   var at = own + step, passed = 0
-  while strip.runs.get(at) is some(odd) {
+  while strip.runs.get(at) is some(odd) and odd.kind is not none {
     passed += odd.size()
     is_outnumbered = found.copies > majority * max(passed, sizes[at])
     if not is_outnumbered or not frays(book, kinds, strip.track, run, odd) { return }
-    @mark(odd.cells, found)
+    @mark(strip.track, odd, found)
     at += step
+  }
+
+  // The next cell is empty, so it isn't listed here. But if a number would be, two copies across it
+  // have to leave it alone.
+  end = if step > 0 { run.along.last } else { run.along.first }
+  next = Line.of(end + step * (passed + 1)) else return
+  number = Run { kind: some(:number), along: region.between(next, next), cells: [] }
+  if found.copies > majority * (passed + 1) and frays(book, kinds, strip.track, run, number) {
+    @suppose(strip.track.place(next), found)
   }
 }
 
@@ -172,21 +195,30 @@ fn Survey.add_edge(
 // for, as one of its copies or as a break in another pattern.
 fn Survey.add_sandwiches(edit self, kinds: [Kind], sandwiches: [Sandwich]) {
   bridged = Set.of(@bridges.flat_map(((one, other)) => [one, other]))
-  for Sandwich { before, middle, after } in sandwiches {
-    if bridged.has(middle) { continue }
-    if @breaks[middle] is some(other) and kinds[other.host] != kinds[before] { continue }
+  absences = Absences(@absences)
+  for Sandwich { track, before, middle, after } in sandwiches {
+    if middle.cells.any(cell => bridged.has(cell)) { continue }
+    place = track.place(middle.along.first)
+    rival = match middle.cells.first() {
+      some(cell) => @breaks[cell]
+      none => absences.across(track, middle.along.first) else @supposed.get(place)
+    }
+
+    if rival is some(other) and kinds[other.host] != kinds[before] { continue }
+    found = Break { host: before, setting: :inside, copies: 2 }
     @bridges.push((before, after))
-    @mark([middle], Break { host: before, setting: :inside, copies: 2 })
+    @mark(track, middle, found)
+    if middle.kind is none { @suppose(place, found) }
   }
 }
 
 // Whether `odd`, which is beyond `run`, looks like the end of that run gone wrong. It may rightly
 // differ, as an opening balance or a total does, so this goes by the lines on either side.
 fn frays(book: Workbook, kinds: [Kind], track: Track, run: Run, odd: Run) -> Bool {
-  if odd.kind is :text or odd.kind == run.kind { return false }
+  if odd.kind is some(:text) or odd.kind == run.kind { return false }
 
   is_after = odd.along.first > run.along.last
-  if is_after and odd.kind is :number { return true }
+  if is_after and odd.kind is some(:number) { return true }
 
   (last_copy, first_odd) = if is_after {
     (run.along.last, odd.along.first)
@@ -203,9 +235,13 @@ fn frays(book: Workbook, kinds: [Kind], track: Track, run: Run, odd: Run) -> Boo
   carries_on and not changes_alike
 }
 
-fn Survey.mark(edit self, cells: [Size], found: Break) {
-  for cell in cells {
-    if @breaks[cell] is some(earlier) and earlier.strength() >= found.strength() { continue }
-    @breaks[cell] = found
+fn Survey.mark(edit self, track: Track, run: Run, found: Break) {
+  if run.kind is none { @absences.push(Absence { track, along: run.along, found }) }
+  for cell in run.cells {
+    if found.beats(@breaks[cell]) { @breaks[cell] = found }
   }
+}
+
+fn Survey.suppose(edit self, place: Place, found: Break) {
+  if found.beats(@supposed.get(place)) { @supposed[place] = found }
 }

@@ -43,7 +43,7 @@ fn describe_block(model: Model, number: Size) {
 
 fn describe_cell(model: Model, place: Place) {
   address = model.book.place_text(place)
-  cell = model.book.find_cell(place) else return title(address, "empty", [])
+  cell = model.book.find_cell(place) else return describe_empty(model, place)
   number = model.partition.group_of[cell]
   block = model.blocks[number]
   contents = wording.contents(model, number)
@@ -53,7 +53,7 @@ fn describe_cell(model: Model, place: Place) {
     block.headings,
   )
   source = marked(model.book.cells[cell].source)
-  if model.expected_formula(cell) is some(expected) {
+  if model.expected_formula(place) is some(expected) {
     ui.text("It has:       {source}", style: warning)
     ui.text("A copy gives: {marked(expected)}")
   } else {
@@ -61,6 +61,15 @@ fn describe_cell(model: Model, place: Place) {
   }
 
   describe_gaps(model.all_reads[cell].gaps)
+}
+
+fn describe_empty(model: Model, place: Place) {
+  address = model.book.place_text(place)
+  host = model.missing_from(place) else return title(address, "empty", [])
+  summary = "missing formula in {model.blocks[host].bounds.text()}"
+  title(address, summary, [wording.cell_heading(model, place)])
+  ui.text("It's empty.", style: warning)
+  if model.expected_formula(place) is some(expected) { ui.text("A copy gives: {marked(expected)}") }
 }
 
 fn describe_gaps(gaps: [Gap]) {

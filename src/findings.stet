@@ -2,12 +2,14 @@
 // entry.
 import ./address { Place }
 import ./breaks { Break, Setting }
+import ./holes { Hole }
 import ./partition { Partition }
 import ./reads { Gap, Reads }
 import ./region { Region, covers }
 import ./workbook { Cell, Workbook }
 
-// Cells that break the pattern of the block `host`. They're all in one block of their own.
+// Cells that break the pattern of the block `host`. They're all in one block of their own, or all
+// missing.
 pub data Oddity { cells: Region, host: Size, setting: Setting }
 
 // Formulas in `block` that may read more than was found.
@@ -29,32 +31,44 @@ spec fn breaks_block(
   }
 }
 
+spec fn is_in_hole(holes: [Hole], place: Place, host: Size) -> Bool {
+  any hole in holes { hole.host == host and hole.cells.has(place) }
+}
+
 spec fn has_entry(entries: [Oddity], place: Place, host: Size) -> Bool {
   any entry in entries { entry.host == host and entry.cells.has(place) }
 }
 
-// Whether the entries have each break, under the block that it breaks, and no other cell.
+// Whether the entries have each break and hole, under the block that it breaks, and no other cell.
 pub spec fn lists_breaks(
   entries: [Oddity],
   cells: [Cell],
   blocks: Partition,
   breaks: [Break?],
+  holes: [Hole],
 ) -> Bool {
   every place: Place, host: Size {
-    has_entry(entries, place, host) == breaks_block(cells, blocks, breaks, place, host)
+    has_entry(entries, place, host)
+      == (breaks_block(cells, blocks, breaks, place, host) or is_in_hole(holes, place, host))
   }
 }
 
-// Breaks go together if they're in one block, break one block and have one setting.
-data Story { own: Size, host: Size, setting: Setting }
+// Breaks go together if they're in one block, break one block and have one setting. Missing
+// cells are in no block.
+data Story { own: Size?, host: Size, setting: Setting }
 
 spec fn has_story(stories: Map<Story, List<Region>>, place: Place, host: Size) -> Bool {
   any story, regions in stories { story.host == host and covers(regions, place) }
 }
 
 // Those inside a block come first, since those at an edge are more often meant.
-pub fn oddities(book: Workbook, blocks: Partition, breaks: [Break?]) -> List<Oddity> {
-  claim lists_breaks(result, book.cells, blocks, breaks)
+pub fn oddities(
+  book: Workbook,
+  blocks: Partition,
+  breaks: [Break?],
+  holes: [Hole],
+) -> List<Oddity> {
+  claim lists_breaks(result, book.cells, blocks, breaks, holes)
 
   var stories = Map<Story, List<Region>>()
   for cell, maybe in breaks {
@@ -71,6 +85,17 @@ pub fn oddities(book: Workbook, blocks: Partition, breaks: [Break?]) -> List<Odd
     }
 
     stories.get_or_insert(story, []).push(region.of_cell(book.cells[cell].place))
+  }
+
+  for at, hole in holes {
+    invariant every place: Place, host: Size {
+      has_story(stories, place, host)
+        == (breaks_block(book.cells, blocks, breaks, place, host)
+          or is_in_hole(holes[..at], place, host))
+    }
+
+    story = Story { own: none, host: hole.host, setting: :inside }
+    stories.get_or_insert(story, []).push(hole.cells)
   }
 
   var listed = List<Oddity>()

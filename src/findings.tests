@@ -18,6 +18,32 @@ test "neighboring breaks of one kind are one entry" {
   expect listed("AAA5QAAA") == ["D1 inside A1:H1", "E1 inside A1:H1"]
 }
 
+test "neighboring missing cells are one entry, whichever lines find them" {
+  expect listed("AAAAAAA AAAAAAA AA...AA AA...AA AAAAAAA AAAAAAA") == ["C3:E4 inside A1:G6"]
+  expect listed("AAAAAAA. AAAAAAA. AA...AAA AA...AA. AAAAAAA. AAAAAAA.") == ["C3:E4 inside A1:H6"]
+}
+
+test "missing cells count against the copies, as typed ones do" {
+  expect listed("55555555 AAAQ.AAA") == ["D2 inside A2:H2", "E2 inside A2:H2"]
+  expect listed("555555 A...AA").is_empty()
+}
+
+test "an empty cell separates tables unless its line has a number or a formula on that sheet" {
+  expect listed(each("AA.AA", "..t.. AA.AA", "..5... AA..AA")).is_empty()
+  expect listed("..5.. ..... AA.AA") == ["C3 inside A3:E3"]
+  export_text = "S!A1\t=1\nS!A2\t=1\nS!A4\t=1\nS!A5\t=1\nT!B3\t5"
+  expect Model(workbook.parse(export_text)).oddities.is_empty()
+}
+
+test "a missing cell ends a run's edge, and isn't listed there" {
+  expect listed("5555555555 AAAAAAA5.5") == ["H2 edge A2:G2"]
+}
+
+test "two copies don't claim a missing cell that ends the line across them" {
+  expect listed("ABA ABA ABA A.A").is_empty()
+  expect listed("ABA ABA A.A ABA ABA") == ["B3 inside B1:B5"]
+}
+
 test "breaks inside a block come before those at an edge" {
   expect listed("AAA5. ..... BB5BB") == ["C3 inside A3:E3", "D1 edge A1:C1"]
 }

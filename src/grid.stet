@@ -12,6 +12,7 @@ const margin_width = 8
 const cell_width = 14
 
 const block_colors: [Color; 4] = [:cyan, :green, :yellow, :magenta]
+const break_style = Style { color: :red, bold: true }
 
 pub fn show(name: Str, model: Model, edit app: App) {
   ui.control(name, width: :fill, height: :fill, has_focus => ui.with_size((_, rows) => {
@@ -94,9 +95,16 @@ fn fitted(text: Str) -> Text {
 
 // A break has a mark as well as a color, so that it shows on any terminal.
 fn appearance(model: Model, place: Place) -> (Text, Style) {
-  cell = model.book.find_cell(place) else return ("", Style {})
+  cell = model.book.find_cell(place) else {
+    return if model.missing_from(place) is none {
+      ("", Style {})
+    } else {
+      ("!missing", break_style)
+    }
+  }
+
   text = marked(model.book.cells[cell].source)
-  if model.breaks[cell] is not none { return ("!{text}", Style { color: :red, bold: true }) }
+  if model.breaks[cell] is not none { return ("!{text}", break_style) }
   if model.book.cells[cell].content is not :formula(_) { return (text, Style {}) }
   (text, Style { color: block_colors[model.partition.group_of[cell] % block_colors.size] })
 }

@@ -63,6 +63,26 @@ pub fn Headings.of_block(self, book: Workbook, cells: [Size], bounds: Region) ->
   if @goes_by_rows(book, first, bounds) { left + above } else { above + left }
 }
 
+// Returns the headings that numbers typed in these missing cells would have between them. Each
+// column with a heading would be a block of its own.
+pub fn Headings.of_missing(self, book: Workbook, cells: Region) -> List<Text> {
+  Region { sheet, rows, columns } = cells
+  var found = List<Size>()
+  for column in columns.first..=columns.last {
+    place = Place { sheet, position: Position { row: rows.first, column } }
+    if @at(place).above is some(label) { found.push(label) }
+  }
+
+  if rows.size() == 1 or found.size < columns.size() {
+    for row in rows.first..=rows.last {
+      place = Place { sheet, position: Position { row, column: columns.first } }
+      if @at(place).left is some(label) { found.push(label) }
+    }
+  }
+
+  texts(book, found)
+}
+
 // Whether the labels of a block's rows describe it better than those of its columns.
 pub fn Headings.goes_by_rows(self, book: Workbook, first: Size, bounds: Region) -> Bool {
   (height, width) = (bounds.rows.size(), bounds.columns.size())

@@ -81,17 +81,21 @@ fn block_cell(model: Model, number: Size, column: Size) {
 }
 
 fn break_cell(model: Model, oddity: Oddity, column: Size) {
-  cell = model.book.cells[model.odd_cell(oddity)]
+  cell = model.odd_cell(oddity)
   ui.label(match column {
     0 => wording.short_address(model, oddity.cells)
-    1 => match cell.content {
-      :formula(_) => "odd formula"
-      :number => "typed number"
-      :text => "typed text"
+    1 => if cell is some(at) {
+      match model.book.cells[at].content {
+        :formula(_) => "odd formula"
+        :number => "typed number"
+        :text => "typed text"
+      }
+    } else {
+      "missing formula"
     }
     2 => "{if oddity.setting is :inside { "in" } else { "edge of" }} {model.blocks[oddity.host].bounds.text()}"
-    3 => one_line(model.heading_at(cell.place, oddity.host) else "")
-    else => marked(cell.source)
+    3 => one_line(model.heading_at(oddity.cells.corner(), oddity.host) else "")
+    else => if cell is some(at) { marked(model.book.cells[at].source) } else { "" }
   })
 }
 

@@ -5,6 +5,7 @@ import ./blocks
 import ./breaks { Break }
 import ./findings { Oddity, Unfollowed }
 import ./headings { Headings, Labels }
+import ./holes { Hole }
 import ./links { Footprint }
 import ./partition { Partition }
 import ./reads { Reads }
@@ -28,6 +29,7 @@ pub type Model {
   // These two have an entry for each cell.
   pub readonly all_reads: List<Reads>,
   pub readonly breaks: List<Break?>,
+  pub readonly holes: List<Hole>,
   pub readonly partition: Partition,
   // These two have an entry for each block.
   pub readonly blocks: List<Block>,
@@ -47,7 +49,7 @@ pub type Model {
   claim @blocks.size == @partition.groups.size and every block, members in @partition.groups {
     members.has(@blocks[block].first) and @blocks[block].cell_count == members.size
   }
-  claim findings.lists_breaks(@oddities, @book.cells, @partition, @breaks)
+  claim findings.lists_breaks(@oddities, @book.cells, @partition, @breaks, @holes)
   claim findings.lists_gaps(@unfollowed, @partition, @all_reads)
 
 pub fn Model.new(take book: Workbook) -> Model {
@@ -66,11 +68,11 @@ pub fn Model.new(take book: Workbook) -> Model {
       cell_count: members.size,
       bounds,
       headings: titles,
-      search_text: text_search.fold(titles.join("\n")),
+      search_text: searchable(titles),
     }
   })
 
-  oddities = findings.oddities(book, grouping.blocks, grouping.breaks)
+  oddities = findings.oddities(book, grouping.blocks, grouping.breaks, grouping.holes)
   unfollowed = findings.unfollowed(grouping.blocks, all_reads)
   formula_count = book.cells.count(cell => cell.content is :formula(_))
   Model {
@@ -79,6 +81,7 @@ pub fn Model.new(take book: Workbook) -> Model {
     labels: grouping.labels,
     all_reads,
     breaks: grouping.breaks,
+    holes: grouping.holes,
     partition: grouping.blocks,
     blocks: summaries,
     footprints,
@@ -174,14 +177,34 @@ pub fn Model.readers(self, block: Size) -> List<Size> {
   links.readers(@footprints, @footprints[block])
 }
 
-// If this cell breaks a pattern, returns the formula that a copy would have there.
-pub fn Model.expected_formula(self, cell: Size) -> Text? {
-  host = @book.cells[try @breaks[cell]?.host]
-  :formula(written) = host.content else panic("only a formula has a pattern to break")
-  written.pasted(host.place.position, @book.cells[cell].place.position)
+// If a formula is missing from this place, returns the block that it's missing from.
+pub fn Model.missing_from(self, place: Place) -> Size? {
+  @holes.first_where(hole => hole.cells.has(place))?.host
 }
 
-// Returns the cell that stands for an oddity, which is the one at its top left.
-pub fn Model.odd_cell(self, oddity: Oddity) -> Size {
-  @book.find_cell(oddity.cells.corner()) else panic("an oddity is made of cells")
+// If this place breaks a pattern, returns the formula that a copy would have there.
+pub fn Model.expected_formula(self, place: Place) -> Text? {
+  host = @book.cells[
+    match @book.find_cell(place) {
+      some(cell) => try @breaks[cell]?.host
+      none => @blocks[try @missing_from(place)].first
+    }
+  ]
+
+  :formula(written) = host.content else panic("only a formula has a pattern to break")
+  written.pasted(host.place.position, place.position)
 }
+
+// Returns the cell that stands for an oddity, which is the one at its top left, unless it's
+// missing.
+pub fn Model.odd_cell(self, oddity: Oddity) -> Size? { @book.find_cell(oddity.cells.corner()) }
+
+// Returns the headings of an oddity's own cells, as a block's `search_text` has them.
+pub fn Model.own_search_text(self, oddity: Oddity) -> Text {
+  match @odd_cell(oddity) {
+    some(cell) => @blocks[@partition.group_of[cell]].search_text
+    none => searchable(@labels.of_missing(@book, oddity.cells))
+  }
+}
+
+fn searchable(titles: [Text]) -> Text { text_search.fold(titles.join("\n")) }

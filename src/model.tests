@@ -53,11 +53,12 @@ test "what a copy gives, put in a break's place, has the broken block's pattern"
   spots = drawn.all_spots()
   for at, cell in drawing.cells {
     oddity = found.oddities.first_where(each => each.cells.has(place_of(cell.spot))) else {
-      expect found.expected_formula(at) is none
+      expect found.expected_formula(place_of(cell.spot)) is none
       continue
     }
 
-    source = found.expected_formula(at) else panic("a break has no formula to offer")
+    source =
+      found.expected_formula(place_of(cell.spot)) else panic("a break has no formula to offer")
     mended = workbook.parse(drawing.retyped(cell, source))
     first = found.blocks[oddity.host].first
     (before, after) = (pattern.kinds_of(found.book.cells), pattern.kinds_of(mended.cells))
@@ -78,8 +79,7 @@ test "among many tables, a break is offered the pattern of the block that it's l
   for oddity in found.oddities {
     (_, some(factor)) = found.first_cell(oddity.host).source.cut('*') else panic("it's a formula")
     for place in places_in([oddity.cells]) {
-      cell = found.book.find_cell(place) else panic("an empty cell is listed")
-      expect found.expected_formula(cell) == "=Other!{place.position.text()}*{factor}"
+      expect found.expected_formula(place) == "=Other!{place.position.text()}*{factor}"
     }
   }
 }
@@ -87,12 +87,12 @@ test "among many tables, a break is offered the pattern of the block that it's l
 test "a copy that would read off the sheet gives #REF!, as it does in a spreadsheet" {
   found =
     Model(workbook.parse("S!A1\t0\nS!A2\t=A1+B2\nS!A3\t=A2+B3\nS!A4\t=A3+B4\nS!B1\t1\nS!B2\t1"))
-  expect found.expected_formula(0) == "=#REF!+B1"
+  expect found.expected_formula(found.book.cells[0].place) == "=#REF!+B1"
 }
 
 test "a number typed in a row is offered that row's formula, though the rows around it are alike" {
   found = Model(sketch.book_of("AAAAAAA BBB5BBB AAAAAAA"))
-  expect found.expected_formula(10) == "=Other!D2*66"
+  expect found.expected_formula(found.book.cells[10].place) == "=Other!D2*66"
   expect found.blocks.map(block => block.bounds.text()) == ["A1:G1", "A2:G2", "D2", "A3:G3"]
 }
 

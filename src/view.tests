@@ -486,3 +486,29 @@ test "a row's typed and missing formulas are listed, however many they are" {
   expect selected_in(export_text, "2{down}") == "T!G2:I2 missing formula in B2:K2"
   expect shown_in(export_text, "gT!B2\r").contains("one of 4 formulas in B2:K2")
 }
+
+test "the filter finds missing cells by the headings that numbers typed there would have" {
+  (lives, years) = each((9, 7), (1, 9), (9, 1))
+  (is_down, is_across) = each((true, false), (false, true), (true, true))
+  typed = projection(
+    "S",
+    lives,
+    years,
+    (life, year) => (not is_down or life is 3 | 4) and (not is_across or year is 3 | 4),
+  )
+
+  // The numbers on the last line keep each row and column in use.
+  in_use = "BCDEFGHIJ".char_list().map(column => "S!{column}20\t1\n").join("")
+    + List.filled_by(9, at => "S!Z{at + 2}\t1\n").join("")
+  (pasted, deleted) = (model_of(typed + in_use), model_of(typed.replace("\t77", "\t") + in_use))
+  for heading in ["life2", "life4", "year2", "year4"] {
+    counts = [pasted, deleted].map(model => {
+      var state = App(model)
+      state.open(model, :breaks)
+      state.set_filter(model, Filter { heading })
+      state.rows.size
+    })
+
+    expect counts[1] == min(counts[0], 1)
+  }
+}

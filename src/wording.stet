@@ -24,9 +24,12 @@ pub fn heading(model: Model, block: Size) -> Text {
 
 // Text is its own heading.
 pub fn cell_heading(model: Model, place: Place) -> Text {
-  cell = model.book.find_cell(place) else return ""
-  if model.book.cells[cell].content is :text { return one_line(model.book.cells[cell].source) }
-  one_line(model.heading_at(place, model.partition.group_of[cell]) else "")
+  if model.book.find_cell(place) is some(cell) and model.book.cells[cell].content is :text {
+    return one_line(model.book.cells[cell].source)
+  }
+
+  block = model.block_at(place) else model.missing_from(place) else return ""
+  one_line(model.heading_at(place, block) else "")
 }
 
 // Such as "9 formulas" or "1 typed number".
