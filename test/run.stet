@@ -6,6 +6,7 @@ import net
 import settings
 import tasks
 import extra/tui
+import /src/address
 
 const down = "\x1b[B"
 
@@ -104,8 +105,43 @@ fn many_holes() {
   ])
 }
 
+// Two lines of copies go round a square of a hundred million missing cells.
+fn empty_square() {
+  var text = ""
+  side = 10_002
+  for line in 1..=side {
+    is_border = line <= 2 or line > side - 2
+    columns = if is_border { List.filled_by(side, at => at + 1) } else { [1, 2, side - 1, side] }
+    for column in columns { text.add("S!{address.column_name(column)}{line}\t=1\n") }
+  }
+
+  explore("empty square", text, [
+    Step { keys: "", shows: "2 Breaks (1)" },
+    Step { keys: "2", shows: "S!C3:NTP10000" },
+    Step { keys: "\r", shows: "!missing" },
+  ])
+}
+
+// Every third formula is deleted from one column, and a third of the next is pasted over.
+fn many_missing() {
+  var text = "S!A1\tAge\nS!B1\tPension\nS!C1\tCost\n"
+  for row in 2..=60_000 {
+    text.add("S!A{row}\t{row}\n")
+    if row % 3 != 1 { text.add("S!B{row}\t=A{row}/60\n") }
+    text.add("S!C{row}\t{if 20_000 < row <= 40_000 { "7" } else { "=B{row}*2" }}\n")
+  }
+
+  explore("many missing", text, [
+    Step { keys: "", shows: "2 Breaks (20,000)" },
+    Step { keys: "2/cost\r", shows: "S!C20001:C40000" },
+    Step { keys: "gB59998\r", shows: "A copy gives: =A59998/60" },
+  ])
+}
+
 fn main() {
   pension_model()
   no_copies()
   many_holes()
+  empty_square()
+  many_missing()
 }
