@@ -1,9 +1,9 @@
 # Spreadsheet Formula Explorer
 A full-screen terminal program for reviewing a large workbook. It collapses copied formulas into
-blocks, steps between the blocks that read and feed each other, and lists the typed numbers and odd
-formulas that break a block's pattern. Nothing is recalculated, and the file is only read. Eighty
-thousand ordinary formulas open in under a second. If each one reads dozens of ranges or a hundred
-sheets, it takes a few seconds and over a gigabyte of memory.
+blocks, steps between the blocks that read and feed each other, and lists the typed numbers, odd
+formulas and missing formulas that break a block's pattern. Nothing is recalculated, and the file is
+only read. Eighty thousand ordinary formulas open in under a second. If each one reads dozens of
+ranges or a hundred sheets, it takes a few seconds and over a gigabyte of memory.
 
     stet build -o tmp/formula-explorer
     tmp/formula-explorer examples/pension.txt
@@ -28,8 +28,8 @@ Each such run is listed on page `3`, for you to check.
 | Key | What it does |
 |-|-|
 | `1` | The blocks |
-| `2` | The breaks: typed values and odd formulas among copies |
-| `3` | References that can't be followed, such as INDIRECT, tables, macros and other workbooks |
+| `2` | The breaks: typed values, odd formulas and missing formulas among copies |
+| `3` | References that can't be followed, such as INDIRECT, tables, macros and other workbooks, and a SUMIF or AVERAGEIF that may read more than it shows |
 | `4` | The cells of a sheet, where `[` and `]` change sheets |
 | Arrows, Page Up, Page Down, Home, End | Move |
 | Enter | Show the cells of a row, or the block of a cell |
@@ -41,9 +41,27 @@ Each such run is listed on page `3`, for you to check.
 | `v` | View a long formula in full |
 | `?`, `q` | List the keys, and quit |
 
+## What page 2 can miss
+An export can't show what its author meant, so "0 breaks" doesn't mean that a column is sound. Typed
+or missing cells with two copies of one pattern directly on each side are always listed, however
+many they are. These can go unlisted, down a column or along a row:
+- A long paste at a column's end or start, or one that leaves just one copy on either side.
+- A column that's pasted over from end to end, or whose copies all have the same mistake.
+- A formula that's deleted before a column's first copy or after its last.
+- A whole row that's deleted, or left with only text. That's taken to separate two tables.
+- A long stretch of some other formula, which is shown on page `1` as a block of its own.
+- Text at either end of a column. A number at its start, or an odd formula at either end, can pass
+  for an opening balance or a total.
+
+So check on page `1` that each block covers the rows and columns that it should.
+
+Page `2` can also have needless entries. Tables side by side can give them, since one table's rows
+make the other's blank rows look like missing formulas, and inputs between two tables with the same
+formula look like a paste. So can subtotals and opening balances.
+
 ## What's proved
 The proofs start from the sheets, cells and names that were read from the export, and the references
-that were found in each formula. They end at the lists that the screen is drawn from.
+and calls that were found in each formula. They end at the lists that the screen is drawn from.
 - Two formulas share a pattern exactly when copying one to the other's position gives the other,
   respecting fixed references.
 - Every formula is in exactly one block. The other cells of that block are its copies, on the same
@@ -58,10 +76,11 @@ that were found in each formula. They end at the lists that the screen is drawn 
 - After each step, filter or move, Reads and Feeds hold just those cells or blocks for whatever is
   selected. Which cell or block a key selects is only tested.
 - A block is listed as unfollowed exactly when something in one of its formulas, or behind their
-  names, can't be followed or is a run of sheets. That each reason is given, and is the right one,
-  is only tested.
-- Each cell that's found to be a break is in the list of breaks, under the block that it breaks, and
-  no other cell is. Finding the breaks is only tested.
+  names, can't be followed, is a run of sheets, or is a SUMIF or AVERAGEIF whose third argument
+  isn't known to have the height and width of its first. That each reason is given, and is the right
+  one, is only tested.
+- Each cell that's found to be a break, even a missing one, is in the list of breaks, under the
+  block that it breaks, and no other cell is. Finding the breaks is only tested.
 - With no filter, the pages have a row for every block of formulas, every entry in the list of
   breaks and every unfollowed reference. What a filter hides is only tested.
 
@@ -71,14 +90,17 @@ that were found in each formula. They end at the lists that the screen is drawn 
   checked against Excel. Random workbooks are compared with a plain model, from their text
   to their dependents, links and unfollowed references. They have names, whole rows and columns,
   runs of sheets, quoted sheet names and shuffled lines (src/drawn.tests).
+- Finding the calls of SUMIF and AVERAGEIF, and which of their arguments are plain references or
+  names. Random calls have arguments of many forms, and are nested and copied down.
 - Which cells are breaks, and of which pattern. On random sheets, a stray cell with two copies on
-  each side has to be listed, whatever is around it. In random tables, a stray has to be listed
-  under its own line's pattern, and strays at a line's ends have to be listed too.
+  each side has to be listed, whatever is around it, and so does any stretch of typed or missing
+  cells. In random tables, a stray has to be listed under its own line's pattern, and strays at a
+  line's ends have to be listed too. Each missing cell is compared with a number typed in its place.
 - That a block carries on past a break, and past nothing else, also on random sheets.
 - That "A copy gives", put in a break's place, has the pattern of the broken block, on random
   workbooks. A reference that would leave the sheet is shown as #REF!, as a spreadsheet would.
 - Headings, filters, a block's address, how typed cells are grouped, the keys and the drawing of the
-  screen. test/run.stet types into the built program with three workbooks of eighty thousand
+  screen. test/run.stet types into the built program with five workbooks of eighty thousand
   formulas.
 
 ## What's checked at run time
