@@ -161,9 +161,9 @@ fn read_stretch(take scanner: Scanner) -> Stretch? {
 }
 
 // Some languages' spreadsheets have a semicolon in place of the comma.
-fn read_arguments(edit scanner: Scanner) -> List<Text> {
+fn read_arguments(edit scanner: Scanner) -> List<Str> {
   _ = scanner.next()
-  var arguments = List<Text>(), start = scanner.offset(), depth = 0
+  var arguments = List<Str>(), start = scanner.offset(), depth = 0
   while scanner.peek() is some(char) {
     match char {
       '(' | '{' => depth += 1
