@@ -1,10 +1,7 @@
 # Notes
 
 ## Open questions
-- **Is a missing cell listed if it's between two copies one way, and at a run's end the other?**
-  With the rows ABA, ABA, ABA and A, empty, A, a typed number would be listed at the edge of B. An
-  empty cell is never listed there, and A is the wrong formula to offer, so it isn't listed. It is
-  if it has more than those two copies to speak for it.
+None.
 
 ## Rules that must always hold
 1. Two cells share a pattern only if copying one to the other's position would give the same
@@ -19,6 +16,9 @@
    can't be followed is listed.
 7. Where SUMIF or AVERAGEIF may read more than is shown, page 3 says so.
 8. Nothing is recalculated, and the export is never changed.
+9. A row shows as checked only if she checked it, just as it now is.
+10. A mark that the screen has shown is never lost, unless she replaces or removes it, even if the
+    program is killed or another export is opened.
 
 ## Other rules
 The export
@@ -71,6 +71,8 @@ Breaks
 - Between two copies, a missing cell is judged as a typed number would be, if that were typed in
   just this cell. It's never listed before a run's first copy or after its last, and an edge's
   breaks stop at it.
+- A missing cell between just two copies one way, and at the end of another pattern's run the other
+  way, isn't listed. An example is the rows ABA, ABA, ABA and A, empty, A.
 - It's listed as a missing formula, and shown among the cells as !missing. The filter finds it by
   the headings that a typed number would have. It's in no count of formulas or cells.
 - Neighboring breaks of one kind in one block are one entry, as far as they make a rectangle. Its
@@ -99,3 +101,35 @@ References
 Keys
 - While a prompt is open, Tab and Shift-Tab do nothing, and one Esc closes it. A click can select a
   row, but what she types still goes to the prompt.
+
+Marks
+- A mark stands while its page has a row with the same cells and contents, the same definitions
+  behind its names and the same sheets in each run. A break also needs the same "A copy gives" in
+  every cell, and a row of page 3 the same reason.
+- A row's cells are its block's own, on pages 1 and 3, and not the rectangle around them. So filling
+  in a break changes the block that it broke.
+- Contents and definitions are compared as text. The case of a sheet's name doesn't matter, and nor
+  does the order of the sheets, so long as each run covers the same ones.
+- A name changes if it gains or loses its definition, or if a reference in it that gives no sheet
+  would now be on another. Names and runs that are only in "A copy gives" don't count.
+- For missing cells, "A copy gives" is compared in the first, since the rest get copies of that.
+- A row with no standing mark is changed if it shares a cell with a mark of its page that doesn't
+  stand, and it shows the latest such mark's note. Otherwise it's open. A mark that shares no cell
+  with any row of its page is gone. Every typed block is a row of page 1 for this, even one of text.
+- Marking a row replaces its standing mark, and the new one is the latest. A mark that doesn't stand
+  can't be replaced or removed.
+- `c`, `x` and `u` act on the list's selected row even while the focus is in Reads or Feeds. On page
+  4 they do nothing. A prompt marks the row that it was opened on, even if she clicks another.
+- If a row leaves the list when it's marked or unmarked, or has left by the time she steps back to
+  it, the next is selected, or else the last. A block that she stepped to stays listed.
+- Without `--review`, `o` also says that it's needed.
+
+The review's file and the report
+- An absent file is created as the explorer opens, so that a second explorer is refused. If it can't
+  be created or written, the explorer still opens, and each mark says that it wasn't saved.
+- An empty file isn't a whole review, and nor is one that's cut short, altered or added to.
+- If the file is deleted while it's open, the next mark writes all of it again. If it's replaced by
+  another review, no mark is saved until the explorer is started again.
+- A failed save closes the prompt, and its message stays until the next key.
+- In the report, as on the screen, a tab or a line break is → or ↵, except in a heading, where it's
+  a space. Any other control character is ?.
