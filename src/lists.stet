@@ -4,7 +4,7 @@ import extra/tui { Style }
 import ./app { App }
 import ./findings { Oddity, Unfollowed }
 import ./model { Model }
-import ./wording { marked, one_line }
+import ./wording { marked }
 
 pub fn title(model: Model, app: App) -> Text {
   filter = app.here.filter
@@ -94,7 +94,7 @@ fn break_cell(model: Model, oddity: Oddity, column: Size) {
       "missing formula"
     }
     2 => "{if oddity.setting is :inside { "in" } else { "edge of" }} {model.blocks[oddity.host].bounds.text()}"
-    3 => one_line(model.heading_at(oddity.cells.corner(), oddity.host) else "")
+    3 => wording.break_heading(model, oddity)
     else => if cell is some(at) { marked(model.book.cells[at].source) } else { "" }
   })
 }
@@ -103,6 +103,6 @@ fn unfollowed_cell(model: Model, entry: Unfollowed, column: Size) {
   ui.label(match column {
     0 => wording.short_address(model, model.blocks[entry.block].bounds)
     1 => wording.heading(model, entry.block)
-    else => entry.gap.message()
+    else => marked(entry.gap.message())
   })
 }

@@ -1,4 +1,4 @@
-// formula-explorer FILE
+// formula-explorer FILE [--report]
 //
 // Reads the text export of a workbook, and shows it on the terminal until the user quits.
 import cli
@@ -7,12 +7,16 @@ import screen_io { ScreenIo }
 import terminal
 import extra/term_ui as ui
 import ./model { Model }
+import ./report
 import ./view
 import ./workbook
 
 // Explores the formulas of a workbook. Each line of FILE has an address such as Sheet1!B7, a tab
 // and that cell's contents.
-data Options { file: cli.File }
+data Options {
+  file: cli.File,
+  report: Bool,  // print the review and exit
+}
 
 Options is cli.Cli { file as "FILE" }
 
@@ -33,6 +37,14 @@ fn run_on_screen(model: Model) -> ui.Ending {
   ending
 }
 
+fn print_report(model: Model) -> u8 {
+  io.write_stdout(report.text(model)) catch e {
+    return io.report(1, "formula-explorer: can't print the report: {e}")
+  }
+
+  0
+}
+
 fn main() -> u8 {
   options = cli.read<Options>("formula-explorer") catch e { return cli.report(e) }
   export_text = io.read_text(options.file.path()) catch e {
@@ -46,6 +58,8 @@ fn main() -> u8 {
   if book.cells.is_empty() {
     return io.report(1, "formula-explorer: the export has no cells")
   }
+
+  if options.report { return print_report(Model(book)) }
 
   ending = run_on_screen(Model(book)) catch e {
     return io.report(1, "formula-explorer: can't use the terminal: {e}")

@@ -62,3 +62,9 @@ test "it says so if the export has no cells" {
   Fs.files["model.txt"] = []
   expect main() == 1 and Log.lines.any(line => line.contains("has no cells"))
 }
+
+test "--report needs no terminal" {
+  Terminal.attached = false
+  Env.arguments = ["model.txt", "--report"]
+  expect main() == 0 and Stdout.out == "open\tblock\tPlan!A1\t\t=B1*2\t\n".bytes
+}

@@ -1,6 +1,7 @@
 // Words that several parts of the screen share.
 import unicode
 import ./address { Place }
+import ./findings { Oddity }
 import ./model { Model }
 import ./region { Region }
 
@@ -20,6 +21,10 @@ pub fn marked(source: Str) -> Text { source.replace("\n", "↵").replace("\t", "
 
 pub fn heading(model: Model, block: Size) -> Text {
   one_line(model.blocks[block].headings.first() else "")
+}
+
+pub fn break_heading(model: Model, oddity: Oddity) -> Text {
+  one_line(model.heading_at(oddity.cells.corner(), oddity.host) else "")
 }
 
 // Text is its own heading.

@@ -1,0 +1,30 @@
+// The review as text, with a line for each row and tabs between its fields.
+import ./model { Model }
+import ./rows { Listing, Summary }
+import ./wording { marked }
+
+pub fn text(model: Model) -> Text {
+  var report = ""
+  for listing in Listing.all {
+    for row in rows.all(model, listing) {
+      if not row.is_typed_block(model) { report.add(line("open", listing, row.summary(model), "")) }
+    }
+  }
+
+  report
+}
+
+fn line(state: Str, listing: Listing, summary: Summary, note: Str) -> Text {
+  fields: [Str; 6] = [state, listing.word, summary.address, summary.heading, summary.contents, note]
+  fields.map(field => printable(field)).join("\t") + "\n"
+}
+
+// The report may go to a terminal, so it has no control characters that the screen wouldn't send.
+fn printable(field: Str) -> Text {
+  var shown = ""
+  for char in marked(field).chars {
+    shown.push_char(if char.is_unsafe_to_print() { '?' } else { char })
+  }
+
+  shown
+}

@@ -1,0 +1,57 @@
+// The rows of pages 1 to 3, which are what she reviews.
+import ./model { Model }
+import ./wording
+
+pub table Listing | word: Str {
+  blocks          | "block"
+  breaks          | "break"
+  unfollowed      | "unfollowed"
+}
+
+// `item` is an index into the model's blocks, oddities or unfollowed references.
+pub data Row { listing: Listing, item: Size }
+
+// Returns every row that a page could list, in order. On page 1 that includes the typed blocks.
+pub fn all(model: Model, listing: Listing) -> List<Row> {
+  count = match listing {
+    :blocks => model.blocks.size
+    :breaks => model.oddities.size
+    :unfollowed => model.unfollowed.size
+  }
+
+  List.filled_by(count, item => Row { listing, item })
+}
+
+pub fn Row.is_typed_block(self, model: Model) -> Bool {
+  @listing is :blocks and not model.has_formulas(@item)
+}
+
+// What the report says of a row.
+pub data Summary { address: Text, heading: Text, contents: Text }
+
+pub fn Row.summary(self, model: Model) -> Summary {
+  match @listing {
+    :blocks => block_summary(model, @item, model.first_cell(@item).source)
+    :breaks => {
+      oddity = model.oddities[@item]
+      Summary {
+        address: model.region_text(oddity.cells),
+        heading: wording.break_heading(model, oddity),
+        contents: model.odd_cell(oddity).map(cell => model.book.cells[cell].source)
+          else "missing formula",
+      }
+    }
+    :unfollowed => {
+      entry = model.unfollowed[@item]
+      block_summary(model, entry.block, entry.gap.message())
+    }
+  }
+}
+
+fn block_summary(model: Model, block: Size, contents: Str) -> Summary {
+  Summary {
+    address: model.region_text(model.blocks[block].bounds),
+    heading: wording.heading(model, block),
+    contents,
+  }
+}

@@ -1,0 +1,38 @@
+// The workbook that the tests of a review start from, and corrected exports of it.
+import ./model { Model }
+import ./workbook
+
+// Salaries in A2:A31, with a pension and a cost beside each. Each change gives an address or a
+// name, and what it has instead.
+pub fn members(changes: [(Text, Text)] = []) -> Text {
+  var lines = Map<Text, Text>()
+  for (cell, heading) in [("S!A1", "Salary"), ("S!B1", "Pension"), ("S!C1", "Cost")] {
+    lines[cell] = heading
+  }
+
+  for row in 2..=31 {
+    lines["S!A{row}"] = "{row}000"
+    lines["S!B{row}"] = "=A{row}/60"
+    lines["S!C{row}"] = "=B{row}*2"
+  }
+
+  for (label, contents) in changes { lines[label] = contents }
+  lines.map((label, contents) => "{label}\t{contents}\n").join("")
+}
+
+// Returns changes that fill part of a column of S. Each # in `contents` is the row's number.
+pub fn filled(column: Char, first: Int, last: Int, contents: Str) -> List<(Text, Text)> {
+  List.filled_by(
+    last - first + 1,
+    at => ("S!{column}{first + at}", contents.replace("#", "{first + at}")),
+  )
+}
+
+pub fn model_of(export_text: Str) -> Model {
+  Model(workbook.parse(export_text) catch _ { panic("a sample is a valid export") })
+}
+
+// Writes a report from lines that have " | " for each tab. A blank note has no space before it.
+pub fn tabbed(lines: [Text]) -> Text {
+  lines.map(line => line.replace(" | ", "\t").replace(" |", "\t") + "\n").join("")
+}
