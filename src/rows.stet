@@ -1,5 +1,6 @@
 // The rows of pages 1 to 3, which are what she reviews.
 import ./model { Model }
+import ./region { Region }
 import ./wording
 
 pub table Listing | word: Str {
@@ -24,6 +25,15 @@ pub fn all(model: Model, listing: Listing) -> List<Row> {
 
 pub fn Row.is_typed_block(self, model: Model) -> Bool {
   @listing is :blocks and not model.has_formulas(@item)
+}
+
+// Returns a row's cells. The same cells always make the same rectangles.
+pub fn Row.parts(self, model: Model) -> List<Region> {
+  match @listing {
+    :blocks => model.footprints[@item].parts
+    :breaks => [model.oddities[@item].cells]
+    :unfollowed => model.footprints[model.unfollowed[@item].block].parts
+  }
 }
 
 // What the report says of a row.

@@ -9,7 +9,7 @@ pub type Content = formula(Formula) | number | text
 pub data Cell { place: Place, content: Content, source: Text }
 
 // What a name stands for. `sheet` is none if the name belongs to the whole workbook.
-pub data Definition { sheet: Size?, word: Text, formula: Formula, operand: Operand }
+pub data Definition { sheet: Size?, word: Text, source: Text, formula: Formula, operand: Operand }
 
 pub type Workbook {
   pub readonly sheets: List<Text> = [],
@@ -134,6 +134,7 @@ fn Workbook.define(edit self, label: Str, source: Str) {
   @definitions.push(Definition {
     sheet,
     word,
+    source,
     formula: formula.parse(source),
     operand: formula.parse_operand(source.trim_prefix("=")),
   })
