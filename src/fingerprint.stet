@@ -16,6 +16,14 @@ pub data Area { rows: Interval, columns: Interval }
 // A row's cells. The sheet goes by its folded name, since its number depends on the export's order.
 pub data Extent { sheet: Text, areas: List<Area> }
 
+// Any row that has just these cells has the first of them.
+pub fn Extent.first_cell(self) -> List<Area> {
+  @areas.first_items(1).map(area => Area {
+    rows: region.between(area.rows.first, area.rows.first),
+    columns: region.between(area.columns.first, area.columns.first),
+  })
+}
+
 pub type Digest = [u8; 32]
 
 // `reason` is empty, except on page 3. `digest` is of all that her mark rests on in those cells.

@@ -1,6 +1,6 @@
 import random
 import ./drawn
-import ./samples { filled, members, model_of }
+import ./samples { filled, members, model_of, row_at }
 
 type Changes = List<(Text, Text)>
 
@@ -11,8 +11,7 @@ fn fingerprints(model: Model, listing: Listing) -> List<Fingerprint> {
 // Whether the first row at this address in one export is just the same in the other.
 fn stands(listing: Listing, address: Str, before: Str, after: Str) -> Bool {
   model = model_of(before)
-  row = rows.all(model, listing).first_where(row => row.summary(model).address == address)
-  fingerprints(model_of(after), listing).has(of(model, row else panic("there's no such row")))
+  fingerprints(model_of(after), listing).has(of(model, row_at(model, listing, address)))
 }
 
 fn cost_stands(before: Changes, after: Changes) -> Bool {

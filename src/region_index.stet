@@ -22,9 +22,11 @@ fn Bundle.add(edit self, next: Region) {
 fn Bundle.overlaps(self, other: Region) -> Bool {
   claim result == any each in @regions { each.overlaps(other) }
 
-  @hull.rows.overlaps(other.rows)
-    and @hull.columns.overlaps(other.columns)
-    and @regions.any(each => each.overlaps(other))
+  @is_near(other) and @regions.any(each => each.overlaps(other))
+}
+
+fn Bundle.is_near(self, other: Region) -> Bool {
+  @hull.rows.overlaps(other.rows) and @hull.columns.overlaps(other.columns)
 }
 
 pub type RegionIndex { bundles: List<Bundle> }
@@ -68,4 +70,20 @@ pub fn RegionIndex.shares_a_cell(self, others: [Region]) -> Bool {
   claim result == any place: Place { @has(place) and covers(others, place) }
 
   others.any(other => @overlaps(other))
+}
+
+// Returns where the regions that overlap this one were, in the list that the index was made of.
+pub fn RegionIndex.find_overlaps(self, other: Region) -> List<Size> {
+  var found = List<Size>(), passed: Size = 0
+  for bundle in @bundles {
+    if bundle.is_near(other) {
+      for at, each in bundle.regions {
+        if each.overlaps(other) { found.push(passed + at) }
+      }
+    }
+
+    passed += bundle.regions.size
+  }
+
+  found
 }

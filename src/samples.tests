@@ -1,5 +1,8 @@
 // The workbook that the tests of a review start from, and corrected exports of it.
+import ./fingerprint
+import ./marks { Mark, Verdict }
 import ./model { Model }
+import ./rows { Listing, Row }
 import ./workbook
 
 // Salaries in A2:A31, with a pension and a cost beside each. Each change gives an address or a
@@ -30,6 +33,17 @@ pub fn filled(column: Char, first: Int, last: Int, contents: Str) -> List<(Text,
 
 pub fn model_of(export_text: Str) -> Model {
   Model(workbook.parse(export_text) catch _ { panic("a sample is a valid export") })
+}
+
+// Returns the first row of a page that has this address.
+pub fn row_at(model: Model, listing: Listing, address: Str) -> Row {
+  rows.all(model, listing).first_where(row => row.summary(model).address == address)
+    else panic("there's no row at {address}")
+}
+
+pub fn mark_of(model: Model, listing: Listing, address: Str, verdict: Verdict, note: Str) -> Mark {
+  row = row_at(model, listing, address)
+  Mark { seen: fingerprint.of(model, row), summary: row.summary(model), verdict, note }
 }
 
 // Writes a report from lines that have " | " for each tab. A blank note has no space before it.

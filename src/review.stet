@@ -1,0 +1,65 @@
+// What her marks say about the rows of the export that's open.
+import ./fingerprint { Fingerprint }
+import ./marks { Mark }
+import ./model { Model }
+import ./row_index { RowIndex }
+import ./rows { Row }
+
+pub type State = open | changed | checked | queried
+
+pub type Review {
+  standing: Map<Row, Mark> = Map(),
+  // For each row that shares a cell with marks that don't stand, the note of the latest.
+  earlier_notes: Map<Row, Text> = Map(),
+  // The marks that share no cell with any row of their page, oldest first.
+  pub readonly gone: List<Mark> = [],
+}
+
+// `marks` has the oldest first.
+pub fn Review.new(model: Model, marks: [Mark]) -> Review {
+  var review = Review {}
+  if marks.is_empty() { return review }
+
+  // A large block can have a mark from each of many exports, so its fingerprint is kept.
+  var known = Map<Row, Fingerprint>()
+  index = RowIndex(model)
+  for mark in marks {
+    Fingerprint { listing, extent, .. } = mark.seen
+    sheet = model.book.find_sheet(extent.sheet) else {
+      review.gone.push(mark)
+      continue
+    }
+
+    candidates = index.touching(listing, sheet, extent.first_cell())
+    for row in candidates {
+      if not known.has(row) { known[row] = fingerprint.of(model, row) }
+    }
+
+    if candidates.first_where(row => known[row] == mark.seen) is some(row) {
+      review.standing[row] = mark
+    } else {
+      touched = index.touching(listing, sheet, extent.areas)
+      if touched.is_empty() { review.gone.push(mark) }
+      for row in touched { review.earlier_notes[row] = mark.note }
+    }
+  }
+
+  review
+}
+
+pub fn Review.state(self, row: Row) -> State {
+  match @standing.get(row)?.verdict {
+    some(:checked) => :checked
+    some(:queried) => :queried
+    none => if @earlier_notes.has(row) { :changed } else { :open }
+  }
+}
+
+pub fn Review.note(self, row: Row) -> Str {
+  if @standing.get(row) is some(mark) { mark.note } else { @earlier_notes.get(row) else "" }
+}
+
+// Whether a row is counted on its page, and has a line in the report.
+pub fn Review.counts(self, model: Model, row: Row) -> Bool {
+  not row.is_typed_block(model) or @state(row) is not :open
+}
