@@ -1,0 +1,143 @@
+import file_details
+import sim
+import system { FakeDisk }
+import ./samples { mark_of, members, model_of }
+
+with Fs, Disk, FileInfo, FileControl = FakeDisk.new(), Holding = Held()
+
+// Marks of a block, another block and a break.
+fn three_marks() -> List<Mark> {
+  model = model_of(members([("S!B10", "7")]))
+  [
+    mark_of(model, :blocks, "S!B2:B31", :checked, "Per rules"),
+    mark_of(model, :blocks, "S!C2:C31", :checked, "long ".repeat(2000)),
+    mark_of(model, :breaks, "S!B10", :queried, "Why 7?"),
+  ]
+}
+
+// Runs another explorer, which makes these marks and quits. Returns those that it found.
+fn visit(path: Path, made: [Mark] = []) -> List<Mark> {
+  with Holding = Held() {
+    found = open(path)
+    for mark in made { add(path, :put(mark)) }
+    found
+  }
+}
+
+test "an absent file is an empty review, and reading it doesn't create it" {
+  expect read("review").is_empty() and Fs.files.is_empty()
+  expect visit("review").is_empty() and read("review").is_empty()
+}
+
+test "marks and removals are there when it's opened again" {
+  all = three_marks()
+  _ = visit("review", all)
+  expect visit("review") == all
+  _ = open("review")
+  add("review", :remove(all[1].seen))
+  expect read("review") == [all[0], all[2]]
+}
+
+test "a file that's cut, altered or added to anywhere is refused and left alone" {
+  all = three_marks()
+  _ = visit("review", [all[0], all[2]])
+  whole = Fs.files["review"]
+  var damaged: List<List<u8>> = [whole + [0], whole + whole, members().into_bytes()]
+  for at in 0..whole.size {
+    damaged.push(copy whole[..at])
+    damaged.push(concat([whole[..at], [whole[at] ^ 0x10], whole[at + 1..]]))
+  }
+
+  for contents in damaged {
+    Fs.files["review"] = contents
+    expect visit("review") fails Refusal.not_a_review
+    expect read("review") fails Refusal.not_a_review
+    expect Fs.files["review"] == contents and Fs.files.size == 1
+  }
+}
+
+test "a folder isn't a review" {
+  io.make_folders("review")
+  expect read("review") fails Refusal.not_a_review
+}
+
+test "one explorer has it at a time, by any name, before and after a mark" {
+  _ = open("review")
+  file_details.make_symlink("review", "link")
+  for mark in three_marks() {
+    expect visit("review") fails Refusal.in_use
+    expect visit("link") fails Refusal.in_use
+    add("review", :put(mark))
+  }
+
+  expect read("link") == three_marks()
+}
+
+test "a file that can't be created yet is created by the first mark that can" {
+  mark = three_marks()[0]
+  _ = open("later/review")
+  expect add("later/review", :put(mark)) fails io.Error { reason: :missing, .. }
+  io.make_folders("later")
+  add("later/review", :put(mark))
+  expect read("later/review") == [mark]
+  expect visit("later/review") fails Refusal.in_use
+}
+
+test "a file that can't be written opens, and takes marks once it can" {
+  all = three_marks()
+  _ = visit("review", [all[0]])
+  file_details.chmod("review", 0o444)
+  expect open("review") == [all[0]]
+  expect add("review", :put(all[1])) fails io.Error { reason: :denied, .. }
+  file_details.chmod("review", 0o644)
+  add("review", :put(all[1]))
+  expect read("review") == all[..2]
+}
+
+test "a file that's deleted, or replaced by a copy, loses no mark" {
+  all = three_marks()
+  _ = open("review")
+  add("review", :put(all[0]))
+  if each(true, false) { io.remove("review") } else { io.save("review", io.read("review")) }
+  add("review", :put(all[1]))
+  expect read("review") == all[..2]
+  expect visit("review") fails Refusal.in_use
+}
+
+test "another review that has taken its place is left alone" {
+  all = three_marks()
+  _ = open("review")
+  _ = visit("other", [all[0]])
+  io.rename("other", "review")
+  expect add("review", :put(all[1])) fails Refusal.replaced
+  expect visit("review") == [all[0]]
+}
+
+test "a mark that fails at any step isn't in the file, and the next one is" {
+  all = three_marks()
+  _ = open("review")
+  add("review", :put(all[0]))
+  Fs.failing_changes = [each(0..7)]
+  expect add("review", :put(all[1])) fails io.Error { .. }
+  expect read("review") == [all[0]]
+  add("review", :put(all[2]))
+  Disk.restart(each(0..3))
+  expect read("review") == [all[0], all[2]]
+}
+
+test "a power cut at any step loses no mark that was saved" {
+  all = three_marks()
+  Disk.power_loss_after = each(0..32)
+  var saved = 0
+  {
+    _ = open("review")
+    for mark in all {
+      add("review", :put(mark))
+      saved += 1
+    }
+  } catch _ {}
+
+  Disk.restart(each(0..10))
+  found = read("review")
+  expect saved <= found.size <= saved + 1 and found == all[..found.size]
+}
