@@ -1,4 +1,4 @@
-// formula-explorer FILE [--report]
+// formula-explorer FILE [--review FILE] [--report]
 //
 // Reads the text export of a workbook, and shows it on the terminal until the user quits.
 import cli
@@ -8,6 +8,8 @@ import terminal
 import extra/term_ui as ui
 import ./model { Model }
 import ./report
+import ./review { Review }
+import ./review_file
 import ./view
 import ./workbook
 
@@ -15,10 +17,11 @@ import ./workbook
 // and that cell's contents.
 data Options {
   file: cli.File,
-  report: Bool,  // print the review and exit
+  review: cli.File?,  // keep the marks of a review in this file
+  report: Bool,       // print the review and exit
 }
 
-Options is cli.Cli { file as "FILE" }
+Options is cli.Cli { file as "FILE", review as "--review FILE" }
 
 // How long the program has to finish after a signal such as SIGTERM.
 const time_to_stop = 5s
@@ -37,8 +40,14 @@ fn run_on_screen(model: Model) -> ui.Ending {
   ending
 }
 
-fn print_report(model: Model) -> u8 {
-  io.write_stdout(report.text(model)) catch e {
+fn print_report(model: Model, review_path: Path?) -> u8 {
+  marks = if review_path is some(path) {
+    review_file.read(path) catch e { return io.report(1, "formula-explorer: {e}") }
+  } else {
+    []
+  }
+
+  io.write_stdout(report.text(model, Review(model, marks))) catch e {
     return io.report(1, "formula-explorer: can't print the report: {e}")
   }
 
@@ -59,7 +68,7 @@ fn main() -> u8 {
     return io.report(1, "formula-explorer: the export has no cells")
   }
 
-  if options.report { return print_report(Model(book)) }
+  if options.report { return print_report(Model(book), options.review?.path()) }
 
   ending = run_on_screen(Model(book)) catch e {
     return io.report(1, "formula-explorer: can't use the terminal: {e}")

@@ -68,3 +68,13 @@ test "--report needs no terminal" {
   Env.arguments = ["model.txt", "--report"]
   expect main() == 0 and Stdout.out == "open\tblock\tPlan!A1\t\t=B1*2\t\n".bytes
 }
+
+test "a report of an absent review creates no file" {
+  Env.arguments = ["model.txt", "--report", "--review", "review"]
+  expect main() == 0 and Stdout.out.starts_with("open\t") and Fs.files.size == 1
+}
+
+test "a report refuses a file that isn't a review" {
+  Env.arguments = ["model.txt", "--report", "--review", "model.txt"]
+  expect main() == 1 and Log.lines.any(line => line.contains("isn't a whole review"))
+}

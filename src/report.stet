@@ -1,14 +1,20 @@
 // The review as text, with a line for each row and tabs between its fields.
 import ./model { Model }
+import ./review { Review }
 import ./rows { Listing, Summary }
 import ./wording { marked }
 
-pub fn text(model: Model) -> Text {
+pub fn text(model: Model, review: Review) -> Text {
   var report = ""
   for listing in Listing.all {
     for row in rows.all(model, listing) {
-      if not row.is_typed_block(model) { report.add(line("open", listing, row.summary(model), "")) }
+      if not review.counts(model, row) { continue }
+      report.add(line(review.state(row).name, listing, row.summary(model), review.note(row)))
     }
+  }
+
+  for mark in review.gone {
+    report.add(line("gone", mark.seen.listing, mark.summary, mark.note))
   }
 
   report

@@ -1,6 +1,9 @@
-import ./samples { members, model_of, tabbed }
+import ./samples { mark_of, members, model_of, tabbed }
 
-fn report_of(export_text: Str) -> Text { text(model_of(export_text)) }
+fn report_of(export_text: Str) -> Text {
+  model = model_of(export_text)
+  text(model, Review(model, []))
+}
 
 test "the report has the blocks of formulas, then the breaks, then what's unfollowed" {
   changes: List<(Text, Text)> = [
@@ -29,5 +32,25 @@ test "tabs, line breaks and other control characters are shown as on the screen"
   expect report_of("S!A1\tNet\n\tpay\tdue\nS!A2\t='a\tb'!A1+\n\t\"\x1b[2J\"") == tabbed([
     `open | block | S!A2 | Net pay due | ='a→b'!A1+↵"?[2J" |`,
     "open | unfollowed | S!A2 | Net pay due | the sheet a→b isn't in the export |",
+  ])
+}
+
+test "a marked typed block has a line, and gone marks come last, oldest first, as they were" {
+  first = model_of(members([("S!B10", ""), ("T!A1", "Total"), ("T!A2", "=Old!A1")]))
+  marks = [
+    mark_of(first, :unfollowed, "T!A2", :queried, "Which\tsheet?"),
+    mark_of(first, :blocks, "S!A2:A31", :checked, "From payroll"),
+    mark_of(first, :breaks, "S!B10", :queried, ""),
+    mark_of(first, :blocks, "T!A2", :checked, "ok"),
+  ]
+
+  next = model_of(members([("S!B1", "Annuity")]))
+  expect text(next, Review(next, marks)) == tabbed([
+    "checked | block | S!A2:A31 | Salary | 2000 | From payroll",
+    "open | block | S!B2:B31 | Annuity | =A2/60 |",
+    "open | block | S!C2:C31 | Cost | =B2*2 |",
+    "gone | unfollowed | T!A2 | Total | the sheet Old isn't in the export | Which→sheet?",
+    "gone | break | S!B10 | Pension | missing formula |",
+    "gone | block | T!A2 | Total | =Old!A1 | ok",
   ])
 }

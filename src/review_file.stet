@@ -24,6 +24,10 @@ pub table Refusal | message: LogLine {
   replaced        | "something else has changed the review's file"
 }
 
+pub Refusal is Shown {
+  fn text(self) -> LogLine { @message }
+}
+
 fn read_body(file: io.File) -> List<u8> {
   // The size comes first, so that a report isn't misled by a change that's added meanwhile.
   stat = file.stat()
