@@ -5,15 +5,17 @@ import ./findings { Oddity }
 import ./model { Block, Model }
 import ./reads { cell_refers_to }
 import ./region { Region }
+import ./review { Review, Tally }
+import ./rows { Listing, Row }
 
 // `sheet` is none for all sheets. Each word of `heading` has to be in one of a block's headings.
 pub data Filter { sheet: Size? = none, heading: Text = "", shows_numbers: Bool = false }
 
-pub table Page | title: Str   | key: Char {
-  blocks       | "Blocks"     | '1'
-  breaks       | "Breaks"     | '2'
-  unfollowed   | "Unfollowed" | '3'
-  cells        | "Cells"      | '4'
+pub table Page | title: Str   | key: Char | listing: Listing? {
+  blocks       | "Blocks"     | '1'       | :blocks
+  breaks       | "Breaks"     | '2'       | :breaks
+  unfollowed   | "Unfollowed" | '3'       | :unfollowed
+  cells        | "Cells"      | '4'       | none
 }
 
 // All that decides what's on the screen.
@@ -41,11 +43,15 @@ pub table Side | title: Str | key: Char {
 pub data Links { targets: List<Target> = [], selected: Size = 0 }
 
 pub type App {
+  // Without a review, every row is open. It's frozen since the state is copied for each key.
+  pub readonly has_review: Bool,
+  pub readonly review: Frozen<Review>,
   pub readonly here: Location = Location {},
   // Where she stepped from, with the latest last.
   trail: List<Location> = [],
   // The rest follows from `here`, and is kept so that drawing is quick.
   pub readonly rows: List<Size> = [],
+  pub readonly tally: Tally? = none,
   reads: Links = Links {},
   feeds: Links = Links {},
 }
@@ -111,10 +117,10 @@ pub proof fn a_selected_cell_lists_its_reader(model: Model, app: App, reader: Si
   claim app.feeds.has_cell(model.book.cells[reader].place)
 }
 
-pub fn App.new(model: Model) -> App {
+pub fn App.new(model: Model, take review: Review? = none) -> App {
   claim result.is_in_step(model)
 
-  var app = App {}
+  var app = App { has_review: review is not none, review: Frozen.of(review else Review(model, [])) }
   app.go(model, Location {})
   app
 }
@@ -122,7 +128,13 @@ pub fn App.new(model: Model) -> App {
 fn App.go(edit self, model: Model, take location: Location) {
   claim @is_in_step(model)
 
-  @rows = rows_at(model, location)
+  @rows = rows_at(model, @review, location)
+  @tally = if @has_review {
+    location.page.listing.map(listing => @review.tally(model, listing))
+  } else {
+    none
+  }
+
   @here = location
   @find_links(model)
 }
@@ -171,14 +183,14 @@ fn block_targets(blocks: [Size], own: Size) -> List<Target> {
 }
 
 // Returns the indexes of what's listed, in the model's blocks, oddities or unfollowed references.
-fn rows_at(model: Model, location: Location) -> List<Size> {
+fn rows_at(model: Model, review: Review, location: Location) -> List<Size> {
   claim are_rows_of(model, location.page, location.filter, result)
 
   filter = location.filter
   words = filter.words()
   match location.page {
     :blocks => numbers(model.blocks.size)
-      .filter(block => block == location.visitor or filter.lists(model, block, words))
+      .filter(block => block == location.visitor or filter.lists(model, review, block, words))
     :breaks => numbers(model.oddities.size)
       .filter(at => filter.passes_break(model, model.oddities[at], words))
     :unfollowed => numbers(model.unfollowed.size)
@@ -215,9 +227,9 @@ fn Filter.passes_break(self, model: Model, oddity: Oddity, words: [Text]) -> Boo
     or (@allows(oddity.cells.sheet) and has_words(model.own_search_text(oddity), words))
 }
 
-fn Filter.lists(self, model: Model, block: Size, words: [Text]) -> Bool {
-  is_wanted =
-    model.has_formulas(block) or (@shows_numbers and model.first_cell(block).content is :number)
+fn Filter.lists(self, model: Model, review: Review, block: Size, words: [Text]) -> Bool {
+  is_wanted = review.counts(model, Row { listing: :blocks, item: block })
+    or (@shows_numbers and model.first_cell(block).content is :number)
   is_wanted and @passes(model.blocks[block], words)
 }
 
@@ -225,11 +237,15 @@ fn Filter.lists(self, model: Model, block: Size, words: [Text]) -> Bool {
 pub fn App.has_visitor(self, model: Model) -> Bool {
   @here.page is :blocks
     and @here.visitor is some(block)
-    and not @here.filter.lists(model, block, @here.filter.words())
+    and not @here.filter.lists(model, @review, block, @here.filter.words())
 }
 
 // Returns what's in the selected row, or none if the list is empty.
 pub fn App.selected_item(self) -> Size? { @rows.get(@here.selected) }
+
+pub fn App.selected_row(self) -> Row? {
+  Row { listing: try @here.page.listing, item: try @selected_item() }
+}
 
 pub fn App.select(edit self, model: Model, row: Size) {
   claim if (old self).is_in_step(model) { @is_in_step(model) }
@@ -248,7 +264,7 @@ pub fn App.set_filter(edit self, model: Model, take filter: Filter) {
 
 // Selects this item if it's listed at the new location, or else the first.
 fn App.go_to_item(edit self, model: Model, take location: Location, item: Size?) {
-  selected = rows_at(model, location).find_where(row => row == item) else 0
+  selected = rows_at(model, @review, location).find_where(row => row == item) else 0
   @go(model, Location { ..location, selected })
 }
 

@@ -11,6 +11,12 @@ const warning = Style { color: :red }
 
 pub fn show(model: Model, edit app: App) {
   ui.column(height: :fixed(4), padding: (1, 0), () => describe(model, app))
+
+  // The note has a line of its own, so that a long formula can't push it out.
+  if app.has_review {
+    ui.column(height: :fixed(1), padding: (1, 0), () => ui.label(note_line(app)))
+  }
+
   ui.row(height: :percent(30), () => {
     for side in Side.all { link_panel(model, edit app, side) }
   })
@@ -20,7 +26,18 @@ pub fn show(model: Model, edit app: App) {
   }
 }
 
-pub fn describe(model: Model, app: App) {
+fn note_line(app: App) -> Text {
+  note = app.review.note(app.selected_row() else return "")
+  if note.is_empty() { "" } else { "Note: {marked(note)}" }
+}
+
+pub fn show_in_full(model: Model, app: App) {
+  note = note_line(app)
+  if not note.is_empty() { ui.text(note) }
+  describe(model, app)
+}
+
+fn describe(model: Model, app: App) {
   match app.subject(model) {
     :nothing => {}
     :block(block) => describe_block(model, block)

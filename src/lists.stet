@@ -4,6 +4,8 @@ import extra/tui { Style }
 import ./app { App }
 import ./findings { Oddity, Unfollowed }
 import ./model { Model }
+import ./review { State }
+import ./rows { Row }
 import ./wording { marked }
 
 pub fn title(model: Model, app: App) -> Text {
@@ -20,9 +22,13 @@ pub fn title(model: Model, app: App) -> Text {
   if not filter.heading.is_blank() { text.add(" under \"{filter.heading}\"") }
   if filter.shows_numbers and app.here.page is :blocks { text.add(", including typed numbers") }
   if has_visitor { text.add(", and one that you stepped to") }
-  text
+
+  // The tally comes first, so that a long filter can't push it off the screen.
+  tally = app.tally else return text
+  "{tally.checked.with_commas()} of {tally.counted.with_commas()} checked · {text}"
 }
 
+const state_column = ui.TableColumn { title: "State", width: :fixed(7) }
 const heading_column = ui.TableColumn { title: "Heading", width: :at_most(20) }
 
 const block_columns = [
@@ -40,6 +46,15 @@ const break_columns = [
   ui.TableColumn { title: "Contents" },
 ]
 
+// At 80 columns, these leave room for the state and the whole address.
+const narrow_break_columns = [
+  break_columns[0],
+  break_columns[1],
+  ui.TableColumn { title: "Where", width: :at_most(18) },
+  ui.TableColumn { title: "Heading" },
+  break_columns[4],
+]
+
 const unfollowed_columns = [
   ui.TableColumn { title: "Block", width: :at_most(wording.address_width) },
   heading_column,
@@ -47,25 +62,37 @@ const unfollowed_columns = [
 ]
 
 pub fn show(name: Str, model: Model, edit app: App) {
-  page = app.here.page
-  columns: [ui.TableColumn] = match page {
-    :blocks | :cells => block_columns
-    :breaks => break_columns
-    :unfollowed => unfollowed_columns
-  }
+  listing = app.here.page.listing else panic("the page of cells has no list")
+  var columns: List<ui.TableColumn> = if app.has_review { [state_column] } else { [] }
+  first = columns.size
+  columns.extend(match listing {
+    :blocks => block_columns[..]
+    :breaks => if app.has_review { narrow_break_columns[..] } else { break_columns[..] }
+    :unfollowed => unfollowed_columns[..]
+  })
 
   // Each page is a component, so that it has its own column widths.
-  ui.component(page.name, () => {
+  ui.component(listing.name, () => {
     row = ui.table_list(name, columns, app.rows.size, app.here.selected, (at, column) => {
       item = app.rows[at]
-      match page {
-        :blocks | :cells => block_cell(model, item, column)
-        :breaks => break_cell(model, model.oddities[item], column)
-        :unfollowed => unfollowed_cell(model, model.unfollowed[item], column)
+      if column < first { return state_cell(app.review.state(Row { listing, item })) }
+      match listing {
+        :blocks => block_cell(model, item, column - first)
+        :breaks => break_cell(model, model.oddities[item], column - first)
+        :unfollowed => unfollowed_cell(model, model.unfollowed[item], column - first)
       }
     })
 
     app.select(model, row)
+  })
+}
+
+fn state_cell(state: State) {
+  ui.label(state.name, style: match state {
+    :open => Style {}
+    :changed => Style { color: :red }
+    :checked => Style { color: :green }
+    :queried => Style { color: :yellow }
   })
 }
 

@@ -27,8 +27,8 @@ Options is cli.Cli { file as "FILE", review as "--review FILE" }
 const time_to_stop = 5s
 
 // Takes over the terminal, runs the view until it ends, and then puts the terminal back.
-fn run_on_screen(model: Model) -> ui.Ending {
-  var state = view.Screen(model)
+fn run_on_screen(model: Model, take review: Review?) -> ui.Ending {
+  var state = view.Screen(model, review)
   (ending, received) = terminal.full_screen(time_to_stop, screen => with ScreenIo = screen.io() {
     ui.run(edit state, (edit draft, edit provider) => with ui.View = edit provider {
       view.show(model, edit draft)
@@ -38,6 +38,23 @@ fn run_on_screen(model: Model) -> ui.Ending {
   // If a signal stopped the program, it exits by that signal once main has returned.
   if received is some(signal) { Signals.exit_with_signal(signal) }
   ending
+}
+
+fn explore(model: Model, review_path: Path?) -> u8 {
+  var review: Review? = none
+  if review_path is some(path) {
+    review =
+      Review(model, review_file.open(path) catch e { return io.report(1, "formula-explorer: {e}") })
+  }
+
+  ending = run_on_screen(model, review) catch e {
+    return io.report(1, "formula-explorer: can't use the terminal: {e}")
+  }
+
+  match ending {
+    :quit => 0
+    :interrupted => 130  // as a shell reports Ctrl-C
+  }
 }
 
 fn print_report(model: Model, review_path: Path?) -> u8 {
@@ -68,14 +85,7 @@ fn main() -> u8 {
     return io.report(1, "formula-explorer: the export has no cells")
   }
 
-  if options.report { return print_report(Model(book), options.review?.path()) }
-
-  ending = run_on_screen(Model(book)) catch e {
-    return io.report(1, "formula-explorer: can't use the terminal: {e}")
-  }
-
-  match ending {
-    :quit => 0
-    :interrupted => 130  // as a shell reports Ctrl-C
-  }
+  review_path = options.review?.path()
+  if options.report { return print_report(Model(book), review_path) }
+  with review_file.Holding = review_file.Held() { explore(Model(book), review_path) }
 }

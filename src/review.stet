@@ -3,7 +3,7 @@ import ./fingerprint { Fingerprint }
 import ./marks { Mark }
 import ./model { Model }
 import ./row_index { RowIndex }
-import ./rows { Row }
+import ./rows { Listing, Row }
 
 pub type State = open | changed | checked | queried
 
@@ -62,4 +62,11 @@ pub fn Review.note(self, row: Row) -> Str {
 // Whether a row is counted on its page, and has a line in the report.
 pub fn Review.counts(self, model: Model, row: Row) -> Bool {
   not row.is_typed_block(model) or @state(row) is not :open
+}
+
+pub data Tally { checked: Size, counted: Size }
+
+pub fn Review.tally(self, model: Model, listing: Listing) -> Tally {
+  counted = rows.all(model, listing).filter(row => @counts(model, row))
+  Tally { checked: counted.count(row => @state(row) is :checked), counted: counted.size }
 }

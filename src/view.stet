@@ -7,6 +7,7 @@ import ./details
 import ./grid
 import ./lists
 import ./model { Model }
+import ./review { Review }
 
 // The question or the dialog that's open, if any.
 type Prompt =
@@ -19,10 +20,10 @@ type Prompt =
 
 pub type Screen { app: App, prompt: Prompt = :closed }
 
-pub fn Screen.new(model: Model) -> Screen {
+pub fn Screen.new(model: Model, take review: Review? = none) -> Screen {
   require not model.book.sheets.is_empty()
 
-  Screen { app: App(model) }
+  Screen { app: App(model, review) }
 }
 
 // This runs several times for each key, so the state changes only in handlers and selections.
@@ -43,7 +44,7 @@ pub fn show(model: Model, edit screen: Screen) {
     :sheet(selected) => sheet_dialog(model, edit screen, selected)
     :address(typed, is_wrong) => address_prompt(model, edit screen, typed, is_wrong)
     :whole_formula =>
-      reading_dialog("In full", edit screen.prompt, () => details.describe(model, screen.app))
+      reading_dialog("In full", edit screen.prompt, () => details.show_in_full(model, screen.app))
     :help => reading_dialog("Keys", edit screen.prompt, () => ui.text(help_text))
   })
 }
@@ -195,7 +196,7 @@ const help_text = """
   t          List the blocks of typed numbers too
   g          Go to a cell by its address
   [ ]        The previous or the next sheet, on the page of cells
-  v          View a long formula in full
+  v          View a long formula or note in full
   q          Quit
   """
 
