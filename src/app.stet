@@ -9,7 +9,12 @@ import ./review { Review, Tally }
 import ./rows { Listing, Row }
 
 // `sheet` is none for all sheets. Each word of `heading` has to be in one of a block's headings.
-pub data Filter { sheet: Size? = none, heading: Text = "", shows_numbers: Bool = false }
+pub data Filter {
+  sheet: Size? = none,
+  heading: Text = "",
+  shows_numbers: Bool = false,
+  hides_checked: Bool = false,
+}
 
 pub table Page | title: Str   | key: Char | listing: Listing? {
   blocks       | "Blocks"     | '1'       | :blocks
@@ -88,18 +93,31 @@ spec fn is_typed_block(model: Model, block: Int) -> Bool {
   model.book.cells[model.blocks[block].first].content is not :formula(_)
 }
 
-// Whether each row is one of the page's items, and only a filter hides any but the typed blocks.
-spec fn are_rows_of(model: Model, page: Page, filter: Filter, rows: [Size]) -> Bool {
+// Whether a row may be left out though no sheet or heading is chosen.
+spec fn may_be_hidden(model: Model, review: Review, filter: Filter, row: Row) -> Bool {
+  (row.listing is :blocks and is_typed_block(model, row.item) and review.state(row) is :open)
+    or (filter.hides_checked and review.state(row) is :checked)
+}
+
+// Whether each row is one of the page's items, and only a filter hides any but the open typed
+// blocks.
+spec fn are_rows_of(
+  model: Model,
+  review: Review,
+  page: Page,
+  filter: Filter,
+  rows: [Size],
+) -> Bool {
   (every item in rows { item < item_count(model, page) })
-    and if filter.sheet is none and filter.heading.is_empty() {
+    and if filter.sheet is none and filter.heading.is_empty() and page.listing is some(listing) {
       every item in 0..item_count(model, page) {
-        rows.has(item) or (page is :blocks and is_typed_block(model, item))
+        rows.has(item) or may_be_hidden(model, review, filter, Row { listing, item })
       }
     }
 }
 
 spec fn App.has_its_rows(self, model: Model) -> Bool {
-  are_rows_of(model, @here.page, @here.filter, @rows)
+  are_rows_of(model, @review, @here.page, @here.filter, @rows)
 }
 
 // Whether the rows and the links are those of where she is now. Each of her actions has to keep
@@ -184,17 +202,21 @@ fn block_targets(blocks: [Size], own: Size) -> List<Target> {
 
 // Returns the indexes of what's listed, in the model's blocks, oddities or unfollowed references.
 fn rows_at(model: Model, review: Review, location: Location) -> List<Size> {
-  claim are_rows_of(model, location.page, location.filter, result)
+  claim are_rows_of(model, review, location.page, location.filter, result)
 
   filter = location.filter
   words = filter.words()
   match location.page {
     :blocks => numbers(model.blocks.size)
       .filter(block => block == location.visitor or filter.lists(model, review, block, words))
-    :breaks => numbers(model.oddities.size)
-      .filter(at => filter.passes_break(model, model.oddities[at], words))
-    :unfollowed => numbers(model.unfollowed.size)
-      .filter(at => filter.passes(model.blocks[model.unfollowed[at].block], words))
+    :breaks => numbers(model.oddities.size).filter(
+      at => filter.passes_break(model, model.oddities[at], words)
+        and not filter.hides(review, Row { listing: :breaks, item: at })
+    )
+    :unfollowed => numbers(model.unfollowed.size).filter(
+      at => filter.passes(model.blocks[model.unfollowed[at].block], words)
+        and not filter.hides(review, Row { listing: :unfollowed, item: at })
+    )
     :cells => []
   }
 }
@@ -227,10 +249,15 @@ fn Filter.passes_break(self, model: Model, oddity: Oddity, words: [Text]) -> Boo
     or (@allows(oddity.cells.sheet) and has_words(model.own_search_text(oddity), words))
 }
 
+fn Filter.hides(self, review: Review, row: Row) -> Bool {
+  @hides_checked and review.state(row) is :checked
+}
+
 fn Filter.lists(self, model: Model, review: Review, block: Size, words: [Text]) -> Bool {
-  is_wanted = review.counts(model, Row { listing: :blocks, item: block })
-    or (@shows_numbers and model.first_cell(block).content is :number)
-  is_wanted and @passes(model.blocks[block], words)
+  row = Row { listing: :blocks, item: block }
+  is_wanted =
+    review.counts(model, row) or (@shows_numbers and model.first_cell(block).content is :number)
+  is_wanted and @passes(model.blocks[block], words) and not @hides(review, row)
 }
 
 // Whether a block is listed only because she stepped to it.

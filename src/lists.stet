@@ -21,6 +21,7 @@ pub fn title(model: Model, app: App) -> Text {
   if filter.sheet is some(sheet) { text.add(" on {model.book.sheets[sheet]}") }
   if not filter.heading.is_blank() { text.add(" under \"{filter.heading}\"") }
   if filter.shows_numbers and app.here.page is :blocks { text.add(", including typed numbers") }
+  if filter.hides_checked { text.add(", hiding the checked") }
   if has_visitor { text.add(", and one that you stepped to") }
 
   // The tally comes first, so that a long filter can't push it off the screen.

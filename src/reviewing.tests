@@ -83,3 +83,31 @@ test "the state and the whole address fit, whatever the sheet is called" {
   row = selection(export_text, [], keys)
   expect row.starts_with("open ") and row.contains("!{cells} ")
 }
+
+const escape = "\x1b"
+
+test "o hides the checked rows, which are still counted, and can still be stepped to" {
+  screen = shown(typed_over(), first_marks(), "o")
+  expect screen.contains("1 of 2 checked · 1 block, hiding the checked")
+  expect screen.contains("open S!C2:C31") and not screen.contains("checked S!B2:B31")
+  expect selection(typed_over(), first_marks(), "or\r").starts_with("checked S!B2:B31")
+  expect shown(typed_over(), first_marks(), "oo").contains("checked S!B2:B31")
+}
+
+test "o combines with the other filters, and Esc clears them all" {
+  expect shown(typed_over(), first_marks(), "o/pension\r").contains("1 of 2 checked · 0 blocks")
+  expect selection(typed_over(), first_marks(), "o/pension\r2").starts_with("queried S!B10")
+  expect shown(typed_over(), first_marks(), "o/pension\r{escape}").contains("checked · 2 blocks ─")
+}
+
+test "o hides checked breaks and references too" {
+  export_text = typed_over() + "S!E1\t=INDIRECT(1)"
+  model = model_of(export_text)
+  made = [
+    mark_of(model, :breaks, "S!B10", :checked, ""),
+    mark_of(model, :unfollowed, "S!E1", :checked, ""),
+  ]
+  page = each("2", "3")
+  expect shown(export_text, made, page).contains("1 of 1 checked · 1 ")
+  expect shown(export_text, made, "{page}o").contains("1 of 1 checked · 0 ")
+}

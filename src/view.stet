@@ -18,7 +18,8 @@ type Prompt =
   | whole_formula
   | help
 
-pub type Screen { app: App, prompt: Prompt = :closed }
+// `notice` is shown in place of the keys, until the next one is pressed.
+pub type Screen { app: App, prompt: Prompt = :closed, notice: Text = "" }
 
 pub fn Screen.new(model: Model, take review: Review? = none) -> Screen {
   require not model.book.sheets.is_empty()
@@ -28,8 +29,13 @@ pub fn Screen.new(model: Model, take review: Review? = none) -> Screen {
 
 // This runs several times for each key, so the state changes only in handlers and selections.
 pub fn show(model: Model, edit screen: Screen) {
-  // A prompt holds the focus for as long as it's open, so Tab has nowhere to go.
-  ui.intercept_keys(event => screen.prompt is not :closed and event is :key(:tab, _))
+  ui.intercept_keys(event => {
+    screen.notice = ""
+
+    // A prompt holds the focus for as long as it's open, so Tab has nowhere to go.
+    screen.prompt is not :closed and event is :key(:tab, _)
+  })
+
   page_tabs(model, screen.app)
   if screen.app.here.page is :cells {
     cells_page(model, edit screen.app)
@@ -104,12 +110,35 @@ fn shortcuts(model: Model, edit screen: Screen) {
     ui.focus("list")
   }
 
-  if screen.app.here.page is not :cells { filter_shortcuts(model, edit screen) }
+  if screen.app.here.page is not :cells {
+    review_shortcuts(model, edit screen)
+    filter_shortcuts(model, edit screen)
+  }
+
   if ui.is_pressed(:char('g')) { screen.prompt = :address("", false) }
   if ui.is_pressed(:char('v')) { screen.prompt = :whole_formula }
   if ui.is_pressed(:char('?'), help: "keys") { screen.prompt = :help }
   if ui.is_pressed(:char('q'), help: "quit") { ui.quit() }
-  ui.key_help()
+  if screen.notice.is_empty() {
+    ui.key_help()
+  } else {
+    ui.label(screen.notice, style: ui.theme().error)
+  }
+}
+
+fn review_shortcuts(model: Model, edit screen: Screen) {
+  if not screen.app.has_review {
+    if ui.is_pressed(:char('o')) {
+      screen.notice = "For that, --review FILE is needed on the command line."
+    }
+
+    return
+  }
+
+  if ui.is_pressed(:char('o')) {
+    filter = screen.app.here.filter
+    screen.app.set_filter(model, Filter { ..filter, hides_checked: not filter.hides_checked })
+  }
 }
 
 fn filter_shortcuts(model: Model, edit screen: Screen) {
@@ -194,6 +223,7 @@ const help_text = """
   Backspace  Step back
   / s        Filter by heading, or by sheet. Esc clears the filters
   t          List the blocks of typed numbers too
+  o          Hide or show the checked rows
   g          Go to a cell by its address
   [ ]        The previous or the next sheet, on the page of cells
   v          View a long formula or note in full

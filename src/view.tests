@@ -512,3 +512,9 @@ test "the filter finds missing cells by the headings that numbers typed there wo
     expect counts[1] == min(counts[0], 1)
   }
 }
+
+test "without a review, its keys only say that --review is needed, until the next key" {
+  key = "o"
+  expect shown(key).lines().last() == "For that, --review FILE is needed on the command line."
+  expect shown("{key}{down}") == shown(down)
+}
