@@ -2,6 +2,7 @@
 import text_search
 import ./address { Place, Position }
 import ./findings { Oddity }
+import ./marks { Verdict }
 import ./model { Block, Model }
 import ./reads { cell_refers_to }
 import ./region { Region }
@@ -52,8 +53,9 @@ pub type App {
   pub readonly has_review: Bool,
   pub readonly review: Frozen<Review>,
   pub readonly here: Location = Location {},
-  // Where she stepped from, with the latest last.
-  trail: List<Location> = [],
+  // Where she stepped from, with the latest last, and the item that was selected there. A mark may
+  // since have moved it in the list.
+  trail: List<(Location, Size?)> = [],
   // The rest follows from `here`, and is kept so that drawing is quick.
   pub readonly rows: List<Size> = [],
   pub readonly tally: Tally? = none,
@@ -295,6 +297,28 @@ fn App.go_to_item(edit self, model: Model, take location: Location, item: Size?)
   @go(model, Location { ..location, selected })
 }
 
+// Selects the first row from this item on, or else the last.
+fn App.go_near_item(edit self, model: Model, take location: Location, item: Int) {
+  listed = rows_at(model, @review, location)
+  selected = listed.find_where(row => row >= item) else max(listed.size - 1, 0)
+  @go(model, Location { ..location, selected })
+}
+
+// If the mark can't be saved, this fails and nothing changes. So does `unmark`.
+pub fn App.mark(edit self, model: Model, row: Row, verdict: Verdict, note: Str) {
+  claim if (old self).is_in_step(model) { @is_in_step(model) }
+
+  @review = Frozen.of(@review.with_mark(model, row, verdict, note))
+  @go_near_item(model, @here, row.item + 1)
+}
+
+pub fn App.unmark(edit self, model: Model, row: Row) {
+  claim if (old self).is_in_step(model) { @is_in_step(model) }
+
+  @review = Frozen.of(@review.without_mark(row))
+  @go_near_item(model, @here, row.item)
+}
+
 pub fn App.links(self, side: Side) -> read Links {
   if side is :reads { @reads } else { @feeds }
 }
@@ -310,7 +334,7 @@ pub fn App.select_link(edit self, side: Side, row: Size) {
 pub fn App.step_to(edit self, model: Model, target: Target) {
   claim @is_in_step(model)
 
-  @trail.push(@here)
+  @trail.push((@here, @selected_item()))
   match target {
     :block(block) => @go_to_item(model, Location { ..@here, page: :blocks, visitor: block }, block)
     :cells(cells) => @go(model, Location { ..@here, page: :cells, cursor: cells.corner() })
@@ -320,7 +344,7 @@ pub fn App.step_to(edit self, model: Model, target: Target) {
 pub fn App.step_back(edit self, model: Model) {
   claim if (old self).is_in_step(model) { @is_in_step(model) }
 
-  if @trail.pop() is some(location) { @go(model, location) }
+  if @trail.pop() is some((location, item)) { @go_near_item(model, location, item else 0) }
 }
 
 // Turns to another page, at the same cell if that page has it.
@@ -329,7 +353,7 @@ pub fn App.open(edit self, model: Model, page: Page) {
 
   if page == @here.page { return }
   place = @place(model)
-  @trail.push(@here)
+  @trail.push((@here, @selected_item()))
   block = if @subject(model) is :nothing { none } else { model.block_at(place) }
   item = match page {
     :blocks => block

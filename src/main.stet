@@ -6,6 +6,7 @@ import io
 import screen_io { ScreenIo }
 import terminal
 import extra/term_ui as ui
+import ./marks { Journal }
 import ./model { Model }
 import ./report
 import ./review { Review }
@@ -27,11 +28,11 @@ Options is cli.Cli { file as "FILE", review as "--review FILE" }
 const time_to_stop = 5s
 
 // Takes over the terminal, runs the view until it ends, and then puts the terminal back.
-fn run_on_screen(model: Model, take review: Review?) -> ui.Ending {
+fn run_on_screen(model: Model, take review: Review?, review_path: Path?) -> ui.Ending {
   var state = view.Screen(model, review)
   (ending, received) = terminal.full_screen(time_to_stop, screen => with ScreenIo = screen.io() {
     ui.run(edit state, (edit draft, edit provider) => with ui.View = edit provider {
-      view.show(model, edit draft)
+      with Journal = review_file.Writer { path: review_path } { view.show(model, edit draft) }
     })
   })
 
@@ -47,7 +48,7 @@ fn explore(model: Model, review_path: Path?) -> u8 {
       Review(model, review_file.open(path) catch e { return io.report(1, "formula-explorer: {e}") })
   }
 
-  ending = run_on_screen(model, review) catch e {
+  ending = run_on_screen(model, review, review_path) catch e {
     return io.report(1, "formula-explorer: can't use the terminal: {e}")
   }
 

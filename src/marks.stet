@@ -3,7 +3,10 @@ import bytes { Bytes }
 import ./fingerprint { Fingerprint }
 import ./rows { Summary }
 
-pub type Verdict = checked | queried
+pub table Verdict | verb: Str | key: Char {
+  checked         | "check"   | 'c'
+  queried         | "query"   | 'x'
+}
 
 // `seen` and `summary` are of the row as it was when she marked it.
 pub data Mark { seen: Fingerprint, summary: Summary, verdict: Verdict, note: Text }
@@ -11,6 +14,11 @@ pub data Mark { seen: Fingerprint, summary: Summary, verdict: Verdict, note: Tex
 // A mark takes the place of any earlier one with the same fingerprint.
 pub type Change = put(Mark) | remove(Fingerprint)
 pub Change is Bytes { is_saved = true }
+
+// Where her changes are saved.
+pub port Journal {
+  add(change: Change) keeps within forever -> saved | failed(reason: Text)
+}
 
 fn Change.seen(self) -> read Fingerprint {
   match self {

@@ -1,6 +1,6 @@
 // What her marks say about the rows of the export that's open.
 import ./fingerprint { Fingerprint }
-import ./marks { Mark }
+import ./marks { Change, Journal, Mark, Verdict }
 import ./model { Model }
 import ./row_index { RowIndex }
 import ./rows { Listing, Row }
@@ -62,6 +62,32 @@ pub fn Review.note(self, row: Row) -> Str {
 // Whether a row is counted on its page, and has a line in the report.
 pub fn Review.counts(self, model: Model, row: Row) -> Bool {
   not row.is_typed_block(model) or @state(row) is not :open
+}
+
+pub data NotSaved { reason: Text }
+
+fn save(change: Change) {
+  match Journal.add(change) {
+    :saved => {}
+    :failed(reason) => fail NotSaved { reason }
+    :timed_out | :canceled | :malformed => fail NotSaved { reason: "it was interrupted" }
+  }
+}
+
+// Saves a mark, and returns the review that has it.
+pub fn Review.with_mark(self, model: Model, row: Row, verdict: Verdict, note: Str) -> Review {
+  mark = Mark { seen: fingerprint.of(model, row), summary: row.summary(model), verdict, note }
+  save(:put(mark))
+  var next = copy self
+  next.standing[row] = mark
+  next
+}
+
+// Saves the removal of a row's standing mark, if it has one, and returns the review without it.
+pub fn Review.without_mark(self, row: Row) -> Review {
+  var next = copy self
+  if next.standing.swap_remove(row) is some(mark) { save(:remove(mark.seen)) }
+  next
 }
 
 pub data Tally { checked: Size, counted: Size }

@@ -6,7 +6,7 @@
 import bytes
 import crc
 import io
-import ./marks { Change, Mark }
+import ./marks { Change, Journal, Mark }
 
 const signature = "Formula Explorer review, format 1\n"
 const header_size = signature.size + 8 + 4 + 1
@@ -123,8 +123,25 @@ fn create_if_absent(path: Path, body: [u8]) {
   })
 }
 
+// `path` is none without a review.
+pub data Writer { path: Path? }
+
+pub Writer is Journal {
+  fn add(self, change: Change) -> Journal.add {
+    path = @path else return :failed("there's no review")
+    add(path, change) catch e {
+      return :failed(match e {
+        io.Error(error) => "{error.reason}"
+        Refusal(refusal) => "{refusal}"
+      })
+    }
+
+    :saved
+  }
+}
+
 // The change is on the disk when this returns. If it's stopped midway, the file is still whole.
-pub fn add(path: Path, change: Change) {
+fn add(path: Path, change: Change) {
   body = Holding.body()
   file = open_to_add(path, body)
   record = bytes.encode(change)

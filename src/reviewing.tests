@@ -1,10 +1,12 @@
 // What the screen shows of a review, at 80 columns by 24 rows.
 import extra/term_ui as ui
 import extra/tui
-import ./marks { Mark }
+import ./marks { Journal, Mark }
 import ./review { Review }
-import ./samples { filled, mark_of, members, model_of }
+import ./samples { FakeJournal, filled, mark_of, members, model_of }
 import ./view { Screen }
+
+with Journal = FakeJournal {}
 
 const down = "\x1b[B"
 
@@ -110,4 +112,92 @@ test "o hides checked breaks and references too" {
   page = each("2", "3")
   expect shown(export_text, made, page).contains("1 of 1 checked · 1 ")
   expect shown(export_text, made, "{page}o").contains("1 of 1 checked · 0 ")
+}
+
+test "c and x mark a row with a note, and select the next, if any" {
+  expect shown(typed_over(), [], "cPer").ends_with("Note to check S!B2:B31: Per")
+  expect selection(typed_over(), [], "cPer rules\r").starts_with("open S!C2:C31")
+  screen = shown(typed_over(), [], "cPer rules\r")
+  expect screen.contains("checked S!B2:B31") and screen.contains("1 of 2 checked")
+  expect screen.ends_with("c check x query / heading ? keys q quit")
+  expect selection(typed_over(), [], "cPer rules\r2").starts_with("open S!B10")
+
+  Journal.changes.clear()
+  expect selection(typed_over(), [], "cPer rules\r2xWhy 7?\r").starts_with("queried S!B10")
+  expect marks.replay(Journal.changes) == first_marks()
+}
+
+const up = "\x1b[A"
+
+test "each part of a split block is marked by itself, and u brings back the earlier mark" {
+  made = [mark_of(model_of(members()), :blocks, "S!B2:B31", :checked, "ok")]
+  split = members(filled('B', 17, 31, "=A#/80"))
+  for (keys, state) in [
+    ("", "changed"),
+    ("c\r{up}", "checked"),
+    ("c\r{up}u", "changed"),
+    ("c\r{up}uu", "changed"),
+  ] {
+    screen = shown(split, made, keys)
+    expect screen.contains("{state} S!B2:B16") and screen.contains("changed S!B17:B31")
+    expect screen.contains("Note: ok")
+  }
+
+  expect shown(split, made, "c").ends_with("S!B2:B16: ok")
+  expect shown(split, made, "{down}{down}").contains("Note: ok")
+  Journal.changes.clear()
+  _ = shown(split, made, "uc\r{up}uu")
+  expect Journal.changes.size == 2 and marks.replay(Journal.changes).is_empty()
+}
+
+test "a mark is for one row of one page, and one Esc cancels it" {
+  export_text = members([("S!E1", `=INDIRECT("A2")+Other!A1`)])
+  screen = shown(export_text, [], each("3c\r", "3c\rxq1/\t{escape}"))
+  expect screen.contains("1 of 2 checked · 2 unfollowed") and screen.ends_with("q quit")
+  expect screen.contains("checked S!E1 Cost the sheet")
+    and screen.contains("open S!E1 Cost INDIRECT")
+  expect Journal.changes.size == 1
+  expect selection(export_text, [], "3c\r1").starts_with("open S!E1")
+}
+
+test "the keys do nothing where there's no row" {
+  (before, key) = (each("o/pension\r", "3", "4"), each("c", "x", "u"))
+  expect shown(typed_over(), first_marks(), before + key)
+    == shown(typed_over(), first_marks(), before)
+  expect Journal.changes.is_empty()
+}
+
+test "if saving fails, the screen says so and the row stays as it was" {
+  Journal.add.answer_next(each(:failed("the disk is full"), :canceled))
+  after = shown(typed_over(), first_marks(), each("xNo\r", "u")).lines().map(line => Text(line))
+  before = shown(typed_over(), first_marks(), "").lines().map(line => Text(line))
+  expect after[..23] == before[..23] and after[23].starts_with("Not saved: ")
+}
+
+const backspace = "\x7f"
+
+fn four_blocks() -> Text { "S!A1\t=1\nS!A2\t=A1*2\nS!A3\t=A2*3\nS!A4\t=A1*4\nS!A9\t5" }
+
+test "the selection follows her when rows leave the list" {
+  expect selection(four_blocks(), [], "o{down}c\r").starts_with("open S!A3")
+  expect selection(four_blocks(), [], "o{down.repeat(3)}c\r").starts_with("open S!A3")
+  expect shown(four_blocks(), [], "o{"c\r".repeat(4)}").contains("4 of 4 checked · 0 blocks")
+  expect selection(four_blocks(), [], "t{down.repeat(4)}c\rtu").starts_with("open S!A4")
+
+  // She steps from A3 to A2 and checks that, so A3 has moved up by the time she's back.
+  expect selection(four_blocks(), [], "o{down}{down}r\rc\r{backspace}").starts_with("open S!A3")
+}
+
+test "a click on another row doesn't move the mark" {
+  click = "\x1b[<0;20;6M\x1b[<0;20;6m"
+  expect shown(four_blocks(), [], "ca{click}").contains("S!A3 1 formula")
+  screen = shown(four_blocks(), [], "ca{click}b\r{up}")
+  expect screen.contains("checked S!A1")
+    and screen.contains("open S!A3")
+    and screen.contains("Note: ab")
+}
+
+test "? lists every key" {
+  screen = shown(members(), [], "?")
+  expect screen.contains("u Remove its mark") and screen.contains("q Quit")
 }

@@ -1,6 +1,6 @@
 // The workbook that the tests of a review start from, and corrected exports of it.
 import ./fingerprint
-import ./marks { Mark, Verdict }
+import ./marks { Change, Journal, Mark, Verdict }
 import ./model { Model }
 import ./rows { Listing, Row }
 import ./workbook
@@ -49,4 +49,14 @@ pub fn mark_of(model: Model, listing: Listing, address: Str, verdict: Verdict, n
 // Writes a report from lines that have " | " for each tab. A blank note has no space before it.
 pub fn tabbed(lines: [Text]) -> Text {
   lines.map(line => line.replace(" | ", "\t").replace(" |", "\t") + "\n").join("")
+}
+
+pub data FakeJournal { changes: List<Change> = [], is_full: Bool = false }
+
+pub FakeJournal is Journal {
+  fn add(edit self, change: Change) -> Journal.add {
+    if @is_full { return :failed("the disk is full") }
+    @changes.push(change)
+    :saved
+  }
 }

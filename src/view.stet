@@ -6,8 +6,14 @@ import ./region
 import ./details
 import ./grid
 import ./lists
+import ./marks { Verdict }
 import ./model { Model }
-import ./review { Review }
+import ./review { NotSaved, Review }
+import ./rows { Row }
+import ./wording
+
+// A mark that she hasn't made yet. It has its own row, since a click can select another.
+data Draft { row: Row, verdict: Verdict, note: Text }
 
 // The question or the dialog that's open, if any.
 type Prompt =
@@ -15,6 +21,7 @@ type Prompt =
   | heading
   | sheet(Size)
   | address(typed: Text, is_wrong: Bool)
+  | note(Draft)
   | whole_formula
   | help
 
@@ -49,6 +56,7 @@ pub fn show(model: Model, edit screen: Screen) {
     :heading => heading_prompt(model, edit screen)
     :sheet(selected) => sheet_dialog(model, edit screen, selected)
     :address(typed, is_wrong) => address_prompt(model, edit screen, typed, is_wrong)
+    :note(draft) => note_prompt(model, edit screen, draft)
     :whole_formula =>
       reading_dialog("In full", edit screen.prompt, () => details.show_in_full(model, screen.app))
     :help => reading_dialog("Keys", edit screen.prompt, () => ui.text(help_text))
@@ -128,11 +136,23 @@ fn shortcuts(model: Model, edit screen: Screen) {
 
 fn review_shortcuts(model: Model, edit screen: Screen) {
   if not screen.app.has_review {
-    if ui.is_pressed(:char('o')) {
+    if "cxuo".chars.any(key => ui.is_pressed(:char(key))) {
       screen.notice = "For that, --review FILE is needed on the command line."
     }
 
     return
+  }
+
+  if screen.app.selected_row() is some(row) {
+    for verdict in Verdict.all {
+      if ui.is_pressed(:char(verdict.key), help: verdict.verb) {
+        screen.prompt = :note(Draft { row, verdict, note: screen.app.review.note(row) })
+      }
+    }
+
+    if ui.is_pressed(:char('u')) {
+      screen.app.unmark(model, row) catch e { screen.notice = not_saved(e) }
+    }
   }
 
   if ui.is_pressed(:char('o')) {
@@ -141,10 +161,34 @@ fn review_shortcuts(model: Model, edit screen: Screen) {
   }
 }
 
+fn not_saved(failure: NotSaved) -> Text { "Not saved: {failure.reason}" }
+
+fn note_prompt(model: Model, edit screen: Screen, take draft: Draft) {
+  ui.row(() => {
+    address = wording.short_address(model, region.bounds(draft.row.parts(model)))
+    ui.label("Note to {draft.verdict.verb} {address}: ", style: Style { bold: true })
+    ui.focus("note")
+    is_entered = ui.text_input("note", edit draft.note, placeholder: "Enter marks it, Esc cancels")
+    screen.prompt = :note(draft)
+    if is_entered {
+      screen.app.mark(model, draft.row, draft.verdict, draft.note) catch e {
+        screen.notice = not_saved(e)
+      }
+
+      screen.prompt = :closed
+      ui.focus("list")
+    }
+
+    if ui.is_pressed(:escape) { screen.prompt = :closed }
+  })
+}
+
 fn filter_shortcuts(model: Model, edit screen: Screen) {
   filter = screen.app.here.filter
   if ui.is_pressed(:char('/'), help: "heading") { screen.prompt = :heading }
-  if ui.is_pressed(:char('s'), help: "sheet") {
+
+  // At 80 columns, there isn't room to list this key as well as those that mark.
+  if ui.is_pressed(:char('s'), help: if screen.app.has_review { "" } else { "sheet" }) {
     screen.prompt = :sheet(filter.sheet.map(sheet => Size(sheet + 1)) else 0)
   }
 
@@ -223,6 +267,8 @@ const help_text = """
   Backspace  Step back
   / s        Filter by heading, or by sheet. Esc clears the filters
   t          List the blocks of typed numbers too
+  c x        Mark a row as checked or queried, with a note
+  u          Remove its mark
   o          Hide or show the checked rows
   g          Go to a cell by its address
   [ ]        The previous or the next sheet, on the page of cells

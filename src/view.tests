@@ -1,7 +1,13 @@
 // A Session runs the view with no terminal.
 import ./address
 import ./links
+import ./fingerprint
+import ./marks { Change, Journal, Mark }
+import ./rows { Listing }
+import ./samples { FakeJournal }
 import ./workbook
+
+with Journal = FakeJournal {}
 
 const pension: [u8] = embed "../examples/pension.txt"
 
@@ -514,7 +520,39 @@ test "the filter finds missing cells by the headings that numbers typed there wo
 }
 
 test "without a review, its keys only say that --review is needed, until the next key" {
-  key = "o"
+  key = each("c", "x", "u", "o")
   expect shown(key).lines().last() == "For that, --review FILE is needed on the command line."
-  expect shown("{key}{down}") == shown(down)
+  expect shown("{key}{down}") == shown(down) and Journal.changes.is_empty()
+}
+
+const marking_keys = ["c", "x", "c\r", "x\r", "u", "u", "o", "\r", "1", "2", "3"]
+
+test "after any keys and failed saves, a restart would show the same review" (
+  picks: List<(u8, Bool)>,
+) {
+  set_time_limit(120s)
+  (earlier, model) = (
+    model_of(members_without([('B', 10)])),
+    model_of(with_total("=OFFSET(1)+Old") + "S!A32\t1\nS!B32\t7"),
+  )
+  made = Listing.all
+    .flat_map(listing => rows.all(earlier, listing))
+    .first_items(5)
+    .map(row => Mark {
+      seen: fingerprint.of(earlier, row),
+      summary: row.summary(earlier),
+      verdict: :checked,
+      note: "{row.item}",
+    })
+
+  Journal.changes = made.map(mark => Change.put(mark))
+  var screen = Screen(model, Review(model, made)), session = ui.Session.new((80, 24))
+  keys = all_keys[..] + marking_keys[..] + marking_keys[..]
+  for (pick, is_full) in picks {
+    Journal.is_full = is_full and pick % 2 == 0
+    session.send_keys(keys[Int(pick) % keys.size])
+    _ = session.render((edit provider) => with ui.View = edit provider { show(model, edit screen) })
+    expect screen.app.review.value == Review(model, marks.replay(Journal.changes))
+    expect screen.app.rows.is_empty() or screen.app.selected_item() is not none
+  }
 }
