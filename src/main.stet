@@ -72,7 +72,7 @@ fn print_report(model: Model, review_path: Path?) -> u8 {
   0
 }
 
-fn main() -> u8 {
+pub fn main() -> u8 {
   options = cli.read<Options>("formula-explorer") catch e { return cli.report(e) }
   export_text = io.read_text(options.file.path()) catch e {
     return io.report(1, "formula-explorer: {e}")

@@ -163,6 +163,7 @@ fn add(path: Path, change: Change) {
 // The file is opened by its name each time, so that no mark goes to one that has been deleted.
 fn open_to_add(path: Path, body: [u8]) -> io.File {
   create_if_absent(path, body)
+  io.sync_parent(path)  // Whatever created it may have stopped before its name was on the disk.
   file = io.open_to_write(path, create: false)
   if not Holding.holds(file.stat()) {
     successor = open_locked(path)
