@@ -3,7 +3,6 @@
 import exec
 import io
 import net
-import settings
 import tasks
 import extra/tui
 import /src/address
@@ -21,9 +20,9 @@ fn wait_for(terminal: net.Conn, edit screen: tui.Pane, text: Str) {
   }
 }
 
-fn explore(title: Str, export_text: Str, steps: [Step]) {
+fn explore(title: Str, export_text: Str, steps: [Step], has_review: Bool = false) {
   io.save("model.txt", export_text)
-  program = settings.program("PROGRAM") else panic("PROGRAM isn't set")
+  program = Env.get("PROGRAM") else panic("PROGRAM isn't set")
   options = exec.Start {
     input: :terminal,
     output: :terminal,
@@ -32,7 +31,13 @@ fn explore(title: Str, export_text: Str, steps: [Step]) {
     input_permit: exec.any_input(),
   }
 
-  :started(child) = exec.start("{program} model.txt", options) else panic("it didn't start")
+  started = if has_review {
+    exec.start("{program} model.txt --review review", options)
+  } else {
+    exec.start("{program} model.txt", options)
+  }
+
+  :started(child) = started else panic("it didn't start")
   terminal = Exec.stream(child, :input) else panic("it has no terminal")
   var screen = tui.Pane.new(100, 30, 0)
   for step in steps {
@@ -138,10 +143,57 @@ fn many_missing() {
   ])
 }
 
+// Two thousand blocks of forty formulas, which use this rate if their column is even.
+fn many_blocks(rate: Str) -> Text {
+  var text = "Rate\t={rate}\n"
+  for column in 1..=2000 {
+    name = address.column_name(column)
+    factor = if column % 2 == 0 { "Rate" } else { "2" }
+    text.add("S!{name}1\tYear {column}\n")
+    for row in 2..=41 {
+      text.add("S!{name}{row}\t={name}{row - 1}*{factor}+{column}\n")
+    }
+  }
+
+  text
+}
+
+// She checks every block, and then a corrected rate changes half of them.
+fn long_review() {
+  io.remove("review")
+  var steps: List<Step> = [Step { keys: "", shows: "0 of 2,000 checked" }]
+  for done in 200..=2000 by 200 {
+    steps.push(Step { keys: "cok\r".repeat(200), shows: " {done.with_commas()} of 2,000 checked" })
+  }
+
+  explore("review", many_blocks("0.04"), steps, has_review: true)
+  explore(
+    "review again",
+    many_blocks("0.04"),
+    steps: [
+      Step { keys: "", shows: "2,000 of 2,000 checked" },
+      Step { keys: "u", shows: "1,999 of 2,000 checked" },
+    ],
+    has_review: true,
+  )
+
+  explore(
+    "corrected",
+    many_blocks("0.05"),
+    steps: [
+      Step { keys: "", shows: " 999 of 2,000 checked" },
+      Step { keys: "o", shows: "1,001 blocks" },
+      Step { keys: "{down}c\r", shows: "1,000 of 2,000 checked" },
+    ],
+    has_review: true,
+  )
+}
+
 fn main() {
   pension_model()
   no_copies()
   many_holes()
   empty_square()
   many_missing()
+  long_review()
 }
