@@ -54,9 +54,11 @@ fn marks_in(body: [u8]) -> List<Mark> {
 
 // Returns the marks, oldest first. It takes no lock, and changes no file.
 pub fn read(path: Path) -> List<Mark> {
-  file = io.open(path) catch io.Error { reason: :missing, .. } { return [] }
-  marks_in(read_body(file))
+  if is_absent(path) { [] } else { marks_in(read_body(io.open(path))) }
 }
+
+// Unlike `io.exists`, this goes by the file that a link leads to.
+fn is_absent(path: Path) -> Bool { io.stat(path) is none }
 
 // What an explorer keeps while it runs. The view has a task of its own, so this has to be shared.
 pub shared port Holding = Held { hold, holds, body, extend }
@@ -84,7 +86,7 @@ fn Held.extend(edit self, more: [u8]) { @saved.extend(more) }
 // written, each mark tries again, and says why it failed.
 pub fn open(path: Path) -> List<Mark> {
   create_if_absent(path, []) catch _ {}
-  if not io.exists(path) { return [] }
+  if is_absent(path) { return [] }
   file = open_locked(path) catch io.Error { reason: :denied | :read_only, .. } {
     unwritable = io.open(path)
     lock(unwritable, is_shared: true)
@@ -115,7 +117,7 @@ fn lock(file: io.File, is_shared: Bool) {
 }
 
 fn create_if_absent(path: Path, body: [u8]) {
-  if io.exists(path) { return }
+  if not is_absent(path) { return }
   io.update(path, contents => if contents is some(theirs) {
     copy theirs
   } else {

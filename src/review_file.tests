@@ -83,6 +83,12 @@ test "a file that can't be created yet is created by the first mark that can" {
   expect visit("later/review") fails Refusal.in_use
 }
 
+test "a link to an absent file is an empty review too" {
+  file_details.make_symlink("review", "link")
+  expect read("link").is_empty() and visit("link", three_marks()).is_empty()
+  expect read("review") == three_marks()
+}
+
 test "a file that can't be written opens, and takes marks once it can" {
   all = three_marks()
   _ = visit("review", [all[0]])
