@@ -1,6 +1,9 @@
+import codec
 import file_details
 import sim
 import system { FakeDisk }
+import ./report
+import ./review { Review }
 import ./samples { mark_of, members, model_of }
 
 with Fs, Disk, FileInfo, FileControl = FakeDisk.new(), Holding = Held()
@@ -146,4 +149,30 @@ test "a power cut at any step loses no mark that was saved" {
   Disk.restart(each(0..10))
   found = read("review")
   expect saved <= found.size <= saved + 1 and found == all[..found.size]
+}
+
+// The first release that kept marks wrote this. It pins the fingerprints as well as the format.
+const first_release = """
+  Rm9ybXVsYSBFeHBsb3JlciByZXZpZXcsIGZvcm1hdCAxCgAAAAAAAAHT9a7MJADBnPCEt1fWiy+Wp52DOQXtgl2IR1Mh
+  QTE6QTVIPUIxKlJhdGVAwNdvhLqm+axYvWT6QFggHEoAHWU9mHt4zautPH/B6qe8OgcbU+5ww6ziFl2dHWHAzreCRAZk
+  HKICj5CvmYLAkPi7AQGCwJD4uwECgsCQ+LsBAYLAkPi7BAVBc0Jva8Gc8IS3V9aLL5annYM5Be2CXYhEUyFBM0E3QMB/
+  iIS6pvmsWL1k+kBYIDyiLxWKUFMVmuw1At0v2RoVe/V5Y0ikGLiapgH9aoFewGYwgkQGZByhAo+Qr5mCwJD4uwEBgsCQ
+  +LsDA0FzQjc/wZzwhLdX1osvlqedgzkF7YJdiEdTIUExOkE1WDVKYW46RGVjIGdvZXMgYnkgdGhlIG9yZGVyIG9mIHRo
+  ZSBzaGVldHMgaW4gdGhlIGV4cG9ydEDA12+Euqb5rFi9ZPpYNUphbjpEZWMgZ29lcyBieSB0aGUgb3JkZXIgb2YgdGhl
+  IHNoZWV0cyBpbiB0aGUgZXhwb3J0WCAcSgAdZT2Ye3jNq608f8Hqp7w6BxtT7nDDrOIWXZ0dYcBlJIJEBmQcogKPkK+Z
+  gsCQ+LsBAYLAkPi7AQKCwJD4uwEBgsCQ+LsEBUFzQA==
+  """
+
+test "marks that the first release saved still stand" {
+  Fs.files["review"] = codec.from_base64(first_release.replace("\n", "")) else panic("it's base64")
+  model = model_of(
+    "Rate\t=SUM(Jan:Dec!$A$1)\nJan!A1\t1\nDec!A1\t2\n"
+      + "S!A1\t=B1*Rate\nS!A2\t=B2*Rate\nS!A3\t7\nS!A4\t=B4*Rate\nS!A5\t=B5*Rate\n"
+  )
+
+  expect report.text(model, Review(model, read("review"))) == samples.tabbed([
+    "checked | block | S!A1:A5 |  | =B1*Rate | ok",
+    "queried | break | S!A3 |  | 7 | 7?",
+    "checked | unfollowed | S!A1:A5 |  | Jan:Dec goes by the order of the sheets in the export |",
+  ])
 }
