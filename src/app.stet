@@ -307,6 +307,7 @@ fn App.go_near_item(edit self, model: Model, take location: Location, item: Int)
 // If the mark can't be saved, this fails and nothing changes. So does `unmark`.
 pub fn App.mark(edit self, model: Model, row: Row, verdict: Verdict, note: Str) {
   claim if (old self).is_in_step(model) { @is_in_step(model) }
+  claim if fails { identical(self, old self) } else { @review.is_same_but_for(old @review, row) }
 
   @review = Frozen.of(@review.with_mark(model, row, verdict, note))
   @go_near_item(model, @here, row.item + 1)
@@ -314,6 +315,7 @@ pub fn App.mark(edit self, model: Model, row: Row, verdict: Verdict, note: Str) 
 
 pub fn App.unmark(edit self, model: Model, row: Row) {
   claim if (old self).is_in_step(model) { @is_in_step(model) }
+  claim if fails { identical(self, old self) } else { @review.is_same_but_for(old @review, row) }
 
   @review = Frozen.of(@review.without_mark(row))
   @go_near_item(model, @here, row.item)

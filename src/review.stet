@@ -17,6 +17,15 @@ pub type Review {
 
 // `marks` has the oldest first.
 pub fn Review.new(model: Model, marks: [Mark]) -> Review {
+  // A row is checked only if she checked one with just the same fingerprint.
+  claim every row: Row {
+    if result.state(row) is :checked {
+      any mark in marks {
+        mark.verdict is :checked and mark.seen == fingerprint.of(model, row)
+      }
+    }
+  }
+
   var review = Review {}
   if marks.is_empty() { return review }
 
@@ -24,6 +33,11 @@ pub fn Review.new(model: Model, marks: [Mark]) -> Review {
   var known = Map<Row, Fingerprint>()
   index = RowIndex(model)
   for mark in marks {
+    invariant every row, seen in known { seen == fingerprint.of(model, row) }
+    invariant every row, kept in review.standing {
+      marks.has(kept) and kept.seen == fingerprint.of(model, row)
+    }
+
     Fingerprint { listing, extent, .. } = mark.seen
     sheet = model.book.find_sheet(extent.sheet) else {
       review.gone.push(mark)
@@ -32,6 +46,8 @@ pub fn Review.new(model: Model, marks: [Mark]) -> Review {
 
     candidates = index.touching(listing, sheet, extent.first_cell())
     for row in candidates {
+      invariant every other, seen in known { seen == fingerprint.of(model, other) }
+
       if not known.has(row) { known[row] = fingerprint.of(model, row) }
     }
 
@@ -74,8 +90,30 @@ fn save(change: Change) {
   }
 }
 
+pub spec fn Review.is_same_but_for(self, before: Review, row: Row) -> Bool {
+  @gone == before.gone and every other: Row {
+    if other != row {
+      @state(other) == before.state(other) and @note(other) == before.note(other)
+    }
+  }
+}
+
 // Saves a mark, and returns the review that has it.
 pub fn Review.with_mark(self, model: Model, row: Row, verdict: Verdict, note: Str) -> Review {
+  claim if succeeds {
+    any Journal.add(change) returned answer {
+      answer is :saved
+        and change is :put(saved)
+        and saved.seen == fingerprint.of(model, row)
+        and saved.verdict == verdict
+        and saved.note == note
+    }
+  }
+
+  claim if succeeds {
+    (result.state(row) is :checked) == (verdict is :checked) and result.is_same_but_for(self, row)
+  }
+
   mark = Mark { seen: fingerprint.of(model, row), summary: row.summary(model), verdict, note }
   save(:put(mark))
   var next = copy self
@@ -85,6 +123,14 @@ pub fn Review.with_mark(self, model: Model, row: Row, verdict: Verdict, note: St
 
 // Saves the removal of a row's standing mark, if it has one, and returns the review without it.
 pub fn Review.without_mark(self, row: Row) -> Review {
+  claim if succeeds and @standing.get(row) is some(was) {
+    any Journal.add(change) returned answer { answer is :saved and change == :remove(was.seen) }
+  }
+
+  claim if succeeds {
+    result.state(row) is :open | :changed and result.is_same_but_for(self, row)
+  }
+
   var next = copy self
   if next.standing.swap_remove(row) is some(mark) { save(:remove(mark.seen)) }
   next
