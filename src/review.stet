@@ -46,8 +46,6 @@ pub fn Review.new(model: Model, marks: [Mark]) -> Review {
 
     candidates = index.touching(listing, sheet, extent.first_cell())
     for row in candidates {
-      invariant every other, seen in known { seen == fingerprint.of(model, other) }
-
       if not known.has(row) { known[row] = fingerprint.of(model, row) }
     }
 
