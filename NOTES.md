@@ -126,7 +126,8 @@ Marks
 
 The review's file and the report
 - An absent file is created as the explorer opens, so that a second explorer is refused. If it can't
-  be created or written, the explorer still opens, and each mark says that it wasn't saved.
+  be created or written, the explorer still opens, and each mark says that it wasn't saved. Such an
+  explorer keeps no other out until it can write.
 - An empty file isn't a whole review, and nor is one that's cut short, altered or added to.
 - If the file is deleted while it's open, the next mark writes all of it again. If it's replaced by
   another review, no mark is saved until the explorer is started again.

@@ -1,9 +1,10 @@
 # Spreadsheet Formula Explorer
 A full-screen terminal program for reviewing a large workbook. It collapses copied formulas into
 blocks, steps between the blocks that read and feed each other, and lists the typed numbers, odd
-formulas and missing formulas that break a block's pattern. Nothing is recalculated, and the file is
-only read. Eighty thousand ordinary formulas open in under a second. If each one reads dozens of
-ranges or a hundred sheets, it takes a few seconds and over a gigabyte of memory.
+formulas and missing formulas that break a block's pattern. Nothing is recalculated, and the export
+is only read. It can keep your review, and show what needs another look in a corrected export.
+Eighty thousand ordinary formulas open in under a second, even with two thousand marks. If each one
+reads dozens of ranges or a hundred sheets, it takes a few seconds and over a gigabyte of memory.
 
     stet build -o tmp/formula-explorer
     tmp/formula-explorer examples/pension.txt
@@ -37,9 +38,46 @@ Each such run is listed on page `3`, for you to check.
 | Backspace | Step back |
 | `/`, `s` | Filter by heading, or by sheet. Esc clears the filters |
 | `t` | List the blocks of typed numbers too |
+| `c`, `x` | Mark a row as checked, or as queried, with a note. These need `--review` |
+| `u` | Remove a row's mark |
+| `o` | Hide or show the checked rows. It's a filter too |
 | `g` | Go to a cell by its address, to see its dependents |
-| `v` | View a long formula in full |
+| `v` | View a long formula or note in full |
 | `?`, `q` | List the keys, and quit |
+
+## Keeping a review
+    tmp/formula-explorer examples/pension.txt --review tmp/pension.review
+
+On pages `1` to `3`, `c` and `x` ask for a note, which may be blank. Enter saves the mark and moves
+on, and Esc cancels. A mark is for that row alone, so checking a block doesn't check its breaks.
+Each page counts its checked rows, whatever the filter. A typed block is counted, and listed without
+`t`, unless it's open.
+
+Open each corrected export with the same review. A mark stands while its row has the same cells and
+contents, the same definitions behind its names and the same sheets in each run. A break also needs
+the same "A copy gives", and a row of page `3` the same reason. Headings don't matter, and nor do
+the contents of the cells that it reads.
+
+| State | What it means |
+|-|-|
+| open | It has no mark |
+| checked, queried | You marked it, just as it now is |
+| changed | It shares a cell with a mark of its page that doesn't stand. It shows the latest one's note |
+| gone | In the report, a mark that shares no cell with any row of its page |
+
+A mark that doesn't stand is kept, and stands again in an export that has its row. **Marks go by
+address, so inserted rows and renamed sheets need marking again.**
+
+    tmp/formula-explorer examples/pension.txt --review tmp/pension.review --report > review.txt
+
+The report needs no terminal and changes no file. It has a line for each counted row, and then for
+each gone mark. Tabs separate the state, the page (block, break or unfollowed), the address, the
+heading, the first cell's contents or the reason, and the note. Hand back the report, since the
+review's own file is binary, and also keeps the notes that you replaced or removed.
+
+One explorer can have a review open at a time, though `--report` still works. A file that isn't a
+whole review is refused and left alone. If a mark can't be saved, the last line of the screen says
+so, and the row stays as it was.
 
 ## What page 2 can miss
 An export can't show what its author meant, so "0 breaks" doesn't mean that a column is sound. Typed
@@ -81,8 +119,16 @@ and calls that were found in each formula. They end at the lists that the screen
   one, is only tested.
 - Each cell that's found to be a break, even a missing one, is in the list of breaks, under the
   block that it breaks, and no other cell is. Finding the breaks is only tested.
-- With no filter, the pages have a row for every block of formulas, every entry in the list of
-  breaks and every unfollowed reference. What a filter hides is only tested.
+- With no filter, the pages have a row for every block of formulas, every typed block that isn't
+  open, every entry in the list of breaks and every unfollowed reference. `o` hides none but checked
+  rows. What the other filters hide is only tested.
+- When a review is opened, a row is checked only if one of its marks is a check with that row's
+  fingerprint, which stands for all that the mark rests on. That a fingerprint changes just when it
+  should is only tested, and so is finding each mark that stands.
+- A mark or a removal takes effect only once saving it has succeeded, and changes no other row's
+  state or note. If saving fails, nothing changes. Which row a key marks is only tested.
+- The marks that come from a review's saved changes are just those that weren't later replaced or
+  removed. Writing those changes to the file, and reading them back, is only tested.
 
 ## What's only tested
 - Reading the export, the order of its sheets, and finding the references, the names and the likes
@@ -99,10 +145,16 @@ and calls that were found in each formula. They end at the lists that the screen
 - That a block carries on past a break, and past nothing else, also on random sheets.
 - That "A copy gives", put in a break's place, has the pattern of the broken block, on random
   workbooks. A reference that would leave the sheet is shown as #REF!, as a spreadsheet would.
-- Headings, filters, a block's address, how typed cells are grouped, the keys and the drawing of the
-  screen. test/run.stet types into the built program with five workbooks of eighty thousand
-  formulas.
+- Each row's state and note, and which marks are gone, against a plain model over random runs of
+  corrected exports. Names and runs of sheets are tested by examples. Fingerprints use SHA-256.
+- The review's file, cut and altered at every byte, and with a kill, a power cut or a failing disk
+  at each step of a save. Whole explorers run side by side on a simulated machine
+  (src/sessions.tests).
+- Headings, filters, counts, the report, a block's address, how typed cells are grouped, the keys
+  and the drawing of the screen. test/run.stet types into the built program with six workbooks of
+  eighty thousand formulas, and makes two thousand marks in one.
 
 ## What's checked at run time
 Indexes and arithmetic are, and so is the limit in package.stet, which lets the program read the
-export and change no file. The proofs say nothing about a call that panics or never ends.
+export and change just the file that `--review` names. The proofs say nothing about a call that
+panics or never ends.
