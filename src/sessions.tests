@@ -1,5 +1,6 @@
 // These tests run whole explorers on a simulated machine, each with a terminal of 80 by 24.
 import random
+import sim
 import extra/tui
 import server/scenarios {
   CommandResult, HostProcess, becomes_true, main_host, power_loss, read_file_bytes, run_command,
@@ -157,6 +158,8 @@ test "of two explorers that start together one is refused, and reports go on mea
   set_time_limit(120s)
   scenarios.run(main.main, autostart: false, files: [("first.txt", members().bytes)], () => {
     simulate(only: [], () => {
+      // The simulator could otherwise hold an explorer up for longer than the waits below.
+      sim.set_max_delay(50ms)
       both = List.filled_by(2, _ => start_command("first.txt --review review", has_terminal: true))
       for explorer in both { explorer.type_text("c\r") }
       for _ in 0..3 { expect report_of().lines().size == 2 }
