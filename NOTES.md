@@ -1,11 +1,20 @@
 # Notes
 
 ## Open questions
-None.
+Should these count as mere retyping? Each has always been read differently from its usual spelling,
+so rules 11 and 12 can't both hold if they do. For now each is read as before, and isn't a copy.
+- A space inside a reference, as in `A1 : A5` or `Plan! A1`, or before a function's bracket, as in
+  `SUM (A1)`.
+- An error value that isn't in capitals, such as `#n/a`.
+- One sheet in two spellings within a reference, as in `Plan!A1:PLAN!A5`.
+
+Should "A copy gives" follow a first cell whose addresses are in lower case? It has always had them
+in capitals, and saved marks rest on that, so by rule 12 it still does.
 
 ## Rules that must always hold
 1. Two cells share a pattern only if copying one to the other's position would give the same
-   formula, respecting fixed references.
+   formula, respecting fixed references. It may be typed differently, but never so as to mean
+   something else.
 2. Every formula belongs to exactly one block.
 3. A cell inside a referenced range always lists that range's reader among its dependents.
 4. A block reads another exactly when that one feeds it, which is when one of its formulas refers to
@@ -19,6 +28,9 @@ None.
 9. A row shows as checked only if she checked it, just as it now is.
 10. A mark that the screen has shown is never lost, unless she replaces or removes it, even if the
     program is killed or another export is opened.
+11. Merely retyping a formula never changes which blocks and breaks there are, or what reads what.
+12. A workbook whose copies are all typed alike gives the same answers as it did before retyped
+    formulas counted as copies.
 
 ## Other rules
 The export
@@ -32,8 +44,10 @@ The export
   currency sign and even in double quotes. With letters, as in CHF 5, they're text.
 
 Patterns and blocks
-- Apart from its addresses, a copy has to have the same text, including its spaces and its case.
-  So a line break in a cell is shown as ↵, and a tab as →.
+- A copy may have other spaces, tabs, line breaks and capitals, except where rule 1 needs them: in
+  quoted text, and for spacing, in the name of a sheet or a table's column, and between two operands.
+  Any other difference counts, including quotes around a sheet's name, and a no-break space.
+- Each cell is shown as the export has it, with a line break as ↵ and a tab as →.
 - A range's corners may be in either order, since copying A$5:A6 up two rows gives A4:A$5.
 - A block is the copies on one sheet that touch, or have only breaks of their own run between them.
   Its address is the rectangle around it, which it needn't fill. An odd formula isn't part of the
@@ -77,6 +91,7 @@ Breaks
   the headings that a typed number would have. It's in no count of formulas or cells.
 - Neighboring breaks of one kind in one block are one entry, as far as they make a rectangle. Its
   details are of its first cell.
+- "A copy gives" is typed as the first cell of the broken block is, with its addresses in capitals.
 
 References
 - Jan:Dec!A1 covers the sheets between those two, in the order of their first cells in the export.
@@ -97,6 +112,8 @@ References
   one, of the same height and width. A trimmed range isn't plain, and nor is a name for a name.
 - The variables of LET and LAMBDA are taken for names, and their formula is listed. One that's
   spelled like a name counts as reading that name's cells.
+- Page 3 lists a block once for each reason, spelled as in its first cell. A second spelling, as in
+  Old!A1+OLD!B1, has a row too only if every cell of the block has it, which keeps rule 12.
 
 Keys
 - While a prompt is open, Tab and Shift-Tab do nothing, and one Esc closes it. A click can select a
@@ -108,8 +125,9 @@ Marks
   every cell, and a row of page 3 the same reason.
 - A row's cells are its block's own, on pages 1 and 3, and not the rectangle around them. So filling
   in a break changes the block that it broke.
-- Contents and definitions are compared as text. The case of a sheet's name doesn't matter, and nor
-  does the order of the sheets, so long as each run covers the same ones.
+- Contents and definitions are compared as text, so retyping a cell changes its row. The case of a
+  sheet's name doesn't matter, and nor does the order of the sheets, so long as each run covers the
+  same ones.
 - A name changes if it gains or loses its definition, or if a reference in it that gives no sheet
   would now be on another. Names and runs that are only in "A copy gives" don't count.
 - For missing cells, "A copy gives" is compared in the first, since the rest get copies of that.
