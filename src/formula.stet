@@ -1,12 +1,20 @@
 // Finds the references in a formula. Nothing is calculated, so the rest of it is kept as text.
 import scan { Scanner }
+import unicode
 import ./address { Position }
 import ./functions
+import ./gist { Gist }
 import ./reference { Range, Shape }
 
 // What comes before the ! of a reference or a name. `sheets` has the first and the last of a run of
 // sheets, which are the same for just one.
 pub type Scope = own_sheet | sheets(Text, Text) | other_workbook | deleted_sheet
+
+// Returns what this has in common with the same sheets in other capitals.
+pub fn Scope.folded(self) -> Scope {
+  :sheets(first, last) = self else return self
+  :sheets(unicode.fold_simple(first), unicode.fold_simple(last))
+}
 
 // What copying leaves alone in a reference. `before` is all the text since the previous one,
 // including the name of this one's sheet, and `joint` is what's between the corners of a range.
@@ -41,6 +49,7 @@ pub data Formula {
   names: List<Name> = [],
   doubts: List<Doubt> = [],
   stretches: List<Stretch> = [],
+  gist: Gist = Gist {},
 }
 
 pub fn parse(source: Str) -> Formula {
@@ -63,6 +72,7 @@ pub fn parse(source: Str) -> Formula {
   }
 
   formula.ending = source[kept..]
+  formula.gist = gist.of(formula)
   formula
 }
 
@@ -223,7 +233,7 @@ fn read_symbol(edit scanner: Scanner, char: Char) -> Doubt? {
 }
 
 // Skips text in quotes, in which a quote is written twice. Returns false if it isn't closed.
-fn skip_quoted(edit scanner: Scanner, quote: Ascii) -> Bool {
+pub fn skip_quoted(edit scanner: Scanner, quote: Ascii) -> Bool {
   while scanner.peek_byte() == quote {
     _ = scanner.next()
     _ = scanner.eat_until(quote)

@@ -1,24 +1,37 @@
-// A formula's pattern is what it has in common with all of its copies.
+// A formula's pattern is what it has in common with all of its copies, however they're typed.
+import unicode
 import ./address { Position }
-import ./formula { Formula, Slot }
-import ./reference { Relative, range_copies }
+import ./formula { Formula, Scope }
+import ./gist { Gist }
+import ./reference { Relative, Shape, range_copies }
 import ./workbook { Cell }
 
-pub data Pattern { references: List<(Slot, Relative)>, ending: Text }
+pub data Pattern { references: List<(Scope, Shape, Relative)>, gist: Gist }
 
 pub fn of(written: Formula, position: Position) -> Pattern {
   Pattern {
-    references: written.references.map(each => (each.slot, each.range.relative_to(position))),
-    ending: written.ending,
+    references: written.references.map(
+      each => (each.slot.scope.folded(), each.slot.shape, each.range.relative_to(position))
+    ),
+    gist: written.gist,
   }
 }
 
-// Whether copying the formula `from` from `source` to `target` gives the formula `to`.
+spec fn is_same_scope(one: Scope, other: Scope) -> Bool {
+  :sheets(first, last) = one else return one == other
+  other is :sheets(start, end)
+    and unicode.folded(first) == unicode.folded(start)
+    and unicode.folded(last) == unicode.folded(end)
+}
+
+// Whether copying the formula `from` from `source` to `target` gives the formula `to`, apart from
+// how it's typed.
 pub spec fn formula_copies(from: Formula, source: Position, to: Formula, target: Position) -> Bool {
-  from.ending == to.ending
+  from.gist == to.gist
     and from.references.size == to.references.size
     and every i in 0..from.references.size {
-      from.references[i].slot == to.references[i].slot
+      is_same_scope(from.references[i].slot.scope, to.references[i].slot.scope)
+        and from.references[i].slot.shape == to.references[i].slot.shape
         and range_copies(from.references[i].range, source, to.references[i].range, target)
     }
 }

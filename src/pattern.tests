@@ -30,9 +30,70 @@ test "any other difference makes another pattern" {
       `=Rates!A3*1.02&"A2"`,
       `=A3*1.02&"A2"`,
       `=Plan!A3:A3*1.02&"A2"`,
-      `=Plan!A3 *1.02&"A2"`,
+      `=Plan!A3*1.02&"A2 "`,
+      `='Plan'!A3*1.02&"A2"`,
     ),
   )
+}
+
+fn are_alike(one: Str, other: Str) -> Bool { pattern_at("C2", one) == pattern_at("C2", other) }
+
+test "other spacing and capitals make the same pattern" {
+  (one, other) = each(
+    (`=Plan!A2*1.02&"A2"`, `=Plan!A2 *1.02&"A2"`),
+    ("=IF(A1<=-5%,TRUE,1E+5)", "=\tif(\n  a1 <= - 5 % ,\n  true , 1e+5\n) "),
+    ("=Größe!A1+'Ann''s plan'!Höhe", "=GRÖßE!A1 + 'ANN''S PLAN'!HÖHE"),
+    ("=SUM(Jan:Dec!A1,Plan!A1:Plan!B2)", "=SUM( JAN:dec!A1, PLAN!A1:PLAN!B2 )"),
+    ("=Rate+Rate", "=Rate+RATE"),
+    ("=SUM(A1:B5 B2:C3)", "=SUM(A1:B5 \n\tB2:C3)"),
+    ("=SUM(A1:INDEX(A:A,5))", "=SUM(A1 : index(a:a, 5))"),
+    (`{=SUM({1,2;3,4}*@A1#)}`, `{= SUM( { 1, 2; 3, 4 } * @ A1# ) }`),
+    (`=IF(A1="""",#N/A,"'")&B1`, `=if(A1 = """", #N/A, "'") & B1`),
+    (`='a"b'!A1+T[a'"]+1`, `='A"B'!A1 + t[A'"] + 1`),
+    ("=Staff[[#All],[Net pay]]", "=STAFF[ [#all], [net pay] ]"),
+    ("=[Old.xlsx]Plan!A1", "= [OLD.XLSX]plan!A1"),
+  )
+  expect are_alike(one, other)
+}
+
+test "spacing and capitals count where they could mean something" {
+  (one, other) = each(
+    (`="a b"`, `="ab"`),
+    (`="a b"`, `="a  b"`),
+    (`="a b"`, "=\"a\nb\""),
+    (`="a"", b"`, `="a"",b"`),
+    (`="a" "b"`, `="a""b"`),
+    (`=T[a']]&"Yes"`, `=T[a']]&"YES"`),
+    (`="Yes`, `="YES`),
+    ("='Q - 1'!A1", "='Q-1'!A1"),
+    ("='Q 1'!Rate", "='Q  1'!Rate"),
+    ("='[a - b.xlsx]S'!A1", "='[a-b.xlsx]S'!A1"),
+    ("=Staff[Pay - net]", "=Staff[Pay-net]"),
+    ("=Staff[[a'] b]]", "=Staff[[a']b]]"),
+    ("=Net Pay", "=NetPay"),
+    ("=1 000", "=1000"),
+    ("=(A1:B5) (B2:C3)", "=(A1:B5)(B2:C3)"),
+    ("=Pay (B2:C3)", "=Pay(B2:C3)"),
+    ("=Rate (B2:C3)", "=RATE(B2:C3)"),
+    ("=A1< >2", "=A1<>2"),
+    ("=A1+\u{a0}1", "=A1+1"),
+    ("=Größe", "=GRÖSSE"),
+  )
+  expect not are_alike(one, other)
+}
+
+test "they also count where they change how a formula is read" {
+  (one, other) = each(
+    ("=SUM(A1:A5)", "=SUM(A1 : A5)"),
+    ("=SUM(A1:A5)", "=SUM (A1:A5)"),
+    ("=Plan!A1", "=Plan! A1"),
+    ("=Jan:Dec!A1+Jan : Dec!B1", "=Jan : Dec!A1+Jan:Dec!B1"),
+    ("=Jan:Dec!Rate", "=Jan : Dec!Rate"),
+    ("=Jan:Jan!Rate", "=Jan:JAN!Rate"),
+    ("=Plan!A1:Plan!A5", "=Plan!A1:PLAN!A5"),
+    ("=#N/A", "=#n/a"),
+  )
+  expect not are_alike(one, other)
 }
 
 // A model of copying, which writes a formula's text from its parts and never reads one.

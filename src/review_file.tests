@@ -176,3 +176,25 @@ test "marks that the first release saved still stand" {
     "checked | unfollowed | S!A1:A5 |  | Jan:Dec goes by the order of the sheets in the export |",
   ])
 }
+
+// This was written while a retyped formula was still a break.
+const before_retyping = """
+  Rm9ybXVsYSBFeHBsb3JlciByZXZpZXcsIGZvcm1hdCAxCgAAAAAAAAGBE13gxQDBnPCEt1fWiy+Wp52DOQXtgl2ISFMh
+  QjI6QjMxRj1BMi82MEdQZW5zaW9uwNdvhLqm+axYvWT6QFggDnbjo+Ok2O9ahsIf2DrzZBCdjvP046ZYH4HHUCft3TzA
+  zreCRAZkHKICj5CvmYLAkPi7AgKCwJD4uwIJgsCQ+LsCAoLAkPi7CxgfQXNCb2vBnPCEt1fWiy+Wp52DOQXtgl2ISFMh
+  QzI6QzMxRT1CMioyRENvc3TA12+Euqb5rFi9ZPpAWCD5T31Uqvup6KC+3RZhUR6dPIvwl99eyFkMxTayljBEZ8DOt4JE
+  BmQcoQKPkK+ZgsCQ+LsDA4LAkPi7AhgfQXNAwZzwhLdX1osvlqedgzkF7YJdiEVTIUIxMEo9IEExMCAvIDYwR1BlbnNp
+  b27Af4iEuqb5rFi9ZPpAWCCn/ExhEhCRh/P7J0tUQEjOVeB5fH+7hHiBt+r6pclSFMBmMIJEBmQcoQKPkK+ZgsCQ+LsC
+  AoLAkPi7CgpBc0dTcGFjZXM/
+  """
+
+test "a review that has a retyped formula as a break still opens" {
+  Fs.files["review"] =
+    codec.from_base64(before_retyping.replace("\n", "")) else panic("it's base64")
+  model = model_of(members([("S!B10", "= A10 / 60")]))
+  expect report.text(model, Review(model, read("review"))) == samples.tabbed([
+    "changed | block | S!B2:B31 | Pension | =A2/60 | ok",
+    "checked | block | S!C2:C31 | Cost | =B2*2 |",
+    "gone | break | S!B10 | Pension | = A10 / 60 | Spaces?",
+  ])
+}

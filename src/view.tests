@@ -310,22 +310,22 @@ test "every list shows the whole address at 80 columns, whatever the sheet is ca
   expect ui.highlighted_text(frame_after(export_text, keys, (80, 24))).contains("!{cells}")
 }
 
-// Five copies down a column, with `usual` between their terms, except that the third has `odd`.
+// Five copies down a column, with `usual` in their quoted text, except that the third has `odd`.
 fn spaced(usual: Str, odd: Str) -> Text {
   List
     .filled_by(5, at => {
       space = if at == 2 { odd } else { usual }
-      "S!A{at + 1}\t=B{at + 1}+{space.replace("\n", "\n\t")}1"
+      "S!A{at + 1}\t=B{at + 1}&\"{space.replace("\n", "\n\t")}1\""
     })
     .join("\n")
 }
 
 test "a line break in a formula doesn't look like a space" {
   screen = squeezed(frame_after(spaced("\n", " "), "2").text())
-  expect screen.contains("It has: =B3+ 1\nA copy gives: =B3+↵1")
+  expect screen.contains("It has: =B3&\" 1\"\nA copy gives: =B3&\"↵1\"")
 }
 
-test "formulas that differ only in their spacing are shown differently" {
+test "formulas that differ only in the spacing of their quoted text are shown differently" {
   (usual, odd) = (each("", " ", "  ", "\n", "\t", "\n "), each("", " ", "  ", "\n", "\t", "\n "))
   if usual == odd { return }
   lines = frame_after(spaced(usual, odd), "2").text().lines().map(line => Text(line.trim()))
@@ -357,6 +357,13 @@ test "a long paste is listed, and its block carries on past it" {
   expect shown_in(export_text, "2").contains("2 Breaks (1)")
   expect selected_in(export_text, "2") == "S!B10:B21 typed number in B2:B31 Pension 7"
   expect shown_in(export_text, "").contains("S!B2:B31 18 formulas")
+}
+
+test "a retyped formula is shown as the export has it, and isn't marked as a break" {
+  export_text = samples.members([("S!B10", "= A10 / 60"), ("S!B20", "=A20\n\t/60")])
+  screen = shown_in(export_text, "gS!B15\r")
+  expect screen.contains("10 10000 = A10 / 60 =B10*2")
+    and screen.contains("20 20000 =A20↵/60 =B20*2")
 }
 
 test "text that's a break doesn't head the cells below it" {

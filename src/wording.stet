@@ -16,7 +16,7 @@ pub fn short_address(model: Model, cells: Region) -> Text {
 
 pub fn one_line(text: Str) -> Text { text.replace("\n", " ").replace("\t", " ") }
 
-// A cell's contents on one line. Spacing is part of a pattern, so each kind has to look different.
+// A cell's contents on one line. Spacing counts in quoted text, so each kind has to look different.
 pub fn marked(source: Str) -> Text { source.replace("\n", "↵").replace("\t", "→") }
 
 pub fn heading(model: Model, block: Size) -> Text {

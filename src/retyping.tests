@@ -1,0 +1,70 @@
+// Workbooks in which some formulas are typed differently from their neighbors.
+import ./model { Model }
+import ./review { Review }
+import ./report
+import ./samples { filled, mark_of, members, model_of, row_at, tabbed }
+
+// Each block of formulas, with how many it has.
+fn blocks_of(model: Model) -> List<Text> {
+  model.blocks
+    .filter(block => model.book.cells[block.first].content is :formula(_))
+    .map(block => "{model.region_text(block.bounds)} {block.cell_count}")
+}
+
+fn breaks_of(model: Model) -> List<Text> {
+  model.oddities.map(each => model.region_text(each.cells))
+}
+
+test "a formula with other spacing joins its block" {
+  model = model_of(members([("S!B10", "= A10 / 60"), ("S!B20", "=A20\n\t/60")]))
+  expect blocks_of(model) == ["S!B2:B31 30", "S!C2:C31 30"] and breaks_of(model).is_empty()
+}
+
+test "so does one with other capitals, and it reads the same name" {
+  model = model_of(
+    members(
+      [("Basis!B1", "3"), ("Rate", "=Basis!$B$1")]
+        + filled('C', 2, 16, "=ROUND(B#*Rate,2)")
+        + filled('C', 17, 31, "=round( B# * RATE, 2 )")
+    )
+  )
+
+  expect blocks_of(model) == ["S!B2:B31 30", "S!C2:C31 30"]
+  (rate, cost) = (row_at(model, :blocks, "Basis!B1").item, row_at(model, :blocks, "S!C2:C31").item)
+  expect model.first_cell(cost).source == "=ROUND(B2*Rate,2)" and model.readers(rate) == [cost]
+  expect model.oddities.is_empty() and model.unfollowed.is_empty()
+}
+
+test "any other difference is still an odd formula, even if the result is equal" {
+  model = model_of(members([
+    ("S!B5", "=A5/60.0"),
+    ("S!B10", "=(A10/60)"),
+    ("S!B15", "=+A15/60"),
+    ("S!B20", "= $A20 / 60"),
+    ("S!C10", "=2 * B10"),
+  ]))
+
+  odd: List<Text> = ["S!B5", "S!B10", "S!C10", "S!B15", "S!B20"]
+  expect breaks_of(model) == odd
+  expect blocks_of(model) == ["S!B2:B31 26", "S!C2:C31 29"] + odd.map(cell => "{cell} 1")
+}
+
+test "retyped formulas count among the copies when breaks are found" {
+  spaced = filled('B', 3, 31, "=A# / 60").chunks(2).map(pair => pair[0])
+  model = model_of(members(spaced + filled('B', 10, 12, "7")))
+  expect blocks_of(model) == ["S!B2:B31 27", "S!C2:C31 30"] and breaks_of(model) == ["S!B10:B12"]
+}
+
+test "retyping a cell changes its row" {
+  first = model_of(members())
+  marks = [
+    mark_of(first, :blocks, "S!B2:B31", :checked, "ok"),
+    mark_of(first, :blocks, "S!C2:C31", :checked, ""),
+  ]
+
+  next = model_of(members([("S!B10", "= A10 / 60")]))
+  expect report.text(next, Review(next, marks)) == tabbed([
+    "changed | block | S!B2:B31 | Pension | =A2/60 | ok",
+    "checked | block | S!C2:C31 | Cost | =B2*2 |",
+  ])
+}
