@@ -261,6 +261,12 @@ fn skip_brackets(edit scanner: Scanner) -> Bool {
   false
 }
 
+// Whether two formulas have just the same text around their addresses.
+pub fn Formula.is_typed_like(self, other: Formula) -> Bool {
+  @ending == other.ending
+    and @references.map(each => each.slot) == other.references.map(each => each.slot)
+}
+
 // Returns what a spreadsheet would paste at `target`, if this formula were copied from `source`.
 pub fn Formula.pasted(self, source: Position, target: Position) -> Text {
   var text = ""

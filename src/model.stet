@@ -182,17 +182,24 @@ pub fn Model.missing_from(self, place: Place) -> Size? {
   @holes.first_where(hole => hole.cells.has(place))?.host
 }
 
-// If this place breaks a pattern, returns the formula that a copy would have there.
+// If this place breaks a pattern, returns the formula that a copy would have there. It's typed as
+// the first cell of the broken block is.
 pub fn Model.expected_formula(self, place: Place) -> Text? {
-  host = @book.cells[
-    match @book.find_cell(place) {
-      some(cell) => try @breaks[cell]?.host
-      none => @blocks[try @missing_from(place)].first
-    }
-  ]
+  host = match @book.find_cell(place) {
+    some(cell) => try @breaks[cell]?.host
+    none => @blocks[try @missing_from(place)].first
+  }
 
-  :formula(written) = host.content else panic("only a formula has a pattern to break")
-  written.pasted(host.place.position, place.position)
+  (near, first) = (@book.cells[host], @first_cell(@partition.group_of[host]))
+  (:formula(written), :formula(usual)) =
+    (near.content, first.content) else panic("only a formula has a pattern to break")
+
+  // Copies that are typed alike can still give A$5:A5 or A5:A$5, and her marks rest on which.
+  if written.is_typed_like(usual) {
+    written.pasted(near.place.position, place.position)
+  } else {
+    usual.pasted(first.place.position, place.position)
+  }
 }
 
 // Returns the cell that stands for an oddity, which is the one at its top left, unless it's

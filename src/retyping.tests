@@ -55,6 +55,34 @@ test "retyped formulas count among the copies when breaks are found" {
   expect blocks_of(model) == ["S!B2:B31 27", "S!C2:C31 30"] and breaks_of(model) == ["S!B10:B12"]
 }
 
+fn copy_gives(model: Model) -> List<Text> {
+  model.oddities.filter_map(each => model.expected_formula(each.cells.corner()))
+}
+
+test "what a copy gives is typed as the first cell of the broken block is" {
+  model =
+    model_of(members([("S!B2", "=A2 / 60"), ("S!B10", each("7", "")), ("S!B20", "=A20 / 80")]))
+  expect blocks_of(model)[0] == "S!B2:B31 28" and breaks_of(model) == ["S!B10", "S!B20"]
+  expect copy_gives(model) == ["=A10 / 60", "=A20 / 60"]
+}
+
+test "what a copy gives has its addresses in capitals" {
+  model = model_of(members(filled('B', 2, 31, "=abs(a#)") + [("S!B10", "7")]))
+  expect copy_gives(model) == ["=abs(A10)"]
+}
+
+test "where a range's corners meet, what a copy gives has them in its neighbor's order" {
+  var export_text = ""
+  for letter in "ABCDEFGHI".chars {
+    export_text.add("S!{letter}4\t=SUM(T!{letter}4:{letter}$5)\n")
+    export_text.add(
+      "S!{letter}5\t{if letter == 'E' { "7" } else { "=SUM(T!{letter}$5:{letter}5)" }}\n"
+    )
+  }
+
+  expect copy_gives(model_of(export_text)) == ["=SUM(T!E$5:E5)"]
+}
+
 test "retyping a cell changes its row" {
   first = model_of(members())
   marks = [
