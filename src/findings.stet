@@ -114,18 +114,47 @@ pub fn oddities(
   listed
 }
 
-// Whether the entries are the gaps of each block's cells, and no others.
-pub spec fn lists_gaps(entries: [Unfollowed], blocks: Partition, all_reads: [Reads]) -> Bool {
-  all_reads.size == blocks.group_of.size and every entry: Unfollowed {
-    entries.has(entry) == any cell, reads in all_reads {
-      blocks.group_of[cell] == entry.block and reads.gaps.has(entry.gap)
-    }
+spec fn is_gap(entry: Unfollowed, blocks: Partition, all_reads: [Reads]) -> Bool {
+  any cell, reads in all_reads {
+    blocks.group_of.get(cell) == entry.block and reads.gaps.has(entry.gap)
   }
 }
 
+spec fn has_reason(entries: [Unfollowed], wanted: Unfollowed) -> Bool {
+  any entry in entries {
+    entry.block == wanted.block and entry.gap.is_same_reason(wanted.gap)
+  }
+}
+
+// Whether the entries are the gaps of each block's cells, each in some spelling, and no others.
+pub spec fn lists_gaps(entries: [Unfollowed], blocks: Partition, all_reads: [Reads]) -> Bool {
+  all_reads.size == blocks.group_of.size
+    and (every entry in entries { is_gap(entry, blocks, all_reads) })
+    and every entry: Unfollowed {
+      if is_gap(entry, blocks, all_reads) { has_reason(entries, entry) }
+    }
+}
+
+// Each reason is spelled as in the first cell that has it. Another spelling is left out, unless all
+// of the block's cells have that too.
 pub fn unfollowed(blocks: Partition, all_reads: [Reads]) -> List<Unfollowed> {
   require all_reads.size == blocks.group_of.size
   claim lists_gaps(result, blocks, all_reads)
+
+  var listed = List<Unfollowed>(), reasons = Set<Unfollowed>()
+  for entry in all_spellings(blocks, all_reads) {
+    is_new = reasons.add(Unfollowed { ..entry, gap: entry.gap.folded() })
+    if is_new or blocks.groups[entry.block].all(cell => all_reads[cell].gaps.has(entry.gap)) {
+      listed.push(entry)
+    }
+  }
+
+  listed
+}
+
+fn all_spellings(blocks: Partition, all_reads: [Reads]) -> List<Unfollowed> {
+  require all_reads.size == blocks.group_of.size
+  claim every entry: Unfollowed { result.has(entry) == is_gap(entry, blocks, all_reads) }
 
   var listed = Set<Unfollowed>()
   for cell, reads in all_reads {

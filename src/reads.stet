@@ -1,4 +1,5 @@
 // Follows a formula's references and names to the cells that it reads.
+import unicode
 import ./address { Place, Position }
 import ./formula { Doubt, Formula, Name, Operand, Reference, Scope, Stretch }
 import ./names
@@ -28,6 +29,29 @@ pub fn Gap.message(self) -> Text {
       "SUMIF or AVERAGEIF may read more, as it gives its third argument the size of its first"
   }
 }
+
+// Returns what this has in common with the same reason in a formula that has other capitals. A
+// relative name is spelled as its definition is.
+pub fn Gap.folded(self) -> Gap {
+  match self {
+    :missing_sheet(name) => :missing_sheet(unicode.fold_simple(name))
+    :sheet_order(first, last) => :sheet_order(unicode.fold_simple(first), unicode.fold_simple(last))
+    :unknown_name(word) => :unknown_name(unicode.fold_simple(word))
+    :doubt(_) | :other_workbook | :relative_name(_) | :stretched => self
+  }
+}
+
+pub spec fn Gap.is_same_reason(self, other: Gap) -> Bool {
+  match self {
+    :missing_sheet(name) => other is :missing_sheet(same) and is_same_word(name, same)
+    :sheet_order(first, last) =>
+      other is :sheet_order(start, end) and is_same_word(first, start) and is_same_word(last, end)
+    :unknown_name(word) => other is :unknown_name(same) and is_same_word(word, same)
+    else => self == other
+  }
+}
+
+spec fn is_same_word(one: Str, other: Str) -> Bool { unicode.folded(one) == unicode.folded(other) }
 
 pub data Reads { regions: List<Region> = [], gaps: List<Gap> = [] }
 

@@ -3,6 +3,7 @@ import ./model { Model }
 import ./review { Review }
 import ./report
 import ./samples { filled, mark_of, members, model_of, row_at, tabbed }
+import ./reads
 
 // Each block of formulas, with how many it has.
 fn blocks_of(model: Model) -> List<Text> {
@@ -81,6 +82,42 @@ test "where a range's corners meet, what a copy gives has them in its neighbor's
   }
 
   expect copy_gives(model_of(export_text)) == ["=SUM(T!E$5:E5)"]
+}
+
+fn report_of(changes: [(Text, Text)]) -> Text {
+  model = model_of(members(changes))
+  report.text(model, Review(model, []))
+}
+
+test "page 3 lists a block once for each reason, spelled as in its first cell" {
+  expect report_of(filled('C', 2, 16, "=B#*Other!$A$1") + filled('C', 17, 31, "=B# * OTHER!$A$1"))
+    == tabbed([
+      "open | block | S!B2:B31 | Pension | =A2/60 |",
+      "open | block | S!C2:C31 | Cost | =B2*Other!$A$1 |",
+      "open | unfollowed | S!C2:C31 | Cost | the sheet Other isn't in the export |",
+    ])
+}
+
+fn reasons(export_text: Str) -> List<Text> {
+  model_of(export_text).unfollowed.map(each => each.gap.message())
+}
+
+test "so it does for names and runs of sheets" {
+  expect reasons("T!A1\t1\nS!A1\t=höhe+SUM(t:S!B1)\nS!A2\t=HÖHE+SUM(T:s!B2)")
+    == ["t:S goes by the order of the sheets in the export", "the name höhe isn't in the export"]
+}
+
+test "a second spelling is listed only if every copy has it" {
+  (old_sheet, capitals) =
+    (Text("the sheet Old isn't in the export"), Text("the sheet OLD isn't in the export"))
+  expect reasons("S!A1\t=Old!A1+OLD!B1\nS!A2\t=Old!A2+OLD!B2") == [old_sheet, capitals]
+  expect reasons("S!A1\t=Old!A1+OLD!B1\nS!A2\t=Old!A2+Old!B2") == [old_sheet]
+  expect reasons("S!A1\t=Old!A1+Old!B1\nS!A2\t=OLD!A2+OLD!B2") == [old_sheet]
+}
+
+test "a reason that only a later copy has is still listed" {
+  expect reasons("S!A1\t=SUMIF(B$1:B1,1,C1)\nS!A2\t=sumif( B$1:B2, 1, C2 )")
+    == [reads.Gap.stretched.message()]
 }
 
 test "retyping a cell changes its row" {
