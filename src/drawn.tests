@@ -1,6 +1,7 @@
 // Draws small workbooks at random. Their formulas are written from parts, and what they read is
 // worked out from the same parts, so nothing here reads a formula or calls the program.
 import random { Rng }
+import unicode
 import ./reads { Gap }
 
 const sheet_names: List<Text> = ["Jan", "Q 2", "Ann's plan!", "Größe"]
@@ -264,6 +265,43 @@ fn Filled.export_line(self) -> Text { "{@spot.text()}\t{@sum.text(@spot)}" }
 // Returns the export after she has typed this formula into one of its cells.
 pub fn Drawing.retyped(self, cell: Filled, source: Str) -> Text {
   @export_text.replace(cell.export_line(), "{cell.spot.text()}\t{source.replace("\n", "\n\t")}")
+}
+
+const paddings: List<Text> = ["", "", " ", "  ", "\t", "\n\t"]
+
+fn padded(edit rng: Rng, text: Str) -> Text {
+  before = pick(edit rng, paddings)
+  before + text + pick(edit rng, paddings)
+}
+
+// Quoted text and error values keep their capitals.
+fn recased(edit rng: Rng, text: Str) -> Text {
+  if text.has('"') or text.has('#') { return text }
+  if rng.chance(0.5) { unicode.lower(text) } else { text.upper_ascii().replace("ö", "Ö") }
+}
+
+fn Sum.untidy_text(self, edit rng: Rng, own: Spot) -> Text {
+  var text = padded(edit rng, "=")
+  text.add(recased(edit rng, "SUM("))
+  for at, term in @terms {
+    text.add(padded(edit rng, if at == 0 { "" } else { @separator[..] }))
+    written = term.text(own)
+    text.add(recased(edit rng, if @is_upper_case { written.upper_ascii() } else { written }))
+  }
+
+  text + padded(edit rng, ")")
+}
+
+// Returns the export with other spacing and capitals in about half of its formulas.
+pub fn Drawing.untidy_export(self, edit rng: Rng) -> Text {
+  var text = @export_text
+  for cell in @cells {
+    if cell.sum.terms.is_empty() or rng.chance(0.5) { continue }
+    source = cell.sum.untidy_text(edit rng, cell.spot)
+    text = text.replace(cell.export_line(), "{cell.spot.text()}\t{source}")
+  }
+
+  text
 }
 
 fn Naming.export_line(self) -> Text {

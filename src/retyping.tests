@@ -1,9 +1,15 @@
 // Workbooks in which some formulas are typed differently from their neighbors.
+import random
+import unicode
+import ./drawn
 import ./model { Model }
 import ./review { Review }
 import ./report
+import ./workbook
 import ./samples { filled, mark_of, members, model_of, row_at, tabbed }
 import ./reads
+import ./formula
+import ./pattern
 
 // Each block of formulas, with how many it has.
 fn blocks_of(model: Model) -> List<Text> {
@@ -132,4 +138,47 @@ test "retyping a cell changes its row" {
     "changed | block | S!B2:B31 | Pension | =A2/60 | ok",
     "checked | block | S!C2:C31 | Cost | =B2*2 |",
   ])
+}
+
+fn folded_reasons(model: Model) -> Set<(Size, Text)> {
+  Set.of(model.unfollowed.map(each => (each.block, unicode.lower(each.gap.message()))))
+}
+
+test "retyping a drawn workbook changes no block, break or reason, nor what any cell reads" (
+  seed: u64,
+) {
+  var rng = random.new(seed)
+  drawing = drawn.workbook(seed)
+  (before, after) = (model_of(drawing.export_text), model_of(drawing.untidy_export(edit rng)))
+  expect after.partition.groups == before.partition.groups
+  expect after.breaks == before.breaks and after.oddities == before.oddities
+  expect after.all_reads.map(each => each.regions) == before.all_reads.map(each => each.regions)
+  expect folded_reasons(after) == folded_reasons(before)
+}
+
+const fragments: List<Text> = [
+  "A1", "$B$2", "C", "7", "Plan", "Jan", "Rate", "!", ":", "'", "\"", "[", "]", "#REF!", "#N/A",
+  "#", "(", ")", "+", ",", ".", "SUMIF", "LOG10",
+]
+
+// The spaces and capitals go anywhere, so some of these changes aren't mere retyping.
+test "two jumbles that share a pattern read the same cells, and are in doubt alike" (seed: u64) {
+  var rng = random.new(seed)
+  book = workbook.parse("Jan!A1\t1\nPlan!A1\t1\nRate\t=Plan!$C$3\nJan!Rate\t=$D$4\nA\t=$E$5")
+  position = book.cells[0].place.position
+  for _ in 0..200 {
+    var usual = "=", other = "="
+    for _ in 0..rng.between(1, 8) {
+      fragment = fragments[rng.below(fragments.size)]
+      usual.add(fragment)
+      if rng.chance(0.2) { other.push(' ') }
+      other.add(if rng.chance(0.2) { fragment.lower_ascii() } else { fragment })
+    }
+
+    (one, two) = (formula.parse(usual), formula.parse(other))
+    if pattern.of(one, position) != pattern.of(two, position) { continue }
+    (first, second) = (reads.follow(book, one, 0), reads.follow(book, two, 0))
+    expect (usual, Set.of(first.regions)) == (usual, Set.of(second.regions))
+    expect (usual, first.gaps.is_empty()) == (usual, second.gaps.is_empty())
+  }
 }

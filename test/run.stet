@@ -143,6 +143,34 @@ fn many_missing() {
   ])
 }
 
+// No two neighbors are typed alike, in a column or a row. One cell is pasted over.
+fn untidy() {
+  var text = "Rate\t=0.04\n"
+  spacings = ["", " ", "  ", "\t", "\n\t"]
+  for column in 2..=9 {
+    for row in 1..=10_000 {
+      gap = spacings[(row + 2 * column) % spacings.size]
+      left = "{address.column_name(column - 1)}{row}"
+      source = "=MAX({gap}{left},{gap}$A{row}){gap}/(1{gap}+Rate)+Old!$A{row}"
+      contents = if (column, row) == (3, 5000) {
+        "7"
+      } else if row % 2 == 0 {
+        source.lower_ascii()
+      } else {
+        source
+      }
+
+      text.add("S!{address.column_name(column)}{row}\t{contents}\n")
+    }
+  }
+
+  explore("untidy", text, [
+    Step { keys: "", shows: "S!B1:I10000  79,999 formulas" },
+    Step { keys: "2", shows: "A copy gives: =MAX(B5000,$A5000)/(1+Rate)+Old!$A5000" },
+    Step { keys: "3", shows: " 1 unfollowed reference " },
+  ])
+}
+
 // Two thousand blocks of forty formulas, which use this rate if their column is even.
 fn many_blocks(rate: Str) -> Text {
   var text = "Rate\t={rate}\n"
@@ -195,5 +223,6 @@ fn main() {
   many_holes()
   empty_square()
   many_missing()
+  untidy()
   long_review()
 }
