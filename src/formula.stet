@@ -52,9 +52,13 @@ pub data Formula {
   gist: Gist = Gist {},
 }
 
+pub const spacing = ascii_set(" \t\n")
+
 pub fn parse(source: Str) -> Formula {
   var formula = Formula {}, scanner = scan.new(source), kept: Size = 0
   while scanner.peek() is some(char) {
+    // Nothing starts with spacing, and an untidy formula can be mostly that.
+    if not scanner.eat_while(spacing).is_empty() { continue }
     scope = read_scope(edit scanner)
     start = scanner.offset()
     if read_range(edit scanner, scope) is some((range, shape, joint)) {

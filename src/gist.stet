@@ -2,7 +2,7 @@
 // make no difference to it.
 import scan { Scanner }
 import unicode
-import ./formula { Doubt, Formula, Name, Scope }
+import ./formula { Doubt, Formula, Name, Scope, spacing }
 
 // A name, in any case. Jan:Jan!Rate is on one sheet, but Jan:JAN!Rate is read as being on a run.
 data Mention { scope: Scope, word: Text, is_on_run: Bool }
@@ -38,7 +38,6 @@ fn mention(name: Name) -> Mention {
   }
 }
 
-const spacing = ascii_set(" \t\n")
 const spacing_or_opening = ascii_set(" \t\n\"'[")
 
 // `typed` is what comes before a corner, or else has no spacing at its end.
