@@ -52,13 +52,13 @@ pub data Formula {
   gist: Gist = Gist {},
 }
 
-pub const spacing = ascii_set(" \t\n")
+// No reference, name or doubt starts with one of these, so none is looked for there.
+const inert = ascii_set(" \t\n=<>+-*/^&%,;()")
 
 pub fn parse(source: Str) -> Formula {
   var formula = Formula {}, scanner = scan.new(source), kept: Size = 0
   while scanner.peek() is some(char) {
-    // Nothing starts with spacing, and an untidy formula can be mostly that.
-    if not scanner.eat_while(spacing).is_empty() { continue }
+    if not scanner.eat_while(inert).is_empty() { continue }
     scope = read_scope(edit scanner)
     start = scanner.offset()
     if read_range(edit scanner, scope) is some((range, shape, joint)) {
@@ -114,8 +114,10 @@ fn read_scope(edit scanner: Scanner) -> Scope {
     if is_name(read_word(edit ahead)) and ahead.eat(":") { _ = read_word(edit ahead) }
   }
 
-  sheets = address.unquote_sheet(ahead.text_since(scanner.offset()))
-  if sheets.is_empty() or not ahead.eat("!") { return :own_sheet }
+  written = ahead.text_since(scanner.offset())
+  if not ahead.eat("!") { return :own_sheet }
+  sheets = address.unquote_sheet(written)
+  if sheets.is_empty() { return :own_sheet }
   scanner = ahead
   if sheets.has('[') { return :other_workbook }
   (first, last) = sheets.cut(':')

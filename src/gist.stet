@@ -2,7 +2,7 @@
 // make no difference to it.
 import scan { Scanner }
 import unicode
-import ./formula { Doubt, Formula, Name, Scope, spacing }
+import ./formula { Doubt, Formula, Name, Scope }
 
 // A name, in any case. Jan:Jan!Rate is on one sheet, but Jan:JAN!Rate is read as being on a run.
 data Mention { scope: Scope, word: Text, is_on_run: Bool }
@@ -16,6 +16,7 @@ const corner = 'R'
 
 pub fn of(written: Formula) -> Gist {
   var text = "", names = List<Mention>()
+  text.reserve(written.references.sum(each => each.slot.before.size + 3) + written.ending.size)
   for each in written.references {
     add_plainly(edit text, each.slot.before)
     text.push(corner)
@@ -38,6 +39,7 @@ fn mention(name: Name) -> Mention {
   }
 }
 
+const spacing = ascii_set(" \t\n")
 const spacing_or_opening = ascii_set(" \t\n\"'[")
 
 // `typed` is what comes before a corner, or else has no spacing at its end.
@@ -46,17 +48,23 @@ fn add_plainly(edit text: Text, typed: Str) {
   while scanner.peek_byte() is some(byte) {
     match byte {
       '"' => text.add(read_quoted(edit scanner, '"'))
-      '\'' => text.add(unicode.fold_simple(read_quoted(edit scanner, '\'')))
-      '[' => text.add(unicode.fold_simple(read_bracketed(edit scanner)))
+      '\'' => add_folded(edit text, read_quoted(edit scanner, '\''))
+      '[' => add_folded(edit text, read_bracketed(edit scanner))
       _ if spacing.has(byte) => {
         scanner.skip_while(spacing)
         if text.bytes.last() is some(left) and space_counts(left, scanner.peek_byte() else corner) {
           text.push(' ')
         }
       }
-      else => text.add(unicode.fold_simple(scanner.eat_until_one_of(spacing_or_opening)))
+      else => add_folded(edit text, scanner.eat_until_one_of(spacing_or_opening))
     }
   }
+}
+
+// Nearly every piece is short and in ASCII, and isn't worth an allocation.
+fn add_folded(edit text: Text, piece: Str) {
+  if not piece.bytes.is_ascii() { return text.add(unicode.fold_simple(piece)) }
+  for char in piece.chars { text.push_char(char.lower_ascii()) }
 }
 
 const before_operand = ascii_set(`=<>+-*/^&,;:({@`)
