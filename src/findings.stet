@@ -142,7 +142,12 @@ pub fn unfollowed(blocks: Partition, all_reads: [Reads]) -> List<Unfollowed> {
   claim lists_gaps(result, blocks, all_reads)
 
   var listed = List<Unfollowed>(), reasons = Set<Unfollowed>()
-  for entry in all_spellings(blocks, all_reads) {
+  spellings = all_spellings(blocks, all_reads)
+  for at, entry in spellings {
+    invariant every each in listed { spellings.has(each) }
+    invariant every reason in reasons { has_reason(listed, reason) }
+    invariant every done in spellings[..at] { has_reason(listed, done) }
+
     is_new = reasons.add(Unfollowed { ..entry, gap: entry.gap.folded() })
     if is_new or blocks.groups[entry.block].all(cell => all_reads[cell].gaps.has(entry.gap)) {
       listed.push(entry)

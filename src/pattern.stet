@@ -8,7 +8,25 @@ import ./workbook { Cell }
 
 pub data Pattern { references: List<(Scope, Shape, Relative)>, gist: Gist }
 
+spec fn is_folded(scope: Scope, written: Scope) -> Bool {
+  :sheets(first, last) = written else return scope == written
+  scope is :sheets(start, end) and start == unicode.folded(first) and end == unicode.folded(last)
+}
+
+// Folding allocates, so a proof can't call `of` for each cell. This says what it returns.
+spec fn is_pattern_of(found: Pattern, written: Formula, position: Position) -> Bool {
+  found.gist == written.gist
+    and found.references.size == written.references.size
+    and every i, each in written.references {
+      is_folded(found.references[i].0, each.slot.scope)
+        and found.references[i].1 == each.slot.shape
+        and found.references[i].2 == each.range.relative_to(position)
+    }
+}
+
 pub fn of(written: Formula, position: Position) -> Pattern {
+  claim is_pattern_of(result, written, position)
+
   Pattern {
     references: written.references.map(
       each => (each.slot.scope.folded(), each.slot.shape, each.range.relative_to(position))
@@ -59,13 +77,14 @@ pub spec fn is_copy(from: Cell, to: Cell) -> Bool {
 spec fn has_pattern(cells: [Cell], at: Int, wanted: Pattern) -> Bool {
   0 <= at < cells.size
     and cells[at].content is :formula(written)
-    and of(written, cells[at].place.position) == wanted
+    and is_pattern_of(wanted, written, cells[at].place.position)
 }
 
 spec fn is_kind_of(cell: Cell, kind: Kind, firsts: Map<Pattern, Size>) -> Bool {
   match cell.content {
-    :formula(written) =>
-      kind is :formula(first) and firsts.get(of(written, cell.place.position)) == first
+    :formula(written) => kind is :formula(first) and any known, at in firsts {
+      at == first and is_pattern_of(known, written, cell.place.position)
+    }
     :number => kind is :number
     :text => kind is :text
   }

@@ -3,6 +3,7 @@ import unicode
 import ./address { Place, Position }
 import ./formula { Doubt, Formula, Name, Operand, Reference, Scope, Stretch }
 import ./names
+import ./pattern
 import ./reference { Range, Span }
 import ./region { Region, covers }
 import ./workbook { Cell, Definition, Workbook }
@@ -33,6 +34,8 @@ pub fn Gap.message(self) -> Text {
 // Returns what this has in common with the same reason in a formula that has other capitals. A
 // relative name is spelled as its definition is.
 pub fn Gap.folded(self) -> Gap {
+  claim every other: Gap { @is_same_reason(other) == result.is_same_reason(other) }
+
   match self {
     :missing_sheet(name) => :missing_sheet(unicode.fold_simple(name))
     :sheet_order(first, last) => :sheet_order(unicode.fold_simple(first), unicode.fold_simple(last))
@@ -433,6 +436,22 @@ pub fn dependents(all_reads: [Reads], place: Place) -> List<Size> {
   }
 
   readers
+}
+
+// A formula that's retyped, and still counts as a copy, refers to just the cells that it did.
+pub proof fn retyping_moves_no_reference(
+  book: Workbook,
+  before: Formula,
+  after: Formula,
+  own: Place,
+  place: Place,
+) {
+  require pattern.formula_copies(before, own.position, after, own.position)
+
+  claim every at, each in before.references {
+    refers_to(book, each, own.sheet, place)
+      == refers_to(book, after.references[at], own.sheet, place)
+  }
 }
 
 pub proof fn a_cell_in_a_range_lists_its_reader(book: Workbook, reader: Size, place: Place) {
