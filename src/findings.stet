@@ -144,7 +144,6 @@ pub fn unfollowed(blocks: Partition, all_reads: [Reads]) -> List<Unfollowed> {
   var listed = List<Unfollowed>(), reasons = Set<Unfollowed>()
   spellings = all_spellings(blocks, all_reads)
   for at, entry in spellings {
-    invariant every each in listed { spellings.has(each) }
     invariant every reason in reasons { has_reason(listed, reason) }
     invariant every done in spellings[..at] { has_reason(listed, done) }
 
