@@ -25,6 +25,24 @@ The lines may come in any order, but the sheets are taken in the order of their 
 such as `Jan:Dec!A1` covers those between its ends, so keep the sheets in the order of their tabs.
 Each such run is listed on page `3`, for you to check.
 
+## What counts as a copy
+A formula that's merely typed differently is still a copy, so `= round( A3 / 60, 2 )` joins a column
+of `=ROUND(A2/60,2)`. These differences are ignored:
+- Spaces, tabs and line breaks around operators and separators, and just inside brackets.
+- Capitals in addresses, functions, names, sheets, tables, `TRUE`, `FALSE` and `1E5`.
+
+Any other difference counts, even if the result would be equal: extra brackets, a leading `+`, `60.0`
+for `60`, terms in another order or `'Plan'!` for `Plan!`. So do these:
+- Spacing or capitals in quoted text, and spacing in the name of a sheet or a table's column.
+- Whether there's a space between two operands, which means the cells that they share, as in
+  `A1:B5 B2:C3`. How much spacing it is doesn't matter.
+- A space inside a reference, a word or an operator, or before a function's bracket, as in
+  `A1 : A5`, `< =` and `SUM (A1)`.
+- Capitals that change how the explorer reads a formula, as in `#n/a` and `Plan!A1:PLAN!A5`.
+
+Each cell is shown as the export has it. "A copy gives" and the reasons on page `3` are typed as the
+block's first cell is, though addresses are always in capitals.
+
 ## Keys
 | Key | What it does |
 |-|-|
@@ -56,7 +74,8 @@ Each page counts its checked rows, whatever the filter. A typed block is counted
 Open each corrected export with the same review. A mark stands while its row has the same cells and
 contents, the same definitions behind its names and the same sheets in each run. A break also needs
 the same "A copy gives", and a row of page `3` the same reason. Headings don't matter, and nor do
-the contents of the cells that it reads.
+the contents of the cells that it reads. Contents are compared as text, so retyping a cell changes
+its row.
 
 | State | What it means |
 |-|-|
@@ -100,8 +119,11 @@ formula look like a paste. So can subtotals and opening balances.
 ## What's proved
 The proofs start from the sheets, cells and names that were read from the export, and the references
 and calls that were found in each formula. They end at the lists that the screen is drawn from.
-- Two formulas share a pattern exactly when copying one to the other's position gives the other,
-  respecting fixed references.
+- Two formulas share a pattern exactly when copying one to the other's position gives the other's
+  references, respecting fixed ones, and the rest of their text is found to be the same. Which
+  spacing and capitals are ignored in that text is only tested.
+- If a retyped formula still counts as a copy, each reference that's written in it covers the same
+  cells as before. That its names do too is only tested.
 - Every formula is in exactly one block. The other cells of that block are its copies, on the same
   sheet, and they include every copy that shares a side with it.
 - A cell inside a range that a formula refers to has that formula among its dependents, even if the
@@ -136,6 +158,9 @@ and calls that were found in each formula. They end at the lists that the screen
   checked against Excel. Random workbooks are compared with a plain model, from their text
   to their dependents, links and unfollowed references. They have names, whole rows and columns,
   runs of sheets, quoted sheet names and shuffled lines (src/drawn.tests).
+- That retyping changes no block, break or dependent, on random workbooks with other spacing and
+  capitals. Random jumbles that share a pattern have to read the same cells. How "A copy gives" and
+  page `3` are typed, and that a reason isn't repeated, are tested by examples (src/retyping.tests).
 - Finding the calls of SUMIF and AVERAGEIF, and which of their arguments are plain references or
   names. Random calls have arguments of many forms, and are nested and copied down.
 - Which cells are breaks, and of which pattern. On random sheets, a stray cell with two copies on
@@ -151,7 +176,7 @@ and calls that were found in each formula. They end at the lists that the screen
   at each step of a save. Whole explorers run side by side on a simulated machine
   (src/sessions.tests).
 - Headings, filters, counts, the report, a block's address, how typed cells are grouped, the keys
-  and the drawing of the screen. test/run.stet types into the built program with six workbooks of
+  and the drawing of the screen. test/run.stet types into the built program with seven workbooks of
   eighty thousand formulas, and makes two thousand marks in one.
 
 ## What's checked at run time
