@@ -119,38 +119,47 @@ formula look like a paste. So can subtotals and opening balances.
 ## What's proved
 The proofs start from the sheets, cells and names that were read from the export, and the references
 and calls that were found in each formula. They end at the lists that the screen is drawn from.
-- Two formulas share a pattern exactly when copying one to the other's position gives the other's
-  references, respecting fixed ones, and the rest of their text is found to be the same. Which
-  spacing and capitals are ignored in that text is only tested.
-- If a retyped formula still counts as a copy, each reference that's written in it covers the same
-  cells as before. That its names do too is only tested.
+Finding the references is only tested, and has a known bug: with a space beside the `!`, as in
+`Plan! A1`, the cell is taken to be on the formula's own sheet, and page `3` may not say so.
+
+Blocks and breaks
+- Two formulas are copies exactly when copying one to the other's position gives the other's
+  references, respecting fixed ones, and the rest of their text matches. Which spacing and capitals
+  that match ignores is only tested.
 - Every formula is in exactly one block. The other cells of that block are its copies, on the same
   sheet, and they include every copy that shares a side with it.
-- A cell inside a range that a formula refers to has that formula among its dependents, even if the
-  cell is empty. That includes a run of sheets, taken in the export's order, and a fixed range
-  behind a name, through any number of other names.
-- A formula reads nothing else, unless it's listed for a range that ends at a name or a function.
-  How much more such a formula reads is only tested. A variable of LET or LAMBDA counts as a name.
-- One block reads another, and that one feeds it, exactly when one of its formulas reads one of the
-  other's cells.
-- After each step, filter or move, Reads and Feeds hold just those cells or blocks for whatever is
-  selected. Which cell or block a key selects is only tested.
-- A block is listed as unfollowed exactly when something in one of its formulas, or behind their
-  names, can't be followed, is a run of sheets, or is a SUMIF or AVERAGEIF whose third argument
-  isn't known to have the height and width of its first. That each reason is given, and is the right
-  one, is only tested.
 - Each cell that's found to be a break, even a missing one, is in the list of breaks, under the
   block that it breaks, and no other cell is. Finding the breaks is only tested.
-- With no filter, the pages have a row for every block of formulas, every typed block that isn't
-  open, every entry in the list of breaks and every unfollowed reference. `o` hides none but checked
-  rows. What the other filters hide is only tested.
-- When a review is opened, a row is checked only if one of its marks is a check with that row's
-  fingerprint, which stands for all that the mark rests on. That a fingerprint changes just when it
-  should is only tested, and so is finding each mark that stands.
-- A mark or a removal takes effect only once saving it has succeeded, and changes no other row's
-  state or note. If saving fails, nothing changes. Which row a key marks is only tested.
-- The marks that come from a review's saved changes are just those that weren't later replaced or
-  removed. Writing those changes to the file, and reading them back, is only tested.
+
+What reads what
+- A cell inside a range that a formula refers to has that formula among its dependents, even if the
+  cell is empty. That includes a fixed range behind a name, through any number of other names. It
+  also includes a run of sheets, in the export's order, if the sheets at both ends are in the export.
+- A formula is shown as reading no other cell, unless page `3` lists it for a range that ends at a
+  name or a function. How much more is shown then is only tested. A variable of LET or LAMBDA counts
+  as a name.
+- If a retyped formula is still a copy, each reference that's written in it covers the same cells as
+  before. That its names do too is only tested.
+- One block reads another, and that one feeds it, exactly when one of its formulas reads one of the
+  other's cells.
+- After each step, filter or move, Reads and Feeds hold just the links of the selected cell or
+  block. On page `2`, that's the entry's first cell alone. Which one a key selects is only tested.
+- A block is on page `3` exactly when one of its formulas, or a name that they use, has a reference
+  that can't be followed, a run of sheets, or a SUMIF or AVERAGEIF whose third argument isn't known
+  to have the height and width of its first. That each reason is given, and is the right one, is
+  only tested.
+
+Lists and marks
+- With no filter, the pages list every block of formulas, every typed block that isn't open, every
+  break that was found and every unfollowed reference. `o` hides only checked rows. What the other
+  filters hide is only tested.
+- When a review is opened, a row shows as checked only if you checked a row with the same
+  fingerprint, which is a digest of all that a mark rests on. That a fingerprint changes just when
+  it should is only tested, and so is finding each mark that stands.
+- A mark or a removal shows only once it's saved, and changes no other row's state or note. If
+  saving fails, every row stays as it was. Which row a key marks is only tested.
+- Reopening a review gives just the saved marks that you didn't later replace or remove. Writing and
+  reading its file is only tested, and so is what a failed save leaves there.
 
 ## What's only tested
 - Reading the export, the order of its sheets, and finding the references, the names and the likes
