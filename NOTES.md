@@ -1,15 +1,7 @@
 # Notes
 
 ## Open questions
-Should these count as mere retyping? Each has always been read differently from its usual spelling,
-so rules 11 and 12 can't both hold if they do. For now each is read as before, and isn't a copy.
-- A space inside a reference, as in `A1 : A5` or `Plan! A1`, or before a function's bracket, as in
-  `SUM (A1)`.
-- An error value that isn't in capitals, such as `#n/a`.
-- One sheet in two spellings within a reference, as in `Plan!A1:PLAN!A5`.
-
-Should "A copy gives" follow a first cell whose addresses are in lower case? It has always had them
-in capitals, and saved marks rest on that, so by rule 12 it still does.
+There are none.
 
 ## Rules that must always hold
 1. Two cells share a pattern only if copying one to the other's position would give the same
@@ -47,6 +39,9 @@ Patterns and blocks
 - A copy may have other spaces, tabs, line breaks and capitals, except where rule 1 needs them: in
   quoted text, and for spacing, in the name of a sheet or a table's column, and between two operands.
   Any other difference counts, including quotes around a sheet's name, and a no-break space.
+- So do a space before a function's bracket, an error value that isn't in capitals, and one sheet in
+  two spellings within a reference: `SUM (A1)`, `#n/a` and `Plan!A1:PLAN!A5`. Each is read
+  differently from its usual spelling.
 - Each cell is shown as the export has it, with a line break as ↵ and a tab as →.
 - A range's corners may be in either order, since copying A$5:A6 up two rows gives A4:A$5.
 - A block is the copies on one sheet that touch, or have only breaks of their own run between them.
