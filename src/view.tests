@@ -563,3 +563,65 @@ test "after any keys and failed saves, a restart would show the same review" (
     expect screen.app.rows.is_empty() or screen.app.selected_item() is not none
   }
 }
+
+// The addresses that the screen lists in Reads, and those in Feeds.
+fn links_in(frame: tui.Frame) -> (List<Text>, List<Text>) {
+  text = frame.text()
+  (_, some(panels)) = text.cut_text("Feeds ") else panic("the screen has no links")
+  var reads = List<Text>(), feeds = List<Text>()
+  for line in panels.lines() {
+    [_, source, _, reader, _] = line.split_text("│").list() else continue
+    if not source.is_blank() { reads.push(source.cut_text("  ").0.trim()) }
+    if not reader.is_blank() { feeds.push(reader.cut_text("  ").0.trim()) }
+  }
+
+  (reads, feeds)
+}
+
+fn reads_after(export_text: Str, keys: Str) -> List<Text> {
+  links_in(frame_after(export_text, keys)).0
+}
+
+fn feeds_after(export_text: Str, keys: Str) -> List<Text> {
+  links_in(frame_after(export_text, keys)).1
+}
+
+fn with_plan(changes: [(Text, Text)]) -> Text {
+  samples.members(changes) + List.filled_by(30, at => "Plan!A{at + 2}\t{at}\n").join("")
+}
+
+test "a formula with a space beside its ! reads that sheet, and is a copy" {
+  export_text = with_plan(
+    samples.filled('B', 2, 31, "=Plan!A#/60") + [
+      ("S!B2", "=Plan! A2/60"),
+      ("S!B5", "=Plan !A5/60"),
+      ("S!B15", "=Plan!\n\tA15/60"),
+      ("S!B10", "7"),
+    ]
+  )
+
+  expect shown_in(export_text, "").contains("S!B2:B31 29 formulas")
+  expect reads_after(export_text, "") == ["Plan!A2:A31"]
+  screen = shown_in(export_text, "2")
+  expect screen.contains("2 Breaks (1) 3 Unfollowed (0)") and screen.contains("S!B10 typed number")
+  expect screen.contains("A copy gives: =Plan! A10/60")
+  expect feeds_after(export_text, "gPlan!A15\r") == ["S!B15"]
+  expect feeds_after(export_text, "gS!A15\r").is_empty()
+}
+
+test "ranges, whole columns and names read what they would without their spaces" {
+  export_text = with_plan([
+    ("Rate", "='Plan' ! $A$2"),
+    ("S!E2", "=SUM(Plan!A2 : A10)"),
+    ("S!E4", "=Rate*2"),
+    ("S!E6", "=SUM(Plan! A : A)"),
+    ("S!E8", "=Old! A2"),
+  ])
+
+  expect reads_after(export_text, "gE2\r") == ["Plan!A2:A10"]
+  expect reads_after(export_text, "gE4\r") == ["Plan!A2"]
+  expect reads_after(export_text, "gE6\r") == ["Plan!A:A"]
+  expect reads_after(export_text, "gE8\r").is_empty()
+  expect shown_in(export_text, "3").contains("3 Unfollowed (1)")
+  expect selected_in(export_text, "3").ends_with("the sheet Old isn't in the export")
+}
