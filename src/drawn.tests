@@ -274,6 +274,21 @@ fn padded(edit rng: Rng, text: Str) -> Text {
   before + text + pick(edit rng, paddings)
 }
 
+// Pads each ! and : of a term, unless it's in quotes or square brackets.
+fn loosened(edit rng: Rng, term: Str) -> Text {
+  var text = "", closing: Char? = none
+  for char in term.chars {
+    text.add(if closing is none and char is '!' | ':' { padded(edit rng, "{char}") } else { "{char}" })
+    if char == closing {
+      closing = none
+    } else if closing is none and char is '"' | '\'' | '[' {
+      closing = if char == '[' { ']' } else { char }
+    }
+  }
+
+  text
+}
+
 // Quoted text and error values keep their capitals.
 fn recased(edit rng: Rng, text: Str) -> Text {
   if text.has('"') or text.has('#') { return text }
@@ -285,14 +300,14 @@ fn Sum.untidy_text(self, edit rng: Rng, own: Spot) -> Text {
   text.add(recased(edit rng, "SUM("))
   for at, term in @terms {
     text.add(padded(edit rng, if at == 0 { "" } else { @separator[..] }))
-    written = term.text(own)
+    written = loosened(edit rng, term.text(own))
     text.add(recased(edit rng, if @is_upper_case { written.upper_ascii() } else { written }))
   }
 
   text + padded(edit rng, ")")
 }
 
-// Returns the export with other spacing and capitals in about half of its formulas.
+// Returns the export with other spacing and capitals in about half of its formulas and names.
 pub fn Drawing.untidy_export(self, edit rng: Rng) -> Text {
   var text = @export_text
   for cell in @cells {
@@ -301,12 +316,19 @@ pub fn Drawing.untidy_export(self, edit rng: Rng) -> Text {
     text = text.replace(cell.export_line(), "{cell.spot.text()}\t{source}")
   }
 
+  for name in @names {
+    if rng.chance(0.5) { continue }
+    source = name.sum.untidy_text(edit rng, name_origin)
+    text = text.replace(name.export_line(), "{on_sheet(name.sheet, name.word)}\t{source}")
+  }
+
   text
 }
 
-fn Naming.export_line(self) -> Text {
-  "{on_sheet(@sheet, @word)}\t{@sum.text(Spot { sheet: 0, row: 2, column: 2 })}"
-}
+// A name's relative references are written as if it were in this cell.
+const name_origin = Spot { sheet: 0, row: 2, column: 2 }
+
+fn Naming.export_line(self) -> Text { "{on_sheet(@sheet, @word)}\t{@sum.text(name_origin)}" }
 
 // Working out what's read
 

@@ -182,3 +182,52 @@ test "two jumbles that share a pattern read the same cells, and are in doubt ali
     expect (usual, first.gaps.is_empty()) == (usual, second.gaps.is_empty())
   }
 }
+
+const whole_parts: List<Text> = [
+  "A1",
+  "$B$2",
+  "C",
+  "7",
+  "Plan",
+  "Jan",
+  "'Jan'",
+  "[Old.xlsx]",
+  "Rate",
+  `"a ! b"`,
+  "!",
+  "!",
+  "!",
+  ":",
+  ":",
+  ":",
+  ".",
+  "(",
+  ")",
+  "+",
+  " ",
+  "SUMIF(A1:B2,1,",
+  "INDEX(",
+]
+
+const spacings: List<Text> = ["", " ", "\t", "\n", " \n "]
+
+test "spacing beside any ! or : of a jumble changes neither its pattern nor what it reads" (
+  seed: u64,
+) {
+  var rng = random.new(seed)
+  book = workbook.parse("Jan!A1\t1\nPlan!A1\t1\nRate\t=Plan!$C$3\nJan!Rate\t=$D$4")
+  position = book.cells[0].place.position
+  for _ in 0..200 {
+    var usual = "=", spaced = "="
+    for _ in 0..rng.between(1, 9) {
+      part = whole_parts[rng.below(whole_parts.size)]
+      (before, after) = (spacings[rng.below(spacings.size)], spacings[rng.below(spacings.size)])
+      usual.add(part)
+      spaced.add(if part is "!" | ":" { before + part + after } else { part })
+    }
+
+    (one, two) = (formula.parse(usual), formula.parse(spaced))
+    expect (spaced, reads.follow(book, two, 0)) == (spaced, reads.follow(book, one, 0))
+    expect (spaced, pattern.of(two, position)) == (spaced, pattern.of(one, position))
+  }
+}
