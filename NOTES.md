@@ -1,14 +1,16 @@
 # Notes
 
 ## Open questions
-There are none.
+Is `#REF! A1` a cell of a deleted sheet, or two operands? For now it's the first, as `#REF!A1` is, and
+reads nothing. `Plan!#REF! A1` and `#REF! Plan!A1` are two operands. Page 3 lists all three.
 
 ## Rules that must always hold
 1. Two cells share a pattern only if copying one to the other's position would give the same
    formula, respecting fixed references. It may be typed differently, but never so as to mean
    something else.
 2. Every formula belongs to exactly one block.
-3. A cell inside a referenced range always lists that range's reader among its dependents.
+3. A cell inside a referenced range always lists that range's reader among its dependents,
+   however the reference is spaced.
 4. A block reads another exactly when that one feeds it, which is when one of its formulas refers to
    one of the other's cells.
 5. A typed number or a one-off formula with two copies on each side of it is always listed. So
@@ -22,7 +24,7 @@ There are none.
     program is killed or another export is opened.
 11. Merely retyping a formula never changes which blocks and breaks there are, or what reads what.
 12. A workbook whose copies are all typed alike gives the same answers as it did before retyped
-    formulas counted as copies.
+    formulas counted as copies, except where a reference has spacing beside its `!` or `:`.
 
 ## Other rules
 The export
@@ -89,6 +91,8 @@ Breaks
 - "A copy gives" is typed as the first cell of the broken block is, with its addresses in capitals.
 
 References
+- Spacing directly beside a `!` or a `:` is mere retyping, in a name's definition too. `A1:. A9` has
+  its space beside the dot, so it isn't a trimmed range. In an export's own addresses, spacing counts.
 - Jan:Dec!A1 covers the sheets between those two, in the order of their first cells in the export.
   An empty cell counts, and a name doesn't. A sheet that has only names comes last. The run is also
   listed as unfollowed, since nothing in the export says that this is the order of the tabs.

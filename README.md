@@ -29,6 +29,7 @@ Each such run is listed on page `3`, for you to check.
 A formula that's merely typed differently is still a copy, so `= round( A3 / 60, 2 )` joins a column
 of `=ROUND(A2/60,2)`. These differences are ignored:
 - Spaces, tabs and line breaks around operators and separators, and just inside brackets.
+- The same beside a reference's `!` or `:`, as in `Plan! A1 : A5`, which reads what `Plan!A1:A5` does.
 - Capitals in addresses, functions, names, sheets, tables, `TRUE`, `FALSE` and `1E5`.
 
 Any other difference counts, even if the result would be equal: extra brackets, a leading `+`, `60.0`
@@ -36,8 +37,8 @@ for `60`, terms in another order or `'Plan'!` for `Plan!`. So do these:
 - Spacing or capitals in quoted text, and spacing in the name of a sheet or a table's column.
 - Whether there's a space between two operands, which means the cells that they share, as in
   `A1:B5 B2:C3`. How much spacing it is doesn't matter.
-- A space inside a reference, a word or an operator, or before a function's bracket, as in
-  `A1 : A5`, `< =` and `SUM (A1)`.
+- A space inside an address, a word or an operator, or before a function's bracket, as in `$A $1`,
+  `< =` and `SUM (A1)`.
 - Capitals that change how the explorer reads a formula, as in `#n/a` and `Plan!A1:PLAN!A5`.
 
 Each cell is shown as the export has it. "A copy gives" and the reasons on page `3` are typed as the
@@ -119,8 +120,7 @@ formula look like a paste. So can subtotals and opening balances.
 ## What's proved
 The proofs start from the sheets, cells and names that were read from the export, and the references
 and calls that were found in each formula. They end at the lists that the screen is drawn from.
-Finding the references is only tested, and has a known bug: with a space beside the `!`, as in
-`Plan! A1`, the cell is taken to be on the formula's own sheet, and page `3` may not say so.
+Finding the references, however they're spaced, is only tested.
 
 Blocks and breaks
 - Two formulas are copies exactly when copying one to the other's position gives the other's
@@ -168,8 +168,10 @@ Lists and marks
   to their dependents, links and unfollowed references. They have names, whole rows and columns,
   runs of sheets, quoted sheet names and shuffled lines (src/drawn.tests).
 - That retyping changes no block, break or dependent, on random workbooks with other spacing and
-  capitals. Random jumbles that share a pattern have to read the same cells. How "A copy gives" and
-  page `3` are typed, and that a reason isn't repeated, are tested by examples (src/retyping.tests).
+  capitals, even inside references and names' definitions. Random jumbles that share a pattern have
+  to read the same cells, and spacing beside a `!` or `:` has to change neither. How "A copy gives"
+  and page `3` are typed, and that a reason isn't repeated, are tested by examples
+  (src/retyping.tests).
 - Finding the calls of SUMIF and AVERAGEIF, and which of their arguments are plain references or
   names. Random calls have arguments of many forms, and are nested and copied down.
 - Which cells are breaks, and of which pattern. On random sheets, a stray cell with two copies on

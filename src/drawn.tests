@@ -278,7 +278,9 @@ fn padded(edit rng: Rng, text: Str) -> Text {
 fn loosened(edit rng: Rng, term: Str) -> Text {
   var text = "", closing: Char? = none
   for char in term.chars {
-    text.add(if closing is none and char is '!' | ':' { padded(edit rng, "{char}") } else { "{char}" })
+    text.add(
+      if closing is none and char is '!' | ':' { padded(edit rng, "{char}") } else { "{char}" }
+    )
     if char == closing {
       closing = none
     } else if closing is none and char is '"' | '\'' | '[' {

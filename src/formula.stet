@@ -96,32 +96,70 @@ pub fn is_name(word: Str) -> Bool {
     and word.upper_ascii() is not "TRUE" | "FALSE"
 }
 
+pub const spacing = ascii_set(" \t\n")
+
+// Reads a ! or a : along with the spacing beside it. If there isn't one, the scanner stays put.
+fn eat_spaced(edit scanner: Scanner, sign: Str) -> Bool {
+  var ahead = scanner
+  ahead.skip_while(spacing)
+  if not ahead.eat(sign) { return false }
+  ahead.skip_while(spacing)
+  scanner = ahead
+  true
+}
+
 // Reads the sheet in front of a reference or a name. If there isn't one, the scanner stays put.
 fn read_scope(edit scanner: Scanner) -> Scope {
+  if eat_deleted_sheet(edit scanner) { :deleted_sheet } else { read_sheets(edit scanner) }
+}
+
+fn eat_deleted(edit scanner: Scanner) -> Bool {
   var ahead = scanner
-  if ahead.eat("#REF!") and ahead.peek() is some(next) and is_word_char(next) {
-    scanner = ahead
-    return :deleted_sheet
+  if not (ahead.eat("#REF") and eat_spaced(edit ahead, "!")) { return false }
+  scanner = ahead
+  true
+}
+
+fn eat_deleted_sheet(edit scanner: Scanner) -> Bool {
+  var ahead = scanner
+  if not (eat_deleted(edit ahead) and ahead.peek() is some(next) and is_word_char(next)) {
+    return false
   }
 
-  ahead = scanner
-  if ahead.peek_byte() == '\'' {
+  // No reference has two sheets, so Plan!#REF! A1 and #REF! Plan!A1 are each two operands.
+  if not ahead.text_since(scanner.offset()).ends_with("!") {
+    var rest = copy ahead
+    follows_a_sheet = scanner.text[..scanner.offset()].trim_end().ends_with("!")
+    if follows_a_sheet or read_sheets(edit rest) is not :own_sheet { return false }
+  }
+
+  scanner = ahead
+  true
+}
+
+fn read_sheets(edit scanner: Scanner) -> Scope {
+  var ahead = scanner
+  is_quoted = ahead.peek_byte() == '\''
+  if is_quoted {
     if not skip_quoted(edit ahead, '\'') { return :own_sheet }
   } else {
     if ahead.peek_byte() == '[' and not skip_brackets(edit ahead) { return :own_sheet }
 
     // In A1:Plan!B2 the colon joins two cells, but in Jan:Dec!B2 it joins two sheets.
-    if is_name(read_word(edit ahead)) and ahead.eat(":") { _ = read_word(edit ahead) }
+    if is_name(read_word(edit ahead)) and eat_spaced(edit ahead, ":") { _ = read_word(edit ahead) }
   }
 
   written = ahead.text_since(scanner.offset())
-  if not ahead.eat("!") { return :own_sheet }
+  if not eat_spaced(edit ahead, "!") { return :own_sheet }
   sheets = address.unquote_sheet(written)
   if sheets.is_empty() { return :own_sheet }
   scanner = ahead
   if sheets.has('[') { return :other_workbook }
-  (first, last) = sheets.cut(':')
-  :sheets(first, last else first)
+  (first, rest) = sheets.cut(':')
+  last = rest else first
+
+  // Within quotes, a space is part of a sheet's name.
+  if is_quoted { :sheets(first, last) } else { :sheets(first.trim(), last.trim()) }
 }
 
 // Reads a cell or a range. If there isn't one, the scanner stays put.
@@ -129,7 +167,7 @@ fn read_range(edit scanner: Scanner, scope: Scope) -> (Range, Shape, Text)? {
   var ahead = scanner
   first = try read_corner(edit ahead)
   after_first = ahead
-  if ahead.eat(":") {
+  if eat_spaced(edit ahead, ":") {
     // The sheet may be repeated, as in Plan!A1:Plan!B2.
     second_scope = read_scope(edit ahead)
     colon = ahead.text_since(after_first.offset())
@@ -152,7 +190,8 @@ fn read_range(edit scanner: Scanner, scope: Scope) -> (Range, Shape, Text)? {
 // Reads a word, unless it names a function such as LOG10, a table or a sheet.
 fn read_corner(edit scanner: Scanner) -> Str? {
   word = read_word(edit scanner)
-  if scanner.peek() is some('(' | '[' | '!') { none } else { word }
+  var ahead = copy scanner
+  if scanner.peek() is some('(' | '[') or eat_spaced(edit ahead, "!") { none } else { word }
 }
 
 fn Formula.read_name(edit self, edit scanner: Scanner, scope: Scope) {
@@ -209,7 +248,7 @@ pub fn parse_operand(source: Str) -> Operand {
   if scanner.is_at_end() and not is_trimmed { :range(range) } else { :other }
 }
 
-const error_values = [
+pub const error_values = [
   "#N/A", "#DIV/0!", "#VALUE!", "#NAME?", "#NUM!", "#NULL!", "#SPILL!", "#CALC!",
 ]
 
@@ -223,7 +262,7 @@ fn read_symbol(edit scanner: Scanner, char: Char) -> Doubt? {
     }
     '[' => if skip_brackets(edit scanner) { :table_column } else { :unclosed }
     '#' => {
-      if scanner.eat("#REF!") { return :deleted }
+      if eat_deleted(edit scanner) { return :deleted }
       for value in error_values {
         if scanner.eat(value) { return none }
       }

@@ -28,6 +28,17 @@ test "a reference knows its sheets" {
     == [:other_workbook, :other_workbook, :deleted_sheet]
 }
 
+test "a space is part of a sheet's name only within quotes" {
+  expect scopes("=Jan : Dec ! A1+'Jan : Dec' ! A1")
+    == [:sheets("Jan", "Dec"), :sheets("Jan ", " Dec")]
+}
+
+test "#REF! and a space are a deleted sheet, unless the reference would then have two" {
+  expect scopes("=#REF! A1") == [:deleted_sheet]
+  expect scopes(each("=Plan!#REF! A1", "=Plan ! #REF! A1", "=#DIV/0! A1")) == [:own_sheet]
+  expect scopes(each("=#REF! Plan!A1", "=#REF! 'Plan'!A1")) == [:sheets("Plan", "Plan")]
+}
+
 test "names are found, but not numbers or truth values" {
   expect names("=IF(true,Rate*1.5,Plan!Größe)+Rate") == ["Rate", "Größe"]
 }

@@ -2,13 +2,13 @@
 // make no difference to it.
 import scan { Scanner }
 import unicode
-import ./formula { Doubt, Formula, Name, Scope }
+import ./formula { Doubt, Formula, Name, Scope, spacing }
 
 // A name, in any case. Jan:Jan!Rate is on one sheet, but Jan:JAN!Rate is read as being on a run.
 data Mention { scope: Scope, word: Text, is_on_run: Bool }
 
 // The names and doubts are here because a space or a capital can change how the text is read, as in
-// Plan! Rate or #n/a.
+// SUM (A1) or #n/a.
 pub data Gist { text: Text = "", names: List<Mention> = [], doubts: List<Doubt> = [] }
 
 // This stands for each corner of a reference. No other capital is left outside quoted text.
@@ -39,7 +39,6 @@ fn mention(name: Name) -> Mention {
   }
 }
 
-const spacing = ascii_set(" \t\n")
 const spacing_or_opening = ascii_set(" \t\n\"'[")
 
 // `typed` is what comes before a corner, or else has no spacing at its end.
@@ -52,9 +51,7 @@ fn add_plainly(edit text: Text, typed: Str) {
       '[' => add_folded(edit text, read_bracketed(edit scanner))
       _ if spacing.has(byte) => {
         scanner.skip_while(spacing)
-        if text.bytes.last() is some(left) and space_counts(left, scanner.peek_byte() else corner) {
-          text.push(' ')
-        }
+        if space_counts(text, scanner.peek_byte() else corner) { text.push(' ') }
       }
       else => add_folded(edit text, scanner.eat_until_one_of(spacing_or_opening))
     }
@@ -68,13 +65,22 @@ fn add_folded(edit text: Text, piece: Str) {
 }
 
 const before_operand = ascii_set(`=<>+-*/^&,;:({@`)
-const after_operand = ascii_set(`=<>+-*/^&,;:)}%`)
+const after_operand = ascii_set(`=<>+-*/^&,;:!)}%`)
 
 // Between two operands a space is itself an operator, which gives the cells that they share. It
 // also counts if it splits an operator such as <=.
-fn space_counts(left: u8, right: u8) -> Bool {
+fn space_counts(before: Str, right: u8) -> Bool {
+  left = before.bytes.last() else return false
   (left, right) is ('<', '=' | '>') | ('>', '=')
-    or not (before_operand.has(left) or after_operand.has(right))
+    or not (before_operand.has(left) or ends_with_sheet(before) or after_operand.has(right))
+}
+
+// A ! ends the name of a sheet, unless it's part of an error value such as #NUM!.
+fn ends_with_sheet(text: Str) -> Bool {
+  text.ends_with("!")
+    and not formula.error_values.any(
+      value => text.last_bytes(value.size).equals_no_case_ascii(value)
+    )
 }
 
 fn read_quoted(edit scanner: Scanner, quote: Ascii) -> Str {

@@ -52,6 +52,11 @@ test "other spacing and capitals make the same pattern" {
     (`='a"b'!A1+T[a'"]+1`, `='A"B'!A1 + t[A'"] + 1`),
     ("=Staff[[#All],[Net pay]]", "=STAFF[ [#all], [net pay] ]"),
     ("=[Old.xlsx]Plan!A1", "= [OLD.XLSX]plan!A1"),
+    ("=SUM(A1:A5)", "=SUM(A1 : A5)"),
+    ("=Plan!A1", "=Plan! A1"),
+    ("=Jan:Dec!A1+Jan : Dec!B1", "=Jan : Dec!A1+Jan:Dec!B1"),
+    ("=Jan:Dec!Rate", "=Jan : Dec!Rate"),
+    ("=Plan!A1:Plan!A5+#REF!A1", "=Plan ! A1 : Plan ! A5+#REF! A1"),
   )
   expect are_alike(one, other)
 }
@@ -70,6 +75,11 @@ test "spacing and capitals count where they could mean something" {
     ("='[a - b.xlsx]S'!A1", "='[a-b.xlsx]S'!A1"),
     ("=Staff[Pay - net]", "=Staff[Pay-net]"),
     ("=Staff[[a'] b]]", "=Staff[[a']b]]"),
+    ("='Jan : Dec'!A1", "='Jan:Dec'!A1"),
+    ("='Plan '!A1", "='Plan'!A1"),
+    (`="Plan! A1 : A5"`, `="Plan!A1:A5"`),
+    ("=Staff[Pay : net !]", "=Staff[Pay:net!]"),
+    ("=#NUM! A1", "=#NUM!A1"),
     ("=Net Pay", "=NetPay"),
     ("=1 000", "=1000"),
     ("=(A1:B5) (B2:C3)", "=(A1:B5)(B2:C3)"),
@@ -84,11 +94,7 @@ test "spacing and capitals count where they could mean something" {
 
 test "they also count where they change how a formula is read" {
   (one, other) = each(
-    ("=SUM(A1:A5)", "=SUM(A1 : A5)"),
     ("=SUM(A1:A5)", "=SUM (A1:A5)"),
-    ("=Plan!A1", "=Plan! A1"),
-    ("=Jan:Dec!A1+Jan : Dec!B1", "=Jan : Dec!A1+Jan:Dec!B1"),
-    ("=Jan:Dec!Rate", "=Jan : Dec!Rate"),
     ("=Jan:Jan!Rate", "=Jan:JAN!Rate"),
     ("=Plan!A1:Plan!A5", "=Plan!A1:PLAN!A5"),
     ("=#N/A", "=#n/a"),
