@@ -2,8 +2,9 @@
 import extra/term_ui as ui
 import extra/tui
 import ./marks { Journal, Mark }
+import ./report
 import ./review { Review }
-import ./samples { FakeJournal, filled, mark_of, members, model_of }
+import ./samples { FakeJournal, filled, mark_of, members, model_of, tabbed }
 import ./view { Screen }
 
 with Journal = FakeJournal {}
@@ -200,4 +201,50 @@ test "a click on another row doesn't move the mark" {
 test "? lists every key" {
   screen = shown(members(), [], "?")
   expect screen.contains("u Remove its mark") and screen.contains("q Quit")
+}
+
+// The report of an export, with the marks that have been saved so far.
+fn report_of(export_text: Str) -> Text {
+  model = model_of(export_text)
+  report.text(model, Review(model, marks.replay(Journal.changes)))
+}
+
+test "a query stays in the note when its block merges with one that she checked later" {
+  _ = shown(members([("S!B20", "=A20/80")]), [], "xShould be 80ths\r{down}cok\r")
+  expect report_of(members()) == tabbed([
+    "changed | block | S!B2:B31 | Pension | =A2/60 | ok / Should be 80ths",
+    "open | block | S!C2:C31 | Cost | =B2*2 |",
+  ])
+
+  made = marks.replay(Journal.changes)
+  expect shown(members(), made, "").contains("Note: ok / Should be 80ths\n")
+  expect shown(members(), made, "x").ends_with("Note to query S!B2:B31: ok / Should be 80ths")
+  _ = shown(members(), made, "x\r")
+  expect Journal.changes.size == 3
+  expect report_of(members(filled('B', 2, 31, "=A#/80"))) == tabbed([
+    "changed | block | S!B2:B31 | Pension | =A2/80 | ok / Should be 80ths",
+    "open | block | S!C2:C31 | Cost | =B2*2 |",
+  ])
+}
+
+test "so do the queries of breaks that merge" {
+  _ = shown(
+    members([("S!B10", "7"), ("S!B12", "7"), ("S!B14", "7")]),
+    [],
+    "2xWhy 7?\rxSource?\rc\r",
+  )
+  expect Journal.changes.size == 3
+  expect report_of(members(filled('B', 10, 14, "7"))) == tabbed([
+    "open | block | S!B2:B31 | Pension | =A2/60 |",
+    "open | block | S!C2:C31 | Cost | =B2*2 |",
+    "changed | break | S!B10:B14 | Pension | 7 | Source? / Why 7?",
+  ])
+}
+
+test "so does a query of one of a block's two rows on page 3" {
+  _ = shown(members([("S!E2", `=INDIRECT("A2")+Old!A1`)]), [], "3xWhich?\rcok\r")
+  expect report_of(members([("S!E2", `=INDIRECT("A3")+Old!A1`)])).ends_with(tabbed([
+    "changed | unfollowed | S!E2 |  | the sheet Old isn't in the export | ok / Which?",
+    "changed | unfollowed | S!E2 |  | INDIRECT and OFFSET choose their cells when they're calculated | ok / Which?",
+  ]))
 }
