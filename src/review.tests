@@ -88,7 +88,21 @@ fn Sight.shares_a_cell(self, other: Sight) -> Bool {
   @listing == other.listing and @cells.any((position, _) => other.cells.has(position))
 }
 
+// The note of a row that these marks have made changed. The latest is first.
+fn changed_note(causes: [Mark]) -> Text {
+  var parts = List<Text>()
+  for at, mark in causes {
+    is_left_out = mark.note.is_blank() or parts.join(" / ").contains(mark.note)
+    if (at == 0 or mark.verdict is :queried) and not is_left_out { parts.push(mark.note) }
+  }
+
+  parts.join(" / ")
+}
+
 const side = 8
+
+// Some of these are blank, and some are part of others.
+const usual_notes: List<Text> = ["", " ", "ok", "Why?", "Why? Ask", "ok / Why?"]
 
 test "over several corrected exports, each row has the state that a plain model gives" (seed: u64) {
   set_time_limit(120s)
@@ -107,10 +121,19 @@ test "over several corrected exports, each row has the state that a plain model 
         .map(each => each.1)
 
     for (row, sight) in shown {
+      causes = fallen.filter(((seen, _)) => seen.shares_a_cell(sight)).map(each => each.1)
+
+      // However the note is put together, no query is hidden.
+      if review.state(row) is :changed {
+        for query in causes.filter(mark => mark.verdict is :queried and not mark.note.is_blank()) {
+          expect review.note(row).contains(query.note)
+        }
+      }
+
       (state, note) = if made.first_where(((seen, _)) => seen == sight) is some((_, mark)) {
         (mark.verdict.name, mark.note)
-      } else if fallen.last_where(((seen, _)) => seen.shares_a_cell(sight)) is some((_, mark)) {
-        ("changed", mark.note)
+      } else if not causes.is_empty() {
+        ("changed", changed_note(causes.reversed()))
       } else {
         ("open", "")
       }
@@ -127,7 +150,11 @@ test "over several corrected exports, each row has the state that a plain model 
             seen: fingerprint.of(model, row),
             summary: row.summary(model),
             verdict: Verdict.all[rng.below(2)],
-            note: "{rng.below(1_000_000)}",
+            note: if rng.chance(0.4) {
+              usual_notes[rng.below(usual_notes.size)]
+            } else {
+              "{rng.below(1_000_000)}"
+            },
           },
         )
       )
