@@ -25,6 +25,7 @@ reads nothing. `Plan!#REF! A1` and `#REF! Plan!A1` are two operands. Page 3 list
 11. Merely retyping a formula never changes which blocks and breaks there are, or what reads what.
 12. A workbook whose copies are all typed alike gives the same answers as it did before retyped
     formulas counted as copies, except where a reference has spacing beside its `!` or `:`.
+13. A changed row never hides the note of a query that made it changed.
 
 ## Other rules
 The export
@@ -131,8 +132,12 @@ Marks
   would now be on another. Names and runs that are only in "A copy gives" don't count.
 - For missing cells, "A copy gives" is compared in the first, since the rest get copies of that.
 - A row with no standing mark is changed if it shares a cell with a mark of its page that doesn't
-  stand, and it shows the latest such mark's note. Otherwise it's open. A mark that shares no cell
-  with any row of its page is gone. Every typed block is a row of page 1 for this, even one of text.
+  stand. Otherwise it's open. A mark that shares no cell with any row of its page is gone. Every
+  typed block is a row of page 1 for this, even one of text.
+- A changed row's note is that of the latest such mark, and then that of each other such query,
+  latest first, with ` / ` between them. One that's blank, even if it has spaces, or is already part
+  of the text so far, in the same capitals, is left out. A query that she replaced or removed isn't
+  a mark any more.
 - Marking a row replaces its standing mark, and the new one is the latest. A mark that doesn't stand
   can't be replaced or removed.
 - `c`, `x` and `u` act on the list's selected row even while the focus is in Reads or Feeds. On page

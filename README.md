@@ -82,8 +82,11 @@ its row.
 |-|-|
 | open | It has no mark |
 | checked, queried | You marked it, just as it now is |
-| changed | It shares a cell with a mark of its page that doesn't stand. It shows the latest one's note |
+| changed | It shares a cell with a mark of its page that doesn't stand |
 | gone | In the report, a mark that shares no cell with any row of its page |
+
+A changed row shows the note of the latest such mark, and then those of its other queries, latest
+first, as in `ok / Should be 80ths`. A note that's blank or already there is left out.
 
 A mark that doesn't stand is kept, and stands again in an export that has its row. **Marks go by
 address, so inserted rows and renamed sheets need marking again.**
@@ -156,6 +159,8 @@ Lists and marks
 - When a review is opened, a row shows as checked only if you checked a row with the same
   fingerprint, which is a digest of all that a mark rests on. That a fingerprint changes just when
   it should is only tested, and so is finding each mark that stands.
+- A changed row's note includes the note of each query that's found to share a cell with it and not
+  to stand, unless that's blank. Finding those queries, and their order, are only tested.
 - A mark or a removal shows only once it's saved, and changes no other row's state or note. If
   saving fails, every row stays as it was. Which row a key marks is only tested.
 - Reopening a review gives just the saved marks that you didn't later replace or remove. Writing and

@@ -9,7 +9,7 @@ pub type State = open | changed | checked | queried
 
 pub type Review {
   standing: Map<Row, Mark> = Map(),
-  // For each row that shares a cell with marks that don't stand, the note of the latest.
+  // For each row that shares a cell with marks that don't stand, the note that they give it.
   earlier_notes: Map<Row, Text> = Map(),
   // The marks that share no cell with any row of their page, oldest first.
   pub readonly gone: List<Mark> = [],
@@ -30,9 +30,9 @@ pub fn Review.new(model: Model, marks: [Mark]) -> Review {
   if marks.is_empty() { return review }
 
   // A large block can have a mark from each of many exports, so its fingerprint is kept.
-  var known = Map<Row, Fingerprint>()
+  var known = Map<Row, Fingerprint>(), causes = Map<Row, List<Size>>()
   index = RowIndex(model)
-  for mark in marks {
+  for at, mark in marks {
     invariant every row, seen in known { seen == fingerprint.of(model, row) }
     invariant every row, kept in review.standing {
       marks.has(kept) and kept.seen == fingerprint.of(model, row)
@@ -54,11 +54,37 @@ pub fn Review.new(model: Model, marks: [Mark]) -> Review {
     } else {
       touched = index.touching(listing, sheet, extent.areas)
       if touched.is_empty() { review.gone.push(mark) }
-      for row in touched { review.earlier_notes[row] = mark.note }
+      for row in touched { causes.get_or_insert(row, []).push(at) }
     }
   }
 
+  for row, own in causes { review.earlier_notes[row] = changed_note(marks, own) }
   review
+}
+
+// Returns the note of the latest of a changed row's marks, and then those of its other queries.
+// `causes` are indexes into `marks`, with the oldest first.
+fn changed_note(marks: [Mark], causes: [Size]) -> Text {
+  // No query is hidden.
+  claim every cause in causes {
+    marks[cause].verdict is :checked or is_told(result, marks[cause].note)
+  }
+
+  var text = ""
+  for at, cause in reverse causes {
+    mark = marks[cause]
+    if at == causes.size - 1 or mark.verdict is :queried { add_note(edit text, mark.note) }
+  }
+
+  text
+}
+
+spec fn is_told(text: Str, note: Str) -> Bool { note.is_blank() or text.contains(note) }
+
+fn add_note(edit text: Text, note: Str) {
+  if note.is_blank() or text.contains(note) { return }
+  if not text.is_empty() { text.add(" / ") }
+  text.add(note)
 }
 
 pub fn Review.state(self, row: Row) -> State {

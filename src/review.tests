@@ -89,7 +89,7 @@ fn Sight.shares_a_cell(self, other: Sight) -> Bool {
 }
 
 // The note of a row that these marks have made changed. The latest is first.
-fn changed_note(causes: [Mark]) -> Text {
+fn plain_note(causes: [Mark]) -> Text {
   var parts = List<Text>()
   for at, mark in causes {
     is_left_out = mark.note.is_blank() or parts.join(" / ").contains(mark.note)
@@ -133,7 +133,7 @@ test "over several corrected exports, each row has the state that a plain model 
       (state, note) = if made.first_where(((seen, _)) => seen == sight) is some((_, mark)) {
         (mark.verdict.name, mark.note)
       } else if not causes.is_empty() {
-        ("changed", changed_note(causes.reversed()))
+        ("changed", plain_note(causes.reversed()))
       } else {
         ("open", "")
       }
