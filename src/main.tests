@@ -48,6 +48,19 @@ test "a damaged export is refused, with the line that's wrong" {
   expect main() == 1 and Log.lines.any(line => line.contains("line 2: expected an address, a tab"))
 }
 
+test "a byte order mark hides no repeated address, and can't be inside one" {
+  start = "\u{feff}Plan!A1\t=Basis!A1*Rate\n\u{feff}Basis!A1\t5\n"
+  name = "\u{feff}Rate\t=Basis!$A$2\n"
+  (rest, message) = each(
+    ("Basis!A2\t60\n{name}\u{feff}Basis!A2\t61\n", "line 5: an earlier line has the same address"),
+    ("Basis!A2\u{feff}\t60\n{name}", "line 3: expected an address"),
+  )
+
+  Fs.files["model.txt"] = concat([start, rest])
+  Env.arguments = ["model.txt", "--report"]
+  expect main() == 1 and Log.lines.any(line => line.contains(message))
+}
+
 test "an export that isn't UTF-8 is refused" {
   Fs.files["model.txt"] = [0xff, 0xfe, 'P', 0]
   expect main() == 1 and Log.lines.any(line => line.contains("UTF-8"))

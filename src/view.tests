@@ -625,3 +625,11 @@ test "ranges, whole columns and names read what they would without their spaces"
   expect shown_in(export_text, "3").contains("3 Unfollowed (1)")
   expect selected_in(export_text, "3").ends_with("the sheet Old isn't in the export")
 }
+
+test "joined exports that each start with a byte order mark lose no cell" {
+  export_text = "\u{feff}Plan!A1\t=Basis!A1*Rate\n\u{feff}Basis!A1\t5\nBasis!A2\t60\n"
+    + "\u{feff}Rate\t=Basis!$A$2\n"
+  expect model_of(export_text).book.sheets == ["Plan", "Basis"]
+  expect feeds_after(export_text, each("gBasis!A1\r", "gBasis!A2\r")) == ["Plan!A1"]
+  expect shown_in(export_text, "").contains("3 Unfollowed (0)")
+}
