@@ -26,6 +26,7 @@ reads nothing. `Plan!#REF! A1` and `#REF! Plan!A1` are two operands. Page 3 list
 12. A workbook whose copies are all typed alike gives the same answers as it did before retyped
     formulas counted as copies, except where a reference has spacing beside its `!` or `:`.
 13. A changed row never hides the note of a query that made it changed.
+14. Joined exports give the same answers with or without their byte order marks.
 
 ## Other rules
 The export

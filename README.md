@@ -25,6 +25,10 @@ The lines may come in any order, but the sheets are taken in the order of their 
 such as `Jan:Dec!A1` covers those between its ends, so keep the sheets in the order of their tabs.
 Each such run is listed on page `3`, for you to check.
 
+You can join several exports into one, but **each file has to end with a line break.** Byte order
+marks at the start of any line are ignored. One elsewhere in an address or a name makes that a bad
+line, and those in a cell's contents stay.
+
 ## What counts as a copy
 A formula that's merely typed differently is still a copy, so `= round( A3 / 60, 2 )` joins a column
 of `=ROUND(A2/60,2)`. These differences are ignored:
@@ -171,7 +175,8 @@ Lists and marks
   of INDIRECT in a formula's text. The list of Excel's functions in src/functions.stet hasn't been
   checked against Excel. Random workbooks are compared with a plain model, from their text
   to their dependents, links and unfollowed references. They have names, whole rows and columns,
-  runs of sheets, quoted sheet names and shuffled lines (src/drawn.tests).
+  runs of sheets, quoted sheet names and shuffled lines (src/drawn.tests). They have to read the same
+  with byte order marks before any of their lines.
 - That retyping changes no block, break or dependent, on random workbooks with other spacing and
   capitals, even inside references and names' definitions. Random jumbles that share a pattern have
   to read the same cells, and spacing beside a `!` or `:` has to change neither. How "A copy gives"

@@ -43,6 +43,7 @@ pub type Workbook {
 pub table Problem | message: LogLine {
   no_tab          | "expected an address, a tab and the cell's contents"
   bad_address     | "expected an address such as Sheet1!B7, or a name whose contents start with ="
+  hidden_mark     | "expected an address or a name with no byte order mark inside it"
   repeated        | "an earlier line has the same address or name"
 }
 
@@ -51,15 +52,26 @@ pub data BadLine { number: Int, problem: Problem }
 // A line of the export, along with any lines that continue it.
 type Entry { number: Int, label: Text, source: Text }
 
+// Each of the files that were joined to make an export may start with this.
+const byte_order_mark = "\u{feff}"
+
+fn without_leading_marks(line: Str) -> Str {
+  var rest = line
+  while rest.strip_prefix(byte_order_mark) is some(after) { rest = after }
+  rest
+}
+
 fn entries(export_text: Str) -> List<Entry> {
   var found = List<Entry>()
-  text = export_text.trim_prefix("\u{feff}").replace("\r\n", "\n").replace("\r", "\n")
-  for index, line in text.lines() {
+  text = export_text.replace("\r\n", "\n").replace("\r", "\n")
+  for index, written in text.lines() {
+    line = without_leading_marks(written)
     if line.strip_prefix("\t") is some(more) and not found.is_empty() {
       found[found.size - 1].source.add("\n{more}")
     } else if not line.is_blank() {
       number = index + 1
       (label, some(source)) = line.cut('\t') else fail BadLine { number, problem: :no_tab }
+      if label.contains(byte_order_mark) { fail BadLine { number, problem: :hidden_mark } }
       found.push(Entry { number, label: label.trim(), source })
     }
   }
