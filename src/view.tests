@@ -633,3 +633,25 @@ test "joined exports that each start with a byte order mark lose no cell" {
   expect feeds_after(export_text, each("gBasis!A1\r", "gBasis!A2\r")) == ["Plan!A1"]
   expect shown_in(export_text, "").contains("3 Unfollowed (0)")
 }
+
+test "an entry on page 2 feeds the readers of all of its cells, even missing ones" {
+  export_text = samples.members(
+    samples.filled('B', 10, 12, "7")
+      + samples.filled('B', 20, 21, "")
+      + [("S!E2", "=B12*3"), ("S!E4", "=B21"), ("S!E6", "=B25")]
+  )
+  expect feeds_after(export_text, "2") == ["S!E2", "S!C10:C12"]
+  expect shown_in(export_text, "2f\r").contains("S!E2 1 formula")
+  expect feeds_after(export_text, "2{down}") == ["S!E4", "S!C20:C21"]
+
+  // The other details are of its first cell, and so is page 4.
+  expect shown_in(export_text, "2").contains("It has: 7\nA copy gives: =A10/60")
+  expect feeds_after(export_text, each("2\r", "gB10\r")) == ["S!C10"]
+}
+
+test "it reads what any of its cells does" {
+  export_text = samples.members(samples.filled('B', 10, 12, "=A#/80"))
+  expect selected_in(export_text, "2").starts_with("S!B10:B12 odd formula")
+  expect reads_after(export_text, "2") == ["S!A10:A12"]
+  expect feeds_after(export_text, "2") == ["S!C10:C12"]
+}
