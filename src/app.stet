@@ -137,6 +137,22 @@ pub proof fn a_selected_cell_lists_its_reader(model: Model, app: App, reader: Si
   claim app.feeds.has_cell(model.book.cells[reader].place)
 }
 
+// So is this, for any cell of an entry on page 2.
+pub proof fn a_selected_break_lists_its_readers(
+  model: Model,
+  app: App,
+  entry: Size,
+  reader: Size,
+  place: Place,
+) {
+  require app.is_in_step(model) and app.here.page is :breaks and app.selected_item() == entry
+  require entry < model.oddities.size and model.oddities[entry].cells.has(place)
+  require reader < model.book.cells.size
+    and cell_refers_to(model.book, model.book.cells[reader], place)
+
+  claim app.feeds.has_cell(model.book.cells[reader].place)
+}
+
 pub fn App.new(model: Model, take review: Review? = none) -> App {
   claim result.is_in_step(model)
 

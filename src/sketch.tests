@@ -5,7 +5,8 @@ import ./address
 import ./workbook { Workbook }
 
 // A digit is a typed number, t is text and a dot is empty. Each capital is a formula's pattern.
-pub fn book_of(sketch: Str) -> Workbook {
+// `more` is other lines for the export.
+pub fn book_of(sketch: Str, more: Str = "") -> Workbook {
   var export_text = ""
   for row, line in sketch.words().list() {
     for column, symbol in line.char_list() {
@@ -20,7 +21,7 @@ pub fn book_of(sketch: Str) -> Workbook {
     }
   }
 
-  workbook.parse(export_text) catch _ { panic("a sketch makes a valid export") }
+  workbook.parse(export_text + more) catch _ { panic("a sketch makes a valid export") }
 }
 
 // Redraws a sketch, with the character that `redraw` gives for each cell's index.
