@@ -10,7 +10,7 @@ reads nothing. `Plan!#REF! A1` and `#REF! Plan!A1` are two operands. Page 3 list
    something else.
 2. Every formula belongs to exactly one block.
 3. A cell inside a referenced range always lists that range's reader among its dependents,
-   however the reference is spaced.
+   however the reference is spaced. Page 2 shows the readers of all of an entry's cells.
 4. A block reads another exactly when that one feeds it, which is when one of its formulas refers to
    one of the other's cells.
 5. A typed number or a one-off formula with two copies on each side of it is always listed. So
@@ -89,7 +89,7 @@ Breaks
 - It's listed as a missing formula, and shown among the cells as !missing. The filter finds it by
   the headings that a typed number would have. It's in no count of formulas or cells.
 - Neighboring breaks of one kind in one block are one entry, as far as they make a rectangle. Its
-  details are of its first cell.
+  Reads and Feeds cover all of its cells, with no row repeated. Its other details are of the first.
 - "A copy gives" is typed as the first cell of the broken block is, with its addresses in capitals.
 
 References

@@ -150,7 +150,8 @@ What reads what
 - One block reads another, and that one feeds it, exactly when one of its formulas reads one of the
   other's cells.
 - After each step, filter or move, Reads and Feeds hold just the links of the selected cell or
-  block. On page `2`, that's the entry's first cell alone. Which one a key selects is only tested.
+  block. On page `2`, they hold those of all of the entry's cells, even missing ones. Which one a key
+  selects is only tested, and so is that no row is repeated.
 - A block is on page `3` exactly when one of its formulas, or a name that they use, has a reference
   that can't be followed, a run of sheets, or a SUMIF or AVERAGEIF whose third argument isn't known
   to have the height and width of its first. That each reason is given, and is the right one, is
@@ -197,7 +198,7 @@ Lists and marks
   at each step of a save. Whole explorers run side by side on a simulated machine
   (src/sessions.tests).
 - Headings, filters, counts, the report, a block's address, how typed cells are grouped, the keys
-  and the drawing of the screen. test/run.stet types into the built program with seven workbooks of
+  and the drawing of the screen. test/run.stet types into the built program with eight workbooks of
   eighty thousand formulas, and makes two thousand marks in one.
 
 ## What's checked at run time

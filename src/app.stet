@@ -38,8 +38,8 @@ pub data Location {
 // Something that she can step to.
 pub type Target = block(Size) | cells(Region)
 
-// What the details and the links are about.
-pub type Subject = nothing | block(Size) | cell(Place)
+// What the links are about. So are the details, though of several cells they describe the first.
+pub type Subject = nothing | block(Size) | cells(Region)
 
 pub table Side | title: Str | key: Char {
   reads        | "Reads"    | 'r'
@@ -75,9 +75,9 @@ spec fn are_links_of(model: Model, subject: Subject, reads: Links, feeds: Links)
       reads.targets.has(:block(other)) == model.is_linked(block, other)
         and feeds.targets.has(:block(other)) == model.is_linked(other, block)
     }
-    :cell(place) => every other: Place {
-      reads.has_cell(other) == model.depends(place, other)
-        and feeds.has_cell(other) == model.depends(other, place)
+    :cells(cells) => every other: Place {
+      reads.has_cell(other) == model.is_precedent(other, cells)
+        and feeds.has_cell(other) == model.is_dependent(other, cells)
     }
   }
 }
@@ -130,7 +130,7 @@ spec fn App.is_in_step(self, model: Model) -> Bool {
 
 // This is the rule about dependents, from a formula's references to the panel that she sees.
 pub proof fn a_selected_cell_lists_its_reader(model: Model, app: App, reader: Size, place: Place) {
-  require app.is_in_step(model) and app.subject(model) == :cell(place)
+  require app.is_in_step(model) and app.here.page is :cells and app.here.cursor == place
   require reader < model.book.cells.size
     and cell_refers_to(model.book, model.book.cells[reader], place)
 
@@ -177,10 +177,10 @@ fn App.go(edit self, model: Model, take location: Location) {
 
 pub fn App.subject(self, model: Model) -> Subject {
   match (@here.page, @selected_item()) {
-    (:cells, _) => :cell(@here.cursor)
+    (:cells, _) => :cells(region.of_cell(@here.cursor))
     (_, none) => :nothing
     (:blocks, some(block)) => :block(block)
-    (:breaks, some(at)) => :cell(model.oddities[at].cells.corner())
+    (:breaks, some(at)) => :cells(model.oddities[at].cells)
     (:unfollowed, some(at)) => :block(model.unfollowed[at].block)
   }
 }
@@ -190,7 +190,7 @@ pub fn App.place(self, model: Model) -> Place {
   match @subject(model) {
     :nothing => @here.cursor
     :block(block) => model.first_cell(block).place
-    :cell(place) => place
+    :cells(cells) => cells.corner()
   }
 }
 
@@ -204,9 +204,9 @@ fn App.find_links(edit self, model: Model) {
       @reads.targets = block_targets(model.sources(block), block)
       @feeds.targets = block_targets(model.readers(block), block)
     }
-    :cell(place) => {
-      @reads.targets = model.precedents(place).map(cells => Target.cells(cells))
-      @feeds.targets = model.dependents(place).map(cells => Target.cells(cells))
+    :cells(own) => {
+      @reads.targets = model.precedents(own).map(cells => Target.cells(cells))
+      @feeds.targets = model.dependents(own).map(cells => Target.cells(cells))
     }
   }
 }

@@ -41,7 +41,7 @@ fn describe(model: Model, app: App) {
   match app.subject(model) {
     :nothing => {}
     :block(block) => describe_block(model, block)
-    :cell(place) => describe_cell(model, place)
+    :cells(cells) => describe_cell(model, cells.corner())
   }
 }
 

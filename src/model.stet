@@ -119,12 +119,22 @@ pub spec fn Model.depends(self, reader: Place, place: Place) -> Bool {
   any at, cell in @book.cells { cell.place == reader and @is_read(at, place) }
 }
 
-// Returns the cells that read this place, as rectangles that each lie within one block.
-pub fn Model.dependents(self, place: Place) -> List<Region> {
-  claim every reader: Place { covers(result, reader) == @depends(reader, place) }
+// Whether the cell at `reader` reads any of `area`.
+pub spec fn Model.is_dependent(self, reader: Place, area: Region) -> Bool {
+  any place: Place { area.has(place) and @depends(reader, place) }
+}
+
+// Whether any cell of `area` reads `place`.
+pub spec fn Model.is_precedent(self, place: Place, area: Region) -> Bool {
+  any reader: Place { area.has(reader) and @depends(reader, place) }
+}
+
+// Returns the cells that read any of `area`, as rectangles that each lie within one block.
+pub fn Model.dependents(self, area: Region) -> List<Region> {
+  claim every reader: Place { covers(result, reader) == @is_dependent(reader, area) }
 
   var regions = List<Region>()
-  by_block = reads.dependents(@all_reads, place).group_by(cell => @partition.group_of[cell])
+  by_block = reads.dependents(@all_reads, area).group_by(cell => @partition.group_of[cell])
   for _, cells in by_block {
     invariant every reader: Place {
       covers(regions, reader)
@@ -147,11 +157,17 @@ fn Model.regions_of(self, cells: [Size]) -> List<Region> {
   region.merge(cells.map(cell => region.of_cell(@book.cells[cell].place)))
 }
 
-// Returns the cells that this one reads.
-pub fn Model.precedents(self, reader: Place) -> List<Region> {
-  claim every place: Place { covers(result, place) == @depends(reader, place) }
+// Returns the cells that any of `area` reads. It may have millions of places, so this goes through
+// the workbook's cells instead.
+pub fn Model.precedents(self, area: Region) -> List<Region> {
+  claim every place: Place { covers(result, place) == @is_precedent(place, area) }
 
-  if @book.find_cell(reader) is some(cell) { region.merge(@all_reads[cell].regions) } else { [] }
+  var regions = List<Region>()
+  for at, cell in @book.cells {
+    if area.has(cell.place) { regions.extend(@all_reads[at].regions) }
+  }
+
+  region.merge(regions)
 }
 
 // Whether one of the formulas in the block `reader` reads one of the cells in `source`.

@@ -33,12 +33,12 @@ test "what a drawn cell reads, and each of its dependents, is shown once and not
   for cell in drawing.cells {
     read = drawing.read_by(cell, spots)
     for spot in read { readers.get_or_insert(spot, []).push(place_of(cell.spot)) }
-    shown = found.precedents(place_of(cell.spot))
+    shown = found.precedents(region.of_cell(place_of(cell.spot)))
     expect spots.filter(spot => shown.any(cells => cells.has(place_of(spot)))) == read
   }
 
   for spot in spots {
-    shown = found.dependents(place_of(spot))
+    shown = found.dependents(region.of_cell(place_of(spot)))
     expect places_in(shown) == (readers.get(spot) else [])
     for cells in shown {
       expect places_in([cells])

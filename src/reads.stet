@@ -425,14 +425,16 @@ pub spec fn is_in_doubt(book: Workbook, cell: Cell) -> Bool {
   cell.content is :formula(written) and not can_follow(book, written, cell.place.sheet)
 }
 
-// Returns the cells that read `place`, which may be empty. `all_reads` comes from `of_cells`.
-pub fn dependents(all_reads: [Reads], place: Place) -> List<Size> {
+// Returns the cells that read any of `area`, which may be empty. `all_reads` comes from `of_cells`.
+pub fn dependents(all_reads: [Reads], area: Region) -> List<Size> {
   claim every reader in result { reader < all_reads.size }
-  claim every at, reads in all_reads { result.has(at) == covers(reads.regions, place) }
+  claim every at, reads in all_reads {
+    result.has(at) == any place: Place { area.has(place) and covers(reads.regions, place) }
+  }
 
   var readers = List<Size>()
   for at, reads in all_reads {
-    if reads.regions.any(each => each.has(place)) { readers.push(at) }
+    if area.overlaps_any(reads.regions) { readers.push(at) }
   }
 
   readers
@@ -457,5 +459,7 @@ pub proof fn retyping_moves_no_reference(
 pub proof fn a_cell_in_a_range_lists_its_reader(book: Workbook, reader: Size, place: Place) {
   require reader < book.cells.size and cell_refers_to(book, book.cells[reader], place)
 
-  claim if of_cells(book) returns all_reads { dependents(all_reads, place).has(reader) }
+  claim if of_cells(book) returns all_reads {
+    dependents(all_reads, region.of_cell(place)).has(reader)
+  }
 }

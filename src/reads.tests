@@ -63,7 +63,8 @@ test "a cell in a range lists the range's reader, even if it's empty" {
     "S!A1\t1\nS!C1\t=SUM(A1:B9)\nS!C2\t=SUM(5:5)\nS!C3\t'=B5\nT!A1\t=S!B:B\nT!A2\t=B5"
   )
   place = Place { sheet: 0, position: address.Position { row: 5, column: 2 } }
-  expect dependents(of_cells(book), place).map(at => book.place_text(book.cells[at].place))
+  expect dependents(of_cells(book), region.of_cell(place))
+      .map(at => book.place_text(book.cells[at].place))
     == ["S!C1", "S!C2", "T!A1"]
 }
 
@@ -73,7 +74,8 @@ test "a name's line doesn't take a sheet out of a run" {
   name: Text = each("Dec!Y\t=Dec!$A$1", "Feb!Y\t=Feb!$A$1", "T!Y\t=Dec!$A$1")
   book = workbook.parse((lines[..at] + [name] + lines[at..]).join("\n"))
   february = book.find_place("Feb!A1", 0) else panic("it's an address")
-  expect dependents(of_cells(book), february).map(cell => book.place_text(book.cells[cell].place))
+  expect dependents(of_cells(book), region.of_cell(february))
+      .map(cell => book.place_text(book.cells[cell].place))
     == ["T!A1"]
 }
 

@@ -80,6 +80,18 @@ pub spec fn covers(regions: [Region], place: Place) -> Bool {
   any each in regions { each.has(place) }
 }
 
+pub fn Region.overlaps_any(self, others: [Region]) -> Bool {
+  claim result == any place: Place { @has(place) and covers(others, place) }
+
+  prove every other in others {
+    @overlaps(other) == any place: Place { @has(place) and other.has(place) }
+  } by {
+    overlapping_is_sharing_a_cell(self, other)
+  }
+
+  others.any(other => @overlaps(other))
+}
+
 // Returns the same cells in fewer rectangles, in reading order.
 pub fn merge(take regions: List<Region>) -> List<Region> {
   claim every place: Place { covers(result, place) == covers(old regions, place) }

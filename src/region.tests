@@ -29,3 +29,17 @@ test "regions on different sheets stay apart" {
 }
 
 expect region("B1:C1048576").text() == "B:C" and region("A2:XFD5").text() == "2:5"
+
+type Near = Int where 1 <= it <= 4
+
+test "however regions overlap, none is there twice once they're merged" (
+  corners: List<(Near, Near, Near, Near)>,
+) {
+  found = merge(corners.map(((top, left, bottom, right)) => Region {
+    sheet: 0,
+    rows: between(top, bottom),
+    columns: between(left, right),
+  }))
+
+  expect Set.of(found).size == found.size
+}

@@ -229,7 +229,7 @@ test "no keys at any size leave the links out of step with the selection" (
     feeds = screen.app.links(:feeds).targets
     match screen.app.subject(model) {
       :nothing => expect feeds.is_empty()
-      :cell(place) => expect feeds == model.dependents(place).map(cells => app.Target.cells(cells))
+      :cells(own) => expect feeds == model.dependents(own).map(cells => app.Target.cells(cells))
       :block(block) =>
         expect feeds.size == links.readers(model.footprints, model.footprints[block]).size
     }

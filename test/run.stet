@@ -143,6 +143,22 @@ fn many_missing() {
   ])
 }
 
+// One column has five thousand odd formulas, and the next has five thousand pasted cells.
+fn long_entries() {
+  var text = ""
+  for row in 1..=40_000 {
+    text.add("S!A{row}\t{row}\n")
+    text.add("S!B{row}\t=A{row}/{if 10_000 < row <= 15_000 { 80 } else { 60 }}\n")
+    text.add("S!C{row}\t{if 20_000 < row <= 25_000 { "7" } else { "=B{row}*2" }}\n")
+  }
+
+  explore("long entries", text + "T!A1\t=S!C25000\n", [
+    Step { keys: "", shows: "2 Breaks (2)" },
+    Step { keys: "2", shows: "S!A10001:A15000" },
+    Step { keys: down, shows: "││T!A1" },
+  ])
+}
+
 // No two neighbors are typed alike, in a column or a row. One cell is pasted over.
 fn untidy() {
   var text = "Rate\t=0.04\n"
@@ -223,6 +239,7 @@ fn main() {
   many_holes()
   empty_square()
   many_missing()
+  long_entries()
   untidy()
   long_review()
 }
