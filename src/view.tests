@@ -18,9 +18,15 @@ fn model_of(export_text: [u8]) -> Model {
   Model(workbook.parse(export_text.utf8() else panic("an export is text")))
 }
 
-fn frame_after(export_text: [u8], keys: Str, size: (Int, Int) = (100, 40)) -> tui.Frame {
+fn frame_after(
+  export_text: [u8],
+  keys: Str,
+  size: (Int, Int) = (100, 40),
+  has_review: Bool = false,
+) -> tui.Frame {
   model = model_of(export_text)
-  var screen = Screen(model), session = ui.Session.new(size)
+  review: Review? = if has_review { Review(model, []) } else { none }
+  var screen = Screen(model, review), session = ui.Session.new(size)
   session.send_keys(keys, uses_alt: false)
   session.render((edit provider) => with ui.View = edit provider { show(model, edit screen) })
 }
@@ -654,4 +660,24 @@ test "it reads what any of its cells does" {
   expect selected_in(export_text, "2").starts_with("S!B10:B12 odd formula")
   expect reads_after(export_text, "2") == ["S!A10:A12"]
   expect feeds_after(export_text, "2") == ["S!C10:C12"]
+}
+
+test "two sheets whose names differ only at the end don't look alike" {
+  (base, high) = ("Projection of cash flows base", "Projection of cash flows high")
+  sheet = samples.members([("S!B10", "7")])
+  export_text = sheet.replace("S!", "{base}!")
+    + sheet.replace("S!", "{high}!")
+    + "T!A1\t='{base}'!B2+'{high}'!B2"
+  (keys, cells) = each(("", "B2:B31"), ("2", "B10"), ("gT!A1\r", "B2"))
+  wide = frame_after(export_text, keys, (120, 24), has_review: true)
+  narrow = frame_after(export_text, keys, (80, 24), has_review: true)
+  for (name, ending) in [(base, "base"), (high, "high")] {
+    expect in_boxes(wide).any(row => row.contains("{name}!{cells} "))
+    expect in_boxes(narrow).any(row => row.contains("Proj") and row.contains("{ending}!{cells} "))
+  }
+}
+
+// The lines that are inside a panel or a dialog, which leaves out the details.
+fn in_boxes(frame: tui.Frame) -> List<Text> {
+  frame.text().lines().filter(line => line.contains("│")).map(line => Text(line))
 }
