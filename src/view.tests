@@ -1,4 +1,5 @@
 // A Session runs the view with no terminal.
+import unicode
 import ./address
 import ./links
 import ./fingerprint
@@ -680,4 +681,51 @@ test "two sheets whose names differ only at the end don't look alike" {
 // The lines that are inside a panel or a dialog, which leaves out the details.
 fn in_boxes(frame: tui.Frame) -> List<Text> {
   frame.text().lines().filter(line => line.contains("│")).map(line => Text(line))
+}
+
+type NameWidth = Int where 2 <= it <= 70
+type ScreenWidth = Int where 60 <= it <= 200
+
+// Its characters are all different, so that no part can pass for another.
+fn sheet_name(width: Int, is_wide: Bool) -> Text {
+  (first, count) = if is_wide { (0x4e00, width / 2) } else { (0x100, width) }
+  List.filled_by(count, at => "{Char.of(u32(first + at)) else panic("it's a letter")}").join("")
+}
+
+// Whether `shown` is the name, or some of its start and some of its end with a … between them.
+fn has_both_ends(shown: Str, name: Str) -> Bool {
+  (start, some(end)) = shown.cut_text("…") else return shown == name
+  not start.is_empty() and not end.is_empty() and name.starts_with(start) and name.ends_with(end)
+}
+
+test "wherever a sheet is listed, its name is whole if it should be, or else has both ends" (
+  width: NameWidth,
+  is_wide: Bool,
+  columns: ScreenWidth,
+  is_far: Bool,
+  has_review: Bool,
+) {
+  set_time_limit(120s)
+  name = sheet_name(width, is_wide)
+
+  // The other columns are as wide as they get. So is a far address, which on a narrow screen may
+  // leave no room for any name.
+  (top, column) = if is_far and columns >= 120 { (1_048_000, "XFD") } else { (2, "B") }
+  var export_text = "{name}!{column}{top - 1}\tDeferred pension at normal retirement\n"
+  for row in top..top + 30 {
+    contents = if top + 10 <= row <= top + 11 { "" } else { "={column}{row + 1}+Old!$A$1" }
+    export_text.add("{name}!A{row}\t1\n{name}!{column}{row}\t{contents}\n")
+  }
+
+  for keys in ["", "2", "3", "r", "f", "2f", "4r", "s{down}"] {
+    frame = frame_after(export_text, keys, (columns, 24), has_review)
+    row = ui.highlighted_text(frame)
+    listed =
+      row.words().first_where(word => not word.bytes.is_ascii()) else panic("it's not in {row}")
+    (shown, _) = listed.cut('!')
+    expect (keys, row, has_both_ends(shown, name)) == (keys, row, true)
+    if columns >= 120 and unicode.display_width(name) <= 31 {
+      expect shown == name and not listed.contains("…")
+    }
+  }
 }
