@@ -116,6 +116,12 @@ References
 - Page 3 lists a block once for each reason, spelled as in its first cell. A second spelling, as in
   Old!A1+OLD!B1, has a row too only if every cell of the block has it, which keeps rule 12.
 
+The screen
+- The limit on a sheet's name is for addresses and the list of sheets. A formula or a reason that
+  doesn't fit loses its end, even if a sheet is named there, and `v` shows it in full.
+- An address has up to 28 columns in a list, or 53 on a screen of 120 or more. Its cells come before
+  its sheet's name, so on a narrow screen there may be no room for both ends of that.
+
 Keys
 - While a prompt is open, Tab and Shift-Tab do nothing, and one Esc closes it. A click can select a
   row, but what she types still goes to the prompt.

@@ -68,6 +68,10 @@ block's first cell is, though addresses are always in capitals.
 | `v` | View a long formula or note in full |
 | `?`, `q` | List the keys, and quit |
 
+On a screen of 120 columns or more, a sheet's name that's up to 31 columns wide is whole in every
+list, and in Reads and Feeds. A name that has to be cut loses its middle, as in
+`Projection…flows base!B2:B31`.
+
 ## Keeping a review
     tmp/formula-explorer examples/pension.txt --review tmp/pension.review
 

@@ -5,11 +5,12 @@ import ./address { Place }
 import ./app { App, Side, Target }
 import ./model { Model }
 import ./reads { Gap }
+import ./region { Region }
 import ./wording { marked, one_line }
 
 const warning = Style { color: :red }
 
-pub fn show(model: Model, edit app: App) {
+pub fn show(model: Model, edit app: App, address_width: Size) {
   ui.column(height: :fixed(4), padding: (1, 0), () => describe(model, app))
 
   // The note has a line of its own, so that a long formula can't push it out.
@@ -18,7 +19,7 @@ pub fn show(model: Model, edit app: App) {
   }
 
   ui.row(height: :percent(30), () => {
-    for side in Side.all { link_panel(model, edit app, side) }
+    for side in Side.all { link_panel(model, edit app, side, address_width) }
   })
 
   for side in Side.all {
@@ -48,7 +49,7 @@ fn describe(model: Model, app: App) {
 fn describe_block(model: Model, number: Size) {
   block = model.blocks[number]
   first = model.first_cell(number)
-  title(model.region_text(block.bounds), wording.contents(model, number), block.headings)
+  title(model, block.bounds, wording.contents(model, number), block.headings)
   ui.text("{first.place.position.text()}: {marked(first.source)}")
   describe_gaps(model.unfollowed.filter(each => each.block == number).map(each => each.gap))
   breaks = model.oddities.filter(each => each.host == number)
@@ -59,13 +60,13 @@ fn describe_block(model: Model, number: Size) {
 }
 
 fn describe_cell(model: Model, place: Place) {
-  address = model.book.place_text(place)
   cell = model.book.find_cell(place) else return describe_empty(model, place)
   number = model.partition.group_of[cell]
   block = model.blocks[number]
   contents = wording.contents(model, number)
   title(
-    address,
+    model,
+    region.of_cell(place),
     if block.cell_count == 1 { contents } else { "one of {contents} in {block.bounds.text()}" },
     block.headings,
   )
@@ -81,10 +82,9 @@ fn describe_cell(model: Model, place: Place) {
 }
 
 fn describe_empty(model: Model, place: Place) {
-  address = model.book.place_text(place)
-  host = model.missing_from(place) else return title(address, "empty", [])
+  host = model.missing_from(place) else return title(model, region.of_cell(place), "empty", [])
   summary = "missing formula in {model.blocks[host].bounds.text()}"
-  title(address, summary, [wording.cell_heading(model, place)])
+  title(model, region.of_cell(place), summary, [wording.cell_heading(model, place)])
   ui.text("It's empty.", style: warning)
   if model.expected_formula(place) is some(expected) { ui.text("A copy gives: {marked(expected)}") }
 }
@@ -95,24 +95,30 @@ fn describe_gaps(gaps: [Gap]) {
   }
 }
 
-fn title(address: Str, summary: Str, headings: [Text]) {
-  runs: List<Run> = [
-    Run { text: address, style: Style { bold: true } },
+fn title(model: Model, cells: Region, summary: Str, headings: [Text]) {
+  address_line(model, cells, Size.largest(), Style { bold: true }, [
     Run { text: "  {summary}  " },
     Run { text: one_line(headings.first_items(20).join(" · ")), style: Style { dim: true } },
-  ]
-
-  ui.styled_text(runs, wraps: false)
+  ])
 }
 
-fn link_panel(model: Model, edit app: App, side: Side) {
+// Draws an address of up to `width` columns, and as much of `rest` as fits after it.
+fn address_line(model: Model, cells: Region, width: Size, style: Style, rest: [Run]) {
+  ui.with_size(height: :fit, (room, _) => {
+    // The last column may be needed for the … that ends the line.
+    address = wording.short_address(model, cells, min(width, room - 1))
+    ui.styled_text([Run { text: address, style }] + rest, wraps: false)
+  })
+}
+
+fn link_panel(model: Model, edit app: App, side: Side, address_width: Size) {
   count = app.links(side).targets.size
   ui.panel("{side.title} {count.with_commas()}", width: :fill, () => {
     row = ui.list(
       side.name,
       count,
       app.links(side).selected,
-      at => link_label(model, app, app.links(side).targets[at]),
+      at => link_label(model, app, app.links(side).targets[at], address_width),
     )
     app.select_link(side, row)
     if app.links(side).targets.get(row) is some(target) and ui.is_pressed(:enter, help: "step") {
@@ -124,7 +130,7 @@ fn link_panel(model: Model, edit app: App, side: Side) {
   })
 }
 
-fn link_label(model: Model, app: App, target: Target) {
+fn link_label(model: Model, app: App, target: Target, address_width: Size) {
   (cells, note) = match target {
     :block(block) if app.subject(model) == :block(block) =>
       (model.blocks[block].bounds, Text("(itself)"))
@@ -132,11 +138,7 @@ fn link_label(model: Model, app: App, target: Target) {
     :cells(cells) => (cells, wording.cell_heading(model, cells.corner()))
   }
 
-  ui.styled_text(
-    [
-      Run { text: wording.short_address(model, cells) },
-      Run { text: "  {note}", style: Style { dim: true } },
-    ],
-    wraps: false,
-  )
+  address_line(model, cells, address_width, Style {}, [
+    Run { text: "  {note}", style: Style { dim: true } },
+  ])
 }

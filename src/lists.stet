@@ -1,4 +1,5 @@
 // The tables of blocks, of breaks and of references that couldn't be followed.
+import unicode
 import extra/term_ui as ui
 import extra/tui { Style }
 import ./app { App }
@@ -8,7 +9,7 @@ import ./review { State }
 import ./rows { Row }
 import ./wording { marked }
 
-pub fn title(model: Model, app: App) -> Text {
+pub fn title(model: Model, app: App, width: Int) -> Text {
   filter = app.here.filter
   has_visitor = app.has_visitor(model)
   count = app.rows.size - if has_visitor { 1 } else { 0 }
@@ -18,29 +19,34 @@ pub fn title(model: Model, app: App) -> Text {
     :unfollowed => count.with_noun("unfollowed reference", "unfollowed references")
   }
 
-  if filter.sheet is some(sheet) { text.add(" on {model.book.sheets[sheet]}") }
+  // The tally comes first, so that a long filter can't push it off the screen.
+  if app.tally is some(tally) {
+    text = "{tally.checked.with_commas()} of {tally.counted.with_commas()} checked · {text}"
+  }
+
+  if filter.sheet is some(sheet) {
+    text.add(" on ")
+    text.add(wording.short_name(model.book.sheets[sheet], width - unicode.display_width(text)))
+  }
+
   if not filter.heading.is_blank() { text.add(" under \"{filter.heading}\"") }
   if filter.shows_numbers and app.here.page is :blocks { text.add(", including typed numbers") }
   if filter.hides_checked { text.add(", hiding the checked") }
   if has_visitor { text.add(", and one that you stepped to") }
-
-  // The tally comes first, so that a long filter can't push it off the screen.
-  tally = app.tally else return text
-  "{tally.checked.with_commas()} of {tally.counted.with_commas()} checked · {text}"
+  text
 }
 
 const state_column = ui.TableColumn { title: "State", width: :fixed(7) }
 const heading_column = ui.TableColumn { title: "Heading", width: :at_most(20) }
 
+// These come after the state and the address.
 const block_columns = [
-  ui.TableColumn { title: "Block", width: :at_most(wording.address_width) },
   ui.TableColumn { title: "Cells", width: :fixed(7), align: :right },
   heading_column,
   ui.TableColumn { title: "First cell" },
 ]
 
 const break_columns = [
-  ui.TableColumn { title: "Cells", width: :at_most(wording.address_width) },
   ui.TableColumn { title: "What", width: :fit },
   ui.TableColumn { title: "Where", width: :at_most(24) },
   heading_column,
@@ -50,21 +56,21 @@ const break_columns = [
 // At 80 columns, these leave room for the state and the whole address.
 const narrow_break_columns = [
   break_columns[0],
-  break_columns[1],
   ui.TableColumn { title: "Where", width: :at_most(18) },
   ui.TableColumn { title: "Heading" },
-  break_columns[4],
+  break_columns[3],
 ]
 
-const unfollowed_columns = [
-  ui.TableColumn { title: "Block", width: :at_most(wording.address_width) },
-  heading_column,
-  ui.TableColumn { title: "Why" },
-]
+const unfollowed_columns = [heading_column, ui.TableColumn { title: "Why" }]
 
-pub fn show(name: Str, model: Model, edit app: App) {
+pub fn show(name: Str, model: Model, edit app: App, address_width: Size) {
   listing = app.here.page.listing else panic("the page of cells has no list")
   var columns: List<ui.TableColumn> = if app.has_review { [state_column] } else { [] }
+  columns.push(ui.TableColumn {
+    title: if listing is :breaks { "Cells" } else { "Block" },
+    width: :at_most(address_width),
+  })
+
   first = columns.size
   columns.extend(match listing {
     :blocks => block_columns[..]
@@ -76,6 +82,10 @@ pub fn show(name: Str, model: Model, edit app: App) {
   ui.component(listing.name, () => {
     row = ui.table_list(name, columns, app.rows.size, app.here.selected, (at, column) => {
       item = app.rows[at]
+      if column == first - 1 {
+        return address_cell(model, Row { listing, item }, address_width)
+      }
+
       if column < first { return state_cell(app.review.state(Row { listing, item })) }
       match listing {
         :blocks => block_cell(model, item, column - first)
@@ -97,13 +107,24 @@ fn state_cell(state: State) {
   })
 }
 
+// A crowded table narrows all of its columns, and a plain label would then lose its end. So one
+// that has no height asks for the room, and the one that's seen is cut to what it gets.
+fn address_cell(model: Model, row: Row, width: Size) {
+  cells = row.bounds(model)
+  ui.column(height: :fixed(0), () => ui.label(wording.short_address(model, cells, width)))
+  ui.with_size(width: :auto, height: :fixed(1), (room, _) => {
+    ui.label(wording.short_address(model, cells, room), style: Style {
+      dim: row.is_typed_block(model),
+    })
+  })
+}
+
 fn block_cell(model: Model, number: Size, column: Size) {
   block = model.blocks[number]
   style = Style { dim: not model.has_formulas(number) }
   match column {
-    0 => ui.label(wording.short_address(model, block.bounds), style: style)
-    1 => ui.label(block.cell_count.with_commas(), style: style, align: :right)
-    2 => ui.label(wording.heading(model, number), style: style)
+    0 => ui.label(block.cell_count.with_commas(), style: style, align: :right)
+    1 => ui.label(wording.heading(model, number), style: style)
     else => ui.label(marked(model.first_cell(number).source), style: style)
   }
 }
@@ -111,8 +132,7 @@ fn block_cell(model: Model, number: Size, column: Size) {
 fn break_cell(model: Model, oddity: Oddity, column: Size) {
   cell = model.odd_cell(oddity)
   ui.label(match column {
-    0 => wording.short_address(model, oddity.cells)
-    1 => if cell is some(at) {
+    0 => if cell is some(at) {
       match model.book.cells[at].content {
         :formula(_) => "odd formula"
         :number => "typed number"
@@ -121,16 +141,14 @@ fn break_cell(model: Model, oddity: Oddity, column: Size) {
     } else {
       "missing formula"
     }
-    2 => "{if oddity.setting is :inside { "in" } else { "edge of" }} {model.blocks[oddity.host].bounds.text()}"
-    3 => wording.break_heading(model, oddity)
+    1 => "{if oddity.setting is :inside { "in" } else { "edge of" }} {model.blocks[oddity.host].bounds.text()}"
+    2 => wording.break_heading(model, oddity)
     else => if cell is some(at) { marked(model.book.cells[at].source) } else { "" }
   })
 }
 
 fn unfollowed_cell(model: Model, entry: Unfollowed, column: Size) {
-  ui.label(match column {
-    0 => wording.short_address(model, model.blocks[entry.block].bounds)
-    1 => wording.heading(model, entry.block)
-    else => marked(entry.gap.message())
-  })
+  ui.label(
+    if column == 0 { wording.heading(model, entry.block) } else { marked(entry.gap.message()) }
+  )
 }

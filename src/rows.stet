@@ -36,6 +36,15 @@ pub fn Row.parts(self, model: Model) -> List<Region> {
   }
 }
 
+// Returns the rectangle around a row's cells.
+pub fn Row.bounds(self, model: Model) -> Region {
+  match @listing {
+    :blocks => model.blocks[@item].bounds
+    :breaks => model.oddities[@item].cells
+    :unfollowed => model.blocks[model.unfollowed[@item].block].bounds
+  }
+}
+
 // What the report says of a row.
 pub data Summary { address: Text, heading: Text, contents: Text }
 

@@ -36,6 +36,11 @@ pub fn Screen.new(model: Model, take review: Review? = none) -> Screen {
 
 // This runs several times for each key, so the state changes only in handlers and selections.
 pub fn show(model: Model, edit screen: Screen) {
+  ui.with_size((columns, _) => show_all(model, edit screen, columns))
+}
+
+fn show_all(model: Model, edit screen: Screen, columns: Size) {
+  address_width = wording.address_width(columns)
   ui.intercept_keys(event => {
     screen.notice = ""
 
@@ -45,18 +50,18 @@ pub fn show(model: Model, edit screen: Screen) {
 
   page_tabs(model, screen.app)
   if screen.app.here.page is :cells {
-    cells_page(model, edit screen.app)
+    cells_page(model, edit screen.app, columns)
   } else {
-    list_page(model, edit screen.app)
+    list_page(model, edit screen.app, columns)
   }
 
-  details.show(model, edit screen.app)
+  details.show(model, edit screen.app, address_width)
   ui.column(height: :fixed(1), () => match screen.prompt {
     :closed => shortcuts(model, edit screen)
     :heading => heading_prompt(model, edit screen)
     :sheet(selected) => sheet_dialog(model, edit screen, selected)
     :address(typed, is_wrong) => address_prompt(model, edit screen, typed, is_wrong)
-    :note(draft) => note_prompt(model, edit screen, draft)
+    :note(draft) => note_prompt(model, edit screen, draft, address_width)
     :whole_formula =>
       reading_dialog("In full", edit screen.prompt, () => details.show_in_full(model, screen.app))
     :help => reading_dialog("Keys", edit screen.prompt, () => ui.text(help_text))
@@ -85,17 +90,21 @@ fn page_tabs(model: Model, app: App) {
   })
 }
 
-fn list_page(model: Model, edit app: App) {
-  ui.panel(lists.title(model, app), height: :fill, () => {
-    lists.show("list", model, edit app)
+// What a panel's border takes from its title, and a … if the rest of that doesn't fit.
+const title_margin = 5
+
+fn list_page(model: Model, edit app: App, columns: Size) {
+  ui.panel(lists.title(model, app, columns - title_margin), height: :fill, () => {
+    lists.show("list", model, edit app, wording.address_width(columns))
     if not app.rows.is_empty() and ui.is_pressed(:enter, help: "cells") {
       open(model, edit app, :cells)
     }
   })
 }
 
-fn cells_page(model: Model, edit app: App) {
-  ui.panel(model.book.sheets[app.here.cursor.sheet], height: :fill, () => {
+fn cells_page(model: Model, edit app: App, columns: Size) {
+  title = wording.short_name(model.book.sheets[app.here.cursor.sheet], columns - title_margin)
+  ui.panel(title, height: :fill, () => {
     grid.show("list", model, edit app)
     if model.block_at(app.here.cursor) is not none and ui.is_pressed(:enter, help: "block") {
       open(model, edit app, :blocks)
@@ -163,9 +172,9 @@ fn review_shortcuts(model: Model, edit screen: Screen) {
 
 fn not_saved(failure: NotSaved) -> Text { "Not saved: {failure.reason}" }
 
-fn note_prompt(model: Model, edit screen: Screen, take draft: Draft) {
+fn note_prompt(model: Model, edit screen: Screen, take draft: Draft, address_width: Size) {
   ui.row(() => {
-    address = wording.short_address(model, region.bounds(draft.row.parts(model)))
+    address = wording.short_address(model, draft.row.bounds(model), address_width)
     ui.label("Note to {draft.verdict.verb} {address}: ", style: Style { bold: true })
     ui.focus("note")
     is_entered = ui.text_input("note", edit draft.note, placeholder: "Enter marks it, Esc cancels")
@@ -243,9 +252,9 @@ fn sheet_dialog(model: Model, edit screen: Screen, selected: Size) {
       sheets.size + 1,
       selected,
       height: :fixed(min(sheets.size + 1, 14)),
-      at => {
-        ui.label(if at == 0 { "All sheets" } else { sheets[at - 1] })
-      },
+      at => ui.with_size(height: :fixed(1), (room, _) => {
+        ui.label(if at == 0 { "All sheets" } else { wording.short_name(sheets[at - 1], room) })
+      }),
     )
 
     screen.prompt = :sheet(row)

@@ -729,3 +729,33 @@ test "wherever a sheet is listed, its name is whole if it should be, or else has
     }
   }
 }
+
+test "a name that's cut in a title or in the details keeps both ends too" {
+  name = sheet_name(90, each(false, true))
+  keys = each("4", "s{down}\r", "s{down}\r/a long filter\r")
+  lines = frame_after("{name}!A1\t=1", keys, (80, 24), has_review: true)
+    .text()
+    .lines()
+    .map(line => Text(line))
+  shown = lines.flat_map(line => line.words().filter_map(word => {
+    if word.starts_with(name.first_bytes(3)) {
+      Text(word.cut('!').0.trim_suffix("…"))
+    } else {
+      none
+    }
+  }))
+
+  expect not shown.is_empty() and shown.all(each => has_both_ends(each, name))
+}
+
+test "the names follow the screen as it's resized" {
+  export_text = samples.members().replace("S!", "Projection of cash flows base!")
+  model = model_of(export_text)
+  var screen = Screen(model), session = ui.Session.new((80, 24))
+  for columns in [80, 120, 119, 60, 200, 80] {
+    session.resize((columns, 24))
+    frame =
+      session.render((edit provider) => with ui.View = edit provider { show(model, edit screen) })
+    expect frame.text() == frame_after(export_text, "", (columns, 24)).text()
+  }
+}

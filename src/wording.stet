@@ -5,13 +5,23 @@ import ./findings { Oddity }
 import ./model { Model }
 import ./region { Region }
 
-// The most room that a list gives to an address.
-pub const address_width = 28
+// The most room that a list gives to an address. A wide screen has room for any cells of a sheet
+// whose name is as long as Excel allows.
+pub fn address_width(screen_width: Size) -> Size {
+  if screen_width >= 120 { 31 + "!XFC1048575:XFD1048576".size } else { 28 }
+}
 
 // It's the sheet's name that gives way, since that's the part that neighboring rows share.
-pub fn short_address(model: Model, cells: Region) -> Text {
+pub fn short_address(model: Model, cells: Region, width: Int) -> Text {
   text = "!{cells.text()}"
-  unicode.truncate(model.book.sheets[cells.sheet], address_width - text.size) + text
+  short_name(model.book.sheets[cells.sheet], width - text.size) + text
+}
+
+// A name loses its middle, since similar ones tend to differ at an end.
+pub fn short_name(name: Str, width: Int) -> Text {
+  if unicode.display_width(name) <= width { return name }
+  start = unicode.truncate(name, width.ceil_div(2))
+  start + unicode.truncate_start(name, width - unicode.display_width(start), ellipsis: "")
 }
 
 pub fn one_line(text: Str) -> Text { text.replace("\n", " ").replace("\t", " ") }
