@@ -157,11 +157,16 @@ fn Model.regions_of(self, cells: [Size]) -> List<Region> {
   region.merge(cells.map(cell => region.of_cell(@book.cells[cell].place)))
 }
 
-// Returns the cells that any of `area` reads. It may have millions of places, so this goes through
-// the workbook's cells instead.
+// Returns the cells that any of `area` reads.
 pub fn Model.precedents(self, area: Region) -> List<Region> {
   claim every place: Place { covers(result, place) == @is_precedent(place, area) }
 
+  // Page 4 asks about one cell at each move.
+  if area == region.of_cell(area.corner()) {
+    return region.merge(@all_reads[@book.find_cell(area.corner()) else return []].regions)
+  }
+
+  // A larger area may have millions of places, so this goes through the workbook's cells instead.
   var regions = List<Region>()
   for at, cell in @book.cells {
     if area.has(cell.place) { regions.extend(@all_reads[at].regions) }
