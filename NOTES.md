@@ -1,8 +1,8 @@
 # Notes
 
 ## Open questions
-Is `#REF! A1` a cell of a deleted sheet, or two operands? For now it's the first, as `#REF!A1` is, and
-reads nothing. `Plan!#REF! A1` and `#REF! Plan!A1` are two operands. Page 3 lists all three.
+Is `#REF! A1` a cell of a deleted sheet, or two operands? For now it's the first, as `#REF!A1` is,
+and reads nothing. `Plan!#REF! A1` and `#REF! Plan!A1` are two operands. Page 3 lists all three.
 
 ## Rules that must always hold
 1. Two cells share a pattern only if copying one to the other's position would give the same
@@ -94,7 +94,8 @@ Breaks
 
 References
 - Spacing directly beside a `!` or a `:` is mere retyping, in a name's definition too. `A1:. A9` has
-  its space beside the dot, so it isn't a trimmed range. In an export's own addresses, spacing counts.
+  its space beside the dot, so it isn't a trimmed range. This is only in formulas, and not in the
+  address that starts a line of the export.
 - Jan:Dec!A1 covers the sheets between those two, in the order of their first cells in the export.
   An empty cell counts, and a name doesn't. A sheet that has only names comes last. The run is also
   listed as unfollowed, since nothing in the export says that this is the order of the tabs.

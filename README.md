@@ -33,7 +33,7 @@ line, and those in a cell's contents stay.
 A formula that's merely typed differently is still a copy, so `= round( A3 / 60, 2 )` joins a column
 of `=ROUND(A2/60,2)`. These differences are ignored:
 - Spaces, tabs and line breaks around operators and separators, and just inside brackets.
-- The same beside a reference's `!` or `:`, as in `Plan! A1 : A5`, which reads what `Plan!A1:A5` does.
+- Such spacing beside a reference's `!` or `:`, so `Plan! A1 : A5` reads what `Plan!A1:A5` does.
 - Capitals in addresses, functions, names, sheets, tables, `TRUE`, `FALSE` and `1E5`.
 
 Any other difference counts, even if the result would be equal: extra brackets, a leading `+`, `60.0`
@@ -154,8 +154,8 @@ What reads what
 - One block reads another, and that one feeds it, exactly when one of its formulas reads one of the
   other's cells.
 - After each step, filter or move, Reads and Feeds hold just the links of the selected cell or
-  block. On page `2`, they hold those of all of the entry's cells, even missing ones. Which one a key
-  selects is only tested, and so is that no row is repeated.
+  block. On page `2`, they hold those of all of the entry's cells, even missing ones. Which one a
+  key selects is only tested, and so is that no row is repeated.
 - A block is on page `3` exactly when one of its formulas, or a name that they use, has a reference
   that can't be followed, a run of sheets, or a SUMIF or AVERAGEIF whose third argument isn't known
   to have the height and width of its first. That each reason is given, and is the right one, is
@@ -168,8 +168,8 @@ Lists and marks
 - When a review is opened, a row shows as checked only if you checked a row with the same
   fingerprint, which is a digest of all that a mark rests on. That a fingerprint changes just when
   it should is only tested, and so is finding each mark that stands.
-- A changed row's note includes the note of each query that's found to share a cell with it and not
-  to stand, unless that's blank. Finding those queries, and their order, are only tested.
+- When a changed row's note is put together, it leaves out no query's note that isn't blank. Finding
+  the row's queries, their order and showing the note are only tested.
 - A mark or a removal shows only once it's saved, and changes no other row's state or note. If
   saving fails, every row stays as it was. Which row a key marks is only tested.
 - Reopening a review gives just the saved marks that you didn't later replace or remove. Writing and
@@ -180,8 +180,8 @@ Lists and marks
   of INDIRECT in a formula's text. The list of Excel's functions in src/functions.stet hasn't been
   checked against Excel. Random workbooks are compared with a plain model, from their text
   to their dependents, links and unfollowed references. They have names, whole rows and columns,
-  runs of sheets, quoted sheet names and shuffled lines (src/drawn.tests). They have to read the same
-  with byte order marks before any of their lines.
+  runs of sheets, quoted sheet names and shuffled lines (src/drawn.tests). They have to read the
+  same with byte order marks before any of their lines.
 - That retyping changes no block, break or dependent, on random workbooks with other spacing and
   capitals, even inside references and names' definitions. Random jumbles that share a pattern have
   to read the same cells, and spacing beside a `!` or `:` has to change neither. How "A copy gives"
@@ -204,6 +204,7 @@ Lists and marks
 - Headings, filters, counts, the report, a block's address, how typed cells are grouped, the keys
   and the drawing of the screen. test/run.stet types into the built program with eight workbooks of
   eighty thousand formulas, and makes two thousand marks in one.
+- How a sheet's name is cut, in every list, with names of up to 70 columns on screens of 60 to 200.
 
 ## What's checked at run time
 Indexes and arithmetic are, and so is the limit in package.stet, which lets the program read the

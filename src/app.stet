@@ -153,6 +153,13 @@ pub proof fn a_selected_break_lists_its_readers(
   claim app.feeds.has_cell(model.book.cells[reader].place)
 }
 
+pub proof fn a_selected_break_has_just_its_own_links(model: Model, app: App, entry: Size) {
+  require app.is_in_step(model) and app.here.page is :breaks and app.selected_item() == entry
+  require entry < model.oddities.size
+
+  claim are_links_of(model, :cells(model.oddities[entry].cells), app.reads, app.feeds)
+}
+
 pub fn App.new(model: Model, take review: Review? = none) -> App {
   claim result.is_in_step(model)
 
