@@ -1,5 +1,6 @@
 import random
 import ./region
+import ./samples { place_text }
 import ./sketch
 
 const side = 12
@@ -49,7 +50,7 @@ test "page 2 links each entry to what any of its cells reads or feeds, just once
       model.odd_cell(entry) is some(cell) and model.book.cells[cell].content is :formula(_)
     expect app.reads.places()
       == own.filter(_ => has_formulas).map(place => Place { ..place, sheet: 1 })
-    expect app.feeds.places().map(place => model.book.place_text(place))
+    expect app.feeds.places().map(place => place_text(model.book, place))
       == numbers(ranges.size)
         .filter(at => own.any(place => ranges[at].has(place)))
         .map(at => "T!A{at + 1}")

@@ -1,3 +1,5 @@
+import ./samples { place_text }
+
 const sheets_and_names = """
   Jan!A1\t1
   Feb!A1\t1
@@ -64,7 +66,7 @@ test "a cell in a range lists the range's reader, even if it's empty" {
   )
   place = Place { sheet: 0, position: address.Position { row: 5, column: 2 } }
   expect dependents(of_cells(book), region.of_cell(place))
-      .map(at => book.place_text(book.cells[at].place))
+      .map(at => place_text(book, book.cells[at].place))
     == ["S!C1", "S!C2", "T!A1"]
 }
 
@@ -75,7 +77,7 @@ test "a name's line doesn't take a sheet out of a run" {
   book = workbook.parse((lines[..at] + [name] + lines[at..]).join("\n"))
   february = book.find_place("Feb!A1", 0) else panic("it's an address")
   expect dependents(of_cells(book), region.of_cell(february))
-      .map(cell => book.place_text(book.cells[cell].place))
+      .map(cell => place_text(book, book.cells[cell].place))
     == ["T!A1"]
 }
 

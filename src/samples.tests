@@ -1,9 +1,10 @@
 // The workbook that the tests of a review start from, and corrected exports of it.
+import ./address { Place }
 import ./fingerprint
 import ./marks { Change, Journal, Mark, Verdict }
 import ./model { Model }
 import ./rows { Listing, Row }
-import ./workbook
+import ./workbook { Workbook }
 
 // Salaries in A2:A31, with a pension and a cost beside each. Each change gives an address or a
 // name, and what it has instead.
@@ -33,6 +34,10 @@ pub fn filled(column: Char, first: Int, last: Int, contents: Str) -> List<(Text,
 
 pub fn model_of(export_text: Str) -> Model {
   Model(workbook.parse(export_text) catch _ { panic("a sample is a valid export") })
+}
+
+pub fn place_text(book: Workbook, place: Place) -> Text {
+  "{book.sheets[place.sheet]}!{place.position.text()}"
 }
 
 // Returns the first row of a page that has this address.

@@ -232,10 +232,6 @@ pub fn Workbook.find_place(self, text: Str, own_sheet: Size) -> Place? {
   Place { sheet, position: try address.parse_position(after else before) }
 }
 
-pub fn Workbook.place_text(self, place: Place) -> Text {
-  "{@sheets[place.sheet]}!{place.position.text()}"
-}
-
 // Takes off the padding and the quotes that a writer of tab-separated text may add, either of which
 // would make a formula pass for text.
 fn unwrapped(source: Str) -> Text {

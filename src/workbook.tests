@@ -1,9 +1,10 @@
 import random
 import ./drawn
+import ./samples { place_text }
 
 fn listing(export_text: Str) -> List<Text> {
   book = parse(export_text)
-  book.cells.map(cell => "{book.place_text(cell.place)} {cell.source}")
+  book.cells.map(cell => "{place_text(book, cell.place)} {cell.source}")
 }
 
 test "cells come out in reading order, whatever the order of the export" {
