@@ -72,6 +72,8 @@ pub fn parse(source: Str) -> Formula {
       formula.read_name(edit scanner, scope)
     } else if scope is :own_sheet {
       if read_symbol(edit scanner, char) is some(doubt) { formula.doubts.push_unique(doubt) }
+    } else if eat_deleted_cells(edit scanner) {
+      formula.doubts.push_unique(:deleted)
     }
   }
 
@@ -113,26 +115,30 @@ fn read_scope(edit scanner: Scanner) -> Scope {
   if eat_deleted_sheet(edit scanner) { :deleted_sheet } else { read_sheets(edit scanner) }
 }
 
-fn eat_deleted(edit scanner: Scanner) -> Bool {
+// Reads #REF!, and returns whether there's spacing after it. Returns none for anything else.
+fn read_deleted(edit scanner: Scanner) -> Bool? {
   var ahead = scanner
-  if not (ahead.eat("#REF") and eat_spaced(edit ahead, "!")) { return false }
+  if not (ahead.eat("#REF") and eat_spaced(edit ahead, "!")) { return none }
+  is_spaced = not ahead.text_since(scanner.offset()).ends_with("!")
+  scanner = ahead
+  is_spaced
+}
+
+// No reference has two sheets, so #REF! Plan!A1 is two operands.
+fn eat_deleted_sheet(edit scanner: Scanner) -> Bool {
+  var ahead = scanner
+  is_spaced = read_deleted(edit ahead) else return false
+  if not (ahead.peek() is some(next) and is_word_char(next)) { return false }
+  var rest = copy ahead
+  if is_spaced and read_sheets(edit rest) is not :own_sheet { return false }
   scanner = ahead
   true
 }
 
-fn eat_deleted_sheet(edit scanner: Scanner) -> Bool {
+// So is Plan!#REF! A1. This reads its #REF!, which would otherwise pass for the sheet of A1.
+fn eat_deleted_cells(edit scanner: Scanner) -> Bool {
   var ahead = scanner
-  if not (eat_deleted(edit ahead) and ahead.peek() is some(next) and is_word_char(next)) {
-    return false
-  }
-
-  // No reference has two sheets, so Plan!#REF! A1 and #REF! Plan!A1 are each two operands.
-  if not ahead.text_since(scanner.offset()).ends_with("!") {
-    var rest = copy ahead
-    follows_a_sheet = scanner.text[..scanner.offset()].trim_end().ends_with("!")
-    if follows_a_sheet or read_sheets(edit rest) is not :own_sheet { return false }
-  }
-
+  if read_deleted(edit ahead) != true { return false }
   scanner = ahead
   true
 }
@@ -262,7 +268,7 @@ fn read_symbol(edit scanner: Scanner, char: Char) -> Doubt? {
     }
     '[' => if skip_brackets(edit scanner) { :table_column } else { :unclosed }
     '#' => {
-      if eat_deleted(edit scanner) { return :deleted }
+      if read_deleted(edit scanner) is not none { return :deleted }
       for value in error_values {
         if scanner.eat(value) { return none }
       }

@@ -34,7 +34,8 @@ test "a space is part of a sheet's name only within quotes" {
 }
 
 test "#REF! and a space are a deleted sheet, unless the reference would then have two" {
-  expect scopes("=#REF! A1") == [:deleted_sheet]
+  expect scopes(each("=#REF! A1", "=Plan!#REF! #REF! A1", "=#NUM! #REF! A1", "=Plan!#REF!A1"))
+    == [:deleted_sheet]
   expect scopes(each("=Plan!#REF! A1", "=Plan ! #REF! A1", "=#DIV/0! A1")) == [:own_sheet]
   expect scopes(each("=#REF! Plan!A1", "=#REF! 'Plan'!A1")) == [:sheets("Plan", "Plan")]
 }
