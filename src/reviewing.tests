@@ -1,34 +1,11 @@
 // What the screen shows of a review, at 80 columns by 24 rows.
-import extra/term_ui as ui
-import extra/tui
 import ./marks { Journal, Mark }
 import ./report
 import ./review { Review }
 import ./samples { FakeJournal, filled, mark_of, members, model_of, tabbed }
-import ./view { Screen }
+import ./screen/helpers { Setup, backspace, click, down, escape, reviewing, up }
 
 with Journal = FakeJournal {}
-
-const down = "\x1b[B"
-
-fn frame_after(export_text: Str, made: [Mark], keys: Str) -> tui.Frame {
-  model = model_of(export_text)
-  var screen = Screen(model, Review(model, made)), session = ui.Session.new((80, 24))
-  session.send_keys(keys, uses_alt: false)
-  session.render((edit provider) => with ui.View = edit provider { view.show(model, edit screen) })
-}
-
-fn squeezed(text: Str) -> Text {
-  text.lines().map(line => line.words().list().join(" ")).join("\n")
-}
-
-fn shown(export_text: Str, made: [Mark], keys: Str) -> Text {
-  squeezed(frame_after(export_text, made, keys).text())
-}
-
-fn selection(export_text: Str, made: [Mark], keys: Str) -> Text {
-  squeezed(ui.highlighted_text(frame_after(export_text, made, keys)))
-}
 
 fn typed_over() -> Text { members([("S!B10", "7")]) }
 
@@ -40,24 +17,25 @@ fn first_marks() -> List<Mark> {
   ]
 }
 
+fn under_review() -> Setup { reviewing(typed_over(), first_marks()) }
+
 test "each row shows its state, and the details show its note" {
-  screen = shown(typed_over(), first_marks(), "")
+  screen = under_review().shown("")
   expect screen.contains("checked S!B2:B31 29 Pension =A2/60")
     and screen.contains("Note: Per rules")
   expect screen.contains("open S!C2:C31 30 Cost =B2*2")
-  expect not shown(typed_over(), first_marks(), each(down, "4")).contains("Note:")
-  expect selection(typed_over(), first_marks(), "2")
-    == "queried S!B10 typed number in B2:B31 Pension 7"
-  expect shown(typed_over(), first_marks(), "2").contains("A copy gives: =A10/60\n\nNote: Why 7?")
-  expect selection(members(), first_marks(), "").starts_with("changed S!B2:B31")
-  expect shown(members(), first_marks(), "").contains("Note: Per rules")
+  expect not under_review().shown(each(down, "4")).contains("Note:")
+  expect under_review().selection("2") == "queried S!B10 typed number in B2:B31 Pension 7"
+  expect under_review().shown("2").contains("A copy gives: =A10/60\n\nNote: Why 7?")
+  expect reviewing(members(), first_marks()).selection("").starts_with("changed S!B2:B31")
+  expect reviewing(members(), first_marks()).shown("").contains("Note: Per rules")
 }
 
 test "each page counts its own rows, whatever the filter" {
   keys = each("", "t", "/cost\r", "/{"long ".repeat(30)}\r", "r\r")
-  expect shown(typed_over(), first_marks(), keys).contains("1 of 2 checked")
-  expect shown(typed_over(), first_marks(), "{keys}2").contains("0 of 1 checked")
-  expect shown(typed_over(), first_marks(), "{keys}3").contains("0 of 0 checked")
+  expect under_review().shown(keys).contains("1 of 2 checked")
+  expect under_review().shown("{keys}2").contains("0 of 1 checked")
+  expect under_review().shown("{keys}3").contains("0 of 0 checked")
 }
 
 test "a typed block that isn't open is listed and counted without t" {
@@ -65,7 +43,7 @@ test "a typed block that isn't open is listed and counted without t" {
     + [("Rate", "=Base"), ("Base", "=S!$E$1"), ("S!E1", "3"), ("S!E2", "4")]
   model = model_of(members(usual))
   made = ["S!C2:C31", "S!E1"].map(address => mark_of(model, :blocks, address, :checked, ""))
-  screen = shown(members(usual + [("S!E1", "5")]), made, "")
+  screen = reviewing(members(usual + [("S!E1", "5")]), made).shown("")
   expect screen.contains("1 of 3 checked · 3 blocks")
   expect screen.contains("changed S!E1 ") and screen.contains("checked S!C2:C31 ")
 }
@@ -73,34 +51,34 @@ test "a typed block that isn't open is listed and counted without t" {
 test "a long formula doesn't hide the note, and v shows a long note in full" {
   export_text = "S!A1\t={"B1+".repeat(300)}1"
   made = [mark_of(model_of(export_text), :blocks, "S!A1", :queried, "{"why ".repeat(50)}this?")]
-  expect shown(export_text, made, "").contains("Note: why why")
-  expect shown(export_text, made, "v").contains("this?")
+  expect reviewing(export_text, made).shown("").contains("Note: why why")
+  expect reviewing(export_text, made).shown("v").contains("this?")
 }
 
 test "the state and the whole address fit, whatever the sheet is called" {
   sheet = each("n", "年").repeat(each(1, 31))
-  export_text = members(filled('B', 10, 12, each("7", "")) + [("S!AB100000", "=INDIRECT(1)")])
-    .replace("S!", "{sheet}!")
-    .replace("Pension", "Deferred pension at normal retirement")
+  setup = reviewing(
+    members(filled('B', 10, 12, each("7", "")) + [("S!AB100000", "=INDIRECT(1)")])
+      .replace("S!", "{sheet}!")
+      .replace("Pension", "Deferred pension at normal retirement")
+  )
   (keys, cells) = each(("", "B2:B31"), ("2", "B10:B12"), ("3", "AB100000"))
-  row = selection(export_text, [], keys)
+  row = setup.selection(keys)
   expect row.starts_with("open ") and row.contains("!{cells} ")
 }
 
-const escape = "\x1b"
-
 test "o hides the checked rows, which are still counted, and can still be stepped to" {
-  screen = shown(typed_over(), first_marks(), "o")
+  screen = under_review().shown("o")
   expect screen.contains("1 of 2 checked · 1 block, hiding the checked")
   expect screen.contains("open S!C2:C31") and not screen.contains("checked S!B2:B31")
-  expect selection(typed_over(), first_marks(), "or\r").starts_with("checked S!B2:B31")
-  expect shown(typed_over(), first_marks(), "oo").contains("checked S!B2:B31")
+  expect under_review().selection("or\r").starts_with("checked S!B2:B31")
+  expect under_review().shown("oo").contains("checked S!B2:B31")
 }
 
 test "o combines with the other filters, and Esc clears them all" {
-  expect shown(typed_over(), first_marks(), "o/pension\r").contains("1 of 2 checked · 0 blocks")
-  expect selection(typed_over(), first_marks(), "o/pension\r2").starts_with("queried S!B10")
-  expect shown(typed_over(), first_marks(), "o/pension\r{escape}").contains("checked · 2 blocks ─")
+  expect under_review().shown("o/pension\r").contains("1 of 2 checked · 0 blocks")
+  expect under_review().selection("o/pension\r2").starts_with("queried S!B10")
+  expect under_review().shown("o/pension\r{escape}").contains("checked · 2 blocks ─")
 }
 
 test "o hides checked breaks and references too" {
@@ -111,24 +89,22 @@ test "o hides checked breaks and references too" {
     mark_of(model, :unfollowed, "S!E1", :checked, ""),
   ]
   page = each("2", "3")
-  expect shown(export_text, made, page).contains("1 of 1 checked · 1 ")
-  expect shown(export_text, made, "{page}o").contains("1 of 1 checked · 0 ")
+  expect reviewing(export_text, made).shown(page).contains("1 of 1 checked · 1 ")
+  expect reviewing(export_text, made).shown("{page}o").contains("1 of 1 checked · 0 ")
 }
 
 test "c and x mark a row with a note, and select the next, if any" {
-  expect shown(typed_over(), [], "cPer").ends_with("Note to check S!B2:B31: Per")
-  expect selection(typed_over(), [], "cPer rules\r").starts_with("open S!C2:C31")
-  screen = shown(typed_over(), [], "cPer rules\r")
+  expect reviewing(typed_over()).shown("cPer").ends_with("Note to check S!B2:B31: Per")
+  expect reviewing(typed_over()).selection("cPer rules\r").starts_with("open S!C2:C31")
+  screen = reviewing(typed_over()).shown("cPer rules\r")
   expect screen.contains("checked S!B2:B31") and screen.contains("1 of 2 checked")
   expect screen.ends_with("c check x query / heading ? keys q quit")
-  expect selection(typed_over(), [], "cPer rules\r2").starts_with("open S!B10")
+  expect reviewing(typed_over()).selection("cPer rules\r2").starts_with("open S!B10")
 
   Journal.changes.clear()
-  expect selection(typed_over(), [], "cPer rules\r2xWhy 7?\r").starts_with("queried S!B10")
+  expect reviewing(typed_over()).selection("cPer rules\r2xWhy 7?\r").starts_with("queried S!B10")
   expect marks.replay(Journal.changes) == first_marks()
 }
-
-const up = "\x1b[A"
 
 test "each part of a split block is marked by itself, and u brings back the earlier mark" {
   made = [mark_of(model_of(members()), :blocks, "S!B2:B31", :checked, "ok")]
@@ -139,67 +115,65 @@ test "each part of a split block is marked by itself, and u brings back the earl
     ("c\r{up}u", "changed"),
     ("c\r{up}uu", "changed"),
   ] {
-    screen = shown(split, made, keys)
+    screen = reviewing(split, made).shown(keys)
     expect screen.contains("{state} S!B2:B16") and screen.contains("changed S!B17:B31")
     expect screen.contains("Note: ok")
   }
 
-  expect shown(split, made, "c").ends_with("S!B2:B16: ok")
-  expect shown(split, made, "{down}{down}").contains("Note: ok")
+  expect reviewing(split, made).shown("c").ends_with("S!B2:B16: ok")
+  expect reviewing(split, made).shown("{down}{down}").contains("Note: ok")
   Journal.changes.clear()
-  _ = shown(split, made, "uc\r{up}uu")
+  _ = reviewing(split, made).shown("uc\r{up}uu")
   expect Journal.changes.size == 2 and marks.replay(Journal.changes).is_empty()
 }
 
 test "a mark is for one row of one page, and one Esc cancels it" {
-  export_text = members([("S!E1", `=INDIRECT("A2")+Other!A1`)])
-  screen = shown(export_text, [], each("3c\r", "3c\rxq1/\t{escape}"))
+  setup = reviewing(members([("S!E1", `=INDIRECT("A2")+Other!A1`)]))
+  screen = setup.shown(each("3c\r", "3c\rxq1/\t{escape}"))
   expect screen.contains("1 of 2 checked · 2 unfollowed") and screen.ends_with("q quit")
   expect screen.contains("checked S!E1 Cost the sheet")
     and screen.contains("open S!E1 Cost INDIRECT")
   expect Journal.changes.size == 1
-  expect selection(export_text, [], "3c\r1").starts_with("open S!E1")
+  expect setup.selection("3c\r1").starts_with("open S!E1")
 }
 
 test "the keys do nothing where there's no row" {
   (before, key) = (each("o/pension\r", "3", "4"), each("c", "x", "u"))
-  expect shown(typed_over(), first_marks(), before + key)
-    == shown(typed_over(), first_marks(), before)
+  expect under_review().shown(before + key) == under_review().shown(before)
   expect Journal.changes.is_empty()
 }
 
 test "if saving fails, the screen says so and the row stays as it was" {
   Journal.add.answer_next(each(:failed("the disk is full"), :canceled))
-  after = shown(typed_over(), first_marks(), each("xNo\r", "u")).lines().map(line => Text(line))
-  before = shown(typed_over(), first_marks(), "").lines().map(line => Text(line))
+  after = under_review().shown(each("xNo\r", "u")).lines().map(line => Text(line))
+  before = under_review().shown("").lines().map(line => Text(line))
   expect after[..23] == before[..23] and after[23].starts_with("Not saved: ")
 }
-
-const backspace = "\x7f"
 
 fn four_blocks() -> Text { "S!A1\t=1\nS!A2\t=A1*2\nS!A3\t=A2*3\nS!A4\t=A1*4\nS!A9\t5" }
 
 test "the selection follows her when rows leave the list" {
-  expect selection(four_blocks(), [], "o{down}c\r").starts_with("open S!A3")
-  expect selection(four_blocks(), [], "o{down.repeat(3)}c\r").starts_with("open S!A3")
-  expect shown(four_blocks(), [], "o{"c\r".repeat(4)}").contains("4 of 4 checked · 0 blocks")
-  expect selection(four_blocks(), [], "t{down.repeat(4)}c\rtu").starts_with("open S!A4")
+  expect reviewing(four_blocks()).selection("o{down}c\r").starts_with("open S!A3")
+  expect reviewing(four_blocks()).selection("o{down.repeat(3)}c\r").starts_with("open S!A3")
+  expect reviewing(four_blocks()).shown("o{"c\r".repeat(4)}").contains("4 of 4 checked · 0 blocks")
+  expect reviewing(four_blocks()).selection("t{down.repeat(4)}c\rtu").starts_with("open S!A4")
 
   // She steps from A3 to A2 and checks that, so A3 has moved up by the time she's back.
-  expect selection(four_blocks(), [], "o{down}{down}r\rc\r{backspace}").starts_with("open S!A3")
+  expect reviewing(four_blocks())
+    .selection("o{down}{down}r\rc\r{backspace}")
+    .starts_with("open S!A3")
 }
 
 test "a click on another row doesn't move the mark" {
-  click = "\x1b[<0;20;6M\x1b[<0;20;6m"
-  expect shown(four_blocks(), [], "ca{click}").contains("S!A3 1 formula")
-  screen = shown(four_blocks(), [], "ca{click}b\r{up}")
+  expect reviewing(four_blocks()).shown("ca{click(20, 6)}").contains("S!A3 1 formula")
+  screen = reviewing(four_blocks()).shown("ca{click(20, 6)}b\r{up}")
   expect screen.contains("checked S!A1")
     and screen.contains("open S!A3")
     and screen.contains("Note: ab")
 }
 
 test "? lists every key" {
-  screen = shown(members(), [], "?")
+  screen = reviewing(members()).shown("?")
   expect screen.contains("u Remove its mark") and screen.contains("q Quit")
 }
 
@@ -210,16 +184,18 @@ fn report_of(export_text: Str) -> Text {
 }
 
 test "a query stays in the note when its block merges with one that she checked later" {
-  _ = shown(members([("S!B20", "=A20/80")]), [], "xShould be 80ths\r{down}cok\r")
+  _ = reviewing(members([("S!B20", "=A20/80")])).shown("xShould be 80ths\r{down}cok\r")
   expect report_of(members()) == tabbed([
     "changed | block | S!B2:B31 | Pension | =A2/60 | ok / Should be 80ths",
     "open | block | S!C2:C31 | Cost | =B2*2 |",
   ])
 
   made = marks.replay(Journal.changes)
-  expect shown(members(), made, "").contains("Note: ok / Should be 80ths\n")
-  expect shown(members(), made, "x").ends_with("Note to query S!B2:B31: ok / Should be 80ths")
-  _ = shown(members(), made, "x\r")
+  expect reviewing(members(), made).shown("").contains("Note: ok / Should be 80ths\n")
+  expect reviewing(members(), made)
+    .shown("x")
+    .ends_with("Note to query S!B2:B31: ok / Should be 80ths")
+  _ = reviewing(members(), made).shown("x\r")
   expect Journal.changes.size == 3
   expect report_of(members(filled('B', 2, 31, "=A#/80"))) == tabbed([
     "changed | block | S!B2:B31 | Pension | =A2/80 | ok / Should be 80ths",
@@ -228,11 +204,8 @@ test "a query stays in the note when its block merges with one that she checked 
 }
 
 test "so do the queries of breaks that merge" {
-  _ = shown(
-    members([("S!B10", "7"), ("S!B12", "7"), ("S!B14", "7")]),
-    [],
-    "2xWhy 7?\rxSource?\rc\r",
-  )
+  _ = reviewing(members([("S!B10", "7"), ("S!B12", "7"), ("S!B14", "7")]))
+    .shown("2xWhy 7?\rxSource?\rc\r")
   expect Journal.changes.size == 3
   expect report_of(members(filled('B', 10, 14, "7"))) == tabbed([
     "open | block | S!B2:B31 | Pension | =A2/60 |",
@@ -242,7 +215,7 @@ test "so do the queries of breaks that merge" {
 }
 
 test "so does a query of one of a block's two rows on page 3" {
-  _ = shown(members([("S!E2", `=INDIRECT("A2")+Old!A1`)]), [], "3xWhich?\rcok\r")
+  _ = reviewing(members([("S!E2", `=INDIRECT("A2")+Old!A1`)])).shown("3xWhich?\rcok\r")
   expect report_of(members([("S!E2", `=INDIRECT("A3")+Old!A1`)])).ends_with(tabbed([
     "changed | unfollowed | S!E2 |  | the sheet Old isn't in the export | ok / Which?",
     "changed | unfollowed | S!E2 |  | INDIRECT and OFFSET choose their cells when they're calculated | ok / Which?",

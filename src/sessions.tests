@@ -9,6 +9,7 @@ import server/scenarios {
 import file_details
 import ./main
 import ./samples { members, tabbed }
+import ./screen/helpers { down }
 
 fn screen_of(explorer: HostProcess) -> Text {
   var pane = tui.Pane.new(80, 24, 0)
@@ -62,7 +63,7 @@ test "her marks outlast a kill and a corrected export" with scenarios {
     review_first_export()
     expect report_of() == first_report()
     again = start_explorer()
-    expect shows(again, "", "checked S!B2:B31") and shows(again, "\x1b[Bc\r", "2 of 2 checked")
+    expect shows(again, "", "checked S!B2:B31") and shows(again, "{down}c\r", "2 of 2 checked")
     quit(again)
 
     corrected = members([("S!A5", "1"), ("S!C1", "Total cost")])

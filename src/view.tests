@@ -5,74 +5,43 @@ import ./links
 import ./fingerprint
 import ./marks { Change, Journal, Mark }
 import ./rows { Listing }
-import ./samples { FakeJournal }
-import ./workbook
+import ./samples { FakeJournal, filled, members, model_of }
+import ./screen/helpers {
+  backspace, click, down, end_key, escape, example, exploring, left, page_down, render, reviewing,
+  right, shift_tab, up, Setup,
+}
 
 with Journal = FakeJournal {}
 
-const pension: [u8] = embed "../examples/pension.txt"
-
-const down = "\x1b[B"
-const escape = "\x1b"
-
-fn model_of(export_text: [u8]) -> Model {
-  Model(workbook.parse(export_text.utf8() else panic("an export is text")))
-}
-
-fn frame_after(
-  export_text: [u8],
-  keys: Str,
-  size: (Int, Int) = (100, 40),
-  has_review: Bool = false,
-) -> tui.Frame {
-  model = model_of(export_text)
-  review: Review? = if has_review { Review(model, []) } else { none }
-  var screen = Screen(model, review), session = ui.Session.new(size)
-  session.send_keys(keys, uses_alt: false)
-  session.render((edit provider) => with ui.View = edit provider { show(model, edit screen) })
-}
-
-// Each run of spaces becomes one, so that the tests don't depend on the widths of columns.
-fn squeezed(text: Str) -> Text {
-  text.lines().map(line => line.words().list().join(" ")).join("\n")
-}
-
-// The text on the screen after these keys are typed into the example workbook.
-fn shown(keys: Str) -> Text { squeezed(frame_after(pension, keys).text()) }
-
-fn selection(keys: Str) -> Text { squeezed(ui.highlighted_text(frame_after(pension, keys))) }
-
 test "copies are listed as one block, with their heading" {
-  expect shown("").contains("9 blocks")
-  expect shown("").contains("Members!F2:F11 9 Final salary =C2*(1+Assumptions!$B$3)^E2")
+  expect example().shown("").contains("9 blocks")
+  expect example().shown("").contains("Members!F2:F11 9 Final salary =C2*(1+Assumptions!$B$3)^E2")
 }
 
 test "/ filters by heading as it's typed, and Esc clears that" {
-  expect shown("/SAL fin").contains(`1 block under "SAL fin"`)
-  expect selection("/liab\r{down}").starts_with("Summary!B2")
-  expect shown("/q").contains("0 blocks")
-  expect shown(each("/liab{escape}", "/liab\r{escape}")).contains("9 blocks")
+  expect example().shown("/SAL fin").contains(`1 block under "SAL fin"`)
+  expect example().selection("/liab\r{down}").starts_with("Summary!B2")
+  expect example().shown("/q").contains("0 blocks")
+  expect example().shown(each("/liab{escape}", "/liab\r{escape}")).contains("9 blocks")
 }
 
 test "s filters by sheet" {
-  expect shown("s{down.repeat(4)}\r").contains("3 blocks on Summary")
-  expect shown("s{down.repeat(4)}\r/liab\r").contains(`1 block on Summary under "liab"`)
-  expect shown("s{down}{escape}").contains("9 blocks")
+  expect example().shown("s{down.repeat(4)}\r").contains("3 blocks on Summary")
+  expect example().shown("s{down.repeat(4)}\r/liab\r").contains(`1 block on Summary under "liab"`)
+  expect example().shown("s{down}{escape}").contains("9 blocks")
 }
 
 test "the selection stays on its block when the filter changes" {
-  expect selection("{down}{down}/sal\r{escape}").starts_with("Members!F2:F11")
+  expect example().selection("{down}{down}/sal\r{escape}").starts_with("Members!F2:F11")
 }
 
 test "t adds the blocks of typed numbers" {
-  expect shown("t").contains("Members!C2:C11 10 Salary 52000")
-    and not shown("tt").contains("Members!C2:C11 10")
+  expect example().shown("t").contains("Members!C2:C11 10 Salary 52000")
+    and not example().shown("tt").contains("Members!C2:C11 10")
 }
 
-const backspace = "\x7f"
-
 test "a block lists what it reads and feeds" {
-  screen = shown("/final\r")
+  screen = example().shown("/final\r")
   expect screen.contains("Members!F2:F11 9 formulas Final salary")
   expect screen.contains("Reads 3") and screen.contains("Feeds 2")
   for link in [
@@ -86,56 +55,59 @@ test "a block lists what it reads and feeds" {
 }
 
 test "she steps past the filter to what a block reads, and on to what that feeds" {
-  expect selection("/final\rr\r") == "Assumptions!B3 1 Salary growth 3.0%"
-  expect shown("/final\rr\r").contains(`1 block under "final", and one that you stepped to`)
-  expect selection("/final\rr\rf\rf{down}\r").starts_with("Members!G8")
+  expect example().selection("/final\rr\r") == "Assumptions!B3 1 Salary growth 3.0%"
+  expect example()
+    .shown("/final\rr\r")
+    .contains(`1 block under "final", and one that you stepped to`)
+  expect example().selection("/final\rr\rf\rf{down}\r").starts_with("Members!G8")
 }
 
 test "Backspace retraces her steps" {
-  expect selection("/final\rr\rf\rf\r{backspace.repeat(2)}").starts_with("Assumptions!B3")
-  expect selection("/final\rr\r{backspace.repeat(5)}").starts_with("Members!F2:F11")
-  expect shown("/final\rr\r{backspace}").contains(`1 block under "final"`)
+  expect example().selection("/final\rr\rf\rf\r{backspace.repeat(2)}").starts_with("Assumptions!B3")
+  expect example().selection("/final\rr\r{backspace.repeat(5)}").starts_with("Members!F2:F11")
+  expect example().shown("/final\rr\r{backspace}").contains(`1 block under "final"`)
 }
 
 test "a block that reads its own cells lists itself last" {
-  screen = squeezed(frame_after("S!A1\t=A2\nS!A2\t=A3\nS!A3\t5", "r").text())
+  setup = exploring("S!A1\t=A2\nS!A2\t=A3\nS!A3\t5")
+  screen = setup.shown("r")
   expect screen.contains("Reads 2") and screen.contains("S!A1:A2 (itself)")
-  expect squeezed(ui.highlighted_text(frame_after("S!A1\t=A2\nS!A2\t=A3\nS!A3\t5", "r"))) == "S!A3"
+  expect setup.selection("r") == "S!A3"
 }
 
-const right = "\x1b[C"
-
 test "Enter shows a block's cells, and then a cell's block" {
-  expect shown("/final\r\r{down}").contains("Members!F3 one of 9 formulas in F2:F11 Final salary")
-  expect shown("/final\r\r").contains("!81000")
-  expect selection("/final\r\r{right}\r").starts_with("Members!G2:G11")
+  expect example()
+    .shown("/final\r\r{down}")
+    .contains("Members!F3 one of 9 formulas in F2:F11 Final salary")
+  expect example().shown("/final\r\r").contains("!81000")
+  expect example().selection("/final\r\r{right}\r").starts_with("Members!G2:G11")
 }
 
 test "a cell lists the formulas that read it, even if it's empty" {
-  expect shown("gassumptions!b4\r").contains("│Members!G2:G7 Pension")
-  expect shown("gassumptions!b4\r").contains("│Members!G8 Pension")
-  expect shown("gMembers!H900\r").contains("Members!H900 empty")
-  expect selection("gMembers!H900\rf") == "Summary!B2 Total liability"
+  expect example().shown("gassumptions!b4\r").contains("│Members!G2:G7 Pension")
+  expect example().shown("gassumptions!b4\r").contains("│Members!G8 Pension")
+  expect example().shown("gMembers!H900\r").contains("Members!H900 empty")
+  expect example().selection("gMembers!H900\rf") == "Summary!B2 Total liability"
 }
 
 test "she steps from a cell to a range that it reads" {
-  expect shown("gSummary!B1\rr\r").contains("Members!G2 one of 9 formulas")
+  expect example().shown("gSummary!B1\rr\r").contains("Members!G2 one of 9 formulas")
 }
 
 test "an address with no sheet is on the selected one, and a wrong one is refused" {
-  expect shown("{down}gC3\r").contains("Members!C3 one of 10 typed numbers")
-  expect shown(each("gNowhere!A1\r", "gA0\r", "g\r")).contains("There's no such cell.")
-  expect not shown("gA0\r{backspace}").contains("There's no such cell.")
+  expect example().shown("{down}gC3\r").contains("Members!C3 one of 10 typed numbers")
+  expect example().shown(each("gNowhere!A1\r", "gA0\r", "g\r")).contains("There's no such cell.")
+  expect not example().shown("gA0\r{backspace}").contains("There's no such cell.")
 }
 
 test "the cursor stops at the edges of a sheet, and [ and ] change sheets" {
-  expect shown("gXFD1048576\r{down}{right}").contains("Assumptions!XFD1048576 empty")
-  expect shown("gA1\r\x1b[A\x1b[D[").contains("Summary!A1")
-  expect shown("gA1\r]\x1b[F").contains("Mortality!A5")
+  expect example().shown("gXFD1048576\r{down}{right}").contains("Assumptions!XFD1048576 empty")
+  expect example().shown("gA1\r{up}{left}[").contains("Summary!A1")
+  expect example().shown("gA1\r]{end_key}").contains("Mortality!A5")
 }
 
 test "typed numbers and odd formulas have their own list" {
-  screen = shown("2")
+  screen = example().shown("2")
   expect screen.contains("2 Breaks (3)") and screen.contains("3 breaks")
   expect screen.contains("Members!F5 typed number in F2:F11 Final salary 81000")
   expect screen.contains("Members!G8 odd formula in G2:G11 Pension =F8*D8*Assumptions!B4")
@@ -143,24 +115,24 @@ test "typed numbers and odd formulas have their own list" {
 }
 
 test "a break is shown beside the formula that a copy would give" {
-  expect shown("2").contains("It has: 81000\nA copy gives: =C5*(1+Assumptions!$B$3)^E5")
-  expect shown("/final\r").contains("Broken at F5")
+  expect example().shown("2").contains("It has: 81000\nA copy gives: =C5*(1+Assumptions!$B$3)^E5")
+  expect example().shown("/final\r").contains("Broken at F5")
 }
 
 test "the filters apply to the breaks too" {
-  expect shown("/pension\r2").contains(`1 break under "pension"`)
-  expect shown("2s{down}\r").contains("0 breaks on Assumptions")
+  expect example().shown("/pension\r2").contains(`1 break under "pension"`)
+  expect example().shown("2s{down}\r").contains("0 breaks on Assumptions")
 }
 
 test "each page opens at the same cell, and takes the keys" {
-  expect selection("2{down}1").starts_with("Members!G8 1")
-  expect selection("2{down}\r2{down}").starts_with("Members!H11")
-  expect selection("2{down}r\r{backspace}").starts_with("Members!G8 odd formula")
+  expect example().selection("2{down}1").starts_with("Members!G8 1")
+  expect example().selection("2{down}\r2{down}").starts_with("Members!H11")
+  expect example().selection("2{down}r\r{backspace}").starts_with("Members!G8 odd formula")
 }
 
 test "a reference that can't be followed is listed" {
-  expect selection("3").starts_with("Summary!B3 Factor used INDIRECT and OFFSET")
-  expect shown("3\r").contains("Unfollowed: INDIRECT and OFFSET")
+  expect example().selection("3").starts_with("Summary!B3 Factor used INDIRECT and OFFSET")
+  expect example().shown("3\r").contains("Unfollowed: INDIRECT and OFFSET")
 }
 
 test "each reason for listing a reference is put in words" {
@@ -172,22 +144,23 @@ test "each reason for listing a reference is put in words" {
     ("=Left", "the name Left has a reference that isn't fixed"),
   )
 
-  export_text = "Jan!A1\t1\nDec!A1\t2\nLeft\t=Jan!A1\nT!A1\t{source}"
-  expect squeezed(ui.highlighted_text(frame_after(export_text, "3"))) == "T!A1 {reason}"
+  setup = exploring("Jan!A1\t1\nDec!A1\t2\nLeft\t=Jan!A1\nT!A1\t{source}")
+  expect setup.selection("3") == "T!A1 {reason}"
 }
 
 test "? lists the keys, until it's closed" {
-  expect shown("?").contains("Backspace Step back") and not shown("?{escape}").contains("Step back")
+  expect example().shown("?").contains("Backspace Step back")
+    and not example().shown("?{escape}").contains("Step back")
 }
 
 test "v shows the end of a formula that's too long for the screen" {
-  export_text = "S!A1\t={"B1+".repeat(300)}987654"
-  expect not frame_after(export_text, "").text().contains("987654")
-  expect frame_after(export_text, "v").text().contains("987654")
+  setup = exploring("S!A1\t={"B1+".repeat(300)}987654")
+  expect not setup.frame_after("").text().contains("987654")
+  expect setup.frame_after("v").text().contains("987654")
 }
 
 test "control characters in a cell aren't sent to the terminal" {
-  expect not frame_after("S!A1\t=\"\x1b[2J\"", each("", "4", "v")).text().contains("\x1b")
+  expect not exploring("S!A1\t=\"\x1b[2J\"").frame_after(each("", "4", "v")).text().contains("\x1b")
 }
 
 const all_keys = [
@@ -213,9 +186,9 @@ const all_keys = [
   right,
   escape,
   backspace,
-  "\x1b[A",
-  "\x1b[F",
-  "\x1b[6~",
+  up,
+  end_key,
+  page_down,
 ]
 
 type Columns = Int where 1 <= it <= 120
@@ -227,11 +200,11 @@ test "no keys at any size leave the links out of step with the selection" (
   rows: Rows,
 ) {
   set_time_limit(120s)
-  model = model_of(pension)
+  model = model_of(example().export_text)
   var screen = Screen(model), session = ui.Session.new((columns, rows))
   for pick in picks {
     session.send_keys(all_keys[Int(pick) % all_keys.size])
-    _ = session.render((edit provider) => with ui.View = edit provider { show(model, edit screen) })
+    _ = render(edit session, model, edit screen)
     expect screen.app.rows.is_empty() or screen.app.selected_item() is not none
     feeds = screen.app.links(:feeds).targets
     match screen.app.subject(model) {
@@ -259,14 +232,10 @@ fn projection(sheet: Str, lives: Int, years: Int, is_typed: fn(Int, Int) -> Bool
   text
 }
 
-fn selected_in(export_text: Str, keys: Str) -> Text {
-  squeezed(ui.highlighted_text(frame_after(export_text, keys)))
-}
-
 test "a column that's typed over goes by its own heading" {
-  export_text = projection("S", 9, 7, (_, year) => year == 4)
-  expect selected_in(export_text, "2") == "S!E2:E10 typed number in B2:H10 Year4 77"
-  expect selected_in(export_text, "/year4\r2").starts_with("S!E2:E10")
+  setup = exploring(projection("S", 9, 7, (_, year) => year == 4))
+  expect setup.selection("2") == "S!E2:E10 typed number in B2:H10 Year4 77"
+  expect setup.selection("/year4\r2").starts_with("S!E2:E10")
 }
 
 type Extent = Int where 5 <= it <= 9
@@ -279,27 +248,29 @@ test "wherever a cell is listed it has a heading of its own, which the filter fi
   set_time_limit(120s)
   (life, year) = (2 + Int(pick.0) % (lives - 2), 2 + Int(pick.1) % (years - 2))
   (is_column, is_row) = each((false, false), (true, false), (false, true))
-  export_text = projection(
-    "S",
-    lives,
-    years,
-    (row, column) => (is_column or row == life) and (is_row or column == year),
+  setup = exploring(
+    projection(
+      "S",
+      lives,
+      years,
+      (row, column) => (is_column or row == life) and (is_row or column == year),
+    )
   )
 
-  (top, left) = (if is_column { 1 } else { life }, if is_row { 1 } else { year })
-  listed = selected_in(export_text, "2")
-  expect listed.contains(" Life{top} ") or listed.contains(" Year{left} ")
-  if not is_column { expect selected_in(export_text, "/life{life}\r2") == listed }
-  if not is_row { expect selected_in(export_text, "/year{year}\r2") == listed }
+  (first_life, first_year) = (if is_column { 1 } else { life }, if is_row { 1 } else { year })
+  listed = setup.selection("2")
+  expect listed.contains(" Life{first_life} ") or listed.contains(" Year{first_year} ")
+  if not is_column { expect setup.selection("/life{life}\r2") == listed }
+  if not is_row { expect setup.selection("/year{year}\r2") == listed }
 
   // The last cell reads the one before it.
-  link = selected_in(export_text, "g{address.column_name(years + 1)}{lives + 1}\rr")
+  link = setup.selection("g{address.column_name(years + 1)}{lives + 1}\rr")
   expect link.ends_with(" Life{lives}") or link.ends_with(" Year{years - 1}")
 }
 
 test "a long sheet name doesn't push the address out of a list" {
-  export_text = projection("Deferred pensioner cash flows", 9, 7, (_, year) => year == 4)
-  expect selected_in(export_text, "2").contains("!E2:E10 ")
+  setup = exploring(projection("Deferred pensioner cash flows", 9, 7, (_, year) => year == 4))
+  expect setup.selection("2").contains("!E2:E10 ")
 }
 
 // Excel allows a sheet's name 31 characters.
@@ -314,7 +285,8 @@ test "every list shows the whole address at 80 columns, whatever the sheet is ca
     ("3r", "B2:AE13"),
     ("3\rr", "AC2:AD13"),
   )
-  expect ui.highlighted_text(frame_after(export_text, keys, (80, 24))).contains("!{cells}")
+  expect ui.highlighted_text(exploring(export_text, (80, 24)).frame_after(keys))
+    .contains("!{cells}")
 }
 
 // Five copies down a column, with `usual` in their quoted text, except that the third has `odd`.
@@ -328,71 +300,52 @@ fn spaced(usual: Str, odd: Str) -> Text {
 }
 
 test "a line break in a formula doesn't look like a space" {
-  screen = squeezed(frame_after(spaced("\n", " "), "2").text())
+  screen = exploring(spaced("\n", " ")).shown("2")
   expect screen.contains("It has: =B3&\" 1\"\nA copy gives: =B3&\"↵1\"")
 }
 
 test "formulas that differ only in the spacing of their quoted text are shown differently" {
   (usual, odd) = (each("", " ", "  ", "\n", "\t", "\n "), each("", " ", "  ", "\n", "\t", "\n "))
   if usual == odd { return }
-  lines = frame_after(spaced(usual, odd), "2").text().lines().map(line => Text(line.trim()))
+  lines =
+    exploring(spaced(usual, odd)).frame_after("2").text().lines().map(line => Text(line.trim()))
   [has, gives] = ["It has:", "A copy gives:"].flat_map(
     start => lines.filter_map(line => line.strip_prefix(start).map(rest => Text(rest.trim())))
   ) else panic("a break is shown in two lines")
   expect has != gives
 }
 
-// Salaries in A2:A31, with a pension and a cost beside each. `change` gives what a cell has in
-// place of that, where "" leaves it out.
-fn members(change: fn(Char, Int) -> Str?) -> Text {
-  var text = "S!A1\tSalary\nS!B1\tPension\nS!C1\tCost\n"
-  for row in 2..=31 {
-    usual: List<(Char, Text)> = [('A', "{row}000"), ('B', "=A{row}/60"), ('C', "=B{row}*2")]
-    for (column, contents) in usual {
-      written = change(column, row) else contents
-      if not written.is_empty() { text.add("S!{column}{row}\t{written}\n") }
-    }
-  }
-
-  text
-}
-
-fn shown_in(export_text: Str, keys: Str) -> Text { squeezed(frame_after(export_text, keys).text()) }
-
 test "a long paste is listed, and its block carries on past it" {
-  export_text = members((column, row) => if column == 'B' and 10 <= row <= 21 { "7" } else { none })
-  expect shown_in(export_text, "2").contains("2 Breaks (1)")
-  expect selected_in(export_text, "2") == "S!B10:B21 typed number in B2:B31 Pension 7"
-  expect shown_in(export_text, "").contains("S!B2:B31 18 formulas")
+  setup = exploring(members(filled('B', 10, 21, "7")))
+  expect setup.shown("2").contains("2 Breaks (1)")
+  expect setup.selection("2") == "S!B10:B21 typed number in B2:B31 Pension 7"
+  expect setup.shown("").contains("S!B2:B31 18 formulas")
 }
 
 test "a retyped formula is shown as the export has it, and isn't marked as a break" {
-  export_text = samples.members([("S!B10", "= A10 / 60"), ("S!B20", "=A20\n\t/60")])
-  screen = shown_in(export_text, "gS!B15\r")
+  setup = exploring(members([("S!B10", "= A10 / 60"), ("S!B20", "=A20\n\t/60")]))
+  screen = setup.shown("gS!B15\r")
   expect screen.contains("10 10000 = A10 / 60 =B10*2")
     and screen.contains("20 20000 =A20↵/60 =B20*2")
 }
 
 test "text that's a break doesn't head the cells below it" {
-  export_text = members((column, row) => if (column, row) == ('C', 10) { "n/a" } else { none })
-    + "S!C32\t=SUM(C2:C31)\n"
-  expect selected_in(export_text, "2") == "S!C10 typed text in C2:C31 Cost n/a"
-  expect shown_in(export_text, "gC32\r").contains("S!C32 1 formula Cost\n")
-  screen = shown_in(export_text, "/cost\r")
+  setup = exploring(members([("S!C10", "n/a"), ("S!C32", "=SUM(C2:C31)")]))
+  expect setup.selection("2") == "S!C10 typed text in C2:C31 Cost n/a"
+  expect setup.shown("gC32\r").contains("S!C32 1 formula Cost\n")
+  screen = setup.shown("/cost\r")
   expect screen.contains(`2 blocks under "cost"`)
   expect screen.contains("S!C2:C31 29 Cost") and screen.contains("S!C32 1 Cost")
 }
 
-const shift_tab = "\x1b[Z"
-
 test "Tab doesn't strand a prompt" {
-  expect shown_in(members((_, _) => none), "gS!\t\tB5\r").contains("S!B5 one of 30 formulas")
-  expect not shown_in(members((_, _) => none), "/pe\t\t{escape}").contains("Heading: ")
+  expect exploring(members()).shown("gS!\t\tB5\r").contains("S!B5 one of 30 formulas")
+  expect not exploring(members()).shown("/pe\t\t{escape}").contains("Heading: ")
 }
 
 // The text and the highlight after these keys, which shows where the focus is.
 fn appearance_after(keys: Str) -> (Text, Text) {
-  frame = frame_after(spaced("", " "), keys, (80, 24))
+  frame = exploring(spaced("", " "), (80, 24)).frame_after(keys)
   (frame.text(), ui.highlighted_text(frame))
 }
 
@@ -407,23 +360,22 @@ test "Tab and Shift-Tab do nothing in any prompt, wherever the focus was, and on
 test "a click doesn't strand a prompt either" {
   (key, title) = each(("g", "Go to: "), ("/", "Heading: "))
   (column, row) = each((5, 4), (5, 30), (60, 30))
-  keys = "{key}a\x1b[<0;{column};{row}M\x1b[<0;{column};{row}m"
-  expect shown("{keys}l").contains("{title}al")
-  expect not shown("{keys}{escape}").contains(title)
+  keys = "{key}a{click(column, row)}"
+  expect example().shown("{keys}l").contains("{title}al")
+  expect not example().shown("{keys}{escape}").contains(title)
 }
 
 fn with_total(source: Str) -> Text {
-  members((_, _) => none)
-    + "Pay\t=S!$A$2:$A$31\nCosts\t=S!$C$2:$C$31\nShort\t=S!$C$2:$C$30\nS!E1\t{source}\n"
+  members() + "Pay\t=S!$A$2:$A$31\nCosts\t=S!$C$2:$C$31\nShort\t=S!$C$2:$C$30\nS!E1\t{source}\n"
 }
 
 test "a SUMIF that may read more than it shows is listed" {
-  export_text = with_total(each(`=SUMIF(A2:A31,">0",C2)`, `=AVERAGEIF(Pay,">0",Short)`))
-  expect shown_in(export_text, "3").contains("3 Unfollowed (1)")
-  expect selected_in(export_text, "3").starts_with("S!E1 Cost SUMIF or AVERAGEIF may read more")
+  setup = exploring(with_total(each(`=SUMIF(A2:A31,">0",C2)`, `=AVERAGEIF(Pay,">0",Short)`)))
+  expect setup.shown("3").contains("3 Unfollowed (1)")
+  expect setup.selection("3").starts_with("S!E1 Cost SUMIF or AVERAGEIF may read more")
 
   // What it counts as reading is still just what's written.
-  expect shown_in(export_text, "gC31\r").contains("Feeds 0")
+  expect setup.shown("gC31\r").contains("Feeds 0")
 }
 
 test "a SUMIF that reads just what it shows isn't" {
@@ -434,62 +386,60 @@ test "a SUMIF that reads just what it shows isn't" {
     `=AVERAGEIF(Pay,">0",Costs)`,
   )
 
-  expect shown_in(with_total(source), "3").contains("3 Unfollowed (0)")
+  expect exploring(with_total(source)).shown("3").contains("3 Unfollowed (0)")
 }
 
 test "a block gives the reason, even if its first formula reads just what it shows" {
-  export_text = "S!C1\t=SUMIF(A$1:A1,1,B$1)\nS!C2\t=SUMIF(A$1:A2,1,B$1)"
-  expect shown_in(export_text, each("", "3", "gC2\r")).contains("Unfollowed: SUMIF or AVERAGEIF")
-  expect not shown_in(export_text, "gC1\r").contains("Unfollowed: ")
-}
-
-fn members_without(left_out: [(Char, Int)]) -> Text {
-  members((column, row) => if left_out.has((column, row)) { "" } else { none })
+  setup = exploring("S!C1\t=SUMIF(A$1:A1,1,B$1)\nS!C2\t=SUMIF(A$1:A2,1,B$1)")
+  expect setup.shown(each("", "3", "gC2\r")).contains("Unfollowed: SUMIF or AVERAGEIF")
+  expect not setup.shown("gC1\r").contains("Unfollowed: ")
 }
 
 test "a deleted formula is listed, with its heading, what a copy gives and its dependents" {
-  export_text = members_without([('B', 10)])
-  expect selected_in(export_text, "2") == "S!B10 missing formula in B2:B31 Pension"
+  setup = exploring(members([("S!B10", "")]))
+  expect setup.selection("2") == "S!B10 missing formula in B2:B31 Pension"
   for keys in ["2", "2\r", "gB10\r"] {
-    screen = shown_in(export_text, keys)
+    screen = setup.shown(keys)
     expect screen.contains("2 Breaks (1)") and screen.contains("59 formulas")
     expect screen.contains("S!B10 missing formula in B2:B31 Pension\n")
     expect screen.contains("A copy gives: =A10/60")
     expect screen.contains("Reads 0") and screen.contains("Feeds 1")
   }
 
-  expect selected_in(export_text, "2f") == "S!C10 Cost"
-  expect selected_in(export_text, "gC10\rr") == "S!B10 Pension"
-  expect selected_in(export_text, "2\r") == "!missing"
-  expect shown_in(export_text, "").contains("S!B2:B31 29 formulas")
-  expect shown_in(export_text, "").contains("Broken at B10")
+  expect setup.selection("2f") == "S!C10 Cost"
+  expect setup.selection("gC10\rr") == "S!B10 Pension"
+  expect setup.selection("2\r") == "!missing"
+  expect setup.shown("").contains("S!B2:B31 29 formulas")
+  expect setup.shown("").contains("Broken at B10")
 }
 
 test "the filters treat a missing formula like any break" {
-  export_text = members_without([('B', 10)]) + "T!A1\t1"
-  expect shown_in(export_text, "2/pension\r").contains(`1 break under "pension"`)
-  expect shown_in(export_text, "2/cost\r").contains(`0 breaks under "cost"`)
-  expect shown_in(export_text, "2s{down}\r").contains("1 break on S")
-  expect shown_in(export_text, "2s{down}{down}\r").contains("0 breaks on T")
+  setup = exploring(members([("S!B10", "")]) + "T!A1\t1")
+  expect setup.shown("2/pension\r").contains(`1 break under "pension"`)
+  expect setup.shown("2/cost\r").contains(`0 breaks under "cost"`)
+  expect setup.shown("2s{down}\r").contains("1 break on S")
+  expect setup.shown("2s{down}{down}\r").contains("0 breaks on T")
 }
 
 test "a formula that's deleted from either end of a column isn't listed" {
   row = each(2, 31)
-  screen = shown_in(members_without([('B', row)]), "gB{row}\r")
+  screen = exploring(members([("S!B{row}", "")])).shown("gB{row}\r")
   expect screen.contains("2 Breaks (0)") and screen.contains("S!B{row} empty")
 }
 
 test "missing formulas are one entry, apart from a typed number beside them" {
-  export_text = members_without([('B', 10), ('B', 11), ('B', 12)]) + "S!B10\t7"
-  expect shown_in(export_text, "2").contains("2 Breaks (2)")
-  expect selected_in(export_text, "2") == "S!B10 typed number in B2:B31 Pension 7"
-  expect selected_in(export_text, "2{down}") == "S!B11:B12 missing formula in B2:B31 Pension"
-  expect shown_in(export_text, "").contains("S!B2:B31 27 formulas")
+  setup = exploring(members([("S!B10", "7")] + filled('B', 11, 12, "")))
+  expect setup.shown("2").contains("2 Breaks (2)")
+  expect setup.selection("2") == "S!B10 typed number in B2:B31 Pension 7"
+  expect setup.selection("2{down}") == "S!B11:B12 missing formula in B2:B31 Pension"
+  expect setup.shown("").contains("S!B2:B31 27 formulas")
 }
 
 test "a row that's empty or has only text separates tables" {
-  export_text = members((_, row) => if row is 10 | 20 { "" } else { none }) + "S!A20\tPensioners"
-  screen = shown_in(export_text, "")
+  emptied =
+    "ABC".char_list().flat_map(column => filled(column, 10, 10, "") + filled(column, 20, 20, ""))
+  setup = exploring(members(emptied + [("S!A20", "Pensioners")]))
+  screen = setup.shown("")
   expect screen.contains("2 Breaks (0)") and screen.contains("6 blocks")
   for block in ["B2:B9", "B11:B19", "B21:B31", "C2:C9", "C11:C19", "C21:C31"] {
     expect screen.contains("S!{block} ")
@@ -497,14 +447,14 @@ test "a row that's empty or has only text separates tables" {
 }
 
 test "a row's typed and missing formulas are listed, however many they are" {
-  var export_text = members_without([])
+  var export_text = members()
   for column in "BCDEFGHIJK".chars { export_text.add("T!{column}1\t1\n") }
   for column in "BCJK".chars { export_text.add("T!{column}2\t={column}1*2\n") }
   for column in "DEF".chars { export_text.add("T!{column}2\t7\n") }
-  expect shown_in(export_text, "2").contains("2 Breaks (2)")
-  expect selected_in(export_text, "2") == "T!D2:F2 typed number in B2:K2 7"
-  expect selected_in(export_text, "2{down}") == "T!G2:I2 missing formula in B2:K2"
-  expect shown_in(export_text, "gT!B2\r").contains("one of 4 formulas in B2:K2")
+  expect exploring(export_text).shown("2").contains("2 Breaks (2)")
+  expect exploring(export_text).selection("2") == "T!D2:F2 typed number in B2:K2 7"
+  expect exploring(export_text).selection("2{down}") == "T!G2:I2 missing formula in B2:K2"
+  expect exploring(export_text).shown("gT!B2\r").contains("one of 4 formulas in B2:K2")
 }
 
 test "the filter finds missing cells by the headings that numbers typed there would have" {
@@ -535,8 +485,9 @@ test "the filter finds missing cells by the headings that numbers typed there wo
 
 test "without a review, its keys only say that --review is needed, until the next key" {
   key = each("c", "x", "u", "o")
-  expect shown(key).lines().last() == "For that, --review FILE is needed on the command line."
-  expect shown("{key}{down}") == shown(down) and Journal.changes.is_empty()
+  expect example().shown(key).lines().last()
+    == "For that, --review FILE is needed on the command line."
+  expect example().shown("{key}{down}") == example().shown(down) and Journal.changes.is_empty()
 }
 
 const marking_keys = ["c", "x", "c\r", "x\r", "u", "u", "o", "\r", "1", "2", "3"]
@@ -546,7 +497,7 @@ test "after any keys and failed saves, a restart would show the same review" (
 ) {
   set_time_limit(120s)
   (earlier, model) = (
-    model_of(members_without([('B', 10)])),
+    model_of(members([("S!B10", "")])),
     model_of(with_total("=OFFSET(1)+Old") + "S!A32\t1\nS!B32\t7"),
   )
   made = Listing.all
@@ -565,7 +516,7 @@ test "after any keys and failed saves, a restart would show the same review" (
   for (pick, is_full) in picks {
     Journal.is_full = is_full and pick % 2 == 0
     session.send_keys(keys[Int(pick) % keys.size])
-    _ = session.render((edit provider) => with ui.View = edit provider { show(model, edit screen) })
+    _ = render(edit session, model, edit screen)
     expect screen.app.review.value == Review(model, marks.replay(Journal.changes))
     expect screen.app.rows.is_empty() or screen.app.selected_item() is not none
   }
@@ -585,93 +536,93 @@ fn links_in(frame: tui.Frame) -> (List<Text>, List<Text>) {
   (reads, feeds)
 }
 
-fn reads_after(export_text: Str, keys: Str) -> List<Text> {
-  links_in(frame_after(export_text, keys)).0
-}
+fn Setup.reads_after(self, keys: Str) -> List<Text> { links_in(@frame_after(keys)).0 }
 
-fn feeds_after(export_text: Str, keys: Str) -> List<Text> {
-  links_in(frame_after(export_text, keys)).1
-}
+fn Setup.feeds_after(self, keys: Str) -> List<Text> { links_in(@frame_after(keys)).1 }
 
 fn with_plan(changes: [(Text, Text)]) -> Text {
-  samples.members(changes) + List.filled_by(30, at => "Plan!A{at + 2}\t{at}\n").join("")
+  members(changes) + List.filled_by(30, at => "Plan!A{at + 2}\t{at}\n").join("")
 }
 
 test "a formula with a space beside its ! reads that sheet, and is a copy" {
-  export_text = with_plan(
-    samples.filled('B', 2, 31, "=Plan!A#/60") + [
-      ("S!B2", "=Plan! A2/60"),
-      ("S!B5", "=Plan !A5/60"),
-      ("S!B15", "=Plan!\n\tA15/60"),
-      ("S!B10", "7"),
-    ]
+  setup = exploring(
+    with_plan(
+      filled('B', 2, 31, "=Plan!A#/60") + [
+        ("S!B2", "=Plan! A2/60"),
+        ("S!B5", "=Plan !A5/60"),
+        ("S!B15", "=Plan!\n\tA15/60"),
+        ("S!B10", "7"),
+      ]
+    )
   )
 
-  expect shown_in(export_text, "").contains("S!B2:B31 29 formulas")
-  expect reads_after(export_text, "") == ["Plan!A2:A31"]
-  screen = shown_in(export_text, "2")
+  expect setup.shown("").contains("S!B2:B31 29 formulas")
+  expect setup.reads_after("") == ["Plan!A2:A31"]
+  screen = setup.shown("2")
   expect screen.contains("2 Breaks (1) 3 Unfollowed (0)") and screen.contains("S!B10 typed number")
   expect screen.contains("A copy gives: =Plan! A10/60")
-  expect feeds_after(export_text, "gPlan!A15\r") == ["S!B15"]
-  expect feeds_after(export_text, "gS!A15\r").is_empty()
+  expect setup.feeds_after("gPlan!A15\r") == ["S!B15"]
+  expect setup.feeds_after("gS!A15\r").is_empty()
 }
 
 test "ranges, whole columns and names read what they would without their spaces" {
-  export_text = with_plan([
+  setup = exploring(with_plan([
     ("Rate", "='Plan' ! $A$2"),
     ("S!E2", "=SUM(Plan!A2 : A10)"),
     ("S!E4", "=Rate*2"),
     ("S!E6", "=SUM(Plan! A : A)"),
     ("S!E8", "=Old! A2"),
-  ])
+  ]))
 
-  expect reads_after(export_text, "gE2\r") == ["Plan!A2:A10"]
-  expect reads_after(export_text, "gE4\r") == ["Plan!A2"]
-  expect reads_after(export_text, "gE6\r") == ["Plan!A:A"]
-  expect reads_after(export_text, "gE8\r").is_empty()
-  expect shown_in(export_text, "3").contains("3 Unfollowed (1)")
-  expect selected_in(export_text, "3").ends_with("the sheet Old isn't in the export")
+  expect setup.reads_after("gE2\r") == ["Plan!A2:A10"]
+  expect setup.reads_after("gE4\r") == ["Plan!A2"]
+  expect setup.reads_after("gE6\r") == ["Plan!A:A"]
+  expect setup.reads_after("gE8\r").is_empty()
+  expect setup.shown("3").contains("3 Unfollowed (1)")
+  expect setup.selection("3").ends_with("the sheet Old isn't in the export")
 }
 
 test "joined exports that each start with a byte order mark lose no cell" {
   export_text = "\u{feff}Plan!A1\t=Basis!A1*Rate\n\u{feff}Basis!A1\t5\nBasis!A2\t60\n"
     + "\u{feff}Rate\t=Basis!$A$2\n"
   expect model_of(export_text).book.sheets == ["Plan", "Basis"]
-  expect feeds_after(export_text, each("gBasis!A1\r", "gBasis!A2\r")) == ["Plan!A1"]
-  expect shown_in(export_text, "").contains("3 Unfollowed (0)")
+  expect exploring(export_text).feeds_after(each("gBasis!A1\r", "gBasis!A2\r")) == ["Plan!A1"]
+  expect exploring(export_text).shown("").contains("3 Unfollowed (0)")
 }
 
 test "an entry on page 2 feeds the readers of all of its cells, even missing ones" {
-  export_text = samples.members(
-    samples.filled('B', 10, 12, "7")
-      + samples.filled('B', 20, 21, "")
-      + [("S!E2", "=B12*3"), ("S!E4", "=B21"), ("S!E6", "=B25")]
+  setup = exploring(
+    members(
+      filled('B', 10, 12, "7")
+        + filled('B', 20, 21, "")
+        + [("S!E2", "=B12*3"), ("S!E4", "=B21"), ("S!E6", "=B25")]
+    )
   )
-  expect feeds_after(export_text, "2") == ["S!E2", "S!C10:C12"]
-  expect shown_in(export_text, "2f\r").contains("S!E2 1 formula")
-  expect feeds_after(export_text, "2{down}") == ["S!E4", "S!C20:C21"]
+  expect setup.feeds_after("2") == ["S!E2", "S!C10:C12"]
+  expect setup.shown("2f\r").contains("S!E2 1 formula")
+  expect setup.feeds_after("2{down}") == ["S!E4", "S!C20:C21"]
 
   // The other details are of its first cell, and so is page 4.
-  expect shown_in(export_text, "2").contains("It has: 7\nA copy gives: =A10/60")
-  expect feeds_after(export_text, each("2\r", "gB10\r")) == ["S!C10"]
+  expect setup.shown("2").contains("It has: 7\nA copy gives: =A10/60")
+  expect setup.feeds_after(each("2\r", "gB10\r")) == ["S!C10"]
 }
 
 test "it reads what any of its cells does" {
-  export_text = samples.members(samples.filled('B', 10, 12, "=A#/80"))
-  expect selected_in(export_text, "2").starts_with("S!B10:B12 odd formula")
-  expect reads_after(export_text, "2") == ["S!A10:A12"]
-  expect feeds_after(export_text, "2") == ["S!C10:C12"]
+  setup = exploring(members(filled('B', 10, 12, "=A#/80")))
+  expect setup.selection("2").starts_with("S!B10:B12 odd formula")
+  expect setup.reads_after("2") == ["S!A10:A12"]
+  expect setup.feeds_after("2") == ["S!C10:C12"]
 }
 
 test "two sheets whose names differ only at the end don't look alike" {
   (base, high) = ("Projection of cash flows base", "Projection of cash flows high")
-  sheet = samples.members([("S!B10", "7")])
+  sheet = members([("S!B10", "7")])
   export_text = sheet.replace("S!", "{base}!")
     + sheet.replace("S!", "{high}!")
     + "T!A1\t='{base}'!B2+'{high}'!B2"
   (keys, cells) = each(("", "B2:B31"), ("2", "B10"), ("gT!A1\r", "B2"))
-  wide = frame_after(export_text, keys, (120, 24), has_review: true)
-  narrow = frame_after(export_text, keys, (80, 24), has_review: true)
+  wide = reviewing(export_text, size: (120, 24)).frame_after(keys)
+  narrow = reviewing(export_text).frame_after(keys)
   for (name, ending) in [(base, "base"), (high, "high")] {
     expect in_boxes(wide).any(row => row.contains("{name}!{cells} "))
     expect in_boxes(narrow).any(row => row.contains("Proj") and row.contains("{ending}!{cells} "))
@@ -717,9 +668,14 @@ test "wherever a sheet is listed, its name is whole if it should be, or else has
     export_text.add("{name}!A{row}\t1\n{name}!{column}{row}\t{contents}\n")
   }
 
+  setup = if has_review {
+    reviewing(export_text, size: (columns, 24))
+  } else {
+    exploring(export_text, (columns, 24))
+  }
+
   for keys in ["", "2", "3", "r", "f", "2f", "4r", "s{down}"] {
-    frame = frame_after(export_text, keys, (columns, 24), has_review)
-    row = ui.highlighted_text(frame)
+    row = ui.highlighted_text(setup.frame_after(keys))
     listed =
       row.words().first_where(word => not word.bytes.is_ascii()) else panic("it's not in {row}")
     (shown, _) = listed.cut('!')
@@ -733,10 +689,7 @@ test "wherever a sheet is listed, its name is whole if it should be, or else has
 test "a name that's cut in a title or in the details keeps both ends too" {
   name = sheet_name(90, each(false, true))
   keys = each("4", "s{down}\r", "s{down}\r/a long filter\r")
-  lines = frame_after("{name}!A1\t=1", keys, (80, 24), has_review: true)
-    .text()
-    .lines()
-    .map(line => Text(line))
+  lines = reviewing("{name}!A1\t=1").frame_after(keys).text().lines().map(line => Text(line))
   shown = lines.flat_map(line => line.words().filter_map(word => {
     if word.starts_with(name.first_bytes(3)) {
       Text(word.cut('!').0.trim_suffix("…"))
@@ -749,13 +702,12 @@ test "a name that's cut in a title or in the details keeps both ends too" {
 }
 
 test "the names follow the screen as it's resized" {
-  export_text = samples.members().replace("S!", "Projection of cash flows base!")
+  export_text = members().replace("S!", "Projection of cash flows base!")
   model = model_of(export_text)
   var screen = Screen(model), session = ui.Session.new((80, 24))
   for columns in [80, 120, 119, 60, 200, 80] {
     session.resize((columns, 24))
-    frame =
-      session.render((edit provider) => with ui.View = edit provider { show(model, edit screen) })
-    expect frame.text() == frame_after(export_text, "", (columns, 24)).text()
+    frame = render(edit session, model, edit screen)
+    expect frame.text() == exploring(export_text, (columns, 24)).frame_after("").text()
   }
 }
