@@ -1,29 +1,16 @@
 import random
 import ./region
-import ./samples { place_text }
+import ./samples { place_text, places_in }
 import ./sketch
 
 const side = 12
 
 // Lists each cell as often as the panel has it, in reading order.
 fn Links.places(self) -> List<Place> {
-  @targets
-    .flat_map(target => {
-      :cells(cells) = target else panic("a cell's links are cells")
-      places_in(cells)
-    })
-    .sorted()
-}
-
-fn places_in(cells: Region) -> List<Place> {
-  width = cells.columns.size()
-  List.filled_by(cells.cell_count(), at => Place {
-    sheet: cells.sheet,
-    position: Position {
-      row: cells.rows.first + at / width,
-      column: cells.columns.first + at % width,
-    },
-  })
+  places_in(@targets.map(target => {
+    :cells(cells) = target else panic("a cell's links are cells")
+    cells
+  }))
 }
 
 // Each formula of a sketch reads its own position on Other, and each cell of T some of the sketch.
@@ -45,7 +32,7 @@ test "page 2 links each entry to what any of its cells reads or feeds, just once
   for row, entry in model.oddities {
     app.select(model, row)
     if entry.cells.sheet != 0 { continue }
-    own = places_in(entry.cells)
+    own = places_in([entry.cells])
     has_formulas =
       model.odd_cell(entry) is some(cell) and model.book.cells[cell].content is :formula(_)
     expect app.reads.places()

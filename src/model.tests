@@ -2,25 +2,12 @@ import random
 import ./address { Position }
 import ./drawn { Filled, Spot }
 import ./pattern
+import ./samples { places_in }
 import ./sketch
 import ./workbook
 
 fn place_of(spot: Spot) -> Place {
   Place { sheet: spot.sheet, position: Position { row: spot.row, column: spot.column } }
-}
-
-// Lists the cells of some small regions, in reading order.
-fn places_in(regions: [Region]) -> List<Place> {
-  var places = List<Place>()
-  for Region { sheet, rows, columns } in regions {
-    for row in rows.first..=rows.last {
-      for column in columns.first..=columns.last {
-        places.push(place_of(Spot { sheet, row, column }))
-      }
-    }
-  }
-
-  places.sorted()
 }
 
 test "what a drawn cell reads, and each of its dependents, is shown once and nothing else is" (

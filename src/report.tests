@@ -1,9 +1,4 @@
-import ./samples { mark_of, members, model_of, tabbed }
-
-fn report_of(export_text: Str) -> Text {
-  model = model_of(export_text)
-  text(model, Review(model, []))
-}
+import ./samples { mark_of, members, model_of, report_of, tabbed }
 
 test "the report has the blocks of formulas, then the breaks, then what's unfollowed" {
   changes: List<(Text, Text)> = [
@@ -44,8 +39,7 @@ test "a marked typed block has a line, and gone marks come last, oldest first, a
     mark_of(first, :blocks, "T!A2", :checked, "ok"),
   ]
 
-  next = model_of(members([("S!B1", "Annuity")]))
-  expect text(next, Review(next, marks)) == tabbed([
+  expect report_of(members([("S!B1", "Annuity")]), marks) == tabbed([
     "checked | block | S!A2:A31 | Salary | 2000 | From payroll",
     "open | block | S!B2:B31 | Annuity | =A2/60 |",
     "open | block | S!C2:C31 | Cost | =B2*2 |",

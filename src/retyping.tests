@@ -3,10 +3,8 @@ import random
 import unicode
 import ./drawn
 import ./model { Model }
-import ./review { Review }
-import ./report
 import ./workbook
-import ./samples { filled, mark_of, members, model_of, row_at, tabbed }
+import ./samples { filled, mark_of, members, model_of, report_of, row_at, tabbed }
 import ./reads
 import ./formula
 import ./pattern
@@ -90,18 +88,13 @@ test "where a range's corners meet, what a copy gives has them in its neighbor's
   expect copy_gives(model_of(export_text)) == ["=SUM(T!E$5:E5)"]
 }
 
-fn report_of(changes: [(Text, Text)]) -> Text {
-  model = model_of(members(changes))
-  report.text(model, Review(model, []))
-}
-
 test "page 3 lists a block once for each reason, spelled as in its first cell" {
-  expect report_of(filled('C', 2, 16, "=B#*Other!$A$1") + filled('C', 17, 31, "=B# * OTHER!$A$1"))
-    == tabbed([
-      "open | block | S!B2:B31 | Pension | =A2/60 |",
-      "open | block | S!C2:C31 | Cost | =B2*Other!$A$1 |",
-      "open | unfollowed | S!C2:C31 | Cost | the sheet Other isn't in the export |",
-    ])
+  changes = filled('C', 2, 16, "=B#*Other!$A$1") + filled('C', 17, 31, "=B# * OTHER!$A$1")
+  expect report_of(members(changes)) == tabbed([
+    "open | block | S!B2:B31 | Pension | =A2/60 |",
+    "open | block | S!C2:C31 | Cost | =B2*Other!$A$1 |",
+    "open | unfollowed | S!C2:C31 | Cost | the sheet Other isn't in the export |",
+  ])
 }
 
 fn reasons(export_text: Str) -> List<Text> {
@@ -133,8 +126,7 @@ test "retyping a cell changes its row" {
     mark_of(first, :blocks, "S!C2:C31", :checked, ""),
   ]
 
-  next = model_of(members([("S!B10", "= A10 / 60")]))
-  expect report.text(next, Review(next, marks)) == tabbed([
+  expect report_of(members([("S!B10", "= A10 / 60")]), marks) == tabbed([
     "changed | block | S!B2:B31 | Pension | =A2/60 | ok",
     "checked | block | S!C2:C31 | Cost | =B2*2 |",
   ])

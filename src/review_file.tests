@@ -2,9 +2,7 @@ import codec
 import file_details
 import sim
 import system { FakeDisk }
-import ./report
-import ./review { Review }
-import ./samples { mark_of, members, model_of }
+import ./samples { mark_of, members, model_of, report_of, tabbed }
 
 with Fs, Disk, FileInfo, FileControl = FakeDisk.new(), Holding = Held()
 
@@ -165,12 +163,10 @@ const first_release = """
 
 test "marks that the first release saved still stand" {
   Fs.files["review"] = codec.from_base64(first_release.replace("\n", "")) else panic("it's base64")
-  model = model_of(
-    "Rate\t=SUM(Jan:Dec!$A$1)\nJan!A1\t1\nDec!A1\t2\n"
-      + "S!A1\t=B1*Rate\nS!A2\t=B2*Rate\nS!A3\t7\nS!A4\t=B4*Rate\nS!A5\t=B5*Rate\n"
-  )
+  export_text = "Rate\t=SUM(Jan:Dec!$A$1)\nJan!A1\t1\nDec!A1\t2\n"
+    + "S!A1\t=B1*Rate\nS!A2\t=B2*Rate\nS!A3\t7\nS!A4\t=B4*Rate\nS!A5\t=B5*Rate\n"
 
-  expect report.text(model, Review(model, read("review"))) == samples.tabbed([
+  expect report_of(export_text, read("review")) == tabbed([
     "checked | block | S!A1:A5 |  | =B1*Rate | ok",
     "queried | break | S!A3 |  | 7 | 7?",
     "checked | unfollowed | S!A1:A5 |  | Jan:Dec goes by the order of the sheets in the export |",
@@ -191,8 +187,7 @@ const before_retyping = """
 test "a review that has a retyped formula as a break still opens" {
   Fs.files["review"] =
     codec.from_base64(before_retyping.replace("\n", "")) else panic("it's base64")
-  model = model_of(members([("S!B10", "= A10 / 60")]))
-  expect report.text(model, Review(model, read("review"))) == samples.tabbed([
+  expect report_of(members([("S!B10", "= A10 / 60")]), read("review")) == tabbed([
     "changed | block | S!B2:B31 | Pension | =A2/60 | ok",
     "checked | block | S!C2:C31 | Cost | =B2*2 |",
     "gone | break | S!B10 | Pension | = A10 / 60 | Spaces?",

@@ -1,11 +1,11 @@
 // What the screen shows of a review, at 80 columns by 24 rows.
 import ./marks { Journal, Mark }
-import ./report
-import ./review { Review }
-import ./samples { FakeJournal, filled, mark_of, members, model_of, tabbed }
+import ./samples { FakeJournal, filled, mark_of, members, model_of, report_of, tabbed }
 import ./screen/helpers { Setup, backspace, click, down, escape, reviewing, up }
 
 with Journal = FakeJournal {}
+
+fn saved_marks() -> List<Mark> { marks.replay(Journal.changes) }
 
 fn typed_over() -> Text { members([("S!B10", "7")]) }
 
@@ -103,7 +103,7 @@ test "c and x mark a row with a note, and select the next, if any" {
 
   Journal.changes.clear()
   expect reviewing(typed_over()).selection("cPer rules\r2xWhy 7?\r").starts_with("queried S!B10")
-  expect marks.replay(Journal.changes) == first_marks()
+  expect saved_marks() == first_marks()
 }
 
 test "each part of a split block is marked by itself, and u brings back the earlier mark" {
@@ -124,7 +124,7 @@ test "each part of a split block is marked by itself, and u brings back the earl
   expect reviewing(split, made).shown("{down}{down}").contains("Note: ok")
   Journal.changes.clear()
   _ = reviewing(split, made).shown("uc\r{up}uu")
-  expect Journal.changes.size == 2 and marks.replay(Journal.changes).is_empty()
+  expect Journal.changes.size == 2 and saved_marks().is_empty()
 }
 
 test "a mark is for one row of one page, and one Esc cancels it" {
@@ -177,27 +177,21 @@ test "? lists every key" {
   expect screen.contains("u Remove its mark") and screen.contains("q Quit")
 }
 
-// The report of an export, with the marks that have been saved so far.
-fn report_of(export_text: Str) -> Text {
-  model = model_of(export_text)
-  report.text(model, Review(model, marks.replay(Journal.changes)))
-}
-
 test "a query stays in the note when its block merges with one that she checked later" {
   _ = reviewing(members([("S!B20", "=A20/80")])).shown("xShould be 80ths\r{down}cok\r")
-  expect report_of(members()) == tabbed([
+  expect report_of(members(), saved_marks()) == tabbed([
     "changed | block | S!B2:B31 | Pension | =A2/60 | ok / Should be 80ths",
     "open | block | S!C2:C31 | Cost | =B2*2 |",
   ])
 
-  made = marks.replay(Journal.changes)
+  made = saved_marks()
   expect reviewing(members(), made).shown("").contains("Note: ok / Should be 80ths\n")
   expect reviewing(members(), made)
     .shown("x")
     .ends_with("Note to query S!B2:B31: ok / Should be 80ths")
   _ = reviewing(members(), made).shown("x\r")
   expect Journal.changes.size == 3
-  expect report_of(members(filled('B', 2, 31, "=A#/80"))) == tabbed([
+  expect report_of(members(filled('B', 2, 31, "=A#/80")), saved_marks()) == tabbed([
     "changed | block | S!B2:B31 | Pension | =A2/80 | ok / Should be 80ths",
     "open | block | S!C2:C31 | Cost | =B2*2 |",
   ])
@@ -207,7 +201,7 @@ test "so do the queries of breaks that merge" {
   _ = reviewing(members([("S!B10", "7"), ("S!B12", "7"), ("S!B14", "7")]))
     .shown("2xWhy 7?\rxSource?\rc\r")
   expect Journal.changes.size == 3
-  expect report_of(members(filled('B', 10, 14, "7"))) == tabbed([
+  expect report_of(members(filled('B', 10, 14, "7")), saved_marks()) == tabbed([
     "open | block | S!B2:B31 | Pension | =A2/60 |",
     "open | block | S!C2:C31 | Cost | =B2*2 |",
     "changed | break | S!B10:B14 | Pension | 7 | Source? / Why 7?",
@@ -216,7 +210,7 @@ test "so do the queries of breaks that merge" {
 
 test "so does a query of one of a block's two rows on page 3" {
   _ = reviewing(members([("S!E2", `=INDIRECT("A2")+Old!A1`)])).shown("3xWhich?\rcok\r")
-  expect report_of(members([("S!E2", `=INDIRECT("A3")+Old!A1`)])).ends_with(tabbed([
+  expect report_of(members([("S!E2", `=INDIRECT("A3")+Old!A1`)]), saved_marks()).ends_with(tabbed([
     "changed | unfollowed | S!E2 |  | the sheet Old isn't in the export | ok / Which?",
     "changed | unfollowed | S!E2 |  | INDIRECT and OFFSET choose their cells when they're calculated | ok / Which?",
   ]))

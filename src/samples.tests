@@ -1,8 +1,11 @@
-// The workbook that the tests of a review start from, and corrected exports of it.
-import ./address { Place }
+// The workbook that many tests start from, and the helpers that they share.
+import ./address { Place, Position }
 import ./fingerprint
 import ./marks { Change, Journal, Mark, Verdict }
 import ./model { Model }
+import ./region { Region }
+import ./report
+import ./review { Review }
 import ./rows { Listing, Row }
 import ./workbook { Workbook }
 
@@ -40,6 +43,20 @@ pub fn place_text(book: Workbook, place: Place) -> Text {
   "{book.sheets[place.sheet]}!{place.position.text()}"
 }
 
+// Lists the cells of some small regions, in reading order.
+pub fn places_in(regions: [Region]) -> List<Place> {
+  var places = List<Place>()
+  for Region { sheet, rows, columns } in regions {
+    for row in rows.first..=rows.last {
+      for column in columns.first..=columns.last {
+        places.push(Place { sheet, position: Position { row, column } })
+      }
+    }
+  }
+
+  places.sorted()
+}
+
 // Returns the first row of a page that has this address.
 pub fn row_at(model: Model, listing: Listing, address: Str) -> Row {
   rows.all(model, listing).first_where(row => row.summary(model).address == address)
@@ -49,6 +66,11 @@ pub fn row_at(model: Model, listing: Listing, address: Str) -> Row {
 pub fn mark_of(model: Model, listing: Listing, address: Str, verdict: Verdict, note: Str) -> Mark {
   row = row_at(model, listing, address)
   Mark { seen: fingerprint.of(model, row), summary: row.summary(model), verdict, note }
+}
+
+pub fn report_of(export_text: Str, made: [Mark] = []) -> Text {
+  model = model_of(export_text)
+  report.text(model, Review(model, made))
 }
 
 // Writes a report from lines that have " | " for each tab. A blank note has no space before it.

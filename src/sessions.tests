@@ -33,7 +33,7 @@ fn quit(explorer: HostProcess) {
   expect explorer.wait_for_exit(2s) == 0
 }
 
-fn report_of(export_name: Str = "first.txt") -> Text {
+fn run_report(export_name: Str = "first.txt") -> Text {
   result = run_command("{export_name} --review review --report")
   expect result.exit_code == 0 and result.stderr.is_empty()
   result.stdout
@@ -61,7 +61,7 @@ fn first_report() -> Text {
 test "her marks outlast a kill and a corrected export" with scenarios {
   scenarios.run(main.main, autostart: false, () => {
     review_first_export()
-    expect report_of() == first_report()
+    expect run_report() == first_report()
     again = start_explorer()
     expect shows(again, "", "checked S!B2:B31") and shows(again, "{down}c\r", "2 of 2 checked")
     quit(again)
@@ -70,7 +70,7 @@ test "her marks outlast a kill and a corrected export" with scenarios {
     var lines = corrected.lines(), rng = random.new(1)
     rng.shuffle(edit lines)
     write_file("second.txt", lines.join("\n"))
-    expect report_of("second.txt") == tabbed([
+    expect run_report("second.txt") == tabbed([
       "changed | block | S!B2:B31 | Pension | =A2/60 | Per rules",
       "checked | block | S!C2:C31 | Total cost | =B2*2 |",
       "gone | break | S!B10 | Pension | 7 | Why 7?",
@@ -108,7 +108,7 @@ test "a second explorer is refused, but a report isn't" with scenarios {
     first = start_explorer()
     second = run_command("first.txt --review review", has_terminal: true)
     expect second.exit_code == 1 and (second.stdout + second.stderr).contains("another explorer")
-    expect report_of() == first_report()
+    expect run_report() == first_report()
     quit(first)
   })
 }
@@ -130,8 +130,8 @@ test "on a full disk it says so, and the next mark is saved once there's room" w
     set_disk_fault(:full)
     expect shows(explorer, "u", "Not saved: ") and shows(explorer, "", "checked S!B2:B31")
     set_disk_fault(:ok)
-    expect report_of() == first_report()
-    expect shows(explorer, "u", "0 of 2 checked") and report_of().starts_with("open\t")
+    expect run_report() == first_report()
+    expect shows(explorer, "u", "0 of 2 checked") and run_report().starts_with("open\t")
     quit(explorer)
   })
 }
@@ -148,7 +148,7 @@ test "whatever fails, no mark that the screen has shown is lost" with scenarios 
     })
 
     power_loss()
-    report = report_of()
+    report = run_report()
     expect not was_shown[0] or report.contains("checked\tblock\tS!B2:B31\tPension\t=A2/60\tone\n")
     expect not was_shown[1] or report.contains("queried\tblock\tS!C2:C31\tCost\t=B2*2\ttwo\n")
   })
@@ -163,11 +163,11 @@ test "of two explorers that start together one is refused, and reports go on mea
       sim.set_max_delay(50ms)
       both = List.filled_by(2, _ => start_command("first.txt --review review", has_terminal: true))
       for explorer in both { explorer.type_text("c\r") }
-      for _ in 0..3 { expect report_of().lines().size == 2 }
+      for _ in 0..3 { expect run_report().lines().size == 2 }
       expect becomes_true(5s, () => both.any(explorer => explorer.exit_code() == 1))
       winner =
         both.first_where(explorer => explorer.exit_code() is none) else panic("both were refused")
-      expect shows(winner, "", "1 of 2 checked") and report_of().starts_with("checked\t")
+      expect shows(winner, "", "1 of 2 checked") and run_report().starts_with("checked\t")
       quit(winner)
     })
   })
