@@ -35,6 +35,22 @@ pub fn filled(column: Char, first: Int, last: Int, contents: Str) -> List<(Text,
   )
 }
 
+// One block of copies from B2, under Year1, Year2 and so on, and beside Life1, Life2 and so on.
+pub fn projection(sheet: Str, lives: Int, years: Int, is_typed: fn(Int, Int) -> Bool) -> Text {
+  var text = ""
+  for life in 1..=lives { text.add("{sheet}!A{life + 1}\tLife{life}\n") }
+  for year in 1..=years {
+    (column, before) = (address.column_name(year + 1), address.column_name(year))
+    text.add("{sheet}!{column}1\tYear{year}\n")
+    for life in 1..=lives {
+      contents = if is_typed(life, year) { "77" } else { "={before}{life + 1}*2" }
+      text.add("{sheet}!{column}{life + 1}\t{contents}\n")
+    }
+  }
+
+  text
+}
+
 pub fn model_of(export_text: Str) -> Model {
   Model(workbook.parse(export_text) catch _ { panic("a sample is a valid export") })
 }

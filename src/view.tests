@@ -1,14 +1,13 @@
 // A Session runs the view with no terminal.
 import unicode
-import ./address
-import ./links
 import ./fingerprint
+import ./links
 import ./marks { Change, Journal, Mark }
 import ./rows { Listing }
-import ./samples { FakeJournal, filled, members, model_of }
+import ./samples { FakeJournal, filled, members, model_of, projection }
 import ./screen/helpers {
-  backspace, click, down, end_key, escape, example, exploring, left, page_down, render, reviewing,
-  right, shift_tab, up, Setup,
+  Setup, backspace, click, down, end_key, escape, example, exploring, left, page_down, render,
+  reviewing, right, shift_tab, up,
 }
 
 with Journal = FakeJournal {}
@@ -16,28 +15,6 @@ with Journal = FakeJournal {}
 test "copies are listed as one block, with their heading" {
   expect example().shown("").contains("9 blocks")
   expect example().shown("").contains("Members!F2:F11 9 Final salary =C2*(1+Assumptions!$B$3)^E2")
-}
-
-test "/ filters by heading as it's typed, and Esc clears that" {
-  expect example().shown("/SAL fin").contains(`1 block under "SAL fin"`)
-  expect example().selection("/liab\r{down}").starts_with("Summary!B2")
-  expect example().shown("/q").contains("0 blocks")
-  expect example().shown(each("/liab{escape}", "/liab\r{escape}")).contains("9 blocks")
-}
-
-test "s filters by sheet" {
-  expect example().shown("s{down.repeat(4)}\r").contains("3 blocks on Summary")
-  expect example().shown("s{down.repeat(4)}\r/liab\r").contains(`1 block on Summary under "liab"`)
-  expect example().shown("s{down}{escape}").contains("9 blocks")
-}
-
-test "the selection stays on its block when the filter changes" {
-  expect example().selection("{down}{down}/sal\r{escape}").starts_with("Members!F2:F11")
-}
-
-test "t adds the blocks of typed numbers" {
-  expect example().shown("t").contains("Members!C2:C11 10 Salary 52000")
-    and not example().shown("tt").contains("Members!C2:C11 10")
 }
 
 test "a block lists what it reads and feeds" {
@@ -117,11 +94,6 @@ test "typed numbers and odd formulas have their own list" {
 test "a break is shown beside the formula that a copy would give" {
   expect example().shown("2").contains("It has: 81000\nA copy gives: =C5*(1+Assumptions!$B$3)^E5")
   expect example().shown("/final\r").contains("Broken at F5")
-}
-
-test "the filters apply to the breaks too" {
-  expect example().shown("/pension\r2").contains(`1 break under "pension"`)
-  expect example().shown("2s{down}\r").contains("0 breaks on Assumptions")
 }
 
 test "each page opens at the same cell, and takes the keys" {
@@ -216,58 +188,6 @@ test "no keys at any size leave the links out of step with the selection" (
   }
 }
 
-// One block of copies from B2, under Year1, Year2 and so on, and beside Life1, Life2 and so on.
-fn projection(sheet: Str, lives: Int, years: Int, is_typed: fn(Int, Int) -> Bool) -> Text {
-  var text = ""
-  for life in 1..=lives { text.add("{sheet}!A{life + 1}\tLife{life}\n") }
-  for year in 1..=years {
-    (column, before) = (address.column_name(year + 1), address.column_name(year))
-    text.add("{sheet}!{column}1\tYear{year}\n")
-    for life in 1..=lives {
-      contents = if is_typed(life, year) { "77" } else { "={before}{life + 1}*2" }
-      text.add("{sheet}!{column}{life + 1}\t{contents}\n")
-    }
-  }
-
-  text
-}
-
-test "a column that's typed over goes by its own heading" {
-  setup = exploring(projection("S", 9, 7, (_, year) => year == 4))
-  expect setup.selection("2") == "S!E2:E10 typed number in B2:H10 Year4 77"
-  expect setup.selection("/year4\r2").starts_with("S!E2:E10")
-}
-
-type Extent = Int where 5 <= it <= 9
-
-test "wherever a cell is listed it has a heading of its own, which the filter finds it by" (
-  lives: Extent,
-  years: Extent,
-  pick: (u8, u8),
-) {
-  set_time_limit(120s)
-  (life, year) = (2 + Int(pick.0) % (lives - 2), 2 + Int(pick.1) % (years - 2))
-  (is_column, is_row) = each((false, false), (true, false), (false, true))
-  setup = exploring(
-    projection(
-      "S",
-      lives,
-      years,
-      (row, column) => (is_column or row == life) and (is_row or column == year),
-    )
-  )
-
-  (first_life, first_year) = (if is_column { 1 } else { life }, if is_row { 1 } else { year })
-  listed = setup.selection("2")
-  expect listed.contains(" Life{first_life} ") or listed.contains(" Year{first_year} ")
-  if not is_column { expect setup.selection("/life{life}\r2") == listed }
-  if not is_row { expect setup.selection("/year{year}\r2") == listed }
-
-  // The last cell reads the one before it.
-  link = setup.selection("g{address.column_name(years + 1)}{lives + 1}\rr")
-  expect link.ends_with(" Life{lives}") or link.ends_with(" Year{years - 1}")
-}
-
 test "a long sheet name doesn't push the address out of a list" {
   setup = exploring(projection("Deferred pensioner cash flows", 9, 7, (_, year) => year == 4))
   expect setup.selection("2").contains("!E2:E10 ")
@@ -327,15 +247,6 @@ test "a retyped formula is shown as the export has it, and isn't marked as a bre
   screen = setup.shown("gS!B15\r")
   expect screen.contains("10 10000 = A10 / 60 =B10*2")
     and screen.contains("20 20000 =A20↵/60 =B20*2")
-}
-
-test "text that's a break doesn't head the cells below it" {
-  setup = exploring(members([("S!C10", "n/a"), ("S!C32", "=SUM(C2:C31)")]))
-  expect setup.selection("2") == "S!C10 typed text in C2:C31 Cost n/a"
-  expect setup.shown("gC32\r").contains("S!C32 1 formula Cost\n")
-  screen = setup.shown("/cost\r")
-  expect screen.contains(`2 blocks under "cost"`)
-  expect screen.contains("S!C2:C31 29 Cost") and screen.contains("S!C32 1 Cost")
 }
 
 test "Tab doesn't strand a prompt" {
@@ -413,14 +324,6 @@ test "a deleted formula is listed, with its heading, what a copy gives and its d
   expect setup.shown("").contains("Broken at B10")
 }
 
-test "the filters treat a missing formula like any break" {
-  setup = exploring(members([("S!B10", "")]) + "T!A1\t1")
-  expect setup.shown("2/pension\r").contains(`1 break under "pension"`)
-  expect setup.shown("2/cost\r").contains(`0 breaks under "cost"`)
-  expect setup.shown("2s{down}\r").contains("1 break on S")
-  expect setup.shown("2s{down}{down}\r").contains("0 breaks on T")
-}
-
 test "a formula that's deleted from either end of a column isn't listed" {
   row = each(2, 31)
   screen = exploring(members([("S!B{row}", "")])).shown("gB{row}\r")
@@ -455,32 +358,6 @@ test "a row's typed and missing formulas are listed, however many they are" {
   expect exploring(export_text).selection("2") == "T!D2:F2 typed number in B2:K2 7"
   expect exploring(export_text).selection("2{down}") == "T!G2:I2 missing formula in B2:K2"
   expect exploring(export_text).shown("gT!B2\r").contains("one of 4 formulas in B2:K2")
-}
-
-test "the filter finds missing cells by the headings that numbers typed there would have" {
-  (lives, years) = each((9, 7), (1, 9), (9, 1))
-  (is_down, is_across) = each((true, false), (false, true), (true, true))
-  typed = projection(
-    "S",
-    lives,
-    years,
-    (life, year) => (not is_down or life is 3 | 4) and (not is_across or year is 3 | 4),
-  )
-
-  // The numbers on the last line keep each row and column in use.
-  in_use = "BCDEFGHIJ".char_list().map(column => "S!{column}20\t1\n").join("")
-    + List.filled_by(9, at => "S!Z{at + 2}\t1\n").join("")
-  (pasted, deleted) = (model_of(typed + in_use), model_of(typed.replace("\t77", "\t") + in_use))
-  for heading in ["life2", "life4", "year2", "year4"] {
-    counts = [pasted, deleted].map(model => {
-      var state = App(model)
-      state.open(model, :breaks)
-      state.set_filter(model, Filter { heading })
-      state.rows.size
-    })
-
-    expect counts[1] == min(counts[0], 1)
-  }
 }
 
 test "without a review, its keys only say that --review is needed, until the next key" {
