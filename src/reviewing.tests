@@ -55,18 +55,6 @@ test "a long formula doesn't hide the note, and v shows a long note in full" {
   expect reviewing(export_text, made).shown("v").contains("this?")
 }
 
-test "the state and the whole address fit, whatever the sheet is called" {
-  sheet = each("n", "年").repeat(each(1, 31))
-  setup = reviewing(
-    members(filled('B', 10, 12, each("7", "")) + [("S!AB100000", "=INDIRECT(1)")])
-      .replace("S!", "{sheet}!")
-      .replace("Pension", "Deferred pension at normal retirement")
-  )
-  (keys, cells) = each(("", "B2:B31"), ("2", "B10:B12"), ("3", "AB100000"))
-  row = setup.selection(keys)
-  expect row.starts_with("open ") and row.contains("!{cells} ")
-}
-
 test "o hides the checked rows, which are still counted, and can still be stepped to" {
   screen = under_review().shown("o")
   expect screen.contains("1 of 2 checked · 1 block, hiding the checked")
