@@ -51,6 +51,10 @@ pub fn projection(sheet: Str, lives: Int, years: Int, is_typed: fn(Int, Int) -> 
   text
 }
 
+pub fn with_total(source: Str) -> Text {
+  members() + "Pay\t=S!$A$2:$A$31\nCosts\t=S!$C$2:$C$31\nShort\t=S!$C$2:$C$30\nS!E1\t{source}\n"
+}
+
 pub fn model_of(export_text: Str) -> Model {
   Model(workbook.parse(export_text) catch _ { panic("a sample is a valid export") })
 }
