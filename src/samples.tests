@@ -55,6 +55,16 @@ pub fn with_total(source: Str) -> Text {
   members() + "Pay\t=S!$A$2:$A$31\nCosts\t=S!$C$2:$C$31\nShort\t=S!$C$2:$C$30\nS!E1\t{source}\n"
 }
 
+// Five copies down a column, with `usual` in their quoted text, except that the third has `odd`.
+pub fn spaced(usual: Str, odd: Str) -> Text {
+  List
+    .filled_by(5, at => {
+      space = if at == 2 { odd } else { usual }
+      "S!A{at + 1}\t=B{at + 1}&\"{space.replace("\n", "\n\t")}1\""
+    })
+    .join("\n")
+}
+
 pub fn model_of(export_text: Str) -> Model {
   Model(workbook.parse(export_text) catch _ { panic("a sample is a valid export") })
 }

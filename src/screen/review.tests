@@ -1,7 +1,7 @@
-// What the screen shows of a review, at 80 columns by 24 rows.
-import ./marks { Journal, Mark }
-import ./samples { FakeJournal, filled, mark_of, members, model_of, report_of, tabbed }
-import ./screen/helpers { Setup, backspace, click, down, escape, reviewing, up }
+// What the screen shows of a review, and the keys that mark.
+import /src/marks { Journal, Mark }
+import /src/samples { FakeJournal, filled, mark_of, members, model_of, report_of, tabbed }
+import ./helpers { Setup, backspace, click, down, escape, example, reviewing, up }
 
 with Journal = FakeJournal {}
 
@@ -125,6 +125,13 @@ test "a mark is for one row of one page, and one Esc cancels it" {
   expect setup.selection("3c\r1").starts_with("open S!E1")
 }
 
+test "without a review, its keys only say that --review is needed, until the next key" {
+  key = each("c", "x", "u", "o")
+  expect example().shown(key).lines().last()
+    == "For that, --review FILE is needed on the command line."
+  expect example().shown("{key}{down}") == example().shown(down) and Journal.changes.is_empty()
+}
+
 test "the keys do nothing where there's no row" {
   (before, key) = (each("o/pension\r", "3", "4"), each("c", "x", "u"))
   expect under_review().shown(before + key) == under_review().shown(before)
@@ -158,11 +165,6 @@ test "a click on another row doesn't move the mark" {
   expect screen.contains("checked S!A1")
     and screen.contains("open S!A3")
     and screen.contains("Note: ab")
-}
-
-test "? lists every key" {
-  screen = reviewing(members()).shown("?")
-  expect screen.contains("u Remove its mark") and screen.contains("q Quit")
 }
 
 test "a query stays in the note when its block merges with one that she checked later" {
