@@ -2,8 +2,8 @@
 import /src/address
 import /src/app { App, Filter }
 import /src/marks { Journal }
-import /src/samples { FakeJournal, members, model_of, projection }
-import ./helpers { down, escape, example, exploring }
+import /src/samples { FakeJournal, mark_of, members, model_of, projection }
+import ./helpers { down, escape, example, exploring, reviewing, typed_over, under_review }
 
 with Journal = FakeJournal {}
 
@@ -27,6 +27,32 @@ test "the selection stays on its block when the filter changes" {
 test "t adds the blocks of typed numbers" {
   expect example().shown("t").contains("Members!C2:C11 10 Salary 52000")
     and not example().shown("tt").contains("Members!C2:C11 10")
+}
+
+test "o hides the checked rows, which are still counted, and can still be stepped to" {
+  screen = under_review().shown("o")
+  expect screen.contains("1 of 2 checked · 1 block, hiding the checked")
+  expect screen.contains("open S!C2:C31") and not screen.contains("checked S!B2:B31")
+  expect under_review().selection("or\r").starts_with("checked S!B2:B31")
+  expect under_review().shown("oo").contains("checked S!B2:B31")
+}
+
+test "o combines with the other filters, and Esc clears them all" {
+  expect under_review().shown("o/pension\r").contains("1 of 2 checked · 0 blocks")
+  expect under_review().selection("o/pension\r2").starts_with("queried S!B10")
+  expect under_review().shown("o/pension\r{escape}").contains("checked · 2 blocks ─")
+}
+
+test "o hides checked breaks and references too" {
+  export_text = typed_over() + "S!E1\t=INDIRECT(1)"
+  model = model_of(export_text)
+  made = [
+    mark_of(model, :breaks, "S!B10", :checked, ""),
+    mark_of(model, :unfollowed, "S!E1", :checked, ""),
+  ]
+  page = each("2", "3")
+  expect reviewing(export_text, made).shown(page).contains("1 of 1 checked · 1 ")
+  expect reviewing(export_text, made).shown("{page}o").contains("1 of 1 checked · 0 ")
 }
 
 test "the filters apply to the breaks too" {

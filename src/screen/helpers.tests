@@ -4,7 +4,7 @@ import extra/tui
 import /src/marks { Mark }
 import /src/model { Model }
 import /src/review { Review }
-import /src/samples { model_of }
+import /src/samples { mark_of, members, model_of }
 import /src/view { Screen }
 
 pub const up = "\x1b[A"
@@ -33,6 +33,19 @@ pub fn reviewing(export_text: Str, made: [Mark] = [], size: (Int, Int) = (80, 24
 const pension: [u8] = embed "../../examples/pension.txt"
 
 pub fn example() -> Setup { exploring(pension.utf8() else panic("an export is text")) }
+
+pub fn typed_over() -> Text { members([("S!B10", "7")]) }
+
+pub fn first_marks() -> List<Mark> {
+  model = model_of(typed_over())
+  [
+    mark_of(model, :blocks, "S!B2:B31", :checked, "Per rules"),
+    mark_of(model, :breaks, "S!B10", :queried, "Why 7?"),
+  ]
+}
+
+// She has checked the block that was typed over, and queried its break.
+pub fn under_review() -> Setup { reviewing(typed_over(), first_marks()) }
 
 pub fn render(edit session: ui.Session, model: Model, edit screen: Screen) -> tui.Frame {
   session.render((edit provider) => with ui.View = edit provider { view.show(model, edit screen) })

@@ -1,23 +1,13 @@
 // What the screen shows of a review, and the keys that mark.
 import /src/marks { Journal, Mark }
 import /src/samples { FakeJournal, filled, mark_of, members, model_of, report_of, tabbed }
-import ./helpers { Setup, backspace, click, down, escape, example, reviewing, up }
+import ./helpers {
+  backspace, click, down, escape, example, first_marks, reviewing, typed_over, under_review, up,
+}
 
 with Journal = FakeJournal {}
 
 fn saved_marks() -> List<Mark> { marks.replay(Journal.changes) }
-
-fn typed_over() -> Text { members([("S!B10", "7")]) }
-
-fn first_marks() -> List<Mark> {
-  model = model_of(typed_over())
-  [
-    mark_of(model, :blocks, "S!B2:B31", :checked, "Per rules"),
-    mark_of(model, :breaks, "S!B10", :queried, "Why 7?"),
-  ]
-}
-
-fn under_review() -> Setup { reviewing(typed_over(), first_marks()) }
 
 test "each row shows its state, and the details show its note" {
   screen = under_review().shown("")
@@ -53,32 +43,6 @@ test "a long formula doesn't hide the note, and v shows a long note in full" {
   made = [mark_of(model_of(export_text), :blocks, "S!A1", :queried, "{"why ".repeat(50)}this?")]
   expect reviewing(export_text, made).shown("").contains("Note: why why")
   expect reviewing(export_text, made).shown("v").contains("this?")
-}
-
-test "o hides the checked rows, which are still counted, and can still be stepped to" {
-  screen = under_review().shown("o")
-  expect screen.contains("1 of 2 checked · 1 block, hiding the checked")
-  expect screen.contains("open S!C2:C31") and not screen.contains("checked S!B2:B31")
-  expect under_review().selection("or\r").starts_with("checked S!B2:B31")
-  expect under_review().shown("oo").contains("checked S!B2:B31")
-}
-
-test "o combines with the other filters, and Esc clears them all" {
-  expect under_review().shown("o/pension\r").contains("1 of 2 checked · 0 blocks")
-  expect under_review().selection("o/pension\r2").starts_with("queried S!B10")
-  expect under_review().shown("o/pension\r{escape}").contains("checked · 2 blocks ─")
-}
-
-test "o hides checked breaks and references too" {
-  export_text = typed_over() + "S!E1\t=INDIRECT(1)"
-  model = model_of(export_text)
-  made = [
-    mark_of(model, :breaks, "S!B10", :checked, ""),
-    mark_of(model, :unfollowed, "S!E1", :checked, ""),
-  ]
-  page = each("2", "3")
-  expect reviewing(export_text, made).shown(page).contains("1 of 1 checked · 1 ")
-  expect reviewing(export_text, made).shown("{page}o").contains("1 of 1 checked · 0 ")
 }
 
 test "c and x mark a row with a note, and select the next, if any" {
