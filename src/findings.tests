@@ -80,7 +80,7 @@ test "one stray cell with two copies on each side is listed, whatever is around 
   expect is_listed(sketch.turned(drawing), column, row)
 }
 
-test "it's listed even if it's part of a table that crosses those copies" {
+test "a stray cell between pairs of copies is listed, even if it's in a table that crosses them" {
   stray = each("5", "Q")
   (above, below) = (each(".", "5", "t", "A", "B"), each(".", "5", "t", "A", "B"))
   flank = each(".", "5", "A", "B")

@@ -82,7 +82,7 @@ test "a break needs the same contents, and the same from a copy" {
   expect not break_stands(odd, filled('B', 2, 31, "=A#/80") + odd)
 }
 
-test "an odd formula's own names count" {
+test "a break changes with the definitions of its odd formula's names" {
   odd = filled('B', 10, 12, "=A#/Years") + [("Years", "=60")]
   expect not break_stands(odd, [("Years", "=80")])
 }

@@ -15,7 +15,7 @@ test "a column takes the nearest text above it, and a row the nearest to its lef
   expect headings_in("...yz wx.AA") == ["x"]
 }
 
-test "a block that has only the other kind of label takes that" {
+test "a column with no text above it takes the headings of its rows" {
   expect headings_in("yA zA") == ["y", "z"]
   expect headings_in("A A").is_empty()
 }

@@ -38,7 +38,7 @@ test "the terminal is put back after SIGTERM" {
   expect Terminal.mode is :normal and Signals.exit_signal == :term
 }
 
-test "it says so if there's no terminal" {
+test "the program says so if there's no terminal" {
   Terminal.attached = false
   expect main() == 1 and Log.lines.any(line => line.contains("can't use the terminal"))
 }
@@ -66,12 +66,12 @@ test "an export that isn't UTF-8 is refused" {
   expect main() == 1 and Log.lines.any(line => line.contains("UTF-8"))
 }
 
-test "it says so if the export is missing" {
+test "the program says so if the export is missing" {
   Fs.files.clear()
   expect main() == 1 and Log.lines.any(line => line.contains("no such file"))
 }
 
-test "it says so if the export has no cells" {
+test "the program says so if the export has no cells" {
   Fs.files["model.txt"] = []
   expect main() == 1 and Log.lines.any(line => line.contains("has no cells"))
 }

@@ -20,7 +20,7 @@ test "a reference that points to the right cell but isn't fixed alike makes anot
   expect pattern_at("C2", "=B2") != pattern_at("C3", each("=$B3", "=B$3"))
 }
 
-test "any other difference makes another pattern" {
+test "other numbers, quoted text, sheets or shapes of range make another pattern" {
   expect pattern_at("C2", `=Plan!A2*1.02&"A2"`) != pattern_at(
     "C3",
     each(
@@ -92,7 +92,7 @@ test "spacing and capitals count where they could mean something" {
   expect not are_alike(one, other)
 }
 
-test "they also count where they change how a formula is read" {
+test "spacing and capitals count where they change how a formula is read" {
   (one, other) = each(
     ("=SUM(A1:A5)", "=SUM (A1:A5)"),
     ("=Jan:Jan!Rate", "=Jan:JAN!Rate"),

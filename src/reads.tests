@@ -111,7 +111,7 @@ test "a range that's trimmed of its empty ends is still a range" {
   expect regions_of(each("=SUM(C2:.C9)", "=SUM(C2.:C9)", "=SUM(C2.:.C9)")) == "Feb!C2:C9"
 }
 
-test "a SUMIF behind a name is listed too" {
+test "a SUMIF that may read more is listed, even behind a name" {
   book = workbook.parse("""
     S!A1\t1
     Pay\t=S!$A$1:$A$9
@@ -126,7 +126,7 @@ test "a SUMIF behind a name is listed too" {
   expect follow(book, formula.parse("=Whole"), 0).gaps.is_empty()
 }
 
-test "a SUMIF is listed however its arguments are separated, and even if it isn't closed" {
+test "a SUMIF that may read more is listed however it's separated, and even if it isn't closed" {
   source = each(
     "=SUMIF(A1:A9;1;B1)",
     "=SUMIF(A1:A9,1,B1",

@@ -17,7 +17,7 @@ test "the report has the blocks of formulas, then the breaks, then what's unfoll
   ])
 }
 
-test "nothing is cut short" {
+test "nothing in the report is cut short" {
   (sheet, heading, source) = ("n".repeat(31), "h".repeat(300), "={"1+".repeat(3000)}1")
   expect report_of("{sheet}!AB99999\t{heading}\n{sheet}!AB100000\t{source}")
     == tabbed(["open | block | {sheet}!AB100000 | {heading} | {source} |"])

@@ -25,7 +25,7 @@ test "a formula with other spacing joins its block" {
   expect blocks_of(model) == ["S!B2:B31 30", "S!C2:C31 30"] and breaks_of(model).is_empty()
 }
 
-test "so does one with other capitals, and it reads the same name" {
+test "a formula with other capitals joins its block, and reads the same name" {
   model = model_of(
     members(
       [("Basis!B1", "3"), ("Rate", "=Basis!$B$1")]
@@ -40,7 +40,7 @@ test "so does one with other capitals, and it reads the same name" {
   expect model.oddities.is_empty() and model.unfollowed.is_empty()
 }
 
-test "any other difference is still an odd formula, even if the result is equal" {
+test "a formula that differs in more than spacing or capitals is odd, even if its result is equal" {
   model = model_of(members([
     ("S!B5", "=A5/60.0"),
     ("S!B10", "=(A10/60)"),
@@ -101,7 +101,7 @@ fn reasons(export_text: Str) -> List<Text> {
   model_of(export_text).unfollowed.map(each => each.gap.message())
 }
 
-test "so it does for names and runs of sheets" {
+test "page 3 spells a name or a run of sheets as the block's first cell does, and lists it once" {
   expect reasons("T!A1\t1\nS!A1\t=höhe+SUM(t:S!B1)\nS!A2\t=HÖHE+SUM(T:s!B2)")
     == ["t:S goes by the order of the sheets in the export", "the name höhe isn't in the export"]
 }

@@ -30,7 +30,7 @@ test "an absent file is an empty review, and reading it doesn't create it" {
   expect visit("review").is_empty() and read("review").is_empty()
 }
 
-test "marks and removals are there when it's opened again" {
+test "marks and removals are there when a review is opened again" {
   all = three_marks()
   _ = visit("review", all)
   expect visit("review") == all
@@ -62,7 +62,7 @@ test "a folder isn't a review" {
   expect read("review") fails Refusal.not_a_review
 }
 
-test "one explorer has it at a time, by any name, before and after a mark" {
+test "one explorer has a review at a time, by any name, before and after a mark" {
   _ = open("review")
   file_details.make_symlink("review", "link")
   for mark in three_marks() {
@@ -84,7 +84,7 @@ test "a file that can't be created yet is created by the first mark that can" {
   expect visit("later/review") fails Refusal.in_use
 }
 
-test "a link to an absent file is an empty review too" {
+test "a link to an absent file is an empty review" {
   file_details.make_symlink("review", "link")
   expect read("link").is_empty() and visit("link", three_marks()).is_empty()
   expect read("review") == three_marks()
@@ -111,7 +111,7 @@ test "a file that's deleted, or replaced by a copy, loses no mark" {
   expect visit("review") fails Refusal.in_use
 }
 
-test "another review that has taken its place is left alone" {
+test "another review that has taken an open one's place is left alone" {
   all = three_marks()
   _ = open("review")
   _ = visit("other", [all[0]])

@@ -123,7 +123,8 @@ test "without --review, no file is written" with scenarios {
   })
 }
 
-test "on a full disk it says so, and the next mark is saved once there's room" with scenarios {
+test "the screen says so if the disk is full, and the next mark is saved once there's room"
+    with scenarios {
   scenarios.run(main.main, autostart: false, () => {
     review_first_export()
     explorer = start_explorer()

@@ -114,7 +114,7 @@ test "wherever a sheet is listed, its name is whole if it should be, or else has
   }
 }
 
-test "a name that's cut in a title or in the details keeps both ends too" {
+test "a sheet's name that's cut in a title or in the details keeps both ends" {
   name = sheet_name(90, each(false, true))
   keys = each("4", "s{down}\r", "s{down}\r/a long filter\r")
   lines = reviewing("{name}!A1\t=1").frame_after(keys).text().lines().map(line => Text(line))
@@ -129,7 +129,7 @@ test "a name that's cut in a title or in the details keeps both ends too" {
   expect not shown.is_empty() and shown.all(each => has_both_ends(each, name))
 }
 
-test "the names follow the screen as it's resized" {
+test "sheets' names are cut afresh as the screen is resized" {
   export_text = members().replace("S!", "Projection of cash flows base!")
   model = model_of(export_text)
   var screen = Screen(model), session = ui.Session.new((80, 24))

@@ -43,7 +43,7 @@ test "o combines with the other filters, and Esc clears them all" {
   expect under_review().shown("o/pension\r{escape}").contains("checked · 2 blocks ─")
 }
 
-test "o hides checked breaks and references too" {
+test "o hides checked breaks and unfollowed references" {
   export_text = typed_over() + "S!E1\t=INDIRECT(1)"
   model = model_of(export_text)
   made = [
@@ -55,7 +55,7 @@ test "o hides checked breaks and references too" {
   expect reviewing(export_text, made).shown("{page}o").contains("1 of 1 checked · 0 ")
 }
 
-test "the filters apply to the breaks too" {
+test "the filters apply to the breaks" {
   expect example().shown("/pension\r2").contains(`1 break under "pension"`)
   expect example().shown("2s{down}\r").contains("0 breaks on Assumptions")
 }

@@ -69,7 +69,7 @@ test "an entry on page 2 feeds the readers of all of its cells, even missing one
   expect setup.feeds_after(each("2\r", "gB10\r")) == ["S!C10"]
 }
 
-test "it reads what any of its cells does" {
+test "an entry on page 2 reads what any of its cells does" {
   setup = exploring(members(filled('B', 10, 12, "=A#/80")))
   expect setup.selection("2").starts_with("S!B10:B12 odd formula")
   expect setup.reads_after("2") == ["S!A10:A12"]

@@ -41,7 +41,7 @@ test "Tab and Shift-Tab do nothing in any prompt, wherever the focus was, and on
   expect appearance_after("{before}{prompt}{tabs}{escape}") == appearance_after(before)
 }
 
-test "a click doesn't strand a prompt either" {
+test "a click doesn't strand a prompt" {
   (key, title) = each(("g", "Go to: "), ("/", "Heading: "))
   (column, row) = each((5, 4), (5, 30), (60, 30))
   keys = "{key}a{click(column, row)}"

@@ -89,14 +89,14 @@ test "a mark is for one row of one page, and one Esc cancels it" {
   expect setup.selection("3c\r1").starts_with("open S!E1")
 }
 
-test "without a review, its keys only say that --review is needed, until the next key" {
+test "without a review, c, x, u and o only say that --review is needed, until the next key" {
   key = each("c", "x", "u", "o")
   expect example().shown(key).lines().last()
     == "For that, --review FILE is needed on the command line."
   expect example().shown("{key}{down}") == example().shown(down) and Journal.changes.is_empty()
 }
 
-test "the keys do nothing where there's no row" {
+test "c, x and u do nothing where there's no row" {
   (before, key) = (each("o/pension\r", "3", "4"), each("c", "x", "u"))
   expect under_review().shown(before + key) == under_review().shown(before)
   expect Journal.changes.is_empty()
@@ -151,7 +151,7 @@ test "a query stays in the note when its block merges with one that she checked 
   ])
 }
 
-test "so do the queries of breaks that merge" {
+test "the queries of breaks that merge all stay in the note" {
   _ = reviewing(members([("S!B10", "7"), ("S!B12", "7"), ("S!B14", "7")]))
     .shown("2xWhy 7?\rxSource?\rc\r")
   expect Journal.changes.size == 3
@@ -162,7 +162,7 @@ test "so do the queries of breaks that merge" {
   ])
 }
 
-test "so does a query of one of a block's two rows on page 3" {
+test "a query of one of a block's two rows on page 3 stays in the notes when the block changes" {
   _ = reviewing(members([("S!E2", `=INDIRECT("A2")+Old!A1`)])).shown("3xWhich?\rcok\r")
   expect report_of(members([("S!E2", `=INDIRECT("A3")+Old!A1`)]), saved_marks()).ends_with(tabbed([
     "changed | unfollowed | S!E2 |  | the sheet Old isn't in the export | ok / Which?",

@@ -32,7 +32,7 @@ test "a SUMIF that may read more than it shows is listed" {
   expect setup.shown("gC31\r").contains("Feeds 0")
 }
 
-test "a SUMIF that reads just what it shows isn't" {
+test "a SUMIF that reads just what it shows isn't listed" {
   source = each(
     `=SUMIF(A2:A31,">0",C2:C31)`,
     `=SUMIF(A:A,">0",C:C)`,
@@ -43,7 +43,7 @@ test "a SUMIF that reads just what it shows isn't" {
   expect exploring(with_total(source)).shown("3").contains("3 Unfollowed (0)")
 }
 
-test "a block gives the reason, even if its first formula reads just what it shows" {
+test "a block's details say that a SUMIF may read more, even if its first formula doesn't" {
   setup = exploring("S!C1\t=SUMIF(A$1:A1,1,B$1)\nS!C2\t=SUMIF(A$1:A2,1,B$1)")
   expect setup.shown(each("", "3", "gC2\r")).contains("Unfollowed: SUMIF or AVERAGEIF")
   expect not setup.shown("gC1\r").contains("Unfollowed: ")
