@@ -18,6 +18,32 @@ test "a break is shown beside the formula that a copy would give" {
   expect example().shown("/final\r").contains("Broken at F5")
 }
 
+test "a block's details list its first twenty breaks" {
+  (last_row, more, count) = each((82, "", 20), (86, " and more", 21))
+  typed = List.filled_by(count, at => "A{3 + 4 * at}")
+  export_text = List
+    .filled_by(last_row, at => {
+      row = at + 1
+      "S!A{row}\t{if typed.has("A{row}") { "7" } else { "=B{row}*2" }}\n"
+    })
+    .join("")
+
+  screen = exploring(export_text, (160, 24)).shown("")
+  expect screen.contains("\nBroken at {typed[..20].join(", ")}{more}\n")
+  expect screen.contains("2 Breaks ({count})")
+}
+
+test "a cell that breaks two patterns is listed under the one with more copies, or its column's" {
+  (contents, what) = each(("7", "typed number"), ("", "missing formula"))
+  (more, host, formula) = each(("", "C1:C5", "=1"), ("S!F3\t=2\n", "A3:F3", "=2"))
+  column = ["C1", "C2", "C4", "C5"].map(cell => "S!{cell}\t=1\n").join("")
+  row = ["A3", "B3", "D3", "E3"].map(cell => "S!{cell}\t=2\n").join("")
+  setup = exploring("{column}{row}{more}S!C3\t{contents}", (80, 24))
+  expect setup.selection("2") == "S!C3 {what} in {host} {contents}".trim()
+  screen = setup.shown("2")
+  expect screen.contains("2 Breaks (1)") and screen.contains("A copy gives: {formula}\n")
+}
+
 test "a long paste is listed, and its block carries on past it" {
   setup = exploring(members(filled('B', 10, 21, "7")))
   expect setup.shown("2").contains("2 Breaks (1)")

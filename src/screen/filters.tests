@@ -14,6 +14,24 @@ test "/ filters by heading as it's typed, and Esc clears that" {
   expect example().shown(each("/liab{escape}", "/liab\r{escape}")).contains("9 blocks")
 }
 
+test "from Reads, one Esc returns to the list and keeps the filter, and a second clears that" {
+  setup = reviewing(members())
+  for keys in ["/cost\rr{escape}", "/cost\rr{escape}{escape}"] {
+    expect setup.selection(keys).starts_with("open S!C2:C31")
+  }
+
+  expect setup.shown("/cost\rr{escape}").contains(`1 block under "cost"`)
+  expect setup.shown("/cost\rr{escape}{escape}").contains("checked · 2 blocks ─")
+}
+
+test "the filter ignores case and accents, and a number isn't a heading" {
+  setup = exploring(members([("S!B1", "Rente différée"), ("S!C1", "2027")]), (80, 24))
+  expect setup.shown("/DIFFEREE\r").contains(`1 block under "DIFFEREE"`)
+  expect setup.selection("/DIFFEREE\r").starts_with("S!B2:B31")
+  expect setup.shown("/2027\r").contains(`0 blocks under "2027"`)
+  expect setup.selection(down) == "S!C2:C31 30 =B2*2"
+}
+
 test "s filters by sheet" {
   expect example().shown("s{down.repeat(4)}\r").contains("3 blocks on Summary")
   expect example().shown("s{down.repeat(4)}\r/liab\r").contains(`1 block on Summary under "liab"`)

@@ -11,7 +11,9 @@ pub const up = "\x1b[A"
 pub const down = "\x1b[B"
 pub const right = "\x1b[C"
 pub const left = "\x1b[D"
+pub const home = "\x1b[H"
 pub const end_key = "\x1b[F"
+pub const page_up = "\x1b[5~"
 pub const page_down = "\x1b[6~"
 pub const escape = "\x1b"
 pub const backspace = "\x7f"

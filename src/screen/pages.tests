@@ -1,7 +1,9 @@
 // The blocks on page 1, the cells on page 4, and turning from one page to another.
 import /src/marks { Journal }
-import /src/samples { FakeJournal }
-import ./helpers { backspace, down, end_key, example, left, right, up }
+import /src/samples { FakeJournal, members }
+import ./helpers {
+  backspace, down, end_key, example, exploring, home, left, page_down, page_up, right, up,
+}
 
 with Journal = FakeJournal {}
 
@@ -28,4 +30,24 @@ test "the cursor stops at the edges of a sheet, and [ and ] change sheets" {
   expect example().shown("gXFD1048576\r{down}{right}").contains("Assumptions!XFD1048576 empty")
   expect example().shown("gA1\r{up}{left}[").contains("Summary!A1")
   expect example().shown("gA1\r]{end_key}").contains("Mortality!A5")
+}
+
+test "Page Down and Page Up move the cursor a page, and Home and End go to its column's ends" {
+  (keys, cell) = each(
+    (page_down[..], "B10"),
+    ("{page_down}{page_down}", "B18"),
+    ("{page_down}{page_down}{page_up}", "B10"),
+    ("{page_down}{page_down}{page_up}{home}", "B1"),
+    ("{page_down}{page_down}{page_up}{home}{end_key}", "B31"),
+  )
+
+  setup = exploring(members([("T!A1", "1")]), (80, 24))
+  expect setup.shown("gS!B2\r{keys}").contains("\nS!{cell} ")
+}
+
+test "in an empty column, End and Enter do nothing, and ] goes round the sheets" {
+  setup = exploring(members([("T!A1", "1")]), (80, 24))
+  for key in [end_key, "\r"] { expect setup.shown("gS!E5\r{key}") == setup.shown("gS!E5\r") }
+  expect setup.shown("gS!E5\r]").contains("\nT!E5 empty")
+  expect setup.shown("gS!E5\r]]").contains("\nS!E5 empty")
 }

@@ -1,8 +1,11 @@
 // The prompts and the dialogs.
 import extra/term_ui as ui
 import /src/marks { Journal }
-import /src/samples { FakeJournal, members, spaced }
-import ./helpers { backspace, click, down, escape, example, exploring, reviewing, shift_tab }
+import /src/samples { FakeJournal, members, model_of, spaced }
+import /src/view { Screen }
+import ./helpers {
+  backspace, click, down, escape, example, exploring, render, reviewing, shift_tab,
+}
 
 with Journal = FakeJournal {}
 
@@ -20,6 +23,20 @@ test "? lists the keys, until it's closed" {
 test "? lists every key" {
   screen = reviewing(members()).shown("?")
   expect screen.contains("u Remove its mark") and screen.contains("q Quit")
+}
+
+test "q and Enter close the dialog of v or ?, and neither quits nor leaves page 1" {
+  model = model_of(members())
+  var screen = Screen(model), session = ui.Session.new((80, 24))
+  before = render(edit session, model, edit screen).text()
+  session.send_keys(each("v", "?"))
+  expect render(edit session, model, edit screen).text() != before
+  session.send_keys(each("q", "\r"))
+  expect render(edit session, model, edit screen).text() == before and not session.has_quit()
+
+  session.send_keys("q")
+  _ = render(edit session, model, edit screen)
+  expect session.has_quit()
 }
 
 test "Tab doesn't strand a prompt" {

@@ -123,6 +123,15 @@ test "the selection follows her when rows leave the list" {
     .starts_with("open S!A3")
 }
 
+test "c marks the list's selected row, even while the focus is in Reads" {
+  setup = reviewing(members())
+  in_reads = "/cost\rr{escape}{escape}r"
+  expect setup.selection(in_reads) == "S!B2:B31 Pension"
+  expect setup.shown("{in_reads}c").contains("\nNote to check S!C2:C31:")
+  screen = setup.shown("{in_reads}c\r")
+  expect screen.contains("checked S!C2:C31") and screen.contains("open S!B2:B31")
+}
+
 test "a click on another row doesn't move the mark" {
   expect reviewing(four_blocks()).shown("ca{click(20, 6)}").contains("S!A3 1 formula")
   screen = reviewing(four_blocks()).shown("ca{click(20, 6)}b\r{up}")
@@ -168,4 +177,14 @@ test "a query of one of a block's two rows on page 3 stays in the notes when the
     "changed | unfollowed | S!E2 |  | the sheet Old isn't in the export | ok / Which?",
     "changed | unfollowed | S!E2 |  | INDIRECT and OFFSET choose their cells when they're calculated | ok / Which?",
   ]))
+}
+
+test "a name that's redefined changes its block, but not a number that's typed in that block" {
+  usual = filled('B', 2, 31, "=A#/Years") + [("S!B10", "7")]
+  _ = reviewing(members(usual + [("Years", "=60")])).shown("cok\r2cAgreed\r")
+  expect report_of(members(usual + [("Years", "=80")]), saved_marks()) == tabbed([
+    "changed | block | S!B2:B31 | Pension | =A2/Years | ok",
+    "open | block | S!C2:C31 | Cost | =B2*2 |",
+    "checked | break | S!B10 | Pension | 7 | Agreed",
+  ])
 }
