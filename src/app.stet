@@ -1,7 +1,7 @@
 // Where the reviewer is and what she has filtered, and how each of her actions changes that.
 import text_search
 import ./address { Place, Position }
-import ./findings { Oddity }
+import ./findings { Break }
 import ./marks { Verdict }
 import ./model { Block, Model }
 import ./reads { cell_refers_to }
@@ -85,7 +85,7 @@ spec fn are_links_of(model: Model, subject: Subject, reads: Links, feeds: Links)
 spec fn item_count(model: Model, page: Page) -> Int {
   match page {
     :blocks => model.blocks.size
-    :breaks => model.oddities.size
+    :breaks => model.breaks.size
     :unfollowed => model.unfollowed.size
     :cells => 0
   }
@@ -146,7 +146,7 @@ pub proof fn a_selected_break_lists_its_readers(
   place: Place,
 ) {
   require app.is_in_step(model) and app.here.page is :breaks and app.selected_item() == entry
-  require entry < model.oddities.size and model.oddities[entry].cells.has(place)
+  require entry < model.breaks.size and model.breaks[entry].cells.has(place)
   require reader < model.book.cells.size
     and cell_refers_to(model.book, model.book.cells[reader], place)
 
@@ -155,9 +155,9 @@ pub proof fn a_selected_break_lists_its_readers(
 
 pub proof fn a_selected_break_has_just_its_own_links(model: Model, app: App, entry: Size) {
   require app.is_in_step(model) and app.here.page is :breaks and app.selected_item() == entry
-  require entry < model.oddities.size
+  require entry < model.breaks.size
 
-  claim are_links_of(model, :cells(model.oddities[entry].cells), app.reads, app.feeds)
+  claim are_links_of(model, :cells(model.breaks[entry].cells), app.reads, app.feeds)
 }
 
 pub fn App.new(model: Model, take review: Review? = none) -> App {
@@ -187,7 +187,7 @@ pub fn App.subject(self, model: Model) -> Subject {
     (:cells, _) => :cells(region.of_cell(@here.cursor))
     (_, none) => :nothing
     (:blocks, some(block)) => :block(block)
-    (:breaks, some(at)) => :cells(model.oddities[at].cells)
+    (:breaks, some(at)) => :cells(model.breaks[at].cells)
     (:unfollowed, some(at)) => :block(model.unfollowed[at].block)
   }
 }
@@ -225,7 +225,7 @@ fn block_targets(blocks: [Size], own: Size) -> List<Target> {
   blocks.sorted_by(block => block == own).map(block => Target.block(block))
 }
 
-// Returns the indexes of what's listed, in the model's blocks, oddities or unfollowed references.
+// Returns the indexes of what's listed, in the model's blocks, breaks or unfollowed references.
 fn rows_at(model: Model, review: Review, location: Location) -> List<Size> {
   claim are_rows_of(model, review, location.page, location.filter, result)
 
@@ -234,8 +234,8 @@ fn rows_at(model: Model, review: Review, location: Location) -> List<Size> {
   match location.page {
     :blocks => numbers(model.blocks.size)
       .filter(block => block == location.visitor or filter.lists(model, review, block, words))
-    :breaks => numbers(model.oddities.size).filter(
-      at => filter.passes_break(model, model.oddities[at], words)
+    :breaks => numbers(model.breaks.size).filter(
+      at => filter.passes_break(model, model.breaks[at], words)
         and not filter.hides(review, Row { listing: :breaks, item: at })
     )
     :unfollowed => numbers(model.unfollowed.size).filter(
@@ -269,9 +269,9 @@ fn Filter.passes(self, block: Block, words: [Text]) -> Bool {
 }
 
 // A line that's typed over from end to end has a heading that the block it breaks doesn't.
-fn Filter.passes_break(self, model: Model, oddity: Oddity, words: [Text]) -> Bool {
-  @passes(model.blocks[oddity.host], words)
-    or (@allows(oddity.cells.sheet) and has_words(model.own_search_text(oddity), words))
+fn Filter.passes_break(self, model: Model, entry: Break, words: [Text]) -> Bool {
+  @passes(model.blocks[entry.host], words)
+    or (@allows(entry.cells.sheet) and has_words(model.own_search_text(entry), words))
 }
 
 fn Filter.hides(self, review: Review, row: Row) -> Bool {
@@ -382,7 +382,7 @@ pub fn App.open(edit self, model: Model, page: Page) {
   block = if @subject(model) is :nothing { none } else { model.block_at(place) }
   item = match page {
     :blocks => block
-    :breaks => model.oddities.find_where(each => each.cells.has(place))
+    :breaks => model.breaks.find_where(each => each.cells.has(place))
     :unfollowed => model.unfollowed.find_where(each => each.block == block)
     :cells => none
   }

@@ -29,12 +29,12 @@ test "page 2 links each entry to what any of its cells reads or feeds, just once
   model = Model(sketch.book_of(sketch.of_rows(sketch.random_rows(edit rng, side, side)), more))
   var app = App(model)
   app.open(model, :breaks)
-  for row, entry in model.oddities {
+  for row, entry in model.breaks {
     app.select(model, row)
     if entry.cells.sheet != 0 { continue }
     own = places_in([entry.cells])
     has_formulas =
-      model.odd_cell(entry) is some(cell) and model.book.cells[cell].content is :formula(_)
+      model.corner_cell(entry) is some(cell) and model.book.cells[cell].content is :formula(_)
     expect app.reads.places()
       == own.filter(_ => has_formulas).map(place => Place { ..place, sheet: 1 })
     expect app.feeds.places().map(place => place_text(model.book, place))

@@ -3,7 +3,7 @@
 import graph { UnionFind }
 import ./address { Place }
 import ./formula { Formula }
-import ./breaks { Break, Survey }
+import ./breaks { Blame, Survey }
 import ./headings { Headings }
 import ./holes { Absences, Hole }
 import ./partition { Partition }
@@ -11,7 +11,7 @@ import ./pattern { Kind, is_copy }
 import ./reads
 import ./workbook { Cell, Workbook, is_offset }
 
-pub data Grouping { blocks: Partition, breaks: List<Break?>, holes: List<Hole>, labels: Headings }
+pub data Grouping { blocks: Partition, blames: List<Blame?>, holes: List<Hole>, labels: Headings }
 
 // Whether `next` is right below `cell`, or right after it in its row.
 spec fn touches(cell: Cell, next: Cell) -> Bool {
@@ -37,7 +37,7 @@ pub fn group(book: Workbook) -> Grouping {
 
   kinds = pattern.kinds_of(book.cells)
   survey = breaks.survey(book, kinds)
-  labels = Headings(book, survey.breaks)
+  labels = Headings(book, survey.blames)
   patch_of = patches(book, kinds, survey, labels, constants(book, kinds))
 
   // These are part of the key, so no mistake in finding the patches could mix patterns or sheets.
@@ -45,7 +45,7 @@ pub fn group(book: Workbook) -> Grouping {
     List.filled_by(kinds.size, cell => (patch_of[cell], kinds[cell], book.cells[cell].place.sheet))
   )
   holes = Absences(survey.absences).holes(blocks.group_of)
-  Grouping { blocks, breaks: survey.breaks, holes, labels }
+  Grouping { blocks, blames: survey.blames, holes, labels }
 }
 
 spec fn are_alike(kinds: [Kind], one: Int, other: Int) -> Bool {
@@ -83,7 +83,7 @@ fn patches(
 
       // Typed cells don't join a break, a constant or a column with another heading.
       if kind is not :formula(_) {
-        if (survey.breaks[cell] is none) != (survey.breaks[next] is none) { continue }
+        if (survey.blames[cell] is none) != (survey.blames[next] is none) { continue }
         if [cell, next].any(each => apart.has(book.cells[each].place)) { continue }
         if right == 1
             and (kind is :text

@@ -67,7 +67,7 @@ test "a block carries on past a stray cell, and never past anything but breaks" 
   drawing = sketch.of_rows(sketch.random_rows(edit rng, 12, 12))
   symbols = drawing.char_list().filter(symbol => symbol is not '.' | ' ')
   book = sketch.book_of(drawing)
-  Grouping { blocks, breaks, holes, .. } = group(book)
+  Grouping { blocks, blames, holes, .. } = group(book)
   var joinable = UnionFind.new()
   for cell, symbol in symbols {
     if symbol is not 'A'..='Z' { continue }
@@ -75,13 +75,13 @@ test "a block carries on past a stray cell, and never past anything but breaks" 
       var last = cell
       while past_holes(book, holes, last, down, right) is some(next) {
         if symbols[next] == symbol { _ = joinable.union(cell, next) }
-        if breaks[next] is none { break }
+        if blames[next] is none { break }
         last = next
       }
 
       line = line_from(book, cell, down, right)
       if line.size >= 5
-          and [1, 3, 4].all(at => symbols[line[at]] == symbol and breaks[line[at]] is none) {
+          and [1, 3, 4].all(at => symbols[line[at]] == symbol and blames[line[at]] is none) {
         expect blocks.group_of[line[1]] == blocks.group_of[line[3]]
       }
     }

@@ -12,23 +12,24 @@ const majority = 2
 // Whether the copies go on past the break, or end at it.
 pub type Setting = inside | edge
 
-// `host` is one of the copies whose pattern is broken, and `copies` is how many speak for it.
-pub data Break { host: Size, setting: Setting, copies: Int }
+// Why one cell is taken for a break. `host` is one of the copies whose pattern it breaks, and
+// `copies` is how many speak for that pattern.
+pub data Blame { host: Size, setting: Setting, copies: Int }
 
 // A cell may break one pattern down its column and another along its row. The stronger case wins.
-fn Break.strength(self) -> (Bool, Int) { (@setting is :inside, @copies) }
+fn Blame.strength(self) -> (Bool, Int) { (@setting is :inside, @copies) }
 
-fn Break.beats(self, other: Break?) -> Bool {
+fn Blame.beats(self, other: Blame?) -> Bool {
   earlier = other else return true
   @strength() > earlier.strength()
 }
 
 pub data Survey {
   // An entry for each of the workbook's cells.
-  breaks: List<Break?>,
+  blames: List<Blame?>,
   absences: List<Absence> = [],
   // What a typed number would be, in an empty cell at a run's edge or between just two copies.
-  supposed: Map<Place, Break> = Map(),
+  supposed: Map<Place, Blame> = Map(),
   // Pairs of copies that have only breaks between them.
   bridges: List<(Size, Size)> = [],
 }
@@ -43,7 +44,7 @@ data Flanks { before: Size, after: Size, copies: Int, grounds: Grounds }
 data Sandwich { track: Track, before: Size, middle: Run, after: Size }
 
 pub fn survey(book: Workbook, kinds: [Kind]) -> Survey {
-  var found = Survey { breaks: List.filled(kinds.size, none) }, sandwiches = List<Sandwich>()
+  var found = Survey { blames: List.filled(kinds.size, none) }, sandwiches = List<Sandwich>()
   for direction in Direction.all {
     for strip in strips.of(book, kinds, direction) {
       found.add_strip(book, kinds, strip, edit sandwiches)
@@ -148,7 +149,7 @@ fn Survey.add_strip(
     } else {
       @bridges.push((host, next))
       for run in gap {
-        @mark(strip.track, run, Break { host, setting: :inside, copies })
+        @mark(strip.track, run, Blame { host, setting: :inside, copies })
       }
     }
   }
@@ -171,7 +172,7 @@ fn Survey.add_edge(
   step: Int,
 ) {
   run = strip.runs[own]
-  found = Break { host: run.cells[0], setting: :edge, copies: sizes[own] }
+  found = Blame { host: run.cells[0], setting: :edge, copies: sizes[own] }
   var at = own + step, passed = 0
   while strip.runs.get(at) is some(odd) and odd.kind is not none {
     passed += odd.size()
@@ -200,12 +201,12 @@ fn Survey.add_sandwiches(edit self, kinds: [Kind], sandwiches: [Sandwich]) {
     if middle.cells.any(cell => bridged.has(cell)) { continue }
     place = track.place(middle.along.first)
     rival = match middle.cells.first() {
-      some(cell) => @breaks[cell]
+      some(cell) => @blames[cell]
       none => absences.across(track, middle.along.first) else @supposed.get(place)
     }
 
     if rival is some(other) and kinds[other.host] != kinds[before] { continue }
-    found = Break { host: before, setting: :inside, copies: 2 }
+    found = Blame { host: before, setting: :inside, copies: 2 }
     @bridges.push((before, after))
     @mark(track, middle, found)
     if middle.kind is none { @suppose(place, found) }
@@ -235,13 +236,16 @@ fn frays(book: Workbook, kinds: [Kind], track: Track, run: Run, odd: Run) -> Boo
   carries_on and not changes_alike
 }
 
-fn Survey.mark(edit self, track: Track, run: Run, found: Break) {
-  if run.kind is none { @absences.push(Absence { track, along: run.along, found }) }
+fn Survey.mark(edit self, track: Track, run: Run, found: Blame) {
+  if run.kind is none {
+    @absences.push(Absence { track, along: run.along, blame: found })
+  }
+
   for cell in run.cells {
-    if found.beats(@breaks[cell]) { @breaks[cell] = found }
+    if found.beats(@blames[cell]) { @blames[cell] = found }
   }
 }
 
-fn Survey.suppose(edit self, place: Place, found: Break) {
+fn Survey.suppose(edit self, place: Place, found: Blame) {
   if found.beats(@supposed.get(place)) { @supposed[place] = found }
 }

@@ -4,8 +4,8 @@ import ./sketch
 // Redraws a sketch with ! for each break inside a run, and ? for each at an edge.
 fn marked(drawing: Str) -> Text {
   book = sketch.book_of(drawing)
-  breaks = survey(book, pattern.kinds_of(book.cells)).breaks
-  sketch.redrawn(drawing, (cell, symbol) => match breaks[cell]?.setting {
+  blames = survey(book, pattern.kinds_of(book.cells)).blames
+  sketch.redrawn(drawing, (cell, symbol) => match blames[cell]?.setting {
     none => symbol
     some(:inside) => '!'
     some(:edge) => '?'

@@ -52,7 +52,7 @@ fn describe_block(model: Model, number: Size) {
   title(model, block.bounds, wording.contents(model, number), block.headings)
   ui.text("{first.place.position.text()}: {marked(first.source)}")
   describe_gaps(model.unfollowed.filter(each => each.block == number).map(each => each.gap))
-  breaks = model.oddities.filter(each => each.host == number)
+  breaks = model.breaks.filter(each => each.host == number)
   if not breaks.is_empty() {
     listed = breaks.first_items(20).map(each => each.cells.text()).join(", ")
     ui.label("Broken at {listed}{if breaks.size > 20 { " and more" } else { "" }}", style: warning)

@@ -1,33 +1,33 @@
 // The lists that need the reviewer's attention. Neighboring cells with the same story are one
 // entry.
 import ./address { Place }
-import ./breaks { Break, Setting }
+import ./breaks { Blame, Setting }
 import ./holes { Hole }
 import ./partition { Partition }
 import ./reads { Gap, Reads }
 import ./region { Region, covers }
 import ./workbook { Cell, Workbook }
 
-// Cells that break the pattern of the block `host`. They're all in one block of their own, or all
-// missing.
-pub data Oddity { cells: Region, host: Size, setting: Setting }
+// An entry on page 2, whose cells break the pattern of the block `host`. They're all in one block
+// of their own, or all missing.
+pub data Break { cells: Region, host: Size, setting: Setting }
 
-// Formulas in `block` that may read more than was found.
+// Formulas in `block` that may read more than was blame.
 pub data Unfollowed { block: Size, gap: Gap }
 
 // Whether the cell at `place` breaks the pattern of the block `host`.
 spec fn breaks_block(
   cells: [Cell],
   blocks: Partition,
-  breaks: [Break?],
+  blames: [Blame?],
   place: Place,
   host: Size,
 ) -> Bool {
-  any cell, maybe in breaks {
-    maybe is some(found)
+  any cell, maybe in blames {
+    maybe is some(blame)
       and cell < cells.size
       and cells[cell].place == place
-      and blocks.group_of.get(found.host) == host
+      and blocks.group_of.get(blame.host) == host
   }
 }
 
@@ -35,21 +35,21 @@ spec fn is_in_hole(holes: [Hole], place: Place, host: Size) -> Bool {
   any hole in holes { hole.host == host and hole.cells.has(place) }
 }
 
-spec fn has_entry(entries: [Oddity], place: Place, host: Size) -> Bool {
+spec fn has_entry(entries: [Break], place: Place, host: Size) -> Bool {
   any entry in entries { entry.host == host and entry.cells.has(place) }
 }
 
 // Whether the entries have each break and hole, under the block that it breaks, and no other cell.
 pub spec fn lists_breaks(
-  entries: [Oddity],
+  entries: [Break],
   cells: [Cell],
   blocks: Partition,
-  breaks: [Break?],
+  blames: [Blame?],
   holes: [Hole],
 ) -> Bool {
   every place: Place, host: Size {
     has_entry(entries, place, host)
-      == (breaks_block(cells, blocks, breaks, place, host) or is_in_hole(holes, place, host))
+      == (breaks_block(cells, blocks, blames, place, host) or is_in_hole(holes, place, host))
   }
 }
 
@@ -62,26 +62,26 @@ spec fn has_story(stories: Map<Story, List<Region>>, place: Place, host: Size) -
 }
 
 // Those inside a block come first, since those at an edge are more often meant.
-pub fn oddities(
+pub fn list_breaks(
   book: Workbook,
   blocks: Partition,
-  breaks: [Break?],
+  blames: [Blame?],
   holes: [Hole],
-) -> List<Oddity> {
-  claim lists_breaks(result, book.cells, blocks, breaks, holes)
+) -> List<Break> {
+  claim lists_breaks(result, book.cells, blocks, blames, holes)
 
   var stories = Map<Story, List<Region>>()
-  for cell, maybe in breaks {
+  for cell, maybe in blames {
     invariant every place: Place, host: Size {
       has_story(stories, place, host)
-        == breaks_block(book.cells, blocks, breaks[..cell], place, host)
+        == breaks_block(book.cells, blocks, blames[..cell], place, host)
     }
 
-    found = maybe else continue
+    blame = maybe else continue
     story = Story {
       own: blocks.group_of[cell],
-      host: blocks.group_of[found.host],
-      setting: found.setting,
+      host: blocks.group_of[blame.host],
+      setting: blame.setting,
     }
 
     stories.get_or_insert(story, []).push(region.of_cell(book.cells[cell].place))
@@ -90,7 +90,7 @@ pub fn oddities(
   for at, hole in holes {
     invariant every place: Place, host: Size {
       has_story(stories, place, host)
-        == (breaks_block(book.cells, blocks, breaks, place, host)
+        == (breaks_block(book.cells, blocks, blames, place, host)
           or is_in_hole(holes[..at], place, host))
     }
 
@@ -98,7 +98,7 @@ pub fn oddities(
     stories.get_or_insert(story, []).push(hole.cells)
   }
 
-  var listed = List<Oddity>()
+  var listed = List<Break>()
   for story, regions in stories {
     invariant every place: Place, host: Size {
       has_entry(listed, place, host) == any done, parts in stories {
@@ -107,7 +107,7 @@ pub fn oddities(
     }
 
     listed.append(region.merge(regions)
-      .map(cells => Oddity { cells, host: story.host, setting: story.setting }))
+      .map(cells => Break { cells, host: story.host, setting: story.setting }))
   }
 
   listed.sort_by(each => (each.setting is :edge, each.cells.corner()))

@@ -8,7 +8,7 @@ import ./workbook
 
 fn listed(drawing: Str) -> List<Text> {
   found = Model(sketch.book_of(drawing))
-  found.oddities.map(
+  found.breaks.map(
     each => "{each.cells.text()} {each.setting} {found.blocks[each.host].bounds.text()}"
   )
 }
@@ -32,7 +32,7 @@ test "an empty cell separates tables unless its line has a number or a formula o
   expect listed(each("AA.AA", "..t.. AA.AA", "..5... AA..AA")).is_empty()
   expect listed("..5.. ..... AA.AA") == ["C3 inside A3:E3"]
   export_text = "S!A1\t=1\nS!A2\t=1\nS!A4\t=1\nS!A5\t=1\nT!B3\t5"
-  expect Model(workbook.parse(export_text)).oddities.is_empty()
+  expect Model(workbook.parse(export_text)).breaks.is_empty()
 }
 
 test "a missing cell ends a run's edge, and isn't listed there" {
@@ -52,8 +52,8 @@ test "each break is in exactly one entry, and no other cell is" (symbols: List<u
   rows = symbols.chunks(5).map(row => row.map(symbol => "{Char("AAAAB5t."[symbol % 8])}").join(""))
   found = Model(sketch.book_of(rows.join(" ")))
   for at, cell in found.book.cells {
-    entries = found.oddities.count(each => each.cells.has(cell.place))
-    expect entries == if found.breaks[at] is none { 0 } else { 1 }
+    entries = found.breaks.count(each => each.cells.has(cell.place))
+    expect entries == if found.blames[at] is none { 0 } else { 1 }
   }
 }
 
@@ -63,9 +63,7 @@ fn is_listed(drawing: Str, row: Int, column: Int) -> Bool {
   var state = App(found)
   state.open(found, :breaks)
   place = Place { sheet: 0, position: Position { row: row + 1, column: column + 1 } }
-  state.rows.any(
-    at => found.oddities[at].cells.has(place) and found.oddities[at].setting is :inside
-  )
+  state.rows.any(at => found.breaks[at].cells.has(place) and found.breaks[at].setting is :inside)
 }
 
 test "one stray cell with two copies on each side is listed, whatever is around it" (seed: u64) {
@@ -122,19 +120,19 @@ test "typed or missing cells with two copies on each side are listed, however ma
   found = Model(sketch.book_of(if is_turned { sketch.turned(drawing) } else { drawing }))
   for column in start..end {
     place = place_at(row, column, is_turned)
-    expect found.oddities.count(each => each.cells.has(place) and each.setting is :inside) == 1
+    expect found.breaks.count(each => each.cells.has(place) and each.setting is :inside) == 1
   }
 
   // The block carries on, unless these copies are themselves breaks in a larger pattern.
   flanks = [place_at(row, start - 1, is_turned), place_at(row, end, is_turned)]
-  if not flanks.any(place => found.oddities.any(each => each.cells.has(place))) {
+  if not flanks.any(place => found.breaks.any(each => each.cells.has(place))) {
     expect found.block_at(flanks[0]) == found.block_at(flanks[1])
   }
 }
 
 // The patterns that this place is listed under, each with its setting.
 fn verdicts(found: Model, place: Place) -> List<(Text, Setting)> {
-  found.oddities
+  found.breaks
     .filter(each => each.cells.has(place))
     .map(each => (Text(found.first_cell(each.host).source.cut('*').1 else ""), each.setting))
 }
@@ -188,7 +186,7 @@ test "all that a drawn formula can't follow is listed for its block, and nothing
 fn blamed(drawing: Str) -> List<(Position, Char)> {
   symbols = drawing.char_list().filter(symbol => symbol is not '.' | ' ')
   found = Model(sketch.book_of(drawing))
-  found.oddities.map(each => (each.cells.corner().position, symbols[found.blocks[each.host].first]))
+  found.breaks.map(each => (each.cells.corner().position, symbols[found.blocks[each.host].first]))
 }
 
 // Each line of the table has its own pattern, and is longer than the table is wide.
@@ -213,8 +211,8 @@ test "a stray cell breaks its own line's pattern, and changes nothing else" (see
     (was, now) = (Model(sketch.book_of(before)), Model(sketch.book_of(after)))
     expect now.blocks.size == was.blocks.size + 1
     for at, cell in now.book.cells {
-      if was.breaks[at] is none {
-        expect (now.breaks[at] is none) == (cell.place.position != stray)
+      if was.blames[at] is none {
+        expect (now.blames[at] is none) == (cell.place.position != stray)
       }
     }
   }

@@ -3,7 +3,7 @@
 import sha256
 import unicode
 import ./address { Line, Place, Position }
-import ./findings { Oddity }
+import ./findings { Break }
 import ./formula { Formula, Scope }
 import ./model { Model }
 import ./names
@@ -36,7 +36,7 @@ pub fn of(model: Model, row: Row) -> Fingerprint {
     reason: if row.listing is :unfollowed { model.unfollowed[row.item].gap.message() } else { "" },
     digest: digest(match row.listing {
       :blocks => block_facts(model, row.item)
-      :breaks => break_facts(model, model.oddities[row.item])
+      :breaks => break_facts(model, model.breaks[row.item])
       :unfollowed => block_facts(model, model.unfollowed[row.item].block)
     }),
   }
@@ -70,10 +70,10 @@ fn block_facts(model: Model, block: Size) -> List<Text> {
 
 // There may be millions of missing cells. They lie between copies, so no reference of theirs would
 // leave the sheet, and what a copy gives in the first settles the rest.
-fn break_facts(model: Model, oddity: Oddity) -> List<Text> {
-  first = model.odd_cell(oddity) else return ["", expected(model, oddity.cells.corner())]
+fn break_facts(model: Model, entry: Break) -> List<Text> {
+  first = model.corner_cell(entry) else return ["", expected(model, entry.cells.corner())]
   var facts = List<Text>()
-  Region { sheet, rows, columns } = oddity.cells
+  Region { sheet, rows, columns } = entry.cells
   for row in rows.first..=rows.last {
     for column in columns.first..=columns.last {
       place = Place { sheet, position: Position { row, column } }

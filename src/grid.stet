@@ -104,7 +104,7 @@ fn appearance(model: Model, place: Place) -> (Text, Style) {
   }
 
   text = marked(model.book.cells[cell].source)
-  if model.breaks[cell] is not none { return ("!{text}", break_style) }
+  if model.blames[cell] is not none { return ("!{text}", break_style) }
   if model.book.cells[cell].content is not :formula(_) { return (text, Style {}) }
   (text, Style { color: block_colors[model.partition.group_of[cell] % block_colors.size] })
 }

@@ -1,6 +1,6 @@
 // Finds the text that labels each cell: the nearest above it, and the nearest to its left.
 import ./address { Line, Place, Position }
-import ./breaks { Break }
+import ./breaks { Blame }
 import ./region { Region }
 import ./workbook { Workbook }
 
@@ -14,10 +14,10 @@ pub type Headings {
 }
 
 // Text that's a break was typed over a formula, so it labels nothing.
-pub fn Headings.new(book: Workbook, breaks: [Break?]) -> Headings {
+pub fn Headings.new(book: Workbook, blames: [Blame?]) -> Headings {
   var found = Headings {}
   for at, cell in book.cells {
-    if cell.content is not :text or breaks[at] is not none { continue }
+    if cell.content is not :text or blames[at] is not none { continue }
     Position { row, column } = cell.place.position
     found.by_column.get_or_insert((cell.place.sheet, column), []).push((row, at))
     found.by_row.get_or_insert((cell.place.sheet, row), []).push((column, at))

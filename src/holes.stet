@@ -1,12 +1,12 @@
 // The missing cells that break a pattern. A few formulas can have millions of them in between, so
 // they're never taken one by one.
 import ./address { Line }
-import ./breaks { Break }
+import ./breaks { Blame }
 import ./region { Interval, Region }
 import ./strips { Track }
 
 // Missing cells that break a pattern in their track. The tracks across it may claim them too.
-pub data Absence { track: Track, along: Interval, found: Break }
+pub data Absence { track: Track, along: Interval, blame: Blame }
 
 // Missing cells, and the one block that they're listed under.
 pub data Hole { cells: Region, host: Size }
@@ -16,7 +16,7 @@ pub type Absences { by_track: List<List<Absence>> }
 
 // If one track has the same cells breaking two patterns, the one with more copies stands.
 pub fn Absences.new(take found: List<Absence>) -> Absences {
-  found.sort_by(each => (each.track.order(), each.along.first, -each.found.copies))
+  found.sort_by(each => (each.track.order(), each.along.first, -each.blame.copies))
   found.dedup_by(each => (each.track, each.along.first))
   Absences { by_track: found.chunks_by(each => each.track).map(chunk => copy chunk) }
 }
@@ -28,14 +28,14 @@ fn Absences.crossing(self, track: Track, along: Interval) -> [List<Absence>] {
   @by_track[start..@by_track.partition_point(list => list[0].track.order() <= last)]
 }
 
-fn break_at(list: [Absence], along: Line) -> Break? {
+fn blame_at(list: [Absence], along: Line) -> Blame? {
   next = try list.get(list.partition_point(each => each.along.last < along))
-  if next.along.has(along) { next.found } else { none }
+  if next.along.has(along) { next.blame } else { none }
 }
 
 // Returns what the track across this one makes of a missing cell.
-pub fn Absences.across(self, track: Track, along: Line) -> Break? {
-  break_at(try @crossing(track, region.between(along, along)).first(), track.line)
+pub fn Absences.across(self, track: Track, along: Line) -> Blame? {
+  blame_at(try @crossing(track, region.between(along, along)).first(), track.line)
 }
 
 // Puts each missing cell in just one hole. `block_of` has the block of each of the workbook's
@@ -43,15 +43,15 @@ pub fn Absences.across(self, track: Track, along: Line) -> Break? {
 pub fn Absences.holes(self, block_of: [Size]) -> List<Hole> {
   var holes = List<Hole>()
   for list in @by_track {
-    for Absence { track, along, found } in list {
-      host = block_of[found.host]
+    for Absence { track, along, blame } in list {
+      host = block_of[blame.host]
       var start: Int = along.first
       for others in @crossing(track, along) {
-        rival = break_at(others, track.line) else continue
+        rival = blame_at(others, track.line) else continue
         is_kept = if track.direction is :down {
-          column_wins(found, rival, block_of)
+          column_wins(blame, rival, block_of)
         } else {
-          not column_wins(rival, found, block_of)
+          not column_wins(rival, blame, block_of)
         }
 
         if is_kept { continue }
@@ -73,6 +73,6 @@ pub fn Absences.holes(self, block_of: [Size]) -> List<Hole> {
 }
 
 // Within one block it's always the column, so that a rectangle isn't cut into pieces.
-fn column_wins(down: Break, across: Break, block_of: [Size]) -> Bool {
+fn column_wins(down: Blame, across: Blame, block_of: [Size]) -> Bool {
   block_of[down.host] == block_of[across.host] or down.copies >= across.copies
 }

@@ -3,7 +3,7 @@ import unicode
 import extra/term_ui as ui
 import extra/tui { Style }
 import ./app { App }
-import ./findings { Oddity, Unfollowed }
+import ./findings { Break, Unfollowed }
 import ./model { Model }
 import ./review { State }
 import ./rows { Row }
@@ -89,7 +89,7 @@ pub fn show(name: Str, model: Model, edit app: App, address_width: Size) {
       if column < first { return state_cell(app.review.state(Row { listing, item })) }
       match listing {
         :blocks => block_cell(model, item, column - first)
-        :breaks => break_cell(model, model.oddities[item], column - first)
+        :breaks => break_cell(model, model.breaks[item], column - first)
         :unfollowed => unfollowed_cell(model, model.unfollowed[item], column - first)
       }
     })
@@ -129,8 +129,8 @@ fn block_cell(model: Model, number: Size, column: Size) {
   }
 }
 
-fn break_cell(model: Model, oddity: Oddity, column: Size) {
-  cell = model.odd_cell(oddity)
+fn break_cell(model: Model, entry: Break, column: Size) {
+  cell = model.corner_cell(entry)
   ui.label(match column {
     0 => if cell is some(at) {
       match model.book.cells[at].content {
@@ -141,8 +141,8 @@ fn break_cell(model: Model, oddity: Oddity, column: Size) {
     } else {
       "missing formula"
     }
-    1 => "{if oddity.setting is :inside { "in" } else { "edge of" }} {model.blocks[oddity.host].bounds.text()}"
-    2 => wording.break_heading(model, oddity)
+    1 => "{if entry.setting is :inside { "in" } else { "edge of" }} {model.blocks[entry.host].bounds.text()}"
+    2 => wording.break_heading(model, entry)
     else => if cell is some(at) { marked(model.book.cells[at].source) } else { "" }
   })
 }

@@ -2,8 +2,8 @@
 import text_search
 import ./address { Place }
 import ./blocks
-import ./breaks { Break }
-import ./findings { Oddity, Unfollowed }
+import ./breaks { Blame }
+import ./findings { Break, Unfollowed }
 import ./headings { Headings, Labels }
 import ./holes { Hole }
 import ./links { Footprint }
@@ -28,13 +28,13 @@ pub type Model {
   labels: Headings,
   // These two have an entry for each cell.
   pub readonly all_reads: List<Reads>,
-  pub readonly breaks: List<Break?>,
+  pub readonly blames: List<Blame?>,
   pub readonly holes: List<Hole>,
   pub readonly partition: Partition,
   // These two have an entry for each block.
   pub readonly blocks: List<Block>,
   pub readonly footprints: List<Footprint>,
-  pub readonly oddities: List<Oddity>,
+  pub readonly breaks: List<Break>,
   pub readonly unfollowed: List<Unfollowed>,
 }
   // Every part is about this workbook, and about the same blocks of it.
@@ -49,7 +49,7 @@ pub type Model {
   claim @blocks.size == @partition.groups.size and every block, members in @partition.groups {
     members.has(@blocks[block].first) and @blocks[block].cell_count == members.size
   }
-  claim findings.lists_breaks(@oddities, @book.cells, @partition, @breaks, @holes)
+  claim findings.lists_breaks(@breaks, @book.cells, @partition, @blames, @holes)
   claim findings.lists_gaps(@unfollowed, @partition, @all_reads)
 
 pub fn Model.new(take book: Workbook) -> Model {
@@ -72,7 +72,7 @@ pub fn Model.new(take book: Workbook) -> Model {
     }
   })
 
-  oddities = findings.oddities(book, grouping.blocks, grouping.breaks, grouping.holes)
+  breaks = findings.list_breaks(book, grouping.blocks, grouping.blames, grouping.holes)
   unfollowed = findings.unfollowed(grouping.blocks, all_reads)
   formula_count = book.cells.count(cell => cell.content is :formula(_))
   Model {
@@ -80,12 +80,12 @@ pub fn Model.new(take book: Workbook) -> Model {
     formula_count,
     labels: grouping.labels,
     all_reads,
-    breaks: grouping.breaks,
+    blames: grouping.blames,
     holes: grouping.holes,
     partition: grouping.blocks,
     blocks: summaries,
     footprints,
-    oddities,
+    breaks,
     unfollowed,
   }
 }
@@ -207,7 +207,7 @@ pub fn Model.missing_from(self, place: Place) -> Size? {
 // the first cell of the broken block is.
 pub fn Model.expected_formula(self, place: Place) -> Text? {
   host = match @book.find_cell(place) {
-    some(cell) => try @breaks[cell]?.host
+    some(cell) => try @blames[cell]?.host
     none => @blocks[try @missing_from(place)].first
   }
 
@@ -223,15 +223,15 @@ pub fn Model.expected_formula(self, place: Place) -> Text? {
   }
 }
 
-// Returns the cell that stands for an oddity, which is the one at its top left, unless it's
+// Returns the cell that stands for a break, which is the one at its top left, unless it's
 // missing.
-pub fn Model.odd_cell(self, oddity: Oddity) -> Size? { @book.find_cell(oddity.cells.corner()) }
+pub fn Model.corner_cell(self, entry: Break) -> Size? { @book.find_cell(entry.cells.corner()) }
 
-// Returns the headings of an oddity's own cells, as a block's `search_text` has them.
-pub fn Model.own_search_text(self, oddity: Oddity) -> Text {
-  match @odd_cell(oddity) {
+// Returns the headings of a break's own cells, as a block's `search_text` has them.
+pub fn Model.own_search_text(self, entry: Break) -> Text {
+  match @corner_cell(entry) {
     some(cell) => @blocks[@partition.group_of[cell]].search_text
-    none => searchable(@labels.of_missing(@book, oddity.cells))
+    none => searchable(@labels.of_missing(@book, entry.cells))
   }
 }
 

@@ -39,7 +39,7 @@ test "what a copy gives, put in a break's place, has the broken block's pattern"
   found = Model(workbook.parse(drawing.export_text))
   spots = drawn.all_spots()
   for at, cell in drawing.cells {
-    oddity = found.oddities.first_where(each => each.cells.has(place_of(cell.spot))) else {
+    entry = found.breaks.first_where(each => each.cells.has(place_of(cell.spot))) else {
       expect found.expected_formula(place_of(cell.spot)) is none
       continue
     }
@@ -47,7 +47,7 @@ test "what a copy gives, put in a break's place, has the broken block's pattern"
     source =
       found.expected_formula(place_of(cell.spot)) else panic("a break has no formula to offer")
     mended = workbook.parse(drawing.retyped(cell, source))
-    first = found.blocks[oddity.host].first
+    first = found.blocks[entry.host].first
     (before, after) = (pattern.kinds_of(found.book.cells), pattern.kinds_of(mended.cells))
     expect before[at] != before[first] and after[at] == after[first]
 
@@ -63,9 +63,9 @@ test "among many tables, a break is offered the pattern of the block that it's l
 ) {
   var rng = random.new(seed)
   found = Model(sketch.book_of(sketch.of_rows(sketch.random_rows(edit rng, 14, 14))))
-  for oddity in found.oddities {
-    (_, some(factor)) = found.first_cell(oddity.host).source.cut('*') else panic("it's a formula")
-    for place in places_in([oddity.cells]) {
+  for entry in found.breaks {
+    (_, some(factor)) = found.first_cell(entry.host).source.cut('*') else panic("it's a formula")
+    for place in places_in([entry.cells]) {
       expect found.expected_formula(place) == "=Other!{place.position.text()}*{factor}"
     }
   }
@@ -98,7 +98,7 @@ test "among many tables, a heading is the nearest text that isn't a break" (seed
   cells = found.book.cells
   titles = List
     .filled_by(cells.size, at => Size(at))
-    .filter(at => cells[at].content is :text and found.breaks[at] is none)
+    .filter(at => cells[at].content is :text and found.blames[at] is none)
     .map(at => (cells[at].place.position, cells[at].source))
 
   for at, cell in cells {

@@ -16,9 +16,7 @@ fn blocks_of(model: Model) -> List<Text> {
     .map(block => "{model.region_text(block.bounds)} {block.cell_count}")
 }
 
-fn breaks_of(model: Model) -> List<Text> {
-  model.oddities.map(each => model.region_text(each.cells))
-}
+fn breaks_of(model: Model) -> List<Text> { model.breaks.map(each => model.region_text(each.cells)) }
 
 test "a formula with other spacing joins its block" {
   model = model_of(members([("S!B10", "= A10 / 60"), ("S!B20", "=A20\n\t/60")]))
@@ -37,7 +35,7 @@ test "a formula with other capitals joins its block, and reads the same name" {
   expect blocks_of(model) == ["S!B2:B31 30", "S!C2:C31 30"]
   (rate, cost) = (row_at(model, :blocks, "Basis!B1").item, row_at(model, :blocks, "S!C2:C31").item)
   expect model.first_cell(cost).source == "=ROUND(B2*Rate,2)" and model.readers(rate) == [cost]
-  expect model.oddities.is_empty() and model.unfollowed.is_empty()
+  expect model.breaks.is_empty() and model.unfollowed.is_empty()
 }
 
 test "a formula that differs in more than spacing or capitals is odd, even if its result is equal" {
@@ -61,7 +59,7 @@ test "retyped formulas count among the copies when breaks are found" {
 }
 
 fn copy_gives(model: Model) -> List<Text> {
-  model.oddities.filter_map(each => model.expected_formula(each.cells.corner()))
+  model.breaks.filter_map(each => model.expected_formula(each.cells.corner()))
 }
 
 test "what a copy gives is typed as the first cell of the broken block is" {
@@ -143,7 +141,7 @@ test "retyping a drawn workbook changes no block, break or reason, nor what any 
   drawing = drawn.workbook(seed)
   (before, after) = (model_of(drawing.export_text), model_of(drawing.untidy_export(edit rng)))
   expect after.partition.groups == before.partition.groups
-  expect after.breaks == before.breaks and after.oddities == before.oddities
+  expect after.blames == before.blames and after.breaks == before.breaks
   expect after.all_reads.map(each => each.regions) == before.all_reads.map(each => each.regions)
   expect folded_reasons(after) == folded_reasons(before)
 }

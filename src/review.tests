@@ -63,7 +63,7 @@ fn sight_of(model: Model, row: Row) -> Sight {
       place = Place { sheet: 0, position: Position { row: line, column } }
       is_own = match row.listing {
         :blocks => model.block_at(place) == row.item
-        :breaks => model.oddities[row.item].cells.has(place)
+        :breaks => model.breaks[row.item].cells.has(place)
         :unfollowed => model.block_at(place) == model.unfollowed[row.item].block
       }
 

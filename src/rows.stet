@@ -9,14 +9,14 @@ pub table Listing | word: Str {
   unfollowed      | "unfollowed"
 }
 
-// `item` is an index into the model's blocks, oddities or unfollowed references.
+// `item` is an index into the model's blocks, breaks or unfollowed references.
 pub data Row { listing: Listing, item: Size }
 
 // Returns every row that a page could list, in order. On page 1 that includes the typed blocks.
 pub fn all(model: Model, listing: Listing) -> List<Row> {
   count = match listing {
     :blocks => model.blocks.size
-    :breaks => model.oddities.size
+    :breaks => model.breaks.size
     :unfollowed => model.unfollowed.size
   }
 
@@ -31,7 +31,7 @@ pub fn Row.is_typed_block(self, model: Model) -> Bool {
 pub fn Row.parts(self, model: Model) -> List<Region> {
   match @listing {
     :blocks => model.footprints[@item].parts
-    :breaks => [model.oddities[@item].cells]
+    :breaks => [model.breaks[@item].cells]
     :unfollowed => model.footprints[model.unfollowed[@item].block].parts
   }
 }
@@ -40,7 +40,7 @@ pub fn Row.parts(self, model: Model) -> List<Region> {
 pub fn Row.bounds(self, model: Model) -> Region {
   match @listing {
     :blocks => model.blocks[@item].bounds
-    :breaks => model.oddities[@item].cells
+    :breaks => model.breaks[@item].cells
     :unfollowed => model.blocks[model.unfollowed[@item].block].bounds
   }
 }
@@ -52,11 +52,11 @@ pub fn Row.summary(self, model: Model) -> Summary {
   match @listing {
     :blocks => block_summary(model, @item, model.first_cell(@item).source)
     :breaks => {
-      oddity = model.oddities[@item]
+      entry = model.breaks[@item]
       Summary {
-        address: model.region_text(oddity.cells),
-        heading: wording.break_heading(model, oddity),
-        contents: model.odd_cell(oddity).map(cell => model.book.cells[cell].source)
+        address: model.region_text(entry.cells),
+        heading: wording.break_heading(model, entry),
+        contents: model.corner_cell(entry).map(cell => model.book.cells[cell].source)
           else "missing formula",
       }
     }

@@ -72,7 +72,7 @@ fn page_tabs(model: Model, app: App) {
   ui.row(() => {
     for page in Page.all {
       count = match page {
-        :breaks => " ({model.oddities.size.with_commas()})"
+        :breaks => " ({model.breaks.size.with_commas()})"
         :unfollowed => " ({model.unfollowed.size.with_commas()})"
         :blocks | :cells => ""
       }

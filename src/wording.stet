@@ -1,7 +1,7 @@
 // Words that several parts of the screen share.
 import unicode
 import ./address { Place }
-import ./findings { Oddity }
+import ./findings { Break }
 import ./model { Model }
 import ./region { Region }
 
@@ -33,8 +33,8 @@ pub fn heading(model: Model, block: Size) -> Text {
   one_line(model.blocks[block].headings.first() else "")
 }
 
-pub fn break_heading(model: Model, oddity: Oddity) -> Text {
-  one_line(model.heading_at(oddity.cells.corner(), oddity.host) else "")
+pub fn break_heading(model: Model, entry: Break) -> Text {
+  one_line(model.heading_at(entry.cells.corner(), entry.host) else "")
 }
 
 // Text is its own heading.
