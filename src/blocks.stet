@@ -5,13 +5,18 @@ import ./address { Place }
 import ./formula { Formula }
 import ./breaks { Blame, Survey }
 import ./headings { Headings }
-import ./holes { Absences, Hole }
+import ./missing { MissingRuns, MissingCells }
 import ./partition { Partition }
 import ./pattern { Kind, is_copy }
 import ./reads
 import ./workbook { Cell, Workbook, is_offset }
 
-pub data Grouping { blocks: Partition, blames: List<Blame?>, holes: List<Hole>, labels: Headings }
+pub data Grouping {
+  blocks: Partition,
+  blames: List<Blame?>,
+  missing: List<MissingCells>,
+  labels: Headings,
+}
 
 // Whether `next` is right below `cell`, or right after it in its row.
 spec fn touches(cell: Cell, next: Cell) -> Bool {
@@ -44,8 +49,8 @@ pub fn group(book: Workbook) -> Grouping {
   blocks = partition.by_key(
     List.filled_by(kinds.size, cell => (patch_of[cell], kinds[cell], book.cells[cell].place.sheet))
   )
-  holes = Absences(survey.absences).holes(blocks.group_of)
-  Grouping { blocks, blames: survey.blames, holes, labels }
+  missing = MissingRuns(survey.missing).under_blocks(blocks.group_of)
+  Grouping { blocks, blames: survey.blames, missing, labels }
 }
 
 spec fn are_alike(kinds: [Kind], one: Int, other: Int) -> Bool {

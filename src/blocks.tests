@@ -52,13 +52,20 @@ fn line_from(book: Workbook, cell: Size, down: Int, right: Int) -> List<Size> {
   line
 }
 
-// Returns the next cell down the column or along the row, if only listed holes come before it.
-fn past_holes(book: Workbook, holes: [Hole], cell: Size, down: Int, right: Int) -> Size? {
+// Returns the next cell down the column or along the row, if only listed missing cells come before
+// it.
+fn past_missing(
+  book: Workbook,
+  missing: [MissingCells],
+  cell: Size,
+  down: Int,
+  right: Int,
+) -> Size? {
   var place = book.cells[cell].place
   loop {
     Position { row, column } = place.position
     place.position = Position { row: row + down, column: column + right }
-    if not holes.any(hole => hole.cells.has(place)) { return book.find_cell(place) }
+    if not missing.any(each => each.cells.has(place)) { return book.find_cell(place) }
   }
 }
 
@@ -67,13 +74,13 @@ test "a block carries on past a stray cell, and never past anything but breaks" 
   drawing = sketch.of_rows(sketch.random_rows(edit rng, 12, 12))
   symbols = drawing.char_list().filter(symbol => symbol is not '.' | ' ')
   book = sketch.book_of(drawing)
-  Grouping { blocks, blames, holes, .. } = group(book)
+  Grouping { blocks, blames, missing, .. } = group(book)
   var joinable = UnionFind.new()
   for cell, symbol in symbols {
     if symbol is not 'A'..='Z' { continue }
     for (down, right) in [(1, 0), (0, 1)] {
       var last = cell
-      while past_holes(book, holes, last, down, right) is some(next) {
+      while past_missing(book, missing, last, down, right) is some(next) {
         if symbols[next] == symbol { _ = joinable.union(cell, next) }
         if blames[next] is none { break }
         last = next

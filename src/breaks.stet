@@ -1,6 +1,6 @@
 // Finds the cells that break a pattern, by looking along each column and each row.
 import ./address { Line, Place }
-import ./holes { Absence, Absences }
+import ./missing { MissingRun, MissingRuns }
 import ./pattern { Kind }
 import ./region
 import ./strips { Direction, Run, Strip, Track }
@@ -27,7 +27,7 @@ fn Blame.beats(self, other: Blame?) -> Bool {
 pub data Survey {
   // An entry for each of the workbook's cells.
   blames: List<Blame?>,
-  absences: List<Absence> = [],
+  missing: List<MissingRun> = [],
   // What a typed number would be, in an empty cell at a run's edge or between just two copies.
   supposed: Map<Place, Blame> = Map(),
   // Pairs of copies that have only breaks between them.
@@ -196,13 +196,13 @@ fn Survey.add_edge(
 // for, as one of its copies or as a break in another pattern.
 fn Survey.add_sandwiches(edit self, kinds: [Kind], sandwiches: [Sandwich]) {
   bridged = Set.of(@bridges.flat_map(((one, other)) => [one, other]))
-  absences = Absences(@absences)
+  missing_runs = MissingRuns(@missing)
   for Sandwich { track, before, middle, after } in sandwiches {
     if middle.cells.any(cell => bridged.has(cell)) { continue }
     place = track.place(middle.along.first)
     rival = match middle.cells.first() {
       some(cell) => @blames[cell]
-      none => absences.across(track, middle.along.first) else @supposed.get(place)
+      none => missing_runs.across(track, middle.along.first) else @supposed.get(place)
     }
 
     if rival is some(other) and kinds[other.host] != kinds[before] { continue }
@@ -238,7 +238,7 @@ fn frays(book: Workbook, kinds: [Kind], track: Track, run: Run, odd: Run) -> Boo
 
 fn Survey.mark(edit self, track: Track, run: Run, found: Blame) {
   if run.kind is none {
-    @absences.push(Absence { track, along: run.along, blame: found })
+    @missing.push(MissingRun { track, along: run.along, blame: found })
   }
 
   for cell in run.cells {

@@ -2,7 +2,7 @@
 // entry.
 import ./address { Place }
 import ./breaks { Blame, Setting }
-import ./holes { Hole }
+import ./missing { MissingCells }
 import ./partition { Partition }
 import ./reads { Gap, Reads }
 import ./region { Region, covers }
@@ -31,25 +31,26 @@ spec fn breaks_block(
   }
 }
 
-spec fn is_in_hole(holes: [Hole], place: Place, host: Size) -> Bool {
-  any hole in holes { hole.host == host and hole.cells.has(place) }
+spec fn is_missing_from(missing: [MissingCells], place: Place, host: Size) -> Bool {
+  any each in missing { each.host == host and each.cells.has(place) }
 }
 
 spec fn has_entry(entries: [Break], place: Place, host: Size) -> Bool {
   any entry in entries { entry.host == host and entry.cells.has(place) }
 }
 
-// Whether the entries have each break and hole, under the block that it breaks, and no other cell.
+// Whether the entries have each blamed or missing cell, under the block that it breaks, and no
+// other cell.
 pub spec fn lists_breaks(
   entries: [Break],
   cells: [Cell],
   blocks: Partition,
   blames: [Blame?],
-  holes: [Hole],
+  missing: [MissingCells],
 ) -> Bool {
   every place: Place, host: Size {
     has_entry(entries, place, host)
-      == (breaks_block(cells, blocks, blames, place, host) or is_in_hole(holes, place, host))
+      == (breaks_block(cells, blocks, blames, place, host) or is_missing_from(missing, place, host))
   }
 }
 
@@ -66,9 +67,9 @@ pub fn list_breaks(
   book: Workbook,
   blocks: Partition,
   blames: [Blame?],
-  holes: [Hole],
+  missing: [MissingCells],
 ) -> List<Break> {
-  claim lists_breaks(result, book.cells, blocks, blames, holes)
+  claim lists_breaks(result, book.cells, blocks, blames, missing)
 
   var stories = Map<Story, List<Region>>()
   for cell, maybe in blames {
@@ -87,15 +88,15 @@ pub fn list_breaks(
     stories.get_or_insert(story, []).push(region.of_cell(book.cells[cell].place))
   }
 
-  for at, hole in holes {
+  for at, each in missing {
     invariant every place: Place, host: Size {
       has_story(stories, place, host)
         == (breaks_block(book.cells, blocks, blames, place, host)
-          or is_in_hole(holes[..at], place, host))
+          or is_missing_from(missing[..at], place, host))
     }
 
-    story = Story { own: none, host: hole.host, setting: :inside }
-    stories.get_or_insert(story, []).push(hole.cells)
+    story = Story { own: none, host: each.host, setting: :inside }
+    stories.get_or_insert(story, []).push(each.cells)
   }
 
   var listed = List<Break>()

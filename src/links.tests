@@ -23,7 +23,7 @@ test "links agree with a model that goes a cell at a time" (seed: u64) {
   }
 }
 
-test "a block doesn't read what's only across from its holes" {
+test "a block doesn't read what's only across from the cells that it leaves out" {
   book = workbook.parse("S!A1\t=C1\nS!A2\t5\nS!A3\t=C3\nS!C2\t7")
   all_reads = reads.of_cells(book)
   footprints =

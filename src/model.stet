@@ -5,7 +5,7 @@ import ./blocks
 import ./breaks { Blame }
 import ./findings { Break, Unfollowed }
 import ./headings { Headings, Labels }
-import ./holes { Hole }
+import ./missing { MissingCells }
 import ./links { Footprint }
 import ./partition { Partition }
 import ./reads { Reads }
@@ -29,7 +29,7 @@ pub type Model {
   // These two have an entry for each cell.
   pub readonly all_reads: List<Reads>,
   pub readonly blames: List<Blame?>,
-  pub readonly holes: List<Hole>,
+  pub readonly missing: List<MissingCells>,
   pub readonly partition: Partition,
   // These two have an entry for each block.
   pub readonly blocks: List<Block>,
@@ -49,7 +49,7 @@ pub type Model {
   claim @blocks.size == @partition.groups.size and every block, members in @partition.groups {
     members.has(@blocks[block].first) and @blocks[block].cell_count == members.size
   }
-  claim findings.lists_breaks(@breaks, @book.cells, @partition, @blames, @holes)
+  claim findings.lists_breaks(@breaks, @book.cells, @partition, @blames, @missing)
   claim findings.lists_gaps(@unfollowed, @partition, @all_reads)
 
 pub fn Model.new(take book: Workbook) -> Model {
@@ -72,7 +72,7 @@ pub fn Model.new(take book: Workbook) -> Model {
     }
   })
 
-  breaks = findings.list_breaks(book, grouping.blocks, grouping.blames, grouping.holes)
+  breaks = findings.list_breaks(book, grouping.blocks, grouping.blames, grouping.missing)
   unfollowed = findings.unfollowed(grouping.blocks, all_reads)
   formula_count = book.cells.count(cell => cell.content is :formula(_))
   Model {
@@ -81,7 +81,7 @@ pub fn Model.new(take book: Workbook) -> Model {
     labels: grouping.labels,
     all_reads,
     blames: grouping.blames,
-    holes: grouping.holes,
+    missing: grouping.missing,
     partition: grouping.blocks,
     blocks: summaries,
     footprints,
@@ -200,7 +200,7 @@ pub fn Model.readers(self, block: Size) -> List<Size> {
 
 // If a formula is missing from this place, returns the block that it's missing from.
 pub fn Model.missing_from(self, place: Place) -> Size? {
-  @holes.first_where(hole => hole.cells.has(place))?.host
+  @missing.first_where(each => each.cells.has(place))?.host
 }
 
 // If this place breaks a pattern, returns the formula that a copy would have there. It's typed as

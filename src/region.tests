@@ -17,7 +17,7 @@ test "cells that fill a rectangle become one region" {
   expect merged("") == ""
 }
 
-test "a hole or a ragged edge is kept" {
+test "merging adds no cell, in the middle or at a ragged edge" {
   expect merged("A5 A1 A2 A4") == "A1:A2 A4:A5"
   expect merged("A1 A2 B2") == "A1:A2 B2"
 }

@@ -1,4 +1,4 @@
-// Tests for overlap with a long list of regions, as a block with thousands of holes has. Neighbors
+// Tests for overlap with a long list of regions, as a block in thousands of pieces has. Neighbors
 // in the list are bundled, so that one test can rule out a whole bundle.
 import ./address { Place }
 import ./region { Region, covers }

@@ -95,7 +95,7 @@ fn no_copies() {
 }
 
 // Every fourth cell is a break, so each block is in ten thousand pieces.
-fn many_holes() {
+fn many_pieces() {
   var text = ""
   for row in 1..=40_001 {
     for (letter, reads) in [("A", "C{row}+E{row}+G{row}"), ("C", "E{row}+G{row}+I{row}")] {
@@ -103,7 +103,7 @@ fn many_holes() {
     }
   }
 
-  explore("many holes", text, [
+  explore("many pieces", text, [
     Step { keys: "", shows: "2 Breaks (20,000)" },
     Step { keys: down, shows: "S!C1:C40001  30,001 formulas" },
     Step { keys: "2", shows: "20,000 breaks" },
@@ -236,7 +236,7 @@ fn long_review() {
 fn main() {
   pension_model()
   no_copies()
-  many_holes()
+  many_pieces()
   empty_square()
   many_missing()
   long_entries()

@@ -6,44 +6,44 @@ import ./region { Interval, Region }
 import ./strips { Track }
 
 // Missing cells that break a pattern in their track. The tracks across it may claim them too.
-pub data Absence { track: Track, along: Interval, blame: Blame }
+pub data MissingRun { track: Track, along: Interval, blame: Blame }
 
 // Missing cells, and the one block that they're listed under.
-pub data Hole { cells: Region, host: Size }
+pub data MissingCells { cells: Region, host: Size }
 
 // There's a list for each track that has any, and all are in order.
-pub type Absences { by_track: List<List<Absence>> }
+pub type MissingRuns { by_track: List<List<MissingRun>> }
 
 // If one track has the same cells breaking two patterns, the one with more copies stands.
-pub fn Absences.new(take found: List<Absence>) -> Absences {
+pub fn MissingRuns.new(take found: List<MissingRun>) -> MissingRuns {
   found.sort_by(each => (each.track.order(), each.along.first, -each.blame.copies))
   found.dedup_by(each => (each.track, each.along.first))
-  Absences { by_track: found.chunks_by(each => each.track).map(chunk => copy chunk) }
+  MissingRuns { by_track: found.chunks_by(each => each.track).map(chunk => copy chunk) }
 }
 
 // Returns the lists of the tracks that cross this part of `track`.
-fn Absences.crossing(self, track: Track, along: Interval) -> [List<Absence>] {
+fn MissingRuns.crossing(self, track: Track, along: Interval) -> [List<MissingRun>] {
   (first, last) = (track.crossing(along.first).order(), track.crossing(along.last).order())
   start = @by_track.partition_point(list => list[0].track.order() < first)
   @by_track[start..@by_track.partition_point(list => list[0].track.order() <= last)]
 }
 
-fn blame_at(list: [Absence], along: Line) -> Blame? {
+fn blame_at(list: [MissingRun], along: Line) -> Blame? {
   next = try list.get(list.partition_point(each => each.along.last < along))
   if next.along.has(along) { next.blame } else { none }
 }
 
 // Returns what the track across this one makes of a missing cell.
-pub fn Absences.across(self, track: Track, along: Line) -> Blame? {
+pub fn MissingRuns.across(self, track: Track, along: Line) -> Blame? {
   blame_at(try @crossing(track, region.between(along, along)).first(), track.line)
 }
 
-// Puts each missing cell in just one hole. `block_of` has the block of each of the workbook's
+// Puts each missing cell under just one block. `block_of` has the block of each of the workbook's
 // cells.
-pub fn Absences.holes(self, block_of: [Size]) -> List<Hole> {
-  var holes = List<Hole>()
+pub fn MissingRuns.under_blocks(self, block_of: [Size]) -> List<MissingCells> {
+  var listed = List<MissingCells>()
   for list in @by_track {
-    for Absence { track, along, blame } in list {
+    for MissingRun { track, along, blame } in list {
       host = block_of[blame.host]
       var start: Int = along.first
       for others in @crossing(track, along) {
@@ -57,19 +57,19 @@ pub fn Absences.holes(self, block_of: [Size]) -> List<Hole> {
         if is_kept { continue }
         lost = others[0].track.line
         if start < lost {
-          holes.push(Hole { cells: track.region(start, lost - 1), host })
+          listed.push(MissingCells { cells: track.region(start, lost - 1), host })
         }
 
         start = lost + 1
       }
 
       if start <= along.last {
-        holes.push(Hole { cells: track.region(start, along.last), host })
+        listed.push(MissingCells { cells: track.region(start, along.last), host })
       }
     }
   }
 
-  holes
+  listed
 }
 
 // Within one block it's always the column, so that a rectangle isn't cut into pieces.
