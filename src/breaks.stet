@@ -101,8 +101,8 @@ fn interruptions(book: Workbook, kinds: [Kind], strip: Strip) -> List<Flanks> {
 // `runs` goes from one run of a pattern to the next.
 fn grounds_for(book: Workbook, kinds: [Kind], track: Track, runs: [Run], copies: Int) -> Grounds? {
   (before, between, after) = (runs[0], runs[1..runs.size - 1], runs[runs.size - 1])
-  gap = after.along.first - before.along.last - 1
-  if copies > majority * gap { return :outnumbered }
+  others = after.along.first - before.along.last - 1
+  if copies > majority * others { return :outnumbered }
 
   // With two copies on each side, typed or missing cells are breaks however many they are.
   if min(before.size(), after.size()) >= 2 and between.all(run => not run.has_formulas()) {
@@ -112,7 +112,7 @@ fn grounds_for(book: Workbook, kinds: [Kind], track: Track, runs: [Run], copies:
   // One cell between two is a break too, unless it's part of a line of its own. A missing one is
   // judged as a typed number would be.
   kind: Kind = between[0].kind else :number
-  if gap == 1 and not beside(book, kinds, track, between[0].along.first).has(kind) {
+  if others == 1 and not beside(book, kinds, track, between[0].along.first).has(kind) {
     return :sandwiched
   }
 
@@ -142,13 +142,13 @@ fn Survey.add_strip(
     }
 
     for between in before + 1..after { is_intruder[between] = true }
-    (earlier, gap) = (strip.runs[before].cells, strip.runs[before + 1..after])
+    (earlier, runs) = (strip.runs[before].cells, strip.runs[before + 1..after])
     (host, next) = (earlier[earlier.size - 1], strip.runs[after].cells[0])
     if grounds is :sandwiched {
-      sandwiches.push(Sandwich { track: strip.track, before: host, middle: gap[0], after: next })
+      sandwiches.push(Sandwich { track: strip.track, before: host, middle: runs[0], after: next })
     } else {
       @bridges.push((host, next))
-      for run in gap {
+      for run in runs {
         @mark(strip.track, run, Blame { host, setting: :inside, copies })
       }
     }

@@ -4,7 +4,7 @@ import extra/tui { Run, Style }
 import ./address { Place }
 import ./app { App, Side, Target }
 import ./model { Model }
-import ./reads { Gap }
+import ./reads { Reason }
 import ./region { Region }
 import ./wording { marked, one_line }
 
@@ -51,7 +51,7 @@ fn describe_block(model: Model, number: Size) {
   first = model.first_cell(number)
   title(model, block.bounds, wording.contents(model, number), block.headings)
   ui.text("{first.place.position.text()}: {marked(first.source)}")
-  describe_gaps(model.unfollowed.filter(each => each.block == number).map(each => each.gap))
+  describe_reasons(model.unfollowed.filter(each => each.block == number).map(each => each.reason))
   breaks = model.breaks.filter(each => each.host == number)
   if not breaks.is_empty() {
     listed = breaks.first_items(20).map(each => each.cells.text()).join(", ")
@@ -78,7 +78,7 @@ fn describe_cell(model: Model, place: Place) {
     ui.text(source)
   }
 
-  describe_gaps(model.all_reads[cell].gaps)
+  describe_reasons(model.all_reads[cell].reasons)
 }
 
 fn describe_empty(model: Model, place: Place) {
@@ -89,9 +89,9 @@ fn describe_empty(model: Model, place: Place) {
   if model.expected_formula(place) is some(expected) { ui.text("A copy gives: {marked(expected)}") }
 }
 
-fn describe_gaps(gaps: [Gap]) {
-  for gap in gaps {
-    ui.text("Unfollowed: {gap.message()}", style: Style { color: :yellow })
+fn describe_reasons(reasons: [Reason]) {
+  for reason in reasons {
+    ui.text("Unfollowed: {reason.message()}", style: Style { color: :yellow })
   }
 }
 

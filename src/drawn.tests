@@ -2,7 +2,7 @@
 // worked out from the same parts, so nothing here reads a formula or calls the program.
 import random { Rng }
 import unicode
-import ./reads { Gap }
+import ./reads { Reason }
 
 const sheet_names: List<Text> = ["Jan", "Q 2", "Ann's plan!", "Größe"]
 
@@ -49,7 +49,7 @@ type Term =
   | other(Other)
 
 // What can come before the ! and not be followed.
-table LostSheet    | prefix: Str             | gap: Gap {
+table LostSheet    | prefix: Str             | reason: Reason {
   missing          | "Apr!"                  | :missing_sheet("Apr")
   run_from_missing | "Apr:Jan!"              | :missing_sheet("Apr")
   run_to_missing   | "'Jan:Q 9'!"            | :missing_sheet("Q 9")
@@ -59,7 +59,7 @@ table LostSheet    | prefix: Str             | gap: Gap {
 }
 
 // Terms that read no cell that could be known. Some of them only look as if they do.
-table Other    | written: Str               | gap: Gap? {
+table Other    | written: Str               | reason: Reason? {
   indirect     | `INDIRECT("B2")`           | :doubt(:computed)
   offset       | "offset(1,1,1)"            | :doubt(:computed)
   spill        | "SORT(1)#"                 | :doubt(:spill)
@@ -428,28 +428,28 @@ pub fn Drawing.read_by(self, reader: Filled, spots: [Spot]) -> List<Spot> {
   spots.filter(spot => extents.any(extent => is_among(spot, [extent])))
 }
 
-fn Use.gap(self) -> Gap? {
+fn Use.reason(self) -> Reason? {
   match @term {
     :area(area) | :open_area(area) if @name is some(name) and not area.is_fixed() =>
       :relative_name(name.word)
     :area(area) | :open_area(area) => match area.sheets {
       :run(first, last) if first != last => :sheet_order(sheet_names[first], sheet_names[last])
-      :lost(lost) => lost.gap
+      :lost(lost) => lost.reason
       else => none
     }
     :call(word) if built_in.has(word) => none
     :name(_, word) | :call(word) => if @is_defined { none } else { :unknown_name(word) }
     :lost_name(:run_from_missing) => :unknown_name("Apr:Jan!Rate")
     :lost_name(:run_to_missing) => :unknown_name("Jan:Q 9!Rate")
-    :lost_name(lost) => lost.gap
-    :other(other) => other.gap
+    :lost_name(lost) => lost.reason
+    :other(other) => other.reason
   }
 }
 
 // Returns what has to be listed as unfollowed for this cell.
-pub fn Drawing.gaps_of(self, reader: Filled) -> List<Gap> {
+pub fn Drawing.reasons_of(self, reader: Filled) -> List<Reason> {
   used = @uses_of(reader)
-  var gaps = used.filter_map(each => each.gap())
-  if used.any(each => each.term is :open_area(_)) { gaps.push(:doubt(:computed_range)) }
-  gaps
+  var reasons = used.filter_map(each => each.reason())
+  if used.any(each => each.term is :open_area(_)) { reasons.push(:doubt(:computed_range)) }
+  reasons
 }

@@ -4,7 +4,7 @@ import ./address { Place }
 import ./breaks { Blame, Setting }
 import ./missing { MissingCells }
 import ./partition { Partition }
-import ./reads { Gap, Reads }
+import ./reads { Reason, Reads }
 import ./region { Region, covers }
 import ./workbook { Cell, Workbook }
 
@@ -13,7 +13,7 @@ import ./workbook { Cell, Workbook }
 pub data Break { cells: Region, host: Size, setting: Setting }
 
 // Formulas in `block` that may read more than was blame.
-pub data Unfollowed { block: Size, gap: Gap }
+pub data Unfollowed { block: Size, reason: Reason }
 
 // Whether the cell at `place` breaks the pattern of the block `host`.
 spec fn breaks_block(
@@ -115,24 +115,24 @@ pub fn list_breaks(
   listed
 }
 
-spec fn is_gap(entry: Unfollowed, blocks: Partition, all_reads: [Reads]) -> Bool {
+spec fn is_found(entry: Unfollowed, blocks: Partition, all_reads: [Reads]) -> Bool {
   any cell, reads in all_reads {
-    blocks.group_of.get(cell) == entry.block and reads.gaps.has(entry.gap)
+    blocks.group_of.get(cell) == entry.block and reads.reasons.has(entry.reason)
   }
 }
 
 spec fn has_reason(entries: [Unfollowed], wanted: Unfollowed) -> Bool {
   any entry in entries {
-    entry.block == wanted.block and entry.gap.is_same_reason(wanted.gap)
+    entry.block == wanted.block and entry.reason.is_same_reason(wanted.reason)
   }
 }
 
-// Whether the entries are the gaps of each block's cells, each in some spelling, and no others.
-pub spec fn lists_gaps(entries: [Unfollowed], blocks: Partition, all_reads: [Reads]) -> Bool {
+// Whether the entries are the reasons of each block's cells, each in some spelling, and no others.
+pub spec fn lists_reasons(entries: [Unfollowed], blocks: Partition, all_reads: [Reads]) -> Bool {
   all_reads.size == blocks.group_of.size
-    and (every entry in entries { is_gap(entry, blocks, all_reads) })
+    and (every entry in entries { is_found(entry, blocks, all_reads) })
     and every entry: Unfollowed {
-      if is_gap(entry, blocks, all_reads) { has_reason(entries, entry) }
+      if is_found(entry, blocks, all_reads) { has_reason(entries, entry) }
     }
 }
 
@@ -140,16 +140,16 @@ pub spec fn lists_gaps(entries: [Unfollowed], blocks: Partition, all_reads: [Rea
 // of the block's cells have that too.
 pub fn unfollowed(blocks: Partition, all_reads: [Reads]) -> List<Unfollowed> {
   require all_reads.size == blocks.group_of.size
-  claim lists_gaps(result, blocks, all_reads)
+  claim lists_reasons(result, blocks, all_reads)
 
-  var listed = List<Unfollowed>(), reasons = Set<Unfollowed>()
+  var listed = List<Unfollowed>(), seen = Set<Unfollowed>()
   spellings = all_spellings(blocks, all_reads)
   for at, entry in spellings {
-    invariant every reason in reasons { has_reason(listed, reason) }
+    invariant every known in seen { has_reason(listed, known) }
     invariant every done in spellings[..at] { has_reason(listed, done) }
 
-    is_new = reasons.add(Unfollowed { ..entry, gap: entry.gap.folded() })
-    if is_new or blocks.groups[entry.block].all(cell => all_reads[cell].gaps.has(entry.gap)) {
+    is_new = seen.add(Unfollowed { ..entry, reason: entry.reason.folded() })
+    if is_new or blocks.groups[entry.block].all(cell => all_reads[cell].reasons.has(entry.reason)) {
       listed.push(entry)
     }
   }
@@ -159,17 +159,17 @@ pub fn unfollowed(blocks: Partition, all_reads: [Reads]) -> List<Unfollowed> {
 
 fn all_spellings(blocks: Partition, all_reads: [Reads]) -> List<Unfollowed> {
   require all_reads.size == blocks.group_of.size
-  claim every entry: Unfollowed { result.has(entry) == is_gap(entry, blocks, all_reads) }
+  claim every entry: Unfollowed { result.has(entry) == is_found(entry, blocks, all_reads) }
 
   var listed = Set<Unfollowed>()
   for cell, reads in all_reads {
     invariant every entry: Unfollowed {
       listed.has(entry) == any done in 0..cell {
-        blocks.group_of[done] == entry.block and all_reads[done].gaps.has(entry.gap)
+        blocks.group_of[done] == entry.block and all_reads[done].reasons.has(entry.reason)
       }
     }
 
-    listed.extend(reads.gaps.map(gap => Unfollowed { block: blocks.group_of[cell], gap }))
+    listed.extend(reads.reasons.map(reason => Unfollowed { block: blocks.group_of[cell], reason }))
   }
 
   listed.into_list()

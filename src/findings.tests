@@ -167,7 +167,9 @@ test "an empty cell is listed just when it's missing, and a number there would b
 }
 
 // A name or a sheet may be written in either case.
-fn reasons(gaps: [Gap]) -> Set<Text> { Set.of(gaps.map(gap => gap.message().lower_ascii())) }
+fn messages(reasons: [Reason]) -> Set<Text> {
+  Set.of(reasons.map(reason => reason.message().lower_ascii()))
+}
 
 // model.tests checks that the rest of these workbooks' references are followed.
 test "all that a drawn formula can't follow is listed for its block, and nothing else is" (
@@ -177,8 +179,8 @@ test "all that a drawn formula can't follow is listed for its block, and nothing
   found = Model(workbook.parse(drawing.export_text))
   for at, cell in drawing.cells {
     entries = found.unfollowed.filter(each => each.block == found.partition.group_of[at])
-    expect reasons(entries.map(each => each.gap)) == reasons(drawing.gaps_of(cell))
-    expect reasons(found.all_reads[at].gaps) == reasons(drawing.gaps_of(cell))
+    expect messages(entries.map(each => each.reason)) == messages(drawing.reasons_of(cell))
+    expect messages(found.all_reads[at].reasons) == messages(drawing.reasons_of(cell))
   }
 }
 

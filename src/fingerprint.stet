@@ -33,7 +33,11 @@ pub fn of(model: Model, row: Row) -> Fingerprint {
   Fingerprint {
     listing: row.listing,
     extent: extent(model, row),
-    reason: if row.listing is :unfollowed { model.unfollowed[row.item].gap.message() } else { "" },
+    reason: if row.listing is :unfollowed {
+      model.unfollowed[row.item].reason.message()
+    } else {
+      ""
+    },
     digest: digest(match row.listing {
       :blocks => block_facts(model, row.item)
       :breaks => break_facts(model, model.breaks[row.item])

@@ -149,6 +149,6 @@ fn break_cell(model: Model, entry: Break, column: Size) {
 
 fn unfollowed_cell(model: Model, entry: Unfollowed, column: Size) {
   ui.label(
-    if column == 0 { wording.heading(model, entry.block) } else { marked(entry.gap.message()) }
+    if column == 0 { wording.heading(model, entry.block) } else { marked(entry.reason.message()) }
   )
 }

@@ -41,7 +41,7 @@ pub type Model {
   claim blocks.is_grouped(@book.cells, @partition)
   claim @all_reads.size == @book.cells.size and every at, cell in @book.cells {
     reads.is_followed(@book, cell, @all_reads[at])
-      and @all_reads[at].gaps.is_empty() != reads.is_in_doubt(@book, cell)
+      and @all_reads[at].reasons.is_empty() != reads.is_in_doubt(@book, cell)
   }
   claim @footprints.size == @partition.groups.size and every block, members in @partition.groups {
     links.is_footprint(@footprints[block], @book.cells, @all_reads, members)
@@ -50,7 +50,7 @@ pub type Model {
     members.has(@blocks[block].first) and @blocks[block].cell_count == members.size
   }
   claim findings.lists_breaks(@breaks, @book.cells, @partition, @blames, @missing)
-  claim findings.lists_gaps(@unfollowed, @partition, @all_reads)
+  claim findings.lists_reasons(@unfollowed, @partition, @all_reads)
 
 pub fn Model.new(take book: Workbook) -> Model {
   claim identical(result.book, old book)

@@ -8,8 +8,8 @@ import ./reference { Range, Span }
 import ./region { Region, covers }
 import ./workbook { Cell, Definition, Workbook }
 
-// A reason why a formula may read more than was found.
-pub type Gap =
+// Why a formula may read more than was found, as page 3 gives it.
+pub type Reason =
   | doubt(Doubt)
   | other_workbook
   | missing_sheet(Text)
@@ -18,7 +18,7 @@ pub type Gap =
   | relative_name(Text)
   | stretched
 
-pub fn Gap.message(self) -> Text {
+pub fn Reason.message(self) -> Text {
   match self {
     :doubt(doubt) => doubt.message
     :other_workbook => "it reads another workbook"
@@ -33,8 +33,8 @@ pub fn Gap.message(self) -> Text {
 
 // Returns what this has in common with the same reason in a formula that has other capitals. A
 // relative name is spelled as its definition is.
-pub fn Gap.folded(self) -> Gap {
-  claim every other: Gap { @is_same_reason(other) == result.is_same_reason(other) }
+pub fn Reason.folded(self) -> Reason {
+  claim every other: Reason { @is_same_reason(other) == result.is_same_reason(other) }
 
   match self {
     :missing_sheet(name) => :missing_sheet(unicode.fold_simple(name))
@@ -44,7 +44,7 @@ pub fn Gap.folded(self) -> Gap {
   }
 }
 
-pub spec fn Gap.is_same_reason(self, other: Gap) -> Bool {
+pub spec fn Reason.is_same_reason(self, other: Reason) -> Bool {
   match self {
     :missing_sheet(name) => other is :missing_sheet(same) and is_same_word(name, same)
     :sheet_order(first, last) =>
@@ -56,12 +56,12 @@ pub spec fn Gap.is_same_reason(self, other: Gap) -> Bool {
 
 spec fn is_same_word(one: Str, other: Str) -> Bool { unicode.folded(one) == unicode.folded(other) }
 
-pub data Reads { regions: List<Region> = [], gaps: List<Gap> = [] }
+pub data Reads { regions: List<Region> = [], reasons: List<Reason> = [] }
 
 // Some neighboring sheets, including both ends.
 data Sheets { first: Size, last: Size }
 
-type Lookup = found(Sheets) | lost(Gap)
+type Lookup = found(Sheets) | lost(Reason)
 
 spec fn is_between(number: Int, one: Int, other: Int) -> Bool {
   one <= number <= other or other <= number <= one
@@ -202,7 +202,7 @@ spec fn can_follow(book: Workbook, written: Formula, own_sheet: Size) -> Bool {
 }
 
 // Whether a range ends at a name or a function, so that more counts as read than is referred to.
-pub spec fn Reads.is_widened(self) -> Bool { @gaps.has(:doubt(:computed_range)) }
+pub spec fn Reads.is_widened(self) -> Bool { @reasons.has(:doubt(:computed_range)) }
 
 // Returns what a formula on `sheet` reads.
 pub fn follow(book: Workbook, written: Formula, sheet: Size) -> Reads {
@@ -214,25 +214,25 @@ pub fn follow(book: Workbook, written: Formula, sheet: Size) -> Reads {
     }
   }
 
-  claim result.gaps.is_empty() == can_follow(book, written, sheet)
+  claim result.reasons.is_empty() == can_follow(book, written, sheet)
 
   var reads = follow_references(book, written.references, sheet)
-  reads.add_gaps(written.doubts.map(doubt => Gap.doubt(doubt)))
-  if may_stretch(book, written.stretches, sheet) { reads.add_gaps([:stretched]) }
+  reads.add_reasons(written.doubts.map(doubt => Reason.doubt(doubt)))
+  if may_stretch(book, written.stretches, sheet) { reads.add_reasons([:stretched]) }
   named = follow_names(book, written.names, sheet)
   reads.regions.extend(named.regions)
-  reads.add_gaps(named.gaps)
-  if reads.gaps.has(:doubt(:computed_range)) {
+  reads.add_reasons(named.reasons)
+  if reads.reasons.has(:doubt(:computed_range)) {
     reads.regions.append(bounds_by_sheet(reads.regions))
   }
 
   reads
 }
 
-fn Reads.add_gaps(edit self, more: [Gap]) {
-  claim @gaps.is_empty() == ((old @gaps).is_empty() and more.is_empty())
+fn Reads.add_reasons(edit self, more: [Reason]) {
+  claim @reasons.is_empty() == ((old @reasons).is_empty() and more.is_empty())
 
-  for gap in more { @gaps.push_unique(gap) }
+  for reason in more { @reasons.push_unique(reason) }
 }
 
 fn follow_references(book: Workbook, references: [Reference], own_sheet: Size) -> Reads {
@@ -241,7 +241,8 @@ fn follow_references(book: Workbook, references: [Reference], own_sheet: Size) -
       == any each in references { refers_to(book, each, own_sheet, place) }
   }
 
-  claim result.gaps.is_empty() == every each in references { is_one_sheet(book, each.slot.scope) }
+  claim result.reasons.is_empty()
+    == every each in references { is_one_sheet(book, each.slot.scope) }
 
   var reads = Reads {}
   for each in references {
@@ -251,10 +252,10 @@ fn follow_references(book: Workbook, references: [Reference], own_sheet: Size) -
 
         // Nothing in an export says that its sheets are in the order of the workbook's tabs.
         if sheets.first != sheets.last and each.slot.scope is :sheets(first, last) {
-          reads.gaps.push_unique(:sheet_order(first, last))
+          reads.reasons.push_unique(:sheet_order(first, last))
         }
       }
-      :lost(gap) => reads.gaps.push_unique(gap)
+      :lost(reason) => reads.reasons.push_unique(reason)
     }
   }
 
@@ -281,11 +282,11 @@ fn follow_names(book: Workbook, used: [Name], own_sheet: Size) -> Reads {
     covers(result.regions, place) == names_refer_to(book, used, own_sheet, place)
   }
 
-  claim result.gaps.is_empty()
+  claim result.reasons.is_empty()
     == ((every name in used { is_known(book, name, own_sheet) })
       and has_clear_definitions(book, used, own_sheet))
 
-  var reads = Reads { gaps: gaps_of(book, used, own_sheet) }
+  var reads = Reads { reasons: reasons_of(book, used, own_sheet) }
   behind = names.definitions_behind(book, used, own_sheet)
   for count, at in behind {
     invariant every place: Place {
@@ -294,13 +295,13 @@ fn follow_names(book: Workbook, used: [Name], own_sheet: Size) -> Reads {
       }
     }
 
-    invariant reads.gaps.is_empty()
+    invariant reads.reasons.is_empty()
       == ((every name in used { is_known(book, name, own_sheet) })
         and every done in behind[..count] { is_clear_definition(book, book.definitions[done]) })
 
     named = follow_definition(book, book.definitions[at], own_sheet)
     reads.regions.extend(named.regions)
-    reads.gaps.extend(named.gaps)
+    reads.reasons.extend(named.reasons)
   }
 
   reads
@@ -312,19 +313,19 @@ fn follow_definition(book: Workbook, definition: Definition, own_sheet: Size) ->
     covers(result.regions, place) == definition_refers_to(book, definition, own_sheet, place)
   }
 
-  claim result.gaps.is_empty() == is_clear_definition(book, definition)
+  claim result.reasons.is_empty() == is_clear_definition(book, definition)
 
   // An export doesn't say which cell a name's relative references start from.
   written = definition.formula
   fixed = written.references.filter(each => each.range.is_fixed())
   var reads = follow_references(book, fixed, definition.sheet else own_sheet)
   if not written.references.all(each => each.range.is_fixed()) {
-    reads.gaps.push(:relative_name(definition.word))
+    reads.reasons.push(:relative_name(definition.word))
   }
 
-  for doubt in written.doubts { reads.gaps.push(:doubt(doubt)) }
-  if may_stretch(book, written.stretches, definition.sheet) { reads.gaps.push(:stretched) }
-  reads.gaps.append(gaps_of(book, written.names, definition.sheet))
+  for doubt in written.doubts { reads.reasons.push(:doubt(doubt)) }
+  if may_stretch(book, written.stretches, definition.sheet) { reads.reasons.push(:stretched) }
+  reads.reasons.append(reasons_of(book, written.names, definition.sheet))
   reads
 }
 
@@ -355,14 +356,14 @@ fn range_of(book: Workbook, operand: Operand, home: Size?) -> Range? {
   }
 }
 
-fn gaps_of(book: Workbook, used: [Name], home: Size?) -> List<Gap> {
+fn reasons_of(book: Workbook, used: [Name], home: Size?) -> List<Reason> {
   claim result.is_empty() == every name in used { is_known(book, name, home) }
 
-  used.filter_map(name => gap_of(book, name, home))
+  used.filter_map(name => reason_of(book, name, home))
 }
 
 // Returns why a name can't be followed.
-fn gap_of(book: Workbook, name: Name, home: Size?) -> Gap? {
+fn reason_of(book: Workbook, name: Name, home: Size?) -> Reason? {
   claim (result is none) == is_known(book, name, home)
 
   match name.scope {
@@ -388,7 +389,7 @@ fn bounds_by_sheet(regions: [Region]) -> List<Region> {
 pub fn of_cells(book: Workbook) -> List<Reads> {
   claim result.size == book.cells.size
   claim every at, cell in book.cells { is_followed(book, cell, result[at]) }
-  claim every at, cell in book.cells { result[at].gaps.is_empty() != is_in_doubt(book, cell) }
+  claim every at, cell in book.cells { result[at].reasons.is_empty() != is_in_doubt(book, cell) }
 
   var all_reads = List<Reads>()
   for cell in book.cells {

@@ -36,7 +36,7 @@ test "a name is followed to its cells" {
   expect regions_of(each("=Mar!Rate", "=Twice")) == "Jan!B1"
   expect regions_of("=Ping") == "Jan!C1:C2"
   expect regions_of("=Grow(1)") == "Jan!D1"
-  expect followed("=SUM(Rate,Ping)").gaps.is_empty()
+  expect followed("=SUM(Rate,Ping)").reasons.is_empty()
 }
 
 test "a sheet's own name reads that sheet, wherever it's used" {
@@ -51,13 +51,13 @@ test "a range with a calculated end reads all that it could" {
 }
 
 test "what can't be followed is reported" {
-  expect followed("=Apr!A1+Apr!A2+Apr!Rate").gaps == [:missing_sheet("Apr")]
-  expect followed(each("=[Old.xlsx]Jan!A1", "=[1]!Rate")).gaps == [:other_workbook]
-  expect followed("=#REF!A1").gaps == [:doubt(:deleted)]
-  expect followed("=Nothing").gaps == [:unknown_name("Nothing")]
-  expect followed("=Jan:Mar!Rate") == Reads { gaps: [:unknown_name("Jan:Mar!Rate")] }
-  expect followed("=Left") == Reads { gaps: [:relative_name("Left")] }
-  expect followed("=Growing").gaps == [:doubt(:computed)]
+  expect followed("=Apr!A1+Apr!A2+Apr!Rate").reasons == [:missing_sheet("Apr")]
+  expect followed(each("=[Old.xlsx]Jan!A1", "=[1]!Rate")).reasons == [:other_workbook]
+  expect followed("=#REF!A1").reasons == [:doubt(:deleted)]
+  expect followed("=Nothing").reasons == [:unknown_name("Nothing")]
+  expect followed("=Jan:Mar!Rate") == Reads { reasons: [:unknown_name("Jan:Mar!Rate")] }
+  expect followed("=Left") == Reads { reasons: [:relative_name("Left")] }
+  expect followed("=Growing").reasons == [:doubt(:computed)]
 }
 
 test "a cell in a range lists the range's reader, even if it's empty" {
@@ -83,14 +83,14 @@ test "a name's line doesn't take a sheet out of a run" {
 
 test "a run of sheets is listed, since the export's order may not be the workbook's" {
   book = workbook.parse("Jan!A1\t1\nDec!A1\t3\nFeb!A1\t2\nYear\t=Jan:Dec!$A$1")
-  expect follow(book, formula.parse(each("=SUM(Jan:Dec!A1)", "=SUM(Year)")), 0).gaps
+  expect follow(book, formula.parse(each("=SUM(Jan:Dec!A1)", "=SUM(Year)")), 0).reasons
     == [:sheet_order("Jan", "Dec")]
-  expect follow(book, formula.parse("=SUM(Jan:jan!A1,Dec!A1)"), 0).gaps.is_empty()
+  expect follow(book, formula.parse("=SUM(Jan:jan!A1,Dec!A1)"), 0).reasons.is_empty()
 }
 
 test "two names with the same definition are both listed" {
   book = workbook.parse("S!A1\t1\nLeft\t=S!A1\nPrevious\t=S!A1")
-  expect follow(book, formula.parse("=Left+Previous"), 0).gaps
+  expect follow(book, formula.parse("=Left+Previous"), 0).reasons
     == [:relative_name("Left"), :relative_name("Previous")]
 }
 
@@ -99,12 +99,12 @@ test "a built-in function isn't taken for a name that's spelled like it" {
 }
 
 test "a call that may read cells of its own is listed" {
-  expect followed("=Annuity(65)").gaps == [:unknown_name("Annuity")]
-  expect followed("=SUM(_xlfn.ANCHORARRAY(C1))").gaps == [:doubt(:spill)]
+  expect followed("=Annuity(65)").reasons == [:unknown_name("Annuity")]
+  expect followed("=SUM(_xlfn.ANCHORARRAY(C1))").reasons == [:doubt(:spill)]
 }
 
 test "a variable that hides a name is listed" {
-  expect followed("=LET(Rate,0.05,Rate*2)").gaps == [:doubt(:variables)]
+  expect followed("=LET(Rate,0.05,Rate*2)").reasons == [:doubt(:variables)]
 }
 
 test "a range that's trimmed of its empty ends is still a range" {
@@ -122,8 +122,8 @@ test "a SUMIF that may read more is listed, even behind a name" {
     """)
 
   source = each("=Short", "=Twice", "=Short+SUMIF(A1:A9,1,B1)", "=SUMIF(Wages,1,Pay)")
-  expect follow(book, formula.parse(source), 0).gaps == [:stretched]
-  expect follow(book, formula.parse("=Whole"), 0).gaps.is_empty()
+  expect follow(book, formula.parse(source), 0).reasons == [:stretched]
+  expect follow(book, formula.parse("=Whole"), 0).reasons.is_empty()
 }
 
 test "a SUMIF that may read more is listed however it's separated, and even if it isn't closed" {
@@ -133,7 +133,8 @@ test "a SUMIF that may read more is listed however it's separated, and even if i
     "=SUMIF(,1,B1)",
     "=SUMIF(A1,1,B1)+SUMIF(A1:A9,1,B1)",
   )
-  expect followed(source).gaps == [:stretched]
-  expect followed(each("=SUMIF(A1:A9;1;B1:B9)", "=SUMIF(A1:A9,1, )", "=SUMIFS(B1,A1:A9,C1)")).gaps
-    .is_empty()
+  expect followed(source).reasons == [:stretched]
+  expect followed(
+    each("=SUMIF(A1:A9;1;B1:B9)", "=SUMIF(A1:A9,1, )", "=SUMIFS(B1,A1:A9,C1)")
+  ).reasons.is_empty()
 }

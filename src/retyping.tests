@@ -96,7 +96,7 @@ test "page 3 lists a block once for each reason, spelled as in its first cell" {
 }
 
 fn reasons(export_text: Str) -> List<Text> {
-  model_of(export_text).unfollowed.map(each => each.gap.message())
+  model_of(export_text).unfollowed.map(each => each.reason.message())
 }
 
 test "page 3 spells a name or a run of sheets as the block's first cell does, and lists it once" {
@@ -114,7 +114,7 @@ test "a second spelling is listed only if every copy has it" {
 
 test "a reason that only a later copy has is still listed" {
   expect reasons("S!A1\t=SUMIF(B$1:B1,1,C1)\nS!A2\t=sumif( B$1:B2, 1, C2 )")
-    == [reads.Gap.stretched.message()]
+    == [reads.Reason.stretched.message()]
 }
 
 test "retyping a cell changes its row" {
@@ -131,7 +131,7 @@ test "retyping a cell changes its row" {
 }
 
 fn folded_reasons(model: Model) -> Set<(Size, Text)> {
-  Set.of(model.unfollowed.map(each => (each.block, unicode.lower(each.gap.message()))))
+  Set.of(model.unfollowed.map(each => (each.block, unicode.lower(each.reason.message()))))
 }
 
 test "retyping a drawn workbook changes no block, break or reason, nor what any cell reads" (
@@ -169,7 +169,7 @@ test "two jumbles that share a pattern read the same cells, and are in doubt ali
     if pattern.of(one, position) != pattern.of(two, position) { continue }
     (first, second) = (reads.follow(book, one, 0), reads.follow(book, two, 0))
     expect (usual, Set.of(first.regions)) == (usual, Set.of(second.regions))
-    expect (usual, first.gaps.is_empty()) == (usual, second.gaps.is_empty())
+    expect (usual, first.reasons.is_empty()) == (usual, second.reasons.is_empty())
   }
 }
 

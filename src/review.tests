@@ -76,7 +76,7 @@ fn sight_of(model: Model, row: Row) -> Sight {
   }
 
   reason: Text? = if row.listing is :unfollowed {
-    model.unfollowed[row.item].gap.message()
+    model.unfollowed[row.item].reason.message()
   } else {
     none
   }

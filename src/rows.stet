@@ -62,7 +62,7 @@ pub fn Row.summary(self, model: Model) -> Summary {
     }
     :unfollowed => {
       entry = model.unfollowed[@item]
-      block_summary(model, entry.block, entry.gap.message())
+      block_summary(model, entry.block, entry.reason.message())
     }
   }
 }

@@ -165,9 +165,9 @@ fn untidy() {
   spacings = ["", " ", "  ", "\t", "\n\t"]
   for column in 2..=9 {
     for row in 1..=10_000 {
-      gap = spacings[(row + 2 * column) % spacings.size]
+      space = spacings[(row + 2 * column) % spacings.size]
       left = "{address.column_name(column - 1)}{row}"
-      source = "=MAX({gap}{left},{gap}$A{row}){gap}/(1{gap}+Rate)+Old!$A{row}"
+      source = "=MAX({space}{left},{space}$A{row}){space}/(1{space}+Rate)+Old!$A{row}"
       contents = if (column, row) == (3, 5000) {
         "7"
       } else if row % 2 == 0 {
