@@ -149,7 +149,7 @@ fn Survey.add_strip(
     } else {
       @bridges.push((host, next))
       for run in runs {
-        @mark(strip.track, run, Blame { host, setting: :inside, copies })
+        @blame(strip.track, run, Blame { host, setting: :inside, copies })
       }
     }
   }
@@ -178,7 +178,7 @@ fn Survey.add_edge(
     passed += odd.size()
     is_outnumbered = found.copies > majority * max(passed, sizes[at])
     if not is_outnumbered or not frays(book, kinds, strip.track, run, odd) { return }
-    @mark(strip.track, odd, found)
+    @blame(strip.track, odd, found)
     at += step
   }
 
@@ -208,7 +208,7 @@ fn Survey.add_sandwiches(edit self, kinds: [Kind], sandwiches: [Sandwich]) {
     if rival is some(other) and kinds[other.host] != kinds[before] { continue }
     found = Blame { host: before, setting: :inside, copies: 2 }
     @bridges.push((before, after))
-    @mark(track, middle, found)
+    @blame(track, middle, found)
     if middle.kind is none { @suppose(place, found) }
   }
 }
@@ -236,7 +236,7 @@ fn frays(book: Workbook, kinds: [Kind], track: Track, run: Run, odd: Run) -> Boo
   carries_on and not changes_alike
 }
 
-fn Survey.mark(edit self, track: Track, run: Run, found: Blame) {
+fn Survey.blame(edit self, track: Track, run: Run, found: Blame) {
   if run.kind is none {
     @missing.push(MissingRun { track, along: run.along, blame: found })
   }

@@ -2,7 +2,7 @@ import random
 import ./sketch
 
 // Redraws a sketch with ! for each break inside a run, and ? for each at an edge.
-fn marked(drawing: Str) -> Text {
+fn flagged(drawing: Str) -> Text {
   book = sketch.book_of(drawing)
   blames = survey(book, pattern.kinds_of(book.cells)).blames
   sketch.redrawn(drawing, (cell, symbol) => match blames[cell]?.setting {
@@ -14,8 +14,8 @@ fn marked(drawing: Str) -> Text {
 
 // Rows and columns are treated alike, so each case is tried both ways.
 fn check(drawing: Str, expected: Str) {
-  expect marked(drawing) == expected
-  expect marked(sketch.turned(drawing)) == sketch.turned(expected)
+  expect flagged(drawing) == expected
+  expect flagged(sketch.turned(drawing)) == sketch.turned(expected)
 }
 
 test "a typed number, typed text or an odd formula among copies is a break" {
@@ -102,7 +102,7 @@ test "one stray cell with two copies on each side is listed, whatever else is in
     after.map(symbol => "AB5t."[symbol..symbol + 1]).join(""),
   )
   stray = if is_typed { "7" } else { "Q" }
-  expect marked("{left}AA{stray}AA{right}")[left.size + 2] == '!'
+  expect flagged("{left}AA{stray}AA{right}")[left.size + 2] == '!'
 }
 
 // Whether this cell is in a stretch from one copy to another that's over two thirds copies.
@@ -137,7 +137,7 @@ test "a typed cell is inside a run just when it's outnumbered, or between pairs 
     }
   }
 
-  found = marked(sketch.of_rows([line]))
+  found = flagged(sketch.of_rows([line]))
   for at, symbol in line {
     is_between_two = 0 < at < line.size - 1 and line[at - 1] == 'A' and line[at + 1] == 'A'
     is_inside = is_between_two or is_outnumbered(line, at) or is_between_pairs(line, at)
@@ -158,7 +158,7 @@ test "whatever is typed over the ends of a table's line is listed, if copies out
   line = first + List.filled(2 * (first.size + last.size) + 1, 'A') + last
   other = List.filled(line.size, if rng.chance(0.5) { 'B' } else { '5' })
   drawing = sketch.of_rows([line, other])
-  for found in [marked(drawing), sketch.turned(marked(sketch.turned(drawing)))] {
+  for found in [flagged(drawing), sketch.turned(flagged(sketch.turned(drawing)))] {
     for at, symbol in line { expect (found[at] is '!' | '?') == (symbol != 'A') }
   }
 }

@@ -6,7 +6,7 @@ import ./app { App, Side, Target }
 import ./model { Model }
 import ./reads { Reason }
 import ./region { Region }
-import ./wording { marked, one_line }
+import ./wording { visible_spacing, one_line }
 
 const warning = Style { color: :red }
 
@@ -29,7 +29,7 @@ pub fn show(model: Model, edit app: App, address_width: Size) {
 
 fn note_line(app: App) -> Text {
   note = app.review.note(app.selected_row() else return "")
-  if note.is_empty() { "" } else { "Note: {marked(note)}" }
+  if note.is_empty() { "" } else { "Note: {visible_spacing(note)}" }
 }
 
 pub fn show_in_full(model: Model, app: App) {
@@ -50,7 +50,7 @@ fn describe_block(model: Model, number: Size) {
   block = model.blocks[number]
   first = model.first_cell(number)
   title(model, block.bounds, wording.contents(model, number), block.headings)
-  ui.text("{first.place.position.text()}: {marked(first.source)}")
+  ui.text("{first.place.position.text()}: {visible_spacing(first.source)}")
   describe_reasons(model.unfollowed.filter(each => each.block == number).map(each => each.reason))
   breaks = model.breaks.filter(each => each.host == number)
   if not breaks.is_empty() {
@@ -70,10 +70,10 @@ fn describe_cell(model: Model, place: Place) {
     if block.cell_count == 1 { contents } else { "one of {contents} in {block.bounds.text()}" },
     block.headings,
   )
-  source = marked(model.book.cells[cell].source)
+  source = visible_spacing(model.book.cells[cell].source)
   if model.expected_formula(place) is some(expected) {
     ui.text("It has:       {source}", style: warning)
-    ui.text("A copy gives: {marked(expected)}")
+    ui.text("A copy gives: {visible_spacing(expected)}")
   } else {
     ui.text(source)
   }
@@ -86,7 +86,9 @@ fn describe_empty(model: Model, place: Place) {
   summary = "missing formula in {model.blocks[host].bounds.text()}"
   title(model, region.of_cell(place), summary, [wording.cell_heading(model, place)])
   ui.text("It's empty.", style: warning)
-  if model.expected_formula(place) is some(expected) { ui.text("A copy gives: {marked(expected)}") }
+  if model.expected_formula(place) is some(expected) {
+    ui.text("A copy gives: {visible_spacing(expected)}")
+  }
 }
 
 fn describe_reasons(reasons: [Reason]) {

@@ -5,7 +5,7 @@ import extra/tui { Color, Frame, Key, Style }
 import ./address { Line, Place, Position, max_column, max_row }
 import ./app { App }
 import ./model { Model }
-import ./wording { marked }
+import ./wording { visible_spacing }
 
 // These include a space after the text.
 const margin_width = 8
@@ -93,7 +93,7 @@ fn fitted(text: Str) -> Text {
   unicode.pad_end(unicode.truncate(text, cell_width - 1), cell_width - 1)
 }
 
-// A break has a mark as well as a color, so that it shows on any terminal.
+// A break has a ! as well as a color, so that it shows on any terminal.
 fn appearance(model: Model, place: Place) -> (Text, Style) {
   cell = model.book.find_cell(place) else {
     return if model.missing_from(place) is none {
@@ -103,7 +103,7 @@ fn appearance(model: Model, place: Place) -> (Text, Style) {
     }
   }
 
-  text = marked(model.book.cells[cell].source)
+  text = visible_spacing(model.book.cells[cell].source)
   if model.blames[cell] is not none { return ("!{text}", break_style) }
   if model.book.cells[cell].content is not :formula(_) { return (text, Style {}) }
   (text, Style { color: block_colors[model.partition.group_of[cell] % block_colors.size] })

@@ -7,7 +7,7 @@ import ./findings { Break, Unfollowed }
 import ./model { Model }
 import ./review { State }
 import ./rows { Row }
-import ./wording { marked }
+import ./wording { visible_spacing }
 
 pub fn title(model: Model, app: App, width: Int) -> Text {
   filter = app.here.filter
@@ -125,7 +125,7 @@ fn block_cell(model: Model, number: Size, column: Size) {
   match column {
     0 => ui.label(block.cell_count.with_commas(), style: style, align: :right)
     1 => ui.label(wording.heading(model, number), style: style)
-    else => ui.label(marked(model.first_cell(number).source), style: style)
+    else => ui.label(visible_spacing(model.first_cell(number).source), style: style)
   }
 }
 
@@ -143,12 +143,16 @@ fn break_cell(model: Model, entry: Break, column: Size) {
     }
     1 => "{if entry.setting is :inside { "in" } else { "edge of" }} {model.blocks[entry.host].bounds.text()}"
     2 => wording.break_heading(model, entry)
-    else => if cell is some(at) { marked(model.book.cells[at].source) } else { "" }
+    else => if cell is some(at) { visible_spacing(model.book.cells[at].source) } else { "" }
   })
 }
 
 fn unfollowed_cell(model: Model, entry: Unfollowed, column: Size) {
   ui.label(
-    if column == 0 { wording.heading(model, entry.block) } else { marked(entry.reason.message()) }
+    if column == 0 {
+      wording.heading(model, entry.block)
+    } else {
+      visible_spacing(entry.reason.message())
+    }
   )
 }

@@ -109,7 +109,7 @@ pub spec fn refers_to(book: Workbook, written: Reference, own_sheet: Size, place
 
 spec fn is_all_fixed(range: Range) -> Bool {
   [range.rows.start, range.rows.end, range.columns.start, range.columns.end].all(
-    mark => mark.is_fixed
+    coordinate => coordinate.is_fixed
   )
 }
 

@@ -2,23 +2,25 @@
 import ./address { Line, Position, max_row }
 
 // A row or a column as a formula writes it. It's fixed if it has a $ in front.
-pub data Mark { line: Line, is_fixed: Bool }
+pub data Coordinate { line: Line, is_fixed: Bool }
 
 // The two ends of a range in one direction, in the order in which they're written.
-pub data Span { start: Mark, end: Mark }
+pub data Span { start: Coordinate, end: Coordinate }
 
 // A single cell is a range whose spans start and end alike.
 pub data Range { rows: Span, columns: Span }
 
 // Whether `to` is what `from` becomes when its formula is copied `distance` lines further on.
-spec fn mark_copies(from: Mark, distance: Int, to: Mark) -> Bool {
+spec fn coordinate_copies(from: Coordinate, distance: Int, to: Coordinate) -> Bool {
   to.is_fixed == from.is_fixed and to.line == from.line + if from.is_fixed { 0 } else { distance }
 }
 
 // A spreadsheet swaps the ends when one passes the other, so A$5:A6 copied up twice is A4:A$5.
 spec fn span_copies(from: Span, distance: Int, to: Span) -> Bool {
-  (mark_copies(from.start, distance, to.start) and mark_copies(from.end, distance, to.end))
-    or (mark_copies(from.start, distance, to.end) and mark_copies(from.end, distance, to.start))
+  (coordinate_copies(from.start, distance, to.start)
+      and coordinate_copies(from.end, distance, to.end))
+    or (coordinate_copies(from.start, distance, to.end)
+      and coordinate_copies(from.end, distance, to.start))
 }
 
 // Whether copying a formula from `source` to `target` turns the range `from` into `to`.
@@ -29,8 +31,8 @@ pub spec fn range_copies(from: Range, source: Position, to: Range, target: Posit
 
 type Offset = Int where -max_row <= it <= max_row
 
-// A mark as its formula's cell sees it: the line itself if it's fixed, or else how far away that
-// is.
+// A coordinate as its formula's cell sees it: the line itself if it's fixed, or else how far away
+// that is.
 data Step { is_fixed: Bool, amount: Offset }
 
 // The ends of a span, in an order that doesn't depend on how they were written.
@@ -39,7 +41,7 @@ data Steps { one: Step, other: Step }
 // What a range has in common with all of its copies.
 pub data Relative { rows: Steps, columns: Steps }
 
-fn Mark.step_from(self, origin: Line) -> Step {
+fn Coordinate.step_from(self, origin: Line) -> Step {
   Step { is_fixed: @is_fixed, amount: if @is_fixed { @line } else { @line - origin } }
 }
 
@@ -64,10 +66,10 @@ pub proof fn only_copies_look_alike(from: Range, source: Position, to: Range, ta
     == range_copies(from, source, to, target)
 }
 
-fn Mark.moved(self, distance: Offset, last_line: Line) -> Mark? {
+fn Coordinate.moved(self, distance: Offset, last_line: Line) -> Coordinate? {
   if @is_fixed { return self }
   line = try Line.of(@line + distance)
-  if line > last_line { none } else { Mark { line, is_fixed: false } }
+  if line > last_line { none } else { Coordinate { line, is_fixed: false } }
 }
 
 fn Span.moved(self, distance: Offset, last_line: Line) -> Span? {
@@ -89,20 +91,23 @@ pub fn Range.copied(self, source: Position, target: Position) -> Range? {
 // How a range is written: B2, B2:C5, B:C or 2:5.
 pub type Shape = cell | cells | columns | rows
 
-fn parse_mark(text: Str, parse_line: fn(Str) -> Line?) -> Mark? {
-  Mark { line: try parse_line(text.trim_prefix("$")), is_fixed: text.starts_with("$") }
+fn parse_coordinate(text: Str, parse_line: fn(Str) -> Line?) -> Coordinate? {
+  Coordinate { line: try parse_line(text.trim_prefix("$")), is_fixed: text.starts_with("$") }
 }
 
 // Reads a reference to one cell, such as $B2.
 pub fn parse_cell(text: Str) -> Range? {
   position = try address.parse_position(text)
-  row = Mark { line: position.row, is_fixed: text.trim_prefix("$").has('$') }
-  column = Mark { line: position.column, is_fixed: text.starts_with("$") }
+  row = Coordinate { line: position.row, is_fixed: text.trim_prefix("$").has('$') }
+  column = Coordinate { line: position.column, is_fixed: text.starts_with("$") }
   Range { rows: Span { start: row, end: row }, columns: Span { start: column, end: column } }
 }
 
 fn whole_span(last_line: Line) -> Span {
-  Span { start: Mark { line: 1, is_fixed: true }, end: Mark { line: last_line, is_fixed: true } }
+  Span {
+    start: Coordinate { line: 1, is_fixed: true },
+    end: Coordinate { line: last_line, is_fixed: true },
+  }
 }
 
 // Reads a range from what's on each side of its colon.
@@ -115,24 +120,24 @@ pub fn parse_range(first: Str, second: Str) -> (Range, Shape)? {
     )
   }
 
-  if parse_mark(first, address.parse_column) is some(start) {
-    end = try parse_mark(second, address.parse_column)
+  if parse_coordinate(first, address.parse_column) is some(start) {
+    end = try parse_coordinate(second, address.parse_column)
     return (Range { rows: whole_span(max_row), columns: Span { start, end } }, :columns)
   }
 
   rows = Span {
-    start: try parse_mark(first, address.parse_row),
-    end: try parse_mark(second, address.parse_row),
+    start: try parse_coordinate(first, address.parse_row),
+    end: try parse_coordinate(second, address.parse_row),
   }
 
   (Range { rows, columns: whole_span(address.max_column) }, :rows)
 }
 
-fn Mark.row_text(self) -> Text {
+fn Coordinate.row_text(self) -> Text {
   if @is_fixed { "${@line}" } else { "{@line}" }
 }
 
-fn Mark.column_text(self) -> Text {
+fn Coordinate.column_text(self) -> Text {
   name = address.column_name(@line)
   if @is_fixed { "${name}" } else { name }
 }

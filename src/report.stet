@@ -2,7 +2,7 @@
 import ./model { Model }
 import ./review { Review }
 import ./rows { Listing, Summary }
-import ./wording { marked }
+import ./wording { visible_spacing }
 
 pub fn text(model: Model, review: Review) -> Text {
   var report = ""
@@ -28,7 +28,7 @@ fn line(state: Str, listing: Listing, summary: Summary, note: Str) -> Text {
 // The report may go to a terminal, so it has no control characters that the screen wouldn't send.
 fn printable(field: Str) -> Text {
   var shown = ""
-  for char in marked(field).chars {
+  for char in visible_spacing(field).chars {
     shown.push_char(if char.is_unsafe_to_print() { '?' } else { char })
   }
 

@@ -27,7 +27,7 @@ pub fn short_name(name: Str, width: Int) -> Text {
 pub fn one_line(text: Str) -> Text { text.replace("\n", " ").replace("\t", " ") }
 
 // A cell's contents on one line. Spacing counts in quoted text, so each kind has to look different.
-pub fn marked(source: Str) -> Text { source.replace("\n", "↵").replace("\t", "→") }
+pub fn visible_spacing(source: Str) -> Text { source.replace("\n", "↵").replace("\t", "→") }
 
 pub fn heading(model: Model, block: Size) -> Text {
   one_line(model.blocks[block].headings.first() else "")

@@ -40,11 +40,11 @@ pub type Workbook {
   claim every at, cell in @cells { @cell_numbers.get(cell.place) == at }
   claim every place, at in @cell_numbers { at < @cells.size and @cells[at].place == place }
 
-pub table Problem | message: LogLine {
-  no_tab          | "expected an address, a tab and the cell's contents"
-  bad_address     | "expected an address such as Sheet1!B7, or a name whose contents start with ="
-  hidden_mark     | "expected an address or a name with no byte order mark inside it"
-  repeated        | "an earlier line has the same address or name"
+pub table Problem       | message: LogLine {
+  no_tab                | "expected an address, a tab and the cell's contents"
+  bad_address           | "expected an address such as Sheet1!B7, or a name whose contents start with ="
+  inner_byte_order_mark | "expected an address or a name with no byte order mark inside it"
+  repeated              | "an earlier line has the same address or name"
 }
 
 pub data BadLine { number: Int, problem: Problem }
@@ -55,7 +55,7 @@ type Entry { number: Int, label: Text, source: Text }
 // Each of the files that were joined to make an export may start with this.
 const byte_order_mark = "\u{feff}"
 
-fn without_leading_marks(line: Str) -> Str {
+fn without_leading_byte_order_marks(line: Str) -> Str {
   var rest = line
   while rest.strip_prefix(byte_order_mark) is some(after) { rest = after }
   rest
@@ -65,13 +65,16 @@ fn entries(export_text: Str) -> List<Entry> {
   var found = List<Entry>()
   text = export_text.replace("\r\n", "\n").replace("\r", "\n")
   for index, written in text.lines() {
-    line = without_leading_marks(written)
+    line = without_leading_byte_order_marks(written)
     if line.strip_prefix("\t") is some(more) and not found.is_empty() {
       found[found.size - 1].source.add("\n{more}")
     } else if not line.is_blank() {
       number = index + 1
       (label, some(source)) = line.cut('\t') else fail BadLine { number, problem: :no_tab }
-      if label.contains(byte_order_mark) { fail BadLine { number, problem: :hidden_mark } }
+      if label.contains(byte_order_mark) {
+        fail BadLine { number, problem: :inner_byte_order_mark }
+      }
+
       found.push(Entry { number, label: label.trim(), source })
     }
   }
@@ -258,7 +261,7 @@ fn content_of(source: Str) -> Content {
 fn is_number(source: Str) -> Bool {
   bare = source.strip_prefix("\"")?.strip_suffix("\"") else source
 
-  // A leading apostrophe marks text, but a later one separates thousands.
+  // A leading apostrophe makes it text, but a later one separates thousands.
   bare.bytes.any(byte => byte.is_digit())
     and not bare.starts_with("'")
     and (bare.to_float() is not none or bare.chars.all(is_part_of_number))

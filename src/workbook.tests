@@ -109,26 +109,26 @@ test "an amount is a number, however it's displayed" {
   expect book.cells[0].content == :number
 }
 
-const mark = "\u{feff}"
+const bom = "\u{feff}"
 
-// A file that's empty may still have its mark, so a line can start with several.
+// A file that's empty may still have one, so a line can start with several.
 test "byte order marks at the start of any lines change nothing" (seed: u64) {
-  var rng = random.new(seed), marked = ""
+  var rng = random.new(seed), joined = ""
   export_text = drawn.workbook(seed).untidy_export(edit rng) + "\n\n \n"
   for line in export_text.lines() {
-    marked.add(mark.repeat(rng.below(3)) + line)
-    marked.add(["\n", "\r\n", "\r"][rng.below(3)])
+    joined.add(bom.repeat(rng.below(3)) + line)
+    joined.add(["\n", "\r\n", "\r"][rng.below(3)])
   }
 
-  expect parse(marked + mark) == parse(export_text)
+  expect parse(joined + bom) == parse(export_text)
 }
 
 test "a byte order mark anywhere else in an address or a name is refused" {
   label = each("Plan!A1", " 'Q 2'!$B$2 ", "Rate", "Plan!Rate")
   at = each(1..=label.size)
-  expect parse("S!A1\t1\n{label[..at]}{mark}{label[at..]}\t=1") fails BadLine { number: 2, .. }
+  expect parse("S!A1\t1\n{label[..at]}{bom}{label[at..]}\t=1") fails BadLine { number: 2, .. }
 }
 
 test "a byte order mark in a cell's contents stays" {
-  expect listing("S!A1\t{mark}a{mark}\n{mark}\t{mark}b") == ["S!A1 {mark}a{mark}\n{mark}b"]
+  expect listing("S!A1\t{bom}a{bom}\n{bom}\t{bom}b") == ["S!A1 {bom}a{bom}\n{bom}b"]
 }

@@ -31,7 +31,7 @@ test "formulas that differ only in the spacing of their quoted text are shown di
   expect has != gives
 }
 
-test "a retyped formula is shown as the export has it, and isn't marked as a break" {
+test "a retyped formula is shown as the export has it, and isn't flagged as a break" {
   setup = exploring(members([("S!B10", "= A10 / 60"), ("S!B20", "=A20\n\t/60")]))
   screen = setup.shown("gS!B15\r")
   expect screen.contains("10 10000 = A10 / 60 =B10*2")
