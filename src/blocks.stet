@@ -4,7 +4,7 @@ import graph { UnionFind }
 import ./address { Place }
 import ./formula { Formula }
 import ./breaks { Blame, Survey }
-import ./headings { Headings }
+import ./headings { HeadingIndex }
 import ./missing { MissingRuns, MissingCells }
 import ./partition { Partition }
 import ./pattern { Kind, is_copy }
@@ -15,7 +15,7 @@ pub data Grouping {
   blocks: Partition,
   blames: List<Blame?>,
   missing: List<MissingCells>,
-  labels: Headings,
+  heading_index: HeadingIndex,
 }
 
 // Whether `next` is right below `cell`, or right after it in its row.
@@ -42,15 +42,15 @@ pub fn group(book: Workbook) -> Grouping {
 
   kinds = pattern.kinds_of(book.cells)
   survey = breaks.survey(book, kinds)
-  labels = Headings(book, survey.blames)
-  patch_of = patches(book, kinds, survey, labels, constants(book, kinds))
+  heading_index = HeadingIndex(book, survey.blames)
+  patch_of = patches(book, kinds, survey, heading_index, constants(book, kinds))
 
   // These are part of the key, so no mistake in finding the patches could mix patterns or sheets.
   blocks = partition.by_key(
     List.filled_by(kinds.size, cell => (patch_of[cell], kinds[cell], book.cells[cell].place.sheet))
   )
   missing = MissingRuns(survey.missing).under_blocks(blocks.group_of)
-  Grouping { blocks, blames: survey.blames, missing, labels }
+  Grouping { blocks, blames: survey.blames, missing, heading_index }
 }
 
 spec fn are_alike(kinds: [Kind], one: Int, other: Int) -> Bool {
@@ -62,7 +62,7 @@ fn patches(
   book: Workbook,
   kinds: [Kind],
   survey: Survey,
-  labels: Headings,
+  heading_index: HeadingIndex,
   apart: Set<Place>,
 ) -> List<Size> {
   require kinds.size == book.cells.size
@@ -92,7 +92,9 @@ fn patches(
         if [cell, next].any(each => apart.has(book.cells[each].place)) { continue }
         if right == 1
             and (kind is :text
-              or [cell, next].any(each => labels.at(book.cells[each].place).above is not none)) {
+              or [cell, next].any(
+                each => heading_index.at(book.cells[each].place).above is not none
+              )) {
           continue
         }
       }

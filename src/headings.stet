@@ -1,21 +1,21 @@
-// Finds the text that labels each cell: the nearest above it, and the nearest to its left.
+// Finds each cell's headings: the nearest text above it, and the nearest to its left.
 import ./address { Line, Place, Position }
 import ./breaks { Blame }
 import ./region { Region }
 import ./workbook { Workbook }
 
-// These are indexes of text cells.
-pub data Labels { above: Size?, left: Size? }
+// One cell's headings, as indexes of text cells.
+pub data Headings { above: Size?, left: Size? }
 
 // The text cells of each column and each row, in order, with how far along it they are.
-pub type Headings {
+pub type HeadingIndex {
   by_column: Map<(Size, Line), List<(Line, Size)>> = Map(),
   by_row: Map<(Size, Line), List<(Line, Size)>> = Map(),
 }
 
-// Text that's a break was typed over a formula, so it labels nothing.
-pub fn Headings.new(book: Workbook, blames: [Blame?]) -> Headings {
-  var found = Headings {}
+// Text that's a break was typed over a formula, so it heads nothing.
+pub fn HeadingIndex.new(book: Workbook, blames: [Blame?]) -> HeadingIndex {
+  var found = HeadingIndex {}
   for at, cell in book.cells {
     if cell.content is not :text or blames[at] is not none { continue }
     Position { row, column } = cell.place.position
@@ -27,9 +27,9 @@ pub fn Headings.new(book: Workbook, blames: [Blame?]) -> Headings {
 }
 
 // The place may be empty.
-pub fn Headings.at(self, place: Place) -> Labels {
+pub fn HeadingIndex.at(self, place: Place) -> Headings {
   Position { row, column } = place.position
-  Labels {
+  Headings {
     above: if @by_column.get((place.sheet, column)) is some(cells) {
       last_before(cells, row)
     } else {
@@ -48,14 +48,14 @@ fn last_before(cells: [(Line, Size)], along: Line) -> Size? {
 }
 
 // Returns the headings of a block, with the one that describes it best first. A block in one column
-// takes that column's heading, and not the label of each row that it crosses.
-pub fn Headings.of_block(self, book: Workbook, cells: [Size], bounds: Region) -> List<Text> {
+// takes that column's heading, and not the heading of each row that it crosses.
+pub fn HeadingIndex.of_block(self, book: Workbook, cells: [Size], bounds: Region) -> List<Text> {
   first = cells[0]
   if book.cells[first].content is :text { return [book.cells[first].source] }
 
-  labels = cells.map(cell => @at(book.cells[cell].place))
-  above = texts(book, labels.filter_map(each => each.above))
-  left = texts(book, labels.filter_map(each => each.left))
+  nearest = cells.map(cell => @at(book.cells[cell].place))
+  above = texts(book, nearest.filter_map(each => each.above))
+  left = texts(book, nearest.filter_map(each => each.left))
   (height, width) = (bounds.rows.size(), bounds.columns.size())
   if width == 1 and height > 1 and not above.is_empty() { return above }
   if height == 1 and width > 1 and not left.is_empty() { return left }
@@ -65,30 +65,30 @@ pub fn Headings.of_block(self, book: Workbook, cells: [Size], bounds: Region) ->
 
 // Returns the headings that numbers typed in these missing cells would have between them. Each
 // column with a heading would be a block of its own.
-pub fn Headings.of_missing(self, book: Workbook, cells: Region) -> List<Text> {
+pub fn HeadingIndex.of_missing(self, book: Workbook, cells: Region) -> List<Text> {
   Region { sheet, rows, columns } = cells
   var found = List<Size>()
   for column in columns.first..=columns.last {
     place = Place { sheet, position: Position { row: rows.first, column } }
-    if @at(place).above is some(label) { found.push(label) }
+    if @at(place).above is some(heading) { found.push(heading) }
   }
 
   if rows.size() == 1 or found.size < columns.size() {
     for row in rows.first..=rows.last {
       place = Place { sheet, position: Position { row, column: columns.first } }
-      if @at(place).left is some(label) { found.push(label) }
+      if @at(place).left is some(heading) { found.push(heading) }
     }
   }
 
   texts(book, found)
 }
 
-// Whether the labels of a block's rows describe it better than those of its columns.
-pub fn Headings.goes_by_rows(self, book: Workbook, first: Size, bounds: Region) -> Bool {
+// Whether the headings of a block's rows describe it better than those of its columns.
+pub fn HeadingIndex.goes_by_rows(self, book: Workbook, first: Size, bounds: Region) -> Bool {
   (height, width) = (bounds.rows.size(), bounds.columns.size())
-  is_next_to_label =
-    @at(book.cells[first].place).left is some(label) and book.find_neighbor(first, 0, -1) == label
-  width > height or (width == height and is_next_to_label)
+  is_next_to_heading = @at(book.cells[first].place).left is some(heading)
+    and book.find_neighbor(first, 0, -1) == heading
+  width > height or (width == height and is_next_to_heading)
 }
 
 fn texts(book: Workbook, cells: [Size]) -> List<Text> {

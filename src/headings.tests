@@ -7,7 +7,7 @@ fn headings_in(drawing: Str) -> List<Text> {
     .filled_by(book.cells.size, at => Size(at))
     .filter(at => book.cells[at].content is :formula(_))
   bounds = region.bounds(cells.map(at => region.of_cell(book.cells[at].place)))
-  Headings(book, List.filled(book.cells.size, none)).of_block(book, cells, bounds)
+  HeadingIndex(book, List.filled(book.cells.size, none)).of_block(book, cells, bounds)
 }
 
 test "a column takes the nearest text above it, and a row the nearest to its left" {
@@ -25,7 +25,7 @@ test "a wider block has the headings of all of its columns and rows" {
   expect headings_in(".uvw xAAA yAAA") == ["x", "y", "u", "v", "w"]
 }
 
-test "a single cell goes by a label that's right next to it" {
+test "a single cell goes by a heading that's right next to it" {
   expect headings_in(".x yA") == ["y", "x"]
   expect headings_in("..x y5A") == ["x", "y"]
 }

@@ -4,7 +4,7 @@ import ./address { Place }
 import ./blocks
 import ./breaks { Blame }
 import ./findings { Break, Unfollowed }
-import ./headings { Headings, Labels }
+import ./headings { HeadingIndex, Headings }
 import ./missing { MissingCells }
 import ./links { Footprint }
 import ./partition { Partition }
@@ -25,7 +25,7 @@ pub data Block {
 pub type Model {
   pub readonly book: Workbook,
   pub readonly formula_count: Size,
-  labels: Headings,
+  heading_index: HeadingIndex,
   // These two have an entry for each cell.
   pub readonly all_reads: List<Reads>,
   pub readonly blames: List<Blame?>,
@@ -62,13 +62,13 @@ pub fn Model.new(take book: Workbook) -> Model {
   summaries = List.filled_by(groups.size, block => {
     members = groups[block]
     bounds = region.bounds(footprints[block].parts)
-    titles = grouping.labels.of_block(book, members, bounds)
+    headings = grouping.heading_index.of_block(book, members, bounds)
     Block {
       first: members[0],
       cell_count: members.size,
       bounds,
-      headings: titles,
-      search_text: searchable(titles),
+      headings,
+      search_text: searchable(headings),
     }
   })
 
@@ -78,7 +78,7 @@ pub fn Model.new(take book: Workbook) -> Model {
   Model {
     book,
     formula_count,
-    labels: grouping.labels,
+    heading_index: grouping.heading_index,
     all_reads,
     blames: grouping.blames,
     missing: grouping.missing,
@@ -96,8 +96,8 @@ pub fn Model.has_formulas(self, block: Size) -> Bool { @first_cell(block).conten
 
 // Returns a cell's own heading, of the kind that describes this block best if it has both.
 pub fn Model.heading_at(self, place: Place, block: Size) -> Text? {
-  Labels { above, left } = @labels.at(place)
-  is_by_row = @labels.goes_by_rows(@book, @blocks[block].first, @blocks[block].bounds)
+  Headings { above, left } = @heading_index.at(place)
+  is_by_row = @heading_index.goes_by_rows(@book, @blocks[block].first, @blocks[block].bounds)
   @book.cells[try if is_by_row { left else above } else { above else left }].source
 }
 
@@ -231,8 +231,8 @@ pub fn Model.corner_cell(self, entry: Break) -> Size? { @book.find_cell(entry.ce
 pub fn Model.own_search_text(self, entry: Break) -> Text {
   match @corner_cell(entry) {
     some(cell) => @blocks[@partition.group_of[cell]].search_text
-    none => searchable(@labels.of_missing(@book, entry.cells))
+    none => searchable(@heading_index.of_missing(@book, entry.cells))
   }
 }
 
-fn searchable(titles: [Text]) -> Text { text_search.fold(titles.join("\n")) }
+fn searchable(headings: [Text]) -> Text { text_search.fold(headings.join("\n")) }

@@ -96,19 +96,19 @@ test "among many tables, a heading is the nearest text that isn't a break" (seed
 
   found = Model(sketch.book_of(named))
   cells = found.book.cells
-  titles = List
+  headings = List
     .filled_by(cells.size, at => Size(at))
     .filter(at => cells[at].content is :text and found.blames[at] is none)
     .map(at => (cells[at].place.position, cells[at].source))
 
   for at, cell in cells {
     Position { row, column } = cell.place.position
-    above = titles.last_where(((title, _)) => title.column == column and title.row < row)?.1
-    left = titles.last_where(((title, _)) => title.row == row and title.column < column)?.1
+    above = headings.last_where(((text, _)) => text.column == column and text.row < row)?.1
+    left = headings.last_where(((text, _)) => text.row == row and text.column < column)?.1
     block = found.partition.group_of[at]
     expect [above else left, left else above].has(found.heading_at(cell.place, block))
     if cell.content is not :text {
-      expect found.blocks[block].headings.all(heading => titles.any(title => title.1 == heading))
+      expect found.blocks[block].headings.all(heading => headings.any(text => text.1 == heading))
     }
   }
 }

@@ -50,7 +50,7 @@ pub table Problem       | message: LogLine {
 pub data BadLine { number: Int, problem: Problem }
 
 // A line of the export, along with any lines that continue it.
-type Entry { number: Int, label: Text, source: Text }
+type ExportLine { number: Int, label: Text, source: Text }
 
 // Each of the files that were joined to make an export may start with this.
 const byte_order_mark = "\u{feff}"
@@ -61,8 +61,8 @@ fn without_leading_byte_order_marks(line: Str) -> Str {
   rest
 }
 
-fn entries(export_text: Str) -> List<Entry> {
-  var found = List<Entry>()
+fn export_lines(export_text: Str) -> List<ExportLine> {
+  var found = List<ExportLine>()
   text = export_text.replace("\r\n", "\n").replace("\r", "\n")
   for index, written in text.lines() {
     line = without_leading_byte_order_marks(written)
@@ -75,7 +75,7 @@ fn entries(export_text: Str) -> List<Entry> {
         fail BadLine { number, problem: :inner_byte_order_mark }
       }
 
-      found.push(Entry { number, label: label.trim(), source })
+      found.push(ExportLine { number, label: label.trim(), source })
     }
   }
 
@@ -84,18 +84,18 @@ fn entries(export_text: Str) -> List<Entry> {
 
 pub fn parse(export_text: Str) -> Workbook {
   var book = Workbook {}, cells = List<Cell>(), seen = Set<Place>()
-  lines = entries(export_text)
+  lines = export_lines(export_text)
 
   // The cells put the sheets in order before any name is read, since Jan:Dec!A1 goes by that order.
-  places = lines.map(entry => book.add_address(entry.label))
-  for at, entry in lines {
+  places = lines.map(line => book.add_address(line.label))
+  for at, line in lines {
     invariant every cell in cells { seen.has(cell.place) }
     invariant are_apart(cells)
 
-    number = entry.number
-    source = unwrapped(entry.source)
+    number = line.number
+    source = unwrapped(line.source)
     place = places[at] else {
-      book.define(entry.label, source) catch problem { fail BadLine { number, problem } }
+      book.define(line.label, source) catch problem { fail BadLine { number, problem } }
       continue
     }
 
