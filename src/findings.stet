@@ -12,7 +12,7 @@ import ./workbook { Cell, Workbook }
 // of their own, or all missing.
 pub data Break { cells: Region, host: Size, setting: Setting }
 
-// Formulas in `block` that may read more than was blame.
+// Formulas in `block` that may read more than was found.
 pub data Unfollowed { block: Size, reason: Reason }
 
 // Whether the cell at `place` breaks the pattern of the block `host`.
