@@ -33,15 +33,10 @@ pub fn of(model: Model, row: Row) -> Fingerprint {
   Fingerprint {
     listing: row.listing,
     extent: extent(model, row),
-    reason: if row.listing is :unfollowed {
-      model.unfollowed[row.item].reason.message()
-    } else {
-      ""
-    },
-    digest: digest(match row.listing {
-      :blocks => block_facts(model, row.item)
-      :breaks => break_facts(model, model.breaks[row.item])
-      :unfollowed => block_facts(model, model.unfollowed[row.item].block)
+    reason: row.reason(model) else "",
+    digest: digest(match row.topic(model) {
+      :block(block) => block_facts(model, block)
+      :entry(entry) => break_facts(model, entry)
     }),
   }
 }

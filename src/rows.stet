@@ -1,4 +1,5 @@
 // The rows of pages 1 to 3, which are what she reviews.
+import ./findings { Break }
 import ./model { Model }
 import ./region { Region }
 import ./wording
@@ -23,25 +24,55 @@ pub fn all(model: Model, listing: Listing) -> List<Row> {
   List.filled_by(count, item => Row { listing, item })
 }
 
+// What a row is about. On pages 1 and 3 that's a block, and on page 2 it's an entry.
+pub type Topic = block(Size) | entry(Break)
+
+pub fn Row.topic(self, model: Model) -> Topic {
+  match @listing {
+    :blocks => :block(@item)
+    :breaks => :entry(model.breaks[@item])
+    :unfollowed => :block(model.unfollowed[@item].block)
+  }
+}
+
+// Returns why a row is on page 3, or none on another page.
+pub fn Row.reason(self, model: Model) -> Text? {
+  if @listing is :unfollowed { model.unfollowed[@item].reason.message() } else { none }
+}
+
 pub fn Row.is_typed_block(self, model: Model) -> Bool {
   @listing is :blocks and not model.has_formulas(@item)
 }
 
 // Returns a row's cells. The same cells always make the same rectangles.
 pub fn Row.parts(self, model: Model) -> List<Region> {
-  match @listing {
-    :blocks => model.footprints[@item].parts
-    :breaks => [model.breaks[@item].cells]
-    :unfollowed => model.footprints[model.unfollowed[@item].block].parts
+  match @topic(model) {
+    :block(block) => model.footprints[block].parts
+    :entry(entry) => [entry.cells]
   }
 }
 
 // Returns the rectangle around a row's cells.
 pub fn Row.bounds(self, model: Model) -> Region {
-  match @listing {
-    :blocks => model.blocks[@item].bounds
-    :breaks => model.breaks[@item].cells
-    :unfollowed => model.blocks[model.unfollowed[@item].block].bounds
+  match @topic(model) {
+    :block(block) => model.blocks[block].bounds
+    :entry(entry) => entry.cells
+  }
+}
+
+pub fn Row.heading(self, model: Model) -> Text {
+  match @topic(model) {
+    :block(block) => wording.heading(model, block)
+    :entry(entry) => wording.break_heading(model, entry)
+  }
+}
+
+// Returns a row's reason, or else what its first cell has. It's none if that cell is missing.
+pub fn Row.contents(self, model: Model) -> Text? {
+  if @reason(model) is some(reason) { return reason }
+  match @topic(model) {
+    :block(block) => model.first_cell(block).source
+    :entry(entry) => model.book.cells[try model.corner_cell(entry)].source
   }
 }
 
@@ -49,28 +80,9 @@ pub fn Row.bounds(self, model: Model) -> Region {
 pub data Summary { address: Text, heading: Text, contents: Text }
 
 pub fn Row.summary(self, model: Model) -> Summary {
-  match @listing {
-    :blocks => block_summary(model, @item, model.first_cell(@item).source)
-    :breaks => {
-      entry = model.breaks[@item]
-      Summary {
-        address: model.region_text(entry.cells),
-        heading: wording.break_heading(model, entry),
-        contents: model.corner_cell(entry).map(cell => model.book.cells[cell].source)
-          else "missing formula",
-      }
-    }
-    :unfollowed => {
-      entry = model.unfollowed[@item]
-      block_summary(model, entry.block, entry.reason.message())
-    }
-  }
-}
-
-fn block_summary(model: Model, block: Size, contents: Str) -> Summary {
   Summary {
-    address: model.region_text(model.blocks[block].bounds),
-    heading: wording.heading(model, block),
-    contents,
+    address: model.region_text(@bounds(model)),
+    heading: @heading(model),
+    contents: @contents(model) else "missing formula",
   }
 }
