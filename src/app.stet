@@ -29,8 +29,8 @@ pub data Location {
   page: Page = :blocks,
   filter: Filter = Filter {},
   selected: Size = 0,
-  // A block that she stepped to, which is listed even if the filter would hide it.
-  visitor: Size? = none,
+  // The row of a block that she stepped to, which is listed even if the filter would hide it.
+  visitor: Row? = none,
   // The selected cell on the page of cells.
   cursor: Place = Place { sheet: 0, position: Position { row: 1, column: 1 } },
 }
@@ -49,15 +49,16 @@ pub table Side | title: Str | key: Char {
 pub data Links { targets: List<Target> = [], selected: Size = 0 }
 
 pub type App {
-  // Without a review, every row is open. It's frozen since the state is copied for each key.
+  // Without a review, every row is open. The review and the rows are frozen, since the state is
+  // copied for each key.
   pub readonly has_review: Bool,
   pub readonly review: Frozen<Review>,
   pub readonly here: Location = Location {},
-  // Where she stepped from, with the latest last, and the item that was selected there. A mark may
+  // Where she stepped from, with the latest last, and the row that was selected there. A mark may
   // since have moved it in the list.
-  trail: List<(Location, Size?)> = [],
+  trail: List<(Location, Row?)> = [],
   // The rest follows from `here`, and is kept so that drawing is quick.
-  pub readonly rows: List<Size> = [],
+  pub readonly rows: Frozen<List<Row>> = Frozen.of([]),
   pub readonly tally: Tally? = none,
   reads: Links = Links {},
   feeds: Links = Links {},
@@ -103,17 +104,14 @@ spec fn may_be_hidden(model: Model, review: Review, filter: Filter, row: Row) ->
 
 // Whether each row is one of the page's items, and only a filter hides any but the open typed
 // blocks.
-spec fn are_rows_of(
-  model: Model,
-  review: Review,
-  page: Page,
-  filter: Filter,
-  rows: [Size],
-) -> Bool {
-  (every item in rows { item < item_count(model, page) })
+spec fn are_rows_of(model: Model, review: Review, page: Page, filter: Filter, rows: [Row]) -> Bool {
+  (every row in rows {
+    row.listing == page.listing and row.item < item_count(model, page)
+  })
     and if filter.sheet is none and filter.heading.is_empty() and page.listing is some(listing) {
       every item in 0..item_count(model, page) {
-        rows.has(item) or may_be_hidden(model, review, filter, Row { listing, item })
+        rows.has(Row { listing, item })
+          or may_be_hidden(model, review, filter, Row { listing, item })
       }
     }
 }
@@ -145,7 +143,7 @@ pub proof fn a_selected_break_lists_its_readers(
   reader: Size,
   place: Place,
 ) {
-  require app.is_in_step(model) and app.here.page is :breaks and app.selected_item() == entry
+  require app.is_in_step(model) and app.here.page is :breaks and app.selected_row()?.item == entry
   require entry < model.breaks.size and model.breaks[entry].cells.has(place)
   require reader < model.book.cells.size
     and cell_refers_to(model.book, model.book.cells[reader], place)
@@ -154,7 +152,7 @@ pub proof fn a_selected_break_lists_its_readers(
 }
 
 pub proof fn a_selected_break_has_just_its_own_links(model: Model, app: App, entry: Size) {
-  require app.is_in_step(model) and app.here.page is :breaks and app.selected_item() == entry
+  require app.is_in_step(model) and app.here.page is :breaks and app.selected_row()?.item == entry
   require entry < model.breaks.size
 
   claim are_links_of(model, :cells(model.breaks[entry].cells), app.reads, app.feeds)
@@ -171,7 +169,7 @@ pub fn App.new(model: Model, take review: Review? = none) -> App {
 fn App.go(edit self, model: Model, take location: Location) {
   claim @is_in_step(model)
 
-  @rows = rows_at(model, @review, location)
+  @rows = Frozen.of(rows_at(model, @review, location))
   @tally = if @has_review {
     location.page.listing.map(listing => @review.tally(model, listing))
   } else {
@@ -183,12 +181,11 @@ fn App.go(edit self, model: Model, take location: Location) {
 }
 
 pub fn App.subject(self, model: Model) -> Subject {
-  match (@here.page, @selected_item()) {
-    (:cells, _) => :cells(region.of_cell(@here.cursor))
-    (_, none) => :nothing
-    (:blocks, some(block)) => :block(block)
-    (:breaks, some(at)) => :cells(model.breaks[at].cells)
-    (:unfollowed, some(at)) => :block(model.unfollowed[at].block)
+  if @here.page is :cells { return :cells(region.of_cell(@here.cursor)) }
+  row = @selected_row() else return :nothing
+  match row.topic(model) {
+    :block(block) => :block(block)
+    :entry(entry) => :cells(entry.cells)
   }
 }
 
@@ -225,31 +222,14 @@ fn block_targets(blocks: [Size], own: Size) -> List<Target> {
   blocks.sorted_by(block => block == own).map(block => Target.block(block))
 }
 
-// Returns the indexes of what's listed, in the model's blocks, breaks or unfollowed references.
-fn rows_at(model: Model, review: Review, location: Location) -> List<Size> {
+fn rows_at(model: Model, review: Review, location: Location) -> List<Row> {
   claim are_rows_of(model, review, location.page, location.filter, result)
 
+  listing = location.page.listing else return []
   filter = location.filter
   words = filter.words()
-  match location.page {
-    :blocks => numbers(model.blocks.size)
-      .filter(block => block == location.visitor or filter.lists(model, review, block, words))
-    :breaks => numbers(model.breaks.size).filter(
-      at => filter.passes_break(model, model.breaks[at], words)
-        and not filter.hides(review, Row { listing: :breaks, item: at })
-    )
-    :unfollowed => numbers(model.unfollowed.size).filter(
-      at => filter.passes(model.blocks[model.unfollowed[at].block], words)
-        and not filter.hides(review, Row { listing: :unfollowed, item: at })
-    )
-    :cells => []
-  }
-}
-
-fn numbers(count: Size) -> List<Size> {
-  claim every number: Size { result.has(number) == (number < count) }
-
-  List.filled_by(count, at => Size(at))
+  rows.all(model, listing)
+    .filter(row => row == location.visitor or filter.lists(model, review, row, words))
 }
 
 fn Filter.words(self) -> List<Text> {
@@ -278,32 +258,34 @@ fn Filter.hides(self, review: Review, row: Row) -> Bool {
   @hides_checked and review.state(row) is :checked
 }
 
-fn Filter.lists(self, model: Model, review: Review, block: Size, words: [Text]) -> Bool {
-  row = Row { listing: :blocks, item: block }
-  is_wanted =
-    review.counts(model, row) or (@shows_numbers and model.first_cell(block).content is :number)
-  is_wanted and @passes(model.blocks[block], words) and not @hides(review, row)
+fn Filter.lists(self, model: Model, review: Review, row: Row, words: [Text]) -> Bool {
+  is_listed = match row.topic(model) {
+    :block(block) => {
+      is_wanted =
+        review.counts(model, row) or (@shows_numbers and model.first_cell(block).content is :number)
+      is_wanted and @passes(model.blocks[block], words)
+    }
+    :entry(entry) => @passes_break(model, entry, words)
+  }
+
+  is_listed and not @hides(review, row)
 }
 
 // Whether a block is listed only because she stepped to it.
 pub fn App.has_visitor(self, model: Model) -> Bool {
   @here.page is :blocks
-    and @here.visitor is some(block)
-    and not @here.filter.lists(model, @review, block, @here.filter.words())
+    and @here.visitor is some(row)
+    and not @here.filter.lists(model, @review, row, @here.filter.words())
 }
 
-// Returns what's in the selected row, or none if the list is empty.
-pub fn App.selected_item(self) -> Size? { @rows.get(@here.selected) }
+// It's none if the list is empty.
+pub fn App.selected_row(self) -> Row? { @rows.get(@here.selected) }
 
-pub fn App.selected_row(self) -> Row? {
-  Row { listing: try @here.page.listing, item: try @selected_item() }
-}
-
-pub fn App.select(edit self, model: Model, row: Size) {
+pub fn App.select(edit self, model: Model, at: Size) {
   claim if (old self).is_in_step(model) { @is_in_step(model) }
 
-  if row == @here.selected { return }
-  @here.selected = row
+  if at == @here.selected { return }
+  @here.selected = at
   @find_links(model)
 }
 
@@ -311,19 +293,19 @@ pub fn App.select(edit self, model: Model, row: Size) {
 pub fn App.set_filter(edit self, model: Model, take filter: Filter) {
   claim @is_in_step(model)
 
-  @go_to_item(model, Location { ..@here, filter, visitor: none }, @selected_item())
+  @go_to_row(model, Location { ..@here, filter, visitor: none }, @selected_row())
 }
 
-// Selects this item if it's listed at the new location, or else the first.
-fn App.go_to_item(edit self, model: Model, take location: Location, item: Size?) {
-  selected = rows_at(model, @review, location).find_where(row => row == item) else 0
+// Selects this row if it's listed at the new location, or else the first.
+fn App.go_to_row(edit self, model: Model, take location: Location, wanted: Row?) {
+  selected = rows_at(model, @review, location).find_where(row => row == wanted) else 0
   @go(model, Location { ..location, selected })
 }
 
 // Selects the first row from this item on, or else the last.
 fn App.go_near_item(edit self, model: Model, take location: Location, item: Int) {
   listed = rows_at(model, @review, location)
-  selected = listed.find_where(row => row >= item) else max(listed.size - 1, 0)
+  selected = listed.find_where(row => row.item >= item) else max(listed.size - 1, 0)
   @go(model, Location { ..location, selected })
 }
 
@@ -348,20 +330,23 @@ pub fn App.links(self, side: Side) -> read Links {
   if side is :reads { @reads } else { @feeds }
 }
 
-pub fn App.select_link(edit self, side: Side, row: Size) {
+pub fn App.select_link(edit self, side: Side, at: Size) {
   claim every model: Model {
     if (old self).is_in_step(model) { @is_in_step(model) }
   }
 
-  if side is :reads { @reads.selected = row } else { @feeds.selected = row }
+  if side is :reads { @reads.selected = at } else { @feeds.selected = at }
 }
 
 pub fn App.step_to(edit self, model: Model, target: Target) {
   claim @is_in_step(model)
 
-  @trail.push((@here, @selected_item()))
+  @trail.push((@here, @selected_row()))
   match target {
-    :block(block) => @go_to_item(model, Location { ..@here, page: :blocks, visitor: block }, block)
+    :block(block) => {
+      row = Row { listing: :blocks, item: block }
+      @go_to_row(model, Location { ..@here, page: :blocks, visitor: row }, row)
+    }
     :cells(cells) => @go(model, Location { ..@here, page: :cells, cursor: cells.corner() })
   }
 }
@@ -369,7 +354,7 @@ pub fn App.step_to(edit self, model: Model, target: Target) {
 pub fn App.step_back(edit self, model: Model) {
   claim if (old self).is_in_step(model) { @is_in_step(model) }
 
-  if @trail.pop() is some((location, item)) { @go_near_item(model, location, item else 0) }
+  if @trail.pop() is some((location, row)) { @go_near_item(model, location, row?.item else 0) }
 }
 
 // Turns to another page, at the same cell if that page has it.
@@ -378,16 +363,19 @@ pub fn App.open(edit self, model: Model, page: Page) {
 
   if page == @here.page { return }
   place = @place(model)
-  @trail.push((@here, @selected_item()))
+  @trail.push((@here, @selected_row()))
   block = if @subject(model) is :nothing { none } else { model.block_at(place) }
-  item = match page {
-    :blocks => block
-    :breaks => model.breaks.find_where(each => each.cells.has(place))
-    :unfollowed => model.unfollowed.find_where(each => each.block == block)
-    :cells => none
-  }
+  visitor = block.map(item => Row { listing: :blocks, item })
+  wanted = if page.listing is some(listing) { row_of(model, listing, place, block) } else { none }
+  @go_to_row(model, Location { ..@here, page, cursor: place, visitor }, wanted)
+}
 
-  @go_to_item(model, Location { ..@here, page, cursor: place, visitor: block }, item)
+// Returns the first of a page's rows that's about this cell, or about its block.
+fn row_of(model: Model, listing: Listing, place: Place, block: Size?) -> Row? {
+  rows.all(model, listing).first_where(row => match row.topic(model) {
+    :block(own) => own == block
+    :entry(entry) => entry.cells.has(place)
+  })
 }
 
 pub fn App.move_cursor(edit self, model: Model, place: Place) {

@@ -29,8 +29,8 @@ test "page 2 links each entry to what any of its cells reads or feeds, just once
   model = Model(sketch.book_of(sketch.of_rows(sketch.random_rows(edit rng, side, side)), more))
   var app = App(model)
   app.open(model, :breaks)
-  for row, entry in model.breaks {
-    app.select(model, row)
+  for number, entry in model.breaks {
+    app.select(model, number)
     if entry.cells.sheet != 0 { continue }
     own = places_in([entry.cells])
     has_formulas =
@@ -38,7 +38,8 @@ test "page 2 links each entry to what any of its cells reads or feeds, just once
     expect app.reads.places()
       == own.filter(_ => has_formulas).map(place => Place { ..place, sheet: 1 })
     expect app.feeds.places().map(place => place_text(model.book, place))
-      == numbers(ranges.size)
+      == List
+        .filled_by(ranges.size, at => at)
         .filter(at => own.any(place => ranges[at].has(place)))
         .map(at => "T!A{at + 1}")
   }

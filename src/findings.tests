@@ -63,7 +63,11 @@ fn is_listed(drawing: Str, row: Int, column: Int) -> Bool {
   var state = App(found)
   state.open(found, :breaks)
   place = Place { sheet: 0, position: Position { row: row + 1, column: column + 1 } }
-  state.rows.any(at => found.breaks[at].cells.has(place) and found.breaks[at].setting is :inside)
+  state.rows.any(
+    each => each.topic(found) is :entry(entry)
+      and entry.cells.has(place)
+      and entry.setting is :inside
+  )
 }
 
 test "one stray cell with two copies on each side is listed, whatever is around it" (seed: u64) {

@@ -80,21 +80,19 @@ pub fn show(name: Str, model: Model, edit app: App, address_width: Size) {
 
   // Each page is a component, so that it has its own column widths.
   ui.component(listing.name, () => {
-    row = ui.table_list(name, columns, app.rows.size, app.here.selected, (at, column) => {
-      item = app.rows[at]
-      if column == first - 1 {
-        return address_cell(model, Row { listing, item }, address_width)
-      }
+    selected = ui.table_list(name, columns, app.rows.size, app.here.selected, (at, column) => {
+      row = app.rows[at]
+      if column == first - 1 { return address_cell(model, row, address_width) }
 
-      if column < first { return state_cell(app.review.state(Row { listing, item })) }
+      if column < first { return state_cell(app.review.state(row)) }
       match listing {
-        :blocks => block_cell(model, item, column - first)
-        :breaks => break_cell(model, model.breaks[item], column - first)
-        :unfollowed => unfollowed_cell(model, model.unfollowed[item], column - first)
+        :blocks => block_cell(model, row.item, column - first)
+        :breaks => break_cell(model, model.breaks[row.item], column - first)
+        :unfollowed => unfollowed_cell(model, model.unfollowed[row.item], column - first)
       }
     })
 
-    app.select(model, row)
+    app.select(model, selected)
   })
 }
 

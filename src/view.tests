@@ -50,7 +50,7 @@ test "no keys at any size leave the links out of step with the selection" (
   for pick in picks {
     session.send_keys(all_keys[Int(pick) % all_keys.size])
     _ = render(edit session, model, edit screen)
-    expect screen.app.rows.is_empty() or screen.app.selected_item() is not none
+    expect screen.app.rows.is_empty() or screen.app.selected_row() is not none
     feeds = screen.app.links(:feeds).targets
     match screen.app.subject(model) {
       :nothing => expect feeds.is_empty()
@@ -89,6 +89,6 @@ test "after any keys and failed saves, a restart would show the same review" (
     session.send_keys(keys[Int(pick) % keys.size])
     _ = render(edit session, model, edit screen)
     expect screen.app.review.value == Review(model, marks.replay(Journal.changes))
-    expect screen.app.rows.is_empty() or screen.app.selected_item() is not none
+    expect screen.app.rows.is_empty() or screen.app.selected_row() is not none
   }
 }
