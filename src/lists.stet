@@ -3,10 +3,11 @@ import unicode
 import extra/term_ui as ui
 import extra/tui { Style }
 import ./app { App }
-import ./findings { Break, Unfollowed }
+import ./findings { Break }
 import ./model { Model }
-import ./review { State }
-import ./rows { Row }
+import ./region { Region }
+import ./review { Review, State }
+import ./rows { Listing, Row }
 import ./wording { visible_spacing }
 
 pub fn title(model: Model, app: App, width: Int) -> Text {
@@ -36,67 +37,81 @@ pub fn title(model: Model, app: App, width: Int) -> Text {
   text
 }
 
-const state_column = ui.TableColumn { title: "State", width: :fixed(7) }
-const heading_column = ui.TableColumn { title: "Heading", width: :at_most(20) }
+// What a column shows of each row.
+type Field = state | address | cell_count | heading | contents | sort_of_break | broken_block
 
-// These come after the state and the address.
-const block_columns = [
-  ui.TableColumn { title: "Cells", width: :fixed(7), align: :right },
-  heading_column,
-  ui.TableColumn { title: "First cell" },
-]
+data Column { title: Str, field: Field, width: ui.Length = :fill, align: ui.Align = :left }
 
-const break_columns = [
-  ui.TableColumn { title: "What", width: :fit },
-  ui.TableColumn { title: "Where", width: :at_most(24) },
-  heading_column,
-  ui.TableColumn { title: "Contents" },
-]
+fn columns_of(listing: Listing, has_review: Bool, address_width: Size) -> List<Column> {
+  var columns = List<Column>()
+  if has_review {
+    columns.push(Column { title: "State", field: :state, width: :fixed(7) })
+  }
 
-// At 80 columns, these leave room for the state and the whole address.
-const narrow_break_columns = [
-  break_columns[0],
-  ui.TableColumn { title: "Where", width: :at_most(18) },
-  ui.TableColumn { title: "Heading" },
-  break_columns[3],
-]
+  heading = Column { title: "Heading", field: :heading, width: :at_most(20) }
+  columns.append(match listing {
+    :blocks => [
+      Column { title: "Block", field: :address, width: :at_most(address_width) },
+      Column { title: "Cells", field: :cell_count, width: :fixed(7), align: :right },
+      heading,
+      Column { title: "First cell", field: :contents },
+    ]
+    :breaks => [
+      Column { title: "Cells", field: :address, width: :at_most(address_width) },
+      Column { title: "What", field: :sort_of_break, width: :fit },
+      // With a review these two give way, so that the state and the whole address fit 80 columns.
+      Column {
+        title: "Where",
+        field: :broken_block,
+        width: :at_most(if has_review { 18 } else { 24 }),
+      },
+      if has_review { Column { ..heading, width: :fill } } else { heading },
+      Column { title: "Contents", field: :contents },
+    ]
+    :unfollowed => [
+      Column { title: "Block", field: :address, width: :at_most(address_width) },
+      heading,
+      Column { title: "Why", field: :contents },
+    ]
+  })
 
-const unfollowed_columns = [heading_column, ui.TableColumn { title: "Why" }]
+  columns
+}
 
 pub fn show(name: Str, model: Model, edit app: App, address_width: Size) {
   listing = app.here.page.listing else panic("the page of cells has no list")
-  var columns: List<ui.TableColumn> = if app.has_review { [state_column] } else { [] }
-  columns.push(ui.TableColumn {
-    title: if listing is :breaks { "Cells" } else { "Block" },
-    width: :at_most(address_width),
-  })
-
-  first = columns.size
-  columns.extend(match listing {
-    :blocks => block_columns[..]
-    :breaks => if app.has_review { narrow_break_columns[..] } else { break_columns[..] }
-    :unfollowed => unfollowed_columns[..]
-  })
+  columns = columns_of(listing, app.has_review, address_width)
+  titles =
+    columns.map(each => ui.TableColumn { title: each.title, width: each.width, align: each.align })
 
   // Each page is a component, so that it has its own column widths.
   ui.component(listing.name, () => {
-    selected = ui.table_list(name, columns, app.rows.size, app.here.selected, (at, column) => {
-      row = app.rows[at]
-      if column == first - 1 { return address_cell(model, row, address_width) }
-
-      if column < first { return state_cell(app.review.state(row)) }
-      match listing {
-        :blocks => block_cell(model, row.item, column - first)
-        :breaks => break_cell(model, model.breaks[row.item], column - first)
-        :unfollowed => unfollowed_cell(model, model.unfollowed[row.item], column - first)
-      }
+    selected = ui.table_list(name, titles, app.rows.size, app.here.selected, (at, column) => {
+      show_field(model, app.review, app.rows[at], columns[column], address_width)
     })
 
     app.select(model, selected)
   })
 }
 
-fn state_cell(state: State) {
+fn show_field(model: Model, review: Review, row: Row, column: Column, address_width: Size) {
+  style = Style { dim: row.is_typed_block(model) }
+  text = match (column.field, row.topic(model)) {
+    (:state, _) => return show_state(review.state(row))
+    (:address, _) => return show_address(model, row.bounds(model), address_width, style)
+    (:heading, _) => row.heading(model)
+    (:contents, _) => visible_spacing(row.contents(model) else "")
+    (:cell_count, :block(block)) => model.blocks[block].cell_count.with_commas()
+    (:sort_of_break, :entry(entry)) => sort_of_break(model, entry)
+    (:broken_block, :entry(entry)) => broken_block(model, entry)
+    (:cell_count, :entry(_)) | (:sort_of_break | :broken_block, :block(_)) =>
+      panic("a page has only columns that suit its rows")
+  }
+
+  ui.label(text, style: style, align: column.align)
+}
+
+fn show_state(state: State) {
   ui.label(state.name, style: match state {
     :open => Style {}
     :changed => Style { color: :red }
@@ -107,50 +122,22 @@ fn state_cell(state: State) {
 
 // A crowded table narrows all of its columns, and a plain label would then lose its end. So one
 // that has no height asks for the room, and the one that's seen is cut to what it gets.
-fn address_cell(model: Model, row: Row, width: Size) {
-  cells = row.bounds(model)
+fn show_address(model: Model, cells: Region, width: Size, style: Style) {
   ui.column(height: :fixed(0), () => ui.label(wording.short_address(model, cells, width)))
   ui.with_size(width: :auto, height: :fixed(1), (room, _) => {
-    ui.label(wording.short_address(model, cells, room), style: Style {
-      dim: row.is_typed_block(model),
-    })
+    ui.label(wording.short_address(model, cells, room), style: style)
   })
 }
 
-fn block_cell(model: Model, number: Size, column: Size) {
-  block = model.blocks[number]
-  style = Style { dim: not model.has_formulas(number) }
-  match column {
-    0 => ui.label(block.cell_count.with_commas(), style: style, align: :right)
-    1 => ui.label(wording.heading(model, number), style: style)
-    else => ui.label(visible_spacing(model.first_cell(number).source), style: style)
+fn sort_of_break(model: Model, entry: Break) -> Text {
+  cell = model.corner_cell(entry) else return "missing formula"
+  match model.book.cells[cell].content {
+    :formula(_) => "odd formula"
+    :number => "typed number"
+    :text => "typed text"
   }
 }
 
-fn break_cell(model: Model, entry: Break, column: Size) {
-  cell = model.corner_cell(entry)
-  ui.label(match column {
-    0 => if cell is some(at) {
-      match model.book.cells[at].content {
-        :formula(_) => "odd formula"
-        :number => "typed number"
-        :text => "typed text"
-      }
-    } else {
-      "missing formula"
-    }
-    1 => "{if entry.setting is :inside { "in" } else { "edge of" }} {model.blocks[entry.host].bounds.text()}"
-    2 => wording.break_heading(model, entry)
-    else => if cell is some(at) { visible_spacing(model.book.cells[at].source) } else { "" }
-  })
-}
-
-fn unfollowed_cell(model: Model, entry: Unfollowed, column: Size) {
-  ui.label(
-    if column == 0 {
-      wording.heading(model, entry.block)
-    } else {
-      visible_spacing(entry.reason.message())
-    }
-  )
+fn broken_block(model: Model, entry: Break) -> Text {
+  "{if entry.setting is :inside { "in" } else { "edge of" }} {model.blocks[entry.host].bounds.text()}"
 }
