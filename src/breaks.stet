@@ -1,13 +1,12 @@
-// Finds the cells that break a pattern, by looking along each column and each row.
+// Finds the cells that break a pattern, by looking along each column and each row. A word such as
+// "Rivals:" at the start of a comment names the rule in NOTES.md that the function carries out.
+// Which empty cells are missing is settled beforehand, in strips.stet.
 import ./address { Line, Place }
 import ./missing { MissingRun, MissingRuns }
 import ./pattern { Kind }
 import ./region
 import ./strips { Direction, Run, Strip, Track }
 import ./workbook { Workbook }
-
-// Copies have to outnumber the cells that break their pattern by more than this many to one.
-const majority = 2
 
 // Whether the copies go on past the break, or end at it.
 pub type Setting = inside | edge
@@ -16,52 +15,103 @@ pub type Setting = inside | edge
 // `copies` is how many speak for that pattern.
 pub data Blame { host: Size, setting: Setting, copies: Int }
 
-// A cell may break one pattern down its column and another along its row. The stronger case wins.
-fn Blame.strength(self) -> (Bool, Int) { (@setting is :inside, @copies) }
-
-fn Blame.beats(self, other: Blame?) -> Bool {
-  earlier = other else return true
-  @strength() > earlier.strength()
-}
-
 pub data Survey {
   // An entry for each of the workbook's cells.
   blames: List<Blame?>,
   missing: List<MissingRun> = [],
-  // What a typed number would be, in an empty cell at a run's edge or between just two copies.
-  supposed: Map<Place, Blame> = Map(),
   // Pairs of copies that have only breaks between them.
   bridges: List<(Size, Size)> = [],
 }
 
-// Why the cells between two runs of one pattern are taken for breaks.
-type Grounds = outnumbered | pasted_over | sandwiched
-
-// Two runs of one pattern, by their indexes, and how many copies speak for it.
-data Flanks { before: Size, after: Size, copies: Int, grounds: Grounds }
-
-// One cell between just two copies, which are given by their indexes.
-data Sandwich { track: Track, before: Size, middle: Run, after: Size }
+// A survey that's under way.
+type Surveyor {
+  book: read Workbook,
+  kinds: [Kind],
+  found: Survey,
+  // These wait until every line has been looked along, since the line across may account for them.
+  sandwiches: List<Sandwich> = [],
+  // How a number would be blamed, in an empty cell that's at a run's end or sandwiched.
+  supposed: Map<Place, Blame> = Map(),
+}
 
 pub fn survey(book: Workbook, kinds: [Kind]) -> Survey {
-  var found = Survey { blames: List.filled(kinds.size, none) }, sandwiches = List<Sandwich>()
+  var surveyor = Surveyor { book, kinds, found: Survey { blames: List.filled(kinds.size, none) } }
   for direction in Direction.all {
-    for strip in strips.of(book, kinds, direction) {
-      found.add_strip(book, kinds, strip, edit sandwiches)
+    for strip in strips.of(book, kinds, direction) { surveyor.look_along(strip) }
+  }
+
+  surveyor.add_sandwiches()
+  take surveyor.found
+}
+
+fn Surveyor.look_along(edit self, strip: Strip) {
+  settled = settle_rivals(strip, @interruptions(strip))
+  for each in settled.standing {
+    if each.grounds is :sandwiched {
+      @sandwiches.push(each.sandwich(strip))
+    } else {
+      @add_interruption(strip, each)
     }
   }
 
-  found.add_sandwiches(kinds, sandwiches)
+  copies = copies_at_ends(strip, settled.standing)
+  for at, run in strip.runs {
+    if not run.has_formulas() or settled.is_intruder[at] { continue }
+    blame = Blame { host: run.cells[0], setting: :edge, copies: copies[at] }
+    for step in [-1, 1] {
+      end = End { run: at, step }
+      frayed = @frayed_end(strip, copies, end)
+      for odd in frayed { @blame(strip.track, odd, blame) }
+      if @number_would_fray(strip, copies, end, frayed) is some(place) { @suppose(place, blame) }
+    }
+  }
+}
+
+// Between two runs of copies
+
+// Why the cells between two runs of one pattern are taken for breaks.
+type Grounds = outnumbered | pasted_over | sandwiched
+
+// The cells between two runs of one pattern, which are given by their indexes in a strip. `copies`
+// is how many speak for that pattern.
+data Interruption { before: Size, after: Size, copies: Int, grounds: Grounds }
+
+// Returns the last copy before the interruption, and the first after it.
+fn Interruption.bridge(self, strip: Strip) -> (Size, Size) {
+  earlier = strip.runs[@before].cells
+  (earlier[earlier.size - 1], strip.runs[@after].cells[0])
+}
+
+fn Surveyor.interruptions(self, strip: Strip) -> List<Interruption> {
+  (from_start, from_end) = (backing(strip.runs), backing(strip.runs.reversed()).reversed())
+  var latest = Map<Kind?, Size>(), found = List<Interruption>()
+  for after, run in strip.runs {
+    if not run.has_formulas() { continue }
+    if latest.get(run.kind) is some(before) {
+      copies = from_start[before] + from_end[after]
+      if @grounds_for(strip.track, strip.runs[before..after + 1], copies) is some(grounds) {
+        found.push(Interruption { before, after, copies, grounds })
+      }
+    }
+
+    latest[run.kind] = after
+  }
+
   found
 }
 
-// Returns the kinds of the two cells beside this one, in the lines on either side.
-fn beside(book: Workbook, kinds: [Kind], track: Track, along: Line) -> List<Kind?> {
-  [-1, 1].map(side => {
-    next = Track { ..track, line: try Line.of(track.line + side) }
-    kinds[try book.find_cell(next.place(along))]
-  })
+// `runs` goes from one run of a pattern to the next.
+fn Surveyor.grounds_for(self, track: Track, runs: [Run], copies: Int) -> Grounds? {
+  (before, between, after) = (runs[0], runs[1..runs.size - 1], runs[runs.size - 1])
+  if is_outnumbered(after.along.first - before.along.last - 1, copies) { return :outnumbered }
+  if is_pasted_over(before, between, after) { return :pasted_over }
+  if @is_sandwiched(track, between) { :sandwiched } else { none }
 }
+
+const majority = 2
+
+// Outnumbered: the copies have to be more than `majority` to one.
+fn is_outnumbered(others: Int, copies: Int) -> Bool { copies > majority * others }
 
 // Returns the copies that speak for each run: its own, and any that earlier runs of its pattern
 // have to spare after outnumbering the cells in between.
@@ -78,144 +128,80 @@ fn backing(runs: [Run]) -> List<Int> {
   copies
 }
 
-// Returns each pair of runs of one pattern that has only breaks between them.
-fn interruptions(book: Workbook, kinds: [Kind], strip: Strip) -> List<Flanks> {
-  (from_start, from_end) = (backing(strip.runs), backing(strip.runs.reversed()).reversed())
-  var latest = Map<Kind?, Size>(), found = List<Flanks>()
-  for after, run in strip.runs {
-    if not run.has_formulas() { continue }
-    if latest.get(run.kind) is some(before) {
-      copies = from_start[before] + from_end[after]
-      if grounds_for(book, kinds, strip.track, strip.runs[before..after + 1], copies)
-          is some(grounds) {
-        found.push(Flanks { before, after, copies, grounds })
-      }
-    }
-
-    latest[run.kind] = after
-  }
-
-  found
+// Pasted over: with two copies on each side, typed or missing cells are breaks however many they
+// are.
+fn is_pasted_over(before: Run, between: [Run], after: Run) -> Bool {
+  min(before.size(), after.size()) >= 2 and between.all(run => not run.has_formulas())
 }
 
-// `runs` goes from one run of a pattern to the next.
-fn grounds_for(book: Workbook, kinds: [Kind], track: Track, runs: [Run], copies: Int) -> Grounds? {
-  (before, between, after) = (runs[0], runs[1..runs.size - 1], runs[runs.size - 1])
-  others = after.along.first - before.along.last - 1
-  if copies > majority * others { return :outnumbered }
-
-  // With two copies on each side, typed or missing cells are breaks however many they are.
-  if min(before.size(), after.size()) >= 2 and between.all(run => not run.has_formulas()) {
-    return :pasted_over
-  }
-
-  // One cell between two is a break too, unless it's part of a line of its own. A missing one is
-  // judged as a typed number would be.
-  kind: Kind = between[0].kind else :number
-  if others == 1 and not beside(book, kinds, track, between[0].along.first).has(kind) {
-    return :sandwiched
-  }
-
-  none
+// Sandwiched: one cell between two copies is a break, unless it's part of a line of its own.
+fn Surveyor.is_sandwiched(self, track: Track, between: [Run]) -> Bool {
+  [middle] = between else return false
+  middle.size() == 1 and not @beside(track, middle.along.first).has(supposed_kind(middle))
 }
 
-fn Survey.add_strip(
-  edit self,
-  book: Workbook,
-  kinds: [Kind],
-  strip: Strip,
-  edit sandwiches: List<Sandwich>,
-) {
-  var is_intruder = List.filled(strip.runs.size, false)
+// The interruptions that stand, and for each of the strip's runs, whether it's inside one.
+data Settled { standing: List<Interruption>, is_intruder: List<Bool> }
 
-  // How many copies each run has, along with those that it's bridged to.
-  var sizes = strip.runs.map(run => run.size())
-
-  // The larger pattern goes first, so that a good cell between two odd ones isn't blamed.
-  for Flanks { before, after, copies, grounds } in interruptions(book, kinds, strip)
-      .sorted_by(each => -each.copies) {
-    if is_intruder[before] or is_intruder[after] { continue }
-
-    // Copies on the far side of a long paste don't help to outnumber what's at a run's end.
-    if grounds is not :pasted_over {
-      for flank in [before, after] { sizes[flank] = max(sizes[flank], copies) }
-    }
-
-    for between in before + 1..after { is_intruder[between] = true }
-    (earlier, runs) = (strip.runs[before].cells, strip.runs[before + 1..after])
-    (host, next) = (earlier[earlier.size - 1], strip.runs[after].cells[0])
-    if grounds is :sandwiched {
-      sandwiches.push(Sandwich { track: strip.track, before: host, middle: runs[0], after: next })
-    } else {
-      @bridges.push((host, next))
-      for run in runs {
-        @blame(strip.track, run, Blame { host, setting: :inside, copies })
-      }
-    }
+// Rivals: the pattern with more copies goes first, and a run that breaks it has no say of its own.
+// So a good cell between two odd ones isn't blamed.
+fn settle_rivals(strip: Strip, take rivals: List<Interruption>) -> Settled {
+  var settled = Settled { standing: [], is_intruder: List.filled(strip.runs.size, false) }
+  rivals.sort_by(each => -each.copies)
+  for each in rivals {
+    if settled.is_intruder[each.before] or settled.is_intruder[each.after] { continue }
+    for between in each.before + 1..each.after { settled.is_intruder[between] = true }
+    settled.standing.push(each)
   }
 
-  for own, run in strip.runs {
-    if run.has_formulas() and not is_intruder[own] {
-      for step in [-1, 1] { @add_edge(book, kinds, strip, sizes, own, step) }
-    }
+  settled
+}
+
+fn Surveyor.add_interruption(edit self, strip: Strip, interruption: Interruption) {
+  (host, next) = interruption.bridge(strip)
+  @found.bridges.push((host, next))
+  blame = Blame { host, setting: :inside, copies: interruption.copies }
+  for run in strip.runs[interruption.before + 1..interruption.after] {
+    @blame(strip.track, run, blame)
   }
 }
 
-// Goes outward from one end of the run `own`, for as long as its copies outnumber what's there.
-fn Survey.add_edge(
-  edit self,
-  book: Workbook,
-  kinds: [Kind],
-  strip: Strip,
-  sizes: [Int],
-  own: Size,
-  step: Int,
-) {
-  run = strip.runs[own]
-  found = Blame { host: run.cells[0], setting: :edge, copies: sizes[own] }
-  var at = own + step, passed = 0
+// At the ends of a run
+
+// One end of the run with this index in a strip. `step` leads outward, and is -1 or 1.
+data End { run: Size, step: Int }
+
+// Copies at the ends: each run counts its own, and those that it's bridged to, except across a
+// paste that they don't outnumber.
+fn copies_at_ends(strip: Strip, standing: [Interruption]) -> List<Int> {
+  var copies = strip.runs.map(run => run.size())
+  for each in standing {
+    if each.grounds is :pasted_over { continue }
+    for flank in [each.before, each.after] { copies[flank] = max(copies[flank], each.copies) }
+  }
+
+  copies
+}
+
+// Frayed ends: returns the runs beyond this end, for as long as they're outnumbered and look like
+// that end gone wrong. `copies` comes from `copies_at_ends`.
+fn Surveyor.frayed_end(self, strip: Strip, copies: [Int], end: End) -> [Run] {
+  from strip
+
+  var at = end.run + end.step, passed = 0
   while strip.runs.get(at) is some(odd) and odd.kind is not none {
     passed += odd.size()
-    is_outnumbered = found.copies > majority * max(passed, sizes[at])
-    if not is_outnumbered or not frays(book, kinds, strip.track, run, odd) { return }
-    @blame(strip.track, odd, found)
-    at += step
+    if not is_outnumbered(max(passed, copies[at]), copies[end.run]) { break }
+    if not @frays(strip.track, strip.runs[end.run], odd) { break }
+    at += end.step
   }
 
-  // The next cell is empty, so it isn't listed here. But if a number would be, two copies across it
-  // have to leave it alone.
-  end = if step > 0 { run.along.last } else { run.along.first }
-  next = Line.of(end + step * (passed + 1)) else return
-  number = Run { kind: some(:number), along: region.between(next, next), cells: [] }
-  if found.copies > majority * (passed + 1) and frays(book, kinds, strip.track, run, number) {
-    @suppose(strip.track.place(next), found)
-  }
-}
-
-// Two copies are the weakest case, so they leave alone a cell that the line across them accounts
-// for, as one of its copies or as a break in another pattern.
-fn Survey.add_sandwiches(edit self, kinds: [Kind], sandwiches: [Sandwich]) {
-  bridged = Set.of(@bridges.flat_map(((one, other)) => [one, other]))
-  missing_runs = MissingRuns(@missing)
-  for Sandwich { track, before, middle, after } in sandwiches {
-    if middle.cells.any(cell => bridged.has(cell)) { continue }
-    place = track.place(middle.along.first)
-    rival = match middle.cells.first() {
-      some(cell) => @blames[cell]
-      none => missing_runs.across(track, middle.along.first) else @supposed.get(place)
-    }
-
-    if rival is some(other) and kinds[other.host] != kinds[before] { continue }
-    found = Blame { host: before, setting: :inside, copies: 2 }
-    @bridges.push((before, after))
-    @blame(track, middle, found)
-    if middle.kind is none { @suppose(place, found) }
-  }
+  if end.step > 0 { strip.runs[end.run + 1..at] } else { strip.runs[at + 1..end.run] }
 }
 
 // Whether `odd`, which is beyond `run`, looks like the end of that run gone wrong. It may rightly
 // differ, as an opening balance or a total does, so this goes by the lines on either side.
-fn frays(book: Workbook, kinds: [Kind], track: Track, run: Run, odd: Run) -> Bool {
+fn Surveyor.frays(self, track: Track, run: Run, odd: Run) -> Bool {
   if odd.kind is some(:text) or odd.kind == run.kind { return false }
 
   is_after = odd.along.first > run.along.last
@@ -227,8 +213,7 @@ fn frays(book: Workbook, kinds: [Kind], track: Track, run: Run, odd: Run) -> Boo
     (run.along.first, odd.along.last)
   }
 
-  by_copy = beside(book, kinds, track, last_copy)
-  by_odd = beside(book, kinds, track, first_odd)
+  (by_copy, by_odd) = (@beside(track, last_copy), @beside(track, first_odd))
   carries_on = [0, 1].any(
     side => by_copy[side] == by_odd[side] and by_odd[side] is some(:formula(_) | :number)
   )
@@ -236,16 +221,101 @@ fn frays(book: Workbook, kinds: [Kind], track: Track, run: Run, odd: Run) -> Boo
   carries_on and not changes_alike
 }
 
-fn Survey.blame(edit self, track: Track, run: Run, found: Blame) {
-  if run.kind is none {
-    @missing.push(MissingRun { track, along: run.along, blame: found })
-  }
+// Returns the kinds of the two cells beside this one, in the lines on either side.
+fn Surveyor.beside(self, track: Track, along: Line) -> List<Kind?> {
+  [-1, 1].map(side => {
+    next = Track { ..track, line: try Line.of(track.line + side) }
+    @kinds[try @book.find_cell(next.place(along))]
+  })
+}
 
-  for cell in run.cells {
-    if found.beats(@blames[cell]) { @blames[cell] = found }
+// In empty cells
+
+// Supposed numbers: a missing cell is judged as a typed number would be.
+fn supposed_kind(run: Run) -> Kind { run.kind else :number }
+
+// Returns the place just past a frayed end, if it's empty and a number typed there would be a
+// break. It isn't listed, but two copies across it have to leave it alone, as they would that
+// number.
+fn Surveyor.number_would_fray(
+  self,
+  strip: Strip,
+  copies: [Int],
+  end: End,
+  frayed: [Run],
+) -> Place? {
+  (run, distance) = (strip.runs[end.run], frayed.sum(odd => odd.size()) + 1)
+  if not is_outnumbered(distance, copies[end.run]) { return none }
+  next =
+    try Line.of(if end.step > 0 { run.along.last + distance } else { run.along.first - distance })
+  place = strip.track.place(next)
+  number = Run { kind: some(:number), along: region.between(next, next), cells: [] }
+  if @book.find_cell(place) is none and @frays(strip.track, run, number) { place } else { none }
+}
+
+fn Surveyor.suppose(edit self, place: Place, blame: Blame) {
+  if blame.beats(@supposed.get(place)) { @supposed[place] = blame }
+}
+
+// Once every line has been looked along
+
+// One cell between just two copies, which are given by their indexes.
+data Sandwich { track: Track, before: Size, middle: Run, after: Size }
+
+fn Interruption.sandwich(self, strip: Strip) -> Sandwich {
+  (before, after) = @bridge(strip)
+  Sandwich { track: strip.track, before, middle: strip.runs[@before + 1], after }
+}
+
+fn Surveyor.add_sandwiches(edit self) {
+  bridged = Set.of(@found.bridges.flat_map(((one, other)) => [one, other]))
+  missing_runs = MissingRuns(@found.missing)
+  for sandwich in replace(edit @sandwiches, []) {
+    if @is_accounted_for(sandwich, bridged, missing_runs) { continue }
+    Sandwich { track, before, middle, after } = sandwich
+    blame = Blame { host: before, setting: :inside, copies: 2 }
+    @found.bridges.push((before, after))
+    @blame(track, middle, blame)
+    if middle.kind is none { @suppose(track.place(middle.along.first), blame) }
   }
 }
 
-fn Survey.suppose(edit self, place: Place, found: Blame) {
-  if found.beats(@supposed.get(place)) { @supposed[place] = found }
+// Accounted for: two copies are the weakest case, so they leave alone a cell that the line across
+// has as one of its copies, or as a break in another pattern.
+fn Surveyor.is_accounted_for(
+  self,
+  sandwich: Sandwich,
+  bridged: Set<Size>,
+  missing_runs: MissingRuns,
+) -> Bool {
+  Sandwich { track, before, middle, .. } = sandwich
+  along = middle.along.first
+  rival = match middle.cells.first() {
+    some(cell) if bridged.has(cell) => return true
+    some(cell) => @found.blames[cell]
+    none => missing_runs.across(track, along) else @supposed.get(track.place(along))
+  }
+
+  rival is some(other) and @kinds[other.host] != @kinds[before]
+}
+
+// In two patterns at once
+
+// Stronger blame: a cell may break one pattern down its column and another along its row. Columns
+// are looked along first, so they win a tie. For missing cells, missing.stet decides.
+fn Blame.beats(self, other: Blame?) -> Bool {
+  earlier = other else return true
+  @strength() > earlier.strength()
+}
+
+fn Blame.strength(self) -> (Bool, Int) { (@setting is :inside, @copies) }
+
+fn Surveyor.blame(edit self, track: Track, run: Run, blame: Blame) {
+  if run.kind is none {
+    @found.missing.push(MissingRun { track, along: run.along, blame })
+  }
+
+  for cell in run.cells {
+    if blame.beats(@found.blames[cell]) { @found.blames[cell] = blame }
+  }
 }

@@ -106,7 +106,7 @@ test "one stray cell with two copies on each side is listed, whatever else is in
 }
 
 // Whether this cell is in a stretch from one copy to another that's over two thirds copies.
-fn is_outnumbered(line: [Char], at: Int) -> Bool {
+fn is_among_copies(line: [Char], at: Int) -> Bool {
   for first in 0..at {
     for last in at + 1..line.size {
       copies = line[first..last + 1].count(symbol => symbol == 'A')
@@ -140,7 +140,7 @@ test "a typed cell is inside a run just when it's outnumbered, or between pairs 
   found = flagged(sketch.of_rows([line]))
   for at, symbol in line {
     is_between_two = 0 < at < line.size - 1 and line[at - 1] == 'A' and line[at + 1] == 'A'
-    is_inside = is_between_two or is_outnumbered(line, at) or is_between_pairs(line, at)
+    is_inside = is_between_two or is_among_copies(line, at) or is_between_pairs(line, at)
     expect (found[at] == '!') == (symbol != 'A' and is_inside)
   }
 }

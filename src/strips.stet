@@ -66,8 +66,8 @@ pub fn of(book: Workbook, kinds: [Kind], direction: Direction) -> List<Strip> {
   strips
 }
 
-// Looking down, returns each row that has a typed number or a formula, with its sheet, in order.
-// Looking across, it's the columns. An empty cell in one of them counts as missing.
+// Missing: looking down, returns each row that has a typed number or a formula, with its sheet, in
+// order. Looking across, it's the columns. An empty cell in one of them counts as missing.
 fn lines_in_use(book: Workbook, direction: Direction) -> List<(Size, Line)> {
   var lines = Set<(Size, Line)>()
   for cell in book.cells {
