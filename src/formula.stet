@@ -70,10 +70,10 @@ pub fn parse(source: Str) -> Formula {
       kept = scanner.offset()
     } else if scanner.peek() is some(next) and is_word_char(next) {
       formula.read_name(edit scanner, scope)
-    } else if scope is :own_sheet {
-      if read_symbol(edit scanner, char) is some(doubt) { formula.doubts.push_unique(doubt) }
-    } else if eat_deleted_cells(edit scanner) {
+    } else if eat_deleted(edit scanner, :cells, follows_sheet: scope is not :own_sheet) {
       formula.doubts.push_unique(:deleted)
+    } else if scope is :own_sheet and read_symbol(edit scanner, char) is some(doubt) {
+      formula.doubts.push_unique(doubt)
     }
   }
 
@@ -112,35 +112,32 @@ fn eat_spaced(edit scanner: Scanner, sign: Str) -> Bool {
 
 // Reads the sheet in front of a reference or a name. If there isn't one, the scanner stays put.
 fn read_scope(edit scanner: Scanner) -> Scope {
-  if eat_deleted_sheet(edit scanner) { :deleted_sheet } else { read_sheets(edit scanner) }
+  if eat_deleted(edit scanner, :sheet, follows_sheet: false) { return :deleted_sheet }
+  read_sheets(edit scanner)
 }
 
-// Reads #REF!, and returns whether there's spacing after it. Returns none for anything else.
-fn read_deleted(edit scanner: Scanner) -> Bool? {
+// A spreadsheet writes #REF! in place of what was deleted. That's the sheet in #REF!A1, and the
+// cells in Plan!#REF! or #REF!+1.
+type Deleted = sheet | cells
+
+// Reads a #REF! if it stands for `wanted`. Otherwise the scanner stays put.
+fn eat_deleted(edit scanner: Scanner, wanted: Deleted, follows_sheet: Bool) -> Bool {
   var ahead = scanner
-  if not (ahead.eat("#REF") and eat_spaced(edit ahead, "!")) { return none }
+  if not (ahead.eat("#REF") and eat_spaced(edit ahead, "!")) { return false }
   is_spaced = not ahead.text_since(scanner.offset()).ends_with("!")
-  scanner = ahead
-  is_spaced
-}
-
-// No reference has two sheets, so #REF! Plan!A1 is two operands.
-fn eat_deleted_sheet(edit scanner: Scanner) -> Bool {
-  var ahead = scanner
-  is_spaced = read_deleted(edit ahead) else return false
-  if not (ahead.peek() is some(next) and is_word_char(next)) { return false }
-  var rest = copy ahead
-  if is_spaced and read_sheets(edit rest) is not :own_sheet { return false }
+  if what_was_deleted(ahead, is_spaced, follows_sheet) != wanted { return false }
   scanner = ahead
   true
 }
 
-// So is Plan!#REF! A1. This reads its #REF!, which would otherwise pass for the sheet of A1.
-fn eat_deleted_cells(edit scanner: Scanner) -> Bool {
-  var ahead = scanner
-  if read_deleted(edit ahead) != true { return false }
-  scanner = ahead
-  true
+// `rest` is what comes after a #REF!, and `is_spaced` is whether there was spacing in between.
+fn what_was_deleted(take rest: Scanner, is_spaced: Bool, follows_sheet: Bool) -> Deleted {
+  if not (rest.peek() is some(next) and is_word_char(next)) { return :cells }
+
+  // #REF! A1 is read as #REF!A1 is. But no reference has two sheets, so in Plan!#REF! A1 and in
+  // #REF! Plan!A1, the space is between two operands.
+  if is_spaced and (follows_sheet or read_sheets(edit rest) is not :own_sheet) { return :cells }
+  :sheet
 }
 
 fn read_sheets(edit scanner: Scanner) -> Scope {
@@ -254,6 +251,7 @@ pub fn parse_operand(source: Str) -> Operand {
   if scanner.is_at_end() and not is_trimmed { :range(range) } else { :other }
 }
 
+// #REF! isn't among these, since it's read as part of a reference.
 pub const error_values = [
   "#N/A", "#DIV/0!", "#VALUE!", "#NAME?", "#NUM!", "#NULL!", "#SPILL!", "#CALC!",
 ]
@@ -268,7 +266,6 @@ fn read_symbol(edit scanner: Scanner, char: Char) -> Doubt? {
     }
     '[' => if skip_brackets(edit scanner) { :table_column } else { :unclosed }
     '#' => {
-      if read_deleted(edit scanner) is not none { return :deleted }
       for value in error_values {
         if scanner.eat(value) { return none }
       }
