@@ -100,11 +100,19 @@ pub fn is_name(word: Str) -> Bool {
 
 pub const spacing = ascii_set(" \t\n")
 
-// Reads a ! or a : along with the spacing beside it. If there isn't one, the scanner stays put.
-fn eat_spaced(edit scanner: Scanner, sign: Str) -> Bool {
+// The signs that join the parts of a reference. Spacing beside one means nothing, so `eat_spaced`
+// reads past it, and `gist.is_beside_joiner` leaves it out of a pattern. Those two have to agree,
+// or a retyped formula would stop being a copy, or would be one and read other cells.
+pub const joiners = ascii_set("!:")
+
+// Reads one of the joiners and the spacing beside it. If it isn't there, the scanner stays put.
+fn eat_spaced(edit scanner: Scanner, joiner: Ascii) -> Bool {
+  require joiners.has(joiner)
+
   var ahead = scanner
   ahead.skip_while(spacing)
-  if not ahead.eat(sign) { return false }
+  if ahead.peek_byte() != joiner { return false }
+  _ = ahead.next()
   ahead.skip_while(spacing)
   scanner = ahead
   true
@@ -123,7 +131,7 @@ type Deleted = sheet | cells
 // Reads a #REF! if it stands for `wanted`. Otherwise the scanner stays put.
 fn eat_deleted(edit scanner: Scanner, wanted: Deleted, follows_sheet: Bool) -> Bool {
   var ahead = scanner
-  if not (ahead.eat("#REF") and eat_spaced(edit ahead, "!")) { return false }
+  if not (ahead.eat("#REF") and eat_spaced(edit ahead, '!')) { return false }
   is_spaced = not ahead.text_since(scanner.offset()).ends_with("!")
   if what_was_deleted(ahead, is_spaced, follows_sheet) != wanted { return false }
   scanner = ahead
@@ -149,11 +157,11 @@ fn read_sheets(edit scanner: Scanner) -> Scope {
     if ahead.peek_byte() == '[' and not skip_brackets(edit ahead) { return :own_sheet }
 
     // In A1:Plan!B2 the colon joins two cells, but in Jan:Dec!B2 it joins two sheets.
-    if is_name(read_word(edit ahead)) and eat_spaced(edit ahead, ":") { _ = read_word(edit ahead) }
+    if is_name(read_word(edit ahead)) and eat_spaced(edit ahead, ':') { _ = read_word(edit ahead) }
   }
 
   written = ahead.text_since(scanner.offset())
-  if not eat_spaced(edit ahead, "!") { return :own_sheet }
+  if not eat_spaced(edit ahead, '!') { return :own_sheet }
   sheets = address.unquote_sheet(written)
   if sheets.is_empty() { return :own_sheet }
   scanner = ahead
@@ -170,7 +178,7 @@ fn read_range(edit scanner: Scanner, scope: Scope) -> (Range, Shape, Text)? {
   var ahead = scanner
   first = try read_corner(edit ahead)
   after_first = ahead
-  if eat_spaced(edit ahead, ":") {
+  if eat_spaced(edit ahead, ':') {
     // The sheet may be repeated, as in Plan!A1:Plan!B2.
     second_scope = read_scope(edit ahead)
     colon = ahead.text_since(after_first.offset())
@@ -194,7 +202,7 @@ fn read_range(edit scanner: Scanner, scope: Scope) -> (Range, Shape, Text)? {
 fn read_corner(edit scanner: Scanner) -> Str? {
   word = read_word(edit scanner)
   var ahead = copy scanner
-  if scanner.peek() is some('(' | '[') or eat_spaced(edit ahead, "!") { none } else { word }
+  if scanner.peek() is some('(' | '[') or eat_spaced(edit ahead, '!') { none } else { word }
 }
 
 fn Formula.read_name(edit self, edit scanner: Scanner, scope: Scope) {

@@ -2,7 +2,7 @@
 // make no difference to it.
 import scan { Scanner }
 import unicode
-import ./formula { Doubt, Formula, Name, Scope, spacing }
+import ./formula { Doubt, Formula, Name, Scope, joiners, spacing }
 
 // A name, in any case. Jan:Jan!Rate is on one sheet, but Jan:JAN!Rate is read as being on a run.
 data Mention { scope: Scope, word: Text, is_on_run: Bool }
@@ -64,23 +64,27 @@ fn add_folded(edit text: Text, piece: Str) {
   for char in piece.chars { text.push_char(char.lower_ascii()) }
 }
 
-const before_operand = ascii_set(`=<>+-*/^&,;:({@`)
-const after_operand = ascii_set(`=<>+-*/^&,;:!)}%`)
+const before_operand = ascii_set(`=<>+-*/^&,;({@`)
+const after_operand = ascii_set(`=<>+-*/^&,;)}%`)
 
 // Between two operands a space is itself an operator, which gives the cells that they share. It
 // also counts if it splits an operator such as <=.
 fn space_counts(before: Str, right: u8) -> Bool {
   left = before.bytes.last() else return false
   (left, right) is ('<', '=' | '>') | ('>', '=')
-    or not (before_operand.has(left) or ends_with_sheet(before) or after_operand.has(right))
+    or not (before_operand.has(left)
+      or after_operand.has(right)
+      or is_beside_joiner(before, left, right))
 }
 
-// A ! ends the name of a sheet, unless it's part of an error value such as #NUM!.
-fn ends_with_sheet(text: Str) -> Bool {
-  text.ends_with("!")
-    and not formula.error_values.any(
-      value => text.last_bytes(value.size).equals_no_case_ascii(value)
-    )
+// This has to be just the spacing that `formula.eat_spaced` reads past, which retyping.tests
+// checks. The ! of an error value such as #NUM! joins nothing.
+fn is_beside_joiner(before: Str, left: u8, right: u8) -> Bool {
+  joiners.has(right) or (joiners.has(left) and not ends_with_error_value(before))
+}
+
+fn ends_with_error_value(text: Str) -> Bool {
+  formula.error_values.any(value => text.last_bytes(value.size).equals_no_case_ascii(value))
 }
 
 fn read_quoted(edit scanner: Scanner, quote: Ascii) -> Str {
