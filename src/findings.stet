@@ -136,8 +136,7 @@ pub spec fn lists_reasons(entries: [Unfollowed], blocks: Partition, all_reads: [
     }
 }
 
-// Each reason is spelled as in the first cell that has it. Another spelling is left out, unless all
-// of the block's cells have that too.
+// Each reason is spelled as in the first cell that has it.
 pub fn unfollowed(blocks: Partition, all_reads: [Reads]) -> List<Unfollowed> {
   require all_reads.size == blocks.group_of.size
   claim lists_reasons(result, blocks, all_reads)
@@ -149,12 +148,18 @@ pub fn unfollowed(blocks: Partition, all_reads: [Reads]) -> List<Unfollowed> {
     invariant every done in spellings[..at] { has_reason(listed, done) }
 
     is_new = seen.add(Unfollowed { ..entry, reason: entry.reason.folded() })
-    if is_new or blocks.groups[entry.block].all(cell => all_reads[cell].reasons.has(entry.reason)) {
-      listed.push(entry)
-    }
+    if is_new or keeps_second_spelling(entry, blocks, all_reads) { listed.push(entry) }
   }
 
   listed
+}
+
+// Whether another spelling of a reason, such as the OLD of =Old!A1+OLD!B1, has a row as well. A
+// mark on page 3 rests on the exact words of its reason, and saved reviews have marks on such rows,
+// which would no longer stand without them. But a spelling that only some of a block's cells have
+// comes of retyping a copy, and that adds no row.
+fn keeps_second_spelling(entry: Unfollowed, blocks: Partition, all_reads: [Reads]) -> Bool {
+  blocks.groups[entry.block].all(cell => all_reads[cell].reasons.has(entry.reason))
 }
 
 fn all_spellings(blocks: Partition, all_reads: [Reads]) -> List<Unfollowed> {

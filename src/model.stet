@@ -4,6 +4,7 @@ import ./address { Place }
 import ./blocks
 import ./breaks { Blame }
 import ./findings { Break, Unfollowed }
+import ./formula { Formula }
 import ./headings { HeadingIndex, Headings }
 import ./missing { MissingCells }
 import ./links { Footprint }
@@ -203,24 +204,33 @@ pub fn Model.missing_from(self, place: Place) -> Size? {
   @missing.first_where(each => each.cells.has(place))?.host
 }
 
-// If this place breaks a pattern, returns the formula that a copy would have there. It's typed as
-// the first cell of the broken block is.
+// If this place breaks a pattern, returns what "A copy gives" shows for it.
 pub fn Model.expected_formula(self, place: Place) -> Text? {
-  host = match @book.find_cell(place) {
-    some(cell) => try @blames[cell]?.host
-    none => @blocks[try @missing_from(place)].first
+  source = match @book.find_cell(place) {
+    some(cell) => @cell_to_copy(try @blames[cell]?.host)
+    none => @first_cell(try @missing_from(place))
   }
 
-  (near, first) = (@book.cells[host], @first_cell(@partition.group_of[host]))
-  (:formula(written), :formula(usual)) =
-    (near.content, first.content) else panic("only a formula has a pattern to break")
+  formula_of(source).pasted(source.place.position, place.position)
+}
 
-  // Copies that are typed alike can still give A$5:A5 or A5:A$5, and her marks rest on which.
-  if written.is_typed_like(usual) {
-    written.pasted(near.place.position, place.position)
+// Chooses the copy to paste over a break that was blamed on `host`, a copy in the break's own line.
+// The result has to be typed as the broken block's first cell is, so it's `host` only if that's
+// typed alike. The two then differ only where a range's corners land on one row or column, since
+// each keeps its own order: A$5:A5 or A5:A$5. A saved mark rests on the exact text, so always
+// taking the first cell would show such a break as changed.
+fn Model.cell_to_copy(self, host: Size) -> read Cell {
+  first = @first_cell(@partition.group_of[host])
+  if formula_of(@book.cells[host]).is_typed_like(formula_of(first)) {
+    @book.cells[host]
   } else {
-    usual.pasted(first.place.position, place.position)
+    first
   }
+}
+
+fn formula_of(cell: Cell) -> read Formula {
+  :formula(written) = cell.content else panic("only a formula has a pattern to break")
+  written
 }
 
 // Returns the cell that stands for a break, which is the one at its top left, unless it's
