@@ -13,8 +13,19 @@ pub table Listing | word: Str {
 // `item` is an index into the model's blocks, breaks or unfollowed references.
 pub data Row { listing: Listing, item: Size }
 
+spec fn row_count(model: Model, listing: Listing) -> Int {
+  match listing {
+    :blocks => model.blocks.size
+    :breaks => model.breaks.size
+    :unfollowed => model.unfollowed.size
+  }
+}
+
 // Returns every row that a page could list, in order. On page 1 that includes the typed blocks.
 pub fn all(model: Model, listing: Listing) -> List<Row> {
+  claim result.size == row_count(model, listing)
+    and every item, row in result { row == Row { listing, item } }
+
   count = match listing {
     :blocks => model.blocks.size
     :breaks => model.breaks.size
