@@ -162,11 +162,12 @@ pub fn App.new(model: Model, take review: Review? = none) -> App {
   claim result.is_in_step(model)
 
   var app = App { has_review: review is not none, review: Frozen.of(review else Review(model, [])) }
-  app.go(model, Location {})
+  app.go_to_row(model, Location {}, none)
   app
 }
 
-fn App.go(edit self, model: Model, take location: Location) {
+// `choose` says which of the rows there to select.
+fn App.go(edit self, model: Model, take location: Location, choose: fn([Row]) -> Size) {
   claim @is_in_step(model)
 
   @rows = Frozen.of(rows_at(model, @review, location))
@@ -176,7 +177,7 @@ fn App.go(edit self, model: Model, take location: Location) {
     none
   }
 
-  @here = location
+  @here = Location { ..location, selected: choose(@rows) }
   @find_links(model)
 }
 
@@ -298,15 +299,14 @@ pub fn App.set_filter(edit self, model: Model, take filter: Filter) {
 
 // Selects this row if it's listed at the new location, or else the first.
 fn App.go_to_row(edit self, model: Model, take location: Location, wanted: Row?) {
-  selected = rows_at(model, @review, location).find_where(row => row == wanted) else 0
-  @go(model, Location { ..location, selected })
+  @go(model, location, listed => listed.find_where(row => row == wanted) else 0)
 }
 
 // Selects the first row from this item on, or else the last.
 fn App.go_near_item(edit self, model: Model, take location: Location, item: Int) {
-  listed = rows_at(model, @review, location)
-  selected = listed.find_where(row => row.item >= item) else max(listed.size - 1, 0)
-  @go(model, Location { ..location, selected })
+  @go(model, location, listed => {
+    listed.find_where(row => row.item >= item) else max(listed.size - 1, 0)
+  })
 }
 
 // If the mark can't be saved, this fails and nothing changes. So does `unmark`.
@@ -347,7 +347,8 @@ pub fn App.step_to(edit self, model: Model, target: Target) {
       row = Row { listing: :blocks, item: block }
       @go_to_row(model, Location { ..@here, page: :blocks, visitor: row }, row)
     }
-    :cells(cells) => @go(model, Location { ..@here, page: :cells, cursor: cells.corner() })
+    :cells(cells) =>
+      @go_to_row(model, Location { ..@here, page: :cells, cursor: cells.corner() }, none)
   }
 }
 
