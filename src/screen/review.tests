@@ -188,3 +188,20 @@ test "a name that's redefined changes its block, but not a number that's typed i
     "checked | break | S!B10 | Pension | 7 | Agreed",
   ])
 }
+
+test "the first review in README.md runs as it's shown there" {
+  setup = reviewing(example().export_text)
+  expect setup.shown("2").contains(
+    "Members!F5 1 typed number Final salary · Dlamini\n"
+      + "It has: 81000\nA copy gives: =C5*(1+Assumptions!$B$3)^E5\n"
+  )
+
+  expect setup.selection("2f") == "Members!G5 Pension"
+  expect setup.shown("2f\r").contains("\nMembers!G5 one of 9 formulas")
+  expect setup.shown("2f\r{backspace}xWhy is this typed in?\r").contains("queried Members!F5")
+  expect report_of(setup.export_text, saved_marks()).contains(tabbed([
+    "queried | break | Members!F5 | Final salary | 81000 | Why is this typed in?",
+    "open | break | Members!G8 | Pension | =F8*D8*Assumptions!B4 |",
+    "open | break | Members!H11 | Liability | 0 |",
+  ]))
+}
