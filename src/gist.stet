@@ -77,8 +77,8 @@ fn space_counts(before: Str, right: u8) -> Bool {
       or is_beside_joiner(before, left, right))
 }
 
-// This has to be just the spacing that `formula.eat_spaced` reads past, which retyping.tests
-// checks. The ! of an error value such as #NUM! joins nothing.
+// This has to agree with `formula.eat_spaced`, which reads past the same spacing. retyping.tests
+// checks that. The ! of an error value such as #NUM! joins nothing.
 fn is_beside_joiner(before: Str, left: u8, right: u8) -> Bool {
   joiners.has(right) or (joiners.has(left) and not ends_with_error_value(before))
 }
